@@ -1,0 +1,24 @@
+# Notes
+
+## Open questions about the spec
+- **How large is a pixel?** Masks alone can't tell 24-bit RGB from the same with a spare byte. A
+  pixel is the fewest whole bytes that hold its masks, unless the caller gives `bits`.
+- **Are big-endian pixels, or pixels under a byte, wanted?** Masks describe neither a byte order nor
+  an order of pixels within a byte. Pixels are 1 to 8 whole bytes, lowest byte first.
+- **Does widening replicate or round?** The spec names both, and they can differ by one. Widening
+  replicates bits, and narrowing rounds exactly.
+
+## Rules that must always hold
+1. Widening a pixel and narrowing it again gives me back my channels.
+2. Full brightness stays full, and every narrowed channel is the nearest value that there is.
+3. A layout with overlapping or broken masks is refused, and every other one is accepted.
+4. A picture with no opacity channel comes out fully opaque.
+5. Converting rows gives each pixel what it would get alone, and writes nothing but those pixels.
+   In place I get the same picture, and if it doesn't fit, my bytes are left as they were.
+6. Channels that move the same distance travel together, and no plan has more shift groups than its
+   method needs.
+7. It's clearly faster than unpacking each channel separately.
+
+## Other rules
+- A layout with no channels at all is refused as broken.
+- Gray can't be given as three equal masks, since they overlap. Give it as one channel.

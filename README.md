@@ -1,0 +1,2 @@
+# repack
+Converts between packed pixel layouts that are described by their channel masks.
