@@ -1,0 +1,108 @@
+// Pixel layouts, and the checks that masks have to pass to become one.
+
+must not panic
+
+pub type Channel = red | green | blue | alpha
+
+// The size of a pixel in bytes.
+pub type PixelSize = Int where 1 <= it <= 8
+
+pub type LayoutError =
+  | no_channels
+  | broken_mask(Channel)
+  | overlapping_masks(Channel, Channel)
+  | mask_outside_pixel(Channel)
+  | bad_pixel_bits(Int)
+
+pub LayoutError is Shown {
+  fn text(self) -> Text {
+    match self {
+      :no_channels => "every mask is empty"
+      :broken_mask(channel) => "the {channel.name} mask has a gap in it"
+      :overlapping_masks(first, second) => "the {first.name} and {second.name} masks overlap"
+      :mask_outside_pixel(channel) => "the {channel.name} mask reaches outside the pixel"
+      :bad_pixel_bits(bits) => "a pixel is 1 to 8 whole bytes, so it can't have {bits} bits"
+    }
+  }
+}
+
+// Where each channel lies in a pixel, which is read as a little-endian number of `size` bytes. A
+// channel that the layout lacks has the mask 0.
+pub type Layout {
+  pub readonly red: u64,
+  pub readonly green: u64,
+  pub readonly blue: u64,
+  pub readonly alpha: u64,
+  pub readonly size: PixelSize,
+} where is_layout(red, green, blue, alpha, 8 * size)
+
+// A pixel is the fewest whole bytes that hold its masks. If it has spare bytes above them, as
+// XRGB8888 does, give its `bits`.
+pub fn Layout.new(red: u64, green: u64, blue: u64, alpha: u64 = 0, bits: Int? = none) -> Layout
+    fails LayoutError {
+  claim succeeds == is_layout(red, green, blue, alpha, bits else 64)
+  claim if succeeds {
+    result.red == red and result.green == green and result.blue == blue and result.alpha == alpha
+  }
+
+  claim if succeeds and bits is some(given) { 8 * result.size == given }
+
+  highest_mask = max(max(red, green), max(blue, alpha))
+  if highest_mask == 0 { fail LayoutError.no_channels }
+  pixel_bits = bits else highest_mask.bit_width().round_up(8)
+  if pixel_bits < 8 or pixel_bits > 64 or pixel_bits % 8 != 0 {
+    fail LayoutError.bad_pixel_bits(pixel_bits)
+  }
+
+  check_mask(:red, red, pixel_bits)
+  check_mask(:green, green, pixel_bits)
+  check_mask(:blue, blue, pixel_bits)
+  check_mask(:alpha, alpha, pixel_bits)
+  if red & green != 0 { fail LayoutError.overlapping_masks(:red, :green) }
+  if red & blue != 0 { fail LayoutError.overlapping_masks(:red, :blue) }
+  if red & alpha != 0 { fail LayoutError.overlapping_masks(:red, :alpha) }
+  if green & blue != 0 { fail LayoutError.overlapping_masks(:green, :blue) }
+  if green & alpha != 0 { fail LayoutError.overlapping_masks(:green, :alpha) }
+  if blue & alpha != 0 { fail LayoutError.overlapping_masks(:blue, :alpha) }
+
+  Layout { red, green, blue, alpha, size: pixel_bits / 8 }
+}
+
+pub fn Layout.mask(self, channel: Channel) -> u64 {
+  match channel {
+    :red => @red
+    :green => @green
+    :blue => @blue
+    :alpha => @alpha
+  }
+}
+
+fn check_mask(channel: Channel, mask: u64, pixel_bits: Int) {
+  if has_gap(mask) { fail LayoutError.broken_mask(channel) }
+  if mask.bit_width() > pixel_bits { fail LayoutError.mask_outside_pixel(channel) }
+}
+
+// Adding a mask's lowest bit to it carries through its lowest run of ones, and clears just that
+// run.
+fn has_gap(mask: u64) -> Bool {
+  claim result == not is_one_run(mask) by bits
+
+  lowest_bit = mask & (u64(0) -% mask)
+  (mask +% lowest_bit) & mask != 0
+}
+
+// What a layout is, stated apart from the checks in `Layout.new` so that they can be proved by it.
+fn is_layout(red: u64, green: u64, blue: u64, alpha: u64, bits: Int) -> Bool {
+  (bits is 8 | 16 | 24 | 32 | 40 | 48 | 56 | 64)
+    and (red != 0 or green != 0 or blue != 0 or alpha != 0)
+    and (red & (green | blue | alpha)) | (green & (blue | alpha)) | (blue & alpha) == 0
+    and is_field(red, bits)
+    and is_field(green, bits)
+    and is_field(blue, bits)
+    and is_field(alpha, bits)
+}
+
+fn is_field(mask: u64, bits: Int) -> Bool { is_one_run(mask) and mask.bit_width() <= bits }
+
+// Whether at most one of the mask's ones has no one just below it.
+fn is_one_run(mask: u64) -> Bool { (mask & ~(mask <<% 1)).count_ones() <= 1 }
