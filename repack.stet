@@ -1,10 +1,29 @@
 // Converts between packed pixel layouts that are described by their channel masks.
+//
+// A channel is widened by repeating its bits, and narrowed to the nearest value. If the source has
+// no opacity, the target is fully opaque. A color that the source lacks is 0, as are spare bits.
 
 pub module
 
 import ./layout
+import ./planner
+import ./program { Program }
 
 pub type Channel = layout.Channel
 pub type Layout = layout.Layout
 pub type LayoutError = layout.LayoutError
 pub type PixelSize = layout.PixelSize
+
+// How to convert from one layout to another. Make it once, and use it for any number of pictures.
+pub type Plan { pub readonly from: Layout, pub readonly to: Layout, program: Program }
+
+pub fn Plan.new(from: Layout, to: Layout) -> Plan {
+  Plan { from, to, program: planner.program_for(from, to) }
+}
+
+// How many groups of bits the plan moves, each by one shift and one mask. Bits that stay where they
+// are count as a group too.
+pub fn Plan.shift_groups(self) -> Int { @program.group_count() }
+
+// Bits of `pixel` that are in none of the source's masks are ignored.
+pub fn Plan.convert_pixel(self, pixel: u64) -> u64 { @program.run(pixel) }

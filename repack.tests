@@ -1,0 +1,90 @@
+import random
+
+import ./model
+import ./samples
+
+test "pixels worked by hand" {
+  expect Plan.new(samples.rgb565(), samples.argb8888()).convert_pixel(0x8408) == 0xff84_8242
+  expect Plan.new(samples.argb8888(), samples.rgb565()).convert_pixel(0x1205_0304) == 0x0820
+  expect Plan.new(samples.argb8888(), samples.abgr8888()).convert_pixel(0x1122_3344) == 0x1144_3322
+  expect Plan.new(samples.argb4444(), samples.xrgb8888()).convert_pixel(0x1234) == 0x0022_3344
+}
+
+test "a spare byte isn't taken for opacity" {
+  expect Plan.new(samples.xrgb8888(), samples.argb8888()).convert_pixel(0x1122_3344) == 0xff22_3344
+}
+
+test "channels that move the same distance travel together" {
+  expect Plan.new(samples.argb8888(), samples.argb8888()).shift_groups() == 1
+  expect Plan.new(samples.argb8888(), samples.abgr8888()).shift_groups() == 3
+  expect Plan.new(samples.rgb565(), samples.argb1555()).shift_groups() == 2
+  expect Plan.new(samples.rgb565(), samples.argb8888()).shift_groups() == 5
+}
+
+test "any pixel of any layout agrees with the plain version" (seed: Int, pixel: u64) {
+  var rng = random.new(seed)
+  for _ in 0..20 {
+    from = samples.any_layout(edit rng)
+    to = samples.any_layout(edit rng)
+    plan = Plan.new(from, to)
+    for tried in [pixel, rng.next(), rng.next()] {
+      expect plan.convert_pixel(tried) == model.converted(tried, from, to)
+    }
+  }
+}
+
+test "every pair of channel widths agrees with the plain version, and survives a round trip" {
+  var rng = random.new(1)
+  for narrow_width in 1..=64 {
+    for wide_width in narrow_width..=64 {
+      narrow = Layout.new(model.full(narrow_width), 0, 0)
+      wide = Layout.new(model.full(wide_width) << (64 - wide_width), 0, 0)
+      (widen, back) = (Plan.new(narrow, wide), Plan.new(wide, narrow))
+      for pixel in [0, 1, rng.next() & narrow.red, narrow.red - 1, narrow.red] {
+        expect widen.convert_pixel(pixel) == model.converted(pixel, narrow, wide)
+        expect back.convert_pixel(widen.convert_pixel(pixel)) == pixel
+      }
+    }
+  }
+}
+
+test "every 16-bit pixel survives a round trip" {
+  narrow = each(samples.rgb565(), samples.argb1555())
+  wide = each(samples.argb8888(), samples.argb2101010())
+  (widen, back) = (Plan.new(narrow, wide), Plan.new(wide, narrow))
+  for pixel in 0..1 << 16 {
+    expect back.convert_pixel(widen.convert_pixel(u64(pixel))) == u64(pixel)
+  }
+}
+
+test "widening any layout and narrowing it again returns the channels" (seed: Int, pixel: u64) {
+  var rng = random.new(seed)
+  for _ in 0..20 {
+    size = 1 + rng.below(8)
+    wide_widths = samples.any_widths(edit rng, size)
+    var narrow_widths = copy wide_widths
+    for edit width in narrow_widths { width -= rng.below(max(width, 1)) }
+    wide = samples.layout_with(edit rng, wide_widths, size)
+    narrow = samples.layout_with(edit rng, narrow_widths, narrow_widths.sum().ceil_div(8))
+
+    widened = Plan.new(narrow, wide).convert_pixel(pixel)
+    used = narrow.red | narrow.green | narrow.blue | narrow.alpha
+    expect Plan.new(wide, narrow).convert_pixel(widened) == pixel & used
+  }
+}
+
+test "full stays full whatever is beside it, and a missing opacity is full" (
+  seed: Int,
+  pixel: u64,
+) {
+  var rng = random.new(seed)
+  for _ in 0..20 {
+    from = samples.any_layout(edit rng)
+    to = samples.any_layout(edit rng)
+    plan = Plan.new(from, to)
+    for channel in Channel.all {
+      if from.mask(channel) == 0 and channel != :alpha { continue }
+      expect plan.convert_pixel(pixel | from.mask(channel)) & to.mask(channel) == to.mask(channel)
+    }
+  }
+}

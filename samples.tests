@@ -1,0 +1,63 @@
+// Layouts for the tests to convert between.
+
+import random { Rng }
+
+import ./layout { Layout }
+import ./model
+
+pub fn rgb332() -> Layout { Layout.new(0xe0, 0x1c, 0x03) }
+pub fn rgb565() -> Layout { Layout.new(0xf800, 0x07e0, 0x001f) }
+pub fn argb1555() -> Layout { Layout.new(0x7c00, 0x03e0, 0x001f, 0x8000) }
+pub fn argb4444() -> Layout { Layout.new(0x0f00, 0x00f0, 0x000f, 0xf000) }
+pub fn rgb888() -> Layout { Layout.new(0xff_0000, 0xff00, 0xff) }
+pub fn xrgb8888() -> Layout { Layout.new(0xff_0000, 0xff00, 0xff, bits: 32) }
+pub fn argb8888() -> Layout { Layout.new(0xff_0000, 0xff00, 0xff, 0xff00_0000) }
+pub fn abgr8888() -> Layout { Layout.new(0xff, 0xff00, 0xff_0000, 0xff00_0000) }
+pub fn argb2101010() -> Layout { Layout.new(0x3ff0_0000, 0xf_fc00, 0x3ff, 0xc000_0000) }
+
+pub fn argb16161616() -> Layout {
+  Layout.new(0xffff << 32, 0xffff << 16, 0xffff, 0xffff_0000_0000_0000)
+}
+
+// Returns a layout of the given size, with channels of these widths in any order, and with any
+// gaps.
+pub fn layout_with(edit rng: Rng, widths: [Int; 4], size: Int) -> Layout {
+  var order = [0, 1, 2, 3], masks = [u64(0); 4]
+  rng.shuffle(edit order)
+  var low = 0, spare = 8 * size - widths.sum()
+  for channel in order {
+    if widths[channel] == 0 { continue }
+    gap = rng.below(spare + 1)
+    masks[channel] = model.full(widths[channel]) << (low + gap)
+    low += gap + widths[channel]
+    spare -= gap
+  }
+
+  Layout.new(masks[0], masks[1], masks[2], masks[3], bits: 8 * size)
+}
+
+// Returns widths that fit in a pixel. They're often equal, missing, tiny or as large as can be.
+pub fn any_widths(edit rng: Rng, size: Int) -> [Int; 4] {
+  loop {
+    usual = 1 + rng.below(2 * size)
+    var widths = [0; 4], left = 8 * size
+    for edit width in widths {
+      wanted = [0, 1, usual, usual, usual, usual, rng.below(left + 1), left][rng.below(8)]
+      width = min(wanted, left)
+      left -= width
+    }
+
+    rng.shuffle(edit widths)
+    if widths.sum() > 0 { return widths }
+  }
+}
+
+pub fn layout_of_size(edit rng: Rng, size: Int) -> Layout {
+  widths = any_widths(edit rng, size)
+  layout_with(edit rng, widths, size)
+}
+
+pub fn any_layout(edit rng: Rng) -> Layout {
+  size = 1 + rng.below(8)
+  layout_of_size(edit rng, size)
+}
