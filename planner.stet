@@ -1,7 +1,13 @@
 // Works out the program for a pair of layouts.
 //
 // Each channel's top bit goes to the top of its target, which is all that narrowing needs once the
-// channel is rounded. Widening then fills the rest of the target with more copies of the channel.
+// channel is rounded. Widening then fills the rest of the target with more copies of the channel,
+// in two ways. A *move* takes one more copy from the source. A *repeat* shifts all the copies so
+// far down past themselves, and so doubles them. A channel's *route* is some moves, and then as
+// many repeats as it still needs.
+//
+// Moves of the same distance share a group, and so do repeats. So the best route for one channel
+// depends on the others, and the planner tries every combination.
 
 import ./bits { Width }
 import ./layout { Channel, Layout }
@@ -29,34 +35,103 @@ fn trip_of(channel: Channel, from: Layout, to: Layout) -> Trip? {
   Trip { from: try Field.of(from.mask(channel)), to: try Field.of(to.mask(channel)) }
 }
 
-// A shift, to the left if its distance is positive, and the bits that it fills.
+// A shift and the bits that it fills. It goes left if its distance is positive.
 data Step { distance: Int, mask: u64 }
 
-fn Trip.moves(self) -> List<Step> {
+data Route { moves: List<Step>, repeats: List<Step> }
+
+// Returns a route for each number of moves, from one up to as many as fill the target.
+fn Trip.routes(self) -> List<Route> {
+  List.filled_by(@to.width().ceil_div(@from.width()), i => @route(i + 1))
+}
+
+fn Trip.route(self, move_count: Int) -> Route {
   width = @from.width()
-  List.filled_by(@to.width().ceil_div(width), i => Step {
+  moves = List.filled_by(move_count, i => Step {
     distance: @to.high - i * width - @from.high,
     mask: @to.part(i * width, width),
   })
+
+  var repeats = List<Step>(), filled = move_count * width
+  while filled < @to.width() {
+    decreases @to.width() - filled
+
+    repeats.push(Step { distance: -filled, mask: @to.part(filled, filled) })
+    filled *= 2
+  }
+
+  Route { moves, repeats }
+}
+
+// The groups that some routes need, as a bit for each distance. Moves by 0 count as `rights`.
+data Cost { lefts: u64 = 0, rights: u64 = 0, repeats: u64 = 0 }
+
+fn Route.cost(self) -> Cost {
+  var cost = Cost {}
+  for move in @moves {
+    bit = u64(1) << move.distance.abs()
+    if move.distance > 0 { cost.lefts |= bit } else { cost.rights |= bit }
+  }
+
+  for repeat in @repeats { cost.repeats |= u64(1) << repeat.distance.abs() }
+  cost
+}
+
+fn Cost.union(self, other: Cost) -> Cost {
+  Cost {
+    lefts: @lefts | other.lefts,
+    rights: @rights | other.rights,
+    repeats: @repeats | other.repeats,
+  }
+}
+
+fn Cost.group_count(self) -> Int {
+  @lefts.count_ones() + @rights.count_ones() + @repeats.count_ones()
+}
+
+// Returns one route from each list, such that they need the fewest groups between them. The worst
+// case is four channels that go from 1 bit to 16, which have 65,536 combinations.
+fn cheapest(choices: [List<Route>]) -> List<Route> {
+  costs = choices.map(routes => routes.map(route => route.cost()))
+  var picks = List.filled(choices.size, 0), best = List<Int>(), fewest = Int.max_value()
+  var combinations = 1
+  for routes in choices { combinations *= routes.size }
+
+  for combination in 0..combinations {
+    // Each digit of the combination's number picks one channel's route.
+    var digits = combination, cost = Cost {}
+    for i, options in costs {
+      picks[i] = digits % options.size
+      digits /= options.size
+      cost = cost.union(options[picks[i]])
+    }
+
+    if cost.group_count() < fewest { (best, fewest) = (picks, cost.group_count()) }
+  }
+
+  List.filled_by(choices.size, i => choices[i][best[i]])
 }
 
 pub fn program_for(from: Layout, to: Layout) -> Program {
   trips = Channel.all.filter_map(channel => trip_of(channel, from, to))
-  moves = merged(trips.flat_map(trip => trip.moves()))
+  routes = cheapest(trips.map(trip => trip.routes()))
+  moves = merged(routes.flat_map(route => route.moves))
   Program {
     roundings: roundings_for(trips),
     fill: if from.alpha == 0 { to.alpha } else { 0 },
     stay: moves.first_where(move => move.distance == 0)?.mask else 0,
     lefts: moves.filter(move => move.distance > 0).map(group_of),
     rights: moves.filter(move => move.distance < 0).map(group_of),
+    repeats: merged(routes.flat_map(route => route.repeats)).map(group_of),
   }
 }
 
-// Returns one step for each distance, in rising order.
+// Returns one step for each distance. The shortest is first, since a repeat reads what the shorter
+// ones wrote.
 fn merged(steps: [Step]) -> List<Step> {
   var masks = Map<Int, u64>()
   for step in steps { masks.get_or_insert(step.distance, 0) |= step.mask }
-  masks.map((distance, mask) => Step { distance, mask }).sorted_by(step => step.distance)
+  masks.map((distance, mask) => Step { distance, mask }).sorted_by(step => step.distance.abs())
 }
 
 fn group_of(step: Step) -> Group { Group { distance: step.distance.abs(), mask: step.mask } }

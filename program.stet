@@ -15,9 +15,13 @@ pub data Program {
   stay: u64,
   lefts: List<Group>,
   rights: List<Group>,
+  // These shift the output itself to the right, to fill a wide channel with copies of its top.
+  repeats: List<Group>,
 }
 
-pub fn Program.group_count(self) -> Int { Int(@stay != 0) + @lefts.size + @rights.size }
+pub fn Program.group_count(self) -> Int {
+  Int(@stay != 0) + @lefts.size + @rights.size + @repeats.size
+}
 
 pub fn Program.run(self, source: u64) -> u64 {
   var word = source
@@ -26,5 +30,6 @@ pub fn Program.run(self, source: u64) -> u64 {
   var out = @fill | (word & @stay)
   for group in @lefts { out |= (word <<% group.distance) & group.mask }
   for group in @rights { out |= (word >> group.distance) & group.mask }
+  for group in @repeats { out |= (out >> group.distance) & group.mask }
   out
 }
