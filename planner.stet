@@ -10,7 +10,7 @@
 // depends on the others, and the planner tries every combination.
 
 import ./bits { Width }
-import ./layout { Channel, Layout }
+import ./layout { Channel, Layout, PixelSize }
 import ./program { Group, Program }
 import ./rounding { Rounding }
 
@@ -116,14 +116,27 @@ pub fn program_for(from: Layout, to: Layout) -> Program {
   trips = Channel.all.filter_map(channel => trip_of(channel, from, to))
   routes = cheapest(trips.map(trip => trip.routes()))
   moves = merged(routes.flat_map(route => route.moves))
+  repeats = merged(routes.flat_map(route => route.repeats))
+
+  // Multiplying one pixel's mask by the lowest bit of every slot copies it to all of them.
+  slot = slot_for(max(from.size, to.size))
+  slots = u64.max_value() / bits.span(0, 8 * slot)
   Program {
-    roundings: roundings_for(trips),
-    fill: if from.alpha == 0 { to.alpha } else { 0 },
-    stay: moves.first_where(move => move.distance == 0)?.mask else 0,
-    lefts: moves.filter(move => move.distance > 0).map(group_of),
-    rights: moves.filter(move => move.distance < 0).map(group_of),
-    repeats: merged(routes.flat_map(route => route.repeats)).map(group_of),
+    slot,
+    roundings: roundings_for(trips, slots),
+    fill: if from.alpha == 0 { to.alpha * slots } else { 0 },
+    stay: (moves.first_where(move => move.distance == 0)?.mask else 0) * slots,
+    lefts: groups_of(moves.filter(move => move.distance > 0), slots),
+    rights: groups_of(moves.filter(move => move.distance < 0), slots),
+    repeats: groups_of(repeats, slots),
   }
+}
+
+table slot_for(size: PixelSize) -> PixelSize {
+  1     => 1
+  2     => 2
+  3..=4 => 4
+  else  => 8
 }
 
 // Returns one step for each distance. The shortest is first, since a repeat reads what the shorter
@@ -134,15 +147,17 @@ fn merged(steps: [Step]) -> List<Step> {
   masks.map((distance, mask) => Step { distance, mask }).sorted_by(step => step.distance.abs())
 }
 
-fn group_of(step: Step) -> Group { Group { distance: step.distance.abs(), mask: step.mask } }
+fn groups_of(steps: [Step], slots: u64) -> List<Group> {
+  steps.map(step => Group { distance: step.distance.abs(), mask: step.mask * slots })
+}
 
 // Channels that go between the same two widths share a rounding.
-fn roundings_for(trips: [Trip]) -> List<Rounding> {
+fn roundings_for(trips: [Trip], slots: u64) -> List<Rounding> {
   var starts_by_widths = Map<(Width, Width), u64>()
   for trip in trips {
     if rounding.is_needed(trip.from.width(), trip.to.width()) {
       widths = (trip.from.width(), trip.to.width())
-      starts_by_widths.get_or_insert(widths, 0) |= u64(1) << trip.from.low
+      starts_by_widths.get_or_insert(widths, 0) |= slots << trip.from.low
     }
   }
 

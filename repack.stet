@@ -5,6 +5,7 @@
 
 pub module
 
+import ./bits
 import ./layout
 import ./planner
 import ./program { Program }
@@ -25,5 +26,10 @@ pub fn Plan.new(from: Layout, to: Layout) -> Plan {
 // are count as a group too.
 pub fn Plan.shift_groups(self) -> Int { @program.group_count() }
 
+// How many pixels the plan converts in each 64-bit word.
+pub fn Plan.pixels_per_word(self) -> Int { 8 / @program.slot }
+
 // Bits of `pixel` that are in none of the source's masks are ignored.
-pub fn Plan.convert_pixel(self, pixel: u64) -> u64 { @program.run(pixel) }
+pub fn Plan.convert_pixel(self, pixel: u64) -> u64 {
+  @program.run(pixel) & bits.span(0, 8 * @to.size)
+}

@@ -21,6 +21,13 @@ test "channels that move the same distance travel together" {
   expect Plan.new(samples.rgb565(), samples.argb8888()).shift_groups() == 5
 }
 
+test "small pixels are converted several to a word" {
+  expect Plan.new(samples.rgb332(), samples.rgb332()).pixels_per_word() == 8
+  expect Plan.new(samples.rgb332(), samples.rgb565()).pixels_per_word() == 4
+  expect Plan.new(samples.rgb888(), samples.rgb565()).pixels_per_word() == 2
+  expect Plan.new(samples.rgb565(), samples.argb16161616()).pixels_per_word() == 1
+}
+
 test "any pixel of any layout agrees with the plain version" (seed: Int, pixel: u64) {
   var rng = random.new(seed)
   for _ in 0..20 {
