@@ -122,6 +122,8 @@ pub fn program_for(from: Layout, to: Layout) -> Program {
   slot = slot_for(max(from.size, to.size))
   slots = u64.max_value() / bits.span(0, 8 * slot)
   Program {
+    source_size: from.size,
+    target_size: to.size,
     slot,
     roundings: roundings_for(trips, slots),
     fill: if from.alpha == 0 { to.alpha * slots } else { 0 },

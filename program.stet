@@ -14,6 +14,8 @@ inline fn Group.left(self, word: u64) -> u64 { (word <<% @distance) & @mask }
 inline fn Group.right(self, word: u64) -> u64 { (word >> @distance) & @mask }
 
 pub data Program {
+  source_size: PixelSize,
+  target_size: PixelSize,
   // The bytes in a slot: 1, 2, 4 or 8.
   slot: PixelSize,
   // The steps run in the order of the fields below.

@@ -9,11 +9,15 @@ import ./bits
 import ./layout
 import ./planner
 import ./program { Program }
+import ./tiling
 
 pub type Channel = layout.Channel
 pub type Layout = layout.Layout
 pub type LayoutError = layout.LayoutError
 pub type PixelSize = layout.PixelSize
+pub type Rows = tiling.Rows
+pub type RowsError = tiling.RowsError
+pub type Side = tiling.Side
 
 // How to convert from one layout to another. Make it once, and use it for any number of pictures.
 pub type Plan { pub readonly from: Layout, pub readonly to: Layout, program: Program }
@@ -32,4 +36,10 @@ pub fn Plan.pixels_per_word(self) -> Int { 8 / @program.slot }
 // Bits of `pixel` that are in none of the source's masks are ignored.
 pub fn Plan.convert_pixel(self, pixel: u64) -> u64 {
   @program.run(pixel) & bits.span(0, 8 * @to.size)
+}
+
+// Converts a picture from one buffer to another. It writes only the target's pixels, and not the
+// padding between its rows. If it fails, it has written nothing.
+pub fn Plan.convert_rows(self, source: [u8], edit target: [u8], rows: Rows) fails RowsError {
+  tiling.Job.new(@program, rows, source.size, target.size).convert(source, edit target)
 }

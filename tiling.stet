@@ -1,0 +1,130 @@
+// Converts pictures whose rows may be padded.
+//
+// A picture is cut into tiles that fit in a small scratch buffer. Each tile is spread into
+// slots there, converted, and packed into the target.
+
+import ./layout { PixelSize }
+import ./program { Program, block_size }
+import ./slots
+
+// A picture's size in pixels. A stride is the bytes from the start of one row to the start of the
+// next. Leave it out if the rows have no padding.
+pub data Rows {
+  width: Size,
+  height: Size,
+  source_stride: Size? = none,
+  target_stride: Size? = none,
+}
+
+pub type Side = source | target
+pub type RowsError = stride_too_short(Side) | buffer_too_short(Side)
+
+pub RowsError is Shown {
+  fn text(self) -> Text {
+    match self {
+      :stride_too_short(side) => "the {side.name} stride is less than a row of pixels"
+      :buffer_too_short(side) => "the {side.name} rows don't fit in their buffer"
+    }
+  }
+}
+
+// Where one side's pixels lie in its buffer.
+data Grid { size: PixelSize, stride: Int }
+
+fn Grid.offset(self, x: Int, y: Int) -> Int { y * @stride + x * @size }
+
+// Checks that the rows lie apart and inside the buffer. The last row needs no padding.
+fn checked_grid(rows: Rows, side: Side, size: PixelSize, buffer_size: Size) -> Grid {
+  row_size = rows.width * size
+  given_stride = if side == :source { rows.source_stride } else { rows.target_stride }
+  stride: Int = given_stride else row_size
+  if stride < row_size { fail RowsError.stride_too_short(side) }
+
+  is_empty = rows.width == 0 or rows.height == 0
+  if not is_empty and i128(rows.height - 1) * stride + row_size > buffer_size {
+    fail RowsError.buffer_too_short(side)
+  }
+
+  Grid { size, stride }
+}
+
+const scratch_size = 32 * block_size
+
+// Either part of one row, or several whole rows.
+data Tile { x: Int, y: Int, width: Int, height: Int }
+
+// A picture that has been checked against its buffers, and how it's cut into tiles.
+pub type Job {
+  program: read Program,
+  source: Grid,
+  target: Grid,
+  width: Int,
+  height: Int,
+  tile_width: Int,
+  tile_height: Int,
+}
+
+pub fn Job.new(program: Program, rows: Rows, source_bytes: Size, target_bytes: Size) -> Job {
+  from = checked_grid(rows, :source, program.source_size, source_bytes)
+  to = checked_grid(rows, :target, program.target_size, target_bytes)
+
+  // Rows with no padding on either side are one long row.
+  is_one_row = from.stride == rows.width * from.size and to.stride == rows.width * to.size
+  (width, height) = if is_one_row {
+    (rows.width * rows.height, 1)
+  } else {
+    (rows.width, rows.height)
+  }
+
+  capacity = scratch_size / program.slot
+  tile_width = width.clamp(1, capacity)
+  Job {
+    program,
+    source: from,
+    target: to,
+    width,
+    height,
+    tile_width,
+    tile_height: capacity / tile_width,
+  }
+}
+
+fn Job.tiles_across(self) -> Int { @width.ceil_div(@tile_width) }
+fn Job.tile_count(self) -> Int { @tiles_across() * @height.ceil_div(@tile_height) }
+
+// Tiles are numbered in the order that they lie in memory.
+fn Job.tile(self, number: Int) -> Tile {
+  x = number % @tiles_across() * @tile_width
+  y = number / @tiles_across() * @tile_height
+  Tile { x, y, width: min(@tile_width, @width - x), height: min(@tile_height, @height - y) }
+}
+
+// Reads a tile into the scratch buffer, and converts it there.
+fn Job.load(self, tile: Tile, source: [u8], edit scratch: [u8]) {
+  row_size = tile.width * @program.slot
+  for row in 0..tile.height {
+    at = @source.offset(tile.x, tile.y + row)
+    pixels = source[at..at + tile.width * @source.size]
+    slots.spread(pixels, @source.size, edit scratch.chunk(row, row_size), @program.slot)
+  }
+
+  @program.run_blocks(edit scratch[..(tile.height * row_size).round_up(block_size)])
+}
+
+fn Job.store(self, tile: Tile, scratch: [u8], edit target: [u8]) {
+  row_size = tile.width * @program.slot
+  for row in 0..tile.height {
+    at = @target.offset(tile.x, tile.y + row)
+    edit pixels = target[at..at + tile.width * @target.size]
+    slots.pack(scratch.chunk(row, row_size), @program.slot, edit pixels, @target.size)
+  }
+}
+
+pub fn Job.convert(self, source: [u8], edit target: [u8]) {
+  var scratch = [u8(0); scratch_size]
+  for number in 0..@tile_count() {
+    tile = @tile(number)
+    @load(tile, source, edit scratch)
+    @store(tile, scratch, edit target)
+  }
+}

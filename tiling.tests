@@ -1,0 +1,147 @@
+import random { Rng }
+
+import ./model
+import ./repack { Layout, Plan }
+import ./samples
+
+// Returns what `target` should hold once the picture has been converted into it.
+fn expected(plan: Plan, source: [u8], target: [u8], rows: Rows) -> List<u8> {
+  source_stride = rows.source_stride else (rows.width * plan.from.size)
+  target_stride = rows.target_stride else (rows.width * plan.to.size)
+  var out = copy target
+  for y in 0..rows.height {
+    for x in 0..rows.width {
+      (from, to) = (y * source_stride + x * plan.from.size, y * target_stride + x * plan.to.size)
+      pixel =
+        model.converted(source[from..from + plan.from.size].load_le64_padded(), plan.from, plan.to)
+      out[to..to + plan.to.size].copy_from(pixel.le_bytes()[..plan.to.size])
+    }
+  }
+
+  out
+}
+
+// Returns the fewest bytes that hold the rows.
+fn extent(rows: Rows, size: Int, stride: Size?) -> Int {
+  if rows.width == 0 or rows.height == 0 { return 0 }
+  (rows.height - 1) * (stride else (rows.width * size)) + rows.width * size
+}
+
+fn plan_between(edit rng: Rng, from_size: Int, to_size: Int) -> Plan {
+  from = samples.layout_of_size(edit rng, from_size)
+  to = samples.layout_of_size(edit rng, to_size)
+  Plan.new(from, to)
+}
+
+fn any_stride(edit rng: Rng, row_size: Int) -> Size? {
+  match rng.below(4) {
+    0 => none
+    1 => row_size + rng.below(9)
+    else => row_size + rng.below(4 * row_size + 1)
+  }
+}
+
+// Returns a picture of up to a few tiles, whose rows may be narrower or wider than one.
+fn any_rows(edit rng: Rng, plan: Plan) -> Rows {
+  capacity = scratch_size * plan.pixels_per_word() / 8
+  widths = [rng.below(4), rng.below(70), capacity - 1 + rng.below(3), rng.below(2 * capacity + 9)]
+  width = widths[rng.below(4)]
+  height = rng.below(3 + 2 * capacity / max(width, 1))
+  source_stride = any_stride(edit rng, width * plan.from.size)
+  target_stride = any_stride(edit rng, width * plan.to.size)
+  Rows { width, height, source_stride, target_stride }
+}
+
+fn expect_converted(edit rng: Rng, plan: Plan, rows: Rows) {
+  source = rng.bytes(extent(rows, plan.from.size, rows.source_stride))
+  spare = 9 * rng.below(2)
+  var target = rng.bytes(extent(rows, plan.to.size, rows.target_stride) + spare)
+  wanted = expected(plan, source, target, rows)
+  plan.convert_rows(source, edit target, rows)
+  expect target == wanted
+}
+
+test "padded rows, worked by hand" {
+  var target = [u8(7); 10]
+  rows = Rows { width: 1, height: 2, source_stride: 3, target_stride: 6 }
+  Plan.new(samples.rgb565(), samples.argb8888())
+    .convert_rows([0, 0xf8, 9, 0x1f, 0], edit target, rows)
+  expect target == [0, 0, 255, 255, 7, 7, 255, 0, 0, 255]
+}
+
+test "every pair of pixel sizes agrees with the plain version" {
+  var rng = random.new(1)
+  for from_size in 1..=8 {
+    for to_size in 1..=8 {
+      plan = plan_between(edit rng, from_size, to_size)
+      for width in [1, 33, 131] {
+        expect_converted(edit rng, plan, Rows { width, height: 3, target_stride: 8 * width + 1 })
+      }
+    }
+  }
+}
+
+test "any picture agrees with the plain version, and its padding is left alone" (seed: Int) {
+  var rng = random.new(seed)
+  (from_size, to_size) = (1 + rng.below(8), 1 + rng.below(8))
+  plan = plan_between(edit rng, from_size, to_size)
+  rows = any_rows(edit rng, plan)
+  expect_converted(edit rng, plan, rows)
+}
+
+test "rows that overlap or don't fit are refused, and nothing is written" {
+  plan = Plan.new(samples.rgb565(), samples.argb8888())
+  source = [u8(0); 12]
+  var target = [u8(7); 24]
+  rows = Rows { width: 3, height: 2 }
+  expect plan.convert_rows(source, edit target, Rows {
+    ..rows,
+    source_stride: 5,
+  }) fails :stride_too_short(:source)
+
+  expect plan.convert_rows(source, edit target, Rows {
+    ..rows,
+    target_stride: 11,
+  }) fails :stride_too_short(:target)
+
+  expect plan.convert_rows(source[..11], edit target, rows) fails :buffer_too_short(:source)
+  expect plan.convert_rows(source, edit target[..23], rows) fails :buffer_too_short(:target)
+  expect plan.convert_rows(source, edit target, Rows {
+    ..rows,
+    target_stride: 13,
+  }) fails :buffer_too_short(:target)
+
+  expect target == [u8(7); 24]
+
+  expect "{RowsError.stride_too_short(:source)}" == "the source stride is less than a row of pixels"
+  expect "{RowsError.buffer_too_short(:target)}" == "the target rows don't fit in their buffer"
+}
+
+test "enormous sizes are refused unless the picture is empty" {
+  plan = Plan.new(samples.argb16161616(), samples.argb16161616())
+  huge = 1 << 56
+  var target = [u8(0); 8]
+  source = [u8(1); 8]
+  expect plan.convert_rows(source, edit target, Rows {
+    width: huge,
+    height: huge,
+  }) fails :buffer_too_short(:source)
+
+  expect plan.convert_rows(source, edit target, Rows { width: huge, height: 0 }) succeeds
+  expect plan.convert_rows(source, edit target, Rows {
+    width: 0,
+    height: huge,
+    source_stride: huge,
+  }) succeeds
+
+  expect target == [u8(0); 8]
+
+  plan.convert_rows(source, edit target, Rows {
+    width: 1,
+    height: 1,
+    source_stride: huge,
+    target_stride: huge,
+  })
+
+  expect target == source
+}
