@@ -43,3 +43,10 @@ pub fn Plan.convert_pixel(self, pixel: u64) -> u64 {
 pub fn Plan.convert_rows(self, source: [u8], edit target: [u8], rows: Rows) fails RowsError {
   tiling.Job.new(@program, rows, source.size, target.size).convert(source, edit target)
 }
+
+// Converts a picture within one buffer. The source and the target both start at its first byte, and
+// may have any sizes and strides, as long as each fits. Bytes that aren't the target's pixels keep
+// their old values. If it fails, it has written nothing.
+pub fn Plan.convert_in_place(self, edit bytes: [u8], rows: Rows) fails RowsError {
+  tiling.Job.new(@program, rows, bytes.size, bytes.size).convert_in_place(edit bytes)
+}

@@ -128,3 +128,31 @@ pub fn Job.convert(self, source: [u8], edit target: [u8]) {
     @store(tile, scratch, edit target)
   }
 }
+
+// Whether the tile's target reaches past the end of its source.
+fn Job.overruns(self, tile: Tile) -> Bool {
+  (x, y) = (tile.x + tile.width, tile.y + tile.height - 1)
+  @target.offset(x, y) > @source.offset(x, y)
+}
+
+// No tile may be written over one that's still to be read. The tiles lie in the same order on both
+// sides, so that takes two passes, whatever the sizes and strides are:
+// - A tile that doesn't overrun can't reach a later source. Those go first, from the front.
+// - A tile that overruns has all later targets past its source. Those go last, from the back.
+pub fn Job.convert_in_place(self, edit bytes: [u8]) {
+  var scratch = [u8(0); scratch_size]
+  for number in 0..@tile_count() {
+    tile = @tile(number)
+    if not @overruns(tile) { @replace(tile, edit bytes, edit scratch) }
+  }
+
+  for number in reverse 0..@tile_count() {
+    tile = @tile(number)
+    if @overruns(tile) { @replace(tile, edit bytes, edit scratch) }
+  }
+}
+
+fn Job.replace(self, tile: Tile, edit bytes: [u8], edit scratch: [u8]) {
+  @load(tile, bytes, edit scratch)
+  @store(tile, scratch, edit bytes)
+}

@@ -145,3 +145,47 @@ test "enormous sizes are refused unless the picture is empty" {
 
   expect target == source
 }
+
+fn expect_converted_in_place(edit rng: Rng, plan: Plan, rows: Rows) {
+  source_bytes = extent(rows, plan.from.size, rows.source_stride)
+  var bytes = rng.bytes(max(source_bytes, extent(rows, plan.to.size, rows.target_stride)))
+  wanted = expected(plan, bytes, bytes, rows)
+  plan.convert_in_place(edit bytes, rows)
+  expect bytes == wanted
+}
+
+test "any picture comes out the same in place" (seed: Int) {
+  var rng = random.new(seed)
+  (from_size, to_size) = (1 + rng.below(8), 1 + rng.below(8))
+  plan = plan_between(edit rng, from_size, to_size)
+  rows = any_rows(edit rng, plan)
+  expect_converted_in_place(edit rng, plan, rows)
+}
+
+// Where the pixels grow and the stride shrinks, or the reverse, neither direction is safe by
+// itself.
+test "in place, pixels and strides can each grow or shrink" {
+  var rng = random.new(1)
+  (small, large) = (samples.rgb565(), samples.argb8888())
+  plan = if each(true, false) { Plan.new(small, large) } else { Plan.new(large, small) }
+  width = scratch_size * 3 / 4
+  padding = each(0, 1, 1000)
+  (tight, loose) = (4 * width, 4 * width + padding)
+  for (source_stride, target_stride) in [(tight, loose), (loose, tight)] {
+    expect_converted_in_place(edit rng, plan, Rows {
+      width,
+      height: 4,
+      source_stride,
+      target_stride,
+    })
+  }
+}
+
+test "a picture that won't fit in place is refused, and left as it was" {
+  var bytes = [u8(7); 23]
+  rows = Rows { width: 3, height: 2 }
+  (small, large) = (samples.rgb565(), samples.argb8888())
+  expect Plan.new(small, large).convert_in_place(edit bytes, rows) fails :buffer_too_short(:target)
+  expect Plan.new(large, small).convert_in_place(edit bytes, rows) fails :buffer_too_short(:source)
+  expect bytes == [u8(7); 23]
+}
