@@ -1,0 +1,64 @@
+// Times the package and its rivals on the same pictures.
+
+import random
+import repack { Layout, Plan, Rows }
+
+import ./by_channel { ByChannel }
+
+pub data Pair { name: Text, from: Layout, to: Layout }
+
+pub fn pairs() -> List<Pair> {
+  rgb332 = Layout.new(0xe0, 0x1c, 0x03)
+  rgb565 = Layout.new(0xf800, 0x07e0, 0x001f)
+  argb1555 = Layout.new(0x7c00, 0x03e0, 0x001f, 0x8000)
+  argb4444 = Layout.new(0x0f00, 0x00f0, 0x000f, 0xf000)
+  rgb888 = Layout.new(0xff_0000, 0xff00, 0xff)
+  argb8888 = Layout.new(0xff_0000, 0xff00, 0xff, 0xff00_0000)
+  abgr8888 = Layout.new(0xff, 0xff00, 0xff_0000, 0xff00_0000)
+  argb2101010 = Layout.new(0x3ff0_0000, 0xf_fc00, 0x3ff, 0xc000_0000)
+  [
+    Pair { name: "RGB332 to RGB565", from: rgb332, to: rgb565 },
+    Pair { name: "RGB565 to ARGB1555", from: rgb565, to: argb1555 },
+    Pair { name: "RGB565 to ARGB8888", from: rgb565, to: argb8888 },
+    Pair { name: "ARGB1555 to ARGB8888", from: argb1555, to: argb8888 },
+    Pair { name: "RGB888 to ARGB8888", from: rgb888, to: argb8888 },
+    Pair { name: "ARGB8888 to ABGR8888", from: argb8888, to: abgr8888 },
+    Pair { name: "ARGB8888 to RGB565", from: argb8888, to: rgb565 },
+    Pair { name: "ARGB8888 to ARGB4444", from: argb8888, to: argb4444 },
+    Pair { name: "ARGB2101010 to ARGB8888", from: argb2101010, to: argb8888 },
+  ]
+}
+
+// Nanoseconds a pixel, in each one's best round.
+pub data Times { planned: F64, by_channel: F64, by_channel_with_vectors: F64 }
+
+// The three take turns, so that a busy moment on the machine slows them all.
+pub fn race(pair: Pair, width: Size, height: Size, rounds: Int) -> Times {
+  (plan, rival) = (Plan.new(pair.from, pair.to), ByChannel.new(pair.from, pair.to))
+  count = width * height
+  var rng = random.new(1)
+  source = rng.bytes(count * pair.from.size)
+  var ours = List.filled(count * pair.to.size, u8(0))
+  var plain = copy ours, vector = copy ours
+
+  var best = [F64.infinity(); 3]
+  for _ in 0..rounds {
+    keep_best(edit best[0], () => plan.convert_rows(source, edit ours, Rows { width, height }))
+    keep_best(edit best[1], () => rival.convert(source, edit plain))
+    keep_best(edit best[2], () => rival.convert_with_vectors(source, edit vector))
+  }
+
+  if ours != plain or ours != vector { panic("the package and its rivals disagree") }
+  scale = 1e9 / F64(count)
+  Times {
+    planned: best[0] * scale,
+    by_channel: best[1] * scale,
+    by_channel_with_vectors: best[2] * scale,
+  }
+}
+
+fn keep_best<E>(edit best_seconds: F64, work: fn() fails E) fails E {
+  start = Clock.monotonic()
+  work()
+  best_seconds = min(best_seconds, (Clock.monotonic() - start).float_seconds())
+}
