@@ -1,11 +1,11 @@
 // Converts pictures whose rows may be padded.
 //
-// A picture is cut into tiles that fit in a small scratch buffer. Each tile is spread into
-// slots there, converted, and packed into the target.
+// Where it can, each row goes straight from the source to the target. Rows that are narrower than a
+// block, or that are converted in place, are cut into tiles and copied to a small buffer first.
 
+import ./blocks { block_size }
 import ./layout { PixelSize }
-import ./program { Program, block_size }
-import ./slots
+import ./program { Program }
 
 // A picture's size in pixels. A stride is the bytes from the start of one row to the start of the
 // next. Leave it out if the rows have no padding.
@@ -48,7 +48,13 @@ fn checked_grid(rows: Rows, side: Side, size: PixelSize, buffer_size: Size) -> G
   Grid { size, stride }
 }
 
-const scratch_size = 32 * block_size
+const scratch_size = 16 * block_size
+
+// A tile's pixels before and after they're converted, with no padding.
+data Scratch {
+  before: [u8; scratch_size] = [0; scratch_size],
+  after: [u8; scratch_size] = [0; scratch_size],
+}
 
 // Either part of one row, or several whole rows.
 data Tile { x: Int, y: Int, width: Int, height: Int }
@@ -99,33 +105,60 @@ fn Job.tile(self, number: Int) -> Tile {
   Tile { x, y, width: min(@tile_width, @width - x), height: min(@tile_height, @height - y) }
 }
 
-// Reads a tile into the scratch buffer, and converts it there.
-fn Job.load(self, tile: Tile, source: [u8], edit scratch: [u8]) {
-  row_size = tile.width * @program.slot
+fn Job.load(self, tile: Tile, source: [u8], edit scratch: Scratch) {
+  row_size = tile.width * @source.size
   for row in 0..tile.height {
     at = @source.offset(tile.x, tile.y + row)
-    pixels = source[at..at + tile.width * @source.size]
-    slots.spread(pixels, @source.size, edit scratch.chunk(row, row_size), @program.slot)
+    scratch.before.chunk(row, row_size).copy_from(source[at..at + row_size])
   }
-
-  @program.run_blocks(edit scratch[..(tile.height * row_size).round_up(block_size)])
 }
 
-fn Job.store(self, tile: Tile, scratch: [u8], edit target: [u8]) {
-  row_size = tile.width * @program.slot
+// Converts the tile that was just loaded, and writes it to the target.
+fn Job.store(self, tile: Tile, edit scratch: Scratch, edit target: [u8]) {
+  per_block = blocks.pixel_count(@program)
+  if tile.width >= per_block {
+    for row in 0..tile.height {
+      pixels = scratch.before.chunk(row, tile.width * @source.size)
+      blocks.convert(
+        @program,
+        pixels,
+        edit target[@target.offset(tile.x, tile.y + row)..],
+        tile.width,
+      )
+    }
+
+    return
+  }
+
+  // Narrow rows share blocks. If they don't fill even one, the rest of it is converted and ignored.
+  blocks.convert(
+    @program,
+    scratch.before,
+    edit scratch.after,
+    max(tile.width * tile.height, per_block),
+  )
+  row_size = tile.width * @target.size
   for row in 0..tile.height {
     at = @target.offset(tile.x, tile.y + row)
-    edit pixels = target[at..at + tile.width * @target.size]
-    slots.pack(scratch.chunk(row, row_size), @program.slot, edit pixels, @target.size)
+    target[at..at + row_size].copy_from(scratch.after.chunk(row, row_size))
   }
 }
 
 pub fn Job.convert(self, source: [u8], edit target: [u8]) {
-  var scratch = [u8(0); scratch_size]
+  if @width >= blocks.pixel_count(@program) {
+    for y in 0..@height {
+      (from, to) = (@source.offset(0, y), @target.offset(0, y))
+      blocks.convert(@program, source[from..], edit target[to..], @width)
+    }
+
+    return
+  }
+
+  var scratch = Scratch {}
   for number in 0..@tile_count() {
     tile = @tile(number)
     @load(tile, source, edit scratch)
-    @store(tile, scratch, edit target)
+    @store(tile, edit scratch, edit target)
   }
 }
 
@@ -140,7 +173,7 @@ fn Job.overruns(self, tile: Tile) -> Bool {
 // - A tile that doesn't overrun can't reach a later source. Those go first, from the front.
 // - A tile that overruns has all later targets past its source. Those go last, from the back.
 pub fn Job.convert_in_place(self, edit bytes: [u8]) {
-  var scratch = [u8(0); scratch_size]
+  var scratch = Scratch {}
   for number in 0..@tile_count() {
     tile = @tile(number)
     if not @overruns(tile) { @replace(tile, edit bytes, edit scratch) }
@@ -152,7 +185,7 @@ pub fn Job.convert_in_place(self, edit bytes: [u8]) {
   }
 }
 
-fn Job.replace(self, tile: Tile, edit bytes: [u8], edit scratch: [u8]) {
+fn Job.replace(self, tile: Tile, edit bytes: [u8], edit scratch: Scratch) {
   @load(tile, bytes, edit scratch)
-  @store(tile, scratch, edit bytes)
+  @store(tile, edit scratch, edit bytes)
 }

@@ -74,7 +74,7 @@ test "every pair of pixel sizes agrees with the plain version" {
   for from_size in 1..=8 {
     for to_size in 1..=8 {
       plan = plan_between(edit rng, from_size, to_size)
-      for width in [1, 33, 131] {
+      for width in [1, 33, 131, 259] {
         expect_converted(edit rng, plan, Rows { width, height: 3, target_stride: 8 * width + 1 })
       }
     }

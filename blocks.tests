@@ -12,11 +12,12 @@ test "each slot of a block is converted as if it were alone" (seed: Int) {
   to = samples.layout_of_size(edit rng, to_size)
   program = planner.program_for(from, to)
 
-  before = rng.bytes(2 * block_size)
-  var after = copy before
-  program.run_blocks(edit after)
-  for at in 0..before.size by program.slot {
-    source = before[at..at + program.slot].load_le64_padded()
-    expect after[at..at + program.slot].load_le64_padded() == model.converted(source, from, to)
+  count = pixel_count(program) + each(0, 1, pixel_count(program))
+  source = rng.bytes(count * from_size)
+  var target = rng.bytes(count * to_size)
+  convert(program, source, edit target, count)
+  for i in 0..count {
+    pixel = source.chunk(i, from_size).load_le64_padded()
+    expect target.chunk(i, to_size).load_le64_padded() == model.converted(pixel, from, to)
   }
 }
