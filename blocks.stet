@@ -13,6 +13,10 @@ const lanes = vector_size / 8
 const vectors = 4
 pub const block_size = vectors * vector_size
 
+// Asking for memory this many bytes ahead speeds up pictures that don't fit in the cache.
+const prefetch_distance = 2048
+const cache_line_size = 64
+
 type Block = [[u64; lanes]; vectors]
 
 // How many pixels a block holds.
@@ -26,6 +30,11 @@ pub simd fn convert(program: Program, source: [u8], edit target: [u8], count: Si
   for next in 0..count by per_block {
     // The last block overlaps the one before it, so that there are no odd pixels left over.
     first = min(next, count - per_block)
+    for line in 0..block_size by cache_line_size {
+      source.prefetch(first * program.source_size + prefetch_distance + line)
+      target.prefetch(first * program.target_size + prefetch_distance + line)
+    }
+
     var words: Block = [[0; lanes]; vectors], out: Block = [[0; lanes]; vectors]
     load(source[first * program.source_size..], program.source_size, program.slot, edit words)
     run(program, edit words, edit out)
