@@ -6,7 +6,7 @@
 import ./layout { PixelSize }
 import ./program { Program }
 
-// A block is four vectors of 64 bytes. With AVX2 that's twice as many registers, and times the same
+// A block is four vectors of 64 bytes. With AVX2 some of it spills to the stack, but it's as fast
 // as a smaller block.
 const vector_size = 64
 const lanes = vector_size / 8
@@ -25,6 +25,7 @@ pub fn pixel_count(program: Program) -> Size { block_size / program.slot }
 // Converts the first `count` pixels, which have to fill at least one block.
 pub simd fn convert(program: Program, source: [u8], edit target: [u8], count: Size) {
   require count >= pixel_count(program)
+  require source.size >= count * program.source_size, target.size >= count * program.target_size
 
   per_block = pixel_count(program)
   for next in 0..count by per_block {

@@ -45,7 +45,7 @@ fn Trip.routes(self) -> List<Route> {
   List.filled_by(@to.width().ceil_div(@from.width()), i => @route(i + 1))
 }
 
-fn Trip.route(self, move_count: Int) -> Route {
+fn Trip.route(self, move_count: Width) -> Route {
   width = @from.width()
   moves = List.filled_by(move_count, i => Step {
     distance: @to.high - i * width - @from.high,

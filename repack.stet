@@ -21,6 +21,7 @@ pub type Side = tiling.Side
 
 // How to convert from one layout to another. Make it once, and use it for any number of pictures.
 pub type Plan { pub readonly from: Layout, pub readonly to: Layout, program: Program }
+  where program.source_size == from.size and program.target_size == to.size
 
 pub fn Plan.new(from: Layout, to: Layout) -> Plan {
   Plan { from, to, program: planner.program_for(from, to) }
@@ -41,6 +42,12 @@ pub fn Plan.convert_pixel(self, pixel: u64) -> u64 {
 // Converts a picture from one buffer to another. It writes only the target's pixels, and not the
 // padding between its rows. If it fails, it has written nothing.
 pub fn Plan.convert_rows(self, source: [u8], edit target: [u8], rows: Rows) fails RowsError {
+  claim succeeds
+    == (fits(rows, rows.source_stride, @from.size, source.size)
+      and fits(rows, rows.target_stride, @to.size, target.size))
+  claim if fails { target == old target }
+  claim never allocates
+
   tiling.Job.new(@program, rows, source.size, target.size).convert(source, edit target)
 }
 
@@ -48,5 +55,18 @@ pub fn Plan.convert_rows(self, source: [u8], edit target: [u8], rows: Rows) fail
 // may have any sizes and strides, as long as each fits. Bytes that aren't the target's pixels keep
 // their old values. If it fails, it has written nothing.
 pub fn Plan.convert_in_place(self, edit bytes: [u8], rows: Rows) fails RowsError {
+  claim succeeds
+    == (fits(rows, rows.source_stride, @from.size, (old bytes).size)
+      and fits(rows, rows.target_stride, @to.size, (old bytes).size))
+  claim if fails { bytes == old bytes }
+  claim never allocates
+
   tiling.Job.new(@program, rows, bytes.size, bytes.size).convert_in_place(edit bytes)
+}
+
+// Whether a stride has room for a row, and the last pixel, if there is one, ends inside the buffer.
+spec fn fits(rows: Rows, given_stride: Size?, pixel_size: Int, buffer_size: Int) -> Bool {
+  stride = given_stride else (rows.width * pixel_size)
+  end = (rows.height - 1) * stride + rows.width * pixel_size
+  stride >= rows.width * pixel_size and (rows.width == 0 or rows.height == 0 or end <= buffer_size)
 }

@@ -189,3 +189,16 @@ test "a picture that won't fit in place is refused, and left as it was" {
   expect Plan.new(large, small).convert_in_place(edit bytes, rows) fails :buffer_too_short(:source)
   expect bytes == [u8(7); 23]
 }
+
+// The claims on these calls say which rows are accepted, but not that the call returns.
+test "no size or stride makes a conversion panic" (rows: Rows, size: u8) {
+  plan = Plan.new(samples.rgb565(), samples.rgb888())
+  source = List.filled(8 * Int(size), u8(0xff))
+  var target = List.filled(source.size, u8(0)), bytes = copy source
+  plan.convert_rows(source, edit target, rows) catch _ {
+    expect plan.convert_in_place(edit bytes, rows) fails _
+    return
+  }
+
+  expect plan.convert_in_place(edit bytes, rows) succeeds
+}
