@@ -119,24 +119,16 @@ fn Job.store(self, tile: Tile, edit scratch: Scratch, edit target: [u8]) {
   if tile.width >= per_block {
     for row in 0..tile.height {
       pixels = scratch.before.chunk(row, tile.width * @source.size)
-      blocks.convert(
-        @program,
-        pixels,
-        edit target[@target.offset(tile.x, tile.y + row)..],
-        tile.width,
-      )
+      at = @target.offset(tile.x, tile.y + row)
+      blocks.convert(@program, pixels, edit target[at..], tile.width)
     }
 
     return
   }
 
   // Narrow rows share blocks. If they don't fill even one, the rest of it is converted and ignored.
-  blocks.convert(
-    @program,
-    scratch.before,
-    edit scratch.after,
-    max(tile.width * tile.height, per_block),
-  )
+  count = max(tile.width * tile.height, per_block)
+  blocks.convert(@program, scratch.before, edit scratch.after, count)
   row_size = tile.width * @target.size
   for row in 0..tile.height {
     at = @target.offset(tile.x, tile.y + row)
