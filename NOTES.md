@@ -22,3 +22,6 @@
 ## Other rules
 - A layout with no channels at all is refused as broken.
 - Gray can't be given as three equal masks, since they overlap. Give it as one channel.
+- A stride has to be at least a row of pixels, even if the picture has one row or none.
+- A picture with no pixels needs no bytes, and converting it does nothing.
+- Rows run from the top down, so a stride can't be negative.

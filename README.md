@@ -1,2 +1,74 @@
 # repack
-Converts between packed pixel layouts that are described by their channel masks.
+A Stet package that converts between packed pixel layouts, given their channel masks. For each pair
+of layouts it plans a few shifts and masks, and runs them on several pixels to a word.
+
+Add it to a project with `stet add PATH_TO_THIS_FOLDER graphics/repack`.
+
+```stet
+import graphics/repack { Layout, Plan, Rows }
+
+fn main() {
+  rgb565 = Layout.new(0xf800, 0x07e0, 0x001f)
+  argb8888 = Layout.new(0xff_0000, 0xff00, 0xff, 0xff00_0000)
+  plan = Plan.new(rgb565, argb8888)
+  Console.print(plan.convert_pixel(0xf800).hex(8))  // ffff0000
+
+  // 100 x 50 pixels, in rows that are padded to 256 bytes.
+  source = List.filled(50 * 256, u8(0xff))
+  var target = List.filled(100 * 50 * 4, u8(0))
+  plan.convert_rows(source, edit target, Rows { width: 100, height: 50, source_stride: 256 })
+  Plan.new(argb8888, rgb565).convert_in_place(edit target, Rows { width: 100, height: 50 })
+}
+```
+
+There's a longer example in demo/. Build and run it with `stet build demo/main.stet -o tmp/demo && tmp/demo`.
+
+## What it does
+- **Layouts.** `Layout.new` takes the red, green, blue and alpha masks, with 0 for a channel that's
+  missing. A pixel is 1 to 8 bytes, little-endian. It's the fewest bytes that hold the masks, so
+  **give `bits: 32` for XRGB8888** and others with a spare top byte. Masks that overlap, have a gap
+  or reach outside the pixel fail with a `LayoutError`.
+- **Channels.** A channel is widened by repeating its bits, and narrowed to the nearest value. A
+  missing opacity is read as fully opaque, and a missing color as 0. A channel that the target
+  lacks is dropped, with no blending. Spare bits are ignored in the source, and 0 in the target.
+- **Rows.** Strides are in bytes, and the last row needs no padding. Only the target's pixels are
+  written. Rows that don't fit fail with a `RowsError`.
+- **In place.** Both pictures start at the buffer's first byte. Pixels and strides can each grow or
+  shrink, as long as the buffer is long enough for either picture.
+
+## How it plans
+Bits that move the same distance form a *shift group*, which costs one shift and one mask. A widened
+channel can take each extra copy from the source, or double the copies that it has so far. The
+planner tries every combination of those for the four channels, and keeps the one with the fewest
+groups, which `plan.shift_groups()` reports. Channels are rounded where they lie, before they move,
+and share that step if they go between the same widths (rounding.stet).
+
+## Speed
+`stet build bench/main.stet -o tmp/bench && tmp/bench` times nine common pairs against two ways of
+unpacking each channel separately. On one core of a Xeon with AVX-512:
+
+| Picture | ns a pixel | Against the usual loop | Against a vectorized loop for each pair of sizes |
+|-|-|-|-|
+| 256 x 256 | 0.06 to 0.27 | 14 to 72 times as fast | 2 to 10 times |
+| 256 x 256, with only AVX2 | 0.06 to 0.46 | 8 to 52 times | 1.1 to 9 times |
+| 7680 x 4320, where memory is the limit | 0.3 to 0.9 | 6 to 10 times | 1.2 to 2.3 times |
+
+The rivals use AVX2 at most. The gain needs an optimized build, and a development build has none. A
+plan usually takes under a microsecond to make, and about a millisecond at worst.
+
+## What's proved and what's tested
+Proved:
+- `Layout.new` never panics, and keeps the masks that it's given. It succeeds exactly when some mask
+  isn't empty, no two overlap, each is one run of bits, and all lie in a pixel of 1 to 8 whole bytes.
+- A conversion of rows that returns was refused exactly if a stride is less than a row, or the rows
+  don't fit in their buffer. A refusal changes no byte.
+- Converting rows never allocates.
+
+Only tested, against the plain version in model.tests and on generated layouts:
+- Every converted value: the round trip, full brightness, missing opacity and exact rounding. The
+  tests cover every pair of channel widths up to 64 bits.
+- Rows give each pixel what it gets alone and leave their padding as it was, in place too.
+- No combination of the planner's choices has fewer shift groups than its plan.
+- Planning and converting don't panic. Indexes that aren't proved are checked at run time.
+- The optimized build gives the same pixels, for every pair of sizes and on an 8K picture. At
+  256 x 256, it's at least three times as fast as the usual loop (test/optimized.sh).
