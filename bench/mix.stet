@@ -1,0 +1,133 @@
+// Times a graphics program's mix of conversions, which has about as many pixels in each of three
+// parts: whole frames, textures in place, and small rectangles from one frame into another.
+//
+// Its argument is how many rounds to run. The checksum goes to standard output and the times to
+// standard error, so that `stet profile` can compare two builds.
+
+import io
+import random { Rng }
+import repack { Layout, Plan, Rows }
+
+const frame_width = 1920
+const frame_height = 1080
+const texture_side = 512
+const texture_count = 8
+const largest_pixel = 8
+
+// Both ways between ARGB8888 and each of the others.
+fn plans() -> List<Plan> {
+  argb8888 = Layout.new(0xff_0000, 0xff00, 0xff, 0xff00_0000)
+  others = [
+    Layout.new(0xf800, 0x07e0, 0x001f),
+    Layout.new(0x7c00, 0x03e0, 0x001f, 0x8000),
+    Layout.new(0x0f00, 0x00f0, 0x000f, 0xf000),
+    Layout.new(0xff_0000, 0xff00, 0xff),
+    Layout.new(0xff, 0xff00, 0xff_0000, 0xff00_0000),
+    Layout.new(0x3ff0_0000, 0xf_fc00, 0x3ff, 0xc000_0000),
+    Layout.new(0xffff, 0xffff << 16, 0xffff << 32, 0xffff_0000_0000_0000),
+  ]
+  others.flat_map(other => [Plan.new(argb8888, other), Plan.new(other, argb8888)])
+}
+
+fn frame_stride(layout: Layout) -> Size { (frame_width * layout.size).round_up(256) }
+
+// A rectangle of the frames' pixels, with the frames' strides.
+fn frame_rows(plan: Plan, width: Size, height: Size) -> Rows {
+  Rows {
+    width,
+    height,
+    source_stride: frame_stride(plan.from),
+    target_stride: frame_stride(plan.to),
+  }
+}
+
+// Each part returns how many pixels it converted.
+fn convert_frame(plan: Plan, source: [u8], edit target: [u8]) -> Int {
+  plan.convert_rows(source, edit target, frame_rows(plan, frame_width, frame_height))
+  frame_width * frame_height
+}
+
+fn convert_textures(plan: Plan, edit textures: [List<u8>]) -> Int {
+  for edit texture in textures {
+    plan.convert_in_place(edit texture, Rows { width: texture_side, height: texture_side })
+  }
+
+  textures.size * texture_side * texture_side
+}
+
+fn convert_sprites(plan: Plan, source: [u8], edit target: [u8], edit rng: Rng) -> Int {
+  var pixels = 0
+  while pixels < frame_width * frame_height {
+    (width, height) = (8 + rng.below(193), 8 + rng.below(193))
+    from = any_corner(edit rng, plan.from, width, height)
+    to = any_corner(edit rng, plan.to, width, height)
+    plan.convert_rows(source[from..], edit target[to..], frame_rows(plan, width, height))
+    pixels += width * height
+  }
+
+  pixels
+}
+
+// Returns the offset of a rectangle that lies anywhere in a frame.
+fn any_corner(edit rng: Rng, layout: Layout, width: Int, height: Int) -> Int {
+  (x, y) = (rng.below(frame_width - width + 1), rng.below(frame_height - height + 1))
+  y * frame_stride(layout) + x * layout.size
+}
+
+data Tally { seconds: F64 = 0.0, pixels: Int = 0 }
+
+fn Tally.time<E>(edit self, part: fn() -> Int fails E) fails E {
+  start = Clock.monotonic()
+  @pixels += part()
+  @seconds += (Clock.monotonic() - start).float_seconds()
+}
+
+fn Tally.ns_a_pixel(self) -> Text { (@seconds * 1e9 / F64(@pixels)).to_fixed(3).pad_start(10) }
+
+// Samples a buffer, since reading all of it would take as long as converting it.
+fn checksum(start: u64, bytes: [u8]) -> u64 {
+  var sum = start
+  for at in 0..bytes.size - 8 by 65_521 { sum = sum *% 31 +% bytes.load_le64(at) }
+  sum
+}
+
+fn main() {
+  rounds = Env.args().first()?.to_int() else 200
+  all_plans = plans()
+  var rng = random.new(1), sum = u64(0)
+  source = rng.bytes(frame_width * frame_height * largest_pixel)
+  var target = List.filled(source.size, u8(0))
+  var textures = List<List<u8>>()
+  for _ in 0..texture_count {
+    textures.push(rng.bytes(texture_side * texture_side * largest_pixel))
+  }
+
+  var tallies = List.filled(all_plans.size, [Tally {}; 3])
+  for _ in 0..rounds {
+    for i, plan in all_plans {
+      tallies[i][0].time(() => convert_frame(plan, source, edit target))
+      tallies[i][1].time(() => convert_textures(plan, edit textures))
+      tallies[i][2].time(() => convert_sprites(plan, source, edit target, edit rng))
+      sum = checksum(checksum(sum, target), textures[i % texture_count])
+    }
+  }
+
+  Console.print("checksum {sum.hex(16)}")
+  report(all_plans, tallies)
+}
+
+fn report(all_plans: [Plan], tallies: [[Tally; 3]]) {
+  io.print_error("ns a pixel, by red mask         frames  textures   sprites")
+  var totals = [Tally {}; 3]
+  for i, plan in all_plans {
+    name = "{plan.from.red.hex(1)} to {plan.to.red.hex(1)}".pad_end(28)
+    io.print_error("{name}{tallies[i].map(tally => tally.ns_a_pixel()).join("")}")
+    for part, tally in tallies[i] {
+      totals[part].seconds += tally.seconds
+      totals[part].pixels += tally.pixels
+    }
+  }
+
+  io.print_error("{"all".pad_end(28)}{totals.map(total => total.ns_a_pixel()).join("")}")
+  io.print_error("{totals.sum(total => total.seconds).to_fixed(2)} s in all")
+}
