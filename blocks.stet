@@ -13,34 +13,68 @@ const lanes = vector_size / 8
 const vectors = 4
 pub const block_size = vectors * vector_size
 
-// Asking for memory this many bytes ahead speeds up pictures that don't fit in the cache.
+// Memory is asked for about this many bytes of slots before it's needed.
 const prefetch_distance = 2048
-const cache_line_size = 64
+
+// Past this many bytes of slots, a row that's fetched early would push the current one out of the
+// first-level cache.
+const long_row_size = 8192
 
 type Block = [[u64; lanes]; vectors]
+
+// A picture's size in pixels, and the bytes from one row to the next on each side.
+pub data Shape { width: Size, height: Size = 1, source_stride: Size = 0, target_stride: Size = 0 }
 
 // How many pixels a block holds.
 pub fn pixel_count(program: Program) -> Size { block_size / program.slot }
 
-// Converts the first `count` pixels, which have to fill at least one block.
-pub simd fn convert(program: Program, source: [u8], edit target: [u8], count: Size) {
-  require count >= pixel_count(program)
-  require source.size >= count * program.source_size, target.size >= count * program.target_size
+// Converts rows that each fill at least one block.
+pub simd fn convert(program: Program, source: [u8], edit target: [u8], shape: Shape) {
+  require shape.width >= pixel_count(program), shape.height > 0
 
-  per_block = pixel_count(program)
-  for next in 0..count by per_block {
-    // The last block overlaps the one before it, so that there are no odd pixels left over.
-    first = min(next, count - per_block)
-    for line in 0..block_size by cache_line_size {
-      source.prefetch(first * program.source_size + prefetch_distance + line)
-      target.prefetch(first * program.target_size + prefetch_distance + line)
+  (from, to, slot) = (program.source_size, program.target_size, program.slot)
+  (width, per_block) = (shape.width, pixel_count(program))
+  lead = lead_for(shape, from, to, slot)
+  for y in 0..shape.height {
+    (source_at, target_at) = (y * shape.source_stride, y * shape.target_stride)
+    source_row = source[source_at..source_at + width * from]
+    edit target_row = target[target_at..target_at + width * to]
+
+    // Whatever lies below the last row is no part of the picture, so it isn't fetched.
+    ahead = if y < shape.height - lead.rows { lead } else { Lead {} }
+    source_row.prefetch(ahead.source + width * from - 1)
+    target_row.prefetch(ahead.target + width * to - 1)
+    for next in 0..width by per_block {
+      prefetch(source_row, ahead.source + next * from, per_block / vectors * from)
+      prefetch(target_row, ahead.target + next * to, per_block / vectors * to)
+
+      // The last block overlaps the one before it, so that there are no odd pixels left over.
+      first = min(next, width - per_block)
+      var words: Block = [[0; lanes]; vectors], out: Block = [[0; lanes]; vectors]
+      load(source_row[first * from..], from, slot, edit words)
+      run(program, edit words, edit out)
+      store(out, edit target_row[first * to..], to, slot)
     }
-
-    var words: Block = [[0; lanes]; vectors], out: Block = [[0; lanes]; vectors]
-    load(source[first * program.source_size..], program.source_size, program.slot, edit words)
-    run(program, edit words, edit out)
-    store(out, edit target[first * program.target_size..], program.target_size, program.slot)
   }
+}
+
+// How far ahead of a block to prefetch, in rows and in each side's bytes.
+data Lead { rows: Size = 0, source: Size = 0, target: Size = 0 }
+
+// What follows a short row in memory may be outside the picture, so its lead is some whole rows.
+fn lead_for(shape: Shape, from: PixelSize, to: PixelSize, slot: PixelSize) -> Lead {
+  if shape.height == 1 or shape.width * slot > long_row_size {
+    pixels = prefetch_distance / slot
+    return Lead { source: pixels * from, target: pixels * to }
+  }
+
+  rows = min(prefetch_distance.ceil_div(shape.width * slot), shape.height - 1)
+  Lead { rows, source: rows * shape.source_stride, target: rows * shape.target_stride }
+}
+
+// A vector's pixels take a cache line at most, so asking for each vector's first byte is enough.
+inline fn prefetch(bytes: [u8], start: Int, vector_bytes: Size) {
+  for vector in 0..vectors { bytes.prefetch(start + vector * vector_bytes) }
 }
 
 // Does what `Program.run` does, to every word of a block.

@@ -15,7 +15,7 @@ test "each slot of a block is converted as if it were alone" (seed: Int) {
   count = pixel_count(program) + each(0, 1, pixel_count(program))
   source = rng.bytes(count * from_size)
   var target = rng.bytes(count * to_size)
-  convert(program, source, edit target, count)
+  convert(program, source, edit target, Shape { width: count })
   for i in 0..count {
     pixel = source.chunk(i, from_size).load_le64_padded()
     expect target.chunk(i, to_size).load_le64_padded() == model.converted(pixel, from, to)

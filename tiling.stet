@@ -3,7 +3,7 @@
 // Where it can, each row goes straight from the source to the target. Rows that are narrower than a
 // block, or that are converted in place, are cut into tiles and copied to a small buffer first.
 
-import ./blocks { block_size }
+import ./blocks { Shape, block_size }
 import ./layout { PixelSize }
 import ./program { Program }
 
@@ -117,18 +117,19 @@ fn Job.load(self, tile: Tile, source: [u8], edit scratch: Scratch) {
 fn Job.store(self, tile: Tile, edit scratch: Scratch, edit target: [u8]) {
   per_block = blocks.pixel_count(@program)
   if tile.width >= per_block {
-    for row in 0..tile.height {
-      pixels = scratch.before.chunk(row, tile.width * @source.size)
-      at = @target.offset(tile.x, tile.y + row)
-      blocks.convert(@program, pixels, edit target[at..], tile.width)
-    }
+    blocks.convert(@program, scratch.before, edit target[@target.offset(tile.x, tile.y)..], Shape {
+      width: tile.width,
+      height: tile.height,
+      source_stride: tile.width * @source.size,
+      target_stride: @target.stride,
+    })
 
     return
   }
 
   // Narrow rows share blocks. If they don't fill even one, the rest of it is converted and ignored.
   count = max(tile.width * tile.height, per_block)
-  blocks.convert(@program, scratch.before, edit scratch.after, count)
+  blocks.convert(@program, scratch.before, edit scratch.after, Shape { width: count })
   row_size = tile.width * @target.size
   for row in 0..tile.height {
     at = @target.offset(tile.x, tile.y + row)
@@ -137,11 +138,14 @@ fn Job.store(self, tile: Tile, edit scratch: Scratch, edit target: [u8]) {
 }
 
 pub fn Job.convert(self, source: [u8], edit target: [u8]) {
+  if @width == 0 or @height == 0 { return }
   if @width >= blocks.pixel_count(@program) {
-    for y in 0..@height {
-      (from, to) = (@source.offset(0, y), @target.offset(0, y))
-      blocks.convert(@program, source[from..], edit target[to..], @width)
-    }
+    blocks.convert(@program, source, edit target, Shape {
+      width: @width,
+      height: @height,
+      source_stride: @source.stride,
+      target_stride: @target.stride,
+    })
 
     return
   }

@@ -128,6 +128,8 @@ test "enormous sizes are refused unless the picture is empty" {
   }) fails :buffer_too_short(:source)
 
   expect plan.convert_rows(source, edit target, Rows { width: huge, height: 0 }) succeeds
+  no_rows = Rows { width: 64, height: 0, target_stride: 513 }
+  expect plan.convert_rows(source, edit target, no_rows) succeeds
   expect plan.convert_rows(source, edit target, Rows {
     width: 0,
     height: huge,
