@@ -58,6 +58,39 @@ pub simd fn convert(program: Program, source: [u8], edit target: [u8], shape: Sh
   }
 }
 
+// Converts a row of whole blocks within one buffer. Each block is read before it's written, and no
+// block is written over one that's still to be read. That takes starting from the back if pixels
+// grow, and then the target can't start before the source. Otherwise it can't start after it.
+pub simd fn convert_within(
+  program: Program,
+  edit bytes: [u8],
+  source_at: Size,
+  target_at: Size,
+  block_count: Size,
+) {
+  require if program.target_size > program.source_size {
+    target_at >= source_at
+  } else {
+    target_at <= source_at
+  }
+
+  (from, to, slot) = (program.source_size, program.target_size, program.slot)
+  per_block = pixel_count(program)
+  lead = (if to > from { -prefetch_distance } else { prefetch_distance }) / slot
+  for turn in 0..block_count {
+    first = per_block * (if to > from { block_count - 1 - turn } else { turn })
+    prefetch(bytes, source_at + (first + lead) * from, per_block / vectors * from)
+    if to != from {
+      prefetch(bytes, target_at + (first + lead) * to, per_block / vectors * to)
+    }
+
+    var words: Block = [[0; lanes]; vectors], out: Block = [[0; lanes]; vectors]
+    load(bytes[source_at + first * from..], from, slot, edit words)
+    run(program, edit words, edit out)
+    store(out, edit bytes[target_at + first * to..], to, slot)
+  }
+}
+
 // How far ahead of a block to prefetch, in rows and in each side's bytes.
 data Lead { rows: Size = 0, source: Size = 0, target: Size = 0 }
 

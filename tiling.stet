@@ -1,7 +1,8 @@
 // Converts pictures whose rows may be padded.
 //
-// Where it can, each row goes straight from the source to the target. Rows that are narrower than a
-// block, or that are converted in place, are cut into tiles and copied to a small buffer first.
+// Where it can, each row goes straight from the source to the target. Rows that are too narrow for
+// that, or that in place would overwrite pixels from either direction, are cut into tiles and
+// copied to a small buffer first.
 
 import ./blocks { Shape, block_size }
 import ./layout { PixelSize }
@@ -158,6 +159,40 @@ pub fn Job.convert(self, source: [u8], edit target: [u8]) {
   }
 }
 
+pub fn Job.convert_in_place(self, edit bytes: [u8]) {
+  if @width == 0 or @height == 0 { return }
+  var scratch = Scratch {}
+
+  // Short rows are quicker as tiles, where their odd pixels share blocks.
+  is_long = @tile_height == 1
+  if is_long and @target.size <= @source.size and @target.stride <= @source.stride {
+    for y in 0..@height {
+      @replace_blocks(y, edit bytes)
+      @replace_odd_pixels(y, edit bytes, edit scratch)
+    }
+  } else if is_long and @target.size > @source.size and @target.stride >= @source.stride {
+    for y in reverse 0..@height {
+      @replace_odd_pixels(y, edit bytes, edit scratch)
+      @replace_blocks(y, edit bytes)
+    }
+  } else {
+    @replace_tiles(edit bytes, edit scratch)
+  }
+}
+
+// Converts as much of a row as fills whole blocks, with no copy.
+fn Job.replace_blocks(self, y: Int, edit bytes: [u8]) {
+  count = @width / blocks.pixel_count(@program)
+  blocks.convert_within(@program, edit bytes, @source.offset(0, y), @target.offset(0, y), count)
+}
+
+// Converts the end of a row, which is less than a block.
+fn Job.replace_odd_pixels(self, y: Int, edit bytes: [u8], edit scratch: Scratch) {
+  width = @width % blocks.pixel_count(@program)
+  if width == 0 { return }
+  @replace(Tile { x: @width - width, y, width, height: 1 }, edit bytes, edit scratch)
+}
+
 // Whether the tile's target reaches past the end of its source.
 fn Job.overruns(self, tile: Tile) -> Bool {
   (x, y) = (tile.x + tile.width, tile.y + tile.height - 1)
@@ -168,8 +203,7 @@ fn Job.overruns(self, tile: Tile) -> Bool {
 // sides, so that takes two passes, whatever the sizes and strides are:
 // - A tile that doesn't overrun can't reach a later source. Those go first, from the front.
 // - A tile that overruns has all later targets past its source. Those go last, from the back.
-pub fn Job.convert_in_place(self, edit bytes: [u8]) {
-  var scratch = Scratch {}
+fn Job.replace_tiles(self, edit bytes: [u8], edit scratch: Scratch) {
   for number in 0..@tile_count() {
     tile = @tile(number)
     if not @overruns(tile) { @replace(tile, edit bytes, edit scratch) }

@@ -183,6 +183,22 @@ test "in place, pixels and strides can each grow or shrink" {
   }
 }
 
+test "in place, long rows of every pair of sizes agree with the plain version" {
+  var rng = random.new(1)
+  from_size = each(1..=8)
+  for to_size in 1..=8 {
+    plan = plan_between(edit rng, from_size, to_size)
+    width = scratch_size * plan.pixels_per_word() / 16 + 1 + rng.below(9)
+    expect_converted_in_place(edit rng, plan, Rows { width, height: 2 })
+    expect_converted_in_place(edit rng, plan, Rows {
+      width,
+      height: 2,
+      source_stride: width * from_size + 3,
+      target_stride: width * to_size + 3,
+    })
+  }
+}
+
 test "a picture that won't fit in place is refused, and left as it was" {
   var bytes = [u8(7); 23]
   rows = Rows { width: 3, height: 2 }
