@@ -1,17 +1,19 @@
 // Runs a program on many pixels, with vector instructions.
 //
-// A block of pixels is loaded into registers, goes through every step there, and is stored. So each
-// step is read once for the whole block, and memory is passed over only once.
+// A block of pixels is loaded into registers, goes through every step there, and is stored, so
+// memory is passed over only once. A program that has a form is unrolled, and its blocks are one
+// vector. Any other takes a loop over its steps, and has larger blocks to spread that cost.
 
+import ./kernel { Form, Kernel, Unrolled }
 import ./layout { PixelSize }
 import ./program { Program }
 
-// A block is four vectors of 64 bytes. With AVX2 some of it spills to the stack, but it's as fast
-// as a smaller block.
+// The larger blocks are four vectors of 64 bytes. With AVX2 some of that spills to the stack, but
+// it's as fast as a smaller block.
 const vector_size = 64
 const lanes = vector_size / 8
-const vectors = 4
-pub const block_size = vectors * vector_size
+const most_vectors = 4
+pub const largest_block = most_vectors * vector_size
 
 // Memory is asked for about this many bytes of slots before it's needed.
 const prefetch_distance = 2048
@@ -20,21 +22,115 @@ const prefetch_distance = 2048
 // first-level cache.
 const long_row_size = 8192
 
-type Block = [[u64; lanes]; vectors]
+type Vector = [u64; lanes]
+type Block = [Vector; most_vectors]
+
+// The bytes in each side's pixels and in a slot, and the vectors in a block.
+data Sizes { from: PixelSize, to: PixelSize, slot: PixelSize, vectors: Int where 1 <= it <= 4 }
+
+inline fn Sizes.looped(program: Program) -> Sizes {
+  Sizes {
+    from: program.source_size,
+    to: program.target_size,
+    slot: program.slot,
+    vectors: most_vectors,
+  }
+}
+
+// One side of every form is 32 bits, so the larger side fills a slot.
+inline fn Sizes.unrolled(form: Form) -> Sizes {
+  Sizes { from: form.from, to: form.to, slot: max(form.from, form.to), vectors: 1 }
+}
+
+inline fn Sizes.per_vector(self) -> Size { vector_size / @slot }
+inline fn Sizes.per_block(self) -> Size { @vectors * @per_vector() }
+
+// How many pixels a block holds.
+pub fn pixel_count(kernel: Kernel) -> Size {
+  (if kernel.unrolled is none { largest_block } else { vector_size }) / kernel.program.slot
+}
 
 // A picture's size in pixels, and the bytes from one row to the next on each side.
 pub data Shape { width: Size, height: Size = 1, source_stride: Size = 0, target_stride: Size = 0 }
 
-// How many pixels a block holds.
-pub fn pixel_count(program: Program) -> Size { block_size / program.slot }
-
 // Converts rows that each fill at least one block.
-pub simd fn convert(program: Program, source: [u8], edit target: [u8], shape: Shape) {
-  require shape.width >= pixel_count(program), shape.height > 0
+pub fn convert(kernel: Kernel, source: [u8], edit target: [u8], shape: Shape) {
+  match kernel.unrolled {
+    some(steps) => convert_unrolled(steps, source, edit target, shape)
+    none => convert_looped(kernel.program, source, edit target, shape)
+  }
+}
 
-  (from, to, slot) = (program.source_size, program.target_size, program.slot)
-  (width, per_block) = (shape.width, pixel_count(program))
-  lead = lead_for(shape, from, to, slot)
+simd fn convert_unrolled(steps: Unrolled, source: [u8], edit target: [u8], shape: Shape) {
+  with_literal(steps.form, form => {
+    walk_rows(Sizes.unrolled(form), source, edit target, shape, (edit words) => {
+      run_unrolled(steps, form, edit words[0])
+    })
+  })
+}
+
+simd fn convert_looped(program: Program, source: [u8], edit target: [u8], shape: Shape) {
+  walk_rows(Sizes.looped(program), source, edit target, shape, (edit words) => {
+    run_looped(program, edit words)
+  })
+}
+
+// Where a row of whole blocks starts in a buffer, before and after it's converted.
+pub data Run { source_at: Size, target_at: Size, block_count: Size }
+
+// Converts a run within one buffer. If its pixels grow, its target can't start before its source,
+// and otherwise it can't start after it.
+pub fn convert_within(kernel: Kernel, edit bytes: [u8], run: Run) {
+  require if kernel.program.target_size > kernel.program.source_size {
+    run.target_at >= run.source_at
+  } else {
+    run.target_at <= run.source_at
+  }
+
+  match kernel.unrolled {
+    some(steps) => convert_within_unrolled(steps, edit bytes, run)
+    none => convert_within_looped(kernel.program, edit bytes, run)
+  }
+}
+
+simd fn convert_within_unrolled(steps: Unrolled, edit bytes: [u8], run: Run) {
+  with_literal(steps.form, form => {
+    walk_within(Sizes.unrolled(form), edit bytes, run, (edit words) => {
+      run_unrolled(steps, form, edit words[0])
+    })
+  })
+}
+
+simd fn convert_within_looped(program: Program, edit bytes: [u8], run: Run) {
+  walk_within(Sizes.looped(program), edit bytes, run, (edit words) => {
+    run_looped(program, edit words)
+  })
+}
+
+// Each arm gets its own copy of `work`, in which the form's columns are constants.
+inline fn with_literal(form: Form, work: fn(Form)) {
+  match form {
+    :widen_3_2 => work(:widen_3_2)
+    :widen_4_1 => work(:widen_4_1)
+    :widen_4_4 => work(:widen_4_4)
+    :narrow_4 => work(:narrow_4)
+    :narrow_3 => work(:narrow_3)
+    :mixed_4_0 => work(:mixed_4_0)
+    :mixed_4_2 => work(:mixed_4_2)
+  }
+}
+
+inline fn walk_rows(
+  sizes: Sizes,
+  source: [u8],
+  edit target: [u8],
+  shape: Shape,
+  convert_block: fn(edit Block),
+) {
+  require shape.width >= sizes.per_block(), shape.height > 0
+
+  (from, to, width) = (sizes.from, sizes.to, shape.width)
+  lead = lead_for(shape, sizes)
   for y in 0..shape.height {
     (source_at, target_at) = (y * shape.source_stride, y * shape.target_stride)
     source_row = source[source_at..source_at + width * from]
@@ -44,50 +140,36 @@ pub simd fn convert(program: Program, source: [u8], edit target: [u8], shape: Sh
     ahead = if y < shape.height - lead.rows { lead } else { Lead {} }
     source_row.prefetch(ahead.source + width * from - 1)
     target_row.prefetch(ahead.target + width * to - 1)
-    for next in 0..width by per_block {
-      prefetch(source_row, ahead.source + next * from, per_block / vectors * from)
-      prefetch(target_row, ahead.target + next * to, per_block / vectors * to)
+    for next in 0..width by sizes.per_block() {
+      prefetch(source_row, ahead.source + next * from, from, sizes)
+      prefetch(target_row, ahead.target + next * to, to, sizes)
 
       // The last block overlaps the one before it, so that there are no odd pixels left over.
-      first = min(next, width - per_block)
-      var words: Block = [[0; lanes]; vectors], out: Block = [[0; lanes]; vectors]
-      load(source_row[first * from..], from, slot, edit words)
-      run(program, edit words, edit out)
-      store(out, edit target_row[first * to..], to, slot)
+      first = min(next, width - sizes.per_block())
+      var words: Block = [[0; lanes]; most_vectors]
+      load(source_row[first * from..], sizes, edit words)
+      convert_block(edit words)
+      store(words, edit target_row[first * to..], sizes)
     }
   }
 }
 
-// Converts a row of whole blocks within one buffer. Each block is read before it's written, and no
-// block is written over one that's still to be read. That takes starting from the back if pixels
-// grow, and then the target can't start before the source. Otherwise it can't start after it.
-pub simd fn convert_within(
-  program: Program,
-  edit bytes: [u8],
-  source_at: Size,
-  target_at: Size,
-  block_count: Size,
-) {
-  require if program.target_size > program.source_size {
-    target_at >= source_at
-  } else {
-    target_at <= source_at
-  }
-
-  (from, to, slot) = (program.source_size, program.target_size, program.slot)
-  per_block = pixel_count(program)
-  lead = (if to > from { -prefetch_distance } else { prefetch_distance }) / slot
-  for turn in 0..block_count {
-    first = per_block * (if to > from { block_count - 1 - turn } else { turn })
-    prefetch(bytes, source_at + (first + lead) * from, per_block / vectors * from)
+// Each block is read before it's written. Going from the back where pixels grow, and otherwise from
+// the front, no block is written over one that's still to be read.
+inline fn walk_within(sizes: Sizes, edit bytes: [u8], run: Run, convert_block: fn(edit Block)) {
+  (from, to) = (sizes.from, sizes.to)
+  lead = (if to > from { -prefetch_distance } else { prefetch_distance }) / sizes.slot
+  for turn in 0..run.block_count {
+    first = sizes.per_block() * (if to > from { run.block_count - 1 - turn } else { turn })
+    prefetch(bytes, run.source_at + (first + lead) * from, from, sizes)
     if to != from {
-      prefetch(bytes, target_at + (first + lead) * to, per_block / vectors * to)
+      prefetch(bytes, run.target_at + (first + lead) * to, to, sizes)
     }
 
-    var words: Block = [[0; lanes]; vectors], out: Block = [[0; lanes]; vectors]
-    load(bytes[source_at + first * from..], from, slot, edit words)
-    run(program, edit words, edit out)
-    store(out, edit bytes[target_at + first * to..], to, slot)
+    var words: Block = [[0; lanes]; most_vectors]
+    load(bytes[run.source_at + first * from..], sizes, edit words)
+    convert_block(edit words)
+    store(words, edit bytes[run.target_at + first * to..], sizes)
   }
 }
 
@@ -95,7 +177,8 @@ pub simd fn convert_within(
 data Lead { rows: Size = 0, source: Size = 0, target: Size = 0 }
 
 // What follows a short row in memory may be outside the picture, so its lead is some whole rows.
-fn lead_for(shape: Shape, from: PixelSize, to: PixelSize, slot: PixelSize) -> Lead {
+inline fn lead_for(shape: Shape, sizes: Sizes) -> Lead {
+  (from, to, slot) = (sizes.from, sizes.to, sizes.slot)
   if shape.height == 1 or shape.width * slot > long_row_size {
     pixels = prefetch_distance / slot
     return Lead { source: pixels * from, target: pixels * to }
@@ -106,16 +189,35 @@ fn lead_for(shape: Shape, from: PixelSize, to: PixelSize, slot: PixelSize) -> Le
 }
 
 // A vector's pixels take a cache line at most, so asking for each vector's first byte is enough.
-inline fn prefetch(bytes: [u8], start: Int, vector_bytes: Size) {
-  for vector in 0..vectors { bytes.prefetch(start + vector * vector_bytes) }
+inline fn prefetch(bytes: [u8], start: Int, size: PixelSize, sizes: Sizes) {
+  for vector in 0..sizes.vectors { bytes.prefetch(start + vector * sizes.per_vector() * size) }
 }
 
-// Does what `Program.run` does, to every word of a block.
-inline fn run(program: Program, edit words: Block, edit out: Block) {
+// Does what `Program.run` does, to every word of a vector.
+inline fn run_unrolled(steps: Unrolled, form: Form, edit words: Vector) {
+  for i in 0..form.roundings {
+    for k in 0..lanes { words[k] = steps.roundings[i].apply(words[k]) }
+  }
+
+  var out: Vector = [steps.fill; lanes]
+  for i in 0..form.moves {
+    for k in 0..lanes { out[k] |= steps.moves[i].rotate(words[k]) }
+  }
+
+  for i in 0..form.repeats {
+    for k in 0..lanes { out[k] |= steps.repeats[i].right(out[k]) }
+  }
+
+  words = out
+}
+
+// Does the same to every word of a block. Each step is read once for the whole block.
+inline fn run_looped(program: Program, edit words: Block) {
   for rounding in program.roundings {
     each_word((v, k) => { words[v][k] = rounding.apply(words[v][k]) })
   }
 
+  var out: Block = [[0; lanes]; most_vectors]
   each_word((v, k) => { out[v][k] = program.fill | (words[v][k] & program.stay) })
   for group in program.lefts {
     each_word((v, k) => { out[v][k] |= group.left(words[v][k]) })
@@ -128,59 +230,63 @@ inline fn run(program: Program, edit words: Block, edit out: Block) {
   for group in program.repeats {
     each_word((v, k) => { out[v][k] |= group.right(out[v][k]) })
   }
+
+  each_word((v, k) => { words[v][k] = out[v][k] })
 }
 
 inline fn each_word(visit: fn(Int, Int)) {
-  for vector in 0..vectors {
+  for vector in 0..most_vectors {
     for lane in 0..lanes { visit(vector, lane) }
   }
 }
 
 // `spread` and `pack` compile to a few shuffles, but only where their sizes are literals.
-inline fn load(source: [u8], size: PixelSize, slot: PixelSize, edit words: Block) {
-  match (size, slot) {
-    (4, 4) => spread(source, 4, 4, edit words)
-    (3, 4) => spread(source, 3, 4, edit words)
-    (2, 4) => spread(source, 2, 4, edit words)
-    (1, 4) => spread(source, 1, 4, edit words)
-    (2, 2) => spread(source, 2, 2, edit words)
-    (1, 2) => spread(source, 1, 2, edit words)
-    (1, 1) => spread(source, 1, 1, edit words)
-    (8, 8) => spread(source, 8, 8, edit words)
-    (7, 8) => spread(source, 7, 8, edit words)
-    (6, 8) => spread(source, 6, 8, edit words)
-    (5, 8) => spread(source, 5, 8, edit words)
-    (4, 8) => spread(source, 4, 8, edit words)
-    (3, 8) => spread(source, 3, 8, edit words)
-    (2, 8) => spread(source, 2, 8, edit words)
-    (1, 8) => spread(source, 1, 8, edit words)
+inline fn load(source: [u8], sizes: Sizes, edit words: Block) {
+  vectors = sizes.vectors
+  match (sizes.from, sizes.slot) {
+    (4, 4) => spread(source, 4, 4, vectors, edit words)
+    (3, 4) => spread(source, 3, 4, vectors, edit words)
+    (2, 4) => spread(source, 2, 4, vectors, edit words)
+    (1, 4) => spread(source, 1, 4, vectors, edit words)
+    (2, 2) => spread(source, 2, 2, vectors, edit words)
+    (1, 2) => spread(source, 1, 2, vectors, edit words)
+    (1, 1) => spread(source, 1, 1, vectors, edit words)
+    (8, 8) => spread(source, 8, 8, vectors, edit words)
+    (7, 8) => spread(source, 7, 8, vectors, edit words)
+    (6, 8) => spread(source, 6, 8, vectors, edit words)
+    (5, 8) => spread(source, 5, 8, vectors, edit words)
+    (4, 8) => spread(source, 4, 8, vectors, edit words)
+    (3, 8) => spread(source, 3, 8, vectors, edit words)
+    (2, 8) => spread(source, 2, 8, vectors, edit words)
+    (1, 8) => spread(source, 1, 8, vectors, edit words)
     else => panic("a pixel fits in its slot")
   }
 }
 
-inline fn store(words: Block, edit target: [u8], size: PixelSize, slot: PixelSize) {
-  match (size, slot) {
-    (4, 4) => pack(words, edit target, 4, 4)
-    (3, 4) => pack(words, edit target, 3, 4)
-    (2, 4) => pack(words, edit target, 2, 4)
-    (1, 4) => pack(words, edit target, 1, 4)
-    (2, 2) => pack(words, edit target, 2, 2)
-    (1, 2) => pack(words, edit target, 1, 2)
-    (1, 1) => pack(words, edit target, 1, 1)
-    (8, 8) => pack(words, edit target, 8, 8)
-    (7, 8) => pack(words, edit target, 7, 8)
-    (6, 8) => pack(words, edit target, 6, 8)
-    (5, 8) => pack(words, edit target, 5, 8)
-    (4, 8) => pack(words, edit target, 4, 8)
-    (3, 8) => pack(words, edit target, 3, 8)
-    (2, 8) => pack(words, edit target, 2, 8)
-    (1, 8) => pack(words, edit target, 1, 8)
+inline fn store(words: Block, edit target: [u8], sizes: Sizes) {
+  vectors = sizes.vectors
+  match (sizes.to, sizes.slot) {
+    (4, 4) => pack(words, edit target, 4, 4, vectors)
+    (3, 4) => pack(words, edit target, 3, 4, vectors)
+    (2, 4) => pack(words, edit target, 2, 4, vectors)
+    (1, 4) => pack(words, edit target, 1, 4, vectors)
+    (2, 2) => pack(words, edit target, 2, 2, vectors)
+    (1, 2) => pack(words, edit target, 1, 2, vectors)
+    (1, 1) => pack(words, edit target, 1, 1, vectors)
+    (8, 8) => pack(words, edit target, 8, 8, vectors)
+    (7, 8) => pack(words, edit target, 7, 8, vectors)
+    (6, 8) => pack(words, edit target, 6, 8, vectors)
+    (5, 8) => pack(words, edit target, 5, 8, vectors)
+    (4, 8) => pack(words, edit target, 4, 8, vectors)
+    (3, 8) => pack(words, edit target, 3, 8, vectors)
+    (2, 8) => pack(words, edit target, 2, 8, vectors)
+    (1, 8) => pack(words, edit target, 1, 8, vectors)
     else => panic("a pixel fits in its slot")
   }
 }
 
 // Puts each pixel in the low bytes of its slot.
-inline fn spread(source: [u8], size: PixelSize, slot: PixelSize, edit words: Block) {
+inline fn spread(source: [u8], size: PixelSize, slot: PixelSize, vectors: Size, edit words: Block) {
   stride = vector_size / slot * size
   pixels = source[..vectors * stride]
   for vector in 0..vectors {
@@ -198,7 +304,7 @@ inline fn spread(source: [u8], size: PixelSize, slot: PixelSize, edit words: Blo
 }
 
 // Takes each pixel from the low bytes of its slot.
-inline fn pack(words: Block, edit target: [u8], size: PixelSize, slot: PixelSize) {
+inline fn pack(words: Block, edit target: [u8], size: PixelSize, slot: PixelSize, vectors: Size) {
   stride = vector_size / slot * size
   edit pixels = target[..vectors * stride]
   for vector in 0..vectors {

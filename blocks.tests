@@ -10,12 +10,12 @@ test "each slot of a block is converted as if it were alone" (seed: Int) {
   (from_size, to_size) = (1 + rng.below(largest), 1 + rng.below(largest))
   from = samples.layout_of_size(edit rng, from_size)
   to = samples.layout_of_size(edit rng, to_size)
-  program = planner.program_for(from, to)
+  kernel = Kernel.new(planner.program_for(from, to))
 
-  count = pixel_count(program) + each(0, 1, pixel_count(program))
+  count = pixel_count(kernel) + each(0, 1, pixel_count(kernel))
   source = rng.bytes(count * from_size)
   var target = rng.bytes(count * to_size)
-  convert(program, source, edit target, Shape { width: count })
+  convert(kernel, source, edit target, Shape { width: count })
   for i in 0..count {
     pixel = source.chunk(i, from_size).load_le64_padded()
     expect target.chunk(i, to_size).load_le64_padded() == model.converted(pixel, from, to)

@@ -6,9 +6,9 @@
 pub module
 
 import ./bits
+import ./kernel { Kernel }
 import ./layout
 import ./planner
-import ./program { Program }
 import ./tiling
 
 pub type Channel = layout.Channel
@@ -20,23 +20,23 @@ pub type RowsError = tiling.RowsError
 pub type Side = tiling.Side
 
 // How to convert from one layout to another. Make it once, and use it for any number of pictures.
-pub type Plan { pub readonly from: Layout, pub readonly to: Layout, program: Program }
-  where program.source_size == from.size and program.target_size == to.size
+pub type Plan { pub readonly from: Layout, pub readonly to: Layout, kernel: Kernel }
+  where kernel.program.source_size == from.size and kernel.program.target_size == to.size
 
 pub fn Plan.new(from: Layout, to: Layout) -> Plan {
-  Plan { from, to, program: planner.program_for(from, to) }
+  Plan { from, to, kernel: Kernel.new(planner.program_for(from, to)) }
 }
 
 // How many groups of bits the plan moves, each by one shift and one mask. Bits that stay where they
 // are count as a group too.
-pub fn Plan.shift_groups(self) -> Int { @program.group_count() }
+pub fn Plan.shift_groups(self) -> Int { @kernel.program.group_count() }
 
 // How many pixels the plan converts in each 64-bit word.
-pub fn Plan.pixels_per_word(self) -> Int { 8 / @program.slot }
+pub fn Plan.pixels_per_word(self) -> Int { 8 / @kernel.program.slot }
 
 // Bits of `pixel` that are in none of the source's masks are ignored.
 pub fn Plan.convert_pixel(self, pixel: u64) -> u64 {
-  @program.run(pixel) & bits.span(0, 8 * @to.size)
+  @kernel.program.run(pixel) & bits.span(0, 8 * @to.size)
 }
 
 // Converts a picture from one buffer to another. It writes only the target's pixels, and not the
@@ -48,7 +48,7 @@ pub fn Plan.convert_rows(self, source: [u8], edit target: [u8], rows: Rows) fail
   claim if fails { target == old target }
   claim never allocates
 
-  tiling.Job.new(@program, rows, source.size, target.size).convert(source, edit target)
+  tiling.Job.new(@kernel, rows, source.size, target.size).convert(source, edit target)
 }
 
 // Converts a picture within one buffer. The source and the target both start at its first byte, and
@@ -61,7 +61,7 @@ pub fn Plan.convert_in_place(self, edit bytes: [u8], rows: Rows) fails RowsError
   claim if fails { bytes == old bytes }
   claim never allocates
 
-  tiling.Job.new(@program, rows, bytes.size, bytes.size).convert_in_place(edit bytes)
+  tiling.Job.new(@kernel, rows, bytes.size, bytes.size).convert_in_place(edit bytes)
 }
 
 // Whether a stride has room for a row, and the last pixel, if there is one, ends inside the buffer.

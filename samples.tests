@@ -61,3 +61,22 @@ pub fn any_layout(edit rng: Rng) -> Layout {
   size = 1 + rng.below(8)
   layout_of_size(edit rng, size)
 }
+
+// The channel widths and pixel sizes that graphics programs usually have.
+pub const usual_formats: List<([Int; 4], Int)> = [
+  ([5, 6, 5, 0], 2),
+  ([5, 5, 5, 0], 2),
+  ([5, 5, 5, 1], 2),
+  ([4, 4, 4, 4], 2),
+  ([8, 8, 8, 0], 3),
+  ([8, 8, 8, 0], 4),
+  ([8, 8, 8, 8], 4),
+  ([10, 10, 10, 2], 4),
+  ([16, 16, 16, 16], 8),
+]
+
+// Returns the layouts of the tuning ticket's load, which go to and from ARGB8888.
+pub fn partners_of_argb8888() -> List<Layout> {
+  rgba64 = Layout.new(0xffff, 0xffff << 16, 0xffff << 32, 0xffff_0000_0000_0000)
+  [rgb565(), argb1555(), argb4444(), rgb888(), abgr8888(), argb2101010(), rgba64]
+}

@@ -4,9 +4,9 @@
 // that, or that in place would overwrite pixels from either direction, are cut into tiles and
 // copied to a small buffer first.
 
-import ./blocks { Shape, block_size }
+import ./blocks { Run, Shape, largest_block }
+import ./kernel { Kernel }
 import ./layout { PixelSize }
-import ./program { Program }
 
 // A picture's size in pixels. A stride is the bytes from the start of one row to the start of the
 // next. Leave it out if the rows have no padding.
@@ -49,7 +49,7 @@ fn checked_grid(rows: Rows, side: Side, size: PixelSize, buffer_size: Size) -> G
   Grid { size, stride }
 }
 
-const scratch_size = 16 * block_size
+const scratch_size = 16 * largest_block
 
 // A tile's pixels before and after they're converted, with no padding.
 data Scratch {
@@ -62,7 +62,7 @@ data Tile { x: Int, y: Int, width: Int, height: Int }
 
 // A picture that has been checked against its buffers, and how it's cut into tiles.
 pub type Job {
-  program: read Program,
+  kernel: read Kernel,
   source: Grid,
   target: Grid,
   width: Int,
@@ -71,9 +71,9 @@ pub type Job {
   tile_height: Int,
 }
 
-pub fn Job.new(program: Program, rows: Rows, source_bytes: Size, target_bytes: Size) -> Job {
-  from = checked_grid(rows, :source, program.source_size, source_bytes)
-  to = checked_grid(rows, :target, program.target_size, target_bytes)
+pub fn Job.new(kernel: Kernel, rows: Rows, source_bytes: Size, target_bytes: Size) -> Job {
+  from = checked_grid(rows, :source, kernel.program.source_size, source_bytes)
+  to = checked_grid(rows, :target, kernel.program.target_size, target_bytes)
 
   // Rows with no padding on either side are one long row.
   is_one_row = from.stride == rows.width * from.size and to.stride == rows.width * to.size
@@ -83,10 +83,10 @@ pub fn Job.new(program: Program, rows: Rows, source_bytes: Size, target_bytes: S
     (rows.width, rows.height)
   }
 
-  capacity = scratch_size / program.slot
+  capacity = scratch_size / kernel.program.slot
   tile_width = width.clamp(1, capacity)
   Job {
-    program,
+    kernel,
     source: from,
     target: to,
     width,
@@ -116,9 +116,9 @@ fn Job.load(self, tile: Tile, source: [u8], edit scratch: Scratch) {
 
 // Converts the tile that was just loaded, and writes it to the target.
 fn Job.store(self, tile: Tile, edit scratch: Scratch, edit target: [u8]) {
-  per_block = blocks.pixel_count(@program)
+  per_block = blocks.pixel_count(@kernel)
   if tile.width >= per_block {
-    blocks.convert(@program, scratch.before, edit target[@target.offset(tile.x, tile.y)..], Shape {
+    blocks.convert(@kernel, scratch.before, edit target[@target.offset(tile.x, tile.y)..], Shape {
       width: tile.width,
       height: tile.height,
       source_stride: tile.width * @source.size,
@@ -130,7 +130,7 @@ fn Job.store(self, tile: Tile, edit scratch: Scratch, edit target: [u8]) {
 
   // Narrow rows share blocks. If they don't fill even one, the rest of it is converted and ignored.
   count = max(tile.width * tile.height, per_block)
-  blocks.convert(@program, scratch.before, edit scratch.after, Shape { width: count })
+  blocks.convert(@kernel, scratch.before, edit scratch.after, Shape { width: count })
   row_size = tile.width * @target.size
   for row in 0..tile.height {
     at = @target.offset(tile.x, tile.y + row)
@@ -140,8 +140,8 @@ fn Job.store(self, tile: Tile, edit scratch: Scratch, edit target: [u8]) {
 
 pub fn Job.convert(self, source: [u8], edit target: [u8]) {
   if @width == 0 or @height == 0 { return }
-  if @width >= blocks.pixel_count(@program) {
-    blocks.convert(@program, source, edit target, Shape {
+  if @width >= blocks.pixel_count(@kernel) {
+    blocks.convert(@kernel, source, edit target, Shape {
       width: @width,
       height: @height,
       source_stride: @source.stride,
@@ -182,13 +182,16 @@ pub fn Job.convert_in_place(self, edit bytes: [u8]) {
 
 // Converts as much of a row as fills whole blocks, with no copy.
 fn Job.replace_blocks(self, y: Int, edit bytes: [u8]) {
-  count = @width / blocks.pixel_count(@program)
-  blocks.convert_within(@program, edit bytes, @source.offset(0, y), @target.offset(0, y), count)
+  blocks.convert_within(@kernel, edit bytes, Run {
+    source_at: @source.offset(0, y),
+    target_at: @target.offset(0, y),
+    block_count: @width / blocks.pixel_count(@kernel),
+  })
 }
 
 // Converts the end of a row, which is less than a block.
 fn Job.replace_odd_pixels(self, y: Int, edit bytes: [u8], edit scratch: Scratch) {
-  width = @width % blocks.pixel_count(@program)
+  width = @width % blocks.pixel_count(@kernel)
   if width == 0 { return }
   @replace(Tile { x: @width - width, y, width, height: 1 }, edit bytes, edit scratch)
 }

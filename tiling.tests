@@ -199,6 +199,33 @@ test "in place, long rows of every pair of sizes agree with the plain version" {
   }
 }
 
+test "the usual layouts agree with the plain version, as rectangles and in place" {
+  var rng = random.new(1)
+  other = each(samples.partners_of_argb8888())
+  for plan in [Plan.new(samples.argb8888(), other), Plan.new(other, samples.argb8888())] {
+    for width in [7, 8, 15, 16, 17, 200] {
+      rows = Rows { width, height: 4, source_stride: 1792, target_stride: 1792 }
+      expect_converted(edit rng, plan, rows)
+      expect_converted_in_place(edit rng, plan, rows)
+    }
+
+    expect_converted_in_place(edit rng, plan, Rows { width: 33, height: 33 })
+  }
+}
+
+test "the usual formats agree with the plain version, with their channels in any order" (
+  seed: Int,
+) {
+  var rng = random.new(seed)
+  (widths, size) = samples.usual_formats[rng.below(samples.usual_formats.size)]
+  other = samples.layout_with(edit rng, widths, size)
+  bytes = samples.layout_with(edit rng, [8, 8, 8, 8], 4)
+  plan = if rng.below(2) == 0 { Plan.new(bytes, other) } else { Plan.new(other, bytes) }
+  rows = any_rows(edit rng, plan)
+  expect_converted(edit rng, plan, rows)
+  expect_converted_in_place(edit rng, plan, rows)
+}
+
 test "a picture that won't fit in place is refused, and left as it was" {
   var bytes = [u8(7); 23]
   rows = Rows { width: 3, height: 2 }

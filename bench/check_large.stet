@@ -1,8 +1,11 @@
 // Runs the real vector instructions, which the other tests only emulate, on every pair of pixel
-// sizes and on an 8K picture. Each pixel is compared with what it gets when it's converted alone.
+// sizes, on the usual layouts and on an 8K picture. Each pixel is compared with what it gets when
+// it's converted alone.
 
 import random { Rng }
 import repack { Layout, Plan, Rows }
+
+import ./usual
 
 // Fills a pixel of `size` bytes with three colors, and gives the bits left over to opacity.
 fn layout_of(size: Int) -> Layout {
@@ -41,6 +44,12 @@ fn main() {
     for to in 1..=8 {
       plan = Plan.new(layout_of(from), layout_of(to))
       for width in [1, 31, 257, 5000] { check(edit rng, plan, width, 3 + 20_000 / width) }
+    }
+  }
+
+  for plan in usual.plans() {
+    for (width, height) in [(9, 200), (17, 99), (200, 200), (1920, 1080)] {
+      check(edit rng, plan, width, height)
     }
   }
 

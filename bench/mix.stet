@@ -8,26 +8,13 @@ import io
 import random { Rng }
 import repack { Layout, Plan, Rows }
 
+import ./usual
+
 const frame_width = 1920
 const frame_height = 1080
 const texture_side = 512
 const texture_count = 8
 const largest_pixel = 8
-
-// Both ways between ARGB8888 and each of the others.
-fn plans() -> List<Plan> {
-  argb8888 = Layout.new(0xff_0000, 0xff00, 0xff, 0xff00_0000)
-  others = [
-    Layout.new(0xf800, 0x07e0, 0x001f),
-    Layout.new(0x7c00, 0x03e0, 0x001f, 0x8000),
-    Layout.new(0x0f00, 0x00f0, 0x000f, 0xf000),
-    Layout.new(0xff_0000, 0xff00, 0xff),
-    Layout.new(0xff, 0xff00, 0xff_0000, 0xff00_0000),
-    Layout.new(0x3ff0_0000, 0xf_fc00, 0x3ff, 0xc000_0000),
-    Layout.new(0xffff, 0xffff << 16, 0xffff << 32, 0xffff_0000_0000_0000),
-  ]
-  others.flat_map(other => [Plan.new(argb8888, other), Plan.new(other, argb8888)])
-}
 
 fn frame_stride(layout: Layout) -> Size { (frame_width * layout.size).round_up(256) }
 
@@ -93,7 +80,7 @@ fn checksum(start: u64, bytes: [u8]) -> u64 {
 
 fn main() {
   rounds = Env.args().first()?.to_int() else 200
-  all_plans = plans()
+  all_plans = usual.plans()
   var rng = random.new(1), sum = u64(0)
   source = rng.bytes(frame_width * frame_height * largest_pixel)
   var target = List.filled(source.size, u8(0))

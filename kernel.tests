@@ -1,0 +1,28 @@
+import ./layout { Layout }
+import ./planner
+import ./samples
+
+fn form_between(from: Layout, to: Layout) -> Form? {
+  Kernel.new(planner.program_for(from, to)).unrolled?.form
+}
+
+test "a program takes the cheapest form that has room for it" {
+  argb8888 = samples.argb8888()
+  expect form_between(samples.rgb565(), argb8888) == :widen_3_2
+  expect form_between(samples.argb4444(), argb8888) == :widen_4_1
+  expect form_between(samples.argb1555(), argb8888) == :widen_4_4
+  expect form_between(argb8888, samples.rgb565()) == :narrow_3
+  expect form_between(argb8888, samples.argb1555()) == :narrow_4
+  expect form_between(samples.argb2101010(), argb8888) == :mixed_4_0
+  expect form_between(argb8888, samples.argb2101010()) == :mixed_4_2
+}
+
+test "a form serves channels in another order, whose groups go both ways" {
+  expect form_between(samples.abgr8888(), samples.rgb565()) == :narrow_3
+  expect form_between(samples.rgb565(), samples.abgr8888()) == :widen_3_2
+}
+
+test "a program with other sizes or too many steps has no form" {
+  expect form_between(samples.rgb332(), samples.rgb565()) is none
+  expect form_between(Layout.new(1, 0, 0, bits: 16), Layout.new(0xffff_ffff, 0, 0)) is none
+}
