@@ -4,7 +4,7 @@
 // memory is passed over only once. A program that has a form is unrolled, and its blocks are one
 // vector. Any other takes a loop over its steps, and has larger blocks to spread that cost.
 
-import ./kernel { Form, Kernel, Unrolled }
+import ./kernel { Form, Kernel, Shuffle, Unrolled, shuffle_size }
 import ./layout { PixelSize }
 import ./program { Program }
 
@@ -110,6 +110,11 @@ simd fn convert_within_looped(program: Program, edit bytes: [u8], run: Run) {
 // Each arm gets its own copy of `work`, in which the form's columns are constants.
 inline fn with_literal(form: Form, work: fn(Form)) {
   match form {
+    :bytes_3_4 => work(:bytes_3_4)
+    :bytes_4_3 => work(:bytes_4_3)
+    :bytes_4_4 => work(:bytes_4_4)
+    :bytes_4_8 => work(:bytes_4_8)
+    :bytes_8_4 => work(:bytes_8_4)
     :widen_3_2 => work(:widen_3_2)
     :widen_4_1 => work(:widen_4_1)
     :widen_4_4 => work(:widen_4_4)
@@ -200,6 +205,11 @@ inline fn run_unrolled(steps: Unrolled, form: Form, edit words: Vector) {
   }
 
   var out: Vector = [steps.fill; lanes]
+  if form.shuffles {
+    shuffle_bytes(steps.shuffle, edit words)
+    for k in 0..lanes { out[k] |= words[k] & steps.shuffle.mask }
+  }
+
   for i in 0..form.moves {
     for k in 0..lanes { out[k] |= steps.moves[i].rotate(words[k]) }
   }
@@ -209,6 +219,18 @@ inline fn run_unrolled(steps: Unrolled, form: Form, edit words: Vector) {
   }
 
   words = out
+}
+
+inline fn shuffle_bytes(shuffle: Shuffle, edit words: Vector) {
+  var before = [u8(0); vector_size], after = [u8(0); vector_size]
+  for k in 0..lanes { before.store_le64(8 * k, words[k]) }
+  for i in 0..vector_size {
+    // The mask changes no position, but the compiler needs it to pick AVX2's one-step shuffle.
+    position = shuffle.sources[i % shuffle_size] & (shuffle_size - 1)
+    after[i] = before[i / shuffle_size * shuffle_size + Int(position)]
+  }
+
+  for k in 0..lanes { words[k] = after.load_le64(8 * k) }
 }
 
 // Does the same to every word of a block. Each step is read once for the whole block.

@@ -17,6 +17,18 @@ test "a program takes the cheapest form that has room for it" {
   expect form_between(argb8888, samples.argb2101010()) == :mixed_4_2
 }
 
+test "groups are shuffled only if they all move whole bytes" {
+  argb8888 = samples.argb8888()
+  expect form_between(samples.rgb888(), argb8888) == :bytes_3_4
+  expect form_between(argb8888, samples.rgb888()) == :bytes_4_3
+  expect form_between(argb8888, samples.abgr8888()) == :bytes_4_4
+  expect form_between(argb8888, samples.argb16161616()) == :bytes_4_8
+  expect form_between(samples.argb16161616(), argb8888) == :bytes_8_4
+
+  // This moves by a whole byte, but fills only part of one.
+  expect form_between(argb8888, Layout.new(0xfe00_0000, 0, 0)) == :mixed_4_0
+}
+
 test "a form serves channels in another order, whose groups go both ways" {
   expect form_between(samples.abgr8888(), samples.rgb565()) == :narrow_3
   expect form_between(samples.rgb565(), samples.abgr8888()) == :widen_3_2

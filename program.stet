@@ -38,8 +38,12 @@ pub fn Program.group_count(self) -> Int {
 pub fn Program.run(self, source: u64) -> u64 {
   var word = source
   for rounding in @roundings { word = rounding.apply(word) }
+  @fill | @move(word)
+}
 
-  var out = @fill | (word & @stay)
+// Runs only the shift groups.
+pub fn Program.move(self, word: u64) -> u64 {
+  var out = word & @stay
   for group in @lefts { out |= group.left(word) }
   for group in @rights { out |= group.right(word) }
   for group in @repeats { out |= group.right(out) }
