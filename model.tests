@@ -1,6 +1,7 @@
 // A slow, plain version of the rules, which the tests compare the package with.
 
 import ./layout { Channel, Layout }
+import ./tiling { Rows }
 
 pub fn full(width: Int) -> u64 { u64((i128(1) << width) - 1) }
 
@@ -45,4 +46,32 @@ pub fn converted(pixel: u64, from: Layout, to: Layout) -> u64 {
   }
 
   out
+}
+
+// Returns what `target` should hold once the picture has been converted into it.
+pub fn converted_rows(
+  source: [u8],
+  target: [u8],
+  rows: Rows,
+  from: Layout,
+  to: Layout,
+) -> List<u8> {
+  source_stride = rows.source_stride else (rows.width * from.size)
+  target_stride = rows.target_stride else (rows.width * to.size)
+  var out = copy target
+  for y in 0..rows.height {
+    for x in 0..rows.width {
+      (source_at, target_at) = (y * source_stride + x * from.size, y * target_stride + x * to.size)
+      pixel = converted(source[source_at..source_at + from.size].load_le64_padded(), from, to)
+      out[target_at..target_at + to.size].copy_from(pixel.le_bytes()[..to.size])
+    }
+  }
+
+  out
+}
+
+// Returns the fewest bytes that hold the rows.
+pub fn extent(rows: Rows, size: Int, stride: Size?) -> Int {
+  if rows.width == 0 or rows.height == 0 { return 0 }
+  (rows.height - 1) * (stride else (rows.width * size)) + rows.width * size
 }

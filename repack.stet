@@ -5,11 +5,12 @@
 
 pub module
 
+import ./bands { Bands }
 import ./bits
 import ./kernel { Kernel }
 import ./layout
 import ./planner
-import ./tiling
+import ./tiling { Job, Picture }
 
 pub type Channel = layout.Channel
 pub type Layout = layout.Layout
@@ -48,7 +49,8 @@ pub fn Plan.convert_rows(self, source: [u8], edit target: [u8], rows: Rows) fail
   claim if fails { target == old target }
   claim never allocates
 
-  tiling.Job.new(@kernel, rows, source.size, target.size).convert(source, edit target)
+  picture = Picture.new(@kernel, rows, source.size, target.size)
+  Job.new(@kernel, picture).convert(source, edit target)
 }
 
 // Converts a picture within one buffer. The source and the target both start at its first byte, and
@@ -61,7 +63,32 @@ pub fn Plan.convert_in_place(self, edit bytes: [u8], rows: Rows) fails RowsError
   claim if fails { bytes == old bytes }
   claim never allocates
 
-  tiling.Job.new(@kernel, rows, bytes.size, bytes.size).convert_in_place(edit bytes)
+  picture = Picture.new(@kernel, rows, bytes.size, bytes.size)
+  Job.new(@kernel, picture).convert_in_place(edit bytes)
+}
+
+// Does what `convert_rows` does, with the rows shared out among the cores. It may start threads,
+// and so may allocate. A small picture stays on the caller's thread.
+pub fn Plan.convert_rows_in_parallel(self, source: [u8], edit target: [u8], rows: Rows)
+    fails RowsError {
+  claim succeeds
+    == (fits(rows, rows.source_stride, @from.size, source.size)
+      and fits(rows, rows.target_stride, @to.size, target.size))
+  claim if fails { target == old target }
+
+  picture = Picture.new(@kernel, rows, source.size, target.size)
+  Bands.new(@kernel, picture).convert(source, edit target)
+}
+
+// Does what `convert_in_place` does, and uses the cores as `convert_rows_in_parallel` does.
+pub fn Plan.convert_in_place_in_parallel(self, edit bytes: [u8], rows: Rows) fails RowsError {
+  claim succeeds
+    == (fits(rows, rows.source_stride, @from.size, (old bytes).size)
+      and fits(rows, rows.target_stride, @to.size, (old bytes).size))
+  claim if fails { bytes == old bytes }
+
+  picture = Picture.new(@kernel, rows, bytes.size, bytes.size)
+  Bands.new(@kernel, picture).convert_in_place(edit bytes)
 }
 
 // Whether a stride has room for a row, and the last pixel, if there is one, ends inside the buffer.

@@ -30,7 +30,7 @@ pub RowsError is Shown {
 }
 
 // Where one side's pixels lie in its buffer.
-data Grid { size: PixelSize, stride: Int }
+pub data Grid { size: PixelSize, stride: Int }
 
 fn Grid.offset(self, x: Int, y: Int) -> Int { y * @stride + x * @size }
 
@@ -49,6 +49,15 @@ fn checked_grid(rows: Rows, side: Side, size: PixelSize, buffer_size: Size) -> G
   Grid { size, stride }
 }
 
+// A picture that has been checked against its buffers.
+pub data Picture { source: Grid, target: Grid, width: Int, height: Int }
+
+pub fn Picture.new(kernel: Kernel, rows: Rows, source_bytes: Size, target_bytes: Size) -> Picture {
+  source = checked_grid(rows, :source, kernel.program.source_size, source_bytes)
+  target = checked_grid(rows, :target, kernel.program.target_size, target_bytes)
+  Picture { source, target, width: rows.width, height: rows.height }
+}
+
 const scratch_size = 16 * largest_block
 
 // A tile's pixels before and after they're converted, with no padding.
@@ -60,7 +69,7 @@ data Scratch {
 // Either part of one row, or several whole rows.
 data Tile { x: Int, y: Int, width: Int, height: Int }
 
-// A picture that has been checked against its buffers, and how it's cut into tiles.
+// A picture, and how it's cut into tiles.
 pub type Job {
   kernel: read Kernel,
   source: Grid,
@@ -71,16 +80,15 @@ pub type Job {
   tile_height: Int,
 }
 
-pub fn Job.new(kernel: Kernel, rows: Rows, source_bytes: Size, target_bytes: Size) -> Job {
-  from = checked_grid(rows, :source, kernel.program.source_size, source_bytes)
-  to = checked_grid(rows, :target, kernel.program.target_size, target_bytes)
+pub fn Job.new(kernel: Kernel, picture: Picture) -> Job {
+  (from, to) = (picture.source, picture.target)
 
   // Rows with no padding on either side are one long row.
-  is_one_row = from.stride == rows.width * from.size and to.stride == rows.width * to.size
+  is_one_row = from.stride == picture.width * from.size and to.stride == picture.width * to.size
   (width, height) = if is_one_row {
-    (rows.width * rows.height, 1)
+    (picture.width * picture.height, 1)
   } else {
-    (rows.width, rows.height)
+    (picture.width, picture.height)
   }
 
   capacity = scratch_size / kernel.program.slot

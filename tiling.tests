@@ -4,29 +4,6 @@ import ./model
 import ./repack { Layout, Plan }
 import ./samples
 
-// Returns what `target` should hold once the picture has been converted into it.
-fn expected(plan: Plan, source: [u8], target: [u8], rows: Rows) -> List<u8> {
-  source_stride = rows.source_stride else (rows.width * plan.from.size)
-  target_stride = rows.target_stride else (rows.width * plan.to.size)
-  var out = copy target
-  for y in 0..rows.height {
-    for x in 0..rows.width {
-      (from, to) = (y * source_stride + x * plan.from.size, y * target_stride + x * plan.to.size)
-      pixel =
-        model.converted(source[from..from + plan.from.size].load_le64_padded(), plan.from, plan.to)
-      out[to..to + plan.to.size].copy_from(pixel.le_bytes()[..plan.to.size])
-    }
-  }
-
-  out
-}
-
-// Returns the fewest bytes that hold the rows.
-fn extent(rows: Rows, size: Int, stride: Size?) -> Int {
-  if rows.width == 0 or rows.height == 0 { return 0 }
-  (rows.height - 1) * (stride else (rows.width * size)) + rows.width * size
-}
-
 fn plan_between(edit rng: Rng, from_size: Int, to_size: Int) -> Plan {
   from = samples.layout_of_size(edit rng, from_size)
   to = samples.layout_of_size(edit rng, to_size)
@@ -53,10 +30,10 @@ fn any_rows(edit rng: Rng, plan: Plan) -> Rows {
 }
 
 fn expect_converted(edit rng: Rng, plan: Plan, rows: Rows) {
-  source = rng.bytes(extent(rows, plan.from.size, rows.source_stride))
+  source = rng.bytes(model.extent(rows, plan.from.size, rows.source_stride))
   spare = 9 * rng.below(2)
-  var target = rng.bytes(extent(rows, plan.to.size, rows.target_stride) + spare)
-  wanted = expected(plan, source, target, rows)
+  var target = rng.bytes(model.extent(rows, plan.to.size, rows.target_stride) + spare)
+  wanted = model.converted_rows(source, target, rows, plan.from, plan.to)
   plan.convert_rows(source, edit target, rows)
   expect target == wanted
 }
@@ -149,9 +126,9 @@ test "enormous sizes are refused unless the picture is empty" {
 }
 
 fn expect_converted_in_place(edit rng: Rng, plan: Plan, rows: Rows) {
-  source_bytes = extent(rows, plan.from.size, rows.source_stride)
-  var bytes = rng.bytes(max(source_bytes, extent(rows, plan.to.size, rows.target_stride)))
-  wanted = expected(plan, bytes, bytes, rows)
+  source_bytes = model.extent(rows, plan.from.size, rows.source_stride)
+  var bytes = rng.bytes(max(source_bytes, model.extent(rows, plan.to.size, rows.target_stride)))
+  wanted = model.converted_rows(bytes, bytes, rows, plan.from, plan.to)
   plan.convert_in_place(edit bytes, rows)
   expect bytes == wanted
 }
@@ -246,4 +223,44 @@ test "no size or stride makes a conversion panic" (rows: Rows, size: u8) {
   }
 
   expect plan.convert_in_place(edit bytes, rows) succeeds
+}
+
+test "the parallel calls convert pictures of many bands, and leave the padding alone" {
+  var rng = random.new(1)
+  (small, large) = (samples.rgb565(), samples.argb8888())
+  plan = if each(true, false) { Plan.new(small, large) } else { Plan.new(large, small) }
+  rows = Rows { width: 200, height: 100, source_stride: 200 * plan.from.size + 6 }
+  source = rng.bytes(100 * 806)
+  var apart = copy source, in_place = copy source
+  plan.convert_rows_in_parallel(source, edit apart, rows)
+  plan.convert_in_place_in_parallel(edit in_place, rows)
+  wanted = model.converted_rows(source, source, rows, plan.from, plan.to)
+  expect apart == wanted
+  expect in_place == wanted
+}
+
+test "no size or stride makes a parallel conversion panic" (rows: Rows, size: u8) {
+  plan = Plan.new(samples.rgb565(), samples.rgb888())
+  source = List.filled(8 * Int(size), u8(0xff))
+  var target = List.filled(source.size, u8(0)), bytes = copy source
+  plan.convert_rows_in_parallel(source, edit target, rows) catch _ {
+    expect plan.convert_in_place_in_parallel(edit bytes, rows) fails _
+    return
+  }
+
+  expect plan.convert_in_place_in_parallel(edit bytes, rows) succeeds
+}
+
+test "the parallel calls accept enormous sizes that take few bytes or none" {
+  plan = Plan.new(samples.argb16161616(), samples.argb8888())
+  huge = 1 << 56
+  rows = each([
+    Rows { width: huge, height: 0 },
+    Rows { width: 0, height: huge, source_stride: huge },
+    Rows { width: 1, height: 1, source_stride: huge, target_stride: huge - 1 },
+  ])
+
+  var bytes = [u8(0); 8]
+  expect plan.convert_rows_in_parallel([u8(0); 8], edit bytes, rows) succeeds
+  expect plan.convert_in_place_in_parallel(edit bytes, rows) succeeds
 }

@@ -1,6 +1,6 @@
-// Runs the real vector instructions, which the other tests only emulate, on every pair of pixel
-// sizes, on the usual layouts and on an 8K picture. Each pixel is compared with what it gets when
-// it's converted alone.
+// Runs the real vector instructions and threads, which the other tests only emulate, on every pair
+// of pixel sizes, on the usual layouts and on an 8K picture. Each pixel is compared with what it
+// gets when it's converted alone.
 
 import random { Rng }
 import repack { Layout, Plan, Rows }
@@ -15,6 +15,8 @@ fn layout_of(size: Int) -> Layout {
   Layout.new(blue << (2 * width), blue << width, blue, alpha)
 }
 
+type Call = apart | in_place | apart_in_parallel | in_place_in_parallel
+
 fn check(edit rng: Rng, plan: Plan, width: Size, height: Size) {
   (from, to) = (plan.from.size, plan.to.size)
   (source_stride, target_stride) = (width * from + rng.below(9), width * to + rng.below(9))
@@ -22,7 +24,7 @@ fn check(edit rng: Rng, plan: Plan, width: Size, height: Size) {
   source = rng.bytes(height * max(source_stride, target_stride))
 
   // The target starts as the source, so that it should end up the same as the buffer used in place.
-  var expected = copy source, apart = copy source, in_place = copy source
+  var expected = copy source
   for y in 0..height {
     for x in 0..width {
       pixel = plan.convert_pixel(source[y * source_stride..].chunk(x, from).load_le64_padded())
@@ -30,11 +32,19 @@ fn check(edit rng: Rng, plan: Plan, width: Size, height: Size) {
     }
   }
 
-  plan.convert_rows(source, edit apart, rows)
-  plan.convert_in_place(edit in_place, rows)
-  if apart != expected or in_place != expected {
-    Log.line("wrong from {from} bytes to {to}, at {width} x {height}")
-    panic("a picture was converted wrongly")
+  for call in Call.all {
+    var bytes = copy source
+    match call {
+      :apart => plan.convert_rows(source, edit bytes, rows)
+      :in_place => plan.convert_in_place(edit bytes, rows)
+      :apart_in_parallel => plan.convert_rows_in_parallel(source, edit bytes, rows)
+      :in_place_in_parallel => plan.convert_in_place_in_parallel(edit bytes, rows)
+    }
+
+    if bytes != expected {
+      Log.line("wrong {call.name} from {from} bytes to {to}, at {width} x {height}")
+      panic("a picture was converted wrongly")
+    }
   }
 }
 

@@ -1,8 +1,9 @@
 // Times a graphics program's mix of conversions, which has about as many pixels in each of three
 // parts: whole frames, textures in place, and small rectangles from one frame into another.
 //
-// Its argument is how many rounds to run. The checksum goes to standard output and the times to
-// standard error, so that `stet profile` can compare two builds.
+// Its first argument is how many rounds to run, and `parallel` after that has it use every core.
+// The checksum goes to standard output and the times to standard error, so that `stet profile` can
+// compare two builds.
 
 import io
 import random { Rng }
@@ -28,27 +29,46 @@ fn frame_rows(plan: Plan, width: Size, height: Size) -> Rows {
   }
 }
 
+fn convert(plan: Plan, source: [u8], edit target: [u8], rows: Rows, in_parallel: Bool) {
+  if in_parallel {
+    plan.convert_rows_in_parallel(source, edit target, rows)
+  } else {
+    plan.convert_rows(source, edit target, rows)
+  }
+}
+
 // Each part returns how many pixels it converted.
-fn convert_frame(plan: Plan, source: [u8], edit target: [u8]) -> Int {
-  plan.convert_rows(source, edit target, frame_rows(plan, frame_width, frame_height))
+fn convert_frame(plan: Plan, source: [u8], edit target: [u8], in_parallel: Bool) -> Int {
+  convert(plan, source, edit target, frame_rows(plan, frame_width, frame_height), in_parallel)
   frame_width * frame_height
 }
 
-fn convert_textures(plan: Plan, edit textures: [List<u8>]) -> Int {
+fn convert_textures(plan: Plan, edit textures: [List<u8>], in_parallel: Bool) -> Int {
+  rows = Rows { width: texture_side, height: texture_side }
   for edit texture in textures {
-    plan.convert_in_place(edit texture, Rows { width: texture_side, height: texture_side })
+    if in_parallel {
+      plan.convert_in_place_in_parallel(edit texture, rows)
+    } else {
+      plan.convert_in_place(edit texture, rows)
+    }
   }
 
   textures.size * texture_side * texture_side
 }
 
-fn convert_sprites(plan: Plan, source: [u8], edit target: [u8], edit rng: Rng) -> Int {
+fn convert_sprites(
+  plan: Plan,
+  source: [u8],
+  edit target: [u8],
+  edit rng: Rng,
+  in_parallel: Bool,
+) -> Int {
   var pixels = 0
   while pixels < frame_width * frame_height {
     (width, height) = (8 + rng.below(193), 8 + rng.below(193))
     from = any_corner(edit rng, plan.from, width, height)
     to = any_corner(edit rng, plan.to, width, height)
-    plan.convert_rows(source[from..], edit target[to..], frame_rows(plan, width, height))
+    convert(plan, source[from..], edit target[to..], frame_rows(plan, width, height), in_parallel)
     pixels += width * height
   }
 
@@ -80,6 +100,7 @@ fn checksum(start: u64, bytes: [u8]) -> u64 {
 
 fn main() {
   rounds = Env.args().first()?.to_int() else 200
+  in_parallel = Env.args().has("parallel")
   all_plans = usual.plans()
   var rng = random.new(1), sum = u64(0)
   source = rng.bytes(frame_width * frame_height * largest_pixel)
@@ -92,9 +113,9 @@ fn main() {
   var tallies = List.filled(all_plans.size, [Tally {}; 3])
   for _ in 0..rounds {
     for i, plan in all_plans {
-      tallies[i][0].time(() => convert_frame(plan, source, edit target))
-      tallies[i][1].time(() => convert_textures(plan, edit textures))
-      tallies[i][2].time(() => convert_sprites(plan, source, edit target, edit rng))
+      tallies[i][0].time(() => convert_frame(plan, source, edit target, in_parallel))
+      tallies[i][1].time(() => convert_textures(plan, edit textures, in_parallel))
+      tallies[i][2].time(() => convert_sprites(plan, source, edit target, edit rng, in_parallel))
       sum = checksum(checksum(sum, target), textures[i % texture_count])
     }
   }
