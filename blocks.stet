@@ -4,9 +4,9 @@
 // memory is passed over only once. A program that has a form is unrolled, and its blocks are one
 // vector. Any other takes a loop over its steps, and has larger blocks to spread that cost.
 
-import ./kernel { Form, Kernel, Shuffle, Unrolled, shuffle_size }
+import ./kernel { Form, Kernel, Shuffle, Unrolled, Way, shuffle_size }
 import ./layout { PixelSize }
-import ./program { Program }
+import ./program { Group, Program }
 
 // The larger blocks are four vectors of 64 bytes. With AVX2 some of that spills to the stack, but
 // it's as fast as a smaller block.
@@ -121,6 +121,7 @@ inline fn with_literal(form: Form, work: fn(Form)) {
     :narrow_4 => work(:narrow_4)
     :narrow_3 => work(:narrow_3)
     :mixed_4_0 => work(:mixed_4_0)
+    :mixed_4_1 => work(:mixed_4_1)
     :mixed_4_2 => work(:mixed_4_2)
   }
 }
@@ -205,13 +206,13 @@ inline fn run_unrolled(steps: Unrolled, form: Form, edit words: Vector) {
   }
 
   var out: Vector = [steps.fill; lanes]
-  if form.shuffles {
+  if form.way == :shuffle {
     shuffle_bytes(steps.shuffle, edit words)
     for k in 0..lanes { out[k] |= words[k] & steps.shuffle.mask }
   }
 
   for i in 0..form.moves {
-    for k in 0..lanes { out[k] |= steps.moves[i].rotate(words[k]) }
+    for k in 0..lanes { out[k] |= moved(words[k], steps.moves[i], form.way, i == 0) }
   }
 
   for i in 0..form.repeats {
@@ -219,6 +220,14 @@ inline fn run_unrolled(steps: Unrolled, form: Form, edit words: Vector) {
   }
 
   words = out
+}
+
+inline fn moved(word: u64, group: Group, way: Way, rotates: Bool) -> u64 {
+  if way == :left {
+    if rotates { group.rotate_left(word) } else { group.left(word) }
+  } else {
+    if rotates { group.rotate_right(word) } else { group.right(word) }
+  }
 }
 
 inline fn shuffle_bytes(shuffle: Shuffle, edit words: Vector) {

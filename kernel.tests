@@ -14,7 +14,7 @@ test "a program takes the cheapest form that has room for it" {
   expect form_between(argb8888, samples.rgb565()) == :narrow_3
   expect form_between(argb8888, samples.argb1555()) == :narrow_4
   expect form_between(samples.argb2101010(), argb8888) == :mixed_4_0
-  expect form_between(argb8888, samples.argb2101010()) == :mixed_4_2
+  expect form_between(argb8888, samples.argb2101010()) == :mixed_4_1
 }
 
 test "groups are shuffled only if they all move whole bytes" {
@@ -29,9 +29,15 @@ test "groups are shuffled only if they all move whole bytes" {
   expect form_between(argb8888, Layout.new(0xfe00_0000, 0, 0)) == :mixed_4_0
 }
 
-test "a form serves channels in another order, whose groups go both ways" {
+test "a form serves channels in another order, where one group goes the other way" {
   expect form_between(samples.abgr8888(), samples.rgb565()) == :narrow_3
   expect form_between(samples.rgb565(), samples.abgr8888()) == :widen_3_2
+  expect form_between(samples.argb2101010(), samples.abgr8888()) == :mixed_4_2
+}
+
+test "a program with two groups going each way has no form" {
+  reversed = Layout.new(0x3f00, 0x3f_0000, 0x3f00_0000, 0x3f)
+  expect form_between(Layout.new(0x3f_0000, 0x3f00, 0x3f, 0x3f00_0000), reversed) is none
 }
 
 test "a program with other sizes or too many steps has no form" {

@@ -11,8 +11,9 @@ import ./rounding { Rounding }
 pub data Group { distance: Distance, mask: u64 }
 
 pub inline fn Group.left(self, word: u64) -> u64 { (word <<% @distance) & @mask }
-pub inline fn Group.rotate(self, word: u64) -> u64 { word.rotate_left(@distance) & @mask }
 pub inline fn Group.right(self, word: u64) -> u64 { (word >> @distance) & @mask }
+pub inline fn Group.rotate_left(self, word: u64) -> u64 { word.rotate_left(@distance) & @mask }
+pub inline fn Group.rotate_right(self, word: u64) -> u64 { word.rotate_right(@distance) & @mask }
 
 pub data Program {
   source_size: PixelSize,
