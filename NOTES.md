@@ -7,6 +7,9 @@
   an order of pixels within a byte. Pixels are 1 to 8 whole bytes, lowest byte first.
 - **Does widening replicate or round?** The spec names both, and they can differ by one. Widening
   replicates bits, and narrowing rounds exactly.
+- **Should every conversion use all the cores?** On four it's about twice as fast. But
+  `convert_rows` and `convert_in_place` promise never to allocate, and starting a thread does. So
+  they stay on one core, and a caller asks for more with the `_in_parallel` calls.
 
 ## Rules that must always hold
 1. Widening a pixel and narrowing it again gives me back my channels.
@@ -15,6 +18,7 @@
 4. A picture with no opacity channel comes out fully opaque.
 5. Converting rows gives each pixel what it would get alone, and writes nothing but those pixels.
    In place I get the same picture, and if it doesn't fit, my bytes are left as they were.
+   On several cores I get the same picture as on one.
 6. Channels that move the same distance travel together, and no plan has more shift groups than its
    method needs.
 7. It's clearly faster than unpacking each channel separately.

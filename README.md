@@ -35,6 +35,9 @@ There's a longer example in demo/. Build and run it with `stet build demo/main.s
   written. Rows that don't fit fail with a `RowsError`.
 - **In place.** Both pictures start at the buffer's first byte. Pixels and strides can each grow or
   shrink, as long as the buffer is long enough for either picture.
+- **Several cores.** `convert_rows_in_parallel` and `convert_in_place_in_parallel` give the same
+  pixels, and share the rows out among the cores. They may start threads and allocate, and add about
+  1 MB to a program that calls them. A small picture, or one of a single row, stays on one core.
 
 ## How it plans
 Bits that move the same distance form a *shift group*, which costs one shift and one mask. A widened
@@ -43,32 +46,45 @@ planner tries every combination of those for the four channels, and keeps the on
 groups, which `plan.shift_groups()` reports. Channels are rounded where they lie, before they move,
 and share that step if they go between the same widths (rounding.stet).
 
+Most plans to or from 32 bits fit a form whose vector code is unrolled, and if all of their groups
+move whole bytes, those run as one shuffle (kernel.stet). Any other plan loops over its steps.
+
 ## Speed
 `stet build bench/main.stet -o tmp/bench && tmp/bench` times nine common pairs against two ways of
 unpacking each channel separately. On one core of a Xeon with AVX-512:
 
 | Picture | ns a pixel | Against the usual loop | Against a vectorized loop for each pair of sizes |
 |-|-|-|-|
-| 256 x 256 | 0.06 to 0.27 | 14 to 72 times as fast | 2 to 10 times |
-| 256 x 256, with only AVX2 | 0.06 to 0.46 | 8 to 52 times | 1.1 to 9 times |
-| 7680 x 4320, where memory is the limit | 0.3 to 0.9 | 6 to 10 times | 1.2 to 2.3 times |
+| 256 x 256 | 0.09 to 0.34 | 14 to 49 times as fast | 2 to 9 times |
+| 256 x 256, with only AVX2 | 0.14 to 0.67 | 8 to 47 times | 1.2 to 5.5 times |
+| 7680 x 4320, where memory is the limit | 0.3 to 0.9 | 11 to 24 times | 1.3 to 3.3 times |
 
 The rivals use AVX2 at most. The gain needs an optimized build, and a development build has none. A
-plan usually takes under a microsecond to make, and about a millisecond at worst.
+plan usually takes about a microsecond to make, and about a millisecond at worst.
+
+bench/mix.stet times a graphics program's mix, between ARGB8888 and seven other layouts. The machine
+was shared, so these times and those above can move by half from one run to the next.
+
+| ns a pixel | 1920 x 1080 frames | 512 x 512 textures, in place | Sprites of 8 to 200 a side |
+|-|-|-|-|
+| One core | 0.65 | 0.61 | 1.19 |
+| Four cores, with the parallel calls | 0.19 | 0.31 | 0.67 |
 
 ## What's proved and what's tested
 Proved:
 - `Layout.new` never panics, and keeps the masks that it's given. It succeeds exactly when some mask
   isn't empty, no two overlap, each is one run of bits, and all lie in a pixel of 1 to 8 whole bytes.
 - A conversion of rows that returns was refused exactly if a stride is less than a row, or the rows
-  don't fit in their buffer. A refusal changes no byte.
-- Converting rows never allocates.
+  don't fit in their buffer. A refusal changes no byte. That goes for the parallel calls too.
+- `convert_rows` and `convert_in_place` never allocate.
 
 Only tested, against the plain version in model.tests and on generated layouts:
 - Every converted value: the round trip, full brightness, missing opacity and exact rounding. The
   tests cover every pair of channel widths up to 64 bits.
-- Rows give each pixel what it gets alone and leave their padding as it was, in place too.
+- Rows give each pixel what it gets alone and leave their padding as it was, in place and in
+  parallel too.
 - No combination of the planner's choices has fewer shift groups than its plan.
 - Planning and converting don't panic. Indexes that aren't proved are checked at run time.
-- The optimized build gives the same pixels, for every pair of sizes and on an 8K picture. At
-  256 x 256, it's at least three times as fast as the usual loop (test/optimized.sh).
+- The optimized build gives the same pixels, on one core and on several, for every pair of sizes and
+  on an 8K picture. At 256 x 256, it's at least three times as fast as the usual loop
+  (test/optimized.sh).
