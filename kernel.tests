@@ -29,6 +29,13 @@ test "groups are shuffled only if they all move whole bytes" {
   expect form_between(argb8888, Layout.new(0xfe00_0000, 0, 0)) == :mixed_4_0
 }
 
+test "one group that splits a byte rules a shuffle out, whatever its kind" {
+  (source, target) = each(samples.almost_whole_bytes)
+  from = Layout.new(source, 0, 0, bits: 32)
+  to = Layout.new(target, 0, 0, bits: 32)
+  expect Shuffle.of(planner.program_for(from, to)) is none
+}
+
 test "a form serves channels in another order, where one group goes the other way" {
   expect form_between(samples.abgr8888(), samples.rgb565()) == :narrow_3
   expect form_between(samples.rgb565(), samples.abgr8888()) == :widen_3_2

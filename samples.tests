@@ -80,3 +80,29 @@ pub fn partners_of_argb8888() -> List<Layout> {
   rgba64 = Layout.new(0xffff, 0xffff << 16, 0xffff << 32, 0xffff_0000_0000_0000)
   [rgb565(), argb1555(), argb4444(), rgb888(), abgr8888(), argb2101010(), rgba64]
 }
+
+// Pairs of masks whose plans move only whole bytes, apart from one group.
+pub const almost_whole_bytes: List<(u64, u64)> = [
+  (0x0f00, 0x0f00),  // Half a byte stays.
+  (0x000f, 0x0f00),  // Half a byte goes left.
+  (0x0f00, 0x000f),  // Half a byte goes right.
+  (0xff00, 0xfff0),  // Half a byte is repeated.
+  (0x0ff0, 0xff00),  // A byte goes left by half of one.
+  (0x0ff0, 0x00ff),  // A byte goes right by half of one.
+]
+
+// Returns a layout whose channels each end at the top of a byte, and usually fill their bytes.
+// Other generated layouts almost never come near to a shuffle.
+pub fn layout_of_bytes(edit rng: Rng, size: Int) -> Layout {
+  var order = [0, 1, 2, 3], masks = [u64(0); 4], used = rng.below(2)
+  rng.shuffle(edit order)
+  for channel in order {
+    if used == size { break }
+    byte_count = 1 + rng.below(min(size - used, 3))
+    width = 8 * byte_count - if rng.below(5) == 0 { rng.below(8) } else { 0 }
+    used += byte_count
+    masks[channel] = model.full(width) << (8 * used - width)
+  }
+
+  Layout.new(masks[0], masks[1], masks[2], masks[3], bits: 8 * size)
+}

@@ -203,6 +203,23 @@ test "the usual formats agree with the plain version, with their channels in any
   expect_converted_in_place(edit rng, plan, rows)
 }
 
+test "rows keep full brightness where a plan moves almost only whole bytes" {
+  (source, target) = each(samples.almost_whole_bytes)
+  plan = Plan.new(Layout.new(source, 0, 0, bits: 32), Layout.new(target, 0, 0, bits: 32))
+  var bytes = u32(source).le_bytes()
+  plan.convert_in_place(edit bytes, Rows { width: 1, height: 1 })
+  expect bytes == u32(target).le_bytes()
+}
+
+test "layouts of whole and nearly whole bytes agree with the plain version" (seed: Int) {
+  var rng = random.new(seed)
+  for (from_size, to_size) in [(3, 4), (4, 3), (4, 4), (4, 8), (8, 4)] {
+    from = samples.layout_of_bytes(edit rng, from_size)
+    to = samples.layout_of_bytes(edit rng, to_size)
+    expect_converted(edit rng, Plan.new(from, to), Rows { width: 17, height: 1 })
+  }
+}
+
 test "a picture that won't fit in place is refused, and left as it was" {
   var bytes = [u8(7); 23]
   rows = Rows { width: 3, height: 2 }
