@@ -78,7 +78,7 @@ Proved:
   don't fit in their buffer. A refusal changes no byte. That goes for the parallel calls too.
 - `convert_rows` and `convert_in_place` never allocate.
 
-Only tested, against the plain version in model.tests and on generated layouts:
+Only tested, against the plain version in testing/model.stet and on generated layouts:
 - Every converted value: the round trip, full brightness, missing opacity and exact rounding. The
   tests cover every pair of channel widths up to 64 bits.
 - Rows give each pixel what it gets alone and leave their padding as it was, in place and in

@@ -1,8 +1,8 @@
 import random
 
-import ./model
+import ./testing/model
 import ./planner
-import ./samples
+import ./testing/samples
 import ./tiling { Rows }
 
 test "bands of any height agree with the plain version, apart and in place" (seed: Int) {

@@ -1,8 +1,8 @@
 import random
 
-import ./model
+import ./testing/model
 import ./planner
-import ./samples
+import ./testing/samples
 
 test "each slot of a block is converted as if it were alone" (seed: Int) {
   var rng = random.new(seed)

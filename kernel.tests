@@ -1,6 +1,6 @@
 import ./layout { Layout }
 import ./planner
-import ./samples
+import ./testing/samples
 
 fn form_between(from: Layout, to: Layout) -> Form? {
   Kernel.new(planner.program_for(from, to)).unrolled?.form
@@ -40,6 +40,12 @@ test "a form serves channels in another order, where one group goes the other wa
   expect form_between(samples.abgr8888(), samples.rgb565()) == :narrow_3
   expect form_between(samples.rgb565(), samples.abgr8888()) == :widen_3_2
   expect form_between(samples.argb2101010(), samples.abgr8888()) == :mixed_4_2
+}
+
+test "each form's sample runs in that form" {
+  form = each(Form.all)
+  (from, to) = samples.pair_for(form)
+  expect form_between(from, to) == form
 }
 
 test "a program with two groups going each way has no form" {

@@ -1,6 +1,6 @@
 import random
 
-import ./samples
+import ./testing/samples
 
 fn group_count(from: Layout, to: Layout) -> Int { program_for(from, to).group_count() }
 

@@ -1,7 +1,7 @@
 import random
 
-import ./model
-import ./samples
+import ./testing/model
+import ./testing/samples
 
 test "pixels worked by hand" {
   expect Plan.new(samples.rgb565(), samples.argb8888()).convert_pixel(0x8408) == 0xff84_8242

@@ -1,5 +1,5 @@
 import random
-import ./model
+import ./testing/model
 
 fn rounded(value: u64, from: Width, to: Width) -> u64 {
   Rounding.new(from, to, 1).apply(value) >> (from - to)

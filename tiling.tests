@@ -1,8 +1,8 @@
 import random { Rng }
 
-import ./model
+import ./testing/model
 import ./repack { Layout, Plan }
-import ./samples
+import ./testing/samples
 
 fn plan_between(edit rng: Rng, from_size: Int, to_size: Int) -> Plan {
   from = samples.layout_of_size(edit rng, from_size)
@@ -201,6 +201,16 @@ test "the usual formats agree with the plain version, with their channels in any
   rows = any_rows(edit rng, plan)
   expect_converted(edit rng, plan, rows)
   expect_converted_in_place(edit rng, plan, rows)
+}
+
+test "every form agrees with the plain version, in short rows and in long ones" {
+  var rng = random.new(1)
+  (from, to) = each(samples.pairs_for_all_forms())
+  for width in [3, 37, scratch_size / 4 + 1] {
+    rows = Rows { width, height: 2, source_stride: 8 * width, target_stride: 8 * width }
+    expect_converted(edit rng, Plan.new(from, to), rows)
+    expect_converted_in_place(edit rng, Plan.new(from, to), rows)
+  }
 }
 
 test "rows keep full brightness where a plan moves almost only whole bytes" {

@@ -1,10 +1,12 @@
 // Runs the real vector instructions and threads, which the other tests only emulate, on every pair
-// of pixel sizes, on the usual layouts and on an 8K picture. Each pixel is compared with what it
-// gets when it's converted alone.
+// of pixel sizes, on every unrolled form, on the usual layouts and on an 8K picture. Each picture
+// is compared with the plain version's.
 
 import random { Rng }
 import repack { Layout, Plan, Rows }
 
+import /testing/model
+import /testing/samples
 import ./usual
 
 // Fills a pixel of `size` bytes with three colors, and gives the bits left over to opacity.
@@ -20,18 +22,17 @@ type Call = apart | in_place | apart_in_parallel | in_place_in_parallel
 fn check(edit rng: Rng, plan: Plan, width: Size, height: Size) {
   (from, to) = (plan.from.size, plan.to.size)
   (source_stride, target_stride) = (width * from + rng.below(9), width * to + rng.below(9))
-  rows = Rows { width, height, source_stride, target_stride }
-  source = rng.bytes(height * max(source_stride, target_stride))
+  check_rows(edit rng, plan, Rows { width, height, source_stride, target_stride })
+}
+
+fn check_rows(edit rng: Rng, plan: Plan, rows: Rows) {
+  (from, to) = (plan.from.size, plan.to.size)
+  source_stride = rows.source_stride else (rows.width * from)
+  target_stride = rows.target_stride else (rows.width * to)
+  source = rng.bytes(rows.height * max(source_stride, target_stride))
 
   // The target starts as the source, so that it should end up the same as the buffer used in place.
-  var expected = copy source
-  for y in 0..height {
-    for x in 0..width {
-      pixel = plan.convert_pixel(source[y * source_stride..].chunk(x, from).load_le64_padded())
-      expected[y * target_stride..].chunk(x, to).copy_from(pixel.le_bytes()[..to])
-    }
-  }
-
+  expected = model.converted_rows(source, source, rows, plan.from, plan.to)
   for call in Call.all {
     var bytes = copy source
     match call {
@@ -42,7 +43,7 @@ fn check(edit rng: Rng, plan: Plan, width: Size, height: Size) {
     }
 
     if bytes != expected {
-      Log.line("wrong {call.name} from {from} bytes to {to}, at {width} x {height}")
+      Log.line("wrong {call.name} from {from} bytes to {to}, at {rows.width} x {rows.height}")
       panic("a picture was converted wrongly")
     }
   }
@@ -55,6 +56,15 @@ fn main() {
       plan = Plan.new(layout_of(from), layout_of(to))
       for width in [1, 31, 257, 5000] { check(edit rng, plan, width, 3 + 20_000 / width) }
     }
+  }
+
+  for (from, to) in samples.pairs_for_all_forms() {
+    plan = Plan.new(from, to)
+    for width in [3, 37, 5000] { check(edit rng, plan, width, 3 + 20_000 / width) }
+
+    // With no padding, a picture in place is sure to run the form's other copy, which needs no
+    // tiles.
+    check_rows(edit rng, plan, Rows { width: 5001, height: 7 })
   }
 
   for plan in usual.plans() {

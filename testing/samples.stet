@@ -2,7 +2,8 @@
 
 import random { Rng }
 
-import ./layout { Layout }
+import /kernel { Form }
+import /layout { Layout }
 import ./model
 
 pub fn rgb332() -> Layout { Layout.new(0xe0, 0x1c, 0x03) }
@@ -80,6 +81,28 @@ pub fn partners_of_argb8888() -> List<Layout> {
   rgba64 = Layout.new(0xffff, 0xffff << 16, 0xffff << 32, 0xffff_0000_0000_0000)
   [rgb565(), argb1555(), argb4444(), rgb888(), abgr8888(), argb2101010(), rgba64]
 }
+
+// Returns two layouts whose plan runs in the form. A new form has to be given a pair here, and is
+// then run by the tests and in the optimized build.
+pub fn pair_for(form: Form) -> (Layout, Layout) {
+  match form {
+    :bytes_3_4 => (rgb888(), argb8888())
+    :bytes_4_3 => (argb8888(), rgb888())
+    :bytes_4_4 => (argb8888(), abgr8888())
+    :bytes_4_8 => (argb8888(), argb16161616())
+    :bytes_8_4 => (argb16161616(), argb8888())
+    :widen_3_2 => (rgb565(), abgr8888())
+    :widen_4_1 => (argb4444(), argb8888())
+    :widen_4_4 => (argb1555(), argb8888())
+    :narrow_4 => (argb8888(), argb1555())
+    :narrow_3 => (abgr8888(), rgb565())
+    :mixed_4_0 => (argb2101010(), argb8888())
+    :mixed_4_1 => (argb8888(), argb2101010())
+    :mixed_4_2 => (argb2101010(), abgr8888())
+  }
+}
+
+pub fn pairs_for_all_forms() -> List<(Layout, Layout)> { Form.all.map(pair_for) }
 
 // Pairs of masks whose plans move only whole bytes, apart from one group.
 pub const almost_whole_bytes: List<(u64, u64)> = [
