@@ -5,6 +5,33 @@ import ./planner
 import ./testing/samples
 import ./tiling { Rows }
 
+// Returns how many rows each band gets, for a picture of 32-bit pixels.
+fn band_heights(width: Size, height: Size, least_size: Int = least_band_size) -> List<Int> {
+  kernel = Kernel.new(planner.program_for(samples.argb8888(), samples.abgr8888()))
+  var target = List.filled(4 * width * height, u8(0xff))
+  picture = Picture.new(kernel, Rows { width, height }, target.size, target.size)
+
+  // Each band writes the number of its first row in all of its rows.
+  Bands.new(kernel, picture, least_size).each(height, edit target, (y, _, edit band) => {
+    for at in 0..band.size by 4 * width { band.store_le32(at, u32(y)) }
+  })
+
+  marks = List.filled_by(height, y => target.load_le32(4 * width * y))
+  marks.chunks_by(mark => mark).map(band => band.size)
+}
+
+test "a large picture is cut into even bands, and a small one isn't cut" {
+  expect band_heights(512, 512) == List.filled(16, 32)
+  expect band_heights(200, 40) == [14, 14, 12]
+  expect band_heights(64, 64) == [32, 32]
+  expect band_heights(5000, 2) == [1, 1]
+  expect band_heights(64, 63) == [63]
+  expect band_heights(100_000, 1) == [1]
+
+  // The test below relies on a smaller `least_size` to cut its small pictures.
+  expect band_heights(5, 6, 40) == [2, 2, 2]
+}
+
 test "bands of any height agree with the plain version, apart and in place" (seed: Int) {
   var rng = random.new(seed)
   (from, to) = (samples.any_layout(edit rng), samples.any_layout(edit rng))
