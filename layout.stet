@@ -47,6 +47,9 @@ pub fn Layout.new(red: u64, green: u64, blue: u64, alpha: u64 = 0, bits: Int? = 
 
   claim if succeeds and bits is some(given) { 8 * result.size == given }
 
+  // With one byte fewer, some mask wouldn't fit.
+  claim if succeeds and bits is none { not is_layout(red, green, blue, alpha, 8 * result.size - 8) }
+
   highest_mask = max(max(red, green), max(blue, alpha))
   if highest_mask == 0 { fail LayoutError.no_channels }
   pixel_bits = bits else highest_mask.bit_width().round_up(8)
