@@ -1,0 +1,98 @@
+// Facts about the bits of a word.
+
+import /bits { Distance, Width, bits_at }
+
+pub proof fn same_bits(a: u64, b: u64) {
+  require every k in 0..64 { has_bit(a, k) == has_bit(b, k) }
+  claim a == b
+}
+
+pub proof fn bit_of_part(word: u64, low: Distance, width: Width, k: Int) {
+  claim has_bit(bits_at(word, low, width), k) == (0 <= k < width and has_bit(word, low + k))
+
+  unfold bits_at(word, low, width)
+}
+
+pub proof fn part_fits(word: u64, low: Distance, width: Width) {
+  claim bits_at(word, low, width) < 1 << width
+
+  unfold bits_at(word, low, width)
+}
+
+pub proof fn same_parts(a: u64, a_low: Distance, b: u64, b_low: Distance, width: Width) {
+  require every k in 0..width { has_bit(a, a_low + k) == has_bit(b, b_low + k) }
+  claim bits_at(a, a_low, width) == bits_at(b, b_low, width)
+
+  prove every k in 0..64 {
+    has_bit(bits_at(a, a_low, width), k) == has_bit(bits_at(b, b_low, width), k)
+  } by {
+    bit_of_part(a, a_low, width, k)
+    bit_of_part(b, b_low, width, k)
+  }
+
+  same_bits(bits_at(a, a_low, width), bits_at(b, b_low, width))
+}
+
+pub proof fn part_of_part(word: u64, low: Distance, width: Width, skipped: Distance, count: Width) {
+  require low + width <= 64, skipped + count <= width
+  claim bits_at(bits_at(word, low, width), skipped, count) == bits_at(word, low + skipped, count)
+
+  prove every k in 0..count {
+    has_bit(bits_at(word, low, width), skipped + k) == has_bit(word, low + skipped + k)
+  } by {
+    bit_of_part(word, low, width, skipped + k)
+  }
+
+  same_parts(bits_at(word, low, width), skipped, word, low + skipped, count)
+}
+
+pub proof fn part_splits(word: u64, low: Distance, below: Width, above: Width) {
+  require low + below + above <= 64
+  claim bits_at(word, low, below + above)
+    == bits_at(word, low + below, above) * (1 << below) + bits_at(word, low, below)
+
+  whole = bits_at(word, low, below + above)
+  part_fits(word, low, below + above)
+  number_splits(whole, below, above)
+  part_of_part(word, low, below + above, 0, below)
+  part_of_part(word, low, below + above, below, above)
+}
+
+proof fn number_splits(whole: u64, below: Width, above: Width) {
+  require below + above <= 64, whole < 1 << (below + above)
+  claim whole == bits_at(whole, below, above) * (1 << below) + bits_at(whole, 0, below)
+
+  prove bits_at(whole, below, above) == whole >> below by bits
+  prove whole == (whole >> below) * (1 << below) + bits_at(whole, 0, below) by bits
+}
+
+pub proof fn bit_of_complement(word: u64, k: Distance) {
+  claim has_bit(~word, k) == not has_bit(word, k)
+}
+
+pub proof fn top_of_part(word: u64, low: Distance, below: Width, above: Width) {
+  spec top = bits_at(word, low + below, above)
+
+  require low + below + above <= 64
+
+  claim top * (1 << below) <= bits_at(word, low, below + above) < top * (1 << below) + (1 << below)
+  claim top < 1 << above
+
+  part_splits(word, low, below, above)
+  part_fits(word, low, below)
+  part_fits(word, low + below, above)
+}
+
+pub proof fn bit_of_full(value: u64, width: Width, k: Int) {
+  require value == (1 << width) - 1
+  claim has_bit(value, k) == (0 <= k < width)
+}
+
+pub proof fn bit_of_right_shift(word: u64, distance: Distance, mask: u64, k: Int) {
+  claim has_bit((word >> distance) & mask, k) == (has_bit(mask, k) and has_bit(word, k + distance))
+}
+
+pub proof fn part_flips(word: u64, low: Distance, width: Width) {
+  require low + width <= 64
+  claim bits_at(~word, low, width) + bits_at(word, low, width) + 1 == 1 << width by bits
+}
