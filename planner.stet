@@ -1,79 +1,29 @@
 // Works out the program for a pair of layouts.
 //
-// Each channel's top bit goes to the top of its target, which is all that narrowing needs once the
-// channel is rounded. Widening then fills the rest of the target with more copies of the channel,
-// in two ways. A *move* takes one more copy from the source. A *repeat* shifts all the copies so
-// far down past themselves, and so doubles them. A channel's *route* is some moves, and then as
-// many repeats as it still needs.
-//
 // Moves of the same distance share a group, and so do repeats. So the best route for one channel
 // depends on the others, and the planner tries every combination.
 
 import ./bits { Width }
 import ./layout { Channel, Layout, PixelSize }
-import ./program { Group, Program }
+import ./program { Group, Program, Slot }
 import ./rounding { Rounding }
-
-// A channel's bits, from `low` up to but not including `high`.
-data Field { low: Int, high: Int } where 0 <= low < high <= 64
-
-fn Field.of(mask: u64) -> Field? {
-  if mask == 0 { none } else { Field { low: mask.trailing_zeros(), high: mask.bit_width() } }
-}
-
-fn Field.width(self) -> Width { @high - @low }
-
-// The mask of `count` bits that start `skipped` bits from the top, cut off at the field's bottom.
-fn Field.part(self, skipped: Int, count: Int) -> u64 {
-  bits.span(max(@high - skipped - count, @low), @high - skipped)
-}
-
-// A channel that both layouts have.
-data Trip { from: Field, to: Field }
+import ./route { Field, Route, Step, Trip }
 
 fn trip_of(channel: Channel, from: Layout, to: Layout) -> Trip? {
   Trip { from: try Field.of(from.mask(channel)), to: try Field.of(to.mask(channel)) }
 }
 
-// A shift and the bits that it fills. It goes left if its distance is positive.
-data Step { distance: Int, mask: u64 }
-
-data Route { moves: List<Step>, repeats: List<Step> }
-
-// Returns a route for each number of moves, from one up to as many as fill the target.
-fn Trip.routes(self) -> List<Route> {
-  List.filled_by(@to.width().ceil_div(@from.width()), i => @route(i + 1))
-}
-
-fn Trip.route(self, move_count: Width) -> Route {
-  width = @from.width()
-  moves = List.filled_by(move_count, i => Step {
-    distance: @to.high - i * width - @from.high,
-    mask: @to.part(i * width, width),
-  })
-
-  var repeats = List<Step>(), filled = move_count * width
-  while filled < @to.width() {
-    decreases @to.width() - filled
-
-    repeats.push(Step { distance: -filled, mask: @to.part(filled, filled) })
-    filled *= 2
-  }
-
-  Route { moves, repeats }
-}
-
 // The groups that some routes need, as a bit for each distance. Moves by 0 count as `rights`.
 data Cost { lefts: u64 = 0, rights: u64 = 0, repeats: u64 = 0 }
 
-fn Route.cost(self) -> Cost {
+fn Cost.of(route: Route) -> Cost {
   var cost = Cost {}
-  for move in @moves {
+  for move in route.moves {
     bit = u64(1) << move.distance.abs()
     if move.distance > 0 { cost.lefts |= bit } else { cost.rights |= bit }
   }
 
-  for repeat in @repeats { cost.repeats |= u64(1) << repeat.distance.abs() }
+  for repeat in route.repeats { cost.repeats |= u64(1) << repeat.distance.abs() }
   cost
 }
 
@@ -92,7 +42,7 @@ fn Cost.group_count(self) -> Int {
 // Returns one route from each list, such that they need the fewest groups between them. The worst
 // case is four channels that go from 1 bit to 16, which have 65,536 combinations.
 fn cheapest(choices: [List<Route>]) -> List<Route> {
-  costs = choices.map(routes => routes.map(route => route.cost()))
+  costs = choices.map(routes => routes.map(route => Cost.of(route)))
   var picks = List.filled(choices.size, 0), best = List<Int>(), fewest = Int.max_value()
   var combinations = 1
   for routes in choices { combinations *= routes.size }
@@ -114,7 +64,7 @@ fn cheapest(choices: [List<Route>]) -> List<Route> {
 
 pub fn program_for(from: Layout, to: Layout) -> Program {
   trips = Channel.all.filter_map(channel => trip_of(channel, from, to))
-  routes = cheapest(trips.map(trip => trip.routes()))
+  routes = cheapest(trips.map(trip => List.filled_by(trip.most_moves(), i => trip.route(i + 1))))
   moves = merged(routes.flat_map(route => route.moves))
   repeats = merged(routes.flat_map(route => route.repeats))
 
@@ -134,7 +84,7 @@ pub fn program_for(from: Layout, to: Layout) -> Program {
   }
 }
 
-table slot_for(size: PixelSize) -> PixelSize {
+table slot_for(size: PixelSize) -> Slot {
   1     => 1
   2     => 2
   3..=4 => 4

@@ -15,11 +15,13 @@ pub inline fn Group.right(self, word: u64) -> u64 { (word >> @distance) & @mask 
 pub inline fn Group.rotate_left(self, word: u64) -> u64 { word.rotate_left(@distance) & @mask }
 pub inline fn Group.rotate_right(self, word: u64) -> u64 { word.rotate_right(@distance) & @mask }
 
+// The bytes in a slot.
+pub type Slot = PixelSize where it is 1 | 2 | 4 | 8
+
 pub data Program {
   source_size: PixelSize,
   target_size: PixelSize,
-  // The bytes in a slot: 1, 2, 4 or 8.
-  slot: PixelSize,
+  slot: Slot,
   // The steps run in the order of the fields below.
   roundings: List<Rounding>,
   // Bits that are always set, for an opacity that the source lacks.
@@ -30,23 +32,93 @@ pub data Program {
   rights: List<Group>,
   // These shift the output itself to the right, to fill a wide channel with copies of its top.
   repeats: List<Group>,
-}
+} where source_size <= slot and target_size <= slot and slot < 2 * max(source_size, target_size)
 
 pub fn Program.group_count(self) -> Int {
   Int(@stay != 0) + @lefts.size + @rights.size + @repeats.size
 }
 
 pub fn Program.run(self, source: u64) -> u64 {
+  claim result == @output(source)
+
   var word = source
-  for rounding in @roundings { word = rounding.apply(word) }
+  for i, rounding in @roundings {
+    invariant word == after_roundings(@roundings, i, source)
+
+    word = rounding.apply(word)
+  }
+
   @fill | @move(word)
 }
 
 // Runs only the shift groups.
 pub fn Program.move(self, word: u64) -> u64 {
+  claim result == @after_groups(word)
+
   var out = word & @stay
-  for group in @lefts { out |= group.left(word) }
-  for group in @rights { out |= group.right(word) }
-  for group in @repeats { out |= group.right(out) }
+  for i, group in @lefts {
+    invariant out == after_lefts(@lefts, i, word, word & @stay)
+
+    out |= group.left(word)
+  }
+
+  spec with_lefts = out
+  for i, group in @rights {
+    invariant out == after_rights(@rights, i, word, with_lefts)
+
+    out |= group.right(word)
+  }
+
+  for i, group in @repeats {
+    invariant out == after_repeats(@repeats, i, @after_moves(word))
+
+    out |= group.right(out)
+  }
+
   out
+}
+
+// What a program means. The planner and each way of running a program are proved against this.
+pub spec fn Program.output(self, source: u64) -> u64 {
+  opaque
+
+  @fill | @after_groups(after_roundings(@roundings, @roundings.size, source))
+}
+
+pub spec fn Program.after_groups(self, word: u64) -> u64 {
+  after_repeats(@repeats, @repeats.size, @after_moves(word))
+}
+
+pub spec fn Program.after_moves(self, word: u64) -> u64 {
+  after_rights(@rights, @rights.size, word, after_lefts(@lefts, @lefts.size, word, word & @stay))
+}
+
+// Each of these runs the first `count` steps of one kind.
+pub spec fn after_roundings(roundings: [Rounding], count: Int, word: u64) -> u64 {
+  require 0 <= count <= roundings.size
+
+  if count == 0 { return word }
+  roundings[count - 1].apply(after_roundings(roundings, count - 1, word))
+}
+
+pub spec fn after_lefts(groups: [Group], count: Int, word: u64, out: u64) -> u64 {
+  require 0 <= count <= groups.size
+
+  if count == 0 { return out }
+  after_lefts(groups, count - 1, word, out) | groups[count - 1].left(word)
+}
+
+pub spec fn after_rights(groups: [Group], count: Int, word: u64, out: u64) -> u64 {
+  require 0 <= count <= groups.size
+
+  if count == 0 { return out }
+  after_rights(groups, count - 1, word, out) | groups[count - 1].right(word)
+}
+
+pub spec fn after_repeats(groups: [Group], count: Int, out: u64) -> u64 {
+  require 0 <= count <= groups.size
+
+  if count == 0 { return out }
+  before = after_repeats(groups, count - 1, out)
+  before | groups[count - 1].right(before)
 }
