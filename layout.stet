@@ -109,3 +109,45 @@ fn is_field(mask: u64, bits: Int) -> Bool { is_one_run(mask) and mask.bit_width(
 
 // Whether at most one of the mask's ones has no one just below it.
 fn is_one_run(mask: u64) -> Bool { (mask & ~(mask <<% 1)).count_ones() <= 1 }
+
+// These give other modules' proofs what `is_layout` says.
+pub proof fn mask_is_run(layout: Layout, channel: Channel) {
+  spec mask = layout.mask(channel)
+  claim mask.bit_width() <= 8 * layout.size
+  claim if mask != 0 { mask.trailing_zeros() < mask.bit_width() } by bits
+  claim every k in 0..64 {
+    has_bit(mask, k) == (mask.trailing_zeros() <= k < mask.bit_width())
+  } by {
+    bit_of_run(mask, k)
+  }
+}
+
+proof fn bit_of_run(mask: u64, k: Int) {
+  require is_one_run(mask), 0 <= k < 64
+  decreases 64 - k
+  claim has_bit(mask, k) == (mask.trailing_zeros() <= k < mask.bit_width())
+
+  ends_of_mask(mask, k)
+  if mask.trailing_zeros() <= k < mask.bit_width() - 1 {
+    bit_of_run(mask, k + 1)
+    if not has_bit(mask, k) { run_starts_once(mask, k) }
+  }
+}
+
+proof fn ends_of_mask(mask: u64, k: Int) {
+  require 0 <= k < 64
+  claim if has_bit(mask, k) { mask.trailing_zeros() <= k < mask.bit_width() } by bits
+  claim if k + 1 == mask.bit_width() { has_bit(mask, k) } by bits
+}
+
+proof fn run_starts_once(mask: u64, k: Int) {
+  require is_one_run(mask), 0 <= k < 63, has_bit(mask, k + 1), not has_bit(mask, k)
+  claim mask.trailing_zeros() > k by bits
+}
+
+pub proof fn masks_lie_apart(layout: Layout, first: Channel, second: Channel) {
+  require first != second
+  claim layout.mask(first) & layout.mask(second) == 0
+
+  cases first, second
+}

@@ -1,87 +1,52 @@
 // Works out the program for a pair of layouts.
-//
-// Moves of the same distance share a group, and so do repeats. So the best route for one channel
-// depends on the others, and the planner tries every combination.
 
-import ./bits { Width }
+part proofs/groups
+
+import ./bits { Distance, Width }
 import ./layout { Channel, Layout, PixelSize }
-import ./program { Group, Program, Slot }
+import ./program { Group, Program, Slot, in_slot, starts_slot }
+import ./proofs/words
 import ./rounding { Rounding }
-import ./route { Field, Route, Step, Trip }
+import ./route { Field, Step, Trip, fills }
+import ./search { Choice }
 
 fn trip_of(channel: Channel, from: Layout, to: Layout) -> Trip? {
   Trip { from: try Field.of(from.mask(channel)), to: try Field.of(to.mask(channel)) }
 }
 
-// The groups that some routes need, as a bit for each distance. Moves by 0 count as `rights`.
-data Cost { lefts: u64 = 0, rights: u64 = 0, repeats: u64 = 0 }
+fn trips_between(from: Layout, to: Layout) -> List<Trip> {
+  claim are_trips(result, from, to)
 
-fn Cost.of(route: Route) -> Cost {
-  var cost = Cost {}
-  for move in route.moves {
-    bit = u64(1) << move.distance.abs()
-    if move.distance > 0 { cost.lefts |= bit } else { cost.rights |= bit }
-  }
-
-  for repeat in route.repeats { cost.repeats |= u64(1) << repeat.distance.abs() }
-  cost
-}
-
-fn Cost.union(self, other: Cost) -> Cost {
-  Cost {
-    lefts: @lefts | other.lefts,
-    rights: @rights | other.rights,
-    repeats: @repeats | other.repeats,
-  }
-}
-
-fn Cost.group_count(self) -> Int {
-  @lefts.count_ones() + @rights.count_ones() + @repeats.count_ones()
-}
-
-// Returns one route from each list, such that they need the fewest groups between them. The worst
-// case is four channels that go from 1 bit to 16, which have 65,536 combinations.
-fn cheapest(choices: [List<Route>]) -> List<Route> {
-  costs = choices.map(routes => routes.map(route => Cost.of(route)))
-  var picks = List.filled(choices.size, 0), best = List<Int>(), fewest = Int.max_value()
-  var combinations = 1
-  for routes in choices { combinations *= routes.size }
-
-  for combination in 0..combinations {
-    // Each digit of the combination's number picks one channel's route.
-    var digits = combination, cost = Cost {}
-    for i, options in costs {
-      picks[i] = digits % options.size
-      digits /= options.size
-      cost = cost.union(options[picks[i]])
-    }
-
-    if cost.group_count() < fewest { (best, fewest) = (picks, cost.group_count()) }
-  }
-
-  List.filled_by(choices.size, i => choices[i][best[i]])
+  proof fields_lie_apart(from)
+  proof fields_lie_apart(to)
+  Channel.all.filter_map(channel => trip_of(channel, from, to))
 }
 
 pub fn program_for(from: Layout, to: Layout) -> Program {
-  trips = Channel.all.filter_map(channel => trip_of(channel, from, to))
-  routes = cheapest(trips.map(trip => List.filled_by(trip.most_moves(), i => trip.route(i + 1))))
-  moves = merged(routes.flat_map(route => route.moves))
-  repeats = merged(routes.flat_map(route => route.repeats))
+  claim result.source_size == from.size and result.target_size == to.size
+  claim copies_bits(result, from, to)
 
-  // Multiplying one pixel's mask by the lowest bit of every slot copies it to all of them.
+  trips = trips_between(from, to)
+  counts = search.cheapest(trips)
+  (moves, repeats) = merged(trips, counts)
   slot = slot_for(max(from.size, to.size))
-  slots = u64.max_value() / bits.span(0, 8 * slot)
-  Program {
+  proof fields_lie_apart(to)
+  planned = Program {
     source_size: from.size,
     target_size: to.size,
     slot,
-    roundings: roundings_for(trips, slots),
-    fill: if from.alpha == 0 { to.alpha * slots } else { 0 },
-    stay: (moves.first_where(move => move.distance == 0)?.mask else 0) * slots,
-    lefts: groups_of(moves.filter(move => move.distance > 0), slots),
-    rights: groups_of(moves.filter(move => move.distance < 0), slots),
-    repeats: groups_of(repeats, slots),
+    roundings: roundings_for(trips, slot),
+    fill: if from.alpha == 0 { in_every_slot(to.alpha, slot) } else { 0 },
+    stay: in_every_slot(moves.at(0), slot),
+    lefts: groups_of(moves, :left, slot),
+    rights: groups_of(moves, :right, slot),
+    repeats: groups_of(repeats, :right, slot),
   }
+
+  spec choice = Choice { trips, counts }
+  proof groups_follow(planned, choice, moves, repeats)
+  proof groups_copy_bits(planned, choice, from, to)
+  planned
 }
 
 table slot_for(size: PixelSize) -> Slot {
@@ -91,20 +56,97 @@ table slot_for(size: PixelSize) -> Slot {
   else  => 8
 }
 
-// Returns one step for each distance. The shortest is first, since a repeat reads what the shorter
-// ones wrote.
-fn merged(steps: [Step]) -> List<Step> {
-  var masks = Map<Int, u64>()
-  for step in steps { masks.get_or_insert(step.distance, 0) |= step.mask }
-  masks.map((distance, mask) => Step { distance, mask }).sorted_by(step => step.distance.abs())
+// Multiplying one pixel's mask by the lowest bit of every slot copies it to all of them.
+fn in_every_slot(mask: u64, slot: Slot) -> u64 {
+  proved require fits_slot(mask, slot)
+  claim is_in_every_slot(result, mask, slot)
+
+  proof multiplying_copies(mask, slot)
+  match slot {
+    1 => mask * 0x0101_0101_0101_0101
+    2 => mask * 0x0001_0001_0001_0001
+    4 => mask * 0x0000_0001_0000_0001
+    else => mask
+  }
 }
 
-fn groups_of(steps: [Step], slots: u64) -> List<Group> {
-  steps.map(step => Group { distance: step.distance.abs(), mask: step.mask * slots })
+// For each distance from -63 to 63, the bits that the steps of that distance fill.
+data Masks { by_distance: [u64; 127] = [0; 127] }
+
+fn Masks.at(self, distance: Int) -> u64 {
+  require -64 < distance < 64
+
+  @by_distance[63 + distance]
+}
+
+fn Masks.add(edit self, steps: [Step]) {
+  claim every distance in -63..64 {
+    every k in 0..64 {
+      @fill(distance, k) == ((old self).fill(distance, k) or fills(steps, distance, k))
+    }
+  }
+
+  for i, step in steps {
+    invariant every distance in -63..64 {
+      every k in 0..64 {
+        @fill(distance, k) == ((old self).fill(distance, k) or fills(steps[..i], distance, k))
+      }
+    }
+
+    proof words.bits_of_union(@at(step.distance), step.mask)
+    proof route.one_more_step(steps[..i], step)
+    prove steps[..i + 1] == steps[..i] + [step]
+    @by_distance[63 + step.distance] |= step.mask
+  }
+}
+
+// Returns the moves of all the routes, and their repeats.
+fn merged(trips: [Trip], counts: [Width]) -> (Masks, Masks) {
+  proved require Choice { trips, counts }.is_valid()
+  claim are_merged(result.0, result.1, Choice { trips, counts })
+
+  var moves = Masks {}, repeats = Masks {}
+  proof zero_has_no_bits()
+  for i, trip in trips {
+    invariant are_merged(moves, repeats, Choice { trips: trips[..i], counts })
+
+    chosen = trip.route(counts[i])
+    moves.add(chosen.moves)
+    repeats.add(chosen.repeats)
+    proof one_more_trip(Choice { trips, counts }, i)
+  }
+
+  (moves, repeats)
+}
+
+type Direction = left | right
+
+fn Direction.signed(self, distance: Distance) -> Int {
+  if self == :left { distance } else { -distance }
+}
+
+// Returns a group for each distance that has any bits. The shortest is first, since a repeat reads
+// what the shorter ones wrote.
+fn groups_of(masks: Masks, direction: Direction, slot: Slot) -> List<Group> {
+  proved require every distance in -63..64 { fits_slot(masks.at(distance), slot) }
+  claim are_groups(result, masks, direction, slot, 64)
+
+  var groups = List<Group>()
+  for distance in 1..64 {
+    invariant groups.size < distance and are_groups(groups, masks, direction, slot, distance)
+
+    mask = masks.at(direction.signed(distance))
+    if mask != 0 {
+      groups.push(Group { distance, mask: in_every_slot(mask, slot) })
+    }
+  }
+
+  groups
 }
 
 // Channels that go between the same two widths share a rounding.
-fn roundings_for(trips: [Trip], slots: u64) -> List<Rounding> {
+fn roundings_for(trips: [Trip], slot: Slot) -> List<Rounding> {
+  slots = in_every_slot(1, slot)
   var starts_by_widths = Map<(Width, Width), u64>()
   for trip in trips {
     if rounding.is_needed(trip.from.width(), trip.to.width()) {

@@ -18,6 +18,21 @@ pub inline fn Group.rotate_right(self, word: u64) -> u64 { word.rotate_right(@di
 // The bytes in a slot.
 pub type Slot = PixelSize where it is 1 | 2 | 4 | 8
 
+// Where bit k of a word is in its slot.
+pub spec fn in_slot(k: Distance, slot: Slot) -> Distance {
+  opaque
+
+  k % (8 * slot)
+}
+
+pub spec fn starts_slot(k: Int, slot: Slot) -> Bool {
+  opaque
+
+  claim if result { 0 <= k <= 64 - 8 * slot }
+
+  0 <= k < 64 and k % (8 * slot) == 0
+}
+
 pub data Program {
   source_size: PixelSize,
   target_size: PixelSize,

@@ -2,7 +2,7 @@
 
 part of route
 
-proof fn one_more_step(steps: [Step], step: Step) {
+pub proof fn one_more_step(steps: [Step], step: Step) {
   claim every distance in -63..64 {
     every k in 0..64 {
       fills(steps + [step], distance, k)

@@ -96,3 +96,15 @@ pub proof fn part_flips(word: u64, low: Distance, width: Width) {
   require low + width <= 64
   claim bits_at(~word, low, width) + bits_at(word, low, width) + 1 == 1 << width by bits
 }
+
+pub proof fn bit_of_left_shift(word: u64, distance: Distance, mask: u64, k: Int) {
+  claim has_bit((word <<% distance) & mask, k) == (has_bit(mask, k) and has_bit(word, k - distance))
+}
+
+pub proof fn bits_of_union(a: u64, b: u64) {
+  claim every k in 0..64 { has_bit(a | b, k) == (has_bit(a, k) or has_bit(b, k)) }
+}
+
+pub proof fn bits_of_overlap(a: u64, b: u64) {
+  claim every k in 0..64 { has_bit(a & b, k) == (has_bit(a, k) and has_bit(b, k)) }
+}
