@@ -1,10 +1,11 @@
 // Works out the program for a pair of layouts.
 
-part proofs/groups
+part proofs/groups, proofs/roundings
 
-import ./bits { Distance, Width }
+import ./bits { Distance, Width, bits_at }
 import ./layout { Channel, Layout, PixelSize }
 import ./program { Group, Program, Slot, in_slot, starts_slot }
+import ./proofs/lanes { Lanes }
 import ./proofs/words
 import ./rounding { Rounding }
 import ./route { Field, Step, Trip, fills }
@@ -146,14 +147,40 @@ fn groups_of(masks: Masks, direction: Direction, slot: Slot) -> List<Group> {
 
 // Channels that go between the same two widths share a rounding.
 fn roundings_for(trips: [Trip], slot: Slot) -> List<Rounding> {
-  slots = in_every_slot(1, slot)
-  var starts_by_widths = Map<(Width, Width), u64>()
-  for trip in trips {
-    if rounding.is_needed(trip.from.width(), trip.to.width()) {
-      widths = (trip.from.width(), trip.to.width())
-      starts_by_widths.get_or_insert(widths, 0) |= slots << trip.from.low
+  proved require trips.size <= 4 and trips_fit(trips, 8 * slot, 8 * slot)
+  claim are_roundings(result, trips, slot, trips.size)
+
+  var roundings = List<Rounding>()
+  for i, trip in trips {
+    invariant roundings.size <= i and are_roundings(roundings, trips, slot, i)
+
+    (from, to) = (trip.from.width(), trip.to.width())
+    if rounding.is_needed(from, to) and not roundings.any(known => known.goes_between(from, to)) {
+      roundings.push(rounding_between(from, to, trips, slot))
     }
   }
 
-  starts_by_widths.map((widths, starts) => Rounding.new(widths.0, widths.1, starts))
+  roundings
+}
+
+fn rounding_between(from: Width, to: Width, trips: [Trip], slot: Slot) -> Rounding {
+  require to < from
+  proved require trips_fit(trips, 8 * slot, 8 * slot)
+  claim result.goes_between(from, to) and is_rounding_for(result, trips, slot)
+
+  var starts = u64(0)
+  proof zero_has_no_bits()
+  for i, trip in trips {
+    invariant every k in 0..64 {
+      has_bit(starts, k) == any j in 0..i { starts_at(trips[j], from, to, k) }
+    }
+
+    is_alike = trip.from.width() == from and trip.to.width() == to
+    proof set_bit_if(starts, trip.from.low, is_alike)
+    starts |= if is_alike { u64(1) <<% trip.from.low } else { 0 }
+  }
+
+  all_starts = in_every_slot(starts, slot)
+  proof channels_lie_apart(Lanes { starts: all_starts, width: from }, to, trips, slot)
+  Rounding.new(from, to, all_starts)
 }

@@ -10,6 +10,8 @@
 // channels in a word that have the same n and m are rounded at once. The last shift is left to the
 // shift group that moves the channel.
 
+must not panic
+
 part proofs/rounding
 
 import ./bits { Distance, Width, bits_at }
@@ -26,12 +28,13 @@ pub type Rounding {
   half: u64,                       // 2^(d − 1) in each channel.
   pub readonly channels: ProofOnly<Lanes>,
 }
-  claim @kept > 0 and @dropped > 0 and @channels.width == @kept + @dropped
-  claim if @channels.lie_apart() {
-    @channels.each_hold(@kept_mask, full(@kept))
-      and @channels.each_hold(@dropped_mask, full(@dropped))
-      and @channels.each_hold(@half, 1 << (@dropped - 1))
-  }
+  claim @kept > 0
+    and @dropped > 0
+    and @channels.width == @kept + @dropped
+    and @channels.lie_apart()
+    and @channels.each_hold(@kept_mask, full(@kept))
+    and @channels.each_hold(@dropped_mask, full(@dropped))
+    and @channels.each_hold(@half, 1 << (@dropped - 1))
 
 // Whether a channel has to be rounded to go from one width to the other. If it loses just one bit
 // or keeps just one, its top bits are the nearest value already.
@@ -42,10 +45,11 @@ pub fn Rounding.new(from: Width, to: Width, starts: u64) -> Rounding {
   spec channels = Lanes { starts, width: from }
 
   require to < from
+  proved require channels.lie_apart()
   claim result.kept == to and result.channels == channels
 
   dropped = from - to
-  proof if channels.lie_apart() { masks_fit(channels, to, dropped) }
+  proof masks_fit(channels, to, dropped)
   Rounding {
     kept: to,
     dropped,
@@ -54,6 +58,10 @@ pub fn Rounding.new(from: Width, to: Width, starts: u64) -> Rounding {
     half: starts << (dropped - 1),
     channels: proof_only(channels),
   }
+}
+
+pub fn Rounding.goes_between(self, from: Width, to: Width) -> Bool {
+  @kept == to and @kept + @dropped == from
 }
 
 // Leaves each channel's rounded value in its top bits, and the rest of the word as it was. None of

@@ -122,13 +122,11 @@ proof fn multiplying_copies(mask: u64, slot: Slot) {
   claim mask < 1 << (8 * slot)
   claim is_in_every_slot(mask *% slot_starts(slot), mask, slot)
 
-  prove every k in 0..64 {
-    has_bit(mask, k) == has_bit(bits.bits_at(mask, 0, 8 * slot), k)
-  } by {
+  prove every k in 0..64 { has_bit(mask, k) == has_bit(bits_at(mask, 0, 8 * slot), k) } by {
     words.bit_of_part(mask, 0, 8 * slot, k)
   }
 
-  words.same_bits(mask, bits.bits_at(mask, 0, 8 * slot))
+  words.same_bits(mask, bits_at(mask, 0, 8 * slot))
   words.part_fits(mask, 0, 8 * slot)
   prove every k in 0..64 {
     has_bit(mask *% slot_starts(slot), k) == has_bit(mask, in_slot(k, slot))

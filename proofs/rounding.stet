@@ -3,7 +3,7 @@
 part of rounding
 
 pub proof fn rounds_channel(rounding: Rounding, word: u64, low: Distance) {
-  require rounding.channels.lie_apart(), has_bit(rounding.channels.starts, low)
+  require has_bit(rounding.channels.starts, low)
   claim is_rounded(word, rounding.apply(word), low, rounding.channels.width, rounding.kept)
 
   (m, d) = (rounding.kept, rounding.dropped)
@@ -16,7 +16,6 @@ pub proof fn rounds_channel(rounding: Rounding, word: u64, low: Distance) {
 }
 
 pub proof fn leaves_other_bits(rounding: Rounding, word: u64) {
-  require rounding.channels.lie_apart()
   claim rounding.channels.agree_outside(rounding.apply(word), word)
 
   no_carry_escapes(rounding, word)
@@ -109,7 +108,7 @@ proof fn sum_in_channel(rounding: Rounding, word: u64, low: Distance) {
   spec width = rounding.channels.width
   spec sum = bits_at(word, low, width) + bits_at(rounding.complement(word), low, width)
 
-  require rounding.channels.lie_apart(), has_bit(rounding.channels.starts, low)
+  require has_bit(rounding.channels.starts, low)
 
   claim sum == working(word, low, rounding.kept, rounding.dropped).sum() and sum < 1 << width
 
@@ -133,7 +132,7 @@ proof fn excess_in_channel(rounding: Rounding, word: u64, low: Distance) {
   spec width = rounding.channels.width
   spec excess = bits_at(rounding.excess(word), low, width)
 
-  require rounding.channels.lie_apart(), has_bit(rounding.channels.starts, low)
+  require has_bit(rounding.channels.starts, low)
 
   claim working(word, low, rounding.kept, rounding.dropped).has_excess(excess)
   claim excess < 1 << rounding.dropped
@@ -171,9 +170,6 @@ proof fn no_carry_escapes(rounding: Rounding, word: u64) {
   spec width = rounding.channels.width
   spec excess = rounding.excess(word)
   spec half = 1 << (rounding.dropped - 1)
-
-  require rounding.channels.lie_apart()
-
   claim rounding.channels.agree_outside(rounding.apply(word), word)
   claim every s in 0..64 {
     if has_bit(rounding.channels.starts, s) {
