@@ -56,6 +56,8 @@ pub data Unrolled {
 pub data Kernel { program: Program, unrolled: Unrolled? }
 
 pub fn Kernel.new(take program: Program) -> Kernel {
+  claim identical(result.program, program)
+
   unrolled = unroll(program)
   Kernel { program, unrolled }
 }

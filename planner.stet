@@ -1,14 +1,16 @@
 // Works out the program for a pair of layouts.
 
-part proofs/groups, proofs/roundings
+part proofs/groups, proofs/roundings, proofs/pixels
 
 import ./bits { Distance, Width, bits_at }
 import ./layout { Channel, Layout, PixelSize }
 import ./program { Group, Program, Slot, in_slot, starts_slot }
+import ./proofs/channels
 import ./proofs/lanes { Lanes }
 import ./proofs/words
 import ./rounding { Rounding }
 import ./route { Field, Step, Trip, fills }
+import ./rules { is_channel_converted, is_converted, value_in, width_of }
 import ./search { Choice }
 
 fn trip_of(channel: Channel, from: Layout, to: Layout) -> Trip? {
@@ -25,7 +27,8 @@ fn trips_between(from: Layout, to: Layout) -> List<Trip> {
 
 pub fn program_for(from: Layout, to: Layout) -> Program {
   claim result.source_size == from.size and result.target_size == to.size
-  claim copies_bits(result, from, to)
+  claim every pixel: u64 { is_converted(pixel, result.alone(pixel), from, to) }
+  claim result.keeps_slots_apart()
 
   trips = trips_between(from, to)
   counts = search.cheapest(trips)
@@ -46,7 +49,7 @@ pub fn program_for(from: Layout, to: Layout) -> Program {
 
   spec choice = Choice { trips, counts }
   proof groups_follow(planned, choice, moves, repeats)
-  proof groups_copy_bits(planned, choice, from, to)
+  proof converts_every_slot(Planned { program: planned, choice, from, to })
   planned
 }
 

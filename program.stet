@@ -3,7 +3,9 @@
 // A word has a slot for each of several pixels, and each mask is repeated in all of them. No step
 // lets a bit through from another slot, or from outside the source's channels.
 
-import ./bits { Distance }
+must not panic
+
+import ./bits { Distance, bits_at }
 import ./layout { PixelSize }
 import ./rounding { Rounding }
 
@@ -136,4 +138,21 @@ pub spec fn after_repeats(groups: [Group], count: Int, out: u64) -> u64 {
   if count == 0 { return out }
   before = after_repeats(groups, count - 1, out)
   before | groups[count - 1].right(before)
+}
+
+// What one pixel becomes when it has a word to itself.
+pub spec fn Program.alone(self, pixel: u64) -> u64 { bits_at(@output(pixel), 0, 8 * @target_size) }
+
+// Whether each slot of a word gets what its pixel would get alone.
+pub spec fn Program.keeps_slots_apart(self) -> Bool {
+  opaque
+
+  every word: u64 {
+    every base in 0..64 {
+      if starts_slot(base, @slot) {
+        bits_at(@output(word), base, 8 * @target_size)
+          == @alone(bits_at(word, base, 8 * @source_size))
+      }
+    }
+  }
 }

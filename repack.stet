@@ -10,6 +10,8 @@ import ./bits
 import ./kernel { Kernel }
 import ./layout
 import ./planner
+import ./proofs/words
+import ./rules { is_converted }
 import ./tiling { Job, Picture }
 
 pub type Channel = layout.Channel
@@ -23,6 +25,9 @@ pub type Side = tiling.Side
 // How to convert from one layout to another. Make it once, and use it for any number of pictures.
 pub type Plan { pub readonly from: Layout, pub readonly to: Layout, kernel: Kernel }
   where kernel.program.source_size == from.size and kernel.program.target_size == to.size
+  claim every pixel: u64 {
+    is_converted(pixel, @kernel.program.alone(pixel), @from, @to)
+  }
 
 pub fn Plan.new(from: Layout, to: Layout) -> Plan {
   Plan { from, to, kernel: Kernel.new(planner.program_for(from, to)) }
@@ -37,6 +42,10 @@ pub fn Plan.pixels_per_word(self) -> Int { 8 / @kernel.program.slot }
 
 // Bits of `pixel` that are in none of the source's masks are ignored.
 pub fn Plan.convert_pixel(self, pixel: u64) -> u64 {
+  claim is_converted(pixel, result, @from, @to)
+  claim result == @kernel.program.alone(pixel)
+
+  proof words.low_part(@kernel.program.output(pixel), 8 * @to.size)
   @kernel.program.run(pixel) & bits.span(0, 8 * @to.size)
 }
 

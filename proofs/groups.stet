@@ -3,46 +3,6 @@
 
 part of planner
 
-spec fn copies_bit(
-  planned: Program,
-  from: Layout,
-  to: Layout,
-  word: u64,
-  base: Int,
-  k: Int,
-) -> Bool {
-  not starts_slot(base, planned.slot)
-    or k >= 8 * planned.slot
-    or has_bit(planned.after_groups(word), base + k) == any channel: Channel {
-      trip_of(channel, from, to) is some(trip)
-        and trip.to.has(k)
-        and has_bit(word, base + trip.origin(k))
-    }
-}
-
-spec fn copies_bits(planned: Program, from: Layout, to: Layout) -> Bool {
-  every word: u64 {
-    every base in 0..64 {
-      every k in 0..64 { copies_bit(planned, from, to, word, base, k) }
-    }
-  }
-}
-
-proof fn groups_copy_bits(planned: Program, choice: Choice, from: Layout, to: Layout) {
-  require follows(planned, choice), are_trips(choice.trips, from, to)
-  claim every word: u64 {
-    every base in 0..64 {
-      every k in 0..64 { copies_bit(planned, from, to, word, base, k) }
-    }
-  } by {
-    if choice.trips.find_where(trip => trip.to.has(k)) is some(i) {
-      bit_is_copied(planned, choice, word, Bit { trip: i, base, k })
-    } else {
-      bit_stays_clear(planned, choice, word, base, k)
-    }
-  }
-}
-
 spec fn lie_apart(a: Field, b: Field) -> Bool { a.high <= b.low or b.high <= a.low }
 
 spec fn trips_fit(trips: [Trip], source_bits: Int, target_bits: Int) -> Bool {

@@ -135,3 +135,11 @@ pub proof fn top_is_nearest(w: Working) {
   require w.kept == 2 or w.half == 1
   claim is_nearest(w.value(), w.limit() - 1, w.top, w.kept - 1)
 }
+
+pub proof fn only_one_is_nearest(value: Int, old_full: Int, a: Int, b: Int, new_full: Int) {
+  require is_nearest(value, old_full, a, new_full), is_nearest(value, old_full, b, new_full)
+  claim a == b
+
+  if a < b { mul_monotonic(a + 1, b, old_full) }
+  if b < a { mul_monotonic(b + 1, a, old_full) }
+}

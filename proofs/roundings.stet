@@ -47,25 +47,25 @@ proof fn slots_lie_apart(j: Distance, k: Distance, slot: Slot) {
   cases slot
 }
 
-proof fn channels_lie_apart(channels: Lanes, to: Width, trips: [Trip], slot: Slot) {
+proof fn channels_lie_apart(rounded: Lanes, to: Width, trips: [Trip], slot: Slot) {
   require trips_fit(trips, 8 * slot, 8 * slot)
   require every k in 0..64 {
-    if has_bit(channels.starts, k) {
-      any trip in trips { starts_at(trip, channels.width, to, in_slot(k, slot)) }
+    if has_bit(rounded.starts, k) {
+      any trip in trips { starts_at(trip, rounded.width, to, in_slot(k, slot)) }
     }
   }
 
-  claim channels.lie_apart()
+  claim rounded.lie_apart()
 
   prove every s in 0..64 {
-    if has_bit(channels.starts, s) { s + channels.width <= 64 }
+    if has_bit(rounded.starts, s) { s + rounded.width <= 64 }
   } by {
     slots_lie_apart(s, s, slot)
   }
 
   prove every s in 0..64 {
     every t in 0..s {
-      if has_bit(channels.starts, s) and has_bit(channels.starts, t) { t + channels.width <= s }
+      if has_bit(rounded.starts, s) and has_bit(rounded.starts, t) { t + rounded.width <= s }
     }
   } by {
     slots_lie_apart(s, t, slot)

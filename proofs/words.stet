@@ -108,3 +108,12 @@ pub proof fn bits_of_union(a: u64, b: u64) {
 pub proof fn bits_of_overlap(a: u64, b: u64) {
   claim every k in 0..64 { has_bit(a & b, k) == (has_bit(a, k) and has_bit(b, k)) }
 }
+
+pub proof fn bit_of_masked(word: u64, mask: u64, k: Distance) {
+  claim has_bit(word & mask, k) == (has_bit(word, k) and has_bit(mask, k))
+  claim has_bit(word & ~mask, k) == (has_bit(word, k) and not has_bit(mask, k))
+}
+
+pub proof fn low_part(word: u64, width: Width) {
+  claim word & bits.span(0, width) == bits_at(word, 0, width) by bits
+}
