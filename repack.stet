@@ -30,6 +30,8 @@ pub type Plan { pub readonly from: Layout, pub readonly to: Layout, kernel: Kern
   }
 
 pub fn Plan.new(from: Layout, to: Layout) -> Plan {
+  claim result.from == from and result.to == to
+
   Plan { from, to, kernel: Kernel.new(planner.program_for(from, to)) }
 }
 

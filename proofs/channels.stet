@@ -3,7 +3,8 @@
 import /bits { Distance, Width, bits_at }
 import /layout { Channel, Layout }
 import /rules {
-  full, is_channel_converted, is_converted, is_replicated, used_bits, value_in, width_of,
+  full, is_channel_converted, is_converted, is_nearest, is_replicated, is_rescaled, used_bits,
+  value_in, width_of,
 }
 import ./nearest
 import ./words
@@ -84,4 +85,177 @@ proof fn only_one_bit(
     unfold is_replicated(value, had, value_in(a, target), has)
     unfold is_replicated(value, had, value_in(b, target), has)
   }
+}
+
+proof fn replica_starts_with_value(value: u64, had: Width, wide: u64, has: Width) {
+  require had <= has, value < 1 << had, is_replicated(value, had, wide, has)
+  claim bits_at(wide, has - had, had) == value
+
+  unfold is_replicated(value, had, wide, has)
+  prove every k in 0..had { has_bit(wide, has - had + k) == has_bit(value, k) } by {
+    division_is_unique(had - 1 - k, had, 0, had - 1 - k)
+  }
+
+  words.same_parts(wide, has - had, value, 0, had)
+  words.whole_part(value, had)
+}
+
+proof fn replica_repeats(value: u64, had: Width, wide: u64, has: Width) {
+  require had < has, is_replicated(value, had, wide, has)
+  claim bits_at(wide, 0, has - had) == bits_at(wide, had, has - had)
+
+  unfold is_replicated(value, had, wide, has)
+  prove every k in 0..has - had { has_bit(wide, k) == has_bit(wide, had + k) } by {
+    depth = has - 1 - (had + k)
+    division_is_unique(has - 1 - k, had, depth / had + 1, depth % had)
+  }
+
+  words.same_parts(wide, 0, wide, had, has - had)
+}
+
+proof fn value_returns(value: u64, had: Width, wide: u64, has: Width, back: u64) {
+  require had <= has, value < 1 << had, wide < 1 << has, back < 1 << had
+  require is_rescaled(value, had, wide, has), is_rescaled(wide, has, back, had)
+  claim back == value
+
+  replica_starts_with_value(value, had, wide, has)
+  words.whole_part(wide, has)
+  if had == has {
+    replica_starts_with_value(wide, has, back, had)
+    words.whole_part(back, had)
+    return
+  }
+
+  gained = has - had
+  replica_repeats(value, had, wide, has)
+  words.part_splits(wide, 0, gained, had)
+  words.part_splits(wide, 0, had, gained)
+  words.part_fits(wide, 0, had)
+  shift_of_sum(had, gained)
+  nearest.replica_is_near(
+    wide,
+    value,
+    bits_at(wide, 0, gained),
+    bits_at(wide, 0, had),
+    1 << had,
+    1 << gained,
+  )
+  nearest.only_one_is_nearest(wide, full(has), value, back, full(had))
+}
+
+pub proof fn round_trip(pixel: u64, widened: u64, back: u64, narrow: Layout, wide: Layout) {
+  require is_converted(pixel, widened, narrow, wide), is_converted(widened, back, wide, narrow)
+  require every channel: Channel {
+    narrow.mask(channel) == 0
+      or wide.mask(channel) != 0 and width_of(wide.mask(channel)) >= width_of(narrow.mask(channel))
+  }
+
+  claim back == pixel & used_bits(narrow)
+
+  prove every channel: Channel {
+    every k in 0..64 {
+      if has_bit(narrow.mask(channel), k) { has_bit(back, k) == has_bit(pixel, k) }
+    }
+  } by {
+    channel_returns(pixel, widened, back, narrow.mask(channel), wide.mask(channel), channel)
+    bit_of_value(pixel, narrow, channel, k)
+    bit_of_value(back, narrow, channel, k)
+  }
+
+  prove every k in 0..64 { has_bit(back, k) == has_bit(pixel & used_bits(narrow), k) } by {
+    zero_has_no_bits()
+    bit_of_used(narrow, k)
+    words.bit_of_masked(pixel, used_bits(narrow), k)
+    words.bit_of_masked(back, used_bits(narrow), k)
+  }
+
+  words.same_bits(back, pixel & used_bits(narrow))
+}
+
+proof fn channel_returns(
+  pixel: u64,
+  widened: u64,
+  back: u64,
+  narrow: u64,
+  wide: u64,
+  channel: Channel,
+) {
+  require narrow != 0, wide != 0, width_of(wide) >= width_of(narrow)
+  require is_channel_converted(pixel, widened, narrow, wide, channel)
+  require is_channel_converted(widened, back, wide, narrow, channel)
+  claim value_in(back, narrow) == value_in(pixel, narrow)
+
+  value_fits(pixel, narrow)
+  value_fits(widened, wide)
+  value_fits(back, narrow)
+  value_returns(
+    value_in(pixel, narrow),
+    width_of(narrow),
+    value_in(widened, wide),
+    width_of(wide),
+    value_in(back, narrow),
+  )
+}
+
+proof fn value_fits(word: u64, mask: u64) {
+  claim value_in(word, mask) < 1 << width_of(mask)
+
+  words.part_fits(word, min(mask.trailing_zeros(), 63), width_of(mask))
+}
+
+proof fn full_value(word: u64, pixel: Layout, channel: Channel) {
+  spec mask = pixel.mask(channel)
+
+  require mask != 0, word & mask == mask
+
+  claim value_in(word, mask) == full(width_of(mask))
+
+  layout.mask_is_run(pixel, channel)
+  ones = u64(full(width_of(mask)))
+  prove every k in 0..64 { has_bit(value_in(word, mask), k) == has_bit(ones, k) } by {
+    words.bit_of_full(ones, width_of(mask), k)
+    words.bit_of_part(word, mask.trailing_zeros(), width_of(mask), k)
+    if k < width_of(mask) { words.bit_of_masked(word, mask, mask.trailing_zeros() + k) }
+  }
+
+  words.same_bits(value_in(word, mask), ones)
+}
+
+proof fn full_is_rescaled_to_ones(value: u64, had: Width, scaled: u64, has: Width, k: Int) {
+  require value == full(had), is_rescaled(value, had, scaled, has), 0 <= k < has
+  claim has_bit(scaled, k)
+
+  if has < had {
+    nearest.only_one_is_nearest(full(had), full(had), scaled, full(has), full(has))
+    words.bit_of_full(scaled, has, k)
+  } else {
+    unfold is_replicated(value, had, scaled, has)
+    words.bit_of_full(value, had, had - 1 - (has - 1 - k) % had)
+  }
+}
+
+pub proof fn full_stays_full(pixel: u64, out: u64, from: Layout, to: Layout, channel: Channel) {
+  spec source = from.mask(channel)
+  spec target = to.mask(channel)
+
+  require is_converted(pixel, out, from, to), source != 0, pixel & source == source
+
+  claim out & target == target
+
+  full_value(pixel, from, channel)
+  layout.mask_is_run(to, channel)
+  prove every k in 0..64 { has_bit(out & target, k) == has_bit(target, k) } by {
+    words.bit_of_masked(out, target, k)
+    bit_of_value(out, to, channel, k)
+    (value, scaled) = (value_in(pixel, source), value_in(out, target))
+    full_is_rescaled_to_ones(
+      value,
+      width_of(source),
+      scaled,
+      width_of(target),
+      k - target.trailing_zeros(),
+    )
+  }
+
+  words.same_bits(out & target, target)
 }

@@ -143,3 +143,15 @@ pub proof fn only_one_is_nearest(value: Int, old_full: Int, a: Int, b: Int, new_
   if a < b { mul_monotonic(a + 1, b, old_full) }
   if b < a { mul_monotonic(b + 1, a, old_full) }
 }
+
+// A replicated value's low bits are a copy of its high ones, which keeps it close to its top bits.
+pub proof fn replica_is_near(value: Int, top: Int, rest: Int, bottom: Int, kept: Int, step: Int) {
+  require step >= 2, 0 <= top < kept, 0 <= bottom < kept
+  require value == top * step + rest, value == rest * kept + bottom
+  claim is_nearest(value, kept * step - 1, top, kept - 1)
+
+  prove value * kept == (top * step + rest) * kept
+  prove top * (kept * step - 1) - value * (kept - 1) == bottom - top
+
+  mul_monotonic(2, step, kept)
+}

@@ -117,3 +117,8 @@ pub proof fn bit_of_masked(word: u64, mask: u64, k: Distance) {
 pub proof fn low_part(word: u64, width: Width) {
   claim word & bits.span(0, width) == bits_at(word, 0, width) by bits
 }
+
+pub proof fn whole_part(value: u64, width: Width) {
+  require value < 1 << width
+  claim bits_at(value, 0, width) == value by bits
+}
