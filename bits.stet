@@ -23,6 +23,12 @@ pub spec fn bits_at(word: u64, low: Distance, width: Width) -> u64 {
   (word >> low) & (u64.max_value() >> (64 - width))
 }
 
+pub spec fn byte_of(word: u64, i: Int) -> u8 {
+  opaque
+
+  if 0 <= i < 8 { u8.wrap(word >> (8 * i)) } else { 0 }
+}
+
 test span {
   0, 1   => 1
   5, 11  => 0x07e0

@@ -4,7 +4,7 @@
 // memory is passed over only once. A program that has a form is unrolled, and its blocks are one
 // vector. Any other takes a loop over its steps, and has larger blocks to spread that cost.
 
-import ./kernel { Form, Kernel, Shuffle, Unrolled, Way, shuffle_size }
+import ./kernel { Form, Kernel, Shuffle, Unrolled, shuffle_size }
 import ./layout { PixelSize }
 import ./program { Group, Program }
 
@@ -212,7 +212,7 @@ inline fn run_unrolled(steps: Unrolled, form: Form, edit words: Vector) {
   }
 
   for i in 0..form.moves {
-    for k in 0..lanes { out[k] |= moved(words[k], steps.moves[i], form.way, i == 0) }
+    for k in 0..lanes { out[k] |= form.way.move(words[k], steps.moves[i], i == 0) }
   }
 
   for i in 0..form.repeats {
@@ -220,14 +220,6 @@ inline fn run_unrolled(steps: Unrolled, form: Form, edit words: Vector) {
   }
 
   words = out
-}
-
-inline fn moved(word: u64, group: Group, way: Way, rotates: Bool) -> u64 {
-  if way == :left {
-    if rotates { group.rotate_left(word) } else { group.left(word) }
-  } else {
-    if rotates { group.rotate_right(word) } else { group.right(word) }
-  }
 }
 
 inline fn shuffle_bytes(shuffle: Shuffle, edit words: Vector) {

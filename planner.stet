@@ -1,12 +1,13 @@
 // Works out the program for a pair of layouts.
 
-part proofs/groups, proofs/roundings, proofs/pixels
+part proofs/groups, proofs/roundings, proofs/pixels, proofs/regular
 
 import ./bits { Distance, Width, bits_at }
 import ./layout { Channel, Layout, PixelSize }
 import ./program { Group, Program, Slot, in_slot, starts_slot }
 import ./proofs/channels
 import ./proofs/lanes { Lanes }
+import ./proofs/shifts
 import ./proofs/words
 import ./rounding { Rounding }
 import ./route { Field, Step, Trip, fills }
@@ -28,7 +29,7 @@ fn trips_between(from: Layout, to: Layout) -> List<Trip> {
 pub fn program_for(from: Layout, to: Layout) -> Program {
   claim result.source_size == from.size and result.target_size == to.size
   claim every pixel: u64 { is_converted(pixel, result.alone(pixel), from, to) }
-  claim result.keeps_slots_apart()
+  claim result.is_regular()
 
   trips = trips_between(from, to)
   counts = search.cheapest(trips)
@@ -49,7 +50,9 @@ pub fn program_for(from: Layout, to: Layout) -> Program {
 
   spec choice = Choice { trips, counts }
   proof groups_follow(planned, choice, moves, repeats)
-  proof converts_every_slot(Planned { program: planned, choice, from, to })
+  spec plan = Planned { program: planned, choice, from, to }
+  proof converts_every_slot(plan)
+  proof plan_is_regular(plan)
   planned
 }
 

@@ -156,3 +156,47 @@ pub spec fn Program.keeps_slots_apart(self) -> Bool {
     }
   }
 }
+
+// What the vector code relies on, beyond what a program means.
+pub spec fn Program.is_regular(self) -> Bool {
+  @keeps_slots_apart()
+    and @stays_in_word()
+    and @has_single_origins()
+    and every group in @repeats { group.skips(@fill) }
+}
+
+// Whether each move has a distance, and takes no bit from outside the word.
+pub spec fn Program.stays_in_word(self) -> Bool {
+  (every group in @lefts {
+    group.distance > 0 and every k in 0..64 {
+      if has_bit(group.mask, k) { k - group.distance >= 0 }
+    }
+  })
+    and (every group in @rights {
+      group.distance > 0 and every k in 0..64 {
+        if has_bit(group.mask, k) { k + group.distance < 64 }
+      }
+    })
+}
+
+// Whether the groups never mix two bits. A bit that they don't fill has the origin -1.
+pub spec fn Program.has_single_origins(self) -> Bool {
+  opaque
+
+  every k in 0..64 {
+    any origin in -1..64 { @copies(origin, k) }
+  }
+}
+
+pub spec fn Program.copies(self, origin: Int, k: Int) -> Bool {
+  opaque
+
+  every word: u64 { has_bit(@after_groups(word), k) == has_bit(word, origin) }
+}
+
+// Whether a repeat reads none of these bits.
+pub spec fn Group.skips(self, mask: u64) -> Bool {
+  every k in 0..64 {
+    if has_bit(@mask, k) { not has_bit(mask, k + @distance) }
+  }
+}

@@ -250,49 +250,6 @@ proof fn groups_follow(planned: Program, choice: Choice, moves: Masks, repeats: 
   kind_matches(:repeats, planned.repeats, repeats, choice, planned.slot)
 }
 
-proof fn bit_after_lefts(groups: [Group], count: Int, word: u64, out: u64, k: Distance) {
-  require 0 <= count <= groups.size
-  claim has_bit(program.after_lefts(groups, count, word, out), k)
-    == (has_bit(out, k) or any i in 0..count {
-      has_bit(groups[i].mask, k) and has_bit(word, k - groups[i].distance)
-    })
-
-  if count > 0 {
-    group = groups[count - 1]
-    bit_after_lefts(groups, count - 1, word, out, k)
-    words.bits_of_union(program.after_lefts(groups, count - 1, word, out), group.left(word))
-    words.bit_of_left_shift(word, group.distance, group.mask, k)
-  }
-}
-
-proof fn bit_after_rights(groups: [Group], count: Int, word: u64, out: u64, k: Distance) {
-  require 0 <= count <= groups.size
-  claim has_bit(program.after_rights(groups, count, word, out), k)
-    == (has_bit(out, k) or any i in 0..count {
-      has_bit(groups[i].mask, k) and has_bit(word, k + groups[i].distance)
-    })
-
-  if count > 0 {
-    group = groups[count - 1]
-    bit_after_rights(groups, count - 1, word, out, k)
-    words.bits_of_union(program.after_rights(groups, count - 1, word, out), group.right(word))
-    words.bit_of_right_shift(word, group.distance, group.mask, k)
-  }
-}
-
-proof fn bit_after_repeat(groups: [Group], count: Int, out: u64, k: Distance) {
-  spec before = program.after_repeats(groups, count - 1, out)
-  spec group = groups[count - 1]
-
-  require 0 < count <= groups.size
-
-  claim has_bit(program.after_repeats(groups, count, out), k)
-    == (has_bit(before, k) or has_bit(group.mask, k) and has_bit(before, k + group.distance))
-
-  words.bits_of_union(before, group.right(before))
-  words.bit_of_right_shift(before, group.distance, group.mask, k)
-}
-
 // Bit k of the slot that starts at `base`, which is in the target of the trip with this index.
 spec data Bit { trip: Int, base: Int, k: Int }
 
@@ -359,11 +316,11 @@ proof fn bit_after_moves(planned: Program, choice: Choice, word: u64, bit: Bit) 
   with_lefts = program.after_lefts(planned.lefts, planned.lefts.size, word, stayed)
   prove has_bit(with_lefts, at) == (is_moved and is_set and distance >= 0) by {
     groups_with_bit(planned, choice, bit, :lefts, distance)
-    bit_after_lefts(planned.lefts, planned.lefts.size, word, stayed, at)
+    shifts.bit_after_lefts(planned.lefts, planned.lefts.size, word, stayed, at)
   }
 
   groups_with_bit(planned, choice, bit, :rights, -distance)
-  bit_after_rights(planned.rights, planned.rights.size, word, with_lefts, at)
+  shifts.bit_after_rights(planned.rights, planned.rights.size, word, with_lefts, at)
 }
 
 // A repeat reads bits that are nearer the top, which a move or a shorter repeat has filled.
@@ -392,7 +349,7 @@ proof fn bit_after_repeats(planned: Program, choice: Choice, word: u64, bit: Bit
 
   group = planned.repeats[count - 1]
   bit_after_repeats(planned, choice, word, bit, count - 1)
-  bit_after_repeat(planned.repeats, count, planned.after_moves(word), bit.base + bit.k)
+  shifts.bit_after_repeat(planned.repeats, count, planned.after_moves(word), bit.base + bit.k)
   if has_bit(group.mask, bit.base + bit.k) {
     repeats_with_bit(planned, choice, bit)
     route.repeat_keeps_origin(trip, choice.counts[bit.trip], group.distance, bit.k)
@@ -452,9 +409,9 @@ proof fn bit_stays_clear(planned: Program, choice: Choice, word: u64, base: Int,
   no_group_has_bit(planned, choice, :repeats, base, k)
   stayed = word & planned.stay
   words.bits_of_overlap(word, planned.stay)
-  bit_after_lefts(planned.lefts, planned.lefts.size, word, stayed, base + k)
+  shifts.bit_after_lefts(planned.lefts, planned.lefts.size, word, stayed, base + k)
   with_lefts = program.after_lefts(planned.lefts, planned.lefts.size, word, stayed)
-  bit_after_rights(planned.rights, planned.rights.size, word, with_lefts, base + k)
+  shifts.bit_after_rights(planned.rights, planned.rights.size, word, with_lefts, base + k)
   repeats_skip_bit(planned.repeats, planned.repeats.size, planned.after_moves(word), base + k)
 }
 
@@ -464,6 +421,6 @@ proof fn repeats_skip_bit(groups: [Group], count: Int, out: u64, k: Distance) {
 
   if count > 0 {
     repeats_skip_bit(groups, count - 1, out, k)
-    bit_after_repeat(groups, count, out, k)
+    shifts.bit_after_repeat(groups, count, out, k)
   }
 }

@@ -1,6 +1,6 @@
 // Facts about the bits of a word.
 
-import /bits { Distance, Width, bits_at }
+import /bits { Distance, Width, bits_at, byte_of }
 
 pub proof fn same_bits(a: u64, b: u64) {
   require every k in 0..64 { has_bit(a, k) == has_bit(b, k) }
@@ -121,4 +121,37 @@ pub proof fn low_part(word: u64, width: Width) {
 pub proof fn whole_part(value: u64, width: Width) {
   require value < 1 << width
   claim bits_at(value, 0, width) == value by bits
+}
+
+pub proof fn bit_of_byte(word: u64, i: Int, k: Int) {
+  require 0 <= i < 8, 0 <= k < 8
+  claim has_bit(byte_of(word, i), k) == has_bit(word, 8 * i + k) by bits
+}
+
+pub proof fn same_byte_bits(a: u8, b: u8) {
+  require every k in 0..8 { has_bit(a, k) == has_bit(b, k) }
+  claim a == b
+}
+
+pub proof fn same_bytes(a: u64, b: u64) {
+  require every i in 0..8 { byte_of(a, i) == byte_of(b, i) }
+  claim a == b by bits
+}
+
+pub proof fn bytes_of_word(word: u64) {
+  claim every i in 0..8 { word.le_bytes()[i] == byte_of(word, i) } by {
+    unfold byte_of(word, i)
+    cases i
+  }
+}
+
+pub spec fn with_byte(word: u64, at: Int, byte: u8) -> u64 {
+  opaque
+
+  require 0 <= at < 8
+  claim every i in 0..8 {
+    byte_of(result, i) == if i == at { byte } else { byte_of(word, i) }
+  } by bits
+
+  (word & ~(u64(0xff) <<% (8 * at))) | (u64(byte) <<% (8 * at))
 }

@@ -1,0 +1,83 @@
+// What any list of shift groups does to each bit.
+
+import /bits { Distance }
+import /program { Group, Program, after_lefts, after_repeats, after_rights }
+import ./words
+
+pub proof fn bit_after_lefts(groups: [Group], count: Int, word: u64, out: u64, k: Distance) {
+  require 0 <= count <= groups.size
+  claim has_bit(after_lefts(groups, count, word, out), k)
+    == (has_bit(out, k) or any i in 0..count {
+      has_bit(groups[i].mask, k) and has_bit(word, k - groups[i].distance)
+    })
+
+  if count > 0 {
+    group = groups[count - 1]
+    bit_after_lefts(groups, count - 1, word, out, k)
+    words.bits_of_union(after_lefts(groups, count - 1, word, out), group.left(word))
+    words.bit_of_left_shift(word, group.distance, group.mask, k)
+  }
+}
+
+pub proof fn bit_after_rights(groups: [Group], count: Int, word: u64, out: u64, k: Distance) {
+  require 0 <= count <= groups.size
+  claim has_bit(after_rights(groups, count, word, out), k)
+    == (has_bit(out, k) or any i in 0..count {
+      has_bit(groups[i].mask, k) and has_bit(word, k + groups[i].distance)
+    })
+
+  if count > 0 {
+    group = groups[count - 1]
+    bit_after_rights(groups, count - 1, word, out, k)
+    words.bits_of_union(after_rights(groups, count - 1, word, out), group.right(word))
+    words.bit_of_right_shift(word, group.distance, group.mask, k)
+  }
+}
+
+pub proof fn bit_after_repeat(groups: [Group], count: Int, out: u64, k: Distance) {
+  spec before = after_repeats(groups, count - 1, out)
+  spec group = groups[count - 1]
+
+  require 0 < count <= groups.size
+
+  claim has_bit(after_repeats(groups, count, out), k)
+    == (has_bit(before, k) or has_bit(group.mask, k) and has_bit(before, k + group.distance))
+
+  words.bits_of_union(before, group.right(before))
+  words.bit_of_right_shift(before, group.distance, group.mask, k)
+}
+
+pub proof fn bit_after_moves(program: Program, word: u64, k: Distance) {
+  claim has_bit(program.after_moves(word), k)
+    == (has_bit(program.stay, k) and has_bit(word, k)
+      or (any group in program.lefts {
+        has_bit(group.mask, k) and has_bit(word, k - group.distance)
+      })
+      or (any group in program.rights {
+        has_bit(group.mask, k) and has_bit(word, k + group.distance)
+      }))
+
+  stayed = word & program.stay
+  words.bit_of_masked(word, program.stay, k)
+  bit_after_lefts(program.lefts, program.lefts.size, word, stayed, k)
+  with_lefts = after_lefts(program.lefts, program.lefts.size, word, stayed)
+  bit_after_rights(program.rights, program.rights.size, word, with_lefts, k)
+}
+
+// The fill can be added before the repeats, if none of them reads it.
+pub proof fn fill_can_go_first(groups: [Group], count: Int, fill: u64, out: u64) {
+  require 0 <= count <= groups.size, every group in groups { group.skips(fill) }
+  claim after_repeats(groups, count, fill | out) == fill | after_repeats(groups, count, out)
+
+  if count == 0 { return }
+  fill_can_go_first(groups, count - 1, fill, out)
+  (first, last) = (after_repeats(groups, count, fill | out), after_repeats(groups, count, out))
+  prove every k in 0..64 { has_bit(first, k) == has_bit(fill | last, k) } by {
+    bit_after_repeat(groups, count, fill | out, k)
+    bit_after_repeat(groups, count, out, k)
+    words.bits_of_union(fill, last)
+    words.bits_of_union(fill, after_repeats(groups, count - 1, out))
+  }
+
+  words.same_bits(first, fill | last)
+}
