@@ -74,17 +74,21 @@ was shared, so these times and those above can move by half from one run to the 
 Proved:
 - `Layout.new` never panics, and keeps the masks that it's given. It succeeds exactly when some mask
   isn't empty, no two overlap, each is one run of bits, and all lie in a pixel of 1 to 8 whole bytes.
-- A conversion of rows that returns was refused exactly if a stride is less than a row, or the rows
-  don't fit in their buffer. A refusal changes no byte. That goes for the parallel calls too.
+  The pixel has the `bits` that were given, or else the fewest bytes that hold the masks.
+- For any two layouts, `convert_pixel` narrows each channel to the nearest value, and widens it by
+  repeating its bits. A missing opacity is full, and a missing color and spare bits are 0
+  (rules.stet).
+- Widening a pixel and narrowing it again returns its channels, and full brightness stays full
+  (proved.stet).
+- A conversion of rows is refused exactly if a stride is less than a row, or the rows don't fit in
+  their buffer. A refusal changes no byte. That goes for the parallel calls too.
 - `convert_rows` and `convert_in_place` never allocate.
 
 Only tested, against the plain version in testing/model.stet and on generated layouts:
-- Every converted value: the round trip, full brightness, missing opacity and exact rounding. The
-  tests cover every pair of channel widths up to 64 bits.
 - Rows give each pixel what it gets alone and leave their padding as it was, in place and in
   parallel too.
 - No combination of the planner's choices has fewer shift groups than its plan.
-- Planning and converting don't panic. Indexes that aren't proved are checked at run time.
+- Planning doesn't panic.
 - The optimized build gives the same pixels, on one core and on several, for every pair of sizes and
   on an 8K picture. At 256 x 256, it's at least three times as fast as the usual loop
   (test/optimized.sh).

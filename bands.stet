@@ -3,48 +3,75 @@
 // One core converts pixels faster than it can fetch them, so a large picture gains from every core.
 // The tests pass a smaller `least_size`, to get many bands from a small picture.
 
+must not panic
+
+part proofs/waves
+
 import ./kernel { Kernel }
-import ./tiling { Job, Picture }
+import ./picture { Picture, pixels_fit }
+import ./tiling
 
 // A band with fewer bytes of slots than this costs more to hand out than it saves.
 const least_band_size = 8192
 const most_bands = 16
 
 // A picture, and the fewest of its rows that are worth a band.
-pub type Bands { kernel: read Kernel, picture: Picture, least_height: Int }
+pub type Bands {
+  pub readonly kernel: read Kernel,
+  pub readonly picture: Picture,
+  least_height: Least,
+}
 
-pub fn Bands.new(kernel: Kernel, picture: Picture, least_size: Int = least_band_size) -> Bands {
+pub type Least = Int where 1 <= it <= least_band_size
+
+pub fn Bands.new(kernel: Kernel, picture: Picture, least_size: Least = least_band_size) -> Bands {
   row_size = max(picture.width * kernel.program.slot, 1)
   Bands { kernel, picture, least_height: least_size.ceil_div(row_size) }
 }
 
-fn Bands.is_worth_sharing(self, height: Int) -> Bool {
-  @picture.width > 0 and height >= 2 * @least_height
+pub spec fn Bands.fit(self, source: [u8], target: [u8]) -> Bool {
+  @picture.fits(@kernel.program, source.size, target.size)
 }
 
-// The job of converting this many of the picture's rows on one core.
-fn Bands.job(self, height: Int) -> Job { Job.new(@kernel, Picture { ..@picture, height }) }
+fn Bands.is_worth_sharing(self) -> Bool {
+  @picture.width > 0 and @picture.height >= 2 * @least_height
+}
 
-// Calls `work` with each band's first row, its job, and its part of the target.
-inline fn Bands.each(self, height: Int, edit target: [u8], work: pure fn(Int, Job, edit [u8])) {
-  if not @is_worth_sharing(height) { return work(0, @job(height), edit target) }
+// The same work, for just this many rows.
+fn Bands.with_height(self, height: Size) -> Bands {
+  Bands { ..self, picture: Picture { ..@picture, height } }
+}
 
-  band_height = height.ceil_div(min(height / @least_height, most_bands))
-  stride = @picture.target.stride
-  edit rows = target[..min(height * stride, target.size)]
-  rows.parallel_chunks(band_height * stride, (start, edit band) => {
-    y = start / stride
-    work(y, @job(min(band_height, height - y)), edit band)
-  })
+// How many rows each band has, apart from the last.
+fn Bands.band_height(self) -> Size {
+  claim if @picture.height > 0 { 0 < result <= @picture.height }
+
+  if not @is_worth_sharing() { return @picture.height }
+  proof quotient_bound(@picture.height, @least_height, 2)
+  @picture.height.ceil_div(min(@picture.height / @least_height, most_bands))
+}
+
+// The band that starts at row y.
+fn Bands.band(self, y: Size) -> Picture {
+  require y < @picture.height
+
+  Picture { ..@picture, height: min(@band_height(), @picture.height - y) }
 }
 
 pub fn Bands.convert(self, source: [u8], edit target: [u8]) {
-  @convert_rows(@picture.height, source, edit target)
-}
+  proved require @fit(source, target)
 
-fn Bands.convert_rows(self, height: Int, source: [u8], edit target: [u8]) {
-  @each(height, edit target, (y, job, edit band) => {
-    job.convert(source[y * @picture.source.stride..], edit band)
+  if not @is_worth_sharing() {
+    return tiling.convert(@kernel, source, edit target, @picture)
+  }
+
+  proof rows_fit(self, 0, @band_height())
+  stride = @picture.target_stride
+  edit rows = target[..min(@picture.height * stride, target.size)]
+  rows.parallel_chunks(@band_height() * stride, (start, edit band) => {
+    proof band_fits(self, start)
+    y = start / stride
+    tiling.convert(@kernel, source[y * @picture.source_stride..], edit band, @band(y))
   })
 }
 
@@ -52,9 +79,13 @@ fn Bands.convert_rows(self, height: Int, source: [u8], edit target: [u8]) {
 // each of as many rows as have their targets clear of all that's still to be read. The top rows
 // move too little to make a wave, and are left to one core.
 pub fn Bands.convert_in_place(self, edit bytes: [u8]) {
-  (from, to, height) = (@picture.source.stride, @picture.target.stride, @picture.height)
-  if from == to or not @is_worth_sharing(height) {
-    @each(height, edit bytes, (_, job, edit band) => job.convert_in_place(edit band))
+  proved require @fit(bytes, bytes)
+
+  (from, to) = (@picture.source_stride, @picture.target_stride)
+  if not @is_worth_sharing() {
+    tiling.convert_in_place(@kernel, edit bytes, @picture)
+  } else if from == to {
+    @replace_bands(edit bytes)
   } else if to < from {
     @shrink_in_waves(edit bytes)
   } else {
@@ -62,28 +93,66 @@ pub fn Bands.convert_in_place(self, edit bytes: [u8]) {
   }
 }
 
+fn Bands.replace_bands(self, edit bytes: [u8]) {
+  proved require @fit(bytes, bytes),
+    not @picture.is_empty(),
+    @picture.source_stride == @picture.target_stride
+
+  proof rows_fit(self, 0, @band_height())
+  stride = @picture.target_stride
+  edit rows = bytes[..min(@picture.height * stride, bytes.size)]
+  rows.parallel_chunks(@band_height() * stride, (start, edit band) => {
+    proof band_fits(self, start)
+    tiling.convert_in_place(@kernel, edit band, @band(start / stride))
+  })
+}
+
 // Goes from the top down. A wave's targets end before its sources start.
 fn Bands.shrink_in_waves(self, edit bytes: [u8]) {
-  (from, to, height) = (@picture.source.stride, @picture.target.stride, @picture.height)
+  proved require @fit(bytes, bytes),
+    @is_worth_sharing(),
+    @picture.target_stride < @picture.source_stride
+
+  (from, to, height) = (@picture.source_stride, @picture.target_stride, @picture.height)
+  proof rows_fit(self, 0, 2 * @least_height)
   var start = min((2 * @least_height * to).ceil_div(from - to), height)
-  @job(start).convert_in_place(edit bytes)
+  proof rows_fit(self, 0, start)
+  tiling.convert_in_place(@kernel, edit bytes, Picture { ..@picture, height: start })
   while start < height {
+    decreases height - start
+    invariant 0 < start <= height and (start == height or start * to + to <= start * from)
+
+    proof rows_fit(self, start, height)
+    proof quotient_bound(start * from, to, start + 1)
     end = min(start * from / to, height)
-    @convert_rows(end - start, bytes[start * from..], edit bytes[start * to..start * from])
+    proof quotient_bound(start * from, to, end)
+    proof rows_fit(self, start, end)
+    @with_height(end - start).convert(bytes[start * from..], edit bytes[start * to..start * from])
     start = end
   }
 }
 
 // Goes from the bottom up. A wave's targets start after its sources end.
 fn Bands.grow_in_waves(self, edit bytes: [u8]) {
-  (from, to) = (@picture.source.stride, @picture.target.stride)
+  proved require @fit(bytes, bytes),
+    not @picture.is_empty(),
+    @picture.target_stride > @picture.source_stride
+
+  (from, to) = (@picture.source_stride, @picture.target_stride)
   var end = @picture.height
   loop {
+    decreases end
+    invariant 0 < end <= @picture.height
+
+    proof rows_fit(self, 0, end)
     start = (end * from).ceil_div(to)
-    if not @is_worth_sharing(end - start) { break }
-    @convert_rows(end - start, bytes[start * from..start * to], edit bytes[start * to..])
+    proof wave_starts_above(from, to, start, end)
+    wave = @with_height(end - start)
+    if not wave.is_worth_sharing() { break }
+    proof rows_fit(self, start, end)
+    wave.convert(bytes[start * from..start * to], edit bytes[start * to..])
     end = start
   }
 
-  @job(end).convert_in_place(edit bytes)
+  tiling.convert_in_place(@kernel, edit bytes, Picture { ..@picture, height: end })
 }

@@ -3,21 +3,16 @@ import random
 import ./testing/model
 import ./planner
 import ./testing/samples
-import ./tiling { Rows }
+import ./repack { Rows }
 
 // Returns how many rows each band gets, for a picture of 32-bit pixels.
 fn band_heights(width: Size, height: Size, least_size: Int = least_band_size) -> List<Int> {
   kernel = Kernel.new(planner.program_for(samples.argb8888(), samples.abgr8888()))
-  var target = List.filled(4 * width * height, u8(0xff))
-  picture = Picture.new(kernel, Rows { width, height }, target.size, target.size)
-
-  // Each band writes the number of its first row in all of its rows.
-  Bands.new(kernel, picture, least_size).each(height, edit target, (y, _, edit band) => {
-    for at in 0..band.size by 4 * width { band.store_le32(at, u32(y)) }
-  })
-
-  marks = List.filled_by(height, y => target.load_le32(4 * width * y))
-  marks.chunks_by(mark => mark).map(band => band.size)
+  picture = Picture { width, height, source_stride: 4 * width, target_stride: 4 * width }
+  bands = Bands.new(kernel, picture, least_size)
+  var heights = List<Int>()
+  for y in 0..height by bands.band_height() { heights.push(bands.band(y).height) }
+  heights
 }
 
 test "a large picture is cut into even bands, and a small one isn't cut" {
@@ -48,7 +43,11 @@ test "bands of any height agree with the plain version, apart and in place" (see
     max(model.extent(rows, from.size, source_stride), model.extent(rows, to.size, target_stride))
   )
   kernel = Kernel.new(planner.program_for(from, to))
-  bands = Bands.new(kernel, Picture.new(kernel, rows, source.size, source.size), 1 + rng.below(400))
+  bands = Bands.new(
+    kernel,
+    Picture.new(kernel.program, rows, source.size, source.size),
+    1 + rng.below(400),
+  )
 
   // The target starts as the source, so that it should end up the same as the buffer used in place.
   var apart = copy source, in_place = copy source

@@ -4,9 +4,12 @@
 // memory is passed over only once. A program that has a form is unrolled, and its blocks are one
 // vector. Any other takes a loop over its steps, and has larger blocks to spread that cost.
 
+must not panic
+
 import ./kernel { Form, Kernel, Shuffle, Unrolled, shuffle_size }
 import ./layout { PixelSize }
-import ./program { Group, Program }
+import ./picture { Picture, pixels_fit }
+import ./program { Program, Slot }
 
 // The larger blocks are four vectors of 64 bytes. With AVX2 some of that spills to the stack, but
 // it's as fast as a smaller block.
@@ -22,11 +25,13 @@ const prefetch_distance = 2048
 // first-level cache.
 const long_row_size = 8192
 
+type VectorCount = Int where 1 <= it <= most_vectors
 type Vector = [u64; lanes]
 type Block = [Vector; most_vectors]
 
 // The bytes in each side's pixels and in a slot, and the vectors in a block.
-data Sizes { from: PixelSize, to: PixelSize, slot: PixelSize, vectors: Int where 1 <= it <= 4 }
+data Sizes { from: PixelSize, to: PixelSize, slot: Slot, vectors: VectorCount }
+  where from <= slot and to <= slot
 
 inline fn Sizes.looped(program: Program) -> Sizes {
   Sizes {
@@ -45,66 +50,130 @@ inline fn Sizes.unrolled(form: Form) -> Sizes {
 inline fn Sizes.per_vector(self) -> Size { vector_size / @slot }
 inline fn Sizes.per_block(self) -> Size { @vectors * @per_vector() }
 
+spec fn Sizes.are_of(self, program: Program) -> Bool {
+  @from == program.source_size and @to == program.target_size and @slot == program.slot
+}
+
 // How many pixels a block holds.
 pub fn pixel_count(kernel: Kernel) -> Size {
+  claim result >= 8 and result * kernel.program.slot <= largest_block
+
   (if kernel.unrolled is none { largest_block } else { vector_size }) / kernel.program.slot
 }
 
-// A picture's size in pixels, and the bytes from one row to the next on each side.
-pub data Shape { width: Size, height: Size = 1, source_stride: Size = 0, target_stride: Size = 0 }
+spec fn can_walk(
+  picture: Picture,
+  program: Program,
+  sizes: Sizes,
+  source: [u8],
+  target: [u8],
+) -> Bool {
+  sizes.are_of(program)
+    and picture.width >= sizes.per_block()
+    and picture.height > 0
+    and picture.fits(program, source.size, target.size)
+}
 
 // Converts rows that each fill at least one block.
-pub fn convert(kernel: Kernel, source: [u8], edit target: [u8], shape: Shape) {
+pub fn convert(kernel: Kernel, source: [u8], edit target: [u8], picture: Picture) {
+  proved require picture.width >= pixel_count(kernel), picture.height > 0
+  proved require picture.fits(kernel.program, source.size, target.size)
+
   match kernel.unrolled {
-    some(steps) => convert_unrolled(steps, source, edit target, shape)
-    none => convert_looped(kernel.program, source, edit target, shape)
+    some(steps) => convert_unrolled(steps, proof_only(kernel.program), source, edit target, picture)
+    none => convert_looped(kernel.program, source, edit target, picture)
   }
 }
 
-simd fn convert_unrolled(steps: Unrolled, source: [u8], edit target: [u8], shape: Shape) {
+simd fn convert_unrolled(
+  steps: Unrolled,
+  program: ProofOnly<Program>,
+  source: [u8],
+  edit target: [u8],
+  picture: Picture,
+) {
+  proved require can_walk(picture, program, Sizes.unrolled(steps.form), source, target)
+
   with_literal(steps.form, form => {
-    walk_rows(Sizes.unrolled(form), source, edit target, shape, (edit words) => {
-      run_unrolled(steps, form, edit words[0])
-    })
+    walk_rows(
+      Sizes.unrolled(form),
+      program,
+      source,
+      edit target,
+      picture,
+      words => run_unrolled(steps, form, words),
+    )
   })
 }
 
-simd fn convert_looped(program: Program, source: [u8], edit target: [u8], shape: Shape) {
-  walk_rows(Sizes.looped(program), source, edit target, shape, (edit words) => {
-    run_looped(program, edit words)
-  })
+simd fn convert_looped(program: Program, source: [u8], edit target: [u8], picture: Picture) {
+  proved require can_walk(picture, program, Sizes.looped(program), source, target)
+
+  walk_rows(
+    Sizes.looped(program),
+    proof_only(program),
+    source,
+    edit target,
+    picture,
+    words => run_looped(program, words),
+  )
 }
 
 // Where a row of whole blocks starts in a buffer, before and after it's converted.
 pub data Run { source_at: Size, target_at: Size, block_count: Size }
 
+spec fn Run.fits(self, program: Program, per_block: Int, bytes: [u8]) -> Bool {
+  count = @block_count * per_block
+  @source_at + count * program.source_size <= bytes.size
+    and @target_at + count * program.target_size <= bytes.size
+    and if program.target_size > program.source_size {
+      @target_at >= @source_at
+    } else {
+      @target_at <= @source_at
+    }
+}
+
 // Converts a run within one buffer. If its pixels grow, its target can't start before its source,
 // and otherwise it can't start after it.
 pub fn convert_within(kernel: Kernel, edit bytes: [u8], run: Run) {
-  require if kernel.program.target_size > kernel.program.source_size {
-    run.target_at >= run.source_at
-  } else {
-    run.target_at <= run.source_at
-  }
+  proved require run.fits(kernel.program, pixel_count(kernel), bytes)
 
   match kernel.unrolled {
-    some(steps) => convert_within_unrolled(steps, edit bytes, run)
+    some(steps) => convert_within_unrolled(steps, proof_only(kernel.program), edit bytes, run)
     none => convert_within_looped(kernel.program, edit bytes, run)
   }
 }
 
-simd fn convert_within_unrolled(steps: Unrolled, edit bytes: [u8], run: Run) {
+simd fn convert_within_unrolled(
+  steps: Unrolled,
+  program: ProofOnly<Program>,
+  edit bytes: [u8],
+  run: Run,
+) {
+  spec sizes = Sizes.unrolled(steps.form)
+  proved require sizes.are_of(program), run.fits(program, sizes.per_block(), bytes)
+
   with_literal(steps.form, form => {
-    walk_within(Sizes.unrolled(form), edit bytes, run, (edit words) => {
-      run_unrolled(steps, form, edit words[0])
-    })
+    walk_within(
+      Sizes.unrolled(form),
+      program,
+      edit bytes,
+      run,
+      words => run_unrolled(steps, form, words),
+    )
   })
 }
 
 simd fn convert_within_looped(program: Program, edit bytes: [u8], run: Run) {
-  walk_within(Sizes.looped(program), edit bytes, run, (edit words) => {
-    run_looped(program, edit words)
-  })
+  proved require run.fits(program, Sizes.looped(program).per_block(), bytes)
+
+  walk_within(
+    Sizes.looped(program),
+    proof_only(program),
+    edit bytes,
+    run,
+    words => run_looped(program, words),
+  )
 }
 
 // Each arm gets its own copy of `work`, in which the form's columns are constants.
@@ -128,54 +197,92 @@ inline fn with_literal(form: Form, work: fn(Form)) {
 
 inline fn walk_rows(
   sizes: Sizes,
+  program: ProofOnly<Program>,
   source: [u8],
   edit target: [u8],
-  shape: Shape,
-  convert_block: fn(edit Block),
+  picture: Picture,
+  convert_block: fn(Block) -> Block,
 ) {
-  require shape.width >= sizes.per_block(), shape.height > 0
+  require picture.width >= sizes.per_block(), picture.height > 0
+  proved require can_walk(picture, program, sizes, source, target)
 
-  (from, to, width) = (sizes.from, sizes.to, shape.width)
-  lead = lead_for(shape, sizes)
-  for y in 0..shape.height {
-    (source_at, target_at) = (y * shape.source_stride, y * shape.target_stride)
+  (from, to, width) = (sizes.from, sizes.to, picture.width)
+  lead = lead_for(picture, sizes)
+  for y in 0..picture.height {
+    proof pixels_fit(picture, program, 0, width, y)
+    (source_at, target_at) = (y * picture.source_stride, y * picture.target_stride)
     source_row = source[source_at..source_at + width * from]
     edit target_row = target[target_at..target_at + width * to]
 
     // Whatever lies below the last row is no part of the picture, so it isn't fetched.
-    ahead = if y < shape.height - lead.rows { lead } else { Lead {} }
-    source_row.prefetch(ahead.source + width * from - 1)
-    target_row.prefetch(ahead.target + width * to - 1)
-    for next in 0..width by sizes.per_block() {
-      prefetch(source_row, ahead.source + next * from, from, sizes)
-      prefetch(target_row, ahead.target + next * to, to, sizes)
-
-      // The last block overlaps the one before it, so that there are no odd pixels left over.
-      first = min(next, width - sizes.per_block())
-      var words: Block = [[0; lanes]; most_vectors]
-      load(source_row[first * from..], sizes, edit words)
-      convert_block(edit words)
-      store(words, edit target_row[first * to..], sizes)
-    }
+    ahead = if y < picture.height - lead.rows { lead } else { Lead {} }
+    walk_row(sizes, program, source_row, edit target_row, width, ahead, convert_block)
   }
+}
+
+inline fn walk_row(
+  sizes: Sizes,
+  program: ProofOnly<Program>,
+  source: [u8],
+  edit target: [u8],
+  width: Size,
+  ahead: Lead,
+  convert_block: fn(Block) -> Block,
+) {
+  proved require sizes.are_of(program), width >= sizes.per_block()
+  proved require source.size == width * sizes.from, target.size == width * sizes.to
+
+  (from, to) = (sizes.from, sizes.to)
+  source.prefetch(ahead.source + width * from - 1)
+  target.prefetch(ahead.target + width * to - 1)
+  for next in 0..width by sizes.per_block() {
+    prefetch(source, ahead.source + next * from, from, sizes)
+    prefetch(target, ahead.target + next * to, to, sizes)
+
+    // The last block overlaps the one before it, so that there are no odd pixels left over.
+    first = min(next, width - sizes.per_block())
+    proof block_fits(sizes, first, width)
+    words = load(source[first * from..], sizes)
+    store(convert_block(words), edit target[first * to..], sizes)
+  }
+}
+
+proof fn block_fits(sizes: Sizes, first: Int, width: Int) {
+  require 0 <= first <= width - sizes.per_block()
+  claim 0 <= first * sizes.from <= width * sizes.from - sizes.per_block() * sizes.from
+  claim 0 <= first * sizes.to <= width * sizes.to - sizes.per_block() * sizes.to
+  claim width <= width * sizes.from
+
+  mul_monotonic(first + sizes.per_block(), width, sizes.from)
+  mul_monotonic(first + sizes.per_block(), width, sizes.to)
 }
 
 // Each block is read before it's written. Going from the back where pixels grow, and otherwise from
 // the front, no block is written over one that's still to be read.
-inline fn walk_within(sizes: Sizes, edit bytes: [u8], run: Run, convert_block: fn(edit Block)) {
+inline fn walk_within(
+  sizes: Sizes,
+  program: ProofOnly<Program>,
+  edit bytes: [u8],
+  run: Run,
+  convert_block: fn(Block) -> Block,
+) {
+  spec width = run.block_count * sizes.per_block()
+  proved require sizes.are_of(program), run.fits(program, sizes.per_block(), bytes)
+
   (from, to) = (sizes.from, sizes.to)
   lead = (if to > from { -prefetch_distance } else { prefetch_distance }) / sizes.slot
   for turn in 0..run.block_count {
-    first = sizes.per_block() * (if to > from { run.block_count - 1 - turn } else { turn })
+    block = if to > from { run.block_count - 1 - turn } else { turn }
+    proof mul_monotonic(block + 1, run.block_count, sizes.per_block())
+    proof block_fits(sizes, block * sizes.per_block(), width)
+    first = block * sizes.per_block()
     prefetch(bytes, run.source_at + (first + lead) * from, from, sizes)
     if to != from {
       prefetch(bytes, run.target_at + (first + lead) * to, to, sizes)
     }
 
-    var words: Block = [[0; lanes]; most_vectors]
-    load(bytes[run.source_at + first * from..], sizes, edit words)
-    convert_block(edit words)
-    store(words, edit bytes[run.target_at + first * to..], sizes)
+    words = load(bytes[run.source_at + first * from..], sizes)
+    store(convert_block(words), edit bytes[run.target_at + first * to..], sizes)
   }
 }
 
@@ -183,15 +290,21 @@ inline fn walk_within(sizes: Sizes, edit bytes: [u8], run: Run, convert_block: f
 data Lead { rows: Size = 0, source: Size = 0, target: Size = 0 }
 
 // What follows a short row in memory may be outside the picture, so its lead is some whole rows.
-inline fn lead_for(shape: Shape, sizes: Sizes) -> Lead {
+inline fn lead_for(picture: Picture, sizes: Sizes) -> Lead {
+  proved require not picture.is_empty()
+  proved require (picture.height - 1) * picture.source_stride <= 1 << 56
+  proved require (picture.height - 1) * picture.target_stride <= 1 << 56
+
   (from, to, slot) = (sizes.from, sizes.to, sizes.slot)
-  if shape.height == 1 or shape.width * slot > long_row_size {
+  if picture.height == 1 or picture.width * slot > long_row_size {
     pixels = prefetch_distance / slot
     return Lead { source: pixels * from, target: pixels * to }
   }
 
-  rows = min(prefetch_distance.ceil_div(shape.width * slot), shape.height - 1)
-  Lead { rows, source: rows * shape.source_stride, target: rows * shape.target_stride }
+  rows = min(prefetch_distance.ceil_div(picture.width * slot), picture.height - 1)
+  proof mul_monotonic(rows, picture.height - 1, picture.source_stride)
+  proof mul_monotonic(rows, picture.height - 1, picture.target_stride)
+  Lead { rows, source: rows * picture.source_stride, target: rows * picture.target_stride }
 }
 
 // A vector's pixels take a cache line at most, so asking for each vector's first byte is enough.
@@ -199,8 +312,9 @@ inline fn prefetch(bytes: [u8], start: Int, size: PixelSize, sizes: Sizes) {
   for vector in 0..sizes.vectors { bytes.prefetch(start + vector * sizes.per_vector() * size) }
 }
 
-// Does what `Program.run` does, to every word of a vector.
-inline fn run_unrolled(steps: Unrolled, form: Form, edit words: Vector) {
+// Does what `Program.run` does, to every word of a block's first vector.
+inline fn run_unrolled(steps: Unrolled, form: Form, block: Block) -> Block {
+  var words = block[0]
   for i in 0..form.roundings {
     for k in 0..lanes { words[k] = steps.roundings[i].apply(words[k]) }
   }
@@ -219,7 +333,7 @@ inline fn run_unrolled(steps: Unrolled, form: Form, edit words: Vector) {
     for k in 0..lanes { out[k] |= steps.repeats[i].right(out[k]) }
   }
 
-  words = out
+  [out, block[1], block[2], block[3]]
 }
 
 inline fn shuffle_bytes(shuffle: Shuffle, edit words: Vector) {
@@ -235,7 +349,8 @@ inline fn shuffle_bytes(shuffle: Shuffle, edit words: Vector) {
 }
 
 // Does the same to every word of a block. Each step is read once for the whole block.
-inline fn run_looped(program: Program, edit words: Block) {
+inline fn run_looped(program: Program, block: Block) -> Block {
+  var words = block
   for rounding in program.roundings {
     each_word((v, k) => { words[v][k] = rounding.apply(words[v][k]) })
   }
@@ -254,7 +369,7 @@ inline fn run_looped(program: Program, edit words: Block) {
     each_word((v, k) => { out[v][k] |= group.right(out[v][k]) })
   }
 
-  each_word((v, k) => { words[v][k] = out[v][k] })
+  out
 }
 
 inline fn each_word(visit: fn(Int, Int)) {
@@ -264,8 +379,9 @@ inline fn each_word(visit: fn(Int, Int)) {
 }
 
 // `spread` and `pack` compile to a few shuffles, but only where their sizes are literals.
-inline fn load(source: [u8], sizes: Sizes, edit words: Block) {
+inline fn load(source: [u8], sizes: Sizes) -> Block {
   vectors = sizes.vectors
+  var words: Block = [[0; lanes]; most_vectors]
   match (sizes.from, sizes.slot) {
     (4, 4) => spread(source, 4, 4, vectors, edit words)
     (3, 4) => spread(source, 3, 4, vectors, edit words)
@@ -282,8 +398,10 @@ inline fn load(source: [u8], sizes: Sizes, edit words: Block) {
     (3, 8) => spread(source, 3, 8, vectors, edit words)
     (2, 8) => spread(source, 2, 8, vectors, edit words)
     (1, 8) => spread(source, 1, 8, vectors, edit words)
-    else => panic("a pixel fits in its slot")
+    else => never
   }
+
+  words
 }
 
 inline fn store(words: Block, edit target: [u8], sizes: Sizes) {
@@ -304,12 +422,18 @@ inline fn store(words: Block, edit target: [u8], sizes: Sizes) {
     (3, 8) => pack(words, edit target, 3, 8, vectors)
     (2, 8) => pack(words, edit target, 2, 8, vectors)
     (1, 8) => pack(words, edit target, 1, 8, vectors)
-    else => panic("a pixel fits in its slot")
+    else => never
   }
 }
 
 // Puts each pixel in the low bytes of its slot.
-inline fn spread(source: [u8], size: PixelSize, slot: PixelSize, vectors: Size, edit words: Block) {
+inline fn spread(
+  source: [u8],
+  size: PixelSize,
+  slot: Slot,
+  vectors: VectorCount,
+  edit words: Block,
+) {
   stride = vector_size / slot * size
   pixels = source[..vectors * stride]
   for vector in 0..vectors {
@@ -327,7 +451,7 @@ inline fn spread(source: [u8], size: PixelSize, slot: PixelSize, vectors: Size, 
 }
 
 // Takes each pixel from the low bytes of its slot.
-inline fn pack(words: Block, edit target: [u8], size: PixelSize, slot: PixelSize, vectors: Size) {
+inline fn pack(words: Block, edit target: [u8], size: PixelSize, slot: Slot, vectors: VectorCount) {
   stride = vector_size / slot * size
   edit pixels = target[..vectors * stride]
   for vector in 0..vectors {

@@ -15,7 +15,13 @@ test "each slot of a block is converted as if it were alone" (seed: Int) {
   count = pixel_count(kernel) + each(0, 1, pixel_count(kernel))
   source = rng.bytes(count * from_size)
   var target = rng.bytes(count * to_size)
-  convert(kernel, source, edit target, Shape { width: count })
+  convert(kernel, source, edit target, Picture {
+    width: count,
+    height: 1,
+    source_stride: source.size,
+    target_stride: target.size,
+  })
+
   for i in 0..count {
     pixel = source.chunk(i, from_size).load_le64_padded()
     expect target.chunk(i, to_size).load_le64_padded() == model.converted(pixel, from, to)

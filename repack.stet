@@ -9,18 +9,19 @@ import ./bands { Bands }
 import ./bits
 import ./kernel { Kernel }
 import ./layout
+import ./picture { Picture }
 import ./planner
 import ./proofs/words
 import ./rules { is_converted }
-import ./tiling { Job, Picture }
+import ./tiling
 
 pub type Channel = layout.Channel
 pub type Layout = layout.Layout
 pub type LayoutError = layout.LayoutError
 pub type PixelSize = layout.PixelSize
-pub type Rows = tiling.Rows
-pub type RowsError = tiling.RowsError
-pub type Side = tiling.Side
+pub type Rows = picture.Rows
+pub type RowsError = picture.RowsError
+pub type Side = picture.Side
 
 // How to convert from one layout to another. Make it once, and use it for any number of pictures.
 pub type Plan { pub readonly from: Layout, pub readonly to: Layout, kernel: Kernel }
@@ -58,10 +59,11 @@ pub fn Plan.convert_rows(self, source: [u8], edit target: [u8], rows: Rows) fail
     == (fits(rows, rows.source_stride, @from.size, source.size)
       and fits(rows, rows.target_stride, @to.size, target.size))
   claim if fails { target == old target }
+  claim terminates
   claim never allocates
 
-  picture = Picture.new(@kernel, rows, source.size, target.size)
-  Job.new(@kernel, picture).convert(source, edit target)
+  picture = Picture.new(@kernel.program, rows, source.size, target.size)
+  tiling.convert(@kernel, source, edit target, picture)
 }
 
 // Converts a picture within one buffer. The source and the target both start at its first byte, and
@@ -72,10 +74,11 @@ pub fn Plan.convert_in_place(self, edit bytes: [u8], rows: Rows) fails RowsError
     == (fits(rows, rows.source_stride, @from.size, (old bytes).size)
       and fits(rows, rows.target_stride, @to.size, (old bytes).size))
   claim if fails { bytes == old bytes }
+  claim terminates
   claim never allocates
 
-  picture = Picture.new(@kernel, rows, bytes.size, bytes.size)
-  Job.new(@kernel, picture).convert_in_place(edit bytes)
+  picture = Picture.new(@kernel.program, rows, bytes.size, bytes.size)
+  tiling.convert_in_place(@kernel, edit bytes, picture)
 }
 
 // Does what `convert_rows` does, with the rows shared out among the cores. It may start threads,
@@ -86,8 +89,9 @@ pub fn Plan.convert_rows_in_parallel(self, source: [u8], edit target: [u8], rows
     == (fits(rows, rows.source_stride, @from.size, source.size)
       and fits(rows, rows.target_stride, @to.size, target.size))
   claim if fails { target == old target }
+  claim terminates
 
-  picture = Picture.new(@kernel, rows, source.size, target.size)
+  picture = Picture.new(@kernel.program, rows, source.size, target.size)
   Bands.new(@kernel, picture).convert(source, edit target)
 }
 
@@ -97,8 +101,9 @@ pub fn Plan.convert_in_place_in_parallel(self, edit bytes: [u8], rows: Rows) fai
     == (fits(rows, rows.source_stride, @from.size, (old bytes).size)
       and fits(rows, rows.target_stride, @to.size, (old bytes).size))
   claim if fails { bytes == old bytes }
+  claim terminates
 
-  picture = Picture.new(@kernel, rows, bytes.size, bytes.size)
+  picture = Picture.new(@kernel.program, rows, bytes.size, bytes.size)
   Bands.new(@kernel, picture).convert_in_place(edit bytes)
 }
 

@@ -4,59 +4,13 @@
 // that, or that in place would overwrite pixels from either direction, are cut into tiles and
 // copied to a small buffer first.
 
-import ./blocks { Run, Shape, largest_block }
+must not panic
+
+part proofs/tiles
+
+import ./blocks { Run, largest_block }
 import ./kernel { Kernel }
-import ./layout { PixelSize }
-
-// A picture's size in pixels. A stride is the bytes from the start of one row to the start of the
-// next. Leave it out if the rows have no padding.
-pub data Rows {
-  width: Size,
-  height: Size,
-  source_stride: Size? = none,
-  target_stride: Size? = none,
-}
-
-pub type Side = source | target
-pub type RowsError = stride_too_short(Side) | buffer_too_short(Side)
-
-pub RowsError is Shown {
-  fn text(self) -> Text {
-    match self {
-      :stride_too_short(side) => "the {side.name} stride is less than a row of pixels"
-      :buffer_too_short(side) => "the {side.name} rows don't fit in their buffer"
-    }
-  }
-}
-
-// Where one side's pixels lie in its buffer.
-pub data Grid { size: PixelSize, stride: Int }
-
-fn Grid.offset(self, x: Int, y: Int) -> Int { y * @stride + x * @size }
-
-// Checks that the rows lie apart and inside the buffer. The last row needs no padding.
-fn checked_grid(rows: Rows, side: Side, size: PixelSize, buffer_size: Size) -> Grid {
-  row_size = rows.width * size
-  given_stride = if side == :source { rows.source_stride } else { rows.target_stride }
-  stride: Int = given_stride else row_size
-  if stride < row_size { fail RowsError.stride_too_short(side) }
-
-  is_empty = rows.width == 0 or rows.height == 0
-  if not is_empty and i128(rows.height - 1) * stride + row_size > buffer_size {
-    fail RowsError.buffer_too_short(side)
-  }
-
-  Grid { size, stride }
-}
-
-// A picture that has been checked against its buffers.
-pub data Picture { source: Grid, target: Grid, width: Int, height: Int }
-
-pub fn Picture.new(kernel: Kernel, rows: Rows, source_bytes: Size, target_bytes: Size) -> Picture {
-  source = checked_grid(rows, :source, kernel.program.source_size, source_bytes)
-  target = checked_grid(rows, :target, kernel.program.target_size, target_bytes)
-  Picture { source, target, width: rows.width, height: rows.height }
-}
+import ./picture { Picture, pixels_are_few, pixels_fit }
 
 const scratch_size = 16 * largest_block
 
@@ -70,67 +24,104 @@ data Scratch {
 data Tile { x: Int, y: Int, width: Int, height: Int }
 
 // A picture, and how it's cut into tiles.
-pub type Job {
-  kernel: read Kernel,
-  source: Grid,
-  target: Grid,
-  width: Int,
-  height: Int,
-  tile_width: Int,
-  tile_height: Int,
-}
+type Job { kernel: read Kernel, picture: Picture, tile_width: TileSide, tile_height: TileSide }
+  claim @picture.is_in_memory(@kernel.program)
+  claim @tile_width * @tile_height * @kernel.program.slot <= scratch_size
+  claim @tile_height == 1 or @tile_width >= @picture.width
 
-pub fn Job.new(kernel: Kernel, picture: Picture) -> Job {
-  (from, to) = (picture.source, picture.target)
+type TileSide = Int where 1 <= it <= scratch_size
 
-  // Rows with no padding on either side are one long row.
-  is_one_row = from.stride == picture.width * from.size and to.stride == picture.width * to.size
-  (width, height) = if is_one_row {
-    (picture.width * picture.height, 1)
-  } else {
-    (picture.width, picture.height)
-  }
+fn Job.new(kernel: Kernel, picture: Picture) -> Job {
+  proved require picture.is_in_memory(kernel.program)
+  claim identical(result.kernel, kernel) and result.picture == picture
 
   capacity = scratch_size / kernel.program.slot
-  tile_width = width.clamp(1, capacity)
-  Job {
-    kernel,
-    source: from,
-    target: to,
-    width,
-    height,
-    tile_width,
-    tile_height: capacity / tile_width,
-  }
+  tile_width = picture.width.clamp(1, capacity)
+  Job { kernel, picture, tile_width, tile_height: capacity / tile_width }
 }
 
-fn Job.tiles_across(self) -> Int { @width.ceil_div(@tile_width) }
-fn Job.tile_count(self) -> Int { @tiles_across() * @height.ceil_div(@tile_height) }
+pub fn convert(kernel: Kernel, source: [u8], edit target: [u8], picture: Picture) {
+  proved require picture.fits(kernel.program, source.size, target.size)
+
+  if picture.is_empty() { return }
+  Job.new(kernel, picture.joined(kernel.program)).convert(source, edit target)
+}
+
+pub fn convert_in_place(kernel: Kernel, edit bytes: [u8], picture: Picture) {
+  proved require picture.fits(kernel.program, bytes.size, bytes.size)
+
+  if picture.is_empty() { return }
+  Job.new(kernel, picture.joined(kernel.program)).convert_in_place(edit bytes)
+}
+
+spec fn Job.fits(self, source: [u8], target: [u8]) -> Bool {
+  @picture.fits(@kernel.program, source.size, target.size)
+}
+
+spec fn Job.has(self, tile: Tile) -> Bool {
+  0 <= tile.x < tile.x + tile.width <= @picture.width
+    and 0 <= tile.y < tile.y + tile.height <= @picture.height
+    and (tile.height == 1 or tile.width == @picture.width)
+    and tile.width * tile.height * @kernel.program.slot <= scratch_size
+}
+
+inline fn Job.source_offset(self, x: Int, y: Int) -> Int {
+  y * @picture.source_stride + x * @kernel.program.source_size
+}
+
+inline fn Job.target_offset(self, x: Int, y: Int) -> Int {
+  y * @picture.target_stride + x * @kernel.program.target_size
+}
+
+fn Job.tiles_across(self) -> Int { @picture.width.ceil_div(@tile_width) }
+
+fn Job.tile_count(self) -> Int {
+  claim result == @tile_total()
+
+  proof tiles_are_few(self)
+  @tiles_across() * @picture.height.ceil_div(@tile_height)
+}
 
 // Tiles are numbered in the order that they lie in memory.
 fn Job.tile(self, number: Int) -> Tile {
+  proved require 0 <= number < @tile_total()
+  claim @has(result)
+
+  proof tile_is_inside(self, number)
   x = number % @tiles_across() * @tile_width
   y = number / @tiles_across() * @tile_height
-  Tile { x, y, width: min(@tile_width, @width - x), height: min(@tile_height, @height - y) }
+  Tile {
+    x,
+    y,
+    width: min(@tile_width, @picture.width - x),
+    height: min(@tile_height, @picture.height - y),
+  }
 }
 
 fn Job.load(self, tile: Tile, source: [u8], edit scratch: Scratch) {
-  row_size = tile.width * @source.size
+  proved require @has(tile), @picture.source_fits(@kernel.program, source.size)
+
+  row_size = tile.width * @kernel.program.source_size
   for row in 0..tile.height {
-    at = @source.offset(tile.x, tile.y + row)
+    proof tile_row_fits(self, tile, row)
+    at = @source_offset(tile.x, tile.y + row)
     scratch.before.chunk(row, row_size).copy_from(source[at..at + row_size])
   }
 }
 
 // Converts the tile that was just loaded, and writes it to the target.
 fn Job.store(self, tile: Tile, edit scratch: Scratch, edit target: [u8]) {
+  proved require @has(tile), @picture.target_fits(@kernel.program, target.size)
+
+  proof tile_row_fits(self, tile, 0)
+  proof tile_row_fits(self, tile, tile.height - 1)
   per_block = blocks.pixel_count(@kernel)
   if tile.width >= per_block {
-    blocks.convert(@kernel, scratch.before, edit target[@target.offset(tile.x, tile.y)..], Shape {
+    blocks.convert(@kernel, scratch.before, edit target[@target_offset(tile.x, tile.y)..], Picture {
       width: tile.width,
       height: tile.height,
-      source_stride: tile.width * @source.size,
-      target_stride: @target.stride,
+      source_stride: tile.width * @kernel.program.source_size,
+      target_stride: @picture.target_stride,
     })
 
     return
@@ -138,24 +129,32 @@ fn Job.store(self, tile: Tile, edit scratch: Scratch, edit target: [u8]) {
 
   // Narrow rows share blocks. If they don't fill even one, the rest of it is converted and ignored.
   count = max(tile.width * tile.height, per_block)
-  blocks.convert(@kernel, scratch.before, edit scratch.after, Shape { width: count })
-  row_size = tile.width * @target.size
+  proof pixels_fit_scratch(@kernel, count)
+  blocks.convert(
+    @kernel,
+    scratch.before,
+    edit scratch.after,
+    Picture.one_row(count, @kernel.program),
+  )
+  @copy_out(tile, scratch.after, edit target)
+}
+
+fn Job.copy_out(self, tile: Tile, converted: [u8; scratch_size], edit target: [u8]) {
+  proved require @has(tile), @picture.target_fits(@kernel.program, target.size)
+
+  row_size = tile.width * @kernel.program.target_size
   for row in 0..tile.height {
-    at = @target.offset(tile.x, tile.y + row)
-    target[at..at + row_size].copy_from(scratch.after.chunk(row, row_size))
+    proof tile_row_fits(self, tile, row)
+    at = @target_offset(tile.x, tile.y + row)
+    target[at..at + row_size].copy_from(converted.chunk(row, row_size))
   }
 }
 
-pub fn Job.convert(self, source: [u8], edit target: [u8]) {
-  if @width == 0 or @height == 0 { return }
-  if @width >= blocks.pixel_count(@kernel) {
-    blocks.convert(@kernel, source, edit target, Shape {
-      width: @width,
-      height: @height,
-      source_stride: @source.stride,
-      target_stride: @target.stride,
-    })
+fn Job.convert(self, source: [u8], edit target: [u8]) {
+  proved require @fits(source, target)
 
+  if @picture.width >= blocks.pixel_count(@kernel) {
+    blocks.convert(@kernel, source, edit target, @picture)
     return
   }
 
@@ -167,47 +166,89 @@ pub fn Job.convert(self, source: [u8], edit target: [u8]) {
   }
 }
 
-pub fn Job.convert_in_place(self, edit bytes: [u8]) {
-  if @width == 0 or @height == 0 { return }
+fn Job.convert_in_place(self, edit bytes: [u8]) {
+  proved require @fits(bytes, bytes)
+
   var scratch = Scratch {}
+  pixels_grow = @kernel.program.target_size > @kernel.program.source_size
 
   // Short rows are quicker as tiles, where their odd pixels share blocks.
   is_long = @tile_height == 1
-  if is_long and @target.size <= @source.size and @target.stride <= @source.stride {
-    for y in 0..@height {
-      @replace_blocks(y, edit bytes)
-      @replace_odd_pixels(y, edit bytes, edit scratch)
-    }
-  } else if is_long and @target.size > @source.size and @target.stride >= @source.stride {
-    for y in reverse 0..@height {
-      @replace_odd_pixels(y, edit bytes, edit scratch)
-      @replace_blocks(y, edit bytes)
-    }
+  if is_long and not pixels_grow and @picture.target_stride <= @picture.source_stride {
+    @replace_from_front(edit bytes, edit scratch)
+  } else if is_long and pixels_grow and @picture.target_stride >= @picture.source_stride {
+    @replace_from_back(edit bytes, edit scratch)
   } else {
     @replace_tiles(edit bytes, edit scratch)
   }
 }
 
+spec fn Job.shrinks(self) -> Bool {
+  @kernel.program.target_size <= @kernel.program.source_size
+    and @picture.target_stride <= @picture.source_stride
+}
+
+spec fn Job.grows(self) -> Bool {
+  @kernel.program.target_size > @kernel.program.source_size
+    and @picture.target_stride >= @picture.source_stride
+}
+
+fn Job.replace_from_front(self, edit bytes: [u8], edit scratch: Scratch) {
+  proved require @fits(bytes, bytes), @shrinks()
+
+  for y in 0..@picture.height {
+    @replace_blocks(y, edit bytes)
+    @replace_odd_pixels(y, edit bytes, edit scratch)
+  }
+}
+
+fn Job.replace_from_back(self, edit bytes: [u8], edit scratch: Scratch) {
+  proved require @fits(bytes, bytes), @grows()
+
+  for y in reverse 0..@picture.height {
+    @replace_odd_pixels(y, edit bytes, edit scratch)
+    @replace_blocks(y, edit bytes)
+  }
+}
+
+fn Job.blocks_across(self) -> Size { @picture.width / blocks.pixel_count(@kernel) }
+
+// How many of a row's pixels are in whole blocks.
+fn Job.even_width(self) -> Size {
+  claim 0 <= @picture.width - result < blocks.pixel_count(@kernel)
+
+  @blocks_across() * blocks.pixel_count(@kernel)
+}
+
 // Converts as much of a row as fills whole blocks, with no copy.
 fn Job.replace_blocks(self, y: Int, edit bytes: [u8]) {
+  proved require @fits(bytes, bytes), @shrinks() or @grows(), 0 <= y < @picture.height
+
+  proof row_is_cut(self, y)
   blocks.convert_within(@kernel, edit bytes, Run {
-    source_at: @source.offset(0, y),
-    target_at: @target.offset(0, y),
-    block_count: @width / blocks.pixel_count(@kernel),
+    source_at: @source_offset(0, y),
+    target_at: @target_offset(0, y),
+    block_count: @blocks_across(),
   })
 }
 
 // Converts the end of a row, which is less than a block.
 fn Job.replace_odd_pixels(self, y: Int, edit bytes: [u8], edit scratch: Scratch) {
-  width = @width % blocks.pixel_count(@kernel)
-  if width == 0 { return }
-  @replace(Tile { x: @width - width, y, width, height: 1 }, edit bytes, edit scratch)
+  proved require @fits(bytes, bytes), 0 <= y < @picture.height
+
+  x = @even_width()
+  if x == @picture.width { return }
+  proof mul_monotonic(@picture.width - x, blocks.pixel_count(@kernel), @kernel.program.slot)
+  @replace(Tile { x, y, width: @picture.width - x, height: 1 }, edit bytes, edit scratch)
 }
 
 // Whether the tile's target reaches past the end of its source.
 fn Job.overruns(self, tile: Tile) -> Bool {
+  proved require @has(tile)
+
+  proof tile_row_fits(self, tile, tile.height - 1)
   (x, y) = (tile.x + tile.width, tile.y + tile.height - 1)
-  @target.offset(x, y) > @source.offset(x, y)
+  @target_offset(x, y) > @source_offset(x, y)
 }
 
 // No tile may be written over one that's still to be read. The tiles lie in the same order on both
@@ -215,6 +256,8 @@ fn Job.overruns(self, tile: Tile) -> Bool {
 // - A tile that doesn't overrun can't reach a later source. Those go first, from the front.
 // - A tile that overruns has all later targets past its source. Those go last, from the back.
 fn Job.replace_tiles(self, edit bytes: [u8], edit scratch: Scratch) {
+  proved require @fits(bytes, bytes)
+
   for number in 0..@tile_count() {
     tile = @tile(number)
     if not @overruns(tile) { @replace(tile, edit bytes, edit scratch) }
@@ -227,6 +270,8 @@ fn Job.replace_tiles(self, edit bytes: [u8], edit scratch: Scratch) {
 }
 
 fn Job.replace(self, tile: Tile, edit bytes: [u8], edit scratch: Scratch) {
+  proved require @fits(bytes, bytes), @has(tile)
+
   @load(tile, bytes, edit scratch)
   @store(tile, edit scratch, edit bytes)
 }

@@ -1,7 +1,7 @@
 import random { Rng }
 
 import ./testing/model
-import ./repack { Layout, Plan }
+import ./repack { Layout, Plan, Rows, RowsError }
 import ./testing/samples
 
 fn plan_between(edit rng: Rng, from_size: Int, to_size: Int) -> Plan {

@@ -1,0 +1,131 @@
+// Where a picture's pixels lie in its buffers, and the checks that they fit there.
+
+must not panic
+
+import ./layout { PixelSize }
+import ./program { Program }
+
+// A picture's size in pixels. A stride is the bytes from the start of one row to the start of the
+// next. Leave it out if the rows have no padding.
+pub data Rows {
+  width: Size,
+  height: Size,
+  source_stride: Size? = none,
+  target_stride: Size? = none,
+}
+
+pub type Side = source | target
+pub type RowsError = stride_too_short(Side) | buffer_too_short(Side)
+
+pub RowsError is Shown {
+  fn text(self) -> Text {
+    match self {
+      :stride_too_short(side) => "the {side.name} stride is less than a row of pixels"
+      :buffer_too_short(side) => "the {side.name} rows don't fit in their buffer"
+    }
+  }
+}
+
+// A row of an empty picture can be longer than any buffer.
+pub type Stride = Int where 0 <= it <= 1 << 59
+
+// A picture's size in pixels, and the bytes from one row to the next on each side.
+pub data Picture { width: Size, height: Size, source_stride: Stride, target_stride: Stride }
+
+pub fn Picture.is_empty(self) -> Bool { @width == 0 or @height == 0 }
+
+// Whether the rows lie apart and inside the buffers. The last row needs no padding.
+pub spec fn Picture.fits(self, program: Program, source_bytes: Int, target_bytes: Int) -> Bool {
+  @source_fits(program, source_bytes) and @target_fits(program, target_bytes)
+}
+
+pub spec fn Picture.source_fits(self, program: Program, buffer_size: Int) -> Bool {
+  @side_fits(@source_stride, program.source_size, buffer_size)
+}
+
+pub spec fn Picture.target_fits(self, program: Program, buffer_size: Int) -> Bool {
+  @side_fits(@target_stride, program.target_size, buffer_size)
+}
+
+// Whether it has pixels, and some buffers could hold them.
+pub spec fn Picture.is_in_memory(self, program: Program) -> Bool {
+  not @is_empty() and @fits(program, 1 << 56, 1 << 56)
+}
+
+spec fn Picture.side_fits(self, stride: Int, size: Int, buffer_size: Int) -> Bool {
+  stride >= @width * size and (@is_empty() or (@height - 1) * stride + @width * size <= buffer_size)
+}
+
+pub fn Picture.new(
+  program: Program,
+  rows: Rows,
+  source_bytes: Size,
+  target_bytes: Size,
+) -> Picture {
+  claim if succeeds { result.fits(program, source_bytes, target_bytes) }
+
+  source_stride = checked_stride(rows, :source, program.source_size, source_bytes)
+  target_stride = checked_stride(rows, :target, program.target_size, target_bytes)
+  Picture { width: rows.width, height: rows.height, source_stride, target_stride }
+}
+
+fn checked_stride(rows: Rows, side: Side, size: PixelSize, buffer_size: Size) -> Stride {
+  row_size = rows.width * size
+  given_stride = if side == :source { rows.source_stride } else { rows.target_stride }
+  stride: Int = given_stride else row_size
+  if stride < row_size { fail RowsError.stride_too_short(side) }
+
+  is_empty = rows.width == 0 or rows.height == 0
+  if not is_empty and i128(rows.height - 1) * stride + row_size > buffer_size {
+    fail RowsError.buffer_too_short(side)
+  }
+
+  stride
+}
+
+pub fn Picture.one_row(width: Size, program: Program) -> Picture {
+  Picture {
+    width,
+    height: 1,
+    source_stride: width * program.source_size,
+    target_stride: width * program.target_size,
+  }
+}
+
+// Rows with no padding on either side are one long row.
+pub fn Picture.joined(self, program: Program) -> Picture {
+  proved require @is_in_memory(program)
+
+  proof pixels_are_few(self, program)
+  if @has_padding(program) { self } else { Picture.one_row(@width * @height, program) }
+}
+
+pub fn Picture.has_padding(self, program: Program) -> Bool {
+  @source_stride != @width * program.source_size or @target_stride != @width * program.target_size
+}
+
+pub proof fn pixels_are_few(picture: Picture, program: Program) {
+  require picture.is_in_memory(program)
+  claim 0 < picture.width * picture.height <= 1 << 56
+
+  pixels_fit(picture, program, 0, picture.width, 0)
+  mul_monotonic(picture.width, picture.source_stride, picture.height - 1)
+}
+
+// Where some pixels of row y lie, compared with the rows around them.
+pub proof fn pixels_fit(picture: Picture, program: Program, x: Int, count: Int, y: Int) {
+  spec from = program.source_size
+  spec to = program.target_size
+
+  require 0 <= x, 0 <= count, x + count <= picture.width, 0 <= y < picture.height
+
+  claim 0 <= y * picture.source_stride <= (picture.height - 1) * picture.source_stride
+  claim 0 <= y * picture.target_stride <= (picture.height - 1) * picture.target_stride
+  claim x <= x * from and count <= count * from and x * from + count * from <= picture.width * from
+  claim x <= x * to and count <= count * to and x * to + count * to <= picture.width * to
+
+  mul_monotonic(y, picture.height - 1, picture.source_stride)
+  mul_monotonic(y, picture.height - 1, picture.target_stride)
+  mul_monotonic(x + count, picture.width, from)
+  mul_monotonic(x + count, picture.width, to)
+}
