@@ -82,13 +82,21 @@ Proved:
   (proved.stet).
 - A conversion of rows is refused exactly if a stride is less than a row, or the rows don't fit in
   their buffer. A refusal changes no byte. That goes for the parallel calls too.
-- `convert_rows` and `convert_in_place` never allocate.
+- The four calls that convert rows never panic and always end. `convert_rows` and `convert_in_place`
+  never allocate.
+- A plan gives each pixel of a 64-bit word what it would get alone. Fitting it to an unrolled form
+  or a shuffle doesn't change what it makes of any word.
+
+The proofs about values stop at that word. They don't cover the vector loops in blocks.stet that
+load, run and store the words, or the order of tiles, bands and waves. The lemmas are in proofs/.
 
 Only tested, against the plain version in testing/model.stet and on generated layouts:
 - Rows give each pixel what it gets alone and leave their padding as it was, in place and in
   parallel too.
 - No combination of the planner's choices has fewer shift groups than its plan.
-- Planning doesn't panic.
-- The optimized build gives the same pixels, on one core and on several, for every pair of sizes and
-  on an 8K picture. At 256 x 256, it's at least three times as fast as the usual loop
-  (test/optimized.sh).
+- `Plan.new` doesn't panic. Its indexes that aren't proved are checked at run time.
+- The optimized build gives the plain version's pixels, on one core and on several, for every pair
+  of sizes, every unrolled form and an 8K picture. At 256 x 256, it's at least three times as fast
+  as the usual loop (test/optimized.sh).
+- The parallel calls cut a large picture into even bands and start threads for it, and start none
+  for a small one (test/threads.sh, which needs Linux and two cores).

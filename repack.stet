@@ -59,6 +59,7 @@ pub fn Plan.convert_rows(self, source: [u8], edit target: [u8], rows: Rows) fail
     == (fits(rows, rows.source_stride, @from.size, source.size)
       and fits(rows, rows.target_stride, @to.size, target.size))
   claim if fails { target == old target }
+  claim never panics
   claim terminates
   claim never allocates
 
@@ -74,6 +75,7 @@ pub fn Plan.convert_in_place(self, edit bytes: [u8], rows: Rows) fails RowsError
     == (fits(rows, rows.source_stride, @from.size, (old bytes).size)
       and fits(rows, rows.target_stride, @to.size, (old bytes).size))
   claim if fails { bytes == old bytes }
+  claim never panics
   claim terminates
   claim never allocates
 
@@ -89,6 +91,7 @@ pub fn Plan.convert_rows_in_parallel(self, source: [u8], edit target: [u8], rows
     == (fits(rows, rows.source_stride, @from.size, source.size)
       and fits(rows, rows.target_stride, @to.size, target.size))
   claim if fails { target == old target }
+  claim never panics
   claim terminates
 
   picture = Picture.new(@kernel.program, rows, source.size, target.size)
@@ -101,6 +104,7 @@ pub fn Plan.convert_in_place_in_parallel(self, edit bytes: [u8], rows: Rows) fai
     == (fits(rows, rows.source_stride, @from.size, (old bytes).size)
       and fits(rows, rows.target_stride, @to.size, (old bytes).size))
   claim if fails { bytes == old bytes }
+  claim never panics
   claim terminates
 
   picture = Picture.new(@kernel.program, rows, bytes.size, bytes.size)
