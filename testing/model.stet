@@ -56,6 +56,9 @@ pub fn converted_rows(
   from: Layout,
   to: Layout,
 ) -> List<u8> {
+  require source.size >= extent(rows, from.size, rows.source_stride)
+  require target.size >= extent(rows, to.size, rows.target_stride)
+
   source_stride = rows.source_stride else (rows.width * from.size)
   target_stride = rows.target_stride else (rows.width * to.size)
   var out = copy target
