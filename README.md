@@ -82,7 +82,7 @@ Proved:
   (proved.stet).
 - A conversion of rows is refused exactly if a stride is less than a row, or the rows don't fit in
   their buffer. A refusal changes no byte. That goes for the parallel calls too.
-- The four calls that convert rows never panic and always end. `convert_rows` and `convert_in_place`
+- No call panics, and planning and converting rows always end. `convert_rows` and `convert_in_place`
   never allocate.
 - A plan gives each pixel of a 64-bit word what it would get alone. Fitting it to an unrolled form
   or a shuffle doesn't change what it makes of any word.
@@ -94,7 +94,6 @@ Only tested, against the plain version in testing/model.stet and on generated la
 - Rows give each pixel what it gets alone and leave their padding as it was, in place and in
   parallel too.
 - No combination of the planner's choices has fewer shift groups than its plan.
-- `Plan.new` doesn't panic. Its indexes that aren't proved are checked at run time.
 - The optimized build gives the plain version's pixels, on one core and on several, for every pair
   of sizes, every unrolled form and an 8K picture. At 256 x 256, it's at least three times as fast
   as the usual loop (test/optimized.sh).

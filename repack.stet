@@ -5,6 +5,8 @@
 
 pub module
 
+must not panic
+
 import ./bands { Bands }
 import ./bits
 import ./kernel { Kernel }
@@ -32,6 +34,7 @@ pub type Plan { pub readonly from: Layout, pub readonly to: Layout, kernel: Kern
 
 pub fn Plan.new(from: Layout, to: Layout) -> Plan {
   claim result.from == from and result.to == to
+  claim terminates
 
   Plan { from, to, kernel: Kernel.new(planner.program_for(from, to)) }
 }

@@ -57,7 +57,12 @@ pub fn cheapest(trips: [Trip]) -> List<Width> {
   costs = trips.map(trip => List.filled_by(trip.most_moves(), i => Cost.of(trip.route(i + 1))))
   var picks = List.filled(trips.size, 0), best = copy picks, fewest = Int.max_value()
   var combinations = 1
-  for options in costs { combinations *= options.size }
+  for i, options in costs {
+    invariant 1 <= combinations <= 1 << (6 * i)
+
+    proof mul_monotonic(options.size, 64, combinations)
+    combinations *= options.size
+  }
 
   for combination in 0..combinations {
     invariant are_picks(picks, trips) and are_picks(best, trips)
@@ -65,7 +70,7 @@ pub fn cheapest(trips: [Trip]) -> List<Width> {
     // Each digit of the combination's number picks one channel's route.
     var digits = combination, cost = Cost {}
     for i, options in costs {
-      invariant are_picks(picks, trips)
+      invariant digits >= 0 and are_picks(picks, trips)
 
       picks[i] = digits % options.size
       digits /= options.size
