@@ -2,7 +2,8 @@
 A Stet package that converts between packed pixel layouts, given their channel masks. For each pair
 of layouts it plans a few shifts and masks, and runs them on several pixels to a word.
 
-Add it to a project with `stet add PATH_TO_THIS_FOLDER graphics/repack`.
+Add it to a project with `stet add PATH_TO_THIS_FOLDER graphics/repack`. The first time, that project
+proves that the package never panics, which can take two minutes.
 
 ```stet
 import graphics/repack { Layout, Plan, Rows }
@@ -99,3 +100,4 @@ Only tested, against the plain version in testing/model.stet and on generated la
   as the usual loop (test/optimized.sh).
 - The parallel calls cut a large picture into even bands and start threads for it, and start none
   for a small one (test/threads.sh, which needs Linux and two cores).
+- Another project can add the package and run the demo (slow/imported.sh, which is run by hand).

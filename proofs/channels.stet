@@ -1,8 +1,8 @@
 // What follows from rules.stet, whatever code keeps it.
 
-import /bits { Distance, Width, bits_at }
-import /layout { Channel, Layout }
-import /rules {
+import ../bits { Distance, Width, bits_at }
+import ../layout { Channel, Layout }
+import ../rules {
   full, is_channel_converted, is_converted, is_nearest, is_replicated, is_rescaled, used_bits,
   value_in, width_of,
 }

@@ -1,7 +1,7 @@
 // Arithmetic on several numbers that share a word. If each answer fits in its lane, then no carry
 // leaves a lane, and the bits between the lanes stay as they were.
 
-import /bits { Distance, Width, bits_at }
+import ../bits { Distance, Width, bits_at }
 import ./words
 
 // `starts` has the lowest bit of each lane.

@@ -2,7 +2,7 @@
 //
 // As there, a value goes from m + d bits to m. Its top m bits are `top`, and the rest are `rest`.
 
-import /rules { is_nearest }
+import ../rules { is_nearest }
 
 spec fn ones(n: Int) -> Int {
   if n <= 0 { 0 } else { ones(n / 2) + n % 2 }

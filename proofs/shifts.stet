@@ -1,7 +1,7 @@
 // What any list of shift groups does to each bit.
 
-import /bits { Distance }
-import /program { Group, Program, after_lefts, after_repeats, after_rights }
+import ../bits { Distance }
+import ../program { Group, Program, after_lefts, after_repeats, after_rights }
 import ./words
 
 pub proof fn bit_after_lefts(groups: [Group], count: Int, word: u64, out: u64, k: Distance) {

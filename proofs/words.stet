@@ -1,6 +1,6 @@
 // Facts about the bits of a word.
 
-import /bits { Distance, Width, bits_at, byte_of }
+import ../bits { Distance, Width, bits_at, byte_of }
 
 pub proof fn same_bits(a: u64, b: u64) {
   require every k in 0..64 { has_bit(a, k) == has_bit(b, k) }

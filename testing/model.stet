@@ -1,7 +1,7 @@
 // A slow, plain version of the rules, which the tests compare the package with.
 
-import /layout { Channel, Layout }
-import /picture { Rows }
+import ../layout { Channel, Layout }
+import ../picture { Rows }
 
 pub fn full(width: Int) -> u64 { u64((i128(1) << width) - 1) }
 

@@ -2,8 +2,8 @@
 
 import random { Rng }
 
-import /kernel { Form }
-import /layout { Layout }
+import ../kernel { Form }
+import ../layout { Layout }
 import ./model
 
 pub fn rgb332() -> Layout { Layout.new(0xe0, 0x1c, 0x03) }
