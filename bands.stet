@@ -114,16 +114,12 @@ fn Bands.shrink_in_waves(self, edit bytes: [u8]) {
     @picture.target_stride < @picture.source_stride
 
   (from, to, height) = (@picture.source_stride, @picture.target_stride, @picture.height)
-  proof rows_fit(self, 0, 2 * @least_height)
   var start = min((2 * @least_height * to).ceil_div(from - to), height)
-  proof rows_fit(self, 0, start)
   tiling.convert_in_place(@kernel, edit bytes, Picture { ..@picture, height: start })
   while start < height {
     decreases height - start
     invariant 0 < start <= height and (start == height or start * to + to <= start * from)
 
-    proof rows_fit(self, start, height)
-    proof quotient_bound(start * from, to, start + 1)
     end = min(start * from / to, height)
     proof quotient_bound(start * from, to, end)
     proof rows_fit(self, start, end)
@@ -142,14 +138,11 @@ fn Bands.grow_in_waves(self, edit bytes: [u8]) {
   var end = @picture.height
   loop {
     decreases end
-    invariant 0 < end <= @picture.height
 
     proof rows_fit(self, 0, end)
     start = (end * from).ceil_div(to)
-    proof wave_starts_above(from, to, start, end)
     wave = @with_height(end - start)
     if not wave.is_worth_sharing() { break }
-    proof rows_fit(self, start, end)
     wave.convert(bytes[start * from..start * to], edit bytes[start * to..])
     end = start
   }

@@ -252,9 +252,6 @@ proof fn block_fits(sizes: Sizes, first: Int, width: Int) {
   claim 0 <= first * sizes.from <= width * sizes.from - sizes.per_block() * sizes.from
   claim 0 <= first * sizes.to <= width * sizes.to - sizes.per_block() * sizes.to
   claim width <= width * sizes.from
-
-  mul_monotonic(first + sizes.per_block(), width, sizes.from)
-  mul_monotonic(first + sizes.per_block(), width, sizes.to)
 }
 
 // Each block is read before it's written. Going from the back where pixels grow, and otherwise from

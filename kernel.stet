@@ -152,7 +152,6 @@ fn padded_roundings(steps: [Rounding]) -> [Rounding; most_roundings] {
   require steps.size <= most_roundings
   claim pads_roundings(result, steps)
 
-  proof zero_has_no_bits()
   var padded = [Rounding.new(2, 1, 0); most_roundings]
   padded[..steps.size].copy_from(steps)
   padded
@@ -170,7 +169,6 @@ fn padded_groups(groups: [Group]) -> [Group; most_groups] {
 fn moves_whole_bytes(group: Group) -> Bool {
   claim if result { is_bytewise(group) }
 
-  proof words.bytes_of_word(group.mask)
   group.distance % 8 == 0 and group.mask.le_bytes().all(byte => byte is 0 | 0xff)
 }
 

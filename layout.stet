@@ -148,6 +148,4 @@ proof fn run_starts_once(mask: u64, k: Int) {
 pub proof fn masks_lie_apart(layout: Layout, first: Channel, second: Channel) {
   require first != second
   claim layout.mask(first) & layout.mask(second) == 0
-
-  cases first, second
 }

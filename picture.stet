@@ -96,7 +96,6 @@ pub fn Picture.one_row(width: Size, program: Program) -> Picture {
 pub fn Picture.joined(self, program: Program) -> Picture {
   proved require @is_in_memory(program)
 
-  proof pixels_are_few(self, program)
   if @has_padding(program) { self } else { Picture.one_row(@width * @height, program) }
 }
 
@@ -107,9 +106,6 @@ pub fn Picture.has_padding(self, program: Program) -> Bool {
 pub proof fn pixels_are_few(picture: Picture, program: Program) {
   require picture.is_in_memory(program)
   claim 0 < picture.width * picture.height <= 1 << 56
-
-  pixels_fit(picture, program, 0, picture.width, 0)
-  mul_monotonic(picture.width, picture.source_stride, picture.height - 1)
 }
 
 // Where some pixels of row y lie, compared with the rows around them.
@@ -123,9 +119,4 @@ pub proof fn pixels_fit(picture: Picture, program: Program, x: Int, count: Int, 
   claim 0 <= y * picture.target_stride <= (picture.height - 1) * picture.target_stride
   claim x <= x * from and count <= count * from and x * from + count * from <= picture.width * from
   claim x <= x * to and count <= count * to and x * to + count * to <= picture.width * to
-
-  mul_monotonic(y, picture.height - 1, picture.source_stride)
-  mul_monotonic(y, picture.height - 1, picture.target_stride)
-  mul_monotonic(x + count, picture.width, from)
-  mul_monotonic(x + count, picture.width, to)
 }

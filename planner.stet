@@ -93,18 +93,7 @@ fn Masks.add(edit self, steps: [Step]) {
     }
   }
 
-  for i, step in steps {
-    invariant every distance in -63..64 {
-      every k in 0..64 {
-        @fill(distance, k) == ((old self).fill(distance, k) or fills(steps[..i], distance, k))
-      }
-    }
-
-    proof words.bits_of_union(@at(step.distance), step.mask)
-    proof route.one_more_step(steps[..i], step)
-    prove steps[..i + 1] == steps[..i] + [step]
-    @by_distance[63 + step.distance] |= step.mask
-  }
+  for step in steps { @by_distance[63 + step.distance] |= step.mask }
 }
 
 // Returns the moves of all the routes, and their repeats.
@@ -113,7 +102,6 @@ fn merged(trips: [Trip], counts: [Width]) -> (Masks, Masks) {
   claim are_merged(result.0, result.1, Choice { trips, counts })
 
   var moves = Masks {}, repeats = Masks {}
-  proof zero_has_no_bits()
   for i, trip in trips {
     invariant are_merged(moves, repeats, Choice { trips: trips[..i], counts })
 
@@ -140,8 +128,6 @@ fn groups_of(masks: Masks, direction: Direction, slot: Slot) -> List<Group> {
 
   var groups = List<Group>()
   for distance in 1..64 {
-    invariant groups.size < distance and are_groups(groups, masks, direction, slot, distance)
-
     mask = masks.at(direction.signed(distance))
     if mask != 0 {
       groups.push(Group { distance, mask: in_every_slot(mask, slot) })
@@ -157,9 +143,7 @@ fn roundings_for(trips: [Trip], slot: Slot) -> List<Rounding> {
   claim are_roundings(result, trips, slot, trips.size)
 
   var roundings = List<Rounding>()
-  for i, trip in trips {
-    invariant roundings.size <= i and are_roundings(roundings, trips, slot, i)
-
+  for trip in trips {
     (from, to) = (trip.from.width(), trip.to.width())
     if rounding.is_needed(from, to) and not roundings.any(known => known.goes_between(from, to)) {
       roundings.push(rounding_between(from, to, trips, slot))
@@ -175,14 +159,12 @@ fn rounding_between(from: Width, to: Width, trips: [Trip], slot: Slot) -> Roundi
   claim result.goes_between(from, to) and is_rounding_for(result, trips, slot)
 
   var starts = u64(0)
-  proof zero_has_no_bits()
   for i, trip in trips {
     invariant every k in 0..64 {
       has_bit(starts, k) == any j in 0..i { starts_at(trips[j], from, to, k) }
     }
 
     is_alike = trip.from.width() == from and trip.to.width() == to
-    proof set_bit_if(starts, trip.from.low, is_alike)
     starts |= if is_alike { u64(1) <<% trip.from.low } else { 0 }
   }
 

@@ -140,8 +140,6 @@ fn Trip.repeats_of_route(self, move_count: Width) -> List<Step> {
     }
 
     step = Step { distance: -filled, mask: @to.part(filled, filled) }
-    proof one_more_step(repeats, step)
-    proof next_doubling(move_count * @from.width(), filled)
     repeats.push(step)
     filled *= 2
   }

@@ -113,8 +113,6 @@ fn Job.load(self, tile: Tile, source: [u8], edit scratch: Scratch) {
 fn Job.store(self, tile: Tile, edit scratch: Scratch, edit target: [u8]) {
   proved require @has(tile), @picture.target_fits(@kernel.program, target.size)
 
-  proof tile_row_fits(self, tile, 0)
-  proof tile_row_fits(self, tile, tile.height - 1)
   per_block = blocks.pixel_count(@kernel)
   if tile.width >= per_block {
     blocks.convert(@kernel, scratch.before, edit target[@target_offset(tile.x, tile.y)..], Picture {
@@ -129,7 +127,6 @@ fn Job.store(self, tile: Tile, edit scratch: Scratch, edit target: [u8]) {
 
   // Narrow rows share blocks. If they don't fill even one, the rest of it is converted and ignored.
   count = max(tile.width * tile.height, per_block)
-  proof pixels_fit_scratch(@kernel, count)
   blocks.convert(
     @kernel,
     scratch.before,
@@ -238,7 +235,6 @@ fn Job.replace_odd_pixels(self, y: Int, edit bytes: [u8], edit scratch: Scratch)
 
   x = @even_width()
   if x == @picture.width { return }
-  proof mul_monotonic(@picture.width - x, blocks.pixel_count(@kernel), @kernel.program.slot)
   @replace(Tile { x, y, width: @picture.width - x, height: 1 }, edit bytes, edit scratch)
 }
 

@@ -25,7 +25,6 @@ pub proof fn bit_of_value(word: u64, pixel: Layout, channel: Channel, k: Distanc
   claim has_bit(word, k) == has_bit(value_in(word, mask), k - mask.trailing_zeros())
 
   layout.mask_is_run(pixel, channel)
-  words.bit_of_part(word, mask.trailing_zeros(), width_of(mask), k - mask.trailing_zeros())
 }
 
 pub proof fn only_one_answer(pixel: u64, a: u64, b: u64, from: Layout, to: Layout) {
@@ -39,15 +38,6 @@ pub proof fn only_one_answer(pixel: u64, a: u64, b: u64, from: Layout, to: Layou
   } by {
     only_one_bit(pixel, a, b, from.mask(channel), to, channel, k)
   }
-
-  prove every k in 0..64 { has_bit(a, k) == has_bit(b, k) } by {
-    zero_has_no_bits()
-    bit_of_used(to, k)
-    words.bit_of_masked(a, used_bits(to), k)
-    words.bit_of_masked(b, used_bits(to), k)
-  }
-
-  words.same_bits(a, b)
 }
 
 proof fn only_one_bit(
@@ -68,12 +58,8 @@ proof fn only_one_bit(
 
   layout.mask_is_run(to, channel)
   bit_of_value(a, to, channel, k)
-  bit_of_value(b, to, channel, k)
   (value, had, has) = (value_in(pixel, source), width_of(source), width_of(target))
-  if source == 0 {
-    words.bit_of_masked(a, target, k)
-    words.bit_of_masked(b, target, k)
-  } else if has < had {
+  if source == 0 {} else if has < had {
     nearest.only_one_is_nearest(
       value,
       full(had),
@@ -83,7 +69,6 @@ proof fn only_one_bit(
     )
   } else {
     unfold is_replicated(value, had, value_in(a, target), has)
-    unfold is_replicated(value, had, value_in(b, target), has)
   }
 }
 
@@ -91,24 +76,12 @@ proof fn replica_starts_with_value(value: u64, had: Width, wide: u64, has: Width
   require had <= has, value < 1 << had, is_replicated(value, had, wide, has)
   claim bits_at(wide, has - had, had) == value
 
-  unfold is_replicated(value, had, wide, has)
-  prove every k in 0..had { has_bit(wide, has - had + k) == has_bit(value, k) } by {
-    division_is_unique(had - 1 - k, had, 0, had - 1 - k)
-  }
-
   words.same_parts(wide, has - had, value, 0, had)
-  words.whole_part(value, had)
 }
 
 proof fn replica_repeats(value: u64, had: Width, wide: u64, has: Width) {
   require had < has, is_replicated(value, had, wide, has)
   claim bits_at(wide, 0, has - had) == bits_at(wide, had, has - had)
-
-  unfold is_replicated(value, had, wide, has)
-  prove every k in 0..has - had { has_bit(wide, k) == has_bit(wide, had + k) } by {
-    depth = has - 1 - (had + k)
-    division_is_unique(has - 1 - k, had, depth / had + 1, depth % had)
-  }
 
   words.same_parts(wide, 0, wide, had, has - had)
 }
@@ -140,7 +113,6 @@ proof fn value_returns(value: u64, had: Width, wide: u64, has: Width, back: u64)
     1 << had,
     1 << gained,
   )
-  nearest.only_one_is_nearest(wide, full(has), value, back, full(had))
 }
 
 pub proof fn round_trip(pixel: u64, widened: u64, back: u64, narrow: Layout, wide: Layout) {
@@ -162,13 +134,6 @@ pub proof fn round_trip(pixel: u64, widened: u64, back: u64, narrow: Layout, wid
     bit_of_value(back, narrow, channel, k)
   }
 
-  prove every k in 0..64 { has_bit(back, k) == has_bit(pixel & used_bits(narrow), k) } by {
-    zero_has_no_bits()
-    bit_of_used(narrow, k)
-    words.bit_of_masked(pixel, used_bits(narrow), k)
-    words.bit_of_masked(back, used_bits(narrow), k)
-  }
-
   words.same_bits(back, pixel & used_bits(narrow))
 }
 
@@ -185,9 +150,6 @@ proof fn channel_returns(
   require is_channel_converted(widened, back, wide, narrow, channel)
   claim value_in(back, narrow) == value_in(pixel, narrow)
 
-  value_fits(pixel, narrow)
-  value_fits(widened, wide)
-  value_fits(back, narrow)
   value_returns(
     value_in(pixel, narrow),
     width_of(narrow),
@@ -195,12 +157,6 @@ proof fn channel_returns(
     width_of(wide),
     value_in(back, narrow),
   )
-}
-
-proof fn value_fits(word: u64, mask: u64) {
-  claim value_in(word, mask) < 1 << width_of(mask)
-
-  words.part_fits(word, min(mask.trailing_zeros(), 63), width_of(mask))
 }
 
 proof fn full_value(word: u64, pixel: Layout, channel: Channel) {
@@ -212,11 +168,6 @@ proof fn full_value(word: u64, pixel: Layout, channel: Channel) {
 
   layout.mask_is_run(pixel, channel)
   ones = u64(full(width_of(mask)))
-  prove every k in 0..64 { has_bit(value_in(word, mask), k) == has_bit(ones, k) } by {
-    words.bit_of_full(ones, width_of(mask), k)
-    words.bit_of_part(word, mask.trailing_zeros(), width_of(mask), k)
-    if k < width_of(mask) { words.bit_of_masked(word, mask, mask.trailing_zeros() + k) }
-  }
 
   words.same_bits(value_in(word, mask), ones)
 }
@@ -225,13 +176,7 @@ proof fn full_is_rescaled_to_ones(value: u64, had: Width, scaled: u64, has: Widt
   require value == full(had), is_rescaled(value, had, scaled, has), 0 <= k < has
   claim has_bit(scaled, k)
 
-  if has < had {
-    nearest.only_one_is_nearest(full(had), full(had), scaled, full(has), full(has))
-    words.bit_of_full(scaled, has, k)
-  } else {
-    unfold is_replicated(value, had, scaled, has)
-    words.bit_of_full(value, had, had - 1 - (has - 1 - k) % had)
-  }
+  if has < had {} else { unfold is_replicated(value, had, scaled, has) }
 }
 
 pub proof fn full_stays_full(pixel: u64, out: u64, from: Layout, to: Layout, channel: Channel) {
@@ -245,7 +190,6 @@ pub proof fn full_stays_full(pixel: u64, out: u64, from: Layout, to: Layout, cha
   full_value(pixel, from, channel)
   layout.mask_is_run(to, channel)
   prove every k in 0..64 { has_bit(out & target, k) == has_bit(target, k) } by {
-    words.bit_of_masked(out, target, k)
     bit_of_value(out, to, channel, k)
     (value, scaled) = (value_in(pixel, source), value_in(out, target))
     full_is_rescaled_to_ones(

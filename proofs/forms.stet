@@ -22,7 +22,6 @@ proof fn idle_roundings(padded: [Rounding], count: Int, steps: [Rounding], word:
   idle_roundings(padded, count - 1, steps, word)
   if count > steps.size {
     before = after_roundings(padded, count - 1, word)
-    zero_has_no_bits()
     rounding.leaves_other_bits(padded[count - 1], before)
     words.same_bits(padded[count - 1].apply(before), before)
   }
@@ -110,32 +109,8 @@ proof fn order_does_moves(program: Program, way: Way, moves: [Group]) {
         == any i, group in moves { way.sets(group, i == 0, word, k) }
     }
   } by {
-    prove every i, group in moves {
-      if way.sets(group, i == 0, word, k) { has_bit(program.after_moves(word), k) }
-    } by {
-      move_is_planned(program, way, moves, i, word, k)
-    }
-
     if has_bit(program.after_moves(word), k) { no_move_is_lost(program, way, moves, word, k) }
   }
-}
-
-proof fn move_is_planned(
-  program: Program,
-  way: Way,
-  moves: [Group],
-  i: Int,
-  word: u64,
-  k: Distance,
-) {
-  require program.stays_in_word(), way.orders(program, moves)
-  require 0 <= i < moves.size, way.sets(moves[i], i == 0, word, k)
-  claim has_bit(program.after_moves(word), k)
-
-  shifts.bit_after_moves(program, word, k)
-  at = i - way.against(program).size
-  if 0 <= at < way.along(program).size { prove moves[i] == way.along(program)[at] }
-  cases way == :left
 }
 
 proof fn no_move_is_lost(program: Program, way: Way, moves: [Group], word: u64, k: Distance) {
@@ -143,15 +118,6 @@ proof fn no_move_is_lost(program: Program, way: Way, moves: [Group], word: u64, 
   claim any i, group in moves { way.sets(group, i == 0, word, k) }
 
   shifts.bit_after_moves(program, word, k)
-  if way.along(program).find_where(group => way.sets(group, false, word, k)) is some(at) {
-    found = way.against(program).size + at
-    prove way.sets(moves[found], found == 0, word, k)
-  } else if has_bit(program.stay, k) and has_bit(word, k) {
-    zero_has_no_bits()
-    prove way.sets(moves[moves.size - 1], moves.size == 1, word, k)
-  } else {
-    prove way.sets(moves[0], true, word, k) by { cases way == :left }
-  }
 }
 
 spec fn Unrolled.starts_as(self, program: Program) -> Bool {
@@ -166,9 +132,6 @@ proof fn shuffling_form_runs(steps: Unrolled, program: Program) {
     steps.shuffle.does_groups_of(program)
   claim every source: u64 { steps.output(source) == program.output(source) } by {
     idle_roundings(steps.roundings, steps.form.roundings, program.roundings, source)
-    prove steps.form.moves == 0 and steps.form.repeats == 0
-    unfold steps.output(source)
-    unfold program.output(source)
   }
 }
 
@@ -187,8 +150,6 @@ proof fn shifting_form_runs(steps: Unrolled, program: Program, moves: [Group]) {
     moved = program.after_moves(word)
     idle_repeats(steps.repeats, form.repeats, program.repeats, program.fill | moved)
     shifts.fill_can_go_first(program.repeats, program.repeats.size, program.fill, moved)
-    unfold steps.output(source)
-    unfold program.output(source)
   }
 }
 
@@ -211,10 +172,6 @@ proof fn padded_moves_run(
 
   prove every i, group in moves { padded[i] == group }
   prove every k in 0..64 { has_bit(moved, k) == has_bit(wanted, k) } by {
-    zero_has_no_bits()
     bit_after_moves(way, padded, count, word, program.fill, k)
-    words.bits_of_union(program.fill, program.after_moves(word))
   }
-
-  words.same_bits(moved, wanted)
 }

@@ -29,9 +29,7 @@ proof fn fields_lie_apart(pixel: Layout) {
     layout.mask_is_run(pixel, channel)
   }
 
-  claim every k in 8 * pixel.size..64 { not has_bit(pixel.alpha, k) } by {
-    layout.mask_is_run(pixel, :alpha)
-  }
+  claim every k in 8 * pixel.size..64 { not has_bit(pixel.alpha, k) }
 
   claim every first: Channel {
     every second: Channel {
@@ -52,12 +50,8 @@ proof fn two_fields_lie_apart(pixel: Layout, first: Channel, second: Channel) {
     lie_apart(a, b)
   }
 
-  (one, other) = (pixel.mask(first), pixel.mask(second))
   layout.mask_is_run(pixel, first)
   layout.mask_is_run(pixel, second)
-  layout.masks_lie_apart(pixel, first, second)
-  words.bits_of_overlap(one, other)
-  prove not has_bit(one & other, max(one.trailing_zeros(), other.trailing_zeros()))
 }
 
 spec fn fits_slot(mask: u64, slot: Slot) -> Bool {
@@ -82,12 +76,7 @@ proof fn multiplying_copies(mask: u64, slot: Slot) {
   claim mask < 1 << (8 * slot)
   claim is_in_every_slot(mask *% slot_starts(slot), mask, slot)
 
-  prove every k in 0..64 { has_bit(mask, k) == has_bit(bits_at(mask, 0, 8 * slot), k) } by {
-    words.bit_of_part(mask, 0, 8 * slot, k)
-  }
-
   words.same_bits(mask, bits_at(mask, 0, 8 * slot))
-  words.part_fits(mask, 0, 8 * slot)
   prove every k in 0..64 {
     has_bit(mask *% slot_starts(slot), k) == has_bit(mask, in_slot(k, slot))
   } by {
@@ -99,17 +88,12 @@ proof fn bit_of_copies(mask: u64, slot: Slot, k: Distance) {
   require mask < 1 << (8 * slot)
   claim has_bit(mask *% slot_starts(slot), k) == has_bit(mask, in_slot(k, slot))
 
-  unfold in_slot(k, slot)
   cases slot
 }
 
 proof fn place_in_slot(base: Int, k: Int, slot: Slot) {
   require starts_slot(base, slot), 0 <= k < 8 * slot
   claim in_slot(base + k, slot) == k
-
-  unfold starts_slot(base, slot)
-  unfold in_slot(base + k, slot)
-  cases slot
 }
 
 spec fn Masks.fill(self, distance: Int, k: Int) -> Bool {
@@ -232,7 +216,6 @@ proof fn kind_matches(kind: Kind, groups: [Group], masks: Masks, choice: Choice,
 
   claim kind.matches(groups, choice, slot)
 
-  zero_has_no_bits()
   unfold kind.matches(groups, choice, slot)
 }
 
@@ -277,8 +260,6 @@ proof fn groups_with_bit(planned: Program, choice: Choice, bit: Bit, kind: Kind,
   claim is_sorted(groups)
 
   place_in_slot(bit.base, bit.k, planned.slot)
-  prove kind.matches(groups, choice, planned.slot)
-  unfold kind.matches(groups, choice, planned.slot)
 }
 
 proof fn only_own_route(planned: Program, choice: Choice, bit: Bit) {
@@ -310,7 +291,6 @@ proof fn bit_after_moves(planned: Program, choice: Choice, word: u64, bit: Bit) 
   stayed = word & planned.stay
   prove has_bit(stayed, at) == (is_moved and is_set and distance == 0) by {
     place_in_slot(bit.base, bit.k, planned.slot)
-    words.bits_of_overlap(word, planned.stay)
   }
 
   with_lefts = program.after_lefts(planned.lefts, planned.lefts.size, word, stayed)
@@ -349,7 +329,6 @@ proof fn bit_after_repeats(planned: Program, choice: Choice, word: u64, bit: Bit
 
   group = planned.repeats[count - 1]
   bit_after_repeats(planned, choice, word, bit, count - 1)
-  shifts.bit_after_repeat(planned.repeats, count, planned.after_moves(word), bit.base + bit.k)
   if has_bit(group.mask, bit.base + bit.k) {
     repeats_with_bit(planned, choice, bit)
     route.repeat_keeps_origin(trip, choice.counts[bit.trip], group.distance, bit.k)
@@ -374,7 +353,6 @@ proof fn repeats_with_bit(planned: Program, choice: Choice, bit: Bit) {
   claim trip.depth(bit.k) < moved
     or any group in planned.repeats { has_bit(group.mask, bit.base + bit.k) }
 
-  only_own_route(planned, choice, bit)
   distance = if trip.depth(bit.k) < moved { 0 } else { route.repeat_for(moved, trip.depth(bit.k)) }
   groups_with_bit(planned, choice, bit, :repeats, distance)
 }
@@ -394,8 +372,6 @@ proof fn no_group_has_bit(planned: Program, choice: Choice, kind: Kind, base: In
   claim every group in kind.groups(planned) { not has_bit(group.mask, base + k) }
 
   place_in_slot(base, k, planned.slot)
-  prove kind.matches(kind.groups(planned), choice, planned.slot)
-  unfold kind.matches(kind.groups(planned), choice, planned.slot)
 }
 
 proof fn bit_stays_clear(planned: Program, choice: Choice, word: u64, base: Int, k: Int) {
@@ -406,9 +382,7 @@ proof fn bit_stays_clear(planned: Program, choice: Choice, word: u64, base: Int,
   place_in_slot(base, k, planned.slot)
   no_group_has_bit(planned, choice, :lefts, base, k)
   no_group_has_bit(planned, choice, :rights, base, k)
-  no_group_has_bit(planned, choice, :repeats, base, k)
   stayed = word & planned.stay
-  words.bits_of_overlap(word, planned.stay)
   shifts.bit_after_lefts(planned.lefts, planned.lefts.size, word, stayed, base + k)
   with_lefts = program.after_lefts(planned.lefts, planned.lefts.size, word, stayed)
   shifts.bit_after_rights(planned.rights, planned.rights.size, word, with_lefts, base + k)
@@ -419,8 +393,5 @@ proof fn repeats_skip_bit(groups: [Group], count: Int, out: u64, k: Distance) {
   require 0 <= count <= groups.size, every group in groups { not has_bit(group.mask, k) }
   claim has_bit(program.after_repeats(groups, count, out), k) == has_bit(out, k)
 
-  if count > 0 {
-    repeats_skip_bit(groups, count - 1, out, k)
-    shifts.bit_after_repeat(groups, count, out, k)
-  }
+  if count > 0 { repeats_skip_bit(groups, count - 1, out, k) }
 }

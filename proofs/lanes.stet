@@ -62,12 +62,6 @@ proof fn part_adds(a: u64, b: u64, low: Distance, width: Width) {
   claim not carries(a, b, low + width) by bits
 }
 
-proof fn zero_bit_adds(a: u64, b: u64, k: Distance) {
-  require not carries(a, b, k), not has_bit(b, k)
-  claim has_bit(a +% b, k) == has_bit(a, k) by bits
-  claim not carries(a, b, k + 1) by bits
-}
-
 proof fn no_carry_at_edge(lanes: Lanes, a: u64, b: u64, k: Int) {
   require lanes.lie_apart(), lanes.hold_all_of(b), lanes.have_room(a, b), 0 <= k <= 64
   require every s in 0..64 {
@@ -77,30 +71,23 @@ proof fn no_carry_at_edge(lanes: Lanes, a: u64, b: u64, k: Int) {
   decreases k
   claim not carries(a, b, k)
 
-  if k == 0 {
-    prove not carries(a, b, 0) by bits
-  } else if k >= lanes.width and has_bit(lanes.starts, k - lanes.width) {
+  if k == 0 {} else if k >= lanes.width and has_bit(lanes.starts, k - lanes.width) {
     no_carry_at_edge(lanes, a, b, k - lanes.width)
     part_adds(a, b, k - lanes.width, lanes.width)
   } else {
     prove lanes.miss(k - 1)
     no_carry_at_edge(lanes, a, b, k - 1)
-    zero_bit_adds(a, b, k - 1)
   }
 }
 
 pub proof fn add(lanes: Lanes, a: u64, b: u64) {
   require lanes.lie_apart(), lanes.hold_all_of(b), lanes.have_room(a, b)
-  claim a + b <= u64.max_value() by {
-    no_carry_at_edge(lanes, a, b, 64)
-    unfold carries(a, b, 64)
-  }
+  claim a + b <= u64.max_value() by { no_carry_at_edge(lanes, a, b, 64) }
 
   claim every k in 0..64 {
     if lanes.miss(k) { has_bit(a +% b, k) == has_bit(a, k) }
   } by {
     no_carry_at_edge(lanes, a, b, k)
-    zero_bit_adds(a, b, k)
   }
 
   claim every s in 0..64 {
@@ -137,28 +124,14 @@ pub proof fn subtract(lanes: Lanes, a: u64, b: u64) {
     }
   } by {
     words.part_flips(a, s, width)
-    words.part_flips(~a +% b, s, width)
   }
 
   add(lanes, ~a, b)
-  prove every k in 0..64 {
-    if lanes.miss(k) { has_bit(a -% b, k) == has_bit(a, k) }
-  } by {
-    words.bit_of_complement(a, k)
-    words.bit_of_complement(~a +% b, k)
-  }
 }
 
 proof fn starts_hold_one(lanes: Lanes, s: Distance) {
   require lanes.lie_apart(), has_bit(lanes.starts, s)
   claim bits_at(lanes.starts, s, lanes.width) == 1
-
-  prove every k in 0..64 { has_bit(1, k) == (k == 0) } by bits
-  prove every k in 0..64 {
-    has_bit(bits_at(lanes.starts, s, lanes.width), k) == has_bit(1, k)
-  } by {
-    words.bit_of_part(lanes.starts, s, lanes.width, k)
-  }
 
   words.same_bits(bits_at(lanes.starts, s, lanes.width), 1)
 }
@@ -170,12 +143,7 @@ pub proof fn multiply(lanes: Lanes, value: u64) {
   claim lanes.starts * value <= u64.max_value()
     and lanes.each_hold(u64(lanes.starts * value), value)
 
-  if value == 0 {
-    zero_has_no_bits()
-    prove every s in 0..64 { bits_at(0, s, lanes.width) == 0 } by {
-      unfold bits_at(0, s, lanes.width)
-    }
-  } else {
+  if value == 0 {} else {
     multiply(lanes, value - 1)
     prove every s in 0..64 {
       if has_bit(lanes.starts, s) { bits_at(lanes.starts, s, lanes.width) == 1 }
@@ -185,6 +153,5 @@ pub proof fn multiply(lanes: Lanes, value: u64) {
 
     fewer = u64(lanes.starts * (value - 1))
     add(lanes, fewer, lanes.starts)
-    prove lanes.starts * value == fewer +% lanes.starts
   }
 }

@@ -23,7 +23,6 @@ proof fn converts_every_slot(plan: Planned) {
   claim every pixel: u64 {
     is_converted(pixel, plan.program.alone(pixel), plan.from, plan.to)
   } by {
-    unfold starts_slot(0, plan.program.slot)
     converts_slot(plan, Input { word: pixel, base: 0, pixel })
   }
 
@@ -38,8 +37,6 @@ proof fn converts_every_slot(plan: Planned) {
     } by {
       slot_is_as_alone(plan, word, base)
     }
-
-    unfold plan.program.keeps_slots_apart()
   }
 }
 
@@ -51,12 +48,7 @@ proof fn slot_is_as_alone(plan: Planned, word: u64, base: Distance) {
 
   claim out == plan.program.alone(pixel)
 
-  prove every k in 0..8 * plan.from.size { has_bit(pixel, k) == has_bit(word, base + k) } by {
-    words.bit_of_part(word, base, 8 * plan.from.size, k)
-  }
-
   converts_slot(plan, Input { word, base, pixel })
-  unfold starts_slot(0, plan.program.slot)
   converts_slot(plan, Input { word: pixel, base: 0, pixel })
   channels.only_one_answer(pixel, out, plan.program.alone(pixel), plan.from, plan.to)
 }
@@ -97,10 +89,6 @@ proof fn converts_slot(plan: Planned, input: Input) {
 
   spare = out & ~rules.used_bits(plan.to)
   prove every k in 0..64 { has_bit(spare, k) == has_bit(0, k) } by {
-    zero_has_no_bits()
-    words.bit_of_masked(out, rules.used_bits(plan.to), k)
-    channels.bit_of_used(plan.to, k)
-    prove every channel: Channel { not has_bit(plan.to.mask(channel), k) } by { cases channel }
     bit_without_source(plan, input, k)
   }
 
@@ -115,11 +103,7 @@ proof fn bit_of_output(plan: Planned, input: Input, k: Distance) {
   claim has_bit(plan.out(input), k)
     == (plan.from.alpha == 0 and has_bit(plan.to.alpha, k) or has_bit(moved, input.base + k))
 
-  unfold plan.program.output(input.word)
-  words.bit_of_part(plan.program.output(input.word), input.base, 8 * plan.to.size, k)
-  words.bits_of_union(plan.program.fill, moved)
   place_in_slot(input.base, k, plan.program.slot)
-  zero_has_no_bits()
 }
 
 proof fn bit_without_source(plan: Planned, input: Input, k: Distance) {
@@ -132,7 +116,6 @@ proof fn bit_without_source(plan: Planned, input: Input, k: Distance) {
 
   if k >= 8 * plan.to.size {
     layout.mask_is_run(plan.to, :alpha)
-    words.bit_of_part(plan.program.output(input.word), input.base, 8 * plan.to.size, k)
     return
   }
 
@@ -148,11 +131,7 @@ proof fn bit_without_source(plan: Planned, input: Input, k: Distance) {
 
 proof fn bit_has_one_channel(pixel: Layout, channel: Channel, k: Distance) {
   require has_bit(pixel.mask(channel), k)
-  claim every other: Channel { other == channel or not has_bit(pixel.mask(other), k) } by {
-    layout.masks_lie_apart(pixel, channel, other)
-    words.bit_of_masked(pixel.mask(channel), pixel.mask(other), k)
-    zero_has_no_bits()
-  }
+  claim every other: Channel { other == channel or not has_bit(pixel.mask(other), k) }
 }
 
 proof fn fills_channel(plan: Planned, input: Input, channel: Channel) {
@@ -164,11 +143,8 @@ proof fn fills_channel(plan: Planned, input: Input, channel: Channel) {
   claim plan.out(input) & target == wanted
 
   prove every k in 0..64 { has_bit(plan.out(input) & target, k) == has_bit(wanted, k) } by {
-    zero_has_no_bits()
-    words.bit_of_masked(plan.out(input), target, k)
     if has_bit(target, k) {
       bit_has_one_channel(plan.to, channel, k)
-      prove has_bit(plan.to.mask(:alpha), k) == (channel == :alpha)
       bit_without_source(plan, input, k)
     }
   }
@@ -182,7 +158,6 @@ proof fn bit_of_channel(plan: Planned, input: Input, channel: Channel, trip: Tri
 
   layout.mask_is_run(plan.to, channel)
   bit_has_one_channel(plan.to, channel, k)
-  prove channel == :alpha or not has_bit(plan.to.mask(:alpha), k)
   bit_of_output(plan, input, k)
   prove plan.choice.trips.has(trip)
   index = plan.choice.trips.find_where(other => other == trip) else never
@@ -205,9 +180,6 @@ proof fn converts_channel(plan: Planned, input: Input, channel: Channel, trip: T
 
   layout.mask_is_run(plan.from, channel)
   (out, rounded, low) = (plan.out(input), plan.rounded(input), input.base + trip.from.low)
-  prove every k in 0..trip.from.width() {
-    has_bit(input.pixel, trip.from.low + k) == has_bit(input.word, low + k)
-  }
 
   words.same_parts(input.pixel, trip.from.low, input.word, low, trip.from.width())
   place = Place { trip, base: input.base }
@@ -240,21 +212,11 @@ proof fn copies_make_value(trip: Trip, word: u64, base: Distance, out: u64) {
 
   if has < had {
     top = base + trip.from.high - has
-    prove every k in 0..has { has_bit(out, trip.to.low + k) == has_bit(word, top + k) } by {
-      unfold trip.origin(trip.to.low + k)
-      division_is_unique(has - 1 - k, had, 0, has - 1 - k)
-    }
 
     words.same_parts(out, trip.to.low, word, top, has)
   } else {
     prove every k in 0..has {
       has_bit(scaled, k) == has_bit(value, had - 1 - (has - 1 - k) % had)
-    } by {
-      unfold trip.origin(trip.to.low + k)
-      words.bit_of_part(out, trip.to.low, has, k)
-      words.bit_of_part(word, base + trip.from.low, had, had - 1 - (has - 1 - k) % had)
     }
-
-    unfold rules.is_replicated(value, had, scaled, has)
   }
 }

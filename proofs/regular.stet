@@ -19,31 +19,21 @@ proof fn plan_is_regular(plan: Planned) {
     } by {
       bit_has_one_origin(plan.program, plan.choice, k)
     }
-
-    unfold plan.program.has_single_origins()
   }
 }
 
 proof fn slot_of_bit(k: Distance, slot: Slot) {
   claim starts_slot(k - in_slot(k, slot), slot) and in_slot(k, slot) < 8 * slot
-
-  unfold in_slot(k, slot)
-  unfold starts_slot(k - in_slot(k, slot), slot)
-  cases slot
 }
 
 proof fn moves_stay_in_word(planned: Program, choice: Choice) {
   require follows(planned, choice)
   claim planned.stays_in_word()
 
-  unfold Kind.lefts.matches(planned.lefts, choice, planned.slot)
-  unfold Kind.rights.matches(planned.rights, choice, planned.slot)
   prove every distance in -63..64 {
     every k in 0..64 {
       if choice.moves(distance, in_slot(k, planned.slot)) { 0 <= k - distance < 64 }
     }
-  } by {
-    slot_of_bit(k, planned.slot)
   }
 }
 
@@ -78,7 +68,6 @@ proof fn bit_has_one_origin(planned: Program, choice: Choice, at: Distance) {
   require follows(planned, choice)
   claim any origin in -1..64 { planned.copies(origin, at) }
 
-  slot_of_bit(at, planned.slot)
   k = in_slot(at, planned.slot)
   if choice.trips.find_where(trip => trip.to.has(k)) is some(i) {
     origin = at - k + choice.trips[i].origin(k)
@@ -89,13 +78,11 @@ proof fn bit_has_one_origin(planned: Program, choice: Choice, at: Distance) {
     }
 
     unfold planned.copies(origin, at)
-    prove planned.copies(origin, at) and 0 <= origin < 64
   } else {
     prove every word: u64 { not has_bit(planned.after_groups(word), at) } by {
       bit_stays_clear(planned, choice, word, at - k, k)
     }
 
     unfold planned.copies(-1, at)
-    prove planned.copies(-1, at)
   }
 }

@@ -70,15 +70,6 @@ spec fn Rounding.complement(self, word: u64) -> u64 { ~(word >> @dropped) & @kep
 spec fn Rounding.sum(self, word: u64) -> u64 { word +% @complement(word) }
 spec fn Rounding.excess(self, word: u64) -> u64 { (@sum(word) >> @kept) & @dropped_mask }
 
-proof fn bits_of_steps(rounding: Rounding, word: u64, k: Int) {
-  claim has_bit(rounding.complement(word), k)
-    == (has_bit(rounding.kept_mask, k) and not has_bit(word, k + rounding.dropped))
-  claim has_bit(rounding.excess(word), k)
-    == (has_bit(rounding.dropped_mask, k) and has_bit(rounding.sum(word), k + rounding.kept))
-
-  words.bit_of_right_shift(rounding.sum(word), rounding.kept, rounding.dropped_mask, k)
-}
-
 // A mask of a channel's lowest bits picks that many from a shifted word.
 proof fn mask_picks(picked: u64, mask: u64, word: u64, low: Distance, count: Width, shift: Width) {
   spec width = count + shift
@@ -92,15 +83,6 @@ proof fn mask_picks(picked: u64, mask: u64, word: u64, low: Distance, count: Wid
 
   claim bits_at(picked, low, width) == bits_at(word, low + shift, count)
 
-  prove every k in 0..64 {
-    has_bit(bits_at(picked, low, width), k) == has_bit(bits_at(word, low + shift, count), k)
-  } by {
-    words.bit_of_part(picked, low, width, k)
-    words.bit_of_part(mask, low, width, k)
-    words.bit_of_full(bits_at(mask, low, width), count, k)
-    words.bit_of_part(word, low + shift, count, k)
-  }
-
   words.same_bits(bits_at(picked, low, width), bits_at(word, low + shift, count))
 }
 
@@ -113,15 +95,6 @@ proof fn sum_in_channel(rounding: Rounding, word: u64, low: Distance) {
   claim sum == working(word, low, rounding.kept, rounding.dropped).sum() and sum < 1 << width
 
   (m, d) = (rounding.kept, rounding.dropped)
-  prove every k in low..low + width {
-    if k < low + m or not has_bit(rounding.kept_mask, k) {
-      has_bit(rounding.complement(word), k)
-        == (has_bit(rounding.kept_mask, k) and has_bit(~word, k + d))
-    }
-  } by {
-    bits_of_steps(rounding, word, k)
-    if k < low + m { words.bit_of_complement(word, k + d) }
-  }
 
   mask_picks(rounding.complement(word), rounding.kept_mask, ~word, low, m, d)
   words.part_flips(word, low + d, m)
@@ -146,21 +119,9 @@ proof fn excess_in_channel(rounding: Rounding, word: u64, low: Distance) {
     sum_in_channel(rounding, word, s)
   }
 
-  prove every k in 0..64 {
-    if rounding.channels.miss(k) { not has_bit(complement, k) }
-  } by {
-    bits_of_steps(rounding, word, k)
-  }
-
   lanes.add(rounding.channels, word, complement)
   sum_in_channel(rounding, word, low)
   (m, d) = (rounding.kept, rounding.dropped)
-  prove every k in 0..64 {
-    has_bit(rounding.excess(word), k)
-      == (has_bit(rounding.dropped_mask, k) and has_bit(rounding.sum(word), k + m))
-  } by {
-    bits_of_steps(rounding, word, k)
-  }
 
   mask_picks(rounding.excess(word), rounding.dropped_mask, rounding.sum(word), low, d, m)
   words.top_of_part(rounding.sum(word), low, m, d)
@@ -193,11 +154,8 @@ proof fn no_carry_escapes(rounding: Rounding, word: u64) {
 
   prove every k in 0..64 {
     if rounding.channels.miss(k) { not has_bit(excess, k) }
-  } by {
-    bits_of_steps(rounding, word, k)
   }
 
   lanes.subtract(rounding.channels, word, excess)
   lanes.add(rounding.channels, word -% excess, rounding.half)
-  prove rounding.apply(word) == word -% excess +% rounding.half
 }

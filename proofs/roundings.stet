@@ -35,18 +35,6 @@ spec fn are_roundings(steps: [Rounding], trips: [Trip], slot: Slot, count: Int) 
     })
 }
 
-// Two bits are in one slot, or else in slots that don't overlap.
-proof fn slots_lie_apart(j: Distance, k: Distance, slot: Slot) {
-  spec first = j - in_slot(j, slot)
-  spec second = k - in_slot(k, slot)
-  claim first == second or first + 8 * slot <= second or second + 8 * slot <= first
-  claim first + 8 * slot <= 64
-
-  unfold in_slot(j, slot)
-  unfold in_slot(k, slot)
-  cases slot
-}
-
 proof fn channels_lie_apart(rounded: Lanes, to: Width, trips: [Trip], slot: Slot) {
   require trips_fit(trips, 8 * slot, 8 * slot)
   require every k in 0..64 {
@@ -58,17 +46,9 @@ proof fn channels_lie_apart(rounded: Lanes, to: Width, trips: [Trip], slot: Slot
   claim rounded.lie_apart()
 
   prove every s in 0..64 {
-    if has_bit(rounded.starts, s) { s + rounded.width <= 64 }
-  } by {
-    slots_lie_apart(s, s, slot)
-  }
-
-  prove every s in 0..64 {
     every t in 0..s {
       if has_bit(rounded.starts, s) and has_bit(rounded.starts, t) { t + rounded.width <= s }
     }
-  } by {
-    slots_lie_apart(s, t, slot)
   }
 }
 
@@ -95,14 +75,9 @@ proof fn other_rounding_misses(step: Rounding, trips: [Trip], slot: Slot, place:
   place_in_slot(place.base, 0, slot)
   prove every s in 0..64 {
     if has_bit(step.channels.starts, s) { s + step.channels.width <= low or low + width <= s }
-  } by {
-    slots_lie_apart(s, place.base, slot)
   }
 
   rounding.leaves_other_bits(step, word)
-  prove every k in 0..width { has_bit(step.apply(word), low + k) == has_bit(word, low + k) } by {
-    prove step.channels.miss(low + k)
-  }
 
   words.same_parts(step.apply(word), low, word, low, width)
 }
@@ -132,10 +107,8 @@ proof fn channel_after_roundings(
   if count == 0 { return }
   (step, before) = (steps[count - 1], program.after_roundings(steps, count - 1, word))
   channel_after_roundings(steps, count - 1, trips, slot, place, word)
-  prove after == step.apply(before)
   if suits(step, place.trip) {
     place_in_slot(place.base, place.trip.from.low, slot)
-    prove every i in 0..count - 1 { not suits(steps[i], place.trip) }
     rounding.rounds_channel(step, before, low)
   } else {
     other_rounding_misses(step, trips, slot, place, before)

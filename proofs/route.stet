@@ -17,21 +17,12 @@ proof fn next_move(trip: Trip, count: Int) {
 
   require 0 <= count < trip.most_moves()
 
-  claim 0 <= filled < trip.to.width() by { mul_monotonic(count, trip.most_moves() - 1, width) }
+  claim 0 <= filled < trip.to.width()
   claim every k in 0..64 {
     if filled <= trip.depth(k) < filled + width {
       k - trip.origin(k) == trip.to.high - filled - trip.from.high
     }
-  } by {
-    division_is_unique(trip.depth(k), width, count, trip.depth(k) - filled)
-    unfold trip.origin(k)
   }
-}
-
-proof fn next_doubling(start: Int, filled: Int) {
-  require start > 0, is_doubling(start, filled), filled < 64
-  claim is_doubling(start, 2 * filled)
-  claim every n in filled + 1..2 * filled { not is_doubling(start, n) }
 }
 
 pub proof fn repeat_keeps_origin(trip: Trip, count: Int, distance: Int, k: Int) {
@@ -56,10 +47,7 @@ pub proof fn repeat_keeps_origin(trip: Trip, count: Int, distance: Int, k: Int) 
     64 * count
   }
 
-  prove distance == copies * width
   division_is_unique(depth - distance, width, depth / width - copies, depth % width)
-  unfold trip.origin(k)
-  unfold trip.origin(k + distance)
 }
 
 // How far the repeat goes that fills a bit at this depth.

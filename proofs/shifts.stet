@@ -15,7 +15,6 @@ pub proof fn bit_after_lefts(groups: [Group], count: Int, word: u64, out: u64, k
     group = groups[count - 1]
     bit_after_lefts(groups, count - 1, word, out, k)
     words.bits_of_union(after_lefts(groups, count - 1, word, out), group.left(word))
-    words.bit_of_left_shift(word, group.distance, group.mask, k)
   }
 }
 
@@ -30,7 +29,6 @@ pub proof fn bit_after_rights(groups: [Group], count: Int, word: u64, out: u64, 
     group = groups[count - 1]
     bit_after_rights(groups, count - 1, word, out, k)
     words.bits_of_union(after_rights(groups, count - 1, word, out), group.right(word))
-    words.bit_of_right_shift(word, group.distance, group.mask, k)
   }
 }
 
@@ -42,9 +40,6 @@ pub proof fn bit_after_repeat(groups: [Group], count: Int, out: u64, k: Distance
 
   claim has_bit(after_repeats(groups, count, out), k)
     == (has_bit(before, k) or has_bit(group.mask, k) and has_bit(before, k + group.distance))
-
-  words.bits_of_union(before, group.right(before))
-  words.bit_of_right_shift(before, group.distance, group.mask, k)
 }
 
 pub proof fn bit_after_moves(program: Program, word: u64, k: Distance) {
@@ -58,7 +53,6 @@ pub proof fn bit_after_moves(program: Program, word: u64, k: Distance) {
       }))
 
   stayed = word & program.stay
-  words.bit_of_masked(word, program.stay, k)
   bit_after_lefts(program.lefts, program.lefts.size, word, stayed, k)
   with_lefts = after_lefts(program.lefts, program.lefts.size, word, stayed)
   bit_after_rights(program.rights, program.rights.size, word, with_lefts, k)
@@ -72,12 +66,5 @@ pub proof fn fill_can_go_first(groups: [Group], count: Int, fill: u64, out: u64)
   if count == 0 { return }
   fill_can_go_first(groups, count - 1, fill, out)
   (first, last) = (after_repeats(groups, count, fill | out), after_repeats(groups, count, out))
-  prove every k in 0..64 { has_bit(first, k) == has_bit(fill | last, k) } by {
-    bit_after_repeat(groups, count, fill | out, k)
-    bit_after_repeat(groups, count, out, k)
-    words.bits_of_union(fill, last)
-    words.bits_of_union(fill, after_repeats(groups, count - 1, out))
-  }
-
-  words.same_bits(first, fill | last)
+  prove every k in 0..64 { has_bit(first, k) == has_bit(fill | last, k) }
 }

@@ -56,8 +56,6 @@ proof fn mask_has_whole_byte(group: Group, i: Int, k: Int) {
   claim has_bit(group.mask, 8 * i + k) == has_bit(group.mask, 8 * i)
 
   words.bit_of_byte(group.mask, i, k)
-  words.bit_of_byte(group.mask, i, 0)
-  prove has_bit(0xff, k) and not has_bit(0, k) by bits
 }
 
 proof fn moves_keep_planes(program: Program, word: u64, i: Int, k: Int) {
@@ -71,7 +69,6 @@ proof fn moves_keep_planes(program: Program, word: u64, i: Int, k: Int) {
       and has_bit(word, at + k - group.distance) == has_bit(flat, at - group.distance)
   } by {
     mask_has_whole_byte(group, i, k)
-    bit_of_plane(word, k, at - group.distance)
   }
 
   prove every group in program.rights {
@@ -79,13 +76,11 @@ proof fn moves_keep_planes(program: Program, word: u64, i: Int, k: Int) {
       and has_bit(word, at + k + group.distance) == has_bit(flat, at + group.distance)
   } by {
     mask_has_whole_byte(group, i, k)
-    bit_of_plane(word, k, at + group.distance)
   }
 
   mask_has_whole_byte(Group { distance: 0, mask: program.stay }, i, k)
   bit_of_plane(word, k, at)
   shifts.bit_after_moves(program, word, at + k)
-  shifts.bit_after_moves(program, flat, at)
 }
 
 proof fn repeats_keep_planes(program: Program, count: Int, word: u64, i: Int, k: Int) {
@@ -128,22 +123,15 @@ proof fn byte_is_copied(program: Program, word: u64, i: Int) {
 
   origin = range_list(0, 64).find_where(bit => program.copies(bit, 8 * i)) else -1
   prove program.copies(origin, 8 * i) by {
-    unfold program.has_single_origins()
     prove every bit in 0..64 {
       if program.copies(bit, 8 * i) { origin >= 0 }
-    } by {
-      prove range_list(0, 64)[bit] == bit
     }
   }
 
   prove every k in 0..8 { has_bit(got, k) == has_bit(byte_of(word, source), k) } by {
     unfold program.copies(origin, 8 * i)
-    prove has_bit(program.after_groups(plane(word, k)), 8 * i) == has_bit(plane(word, k), origin)
     repeats_keep_planes(program, program.repeats.size, word, i, k)
     bit_of_plane(word, k, origin)
-    words.bit_of_byte(program.after_groups(word), i, k)
-    if source >= 0 { words.bit_of_byte(word, source, k) } else { unfold byte_of(word, source) }
-    zero_has_no_bits()
   }
 
   words.same_byte_bits(got, byte_of(word, source))
@@ -188,7 +176,6 @@ proof fn shuffle_does_groups(shuffle: Shuffle, program: Program) {
       byte_is_copied(program, u64.max_value(), i)
       bytes_of_probes(source_of_byte(program, i))
       byte_of_masked(shuffle.apply(word), shuffle.mask, i)
-      unfold byte_of(word, -1)
     }
 
     words.same_bytes(shuffled, program.after_groups(word))

@@ -11,10 +11,6 @@ proof fn rows_fit(work: Bands, start: Int, end: Int) {
 
   claim 0 <= start * from < start * from + from <= end * from <= height * from <= 1 << 60
   claim 0 <= start * to < start * to + to <= end * to <= height * to <= 1 << 60
-
-  pixels_fit(work.picture, work.kernel.program, 0, work.picture.width, end - 1)
-  mul_monotonic(start + 1, end, from)
-  mul_monotonic(start + 1, end, to)
 }
 
 proof fn band_fits(work: Bands, start: Int) {
@@ -29,17 +25,4 @@ proof fn band_fits(work: Bands, start: Int) {
   claim 0 <= y < work.picture.height and start == y * to
   claim 0 <= y * from and y * from + from <= end * from <= work.picture.height * from
   claim end * to == min(start + work.band_height() * to, work.picture.height * to)
-
-  division_is_unique(start, to, start / (work.band_height() * to) * work.band_height(), 0)
-  quotient_bound(start, to, work.picture.height)
-  rows_fit(work, y, end)
-  mul_monotonic(end, y + work.band_height(), to)
-}
-
-proof fn wave_starts_above(from: Int, to: Int, start: Int, end: Int) {
-  require 0 < from < to, 0 < end, (start - 1) * to < end * from
-  claim start <= end
-
-  mul_monotonic(from, to, end)
-  if start > end { mul_monotonic(end, start - 1, to) }
 }

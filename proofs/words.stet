@@ -9,26 +9,15 @@ pub proof fn same_bits(a: u64, b: u64) {
 
 pub proof fn bit_of_part(word: u64, low: Distance, width: Width, k: Int) {
   claim has_bit(bits_at(word, low, width), k) == (0 <= k < width and has_bit(word, low + k))
-
-  unfold bits_at(word, low, width)
 }
 
 pub proof fn part_fits(word: u64, low: Distance, width: Width) {
   claim bits_at(word, low, width) < 1 << width
-
-  unfold bits_at(word, low, width)
 }
 
 pub proof fn same_parts(a: u64, a_low: Distance, b: u64, b_low: Distance, width: Width) {
   require every k in 0..width { has_bit(a, a_low + k) == has_bit(b, b_low + k) }
   claim bits_at(a, a_low, width) == bits_at(b, b_low, width)
-
-  prove every k in 0..64 {
-    has_bit(bits_at(a, a_low, width), k) == has_bit(bits_at(b, b_low, width), k)
-  } by {
-    bit_of_part(a, a_low, width, k)
-    bit_of_part(b, b_low, width, k)
-  }
 
   same_bits(bits_at(a, a_low, width), bits_at(b, b_low, width))
 }
@@ -36,12 +25,6 @@ pub proof fn same_parts(a: u64, a_low: Distance, b: u64, b_low: Distance, width:
 pub proof fn part_of_part(word: u64, low: Distance, width: Width, skipped: Distance, count: Width) {
   require low + width <= 64, skipped + count <= width
   claim bits_at(bits_at(word, low, width), skipped, count) == bits_at(word, low + skipped, count)
-
-  prove every k in 0..count {
-    has_bit(bits_at(word, low, width), skipped + k) == has_bit(word, low + skipped + k)
-  } by {
-    bit_of_part(word, low, width, skipped + k)
-  }
 
   same_parts(bits_at(word, low, width), skipped, word, low + skipped, count)
 }
@@ -51,19 +34,8 @@ pub proof fn part_splits(word: u64, low: Distance, below: Width, above: Width) {
   claim bits_at(word, low, below + above)
     == bits_at(word, low + below, above) * (1 << below) + bits_at(word, low, below)
 
-  whole = bits_at(word, low, below + above)
-  part_fits(word, low, below + above)
-  number_splits(whole, below, above)
   part_of_part(word, low, below + above, 0, below)
   part_of_part(word, low, below + above, below, above)
-}
-
-proof fn number_splits(whole: u64, below: Width, above: Width) {
-  require below + above <= 64, whole < 1 << (below + above)
-  claim whole == bits_at(whole, below, above) * (1 << below) + bits_at(whole, 0, below)
-
-  prove bits_at(whole, below, above) == whole >> below by bits
-  prove whole == (whole >> below) * (1 << below) + bits_at(whole, 0, below) by bits
 }
 
 pub proof fn bit_of_complement(word: u64, k: Distance) {
@@ -78,9 +50,7 @@ pub proof fn top_of_part(word: u64, low: Distance, below: Width, above: Width) {
   claim top * (1 << below) <= bits_at(word, low, below + above) < top * (1 << below) + (1 << below)
   claim top < 1 << above
 
-  part_splits(word, low, below, above)
   part_fits(word, low, below)
-  part_fits(word, low + below, above)
 }
 
 pub proof fn bit_of_full(value: u64, width: Width, k: Int) {
@@ -139,10 +109,7 @@ pub proof fn same_bytes(a: u64, b: u64) {
 }
 
 pub proof fn bytes_of_word(word: u64) {
-  claim every i in 0..8 { word.le_bytes()[i] == byte_of(word, i) } by {
-    unfold byte_of(word, i)
-    cases i
-  }
+  claim every i in 0..8 { word.le_bytes()[i] == byte_of(word, i) }
 }
 
 pub spec fn with_byte(word: u64, at: Int, byte: u8) -> u64 {
