@@ -14,5 +14,10 @@ fn main() -> u8 {
     if speedup < least_speedup { status = 1 }
   }
 
+  texture = race.race(race.pairs()[2], 4, 4, 100)
+  texture_speedup = texture.by_channel / texture.in_place
+  Console.print("A 4 x 4 texture of RGB565, in place: {texture_speedup.to_fixed(1)} times as fast")
+  if texture_speedup < 1.0 { status = 1 }
+
   status
 }

@@ -30,9 +30,12 @@ pub fn pairs() -> List<Pair> {
 }
 
 // Nanoseconds a pixel, in each one's best round.
-pub data Times { planned: F64, by_channel: F64, by_channel_with_vectors: F64 }
+pub data Times { planned: F64, in_place: F64, by_channel: F64, by_channel_with_vectors: F64 }
 
-// The three take turns, so that a busy moment on the machine slows them all.
+// A small picture is converted again and again, until a round is long enough for the clock.
+const least_pixels_a_round = 1 << 16
+
+// They take turns, so that a busy moment on the machine slows them all.
 pub fn race(pair: Pair, width: Size, height: Size, rounds: Int) -> Times {
   (plan, rival) = (Plan.new(pair.from, pair.to), ByChannel.new(pair.from, pair.to))
   count = width * height
@@ -40,25 +43,29 @@ pub fn race(pair: Pair, width: Size, height: Size, rounds: Int) -> Times {
   source = rng.bytes(count * pair.from.size)
   var ours = List.filled(count * pair.to.size, u8(0))
   var plain = copy ours, vector = copy ours
+  var buffer = rng.bytes(max(source.size, ours.size))
 
-  var best = [F64.infinity(); 3]
+  (rows, repeats) = (Rows { width, height }, least_pixels_a_round.ceil_div(count))
+  var best = [F64.infinity(); 4]
   for _ in 0..rounds {
-    keep_best(edit best[0], () => plan.convert_rows(source, edit ours, Rows { width, height }))
-    keep_best(edit best[1], () => rival.convert(source, edit plain))
-    keep_best(edit best[2], () => rival.convert_with_vectors(source, edit vector))
+    keep_best(edit best[0], repeats, () => plan.convert_rows(source, edit ours, rows))
+    keep_best(edit best[1], repeats, () => rival.convert(source, edit plain))
+    keep_best(edit best[2], repeats, () => rival.convert_with_vectors(source, edit vector))
+    keep_best(edit best[3], repeats, () => plan.convert_in_place(edit buffer, rows))
   }
 
   if ours != plain or ours != vector { panic("the package and its rivals disagree") }
-  scale = 1e9 / F64(count)
+  scale = 1e9 / F64(count * repeats)
   Times {
     planned: best[0] * scale,
+    in_place: best[3] * scale,
     by_channel: best[1] * scale,
     by_channel_with_vectors: best[2] * scale,
   }
 }
 
-fn keep_best<E>(edit best_seconds: F64, work: fn() fails E) fails E {
+fn keep_best<E>(edit best_seconds: F64, repeats: Int, work: fn() fails E) fails E {
   start = Clock.monotonic()
-  work()
+  for _ in 0..repeats { work() }
   best_seconds = min(best_seconds, (Clock.monotonic() - start).float_seconds())
 }
