@@ -1,23 +1,38 @@
 // Checks that the package clearly outruns unpacking each channel separately, and agrees with it.
+// That's for large pictures and small ones, apart and in place, with padding and without.
 
-import ./race
+import ./race { Pair }
 
-// It's usually more than 7 times as fast. This leaves room for a busy machine.
-const least_speedup = 3.0
+// Each call has a fixed cost, so a small picture gains less. These leave room for a busy machine.
+table least_speedup(side: Size) -> F64 {
+  0..=7  => 1.0
+  8..=63 => 2.0
+  else   => 3.0
+}
+
+// Returns the speedup of the slowest way to convert a square.
+fn worst_speedup(pair: Pair, side: Size) -> F64 {
+  var worst = F64.infinity()
+  for padding in [0, 8] {
+    times = race.race(pair, side, side, 100, padding)
+    worst = min(worst, times.by_channel / max(times.planned, times.in_place))
+  }
+
+  worst
+}
 
 fn main() -> u8 {
   var status = u8(0)
   for pair in race.pairs() {
-    times = race.race(pair, 256, 256, 100)
-    speedup = times.by_channel / times.planned
-    Console.print("{pair.name}: {speedup.to_fixed(1)} times as fast")
-    if speedup < least_speedup { status = 1 }
-  }
+    for side in [4, 8, 20, 256] {
+      // Smaller pixels have no unrolled form, and at this size they only draw level.
+      if side == 4 and max(pair.from.size, pair.to.size) < 4 { continue }
 
-  texture = race.race(race.pairs()[2], 4, 4, 100)
-  texture_speedup = texture.by_channel / texture.in_place
-  Console.print("A 4 x 4 texture of RGB565, in place: {texture_speedup.to_fixed(1)} times as fast")
-  if texture_speedup < 1.0 { status = 1 }
+      speedup = worst_speedup(pair, side)
+      Console.print("{pair.name}, {side} x {side}: {speedup.to_fixed(1)} times as fast")
+      if speedup < least_speedup(side) { status = 1 }
+    }
+  }
 
   status
 }

@@ -35,32 +35,52 @@ pub data Times { planned: F64, in_place: F64, by_channel: F64, by_channel_with_v
 // A small picture is converted again and again, until a round is long enough for the clock.
 const least_pixels_a_round = 1 << 16
 
-// They take turns, so that a busy moment on the machine slows them all.
-pub fn race(pair: Pair, width: Size, height: Size, rounds: Int) -> Times {
+// They take turns, so that a busy moment on the machine slows them all. `padding` is the bytes
+// after each row.
+pub fn race(pair: Pair, width: Size, height: Size, rounds: Int, padding: Size = 0) -> Times {
   (plan, rival) = (Plan.new(pair.from, pair.to), ByChannel.new(pair.from, pair.to))
-  count = width * height
+  source_stride = width * pair.from.size + padding
+  target_stride = width * pair.to.size + padding
+  rows = Rows { width, height, source_stride, target_stride }
   var rng = random.new(1)
-  source = rng.bytes(count * pair.from.size)
-  var ours = List.filled(count * pair.to.size, u8(0))
+  source = rng.bytes(height * source_stride)
+  var ours = List.filled(height * target_stride, u8(0))
   var plain = copy ours, vector = copy ours
   var buffer = rng.bytes(max(source.size, ours.size))
 
-  (rows, repeats) = (Rows { width, height }, least_pixels_a_round.ceil_div(count))
+  // The rivals convert runs of pixels. With no padding, the whole picture is one.
+  (run_count, run_size) = if padding == 0 {
+    (1, source.size)
+  } else {
+    (height, width * pair.from.size)
+  }
+
+  repeats = least_pixels_a_round.ceil_div(width * height)
   var best = [F64.infinity(); 4]
   for _ in 0..rounds {
     keep_best(edit best[0], repeats, () => plan.convert_rows(source, edit ours, rows))
-    keep_best(edit best[1], repeats, () => rival.convert(source, edit plain))
-    keep_best(edit best[2], repeats, () => rival.convert_with_vectors(source, edit vector))
-    keep_best(edit best[3], repeats, () => plan.convert_in_place(edit buffer, rows))
+    keep_best(edit best[1], repeats, () => plan.convert_in_place(edit buffer, rows))
+    keep_best(edit best[2], repeats, () => {
+      for y in 0..run_count {
+        rival.convert(source[y * source_stride..][..run_size], edit plain[y * target_stride..])
+      }
+    })
+
+    keep_best(edit best[3], repeats, () => {
+      for y in 0..run_count {
+        run = source[y * source_stride..][..run_size]
+        rival.convert_with_vectors(run, edit vector[y * target_stride..])
+      }
+    })
   }
 
   if ours != plain or ours != vector { panic("the package and its rivals disagree") }
-  scale = 1e9 / F64(count * repeats)
+  scale = 1e9 / F64(width * height * repeats)
   Times {
     planned: best[0] * scale,
-    in_place: best[3] * scale,
-    by_channel: best[1] * scale,
-    by_channel_with_vectors: best[2] * scale,
+    in_place: best[1] * scale,
+    by_channel: best[2] * scale,
+    by_channel_with_vectors: best[3] * scale,
   }
 }
 
