@@ -10,6 +10,8 @@
 - **Should every conversion use all the cores?** On four it's about twice as fast. But
   `convert_rows` and `convert_in_place` promise never to allocate, and starting a thread does. So
   they stay on one core, and a caller asks for more with the `_in_parallel` calls.
+- **Does a picture of a few pixels have to outrun the usual loop too?** Under about 12 pixels, a
+  call's fixed cost makes it slower. Beating that would take a second, scalar way to convert rows.
 
 ## Rules that must always hold
 1. Widening a pixel and narrowing it again gives me back my channels.
@@ -21,7 +23,7 @@
    On several cores I get the same picture as on one.
 6. Channels that move the same distance travel together, and no plan has more shift groups than its
    method needs.
-7. It's clearly faster than unpacking each channel separately.
+7. It's clearly faster than unpacking each channel separately, on a picture of 8 x 8 or more.
 
 ## Other rules
 - A layout with no channels at all is refused as broken.

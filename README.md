@@ -63,6 +63,9 @@ unpacking each channel separately. On one core of a Xeon with AVX-512:
 The rivals use AVX2 at most. The gain needs an optimized build, and a development build has none. A
 plan usually takes about a microsecond to make, and about a millisecond at worst.
 
+Each call also has a fixed cost of up to about 70 ns. So an 8 x 8 sprite is 3 to 6 times as fast as
+the usual loop, and a picture of under about 12 pixels is slower than it.
+
 bench/mix.stet times a graphics program's mix, between ARGB8888 and seven other layouts. The machine
 was shared, so these times and those above can move by half from one run to the next.
 
@@ -96,8 +99,8 @@ Only tested, against the plain version in testing/model.stet and on generated la
   parallel too.
 - No combination of the planner's choices has fewer shift groups than its plan.
 - The optimized build gives the plain version's pixels, on one core and on several, for every pair
-  of sizes, every unrolled form and an 8K picture. At 256 x 256, it's at least three times as fast
-  as the usual loop (test/optimized.sh).
+  of sizes, every unrolled form and an 8K picture. On nine common pairs, apart and in place, it's at
+  least three times as fast as the usual loop at 256 x 256, and twice at 8 x 8 (test/optimized.sh).
 - The parallel calls cut a large picture into even bands and start threads for it, and start none
   for a small one (test/threads.sh, which needs Linux and two cores).
 - Another project can add the package and run the demo (slow/imported.sh, which is run by hand).

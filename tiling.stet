@@ -14,11 +14,11 @@ import ./picture { Picture, pixels_are_few, pixels_fit }
 
 const scratch_size = 16 * largest_block
 
+// Clearing a whole scratch buffer takes longer than converting a sprite, so that gets a small one.
+const small_scratch_size = 2 * largest_block
+
 // A tile's pixels before and after they're converted, with no padding.
-data Scratch {
-  before: [u8; scratch_size] = [0; scratch_size],
-  after: [u8; scratch_size] = [0; scratch_size],
-}
+data Scratch<size> { before: [u8; size] = [0; size], after: [u8; size] = [0; size] }
 
 // Either part of one row, or several whole rows.
 data Tile { x: Int, y: Int, width: Int, height: Int }
@@ -65,6 +65,20 @@ spec fn Job.has(self, tile: Tile) -> Bool {
     and tile.width * tile.height * @kernel.program.slot <= scratch_size
 }
 
+// Whether the tile is in the picture, and a scratch buffer of this size has room for it.
+spec fn Job.holds(self, tile: Tile, size: Int) -> Bool {
+  @has(tile) and largest_block <= size and tile.width * tile.height * @kernel.program.slot <= size
+}
+
+// Whether the whole picture can be one tile, in a small scratch buffer.
+fn Job.is_small(self) -> Bool {
+  @picture.width * @picture.height * @kernel.program.slot <= small_scratch_size
+}
+
+fn Job.whole(self) -> Tile {
+  Tile { x: 0, y: 0, width: @picture.width, height: @picture.height }
+}
+
 inline fn Job.source_offset(self, x: Int, y: Int) -> Int {
   y * @picture.source_stride + x * @kernel.program.source_size
 }
@@ -98,8 +112,8 @@ fn Job.tile(self, number: Int) -> Tile {
   }
 }
 
-fn Job.load(self, tile: Tile, source: [u8], edit scratch: Scratch) {
-  proved require @has(tile), @picture.source_fits(@kernel.program, source.size)
+fn Job.load<size>(self, tile: Tile, source: [u8], edit scratch: Scratch<size>) {
+  proved require @holds(tile, size), @picture.source_fits(@kernel.program, source.size)
 
   row_size = tile.width * @kernel.program.source_size
   for row in 0..tile.height {
@@ -110,8 +124,8 @@ fn Job.load(self, tile: Tile, source: [u8], edit scratch: Scratch) {
 }
 
 // Converts the tile that was just loaded, and writes it to the target.
-fn Job.store(self, tile: Tile, edit scratch: Scratch, edit target: [u8]) {
-  proved require @has(tile), @picture.target_fits(@kernel.program, target.size)
+fn Job.store<size>(self, tile: Tile, edit scratch: Scratch<size>, edit target: [u8]) {
+  proved require @holds(tile, size), @picture.target_fits(@kernel.program, target.size)
 
   per_block = blocks.pixel_count(@kernel)
   if tile.width >= per_block {
@@ -136,8 +150,8 @@ fn Job.store(self, tile: Tile, edit scratch: Scratch, edit target: [u8]) {
   @copy_out(tile, scratch.after, edit target)
 }
 
-fn Job.copy_out(self, tile: Tile, converted: [u8; scratch_size], edit target: [u8]) {
-  proved require @has(tile), @picture.target_fits(@kernel.program, target.size)
+fn Job.copy_out(self, tile: Tile, converted: [u8], edit target: [u8]) {
+  proved require @holds(tile, converted.size), @picture.target_fits(@kernel.program, target.size)
 
   row_size = tile.width * @kernel.program.target_size
   for row in 0..tile.height {
@@ -155,7 +169,14 @@ fn Job.convert(self, source: [u8], edit target: [u8]) {
     return
   }
 
-  var scratch = Scratch {}
+  if @is_small() {
+    var small = Scratch<small_scratch_size> {}
+    @load(@whole(), source, edit small)
+    @store(@whole(), edit small, edit target)
+    return
+  }
+
+  var scratch = Scratch<scratch_size> {}
   for number in 0..@tile_count() {
     tile = @tile(number)
     @load(tile, source, edit scratch)
@@ -166,7 +187,13 @@ fn Job.convert(self, source: [u8], edit target: [u8]) {
 fn Job.convert_in_place(self, edit bytes: [u8]) {
   proved require @fits(bytes, bytes)
 
-  var scratch = Scratch {}
+  if @is_small() {
+    var small = Scratch<small_scratch_size> {}
+    @replace(@whole(), edit bytes, edit small)
+    return
+  }
+
+  var scratch = Scratch<scratch_size> {}
   pixels_grow = @kernel.program.target_size > @kernel.program.source_size
 
   // Short rows are quicker as tiles, where their odd pixels share blocks.
@@ -190,7 +217,7 @@ spec fn Job.grows(self) -> Bool {
     and @picture.target_stride >= @picture.source_stride
 }
 
-fn Job.replace_from_front(self, edit bytes: [u8], edit scratch: Scratch) {
+fn Job.replace_from_front(self, edit bytes: [u8], edit scratch: Scratch<scratch_size>) {
   proved require @fits(bytes, bytes), @shrinks()
 
   for y in 0..@picture.height {
@@ -199,7 +226,7 @@ fn Job.replace_from_front(self, edit bytes: [u8], edit scratch: Scratch) {
   }
 }
 
-fn Job.replace_from_back(self, edit bytes: [u8], edit scratch: Scratch) {
+fn Job.replace_from_back(self, edit bytes: [u8], edit scratch: Scratch<scratch_size>) {
   proved require @fits(bytes, bytes), @grows()
 
   for y in reverse 0..@picture.height {
@@ -230,7 +257,7 @@ fn Job.replace_blocks(self, y: Int, edit bytes: [u8]) {
 }
 
 // Converts the end of a row, which is less than a block.
-fn Job.replace_odd_pixels(self, y: Int, edit bytes: [u8], edit scratch: Scratch) {
+fn Job.replace_odd_pixels(self, y: Int, edit bytes: [u8], edit scratch: Scratch<scratch_size>) {
   proved require @fits(bytes, bytes), 0 <= y < @picture.height
 
   x = @even_width()
@@ -251,7 +278,7 @@ fn Job.overruns(self, tile: Tile) -> Bool {
 // sides, so that takes two passes, whatever the sizes and strides are:
 // - A tile that doesn't overrun can't reach a later source. Those go first, from the front.
 // - A tile that overruns has all later targets past its source. Those go last, from the back.
-fn Job.replace_tiles(self, edit bytes: [u8], edit scratch: Scratch) {
+fn Job.replace_tiles(self, edit bytes: [u8], edit scratch: Scratch<scratch_size>) {
   proved require @fits(bytes, bytes)
 
   for number in 0..@tile_count() {
@@ -265,8 +292,8 @@ fn Job.replace_tiles(self, edit bytes: [u8], edit scratch: Scratch) {
   }
 }
 
-fn Job.replace(self, tile: Tile, edit bytes: [u8], edit scratch: Scratch) {
-  proved require @fits(bytes, bytes), @has(tile)
+fn Job.replace<size>(self, tile: Tile, edit bytes: [u8], edit scratch: Scratch<size>) {
+  proved require @fits(bytes, bytes), @holds(tile, size)
 
   @load(tile, bytes, edit scratch)
   @store(tile, edit scratch, edit bytes)

@@ -176,6 +176,18 @@ test "in place, long rows of every pair of sizes agree with the plain version" {
   }
 }
 
+test "pictures that just fit a small scratch buffer, or just don't, agree with the plain version" {
+  var rng = random.new(1)
+  (from_size, to_size) = each([(1, 1), (2, 1), (3, 4), (8, 5)])
+  plan = plan_between(edit rng, from_size, to_size)
+  capacity = small_scratch_size * plan.pixels_per_word() / 8
+  for (width, height) in [(capacity, 1), (capacity / 2, 2), (1, capacity), (1, capacity + 1)] {
+    rows = Rows { width, height, target_stride: 8 * width + 1 }
+    expect_converted(edit rng, plan, rows)
+    expect_converted_in_place(edit rng, plan, rows)
+  }
+}
+
 test "the usual layouts agree with the plain version, as rectangles and in place" {
   var rng = random.new(1)
   other = each(samples.partners_of_argb8888())
