@@ -45,6 +45,14 @@ pub fn Layout.new(red: u64, green: u64, blue: u64, alpha: u64 = 0, bits: Int? = 
     result.red == red and result.green == green and result.blue == blue and result.alpha == alpha
   }
 
+  // The other claims and the plain version both find a channel by `mask`.
+  claim if succeeds {
+    result.mask(:red) == red
+      and result.mask(:green) == green
+      and result.mask(:blue) == blue
+      and result.mask(:alpha) == alpha
+  }
+
   claim if succeeds and bits is some(given) { 8 * result.size == given }
 
   // With one byte fewer, some mask wouldn't fit.
