@@ -6,10 +6,15 @@
 
 must not panic
 
+part proofs/blocks
+
+import ./bits { bits_at, byte_of }
 import ./kernel { Form, Kernel, Shuffle, Unrolled, shuffle_size }
 import ./layout { PixelSize }
 import ./picture { Picture, pixels_fit }
-import ./program { Program, Slot }
+import ./program { Group, Program, Slot, after_lefts, after_repeats, after_rights, after_roundings }
+import ./proofs/shifts
+import ./proofs/words as word_facts
 
 // The larger blocks are four vectors of 64 bytes. With AVX2 some of that spills to the stack, but
 // it's as fast as a smaller block.
@@ -93,6 +98,7 @@ simd fn convert_unrolled(
   picture: Picture,
 ) {
   proved require can_walk(picture, program, Sizes.unrolled(steps.form), source, target)
+  proved require steps.runs(program)
 
   with_literal(steps.form, form => {
     walk_rows(
@@ -108,6 +114,7 @@ simd fn convert_unrolled(
 
 simd fn convert_looped(program: Program, source: [u8], edit target: [u8], picture: Picture) {
   proved require can_walk(picture, program, Sizes.looped(program), source, target)
+  proved require program.is_regular()
 
   walk_rows(
     Sizes.looped(program),
@@ -152,6 +159,7 @@ simd fn convert_within_unrolled(
 ) {
   spec sizes = Sizes.unrolled(steps.form)
   proved require sizes.are_of(program), run.fits(program, sizes.per_block(), bytes)
+  proved require steps.runs(program)
 
   with_literal(steps.form, form => {
     walk_within(
@@ -165,7 +173,7 @@ simd fn convert_within_unrolled(
 }
 
 simd fn convert_within_looped(program: Program, edit bytes: [u8], run: Run) {
-  proved require run.fits(program, Sizes.looped(program).per_block(), bytes)
+  proved require run.fits(program, Sizes.looped(program).per_block(), bytes), program.is_regular()
 
   walk_within(
     Sizes.looped(program),
@@ -311,8 +319,14 @@ inline fn prefetch(bytes: [u8], start: Int, size: PixelSize, sizes: Sizes) {
 
 // Does what `Program.run` does, to every word of a block's first vector.
 inline fn run_unrolled(steps: Unrolled, form: Form, block: Block) -> Block {
+  claim if form == steps.form and (form.way != :shuffle or steps.shuffle.is_wordwise()) {
+    every k in 0..lanes { result[0][k] == steps.output(block[0][k]) }
+  }
+
   var words = block[0]
   for i in 0..form.roundings {
+    invariant every k in 0..lanes { words[k] == after_roundings(steps.roundings, i, block[0][k]) }
+
     for k in 0..lanes { words[k] = steps.roundings[i].apply(words[k]) }
   }
 
@@ -322,11 +336,19 @@ inline fn run_unrolled(steps: Unrolled, form: Form, block: Block) -> Block {
     for k in 0..lanes { out[k] |= words[k] & steps.shuffle.mask }
   }
 
+  spec start = out
   for i in 0..form.moves {
+    invariant every k in 0..lanes {
+      out[k] == form.way.after_moves(steps.moves, i, words[k], start[k])
+    }
+
     for k in 0..lanes { out[k] |= form.way.move(words[k], steps.moves[i], i == 0) }
   }
 
+  spec moved = out
   for i in 0..form.repeats {
+    invariant every k in 0..lanes { out[k] == after_repeats(steps.repeats, i, moved[k]) }
+
     for k in 0..lanes { out[k] |= steps.repeats[i].right(out[k]) }
   }
 
@@ -334,8 +356,17 @@ inline fn run_unrolled(steps: Unrolled, form: Form, block: Block) -> Block {
 }
 
 inline fn shuffle_bytes(shuffle: Shuffle, edit words: Vector) {
+  claim if shuffle.is_wordwise() {
+    every k in 0..lanes { words[k] == shuffle.apply((old words)[k]) }
+  }
+
   var before = [u8(0); vector_size], after = [u8(0); vector_size]
-  for k in 0..lanes { before.store_le64(8 * k, words[k]) }
+  for k in 0..lanes {
+    invariant has_words(before, words, k)
+
+    before.store_le64(8 * k, words[k])
+  }
+
   for i in 0..vector_size {
     // The mask changes no position, but the compiler needs it to pick AVX2's one-step shuffle.
     position = shuffle.sources[i % shuffle_size] & (shuffle_size - 1)
@@ -343,35 +374,69 @@ inline fn shuffle_bytes(shuffle: Shuffle, edit words: Vector) {
   }
 
   for k in 0..lanes { words[k] = after.load_le64(8 * k) }
+  proof {
+    if shuffle.is_wordwise() { words_are_shuffled(shuffle, old words, before, after) }
+  }
 }
 
 // Does the same to every word of a block. Each step is read once for the whole block.
 inline fn run_looped(program: Program, block: Block) -> Block {
+  claim if program.is_regular() {
+    every_word((v, k) => result[v][k] == program.output(block[v][k]))
+  }
+
   var words = block
-  for rounding in program.roundings {
-    each_word((v, k) => { words[v][k] = rounding.apply(words[v][k]) })
+  for i, rounding in program.roundings {
+    invariant every_word(
+      (v, k) => words[v][k] == after_roundings(program.roundings, i, block[v][k])
+    )
+
+    each_word(edit words, (_, _, word) => rounding.apply(word))
   }
 
   var out: Block = [[0; lanes]; most_vectors]
-  each_word((v, k) => { out[v][k] = program.fill | (words[v][k] & program.stay) })
-  for group in program.lefts {
-    each_word((v, k) => { out[v][k] |= group.left(words[v][k]) })
+  each_word(edit out, (v, k, _) => program.fill | (words[v][k] & program.stay))
+  spec stayed = out
+  for i, group in program.lefts {
+    invariant every_word(
+      (v, k) => out[v][k] == after_lefts(program.lefts, i, words[v][k], stayed[v][k])
+    )
+
+    each_word(edit out, (v, k, word) => word | group.left(words[v][k]))
   }
 
-  for group in program.rights {
-    each_word((v, k) => { out[v][k] |= group.right(words[v][k]) })
+  spec with_lefts = out
+  for i, group in program.rights {
+    invariant every_word(
+      (v, k) => out[v][k] == after_rights(program.rights, i, words[v][k], with_lefts[v][k])
+    )
+
+    each_word(edit out, (v, k, word) => word | group.right(words[v][k]))
   }
 
-  for group in program.repeats {
-    each_word((v, k) => { out[v][k] |= group.right(out[v][k]) })
+  spec moved = out
+  for i, group in program.repeats {
+    invariant every_word((v, k) => out[v][k] == after_repeats(program.repeats, i, moved[v][k]))
+
+    each_word(edit out, (_, _, word) => word | group.right(word))
   }
 
+  proof fill_goes_first(program, block)
   out
 }
 
-inline fn each_word(visit: fn(Int, Int)) {
+// Replaces each word of a block, given its vector, its lane and what it was.
+inline fn each_word(edit block: Block, next: fn(Int, Int, u64) -> u64) {
+  claim are_replaced(old block, block, next, most_vectors, 0)
+
   for vector in 0..most_vectors {
-    for lane in 0..lanes { visit(vector, lane) }
+    invariant are_replaced(old block, block, next, vector, 0)
+
+    for lane in 0..lanes {
+      invariant are_replaced(old block, block, next, vector, lane)
+
+      block[vector][lane] = next(vector, lane, block[vector][lane])
+    }
   }
 }
 

@@ -1,0 +1,99 @@
+// Why loading, running and storing a block converts each of its pixels.
+
+part of blocks
+
+spec fn every_word(holds: fn(Int, Int) -> Bool) -> Bool {
+  every v in 0..most_vectors {
+    every k in 0..lanes { holds(v, k) }
+  }
+}
+
+// Whether `each_word` has got as far as this lane of this vector.
+spec fn are_replaced(
+  before: Block,
+  after: Block,
+  next: fn(Int, Int, u64) -> u64,
+  vector: Int,
+  lane: Int,
+) -> Bool {
+  every_word((v, k) => {
+    is_done = v < vector or v == vector and k < lane
+    after[v][k] == if is_done { next(v, k, before[v][k]) } else { before[v][k] }
+  })
+}
+
+// Whether the bytes start with this many of the words.
+spec fn has_words(bytes: [u8; vector_size], words: Vector, count: Int) -> Bool {
+  every i in 0..vector_size {
+    if i < 8 * count { bytes[i] == byte_of(words[i / 8], i % 8) }
+  }
+}
+
+proof fn bytes_of_load(bytes: [u8; vector_size], k: Int) {
+  require 0 <= k < lanes
+  claim every i in 0..8 { byte_of(bytes.load_le64(8 * k), i) == bytes[8 * k + i] }
+}
+
+proof fn words_are_shuffled(
+  shuffle: Shuffle,
+  words: Vector,
+  before: [u8; vector_size],
+  after: [u8; vector_size],
+) {
+  require shuffle.is_wordwise(), has_words(before, words, lanes)
+  require every i in 0..vector_size {
+    after[i] == before[i / shuffle_size * shuffle_size + shuffle.sources[i % shuffle_size]]
+  }
+
+  claim every k in 0..lanes { after.load_le64(8 * k) == shuffle.apply(words[k]) } by {
+    bytes_of_load(after, k)
+    prove every i in 0..8 { after[8 * k + i] == before[8 * k + shuffle.sources[i]] }
+    word_facts.same_bytes(after.load_le64(8 * k), shuffle.apply(words[k]))
+  }
+}
+
+// The vector code starts with the fill, which a program adds last.
+spec fn output_from_fill(program: Program, source: u64) -> u64 {
+  (lefts, rights, repeats) = (program.lefts, program.rights, program.repeats)
+  word = after_roundings(program.roundings, program.roundings.size, source)
+  with_lefts = after_lefts(lefts, lefts.size, word, program.fill | (word & program.stay))
+  after_repeats(repeats, repeats.size, after_rights(rights, rights.size, word, with_lefts))
+}
+
+proof fn fill_goes_first(program: Program, block: Block) {
+  claim every v in 0..most_vectors {
+    every k in 0..lanes {
+      if program.is_regular() {
+        output_from_fill(program, block[v][k]) == program.output(block[v][k])
+      }
+    }
+  } by {
+    (lefts, rights, repeats, fill) = (program.lefts, program.rights, program.repeats, program.fill)
+    word = after_roundings(program.roundings, program.roundings.size, block[v][k])
+    stayed = word & program.stay
+    lefts_keep_fill(lefts, lefts.size, word, fill, stayed)
+    rights_keep_fill(rights, rights.size, word, fill, after_lefts(lefts, lefts.size, word, stayed))
+    shifts.fill_can_go_first(repeats, repeats.size, fill, program.after_moves(word))
+  }
+}
+
+proof fn lefts_keep_fill(groups: [Group], count: Int, word: u64, fill: u64, out: u64) {
+  require 0 <= count <= groups.size
+  claim after_lefts(groups, count, word, fill | out) == fill | after_lefts(groups, count, word, out)
+
+  if count == 0 { return }
+  lefts_keep_fill(groups, count - 1, word, fill, out)
+  union_regroups(fill, after_lefts(groups, count - 1, word, out), groups[count - 1].left(word))
+}
+
+proof fn rights_keep_fill(groups: [Group], count: Int, word: u64, fill: u64, out: u64) {
+  require 0 <= count <= groups.size
+  claim after_rights(groups, count, word, fill | out)
+    == fill | after_rights(groups, count, word, out)
+
+  if count == 0 { return }
+  rights_keep_fill(groups, count - 1, word, fill, out)
+  union_regroups(fill, after_rights(groups, count - 1, word, out), groups[count - 1].right(word))
+}
+
+proof fn union_regroups(a: u64, b: u64, c: u64) { claim (a | b) | c == a | (b | c) by bits }
