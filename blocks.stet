@@ -6,15 +6,19 @@
 
 must not panic
 
-part proofs/blocks
+part proofs/blocks, proofs/packing, proofs/walks
 
 import ./bits { bits_at, byte_of }
 import ./kernel { Form, Kernel, Shuffle, Unrolled, shuffle_size }
 import ./layout { PixelSize }
 import ./picture { Picture, pixels_fit }
-import ./program { Group, Program, Slot, after_lefts, after_repeats, after_rights, after_roundings }
+import ./program {
+  Group, Program, Slot, after_lefts, after_repeats, after_rights, after_roundings, starts_slot,
+}
+import ./proofs/runs { converted_byte, starts_converted }
 import ./proofs/shifts
 import ./proofs/words as word_facts
+import ./rules { pixel_at }
 
 // The larger blocks are four vectors of 64 bytes. With AVX2 some of that spills to the stack, but
 // it's as fast as a smaller block.
@@ -98,7 +102,7 @@ simd fn convert_unrolled(
   picture: Picture,
 ) {
   proved require can_walk(picture, program, Sizes.unrolled(steps.form), source, target)
-  proved require steps.runs(program)
+  proved require steps.runs(program), program.is_regular()
 
   with_literal(steps.form, form => {
     walk_rows(
@@ -140,10 +144,30 @@ spec fn Run.fits(self, program: Program, per_block: Int, bytes: [u8]) -> Bool {
     }
 }
 
+// Whether just the run's pixels from `first` up to `end` have been converted.
+pub spec fn Run.is_converted(
+  self,
+  program: Program,
+  before: [u8],
+  after: [u8],
+  first: Int,
+  end: Int,
+) -> Bool {
+  after.size == before.size and every i, byte in after {
+    byte
+      == if first * program.target_size <= i - @target_at < end * program.target_size {
+        converted_byte(program, before, @source_at, i - @target_at)
+      } else {
+        before[i]
+      }
+  }
+}
+
 // Converts a run within one buffer. If its pixels grow, its target can't start before its source,
 // and otherwise it can't start after it.
 pub fn convert_within(kernel: Kernel, edit bytes: [u8], run: Run) {
   proved require run.fits(kernel.program, pixel_count(kernel), bytes)
+  claim run.is_converted(kernel.program, old bytes, bytes, 0, run.block_count * pixel_count(kernel))
 
   match kernel.unrolled {
     some(steps) => convert_within_unrolled(steps, proof_only(kernel.program), edit bytes, run)
@@ -159,7 +183,8 @@ simd fn convert_within_unrolled(
 ) {
   spec sizes = Sizes.unrolled(steps.form)
   proved require sizes.are_of(program), run.fits(program, sizes.per_block(), bytes)
-  proved require steps.runs(program)
+  proved require steps.runs(program), program.is_regular()
+  claim run.is_converted(program, old bytes, bytes, 0, run.block_count * sizes.per_block())
 
   with_literal(steps.form, form => {
     walk_within(
@@ -173,7 +198,9 @@ simd fn convert_within_unrolled(
 }
 
 simd fn convert_within_looped(program: Program, edit bytes: [u8], run: Run) {
-  proved require run.fits(program, Sizes.looped(program).per_block(), bytes), program.is_regular()
+  spec per_block = Sizes.looped(program).per_block()
+  proved require run.fits(program, per_block, bytes), program.is_regular()
+  claim run.is_converted(program, old bytes, bytes, 0, run.block_count * per_block)
 
   walk_within(
     Sizes.looped(program),
@@ -213,6 +240,7 @@ inline fn walk_rows(
 ) {
   require picture.width >= sizes.per_block(), picture.height > 0
   proved require can_walk(picture, program, sizes, source, target)
+  proved require sizes.is_run_by(program, convert_block)
 
   (from, to, width) = (sizes.from, sizes.to, picture.width)
   lead = lead_for(picture, sizes)
@@ -239,11 +267,15 @@ inline fn walk_row(
 ) {
   proved require sizes.are_of(program), width >= sizes.per_block()
   proved require source.size == width * sizes.from, target.size == width * sizes.to
+  proved require sizes.is_run_by(program, convert_block)
+  claim starts_converted(program, source, target, width)
 
   (from, to) = (sizes.from, sizes.to)
   source.prefetch(ahead.source + width * from - 1)
   target.prefetch(ahead.target + width * to - 1)
   for next in 0..width by sizes.per_block() {
+    invariant starts_converted(program, source, target, min(next, width))
+
     prefetch(source, ahead.source + next * from, from, sizes)
     prefetch(target, ahead.target + next * to, to, sizes)
 
@@ -251,7 +283,17 @@ inline fn walk_row(
     first = min(next, width - sizes.per_block())
     proof block_fits(sizes, first, width)
     words = load(source[first * from..], sizes)
+    spec before = target
     store(convert_block(words), edit target[first * to..], sizes)
+    proof block_is_converted(
+      sizes,
+      program,
+      source[first * from..],
+      words,
+      convert_block(words),
+      target[first * to..],
+    )
+    proof row_grows(program, source, before, target, first, sizes.per_block())
   }
 }
 
@@ -273,10 +315,14 @@ inline fn walk_within(
 ) {
   spec width = run.block_count * sizes.per_block()
   proved require sizes.are_of(program), run.fits(program, sizes.per_block(), bytes)
+  proved require sizes.is_run_by(program, convert_block)
+  claim run.is_converted(program, old bytes, bytes, 0, width)
 
   (from, to) = (sizes.from, sizes.to)
   lead = (if to > from { -prefetch_distance } else { prefetch_distance }) / sizes.slot
   for turn in 0..run.block_count {
+    invariant run.is_part_done(program, old bytes, bytes, width, turn * sizes.per_block())
+
     block = if to > from { run.block_count - 1 - turn } else { turn }
     proof mul_monotonic(block + 1, run.block_count, sizes.per_block())
     proof block_fits(sizes, block * sizes.per_block(), width)
@@ -287,7 +333,22 @@ inline fn walk_within(
     }
 
     words = load(bytes[run.source_at + first * from..], sizes)
+    spec before = bytes
     store(convert_block(words), edit bytes[run.target_at + first * to..], sizes)
+    proof block_is_converted(
+      sizes,
+      program,
+      before[run.source_at + first * from..],
+      words,
+      convert_block(words),
+      bytes[run.target_at + first * to..],
+    )
+    proof run_grows(run, program, old bytes, before, bytes, Progress {
+      width,
+      done: turn * sizes.per_block(),
+      first,
+      count: sizes.per_block(),
+    })
   }
 }
 
@@ -442,6 +503,9 @@ inline fn each_word(edit block: Block, next: fn(Int, Int, u64) -> u64) {
 
 // `spread` and `pack` compile to a few shuffles, but only where their sizes are literals.
 inline fn load(source: [u8], sizes: Sizes) -> Block {
+  proved require source.size >= sizes.per_block() * sizes.from
+  claim are_packed(result, source, sizes.from, sizes.slot, sizes.vectors)
+
   vectors = sizes.vectors
   var words: Block = [[0; lanes]; most_vectors]
   match (sizes.from, sizes.slot) {
@@ -467,6 +531,10 @@ inline fn load(source: [u8], sizes: Sizes) -> Block {
 }
 
 inline fn store(words: Block, edit target: [u8], sizes: Sizes) {
+  proved require target.size >= sizes.per_block() * sizes.to
+  claim are_packed(words, target, sizes.to, sizes.slot, sizes.vectors)
+  claim keeps_rest(old target, target, sizes.per_block() * sizes.to)
+
   vectors = sizes.vectors
   match (sizes.to, sizes.slot) {
     (4, 4) => pack(words, edit target, 4, 4, vectors)
@@ -496,11 +564,19 @@ inline fn spread(
   vectors: VectorCount,
   edit words: Block,
 ) {
+  proved require size <= slot, source.size >= vectors * packed_size(size, slot)
+  claim are_packed(words, source, size, slot, vectors)
+
   stride = vector_size / slot * size
   pixels = source[..vectors * stride]
   for vector in 0..vectors {
+    invariant are_packed(words, source, size, slot, vector)
+
     var bytes = [u8(0); vector_size]
     for i in 0..vector_size {
+      invariant is_spread(bytes, source, vector * stride, size, slot, i)
+
+      proof byte_is_in_vector(size, slot, i)
       bytes[i] = if i % slot < size {
         pixels[vector * stride + i / slot * size + i % slot]
       } else {
@@ -509,17 +585,33 @@ inline fn spread(
     }
 
     for lane in 0..lanes { words[vector][lane] = bytes.load_le64(8 * lane) }
+    proof spreading_undoes_packing(words[vector], bytes, source, vector * stride, size, slot)
   }
 }
 
 // Takes each pixel from the low bytes of its slot.
 inline fn pack(words: Block, edit target: [u8], size: PixelSize, slot: Slot, vectors: VectorCount) {
+  proved require size <= slot, target.size >= vectors * packed_size(size, slot)
+  claim are_packed(words, target, size, slot, vectors)
+  claim keeps_rest(old target, target, vectors * packed_size(size, slot))
+
   stride = vector_size / slot * size
   edit pixels = target[..vectors * stride]
   for vector in 0..vectors {
+    invariant are_packed(words, pixels, size, slot, vector)
+
     var bytes = [u8(0); vector_size]
-    for lane in 0..lanes { bytes.store_le64(8 * lane, words[vector][lane]) }
+    for lane in 0..lanes {
+      invariant has_words(bytes, words[vector], lane)
+
+      bytes.store_le64(8 * lane, words[vector][lane])
+    }
+
     for i in 0..stride {
+      invariant are_packed(words, pixels, size, slot, vector)
+      invariant is_packed(words[vector], pixels, vector * stride, size, slot, i)
+
+      proof byte_is_in_slot(size, slot, i)
       pixels[vector * stride + i] = bytes[i / size * slot + i % size]
     }
   }

@@ -1,7 +1,7 @@
 // What a converted pixel has to be. Only claims use these, and they share nothing with the code.
 
-import ./bits { Width, bits_at }
-import ./layout { Channel, Layout }
+import ./bits { Width, bits_at, byte_of }
+import ./layout { Channel, Layout, PixelSize }
 
 // Whether `out` is what `pixel` should become. Just one value is (proofs/channels.stet).
 pub spec fn is_converted(pixel: u64, out: u64, from: Layout, to: Layout) -> Bool {
@@ -57,4 +57,17 @@ pub spec fn width_of(mask: u64) -> Width { max(mask.bit_width() - mask.trailing_
 
 pub spec fn value_in(pixel: u64, mask: u64) -> u64 {
   bits_at(pixel, min(mask.trailing_zeros(), 63), width_of(mask))
+}
+
+// The pixel whose lowest byte is at this offset.
+pub spec fn pixel_at(bytes: [u8], at: Int, size: PixelSize) -> u64 {
+  opaque
+
+  claim if 0 <= at <= bytes.size - size {
+    every i in 0..8 {
+      byte_of(result, i) == if i < size { bytes[at + i] } else { 0 }
+    }
+  }
+
+  if 0 <= at <= bytes.size - size { bytes[at..at + size].load_le64_padded() } else { 0 }
 }

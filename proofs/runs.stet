@@ -1,0 +1,87 @@
+// What a run of pixels with no padding becomes, a byte at a time.
+
+import ../bits { byte_of }
+import ../program { Program }
+import ../rules { pixel_at }
+import ./words
+
+// Byte i of what the run that starts at `source[at]` becomes.
+pub spec fn converted_byte(program: Program, source: [u8], at: Int, i: Int) -> u8 {
+  opaque
+
+  (from, to) = (program.source_size, program.target_size)
+  byte_of(program.alone(pixel_at(source, at + i / to * from, from)), i % to)
+}
+
+// Whether the target starts with what this many of the source's pixels become.
+pub spec fn starts_converted(program: Program, source: [u8], target: [u8], count: Int) -> Bool {
+  count * program.target_size <= target.size and every i in 0..count * program.target_size {
+    target[i] == converted_byte(program, source, 0, i)
+  }
+}
+
+// A run can be cut after any pixel.
+pub proof fn skips_pixels(program: Program, source: [u8], at: Int, skipped: Int, i: Int) {
+  spec from = program.source_size
+  spec to = program.target_size
+
+  require 0 <= skipped, 0 <= i
+
+  claim converted_byte(program, source, at + skipped * from, i)
+    == converted_byte(program, source, at, skipped * to + i)
+
+  prove (skipped * to + i) / to == skipped + i / to and (skipped * to + i) % to == i % to
+  unfold converted_byte(program, source, at + skipped * from, i)
+  unfold converted_byte(program, source, at, skipped * to + i)
+}
+
+// What a run becomes depends only on its own bytes.
+pub proof fn same_run(
+  program: Program,
+  a: [u8],
+  a_at: Int,
+  b: [u8],
+  b_at: Int,
+  count: Int,
+  i: Int,
+) {
+  spec from = program.source_size
+  spec to = program.target_size
+
+  require 0 <= i < count * to
+  require 0 <= a_at <= a.size - count * from, 0 <= b_at <= b.size - count * from
+  require every k in 0..count * from { a[a_at + k] == b[b_at + k] }
+
+  claim converted_byte(program, a, a_at, i) == converted_byte(program, b, b_at, i)
+
+  mul_monotonic(i / to + 1, count, from)
+  skipped = i / to * from
+  prove every k in 0..from { a[a_at + skipped + k] == b[b_at + skipped + k] }
+  words.same_bytes(pixel_at(a, a_at + skipped, from), pixel_at(b, b_at + skipped, from))
+  unfold converted_byte(program, a, a_at, i)
+  unfold converted_byte(program, b, b_at, i)
+}
+
+// Pixels that were converted from a copy of part of a run are what that part becomes.
+pub proof fn part_of_run(
+  program: Program,
+  source: [u8],
+  at: Int,
+  skipped: Int,
+  part: [u8],
+  count: Int,
+) {
+  spec from = program.source_size
+  spec to = program.target_size
+  spec start = at + skipped * from
+
+  require 0 <= at, 0 <= skipped, count * from <= part.size, start + count * from <= source.size
+  require every k in 0..count * from { part[k] == source[start + k] }
+
+  claim every i in skipped * to..skipped * to + count * to {
+    converted_byte(program, source, at, i) == converted_byte(program, part, 0, i - skipped * to)
+  } by {
+    skips_pixels(program, source, at, skipped, i - skipped * to)
+    same_run(program, part, 0, source, start, count, i - skipped * to)
+  }
+}
