@@ -11,7 +11,7 @@ part proofs/blocks, proofs/packing, proofs/walks
 import ./bits { bits_at, byte_of }
 import ./kernel { Form, Kernel, Shuffle, Unrolled, shuffle_size }
 import ./layout { PixelSize }
-import ./picture { Picture, pixels_fit }
+import ./picture { Picture, pixels_end, pixels_fit, row_is_run }
 import ./program {
   Group, Program, Slot, after_lefts, after_repeats, after_rights, after_roundings, starts_slot,
 }
@@ -87,6 +87,7 @@ spec fn can_walk(
 pub fn convert(kernel: Kernel, source: [u8], edit target: [u8], picture: Picture) {
   proved require picture.width >= pixel_count(kernel), picture.height > 0
   proved require picture.fits(kernel.program, source.size, target.size)
+  claim picture.is_converted(kernel.program, source, old target, target)
 
   match kernel.unrolled {
     some(steps) => convert_unrolled(steps, proof_only(kernel.program), source, edit target, picture)
@@ -103,6 +104,7 @@ simd fn convert_unrolled(
 ) {
   proved require can_walk(picture, program, Sizes.unrolled(steps.form), source, target)
   proved require steps.runs(program), program.is_regular()
+  claim picture.is_converted(program, source, old target, target)
 
   with_literal(steps.form, form => {
     walk_rows(
@@ -119,6 +121,7 @@ simd fn convert_unrolled(
 simd fn convert_looped(program: Program, source: [u8], edit target: [u8], picture: Picture) {
   proved require can_walk(picture, program, Sizes.looped(program), source, target)
   proved require program.is_regular()
+  claim picture.is_converted(program, source, old target, target)
 
   walk_rows(
     Sizes.looped(program),
@@ -241,11 +244,16 @@ inline fn walk_rows(
   require picture.width >= sizes.per_block(), picture.height > 0
   proved require can_walk(picture, program, sizes, source, target)
   proved require sizes.is_run_by(program, convert_block)
+  claim picture.is_converted(program, source, old target, target)
 
   (from, to, width) = (sizes.from, sizes.to, picture.width)
   lead = lead_for(picture, sizes)
+  proof pixels_end(picture, program)
   for y in 0..picture.height {
+    invariant picture.is_written(program, source, old target, target, 0, y * picture.target_stride)
+
     proof pixels_fit(picture, program, 0, width, y)
+    proof row_is_run(picture, program, source, y)
     (source_at, target_at) = (y * picture.source_stride, y * picture.target_stride)
     source_row = source[source_at..source_at + width * from]
     edit target_row = target[target_at..target_at + width * to]

@@ -2,8 +2,11 @@
 
 must not panic
 
+part proofs/areas
+
 import ./layout { PixelSize }
 import ./program { Program }
+import ./proofs/runs
 
 // A picture's size in pixels. A stride is the bytes from the start of one row to the start of the
 // next. Leave it out if the rows have no padding.
@@ -54,6 +57,55 @@ pub spec fn Picture.is_in_memory(self, program: Program) -> Bool {
 
 spec fn Picture.side_fits(self, stride: Int, size: Int, buffer_size: Int) -> Bool {
   stride >= @width * size and (@is_empty() or (@height - 1) * stride + @width * size <= buffer_size)
+}
+
+// Whether byte i of the target belongs to a pixel.
+pub spec fn Picture.has_byte(self, program: Program, i: Int) -> Bool {
+  opaque
+
+  i >= 0
+    and @target_stride > 0
+    and i / @target_stride < @height
+    and i % @target_stride < @width * program.target_size
+}
+
+// What that byte should become.
+pub spec fn Picture.converted_byte(self, program: Program, source: [u8], i: Int) -> u8 {
+  opaque
+
+  stride = max(@target_stride, 1)
+  runs.converted_byte(program, source, i / stride * @source_stride, i % stride)
+}
+
+// Whether the pixels in the target's bytes from `start` up to `end` have been converted from the
+// source, and no other byte has changed.
+pub spec fn Picture.is_written(
+  self,
+  program: Program,
+  source: [u8],
+  before: [u8],
+  after: [u8],
+  start: Int,
+  end: Int,
+) -> Bool {
+  after.size == before.size and every i, byte in after {
+    byte
+      == if start <= i < end and @has_byte(program, i) {
+        @converted_byte(program, source, i)
+      } else {
+        before[i]
+      }
+  }
+}
+
+pub spec fn Picture.is_converted(
+  self,
+  program: Program,
+  source: [u8],
+  before: [u8],
+  after: [u8],
+) -> Bool {
+  @is_written(program, source, before, after, 0, after.size)
 }
 
 pub fn Picture.new(
