@@ -6,11 +6,15 @@
 
 must not panic
 
-part proofs/tiles
+part proofs/tiles, proofs/scratch
 
 import ./blocks { Run, largest_block }
 import ./kernel { Kernel }
-import ./picture { Picture, pixels_are_few, pixels_fit }
+import ./picture {
+  Picture, Spot, bytes_of_row, joining_changes_nothing, keeps_order, part_of_picture, part_of_row,
+  pixels_are_few, pixels_end, pixels_fit,
+}
+import ./proofs/runs
 
 const scratch_size = 16 * largest_block
 
@@ -42,8 +46,11 @@ fn Job.new(kernel: Kernel, picture: Picture) -> Job {
 
 pub fn convert(kernel: Kernel, source: [u8], edit target: [u8], picture: Picture) {
   proved require picture.fits(kernel.program, source.size, target.size)
+  claim picture.is_converted(kernel.program, source, old target, target)
 
+  proof pixels_end(picture, kernel.program)
   if picture.is_empty() { return }
+  proof joining_changes_nothing(picture, kernel.program, source)
   Job.new(kernel, picture.joined(kernel.program)).convert(source, edit target)
 }
 
@@ -99,7 +106,7 @@ fn Job.tile_count(self) -> Int {
 // Tiles are numbered in the order that they lie in memory.
 fn Job.tile(self, number: Int) -> Tile {
   proved require 0 <= number < @tile_total()
-  claim @has(result)
+  claim @has(result) and @is_tile(number, result)
 
   proof tile_is_inside(self, number)
   x = number % @tiles_across() * @tile_width
@@ -114,9 +121,12 @@ fn Job.tile(self, number: Int) -> Tile {
 
 fn Job.load<size>(self, tile: Tile, source: [u8], edit scratch: Scratch<size>) {
   proved require @holds(tile, size), @picture.source_fits(@kernel.program, source.size)
+  claim @is_loaded(tile, source, scratch.before, tile.height)
 
   row_size = tile.width * @kernel.program.source_size
   for row in 0..tile.height {
+    invariant @is_loaded(tile, source, scratch.before, row)
+
     proof tile_row_fits(self, tile, row)
     at = @source_offset(tile.x, tile.y + row)
     scratch.before.chunk(row, row_size).copy_from(source[at..at + row_size])
@@ -124,38 +134,52 @@ fn Job.load<size>(self, tile: Tile, source: [u8], edit scratch: Scratch<size>) {
 }
 
 // Converts the tile that was just loaded, and writes it to the target.
-fn Job.store<size>(self, tile: Tile, edit scratch: Scratch<size>, edit target: [u8]) {
+fn Job.store<size>(
+  self,
+  tile: Tile,
+  source: ProofOnly<[u8]>,
+  edit scratch: Scratch<size>,
+  edit target: [u8],
+) {
   proved require @holds(tile, size), @picture.target_fits(@kernel.program, target.size)
+  proved require @is_loaded(tile, source, scratch.before, tile.height)
+  claim @writes(tile, source, old target, target)
 
   per_block = blocks.pixel_count(@kernel)
   if tile.width >= per_block {
-    blocks.convert(@kernel, scratch.before, edit target[@target_offset(tile.x, tile.y)..], Picture {
+    loaded = Picture {
       width: tile.width,
       height: tile.height,
       source_stride: tile.width * @kernel.program.source_size,
       target_stride: @picture.target_stride,
-    })
+    }
 
+    proof part_of_picture(@spot(tile.x, tile.y), source, loaded, scratch.before)
+    proof pixels_end(loaded, @kernel.program)
+    blocks.convert(@kernel, scratch.before, edit target[@target_offset(tile.x, tile.y)..], loaded)
     return
   }
 
   // Narrow rows share blocks. If they don't fill even one, the rest of it is converted and ignored.
   count = max(tile.width * tile.height, per_block)
-  blocks.convert(
-    @kernel,
-    scratch.before,
-    edit scratch.after,
-    Picture.one_row(count, @kernel.program),
-  )
-  @copy_out(tile, scratch.after, edit target)
+  long_row = Picture.one_row(count, @kernel.program)
+  blocks.convert(@kernel, scratch.before, edit scratch.after, long_row)
+  proof bytes_of_row(long_row, @kernel.program, scratch.before, 0)
+  proof rows_are_ready(self, tile, source, scratch.before, scratch.after)
+  @copy_out(tile, source, scratch.after, edit target)
 }
 
-fn Job.copy_out(self, tile: Tile, converted: [u8], edit target: [u8]) {
+fn Job.copy_out(self, tile: Tile, source: ProofOnly<[u8]>, converted: [u8], edit target: [u8]) {
   proved require @holds(tile, converted.size), @picture.target_fits(@kernel.program, target.size)
+  proved require every row in 0..tile.height { @is_ready(tile, row, source, converted) }
+  claim @writes(tile, source, old target, target)
 
   row_size = tile.width * @kernel.program.target_size
   for row in 0..tile.height {
+    invariant @is_written(source, old target, target, @target_start(tile), @row_start(tile, row))
+
     proof tile_row_fits(self, tile, row)
+    proof tile_row_ends(self, tile, row)
     at = @target_offset(tile.x, tile.y + row)
     target[at..at + row_size].copy_from(converted.chunk(row, row_size))
   }
@@ -163,24 +187,30 @@ fn Job.copy_out(self, tile: Tile, converted: [u8], edit target: [u8]) {
 
 fn Job.convert(self, source: [u8], edit target: [u8]) {
   proved require @fits(source, target)
+  claim @picture.is_converted(@kernel.program, source, old target, target)
 
   if @picture.width >= blocks.pixel_count(@kernel) {
     blocks.convert(@kernel, source, edit target, @picture)
     return
   }
 
+  proof pixels_end(@picture, @kernel.program)
   if @is_small() {
     var small = Scratch<small_scratch_size> {}
     @load(@whole(), source, edit small)
-    @store(@whole(), edit small, edit target)
+    @store(@whole(), proof_only(source), edit small, edit target)
     return
   }
 
   var scratch = Scratch<scratch_size> {}
+  proof bytes_have_tiles(self)
   for number in 0..@tile_count() {
+    invariant @has_done(source, old target, target, done => done < number)
+
     tile = @tile(number)
+    proof bytes_of_tile(self, number, tile)
     @load(tile, source, edit scratch)
-    @store(tile, edit scratch, edit target)
+    @store(tile, proof_only(source), edit scratch, edit target)
   }
 }
 
@@ -294,7 +324,8 @@ fn Job.replace_tiles(self, edit bytes: [u8], edit scratch: Scratch<scratch_size>
 
 fn Job.replace<size>(self, tile: Tile, edit bytes: [u8], edit scratch: Scratch<size>) {
   proved require @fits(bytes, bytes), @holds(tile, size)
+  claim @writes(tile, old bytes, old bytes, bytes)
 
   @load(tile, bytes, edit scratch)
-  @store(tile, edit scratch, edit bytes)
+  @store(tile, proof_only(old bytes), edit scratch, edit bytes)
 }

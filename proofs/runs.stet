@@ -20,6 +20,13 @@ pub spec fn starts_converted(program: Program, source: [u8], target: [u8], count
   }
 }
 
+// Whether two buffers have the same `size` bytes at these offsets.
+pub spec fn is_copy(a: [u8], a_at: Int, b: [u8], b_at: Int, size: Int) -> Bool {
+  0 <= a_at <= a.size - size
+    and 0 <= b_at <= b.size - size
+    and every k in 0..size { a[a_at + k] == b[b_at + k] }
+}
+
 // A run can be cut after any pixel.
 pub proof fn skips_pixels(program: Program, source: [u8], at: Int, skipped: Int, i: Int) {
   spec from = program.source_size
@@ -48,9 +55,7 @@ pub proof fn same_run(
   spec from = program.source_size
   spec to = program.target_size
 
-  require 0 <= i < count * to
-  require 0 <= a_at <= a.size - count * from, 0 <= b_at <= b.size - count * from
-  require every k in 0..count * from { a[a_at + k] == b[b_at + k] }
+  require 0 <= i < count * to, is_copy(a, a_at, b, b_at, count * from)
 
   claim converted_byte(program, a, a_at, i) == converted_byte(program, b, b_at, i)
 

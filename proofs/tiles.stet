@@ -1,4 +1,4 @@
-// Why tiles lie inside their picture, and fit the scratch buffer.
+// Why tiles lie inside their picture, cover it once, and fit the scratch buffer.
 
 part of tiling
 
@@ -56,4 +56,107 @@ proof fn row_is_cut(job: Job, y: Int) {
   claim if to >= from { y * to >= y * from }
   claim 0 <= job.even_width() * program.source_size <= job.picture.width * program.source_size
   claim 0 <= job.even_width() * program.target_size <= job.picture.width * program.target_size
+}
+
+spec fn Job.is_tile(self, number: Int, tile: Tile) -> Bool {
+  0 <= number < @tile_total()
+    and tile.x == number % @tiles_across() * @tile_width
+    and tile.y == number / @tiles_across() * @tile_height
+    and tile.width == min(@tile_width, @picture.width - tile.x)
+    and tile.height == min(@tile_height, @picture.height - tile.y)
+}
+
+// The number of the tile that has byte i of the target.
+spec fn Job.tile_of(self, i: Int) -> Int {
+  opaque
+
+  stride = max(@picture.target_stride, 1)
+  (x, y) = (i % stride / @kernel.program.target_size, i / stride)
+  y / @tile_height * @tiles_across() + x / @tile_width
+}
+
+// Whether just the tiles with these numbers have been converted.
+spec fn Job.has_done(
+  self,
+  source: [u8],
+  before: [u8],
+  after: [u8],
+  is_done: fn(Int) -> Bool,
+) -> Bool {
+  after.size == before.size and every i, byte in after {
+    byte
+      == if @picture.has_byte(@kernel.program, i) and is_done(@tile_of(i)) {
+        @picture.converted_byte(@kernel.program, source, i)
+      } else {
+        before[i]
+      }
+  }
+}
+
+proof fn bytes_have_tiles(job: Job) {
+  claim every i: Int {
+    if job.picture.has_byte(job.kernel.program, i) { 0 <= job.tile_of(i) < job.tile_total() }
+  } by {
+    stride = job.picture.target_stride
+    (x, y) = (i % stride / job.kernel.program.target_size, i / stride)
+    unfold job.picture.has_byte(job.kernel.program, i)
+    unfold job.tile_of(i)
+    prove 0 <= x < job.picture.width
+    prove 0 <= x / job.tile_width < job.tiles_across()
+    prove 0 <= y / job.tile_height < job.picture.height.ceil_div(job.tile_height)
+    mul_monotonic(
+      y / job.tile_height + 1,
+      job.picture.height.ceil_div(job.tile_height),
+      job.tiles_across(),
+    )
+  }
+}
+
+proof fn bytes_of_tile(job: Job, number: Int, tile: Tile) {
+  require job.has(tile), job.is_tile(number, tile)
+
+  claim every i: Int {
+    if job.picture.has_byte(job.kernel.program, i) {
+      (job.tile_of(i) == number) == (job.target_start(tile) <= i < job.target_end(tile))
+    }
+  } by {
+    (stride, to, across) =
+      (job.picture.target_stride, job.kernel.program.target_size, job.tiles_across())
+    (x, y) = (i % stride / to, i / stride)
+    unfold job.picture.has_byte(job.kernel.program, i)
+    unfold job.tile_of(i)
+    prove 0 <= x < job.picture.width
+    prove 0 <= x / job.tile_width < across
+    same_digits(number, across, y / job.tile_height, x / job.tile_width)
+    is_in_piece(x, job.tile_width, number % across)
+    is_in_piece(y, job.tile_height, number / across)
+    pixel_in_tile(job, tile, x, y, i)
+  }
+}
+
+proof fn same_digits(number: Int, base: Int, high: Int, low: Int) {
+  require 0 <= number, 0 <= high, 0 <= low < base
+  claim (high * base + low == number) == (high == number / base and low == number % base)
+}
+
+proof fn is_in_piece(at: Int, size: Int, piece: Int) {
+  require 0 <= at, 0 < size
+  claim (at / size == piece) == (piece * size <= at < piece * size + size)
+}
+
+// Byte i is in the pixel at x and y.
+proof fn pixel_in_tile(job: Job, tile: Tile, x: Int, y: Int, i: Int) {
+  spec pixel = job.spot(x, y)
+
+  require job.has(tile),
+    pixel.has_pixels(1),
+    pixel.target_at() <= i < job.spot(x + 1, y).target_at()
+
+  claim (job.target_start(tile) <= i < job.target_end(tile))
+    == (tile.x <= x < tile.x + tile.width and tile.y <= y < tile.y + tile.height)
+
+  keeps_order(job.first(tile), pixel)
+  keeps_order(job.spot(x + 1, y), job.first(tile))
+  keeps_order(job.last(tile), pixel)
+  keeps_order(job.spot(x + 1, y), job.last(tile))
 }
