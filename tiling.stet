@@ -6,13 +6,13 @@
 
 must not panic
 
-part proofs/tiles, proofs/scratch
+part proofs/tiles, proofs/scratch, proofs/in_place
 
 import ./blocks { Run, largest_block }
 import ./kernel { Kernel }
 import ./picture {
   Picture, Spot, bytes_of_row, joining_changes_nothing, keeps_order, part_of_picture, part_of_row,
-  pixels_are_few, pixels_end, pixels_fit,
+  pixels_are_few, pixels_end, pixels_fit, same_source,
 }
 import ./proofs/runs
 
@@ -56,8 +56,11 @@ pub fn convert(kernel: Kernel, source: [u8], edit target: [u8], picture: Picture
 
 pub fn convert_in_place(kernel: Kernel, edit bytes: [u8], picture: Picture) {
   proved require picture.fits(kernel.program, bytes.size, bytes.size)
+  claim picture.is_converted(kernel.program, old bytes, old bytes, bytes)
 
+  proof pixels_end(picture, kernel.program)
   if picture.is_empty() { return }
+  proof joining_changes_nothing(picture, kernel.program, bytes)
   Job.new(kernel, picture.joined(kernel.program)).convert_in_place(edit bytes)
 }
 
@@ -106,7 +109,7 @@ fn Job.tile_count(self) -> Int {
 // Tiles are numbered in the order that they lie in memory.
 fn Job.tile(self, number: Int) -> Tile {
   proved require 0 <= number < @tile_total()
-  claim @has(result) and @is_tile(number, result)
+  claim @has(result) and result == @numbered(number)
 
   proof tile_is_inside(self, number)
   x = number % @tiles_across() * @tile_width
@@ -208,7 +211,7 @@ fn Job.convert(self, source: [u8], edit target: [u8]) {
     invariant @has_done(source, old target, target, done => done < number)
 
     tile = @tile(number)
-    proof bytes_of_tile(self, number, tile)
+    proof bytes_of_tile(self, number)
     @load(tile, source, edit scratch)
     @store(tile, proof_only(source), edit scratch, edit target)
   }
@@ -216,7 +219,9 @@ fn Job.convert(self, source: [u8], edit target: [u8]) {
 
 fn Job.convert_in_place(self, edit bytes: [u8]) {
   proved require @fits(bytes, bytes)
+  claim @picture.is_converted(@kernel.program, old bytes, old bytes, bytes)
 
+  proof pixels_end(@picture, @kernel.program)
   if @is_small() {
     var small = Scratch<small_scratch_size> {}
     @replace(@whole(), edit bytes, edit small)
@@ -249,18 +254,36 @@ spec fn Job.grows(self) -> Bool {
 
 fn Job.replace_from_front(self, edit bytes: [u8], edit scratch: Scratch<scratch_size>) {
   proved require @fits(bytes, bytes), @shrinks()
+  claim @picture.is_converted(@kernel.program, old bytes, old bytes, bytes)
 
+  proof pixels_end(@picture, @kernel.program)
   for y in 0..@picture.height {
+    invariant @is_written(old bytes, old bytes, bytes, 0, y * @picture.target_stride)
+
+    proof row_is_cut(self, y)
+    proof bytes_of_row(@picture, @kernel.program, old bytes, y)
+    proof same_source(@spot(0, y), @spot(@even_width(), y), old bytes, bytes)
     @replace_blocks(y, edit bytes)
+    prove @is_written(old bytes, old bytes, bytes, 0, @spot(@even_width(), y).target_at())
+    proof same_source(@spot(@even_width(), y), @spot(@picture.width, y), old bytes, bytes)
     @replace_odd_pixels(y, edit bytes, edit scratch)
   }
 }
 
 fn Job.replace_from_back(self, edit bytes: [u8], edit scratch: Scratch<scratch_size>) {
   proved require @fits(bytes, bytes), @grows()
+  claim @picture.is_converted(@kernel.program, old bytes, old bytes, bytes)
 
+  proof pixels_end(@picture, @kernel.program)
   for y in reverse 0..@picture.height {
+    invariant @is_written(old bytes, old bytes, bytes, y * @picture.target_stride, bytes.size)
+
+    proof row_is_cut(self, y)
+    proof bytes_of_row(@picture, @kernel.program, old bytes, y)
+    proof same_source(@spot(@even_width(), y), @spot(@picture.width, y), old bytes, bytes)
     @replace_odd_pixels(y, edit bytes, edit scratch)
+    prove @is_written(old bytes, old bytes, bytes, @spot(@even_width(), y).target_at(), bytes.size)
+    proof same_source(@spot(0, y), @spot(@even_width(), y), old bytes, bytes)
     @replace_blocks(y, edit bytes)
   }
 }
@@ -277,8 +300,10 @@ fn Job.even_width(self) -> Size {
 // Converts as much of a row as fills whole blocks, with no copy.
 fn Job.replace_blocks(self, y: Int, edit bytes: [u8]) {
   proved require @fits(bytes, bytes), @shrinks() or @grows(), 0 <= y < @picture.height
+  claim @replaces(y, 0, @even_width(), old bytes, bytes)
 
   proof row_is_cut(self, y)
+  proof part_of_row(@spot(0, y), bytes, @even_width(), bytes, @spot(0, y).source_at())
   blocks.convert_within(@kernel, edit bytes, Run {
     source_at: @source_offset(0, y),
     target_at: @target_offset(0, y),
@@ -289,6 +314,7 @@ fn Job.replace_blocks(self, y: Int, edit bytes: [u8]) {
 // Converts the end of a row, which is less than a block.
 fn Job.replace_odd_pixels(self, y: Int, edit bytes: [u8], edit scratch: Scratch<scratch_size>) {
   proved require @fits(bytes, bytes), 0 <= y < @picture.height
+  claim @replaces(y, @even_width(), @picture.width, old bytes, bytes)
 
   x = @even_width()
   if x == @picture.width { return }
@@ -298,6 +324,7 @@ fn Job.replace_odd_pixels(self, y: Int, edit bytes: [u8], edit scratch: Scratch<
 // Whether the tile's target reaches past the end of its source.
 fn Job.overruns(self, tile: Tile) -> Bool {
   proved require @has(tile)
+  claim result == (@target_end(tile) > @last(tile).source_at())
 
   proof tile_row_fits(self, tile, tile.height - 1)
   (x, y) = (tile.x + tile.width, tile.y + tile.height - 1)
@@ -310,15 +337,29 @@ fn Job.overruns(self, tile: Tile) -> Bool {
 // - A tile that overruns has all later targets past its source. Those go last, from the back.
 fn Job.replace_tiles(self, edit bytes: [u8], edit scratch: Scratch<scratch_size>) {
   proved require @fits(bytes, bytes)
+  claim @picture.is_converted(@kernel.program, old bytes, old bytes, bytes)
 
+  proof bytes_have_tiles(self)
   for number in 0..@tile_count() {
+    invariant @has_done(old bytes, old bytes, bytes, done => done < number and not @goes_last(done))
+
     tile = @tile(number)
-    if not @overruns(tile) { @replace(tile, edit bytes, edit scratch) }
+    proof bytes_of_tile(self, number)
+    if not @overruns(tile) {
+      proof source_is_intact(self, number, old bytes, bytes)
+      @replace(tile, edit bytes, edit scratch)
+    }
   }
 
   for number in reverse 0..@tile_count() {
+    invariant @has_done(old bytes, old bytes, bytes, done => done >= number or not @goes_last(done))
+
     tile = @tile(number)
-    if @overruns(tile) { @replace(tile, edit bytes, edit scratch) }
+    proof bytes_of_tile(self, number)
+    if @overruns(tile) {
+      proof source_is_intact(self, number, old bytes, bytes)
+      @replace(tile, edit bytes, edit scratch)
+    }
   }
 }
 

@@ -199,3 +199,38 @@ pub proof fn keeps_order(a: Spot, b: Spot) {
     mul_monotonic(a.y + 1, b.y, a.picture.target_stride)
   }
 }
+
+// What the pixels between two spots become depends only on the source between them.
+pub proof fn same_source(first: Spot, last: Spot, a: [u8], b: [u8]) {
+  spec picture = first.picture
+  spec program = first.program
+
+  require first.has_pixels(0),
+    last.has_pixels(0),
+    last.picture == picture,
+    identical(last.program, program)
+  require a.size == b.size, 0 <= first.source_at(), last.source_at() <= a.size
+  require every k in first.source_at()..last.source_at() { a[k] == b[k] }
+
+  claim every i in first.target_at()..last.target_at() {
+    if picture.has_byte(program, i) {
+      picture.converted_byte(program, a, i) == picture.converted_byte(program, b, i)
+    }
+  } by {
+    unfold picture.has_byte(program, i)
+    pixel = Spot {
+      ..first,
+      x: i % picture.target_stride / program.target_size,
+      y: i / picture.target_stride,
+    }
+
+    next = Spot { ..pixel, x: pixel.x + 1 }
+    prove pixel.has_pixels(1) and pixel.target_at() <= i < next.target_at()
+    keeps_order(first, pixel)
+    keeps_order(next, first)
+    keeps_order(last, pixel)
+    keeps_order(next, last)
+    part_of_row(pixel, a, 1, b, pixel.source_at())
+    part_of_row(pixel, b, 1, b, pixel.source_at())
+  }
+}

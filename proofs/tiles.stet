@@ -58,12 +58,19 @@ proof fn row_is_cut(job: Job, y: Int) {
   claim 0 <= job.even_width() * program.target_size <= job.picture.width * program.target_size
 }
 
-spec fn Job.is_tile(self, number: Int, tile: Tile) -> Bool {
-  0 <= number < @tile_total()
-    and tile.x == number % @tiles_across() * @tile_width
-    and tile.y == number / @tiles_across() * @tile_height
-    and tile.width == min(@tile_width, @picture.width - tile.x)
-    and tile.height == min(@tile_height, @picture.height - tile.y)
+spec fn Job.numbered(self, number: Int) -> Tile {
+  opaque
+
+  if not (0 <= number < @tile_total()) { return @whole() }
+  proof tile_is_inside(self, number)
+  x = number % @tiles_across() * @tile_width
+  y = number / @tiles_across() * @tile_height
+  Tile {
+    x,
+    y,
+    width: min(@tile_width, @picture.width - x),
+    height: min(@tile_height, @picture.height - y),
+  }
 }
 
 // The number of the tile that has byte i of the target.
@@ -112,8 +119,10 @@ proof fn bytes_have_tiles(job: Job) {
   }
 }
 
-proof fn bytes_of_tile(job: Job, number: Int, tile: Tile) {
-  require job.has(tile), job.is_tile(number, tile)
+proof fn bytes_of_tile(job: Job, number: Int) {
+  spec tile = job.numbered(number)
+
+  require 0 <= number < job.tile_total()
 
   claim every i: Int {
     if job.picture.has_byte(job.kernel.program, i) {
@@ -125,6 +134,8 @@ proof fn bytes_of_tile(job: Job, number: Int, tile: Tile) {
     (x, y) = (i % stride / to, i / stride)
     unfold job.picture.has_byte(job.kernel.program, i)
     unfold job.tile_of(i)
+    unfold job.numbered(number)
+    tile_is_inside(job, number)
     prove 0 <= x < job.picture.width
     prove 0 <= x / job.tile_width < across
     same_digits(number, across, y / job.tile_height, x / job.tile_width)
