@@ -86,17 +86,15 @@ Proved:
   (proved.stet).
 - A conversion of rows is refused exactly if a stride is less than a row, or the rows don't fit in
   their buffer. A refusal changes no byte. That goes for the parallel calls too.
+- Otherwise each pixel of the target becomes what `convert_pixel` makes of the source's, and no other
+  byte changes. That goes for all four calls, in place and in parallel too.
 - No call panics, and planning and converting rows always end. `convert_rows` and `convert_in_place`
   never allocate.
-- A plan gives each pixel of a 64-bit word what it would get alone. Fitting it to an unrolled form
-  or a shuffle doesn't change what it makes of any word.
 
-The proofs about values stop at that word. They don't cover the vector loops in blocks.stet that
-load, run and store the words, or the order of tiles, bands and waves. The lemmas are in proofs/.
+The lemmas are in proofs/. The proofs are about the source code, and assume that a parallel loop
+gives a plain loop's result.
 
 Only tested, against the plain version in testing/model.stet and on generated layouts:
-- Rows give each pixel what it gets alone and leave their padding as it was, in place and in
-  parallel too.
 - No combination of the planner's choices has fewer shift groups than its plan.
 - The optimized build gives the plain version's pixels, on one core and on several, for every pair
   of sizes, every unrolled form and an 8K picture. On nine common pairs, apart and in place, it's at

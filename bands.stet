@@ -8,7 +8,8 @@ must not panic
 part proofs/waves
 
 import ./kernel { Kernel }
-import ./picture { Picture, pixels_fit }
+import ./picture { Picture, Spot, bytes_of_row, part_of_picture, pixels_end, pixels_fit }
+import ./proofs/runs
 import ./tiling
 
 // A band with fewer bytes of slots than this costs more to hand out than it saves.
@@ -60,17 +61,25 @@ fn Bands.band(self, y: Size) -> Picture {
 
 pub fn Bands.convert(self, source: [u8], edit target: [u8]) {
   proved require @fit(source, target)
+  claim @picture.is_converted(@kernel.program, source, old target, target)
 
   if not @is_worth_sharing() {
     return tiling.convert(@kernel, source, edit target, @picture)
   }
 
   proof rows_fit(self, 0, @band_height())
+  proof pixels_end(@picture, @kernel.program)
   stride = @picture.target_stride
+
+  // Without this, the proof takes most of a minute.
+  prove 0 < @band_height() * stride <= 1 << 60
   edit rows = target[..min(@picture.height * stride, target.size)]
   rows.parallel_chunks(@band_height() * stride, (start, edit band) => {
+    invariant @is_written(source, (old target)[..rows.size], rows, 0, start)
+
     proof band_fits(self, start)
     y = start / stride
+    proof band_agrees(self, source, y, @band(y).height, source[y * @picture.source_stride..])
     tiling.convert(@kernel, source[y * @picture.source_stride..], edit band, @band(y))
   })
 }
@@ -80,6 +89,7 @@ pub fn Bands.convert(self, source: [u8], edit target: [u8]) {
 // move too little to make a wave, and are left to one core.
 pub fn Bands.convert_in_place(self, edit bytes: [u8]) {
   proved require @fit(bytes, bytes)
+  claim @picture.is_converted(@kernel.program, old bytes, old bytes, bytes)
 
   (from, to) = (@picture.source_stride, @picture.target_stride)
   if not @is_worth_sharing() {
@@ -97,13 +107,22 @@ fn Bands.replace_bands(self, edit bytes: [u8]) {
   proved require @fit(bytes, bytes),
     not @picture.is_empty(),
     @picture.source_stride == @picture.target_stride
+  claim @picture.is_converted(@kernel.program, old bytes, old bytes, bytes)
 
   proof rows_fit(self, 0, @band_height())
+  proof pixels_end(@picture, @kernel.program)
   stride = @picture.target_stride
+
+  // Without this, the proof takes most of a minute.
+  prove 0 < @band_height() * stride <= 1 << 60
   edit rows = bytes[..min(@picture.height * stride, bytes.size)]
   rows.parallel_chunks(@band_height() * stride, (start, edit band) => {
+    invariant @is_written(old bytes, (old bytes)[..rows.size], rows, 0, start)
+
     proof band_fits(self, start)
-    tiling.convert_in_place(@kernel, edit band, @band(start / stride))
+    y = start / stride
+    proof band_agrees(self, old bytes, y, @band(y).height, band)
+    tiling.convert_in_place(@kernel, edit band, @band(y))
   })
 }
 
@@ -112,17 +131,23 @@ fn Bands.shrink_in_waves(self, edit bytes: [u8]) {
   proved require @fit(bytes, bytes),
     @is_worth_sharing(),
     @picture.target_stride < @picture.source_stride
+  claim @picture.is_converted(@kernel.program, old bytes, old bytes, bytes)
 
   (from, to, height) = (@picture.source_stride, @picture.target_stride, @picture.height)
   var start = min((2 * @least_height * to).ceil_div(from - to), height)
+  proof pixels_end(@picture, @kernel.program)
+  proof rows_fit(self, 0, start)
+  proof band_agrees(self, bytes, 0, start, bytes)
   tiling.convert_in_place(@kernel, edit bytes, Picture { ..@picture, height: start })
   while start < height {
     decreases height - start
     invariant 0 < start <= height and (start == height or start * to + to <= start * from)
+    invariant @is_written(old bytes, old bytes, bytes, 0, start * to)
 
     end = min(start * from / to, height)
     proof quotient_bound(start * from, to, end)
     proof rows_fit(self, start, end)
+    proof band_agrees(self, old bytes, start, end - start, bytes[start * from..])
     @with_height(end - start).convert(bytes[start * from..], edit bytes[start * to..start * from])
     start = end
   }
@@ -133,19 +158,26 @@ fn Bands.grow_in_waves(self, edit bytes: [u8]) {
   proved require @fit(bytes, bytes),
     not @picture.is_empty(),
     @picture.target_stride > @picture.source_stride
+  claim @picture.is_converted(@kernel.program, old bytes, old bytes, bytes)
 
   (from, to) = (@picture.source_stride, @picture.target_stride)
   var end = @picture.height
+  proof pixels_end(@picture, @kernel.program)
   loop {
     decreases end
+    invariant 0 < end <= @picture.height
+    invariant @is_written(old bytes, old bytes, bytes, end * to, bytes.size)
 
     proof rows_fit(self, 0, end)
     start = (end * from).ceil_div(to)
     wave = @with_height(end - start)
     if not wave.is_worth_sharing() { break }
+    proof rows_fit(self, start, end)
+    proof band_agrees(self, old bytes, start, end - start, bytes[start * from..start * to])
     wave.convert(bytes[start * from..start * to], edit bytes[start * to..])
     end = start
   }
 
+  proof band_agrees(self, old bytes, 0, end, bytes)
   tiling.convert_in_place(@kernel, edit bytes, Picture { ..@picture, height: end })
 }

@@ -7,14 +7,17 @@ pub module
 
 must not panic
 
+part proofs/pictures
+
 import ./bands { Bands }
 import ./bits
 import ./kernel { Kernel }
 import ./layout
-import ./picture { Picture }
+import ./picture { Picture, bytes_of_row, pixels_fit }
 import ./planner
+import ./proofs/runs
 import ./proofs/words
-import ./rules { is_converted }
+import ./rules { is_converted, pixel_at }
 import ./tiling
 
 pub type Channel = layout.Channel
@@ -61,6 +64,7 @@ pub fn Plan.convert_rows(self, source: [u8], edit target: [u8], rows: Rows) fail
   claim succeeds
     == (fits(rows, rows.source_stride, @from.size, source.size)
       and fits(rows, rows.target_stride, @to.size, target.size))
+  claim if succeeds { @has_converted(rows, source, old target, target) }
   claim if fails { target == old target }
   claim never panics
   claim terminates
@@ -68,6 +72,7 @@ pub fn Plan.convert_rows(self, source: [u8], edit target: [u8], rows: Rows) fail
 
   picture = Picture.new(@kernel.program, rows, source.size, target.size)
   tiling.convert(@kernel, source, edit target, picture)
+  proof picture_is_converted(self, rows, picture, source, old target, target)
 }
 
 // Converts a picture within one buffer. The source and the target both start at its first byte, and
@@ -77,6 +82,7 @@ pub fn Plan.convert_in_place(self, edit bytes: [u8], rows: Rows) fails RowsError
   claim succeeds
     == (fits(rows, rows.source_stride, @from.size, (old bytes).size)
       and fits(rows, rows.target_stride, @to.size, (old bytes).size))
+  claim if succeeds { @has_converted(rows, old bytes, old bytes, bytes) }
   claim if fails { bytes == old bytes }
   claim never panics
   claim terminates
@@ -84,6 +90,7 @@ pub fn Plan.convert_in_place(self, edit bytes: [u8], rows: Rows) fails RowsError
 
   picture = Picture.new(@kernel.program, rows, bytes.size, bytes.size)
   tiling.convert_in_place(@kernel, edit bytes, picture)
+  proof picture_is_converted(self, rows, picture, old bytes, old bytes, bytes)
 }
 
 // Does what `convert_rows` does, with the rows shared out among the cores. It may start threads,
@@ -93,12 +100,14 @@ pub fn Plan.convert_rows_in_parallel(self, source: [u8], edit target: [u8], rows
   claim succeeds
     == (fits(rows, rows.source_stride, @from.size, source.size)
       and fits(rows, rows.target_stride, @to.size, target.size))
+  claim if succeeds { @has_converted(rows, source, old target, target) }
   claim if fails { target == old target }
   claim never panics
   claim terminates
 
   picture = Picture.new(@kernel.program, rows, source.size, target.size)
   Bands.new(@kernel, picture).convert(source, edit target)
+  proof picture_is_converted(self, rows, picture, source, old target, target)
 }
 
 // Does what `convert_in_place` does, and uses the cores as `convert_rows_in_parallel` does.
@@ -106,12 +115,14 @@ pub fn Plan.convert_in_place_in_parallel(self, edit bytes: [u8], rows: Rows) fai
   claim succeeds
     == (fits(rows, rows.source_stride, @from.size, (old bytes).size)
       and fits(rows, rows.target_stride, @to.size, (old bytes).size))
+  claim if succeeds { @has_converted(rows, old bytes, old bytes, bytes) }
   claim if fails { bytes == old bytes }
   claim never panics
   claim terminates
 
   picture = Picture.new(@kernel.program, rows, bytes.size, bytes.size)
   Bands.new(@kernel, picture).convert_in_place(edit bytes)
+  proof picture_is_converted(self, rows, picture, old bytes, old bytes, bytes)
 }
 
 // Whether a stride has room for a row, and the last pixel, if there is one, ends inside the buffer.
@@ -119,4 +130,22 @@ spec fn fits(rows: Rows, given_stride: Size?, pixel_size: Int, buffer_size: Int)
   stride = given_stride else (rows.width * pixel_size)
   end = (rows.height - 1) * stride + rows.width * pixel_size
   stride >= rows.width * pixel_size and (rows.width == 0 or rows.height == 0 or end <= buffer_size)
+}
+
+// Whether each pixel of the target is what `convert_pixel` makes of the one in the source, and
+// every other byte is as it was.
+spec fn Plan.has_converted(self, rows: Rows, source: [u8], before: [u8], after: [u8]) -> Bool {
+  (from, to) = (@from.size, @to.size)
+  source_stride = rows.source_stride else (rows.width * from)
+  target_stride = rows.target_stride else (rows.width * to)
+  after.size == before.size
+    and (every y in 0..rows.height {
+      every x in 0..rows.width {
+        pixel_at(after, y * target_stride + x * to, to)
+          == @convert_pixel(pixel_at(source, y * source_stride + x * from, from))
+      }
+    })
+    and (every i, byte in after {
+      byte == before[i] or any y in 0..rows.height { 0 <= i - y * target_stride < rows.width * to }
+    })
 }

@@ -105,14 +105,6 @@ spec fn Sizes.runs(self, program: Program, before: Block, after: Block) -> Bool 
   every_word((v, k) => v >= @vectors or after[v][k] == program.output(before[v][k]))
 }
 
-proof fn bytes_of_slot(word: u64, first: Int, size: PixelSize) {
-  require 0 <= first <= 8 - size
-  claim every i in 0..8 {
-    byte_of(bits_at(word, 8 * first, 8 * size), i)
-      == if i < size { byte_of(word, first + i) } else { 0 }
-  } by bits
-}
-
 proof fn pixel_is_in_slot(
   words: Vector,
   bytes: [u8],
@@ -146,7 +138,7 @@ proof fn pixel_is_in_slot(
       prove place_of(size, slot, pixel * size + i) == first + i by { cases size }
     }
 
-    bytes_of_slot(words[first / 8], first % 8, size)
+    word_facts.bytes_of_part(words[first / 8], first % 8, size)
     word_facts.same_bytes(
       pixel_at(bytes, at + pixel * size, size),
       bits_at(words[first / 8], 8 * (first % 8), 8 * size),

@@ -90,3 +90,34 @@ pub proof fn part_of_run(
     same_run(program, part, 0, source, start, count, i - skipped * to)
   }
 }
+
+// A pixel whose bytes are converted is what the program makes of it alone.
+pub proof fn pixel_is_converted(
+  program: Program,
+  source: [u8],
+  source_at: Int,
+  target: [u8],
+  target_at: Int,
+  x: Int,
+) {
+  spec from = program.source_size
+  spec to = program.target_size
+  spec pixel = pixel_at(source, source_at + x * from, from)
+
+  require 0 <= x, 0 <= target_at, target_at + x * to + to <= target.size
+  require every i in x * to..x * to + to {
+    target[target_at + i] == converted_byte(program, source, source_at, i)
+  }
+
+  claim pixel_at(target, target_at + x * to, to) == program.alone(pixel)
+
+  words.bytes_of_part(program.output(pixel), 0, to)
+  prove every i in 0..to {
+    target[target_at + x * to + i] == byte_of(program.alone(pixel), i)
+  } by {
+    skips_pixels(program, source, source_at, x, i)
+    unfold converted_byte(program, source, source_at + x * from, i)
+  }
+
+  words.same_bytes(pixel_at(target, target_at + x * to, to), program.alone(pixel))
+}

@@ -1,4 +1,4 @@
-// Why bands and waves lie inside their picture.
+// Why bands and waves lie inside their picture, and together convert it.
 
 part of bands
 
@@ -25,4 +25,49 @@ proof fn band_fits(work: Bands, start: Int) {
   claim 0 <= y < work.picture.height and start == y * to
   claim 0 <= y * from and y * from + from <= end * from <= work.picture.height * from
   claim end * to == min(start + work.band_height() * to, work.picture.height * to)
+}
+
+// Whether just the target's bytes from `start` up to `end` have been converted.
+spec fn Bands.is_written(
+  self,
+  source: [u8],
+  before: [u8],
+  after: [u8],
+  start: Int,
+  end: Int,
+) -> Bool {
+  @picture.is_written(@kernel.program, source, before, after, start, end)
+}
+
+// The rows from y on can be converted as a picture of their own, from a buffer that starts there.
+proof fn band_agrees(work: Bands, source: [u8], y: Int, height: Size, band_source: [u8]) {
+  spec program = work.kernel.program
+  spec from = work.picture.source_stride
+  spec to = work.picture.target_stride
+  spec band = Picture { ..work.picture, height }
+  spec row_size = work.picture.width * program.source_size
+
+  require work.picture.has_rows(program), 0 <= y, 0 < height, y + height <= work.picture.height
+  require runs.is_copy(band_source, 0, source, y * from, (height - 1) * from + row_size)
+
+  claim every i: Int {
+    if band.has_byte(program, i) { 0 <= i < height * to }
+  } by {
+    pixels_end(band, program)
+  }
+
+  claim every i in y * to..y * to + height * to {
+    work.picture.agrees_at(program, source, i, band, band_source, i - y * to)
+  } by {
+    spot = Spot { picture: work.picture, program, x: 0, y }
+    prove every row in 0..height {
+      runs.is_copy(band_source, row * from, source, (y + row) * from, row_size)
+    } by {
+      mul_monotonic(row, height - 1, from)
+    }
+
+    part_of_picture(spot, source, band, band_source)
+    bytes_of_row(work.picture, program, source, y + height - 1)
+    bytes_of_row(band, program, band_source, height - 1)
+  }
 }

@@ -122,3 +122,11 @@ pub spec fn with_byte(word: u64, at: Int, byte: u8) -> u64 {
 
   (word & ~(u64(0xff) <<% (8 * at))) | (u64(byte) <<% (8 * at))
 }
+
+pub proof fn bytes_of_part(word: u64, first: Int, size: Int) {
+  require 1 <= size <= 8, 0 <= first <= 8 - size
+  claim every i in 0..8 {
+    byte_of(bits_at(word, 8 * first, 8 * size), i)
+      == if i < size { byte_of(word, first + i) } else { 0 }
+  } by bits
+}
