@@ -26,6 +26,7 @@ pub spec fn Field.has(self, k: Int) -> Bool { @low <= k < @high }
 // The mask of `count` bits that start `skipped` bits from the top, cut off at the field's bottom.
 fn Field.part(self, skipped: Distance, count: Width) -> u64 {
   require skipped < @width()
+  claim result != 0
   claim every k in 0..64 {
     has_bit(result, k) == (@has(k) and skipped <= @high - 1 - k < skipped + count)
   }
@@ -60,6 +61,15 @@ pub spec fn Trip.repeats(self, count: Int, distance: Int, k: Int) -> Bool {
     and distance <= @depth(k) < 2 * distance
 }
 
+// Whether that route has a move of this distance, or a repeat.
+pub spec fn Trip.has_move(self, count: Int, distance: Int) -> Bool {
+  any k in 0..64 { @moves(count, distance, k) }
+}
+
+pub spec fn Trip.has_repeat(self, count: Int, distance: Int) -> Bool {
+  any k in 0..64 { @repeats(count, distance, k) }
+}
+
 spec fn is_doubling(start: Int, n: Int) -> Bool {
   n == start
     or n == 2 * start
@@ -77,6 +87,10 @@ pub spec fn fills(steps: [Step], distance: Int, k: Int) -> Bool {
   any step in steps { step.distance == distance and has_bit(step.mask, k) }
 }
 
+pub spec fn all_fill(steps: [Step]) -> Bool {
+  every step in steps { step.mask != 0 }
+}
+
 pub data Route { moves: List<Step>, repeats: List<Step> }
 
 // There's a route for each number of moves, from one up to this many, which fill the target.
@@ -85,6 +99,7 @@ pub fn Trip.most_moves(self) -> Width { @to.width().ceil_div(@from.width()) }
 pub fn Trip.route(self, move_count: Width) -> Route {
   require move_count <= @most_moves()
   claim result.serves(self, move_count)
+  claim all_fill(result.moves) and all_fill(result.repeats)
 
   Route { moves: @moves_of_route(move_count), repeats: @repeats_of_route(move_count) }
 }
@@ -106,8 +121,11 @@ fn Trip.moves_of_route(self, move_count: Width) -> List<Step> {
     }
   }
 
+  claim all_fill(result)
+
   var moves = List<Step>()
   for i in 0..move_count {
+    invariant all_fill(moves)
     invariant every distance in -63..64 {
       every k in 0..64 { fills(moves, distance, k) == @moves(i, distance, k) }
     }
@@ -129,9 +147,12 @@ fn Trip.repeats_of_route(self, move_count: Width) -> List<Step> {
     }
   }
 
+  claim all_fill(result)
+
   var repeats = List<Step>(), filled = move_count * @from.width()
   while filled < @to.width() {
     decreases @to.width() - filled
+    invariant all_fill(repeats)
     invariant repeats.size < filled and is_doubling(move_count * @from.width(), filled)
     invariant every distance in -63..64 {
       every k in 0..64 {

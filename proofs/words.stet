@@ -130,3 +130,30 @@ pub proof fn bytes_of_part(word: u64, first: Int, size: Int) {
       == if i < size { byte_of(word, first + i) } else { 0 }
   } by bits
 }
+
+pub proof fn has_some_bit(word: u64) {
+  require word != 0
+  claim has_bit(word, word.trailing_zeros()) by bits
+}
+
+pub proof fn ones_are_counted(word: u64) {
+  claim word.count_ones() == Int(has_bit(word, 0)) + range_list(1, 64).count(k => has_bit(word, k))
+
+  ones_from(word, 1)
+  one_more_one(word)
+}
+
+proof fn ones_from(word: u64, low: Distance) {
+  decreases 64 - low
+  claim (word >> low).count_ones() == range_list(low, 64).count(k => has_bit(word, k))
+
+  one_more_one(word >> low)
+  if low < 63 {
+    ones_from(word, low + 1)
+    prove (word >> low) >> 1 == word >> (low + 1) by bits
+  }
+}
+
+proof fn one_more_one(word: u64) {
+  claim word.count_ones() == Int(has_bit(word, 0)) + (word >> 1).count_ones() by bits
+}
