@@ -12,6 +12,9 @@
   they stay on one core, and a caller asks for more with the `_in_parallel` calls.
 - **Does a picture of a few pixels have to outrun the usual loop too?** Under about 12 pixels, a
   call's fixed cost makes it slower. Beating that would take a second, scalar way to convert rows.
+- **Should a route be able to take a copy from the source after doubling?** Today it takes all of
+  those first. Mixing the two can save a group, as from ARGB1555 to 16 bits a channel (9 and not 10),
+  but the search would have far more combinations to try.
 
 ## Rules that must always hold
 1. Widening a pixel and narrowing it again gives me back my channels.

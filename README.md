@@ -42,10 +42,10 @@ There's a longer example in demo/. Build and run it with `stet build demo/main.s
 
 ## How it plans
 Bits that move the same distance form a *shift group*, which costs one shift and one mask. A widened
-channel can take each extra copy from the source, or double the copies that it has so far. The
-planner tries every combination of those for the four channels, and keeps the one with the fewest
-groups, which `plan.shift_groups()` reports. Channels are rounded where they lie, before they move,
-and share that step if they go between the same widths (rounding.stet).
+channel's *route* first takes some copies from the source, and then doubles them until it's full.
+The planner tries every combination of routes for the four channels, and keeps the one with the
+fewest groups, which `plan.shift_groups()` reports. Channels are rounded where they lie, before they
+move, and share that step if they go between the same widths (rounding.stet).
 
 Most plans to or from 32 bits fit a form whose vector code is unrolled, and if all of their groups
 move whole bytes, those run as one shuffle (kernel.stet). Any other plan loops over its steps.
@@ -84,6 +84,7 @@ Proved:
   (rules.stet).
 - Widening a pixel and narrowing it again returns its channels, and full brightness stays full
   (proved.stet).
+- A plan has the fewest shift groups that any combination of routes needs.
 - A conversion of rows is refused exactly if a stride is less than a row, or the rows don't fit in
   their buffer. A refusal changes no byte. That goes for the parallel calls too.
 - Otherwise each pixel of the target becomes what `convert_pixel` makes of the source's, and no other
@@ -94,9 +95,8 @@ Proved:
 The lemmas are in proofs/. The proofs are about the source code, and assume that a parallel loop
 gives a plain loop's result.
 
-Only tested, against the plain version in testing/model.stet and on generated layouts:
-- No combination of the planner's choices has fewer shift groups than its plan.
-- The optimized build gives the plain version's pixels, on one core and on several, for every pair
+Only tested:
+- The optimized build gives the pixels of the plain version (testing/model.stet), on one core and on several, for every pair
   of sizes, every unrolled form and an 8K picture. On nine common pairs, apart and in place, it's at
   least three times as fast as the usual loop at 256 x 256, and twice at 8 x 8 (test/optimized.sh).
 - The parallel calls cut a large picture into even bands and start threads for it, and start none

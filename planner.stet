@@ -1,6 +1,6 @@
 // Works out the program for a pair of layouts.
 
-part proofs/groups, proofs/roundings, proofs/pixels, proofs/regular
+part proofs/groups, proofs/roundings, proofs/pixels, proofs/regular, proofs/fewest
 
 import ./bits { Distance, Width, bits_at }
 import ./layout { Channel, Layout, PixelSize }
@@ -18,8 +18,23 @@ fn trip_of(channel: Channel, from: Layout, to: Layout) -> Trip? {
   Trip { from: try Field.of(from.mask(channel)), to: try Field.of(to.mask(channel)) }
 }
 
+spec fn trips_of(from: Layout, to: Layout) -> [Trip] {
+  opaque
+
+  Channel.all.filter_map(channel => trip_of(channel, from, to))
+}
+
+// Whether some choice of routes between the layouts needs this many groups, and none needs fewer.
+pub spec fn is_fewest(group_count: Int, from: Layout, to: Layout) -> Bool {
+  trips = trips_of(from, to)
+  search.needs_at_least(trips, group_count) and any counts: List<Width> {
+    Choice { trips, counts }.is_valid() and Choice { trips, counts }.group_count() == group_count
+  }
+}
+
 fn trips_between(from: Layout, to: Layout) -> List<Trip> {
   claim are_trips(result, from, to)
+  claim result == trips_of(from, to)
 
   proof fields_lie_apart(from)
   proof fields_lie_apart(to)
@@ -30,6 +45,7 @@ pub fn program_for(from: Layout, to: Layout) -> Program {
   claim result.source_size == from.size and result.target_size == to.size
   claim every pixel: u64 { is_converted(pixel, result.alone(pixel), from, to) }
   claim result.is_regular()
+  claim is_fewest(result.group_count(), from, to)
 
   trips = trips_between(from, to)
   counts = search.cheapest(trips)
@@ -50,6 +66,7 @@ pub fn program_for(from: Layout, to: Layout) -> Program {
 
   spec choice = Choice { trips, counts }
   proof groups_follow(planned, choice, moves, repeats)
+  proof groups_are_counted(planned, choice, moves, repeats)
   spec plan = Planned { program: planned, choice, from, to }
   proof converts_every_slot(plan)
   proof plan_is_regular(plan)
@@ -125,9 +142,12 @@ fn Direction.signed(self, distance: Distance) -> Int {
 fn groups_of(masks: Masks, direction: Direction, slot: Slot) -> List<Group> {
   proved require every distance in -63..64 { fits_slot(masks.at(distance), slot) }
   claim are_groups(result, masks, direction, slot, 64)
+  claim result.size == masks.count(direction, 64)
 
   var groups = List<Group>()
   for distance in 1..64 {
+    invariant groups.size == masks.count(direction, distance)
+
     mask = masks.at(direction.signed(distance))
     if mask != 0 {
       groups.push(Group { distance, mask: in_every_slot(mask, slot) })

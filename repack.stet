@@ -31,6 +31,7 @@ pub type Side = picture.Side
 // How to convert from one layout to another. Make it once, and use it for any number of pictures.
 pub type Plan { pub readonly from: Layout, pub readonly to: Layout, kernel: Kernel }
   where kernel.program.source_size == from.size and kernel.program.target_size == to.size
+  claim planner.is_fewest(@kernel.program.group_count(), @from, @to)
   claim every pixel: u64 {
     is_converted(pixel, @kernel.program.alone(pixel), @from, @to)
   }
@@ -44,7 +45,11 @@ pub fn Plan.new(from: Layout, to: Layout) -> Plan {
 
 // How many groups of bits the plan moves, each by one shift and one mask. Bits that stay where they
 // are count as a group too.
-pub fn Plan.shift_groups(self) -> Int { @kernel.program.group_count() }
+pub fn Plan.shift_groups(self) -> Int {
+  claim planner.is_fewest(result, @from, @to)
+
+  @kernel.program.group_count()
+}
 
 // How many pixels the plan converts in each 64-bit word.
 pub fn Plan.pixels_per_word(self) -> Int { 8 / @kernel.program.slot }
