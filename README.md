@@ -39,6 +39,8 @@ There's a longer example in demo/. Build and run it with `stet build demo/main.s
 - **Several cores.** `convert_rows_in_parallel` and `convert_in_place_in_parallel` give the same
   pixels, and share the rows out among the cores. They may start threads and allocate, and add about
   1 MB to a program that calls them. A small picture, or one of a single row, stays on one core.
+  In place, so do the top rows if the strides differ, and if they differ only a little that can be
+  the whole picture.
 
 ## How it plans
 Bits that move the same distance form a *shift group*, which costs one shift and one mask. A widened

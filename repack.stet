@@ -115,7 +115,8 @@ pub fn Plan.convert_rows_in_parallel(self, source: [u8], edit target: [u8], rows
   proof picture_is_converted(self, rows, picture, source, old target, target)
 }
 
-// Does what `convert_in_place` does, and uses the cores as `convert_rows_in_parallel` does.
+// Does what `convert_in_place` does, and uses the cores as `convert_rows_in_parallel` does. If the
+// strides differ, the top rows stay on the caller's thread, and the closer they are, the more do.
 pub fn Plan.convert_in_place_in_parallel(self, edit bytes: [u8], rows: Rows) fails RowsError {
   claim succeeds
     == (fits(rows, rows.source_stride, @from.size, (old bytes).size)
