@@ -70,9 +70,6 @@ pub fn Bands.convert(self, source: [u8], edit target: [u8]) {
   proof rows_fit(self, 0, @band_height())
   proof pixels_end(@picture, @kernel.program)
   stride = @picture.target_stride
-
-  // Without this, the proof takes most of a minute.
-  prove 0 < @band_height() * stride <= 1 << 60
   edit rows = target[..min(@picture.height * stride, target.size)]
   rows.parallel_chunks(@band_height() * stride, (start, edit band) => {
     invariant @is_written(source, (old target)[..rows.size], rows, 0, start)
@@ -112,9 +109,6 @@ fn Bands.replace_bands(self, edit bytes: [u8]) {
   proof rows_fit(self, 0, @band_height())
   proof pixels_end(@picture, @kernel.program)
   stride = @picture.target_stride
-
-  // Without this, the proof takes most of a minute.
-  prove 0 < @band_height() * stride <= 1 << 60
   edit rows = bytes[..min(@picture.height * stride, bytes.size)]
   rows.parallel_chunks(@band_height() * stride, (start, edit band) => {
     invariant @is_written(old bytes, (old bytes)[..rows.size], rows, 0, start)

@@ -252,7 +252,6 @@ inline fn walk_rows(
   for y in 0..picture.height {
     invariant picture.is_written(program, source, old target, target, 0, y * picture.target_stride)
 
-    proof pixels_fit(picture, program, 0, width, y)
     proof row_is_run(picture, program, source, y)
     (source_at, target_at) = (y * picture.source_stride, y * picture.target_stride)
     source_row = source[source_at..source_at + width * from]
@@ -282,6 +281,7 @@ inline fn walk_row(
   source.prefetch(ahead.source + width * from - 1)
   target.prefetch(ahead.target + width * to - 1)
   for next in 0..width by sizes.per_block() {
+    // The pixels that two blocks share get the same values from both.
     invariant starts_converted(program, source, target, min(next, width))
 
     prefetch(source, ahead.source + next * from, from, sizes)
@@ -289,7 +289,6 @@ inline fn walk_row(
 
     // The last block overlaps the one before it, so that there are no odd pixels left over.
     first = min(next, width - sizes.per_block())
-    proof block_fits(sizes, first, width)
     words = load(source[first * from..], sizes)
     spec before = target
     store(convert_block(words), edit target[first * to..], sizes)
@@ -376,8 +375,6 @@ inline fn lead_for(picture: Picture, sizes: Sizes) -> Lead {
   }
 
   rows = min(prefetch_distance.ceil_div(picture.width * slot), picture.height - 1)
-  proof mul_monotonic(rows, picture.height - 1, picture.source_stride)
-  proof mul_monotonic(rows, picture.height - 1, picture.target_stride)
   Lead { rows, source: rows * picture.source_stride, target: rows * picture.target_stride }
 }
 
@@ -430,11 +427,7 @@ inline fn shuffle_bytes(shuffle: Shuffle, edit words: Vector) {
   }
 
   var before = [u8(0); vector_size], after = [u8(0); vector_size]
-  for k in 0..lanes {
-    invariant has_words(before, words, k)
-
-    before.store_le64(8 * k, words[k])
-  }
+  for k in 0..lanes { before.store_le64(8 * k, words[k]) }
 
   for i in 0..vector_size {
     // The mask changes no position, but the compiler needs it to pick AVX2's one-step shuffle.
@@ -499,8 +492,6 @@ inline fn each_word(edit block: Block, next: fn(Int, Int, u64) -> u64) {
   claim are_replaced(old block, block, next, most_vectors, 0)
 
   for vector in 0..most_vectors {
-    invariant are_replaced(old block, block, next, vector, 0)
-
     for lane in 0..lanes {
       invariant are_replaced(old block, block, next, vector, lane)
 
@@ -578,13 +569,8 @@ inline fn spread(
   stride = vector_size / slot * size
   pixels = source[..vectors * stride]
   for vector in 0..vectors {
-    invariant are_packed(words, source, size, slot, vector)
-
     var bytes = [u8(0); vector_size]
     for i in 0..vector_size {
-      invariant is_spread(bytes, source, vector * stride, size, slot, i)
-
-      proof byte_is_in_vector(size, slot, i)
       bytes[i] = if i % slot < size {
         pixels[vector * stride + i / slot * size + i % slot]
       } else {
@@ -606,8 +592,6 @@ inline fn pack(words: Block, edit target: [u8], size: PixelSize, slot: Slot, vec
   stride = vector_size / slot * size
   edit pixels = target[..vectors * stride]
   for vector in 0..vectors {
-    invariant are_packed(words, pixels, size, slot, vector)
-
     var bytes = [u8(0); vector_size]
     for lane in 0..lanes {
       invariant has_words(bytes, words[vector], lane)
@@ -616,7 +600,6 @@ inline fn pack(words: Block, edit target: [u8], size: PixelSize, slot: Slot, vec
     }
 
     for i in 0..stride {
-      invariant are_packed(words, pixels, size, slot, vector)
       invariant is_packed(words[vector], pixels, vector * stride, size, slot, i)
 
       proof byte_is_in_slot(size, slot, i)

@@ -146,8 +146,6 @@ fn groups_of(masks: Masks, direction: Direction, slot: Slot) -> List<Group> {
 
   var groups = List<Group>()
   for distance in 1..64 {
-    invariant groups.size == masks.count(direction, distance)
-
     mask = masks.at(direction.signed(distance))
     if mask != 0 {
       groups.push(Group { distance, mask: in_every_slot(mask, slot) })

@@ -125,15 +125,9 @@ fn Trip.moves_of_route(self, move_count: Width) -> List<Step> {
 
   var moves = List<Step>()
   for i in 0..move_count {
-    invariant all_fill(moves)
-    invariant every distance in -63..64 {
-      every k in 0..64 { fills(moves, distance, k) == @moves(i, distance, k) }
-    }
-
     filled = i * @from.width()
     proof next_move(self, i)
     step = Step { distance: @to.high - filled - @from.high, mask: @to.part(filled, @from.width()) }
-    proof one_more_step(moves, step)
     moves.push(step)
   }
 
@@ -152,7 +146,6 @@ fn Trip.repeats_of_route(self, move_count: Width) -> List<Step> {
   var repeats = List<Step>(), filled = move_count * @from.width()
   while filled < @to.width() {
     decreases @to.width() - filled
-    invariant all_fill(repeats)
     invariant repeats.size < filled and is_doubling(move_count * @from.width(), filled)
     invariant every distance in -63..64 {
       every k in 0..64 {

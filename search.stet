@@ -23,11 +23,7 @@ fn Cost.of(route: Route) -> Cost {
     if move.distance > 0 { cost.lefts |= bit } else { cost.rights |= bit }
   }
 
-  for i, repeat in route.repeats {
-    invariant cost.is_of_steps(route.moves, route.repeats[..i])
-
-    cost.repeats |= u64(1) << repeat.distance.abs()
-  }
+  for repeat in route.repeats { cost.repeats |= u64(1) << repeat.distance.abs() }
 
   cost
 }
@@ -107,10 +103,8 @@ pub fn cheapest(trips: [Trip]) -> List<Width> {
   var counts: List<Width> = List.filled(trips.size, 1), best = copy counts, fewest = Int.max_value()
   var combinations = 1
   for i, options in costs {
-    invariant 1 <= combinations <= 1 << (6 * i)
     invariant combinations == combination_count(trips, i)
 
-    proof mul_monotonic(options.size, 64, combinations)
     combinations *= options.size
   }
 
@@ -131,6 +125,8 @@ pub fn cheapest(trips: [Trip]) -> List<Width> {
     for i, options in costs {
       invariant digits >= 0 and Choice { trips, counts }.is_valid()
       invariant cost.is_of(Choice { trips, counts }, i)
+
+      // Only one choice has this combination's number, and this is becoming it.
       invariant are_digits(Choice { trips, counts }, i, digits, combination)
 
       spec before = Choice { trips, counts }

@@ -264,7 +264,6 @@ fn Job.replace_from_front(self, edit bytes: [u8], edit scratch: Scratch<scratch_
     proof bytes_of_row(@picture, @kernel.program, old bytes, y)
     proof same_source(@spot(0, y), @spot(@even_width(), y), old bytes, bytes)
     @replace_blocks(y, edit bytes)
-    prove @is_written(old bytes, old bytes, bytes, 0, @spot(@even_width(), y).target_at())
     proof same_source(@spot(@even_width(), y), @spot(@picture.width, y), old bytes, bytes)
     @replace_odd_pixels(y, edit bytes, edit scratch)
   }
@@ -274,7 +273,6 @@ fn Job.replace_from_back(self, edit bytes: [u8], edit scratch: Scratch<scratch_s
   proved require @fits(bytes, bytes), @grows()
   claim @picture.is_converted(@kernel.program, old bytes, old bytes, bytes)
 
-  proof pixels_end(@picture, @kernel.program)
   for y in reverse 0..@picture.height {
     invariant @is_written(old bytes, old bytes, bytes, y * @picture.target_stride, bytes.size)
 
@@ -282,7 +280,6 @@ fn Job.replace_from_back(self, edit bytes: [u8], edit scratch: Scratch<scratch_s
     proof bytes_of_row(@picture, @kernel.program, old bytes, y)
     proof same_source(@spot(@even_width(), y), @spot(@picture.width, y), old bytes, bytes)
     @replace_odd_pixels(y, edit bytes, edit scratch)
-    prove @is_written(old bytes, old bytes, bytes, @spot(@even_width(), y).target_at(), bytes.size)
     proof same_source(@spot(0, y), @spot(@even_width(), y), old bytes, bytes)
     @replace_blocks(y, edit bytes)
   }

@@ -18,10 +18,6 @@ pub proof fn bytes_of_row(picture: Picture, program: Program, source: [u8], y: I
     picture.has_byte(program, i) == (i - start < picture.width * program.target_size)
       and picture.converted_byte(program, source, i)
         == runs.converted_byte(program, source, y * picture.source_stride, i - start)
-  } by {
-    prove i / picture.target_stride == y and i % picture.target_stride == i - start
-    unfold picture.has_byte(program, i)
-    unfold picture.converted_byte(program, source, i)
   }
 }
 
@@ -30,9 +26,6 @@ pub proof fn pixels_end(picture: Picture, program: Program) {
 
   claim every i: Int {
     if picture.has_byte(program, i) { not picture.is_empty() and 0 <= i < end }
-  } by {
-    unfold picture.has_byte(program, i)
-    mul_monotonic(i / picture.target_stride, picture.height - 1, picture.target_stride)
   }
 }
 
@@ -46,16 +39,11 @@ pub proof fn row_is_run(picture: Picture, program: Program, source: [u8], y: Int
 
   claim every i in start..start + picture.target_stride {
     picture.has_byte(program, i) == (i - start < picture.width * program.target_size)
-  } by {
-    bytes_of_row(picture, program, source, y)
   }
 
   claim every i in start..start + picture.width * program.target_size {
     picture.converted_byte(program, source, i)
       == runs.converted_byte(program, source[at..at + row_size], 0, i - start)
-  } by {
-    bytes_of_row(picture, program, source, y)
-    runs.same_run(program, source[at..at + row_size], 0, source, at, picture.width, i - start)
   }
 }
 
@@ -118,7 +106,6 @@ pub proof fn part_of_row(spot: Spot, source: [u8], count: Int, copied: [u8], at:
       and spot.picture.converted_byte(program, source, i)
         == runs.converted_byte(program, copied, at, i - start)
   } by {
-    mul_monotonic(spot.x + count, spot.picture.width, program.target_size)
     bytes_of_row(spot.picture, program, source, spot.y)
     runs.skips_pixels(program, source, spot.y * spot.picture.source_stride, spot.x, i - start)
     runs.same_run(program, copied, at, source, spot.source_at(), count, i - start)
@@ -167,9 +154,6 @@ pub proof fn part_of_picture(spot: Spot, source: [u8], part: Picture, copied: [u
     spot.picture.agrees_at(program, source, i, part, copied, i - start)
   } by {
     row = (i - start) / part.target_stride
-    prove 0 <= row < part.height
-    prove row * part.target_stride <= i - start < row * part.target_stride + part.target_stride
-    bytes_of_row(part, program, copied, row)
     bytes_of_row(spot.picture, program, source, spot.y + row)
     part_of_row(
       Spot { ..spot, y: spot.y + row },
@@ -191,13 +175,6 @@ pub proof fn keeps_order(a: Spot, b: Spot) {
   claim if a.precedes(b) {
     a.source_at() <= b.source_at() and a.target_at() <= b.target_at()
   }
-
-  pixels_fit(a.picture, a.program, a.x, 0, a.y)
-  pixels_fit(a.picture, a.program, b.x, 0, b.y)
-  if a.y < b.y {
-    mul_monotonic(a.y + 1, b.y, a.picture.source_stride)
-    mul_monotonic(a.y + 1, b.y, a.picture.target_stride)
-  }
 }
 
 // What the pixels between two spots become depends only on the source between them.
@@ -217,7 +194,6 @@ pub proof fn same_source(first: Spot, last: Spot, a: [u8], b: [u8]) {
       picture.converted_byte(program, a, i) == picture.converted_byte(program, b, i)
     }
   } by {
-    unfold picture.has_byte(program, i)
     pixel = Spot {
       ..first,
       x: i % picture.target_stride / program.target_size,
@@ -225,12 +201,8 @@ pub proof fn same_source(first: Spot, last: Spot, a: [u8], b: [u8]) {
     }
 
     next = Spot { ..pixel, x: pixel.x + 1 }
-    prove pixel.has_pixels(1) and pixel.target_at() <= i < next.target_at()
     keeps_order(first, pixel)
     keeps_order(next, first)
-    keeps_order(last, pixel)
     keeps_order(next, last)
-    part_of_row(pixel, a, 1, b, pixel.source_at())
-    part_of_row(pixel, b, 1, b, pixel.source_at())
   }
 }

@@ -11,17 +11,6 @@ proof fn mask_has_bits(choice: Choice, moves: Masks, repeats: Masks, distance: I
   require are_merged(moves, repeats, choice), -64 < distance < 64
   claim (moves.at(distance) != 0) == choice.has_move(distance)
   claim (repeats.at(distance) != 0) == choice.has_repeat(-distance)
-
-  zero_has_no_bits()
-  if moves.at(distance) != 0 {
-    words.has_some_bit(moves.at(distance))
-    prove choice.moves(distance, moves.at(distance).trailing_zeros())
-  }
-
-  if repeats.at(distance) != 0 {
-    words.has_some_bit(repeats.at(distance))
-    prove choice.repeats(-distance, repeats.at(distance).trailing_zeros())
-  }
 }
 
 proof fn groups_are_counted(planned: Program, choice: Choice, moves: Masks, repeats: Masks) {
@@ -41,13 +30,6 @@ proof fn groups_are_counted(planned: Program, choice: Choice, moves: Masks, repe
   }
 
   prove (planned.stay != 0) == (moves.at(0) != 0) by {
-    zero_has_no_bits()
-    if planned.stay != 0 { words.has_some_bit(planned.stay) }
-    if moves.at(0) != 0 {
-      words.has_some_bit(moves.at(0))
-      place_in_slot(0, moves.at(0).trailing_zeros(), planned.slot)
-    }
+    if moves.at(0) != 0 { place_in_slot(0, moves.at(0).trailing_zeros(), planned.slot) }
   }
-
-  unfold choice.group_count()
 }

@@ -26,9 +26,6 @@ proof fn tiles_are_in_order(job: Job, a: Int, b: Int) {
 
   across = job.tiles_across()
   tile_is_inside(job, a)
-  tile_is_inside(job, b)
-  unfold job.numbered(a)
-  unfold job.numbered(b)
   if a / across == b / across {
     mul_monotonic(a % across + 1, b % across, job.tile_width)
   } else {

@@ -62,20 +62,11 @@ spec fn is_spread(
   }
 }
 
-proof fn byte_is_in_vector(size: PixelSize, slot: Slot, i: Int) {
-  require size <= slot, 0 <= i < vector_size
-  claim if i % slot < size { 0 <= i / slot * size + i % slot < packed_size(size, slot) } by {
-    cases slot
-  }
-
-  claim origin_of(size, slot, i) == if i % slot < size { i / slot * size + i % slot } else { none }
-}
-
 proof fn byte_is_in_slot(size: PixelSize, slot: Slot, i: Int) {
   require size <= slot, 0 <= i < packed_size(size, slot)
   claim place_of(size, slot, i) == i / size * slot + i % size
-  claim 0 <= place_of(size, slot, i) < vector_size by { cases slot }
-  claim origin_of(size, slot, place_of(size, slot, i)) == i by { cases slot }
+  claim 0 <= place_of(size, slot, i) < vector_size
+  claim origin_of(size, slot, place_of(size, slot, i)) == i
 }
 
 proof fn spreading_undoes_packing(
@@ -96,7 +87,6 @@ proof fn spreading_undoes_packing(
     source[i] == vector_byte(words, place_of(size, slot, i - at))
   } by {
     byte_is_in_slot(size, slot, i - at)
-    bytes_of_load(bytes, place_of(size, slot, i - at) / 8)
   }
 }
 
@@ -118,24 +108,14 @@ proof fn pixel_is_in_slot(
   require size <= slot, 0 <= pixel < vector_size / slot
   require is_packed(words, bytes, at, size, slot, packed_size(size, slot))
 
-  claim 0 <= first < vector_size
-      and first % 8 + slot <= 8
-      and starts_slot(8 * (first % 8), slot) by {
-    cases slot
-  }
+  claim 0 <= first < vector_size and first % 8 + slot <= 8 and starts_slot(8 * (first % 8), slot)
 
-  claim 0 <= at + pixel * size <= bytes.size - size by {
-    mul_monotonic(pixel + 1, vector_size / slot, size)
-  }
+  claim 0 <= at + pixel * size <= bytes.size - size
 
   claim pixel_at(bytes, at + pixel * size, size)
       == bits_at(words[first / 8], 8 * (first % 8), 8 * size) by {
-    mul_monotonic(pixel + 1, vector_size / slot, size)
-    prove 0 <= first < vector_size and first % 8 + slot <= 8 by { cases slot }
     prove every i in 0..size {
       bytes[at + pixel * size + i] == byte_of(words[first / 8], first % 8 + i)
-    } by {
-      prove place_of(size, slot, pixel * size + i) == first + i by { cases size }
     }
 
     word_facts.bytes_of_part(words[first / 8], first % 8, size)
@@ -164,22 +144,10 @@ proof fn block_is_converted(
   } by {
     (from, to, slot, per_vector) = (sizes.from, sizes.to, sizes.slot, sizes.per_vector())
     (v, pixel) = (i / to / per_vector, i / to % per_vector)
-    prove 0 <= i / to < sizes.per_block()
     prove 0 <= v < sizes.vectors
     (source_at, target_at) = (v * packed_size(from, slot), v * packed_size(to, slot))
-    prove source_at + pixel * from == i / to * from and target_at + pixel * to == i / to * to by {
-      cases slot
-    }
 
     pixel_is_in_slot(before[v], source, source_at, from, slot, pixel)
     pixel_is_in_slot(after[v], target, target_at, to, slot, pixel)
-    prove after[v][pixel * slot / 8] == program.output(before[v][pixel * slot / 8])
-    prove pixel_at(target, i / to * to, to)
-        == program.alone(pixel_at(source, i / to * from, from)) by {
-      unfold program.keeps_slots_apart()
-    }
-
-    prove target[i] == byte_of(pixel_at(target, i / to * to, to), i % to)
-    unfold converted_byte(program, source, 0, i)
   }
 }

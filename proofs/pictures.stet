@@ -28,7 +28,6 @@ proof fn picture_is_converted(
         == plan.convert_pixel(pixel_at(source, y * picture.source_stride + x * from, from))
     }
   } by {
-    pixels_fit(picture, program, x, 1, y)
     bytes_of_row(picture, program, source, y)
     runs.pixel_is_converted(program, source, y * picture.source_stride, after, y * stride, x)
   }
@@ -37,7 +36,6 @@ proof fn picture_is_converted(
     byte == before[i] or any y in 0..rows.height { 0 <= i - y * stride < rows.width * to }
   } by {
     if picture.has_byte(program, i) {
-      unfold picture.has_byte(program, i)
       byte_is_in_a_row(i, i / stride, rows.height, stride, rows.width * to)
     }
   }

@@ -2,15 +2,6 @@
 
 part of route
 
-pub proof fn one_more_step(steps: [Step], step: Step) {
-  claim every distance in -63..64 {
-    every k in 0..64 {
-      fills(steps + [step], distance, k)
-        == (fills(steps, distance, k) or step.distance == distance and has_bit(step.mask, k))
-    }
-  }
-}
-
 proof fn next_move(trip: Trip, count: Int) {
   spec width = trip.from.width()
   spec filled = count * width

@@ -36,10 +36,6 @@ pub proof fn skips_pixels(program: Program, source: [u8], at: Int, skipped: Int,
 
   claim converted_byte(program, source, at + skipped * from, i)
     == converted_byte(program, source, at, skipped * to + i)
-
-  prove (skipped * to + i) / to == skipped + i / to and (skipped * to + i) % to == i % to
-  unfold converted_byte(program, source, at + skipped * from, i)
-  unfold converted_byte(program, source, at, skipped * to + i)
 }
 
 // What a run becomes depends only on its own bytes.
@@ -58,13 +54,6 @@ pub proof fn same_run(
   require 0 <= i < count * to, is_copy(a, a_at, b, b_at, count * from)
 
   claim converted_byte(program, a, a_at, i) == converted_byte(program, b, b_at, i)
-
-  mul_monotonic(i / to + 1, count, from)
-  skipped = i / to * from
-  prove every k in 0..from { a[a_at + skipped + k] == b[b_at + skipped + k] }
-  words.same_bytes(pixel_at(a, a_at + skipped, from), pixel_at(b, b_at + skipped, from))
-  unfold converted_byte(program, a, a_at, i)
-  unfold converted_byte(program, b, b_at, i)
 }
 
 // Pixels that were converted from a copy of part of a run are what that part becomes.
@@ -85,9 +74,6 @@ pub proof fn part_of_run(
 
   claim every i in skipped * to..skipped * to + count * to {
     converted_byte(program, source, at, i) == converted_byte(program, part, 0, i - skipped * to)
-  } by {
-    skips_pixels(program, source, at, skipped, i - skipped * to)
-    same_run(program, part, 0, source, start, count, i - skipped * to)
   }
 }
 
@@ -111,13 +97,7 @@ pub proof fn pixel_is_converted(
 
   claim pixel_at(target, target_at + x * to, to) == program.alone(pixel)
 
-  words.bytes_of_part(program.output(pixel), 0, to)
   prove every i in 0..to {
     target[target_at + x * to + i] == byte_of(program.alone(pixel), i)
-  } by {
-    skips_pixels(program, source, source_at, x, i)
-    unfold converted_byte(program, source, source_at + x * from, i)
   }
-
-  words.same_bytes(pixel_at(target, target_at + x * to, to), program.alone(pixel))
 }

@@ -75,7 +75,6 @@ proof fn tile_row_ends(job: Job, tile: Tile, row: Int) {
   claim every i in start..job.row_start(tile, row + 1) {
     job.picture.has_byte(job.kernel.program, i) == (i < end)
   } by {
-    tile_row_fits(job, tile, row)
     bytes_of_row(job.picture, job.kernel.program, [], tile.y + row)
   }
 }

@@ -43,7 +43,6 @@ proof fn steps_fill(steps: [Step], distance: Int) {
 
   if steps.first_where(step => step.distance == distance) is some(step) {
     words.has_some_bit(step.mask)
-    prove fills(steps, distance, step.mask.trailing_zeros())
   }
 }
 
@@ -58,8 +57,6 @@ proof fn steps_have_distances(trip: Trip, count: Width, chosen: Route) {
 
   claim every distance in -63..64 {
     has_step(chosen.repeats, distance) == trip.has_repeat(count, -distance)
-  } by {
-    steps_fill(chosen.repeats, distance)
   }
 
   claim every distance in -63..1 { not trip.has_repeat(count, distance) }
@@ -73,11 +70,6 @@ proof fn one_more_route(before: Choice, after: Choice, i: Int, cost: Cost, added
   require every j in 0..i { before.counts[j] == after.counts[j] }
   require added.is_of_route(after.trips[i], after.counts[i])
   claim cost.union(added).is_of(after, i + 1)
-
-  unfold added.is_of_route(after.trips[i], after.counts[i])
-  words.bits_of_union(cost.lefts, added.lefts)
-  words.bits_of_union(cost.rights, added.rights)
-  words.bits_of_union(cost.repeats, added.repeats)
 }
 
 proof fn cost_counts_groups(choice: Choice, cost: Cost) {
@@ -91,8 +83,6 @@ proof fn cost_counts_groups(choice: Choice, cost: Cost) {
   count_same(distances, k => has_bit(cost.lefts, k), distance => choice.has_move(distance))
   count_same(distances, k => has_bit(cost.rights, k), distance => choice.has_move(-distance))
   count_same(distances, k => has_bit(cost.repeats, k), distance => choice.has_repeat(distance))
-  prove not choice.has_repeat(0)
-  unfold choice.group_count()
 }
 
 // How many choices the first `count` trips have.
@@ -168,8 +158,6 @@ proof fn next_digit(choice: Choice, i: Int, rest: Int, number: Int) {
       counts[i] == rest % choice.trips[i].most_moves() + 1
         and Choice { ..choice, counts }.number(i + 1) == rest / choice.trips[i].most_moves()
     }
-  } by {
-    unfold Choice { ..choice, counts }.number(i)
   }
 }
 
@@ -180,7 +168,5 @@ proof fn only_one_has_number(choice: Choice, rest: Int, number: Int) {
     if Choice { ..choice, counts }.is_valid() and Choice { ..choice, counts }.number(0) == number {
       Choice { ..choice, counts }.group_count() == choice.group_count()
     }
-  } by {
-    prove counts == choice.counts
   }
 }

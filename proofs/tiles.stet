@@ -40,7 +40,6 @@ proof fn tile_row_fits(job: Job, tile: Tile, row: Int) {
   claim tile.width * tile.height <= scratch_size
 
   pixels_fit(whole, job.kernel.program, tile.x, tile.width, tile.y + row)
-  mul_monotonic(row + 1, tile.height, tile.width)
 }
 
 proof fn row_is_cut(job: Job, y: Int) {
@@ -103,19 +102,6 @@ spec fn Job.has_done(
 proof fn bytes_have_tiles(job: Job) {
   claim every i: Int {
     if job.picture.has_byte(job.kernel.program, i) { 0 <= job.tile_of(i) < job.tile_total() }
-  } by {
-    stride = job.picture.target_stride
-    (x, y) = (i % stride / job.kernel.program.target_size, i / stride)
-    unfold job.picture.has_byte(job.kernel.program, i)
-    unfold job.tile_of(i)
-    prove 0 <= x < job.picture.width
-    prove 0 <= x / job.tile_width < job.tiles_across()
-    prove 0 <= y / job.tile_height < job.picture.height.ceil_div(job.tile_height)
-    mul_monotonic(
-      y / job.tile_height + 1,
-      job.picture.height.ceil_div(job.tile_height),
-      job.tiles_across(),
-    )
   }
 }
 
@@ -132,14 +118,9 @@ proof fn bytes_of_tile(job: Job, number: Int) {
     (stride, to, across) =
       (job.picture.target_stride, job.kernel.program.target_size, job.tiles_across())
     (x, y) = (i % stride / to, i / stride)
-    unfold job.picture.has_byte(job.kernel.program, i)
-    unfold job.tile_of(i)
-    unfold job.numbered(number)
     tile_is_inside(job, number)
     prove 0 <= x < job.picture.width
-    prove 0 <= x / job.tile_width < across
     same_digits(number, across, y / job.tile_height, x / job.tile_width)
-    is_in_piece(x, job.tile_width, number % across)
     is_in_piece(y, job.tile_height, number / across)
     pixel_in_tile(job, tile, x, y, i)
   }
@@ -169,5 +150,4 @@ proof fn pixel_in_tile(job: Job, tile: Tile, x: Int, y: Int, i: Int) {
   keeps_order(job.first(tile), pixel)
   keeps_order(job.spot(x + 1, y), job.first(tile))
   keeps_order(job.last(tile), pixel)
-  keeps_order(job.spot(x + 1, y), job.last(tile))
 }

@@ -40,8 +40,6 @@ proof fn row_grows(
   require is_stored(program, source, first * from, before, after, first * to, count)
 
   claim starts_converted(program, source, after, first + count)
-
-  runs.part_of_run(program, source, 0, first, source[first * from..], count)
 }
 
 // Whether this many pixels are done, at the end of the run that goes first.
@@ -85,12 +83,6 @@ proof fn run_grows(
   require is_stored(program, before, source_at, before, after, run.target_at + first * to, count)
 
   claim run.is_part_done(program, original, after, progress.width, progress.done + count)
-
-  prove if to > from {
-    (first + count) * from <= (first + count) * to
-  } else {
-    first * to <= first * from
-  }
 
   runs.part_of_run(program, original, run.source_at, first, before[source_at..], count)
 }

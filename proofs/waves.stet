@@ -52,22 +52,13 @@ proof fn band_agrees(work: Bands, source: [u8], y: Int, height: Size, band_sourc
 
   claim every i: Int {
     if band.has_byte(program, i) { 0 <= i < height * to }
-  } by {
-    pixels_end(band, program)
   }
 
   claim every i in y * to..y * to + height * to {
     work.picture.agrees_at(program, source, i, band, band_source, i - y * to)
   } by {
     spot = Spot { picture: work.picture, program, x: 0, y }
-    prove every row in 0..height {
-      runs.is_copy(band_source, row * from, source, (y + row) * from, row_size)
-    } by {
-      mul_monotonic(row, height - 1, from)
-    }
 
     part_of_picture(spot, source, band, band_source)
-    bytes_of_row(work.picture, program, source, y + height - 1)
-    bytes_of_row(band, program, band_source, height - 1)
   }
 }

@@ -33,9 +33,6 @@ pub proof fn part_splits(word: u64, low: Distance, below: Width, above: Width) {
   require low + below + above <= 64
   claim bits_at(word, low, below + above)
     == bits_at(word, low + below, above) * (1 << below) + bits_at(word, low, below)
-
-  part_of_part(word, low, below + above, 0, below)
-  part_of_part(word, low, below + above, below, above)
 }
 
 pub proof fn bit_of_complement(word: u64, k: Distance) {
@@ -49,8 +46,6 @@ pub proof fn top_of_part(word: u64, low: Distance, below: Width, above: Width) {
 
   claim top * (1 << below) <= bits_at(word, low, below + above) < top * (1 << below) + (1 << below)
   claim top < 1 << above
-
-  part_fits(word, low, below)
 }
 
 pub proof fn bit_of_full(value: u64, width: Width, k: Int) {
@@ -139,19 +134,7 @@ pub proof fn has_some_bit(word: u64) {
 pub proof fn ones_are_counted(word: u64) {
   claim word.count_ones() == Int(has_bit(word, 0)) + range_list(1, 64).count(k => has_bit(word, k))
 
-  ones_from(word, 1)
   one_more_one(word)
-}
-
-proof fn ones_from(word: u64, low: Distance) {
-  decreases 64 - low
-  claim (word >> low).count_ones() == range_list(low, 64).count(k => has_bit(word, k))
-
-  one_more_one(word >> low)
-  if low < 63 {
-    ones_from(word, low + 1)
-    prove (word >> low) >> 1 == word >> (low + 1) by bits
-  }
 }
 
 proof fn one_more_one(word: u64) {
