@@ -63,7 +63,7 @@ unpacking each channel separately. On one core of a Xeon with AVX-512:
 | 7680 x 4320, where memory is the limit | 0.3 to 0.9 | 11 to 24 times | 1.3 to 3.3 times |
 
 The rivals use AVX2 at most. The gain needs an optimized build, and a development build has none. A
-plan usually takes about a microsecond to make, and about a millisecond at worst.
+plan usually takes about a microsecond to make, and a millisecond or two at worst.
 
 Each call also has a fixed cost of up to about 70 ns. So an 8 x 8 sprite is 3 to 6 times as fast as
 the usual loop, and a picture of under about 12 pixels is slower than it.
@@ -89,8 +89,8 @@ Proved:
 - A plan has the fewest shift groups that any combination of routes needs.
 - A conversion of rows is refused exactly if a stride is less than a row, or the rows don't fit in
   their buffer. A refusal changes no byte. That goes for the parallel calls too.
-- Otherwise each pixel of the target becomes what `convert_pixel` makes of the source's, and no other
-  byte changes. That goes for all four calls, in place and in parallel too.
+- Otherwise each pixel of the target becomes what `convert_pixel` makes of the source's, and no
+  other byte changes. That goes for all four calls, in place and in parallel too.
 - No call panics, and planning and converting rows always end. `convert_rows` and `convert_in_place`
   never allocate.
 
@@ -98,9 +98,11 @@ The lemmas are in proofs/. The proofs are about the source code, and assume that
 gives a plain loop's result.
 
 Only tested:
-- The optimized build gives the pixels of the plain version (testing/model.stet), on one core and on several, for every pair
-  of sizes, every unrolled form and an 8K picture. On nine common pairs, apart and in place, it's at
-  least three times as fast as the usual loop at 256 x 256, and twice at 8 x 8 (test/optimized.sh).
+- A refusal names the right reason, and small pixels go as many to a word as fit.
+- The optimized build gives the pixels of the plain version in testing/model.stet, on one core and
+  on several, for every pair of sizes, every unrolled form and an 8K picture.
+- On nine common pairs of up to 32 bits, apart and in place, it's at least three times as fast as
+  the usual loop at 256 x 256, and twice at 8 x 8 (test/optimized.sh).
 - The parallel calls cut a large picture into even bands and start threads for it, and start none
   for a small one (test/threads.sh, which needs Linux and two cores).
 - Another project can add the package and run the demo (slow/imported.sh, which is run by hand).
