@@ -42,6 +42,16 @@ There's a longer example in demo/. Build and run it with `stet build demo/main.s
   In place, so do the top rows if the strides differ, and if they differ only a little that can be
   the whole picture.
 
+### A big-endian display
+Pixels are always lowest byte first. For a display that wants RGB565 the other way round, convert as
+usual, and then run a second plan, which takes the two bytes for channels and swaps them.
+
+```stet
+swap = Plan.new(Layout.new(0xff00, 0x00ff, 0), Layout.new(0x00ff, 0xff00, 0))
+Plan.new(argb8888, rgb565).convert_rows(picture, edit frame, Rows { width, height })
+swap.convert_in_place(edit frame, Rows { width, height })
+```
+
 ## How it plans
 Bits that move the same distance form a *shift group*, which costs one shift and one mask. A widened
 channel's *route* first takes some copies from the source, and then doubles them until it's full.

@@ -14,6 +14,16 @@ test "a spare byte isn't taken for opacity" {
   expect Plan.new(samples.xrgb8888(), samples.argb8888()).convert_pixel(0x1122_3344) == 0xff22_3344
 }
 
+test "a second plan swaps RGB565's bytes for a big-endian display" {
+  swap = Plan.new(Layout.new(0xff00, 0x00ff, 0), Layout.new(0x00ff, 0xff00, 0))
+  red_and_green: List<u8> = [0, 0, 0xff, 0xff, 0, 0xff, 0, 0xff]
+  rows = Rows { width: 2, height: 1 }
+  var frame = [u8(0); 4]
+  Plan.new(samples.argb8888(), samples.rgb565()).convert_rows(red_and_green, edit frame, rows)
+  swap.convert_in_place(edit frame, rows)
+  expect frame == [0xf8, 0x00, 0x07, 0xe0]
+}
+
 test "channels that move the same distance travel together" {
   expect Plan.new(samples.argb8888(), samples.argb8888()).shift_groups() == 1
   expect Plan.new(samples.argb8888(), samples.abgr8888()).shift_groups() == 3
