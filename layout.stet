@@ -2,7 +2,7 @@
 
 must not panic
 
-pub type Channel = red | green | blue | alpha
+pub type Channel = red | green | blue | alpha | gray
 
 // The size of a pixel in bytes.
 pub type PixelSize = Int where 1 <= it <= 8
@@ -27,14 +27,20 @@ pub LayoutError is Shown {
 }
 
 // Where each channel lies in a pixel, which is read as a little-endian number of `size` bytes. A
-// channel that the layout lacks has the mask 0.
+// channel that the layout lacks has the mask 0. No layout has both gray and color.
 pub type Layout {
   pub readonly red: u64,
   pub readonly green: u64,
   pub readonly blue: u64,
   pub readonly alpha: u64,
+  pub readonly gray: u64,
   pub readonly size: PixelSize,
-} where is_layout(red, green, blue, alpha, 8 * size)
+}
+  where if gray == 0 {
+    is_layout(red, green, blue, alpha, 8 * size)
+  } else {
+    red == 0 and green == 0 and blue == 0 and is_layout(gray, 0, 0, alpha, 8 * size)
+  }
 
 // A pixel is the fewest whole bytes that hold its masks. If it has spare bytes above them, as
 // XRGB8888 does, give its `bits`.
@@ -45,12 +51,15 @@ pub fn Layout.new(red: u64, green: u64, blue: u64, alpha: u64 = 0, bits: Int? = 
     result.red == red and result.green == green and result.blue == blue and result.alpha == alpha
   }
 
+  claim if succeeds { result.gray == 0 and not result.is_gray() }
+
   // The other claims and the plain version both find a channel by `mask`.
   claim if succeeds {
     result.mask(:red) == red
       and result.mask(:green) == green
       and result.mask(:blue) == blue
       and result.mask(:alpha) == alpha
+      and result.mask(:gray) == 0
   }
 
   claim if succeeds and bits is some(given) { 8 * result.size == given }
@@ -58,13 +67,7 @@ pub fn Layout.new(red: u64, green: u64, blue: u64, alpha: u64 = 0, bits: Int? = 
   // With one byte fewer, some mask wouldn't fit.
   claim if succeeds and bits is none { not is_layout(red, green, blue, alpha, 8 * result.size - 8) }
 
-  highest_mask = max(max(red, green), max(blue, alpha))
-  if highest_mask == 0 { fail LayoutError.no_channels }
-  pixel_bits = bits else highest_mask.bit_width().round_up(8)
-  if pixel_bits < 8 or pixel_bits > 64 or pixel_bits % 8 != 0 {
-    fail LayoutError.bad_pixel_bits(pixel_bits)
-  }
-
+  pixel_bits = checked_bits(max(max(red, green), max(blue, alpha)), bits)
   check_mask(:red, red, pixel_bits)
   check_mask(:green, green, pixel_bits)
   check_mask(:blue, blue, pixel_bits)
@@ -76,8 +79,31 @@ pub fn Layout.new(red: u64, green: u64, blue: u64, alpha: u64 = 0, bits: Int? = 
   if green & alpha != 0 { fail LayoutError.overlapping_masks(:green, :alpha) }
   if blue & alpha != 0 { fail LayoutError.overlapping_masks(:blue, :alpha) }
 
-  Layout { red, green, blue, alpha, size: pixel_bits / 8 }
+  Layout { red, green, blue, alpha, gray: 0, size: pixel_bits / 8 }
 }
+
+// A gray layout is sized and refused by the same rules.
+pub fn Layout.new_gray(gray: u64, alpha: u64 = 0, bits: Int? = none) -> Layout fails LayoutError {
+  claim succeeds == is_layout(gray, 0, 0, alpha, bits else 64)
+  claim if succeeds {
+    result.gray == gray and result.alpha == alpha and result.is_gray() == (gray != 0)
+  }
+
+  claim if succeeds { result.red == 0 and result.green == 0 and result.blue == 0 }
+  claim if succeeds { result.mask(:gray) == gray and result.mask(:alpha) == alpha }
+  claim if succeeds and bits is some(given) { 8 * result.size == given }
+  claim if succeeds and bits is none { not is_layout(gray, 0, 0, alpha, 8 * result.size - 8) }
+
+  pixel_bits = checked_bits(max(gray, alpha), bits)
+  check_mask(:gray, gray, pixel_bits)
+  check_mask(:alpha, alpha, pixel_bits)
+  if gray & alpha != 0 { fail LayoutError.overlapping_masks(:gray, :alpha) }
+
+  Layout { red: 0, green: 0, blue: 0, alpha, gray, size: pixel_bits / 8 }
+}
+
+// A layout with only opacity isn't gray, whichever way it was made.
+pub fn Layout.is_gray(self) -> Bool { @gray != 0 }
 
 pub fn Layout.mask(self, channel: Channel) -> u64 {
   match channel {
@@ -85,7 +111,18 @@ pub fn Layout.mask(self, channel: Channel) -> u64 {
     :green => @green
     :blue => @blue
     :alpha => @alpha
+    :gray => @gray
   }
+}
+
+fn checked_bits(highest_mask: u64, bits: Int?) -> Int {
+  if highest_mask == 0 { fail LayoutError.no_channels }
+  pixel_bits = bits else highest_mask.bit_width().round_up(8)
+  if pixel_bits < 8 or pixel_bits > 64 or pixel_bits % 8 != 0 {
+    fail LayoutError.bad_pixel_bits(pixel_bits)
+  }
+
+  pixel_bits
 }
 
 fn check_mask(channel: Channel, mask: u64, pixel_bits: Int) {

@@ -105,3 +105,18 @@ test "full stays full whatever is beside it, and a missing opacity is full" (
     }
   }
 }
+
+test "gray to gray, worked by hand" {
+  plan = Plan.new(samples.gray(16), samples.ga88())
+  expect plan.convert_pixel(0x0080) == 0xff00
+  expect plan.convert_pixel(0x0081) == 0xff01
+  expect plan.convert_pixel(0x8080) == 0xff80
+}
+
+test "any gray pixel agrees with the plain version, in any other gray" (seed: Int, pixel: u64) {
+  var rng = random.new(seed)
+  for _ in 0..20 {
+    (from, to) = (samples.any_gray(edit rng), samples.any_gray(edit rng))
+    expect Plan.new(from, to).convert_pixel(pixel) == model.converted(pixel, from, to)
+  }
+}

@@ -50,7 +50,7 @@ pub spec fn is_nearest(value: Int, old_full: Int, scaled: Int, new_full: Int) ->
   -old_full < 2 * (scaled * old_full - value * new_full) < old_full
 }
 
-pub spec fn used_bits(of: Layout) -> u64 { of.red | of.green | of.blue | of.alpha }
+pub spec fn used_bits(of: Layout) -> u64 { of.red | of.green | of.blue | of.alpha | of.gray }
 
 // These two are only asked about masks that aren't empty.
 pub spec fn width_of(mask: u64) -> Width { max(mask.bit_width() - mask.trailing_zeros(), 1) }

@@ -40,7 +40,7 @@ pub type ByChannel { from_size: Size, to_size: Size, scalers: [Scaler; 4], fill:
 
 pub fn ByChannel.new(from: Layout, to: Layout) -> ByChannel {
   var scalers = [Scaler {}; 4]
-  for i, channel in Channel.all {
+  for i, channel in [Channel.red, :green, :blue, :alpha] {
     scalers[i] = scaler_for(from.mask(channel), to.mask(channel))
   }
 

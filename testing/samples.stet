@@ -20,6 +20,10 @@ pub fn argb16161616() -> Layout {
   Layout.new(0xffff << 32, 0xffff << 16, 0xffff, 0xffff_0000_0000_0000)
 }
 
+pub fn gray(width: Int) -> Layout { Layout.new_gray(model.full(width)) }
+pub fn ga44() -> Layout { Layout.new_gray(0x0f, 0xf0) }
+pub fn ga88() -> Layout { Layout.new_gray(0x00ff, 0xff00) }
+
 // Returns a layout of the given size, with channels of these widths in any order, and with any
 // gaps.
 pub fn layout_with(edit rng: Rng, widths: [Int; 4], size: Int) -> Layout {
@@ -61,6 +65,20 @@ pub fn layout_of_size(edit rng: Rng, size: Int) -> Layout {
 pub fn any_layout(edit rng: Rng) -> Layout {
   size = 1 + rng.below(8)
   layout_of_size(edit rng, size)
+}
+
+// Returns a gray layout, which has opacity about half of the time.
+pub fn gray_of_size(edit rng: Rng, size: Int) -> Layout {
+  most = if rng.below(2) == 0 { 8 * size } else { min(8 * size, 16) }
+  width = 1 + rng.below(most)
+  alpha_width = rng.below(2) * rng.below(8 * size - width + 1)
+  placed = layout_with(edit rng, [width, 0, 0, alpha_width], size)
+  Layout.new_gray(placed.red, placed.alpha, bits: 8 * size)
+}
+
+pub fn any_gray(edit rng: Rng) -> Layout {
+  size = 1 + rng.below(8)
+  gray_of_size(edit rng, size)
 }
 
 // The channel widths and pixel sizes that graphics programs usually have.
