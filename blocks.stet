@@ -13,7 +13,8 @@ import ./kernel { Form, Kernel, Shuffle, Unrolled, shuffle_size }
 import ./layout { PixelSize }
 import ./picture { Picture, pixels_end, pixels_fit, row_is_run }
 import ./program {
-  Group, Program, Slot, after_lefts, after_repeats, after_rights, after_roundings, starts_slot,
+  Group, Program, Slot, after_forks, after_lefts, after_repeats, after_rights, after_roundings,
+  starts_slot,
 }
 import ./proofs/runs { converted_byte, starts_converted }
 import ./proofs/shifts
@@ -474,6 +475,15 @@ inline fn run_looped(program: Program, block: Block) -> Block {
     )
 
     each_word(edit out, (v, k, word) => word | group.right(words[v][k]))
+  }
+
+  spec with_rights = out
+  for i, fork in program.forks {
+    invariant every_word(
+      (v, k) => out[v][k] == after_forks(program.forks, i, words[v][k], with_rights[v][k])
+    )
+
+    each_word(edit out, (v, k, word) => word | fork.move(words[v][k]))
   }
 
   spec moved = out

@@ -126,7 +126,7 @@ fn Form.fit(self, program: Program) -> Unrolled? {
   claim if result is some(steps) { steps.runs(program) }
 
   if @from != program.source_size or @to != program.target_size { return none }
-  if @roundings < program.roundings.size { return none }
+  if @roundings < program.roundings.size or not program.forks.is_empty() { return none }
 
   var unrolled = Unrolled {
     form: self,

@@ -4,7 +4,7 @@ part proofs/groups, proofs/roundings, proofs/pixels, proofs/regular, proofs/fewe
 
 import ./bits { Distance, Width, bits_at }
 import ./layout { Channel, Layout, PixelSize }
-import ./program { Group, Program, Slot, in_slot, starts_slot }
+import ./program { Fork, Group, Program, Slot, in_slot, starts_slot }
 import ./proofs/channels
 import ./proofs/lanes { Lanes }
 import ./proofs/shifts
@@ -14,8 +14,13 @@ import ./route { Field, Step, Trip, fills }
 import ./rules { is_channel_converted, is_converted, value_in, width_of }
 import ./search { Choice }
 
+// The mask that a channel of the target is filled from. Gray fills each color.
+fn source_for(channel: Channel, from: Layout) -> u64 {
+  if from.is_gray() and channel != :alpha { from.gray } else { from.mask(channel) }
+}
+
 fn trip_of(channel: Channel, from: Layout, to: Layout) -> Trip? {
-  Trip { from: try Field.of(from.mask(channel)), to: try Field.of(to.mask(channel)) }
+  Trip { from: try Field.of(source_for(channel, from)), to: try Field.of(to.mask(channel)) }
 }
 
 spec fn trips_of(from: Layout, to: Layout) -> [Trip] {
@@ -49,18 +54,20 @@ pub fn program_for(from: Layout, to: Layout) -> Program {
 
   trips = trips_between(from, to)
   counts = search.cheapest(trips)
-  (moves, repeats) = merged(trips, counts)
+  var (moves, repeats) = merged(trips, counts)
   slot = slot_for(max(from.size, to.size))
+  forks = take_forks(edit moves, trips, slot)
   proof fields_lie_apart(to)
   planned = Program {
     source_size: from.size,
     target_size: to.size,
     slot,
-    roundings: roundings_for(trips, slot),
+    roundings: roundings_for(trips.filter(trip => not needs_fork(trip, trips)), slot),
     fill: if from.alpha == 0 { in_every_slot(to.alpha, slot) } else { 0 },
     stay: in_every_slot(moves.at(0), slot),
     lefts: groups_of(moves, :left, slot),
     rights: groups_of(moves, :right, slot),
+    forks,
     repeats: groups_of(repeats, :right, slot),
   }
 
@@ -153,6 +160,27 @@ fn groups_of(masks: Masks, direction: Direction, slot: Slot) -> List<Group> {
   }
 
   groups
+}
+
+// Rounding a gray where it lies would spoil it for a color of another width.
+fn needs_fork(trip: Trip, trips: [Trip]) -> Bool {
+  rounding.is_needed(trip.from.width(), trip.to.width())
+    and trips.any(other => other.from == trip.from and other.to.width() != trip.to.width())
+}
+
+// Takes each such color's group out of the moves, with any opacity that goes the same distance.
+fn take_forks(edit moves: Masks, trips: [Trip], slot: Slot) -> List<Fork> {
+  var forks = List<Fork>()
+  for trip in trips {
+    if not needs_fork(trip, trips) { continue }
+    mask = in_every_slot(replace(edit moves.by_distance[63 + trip.distance()], 0), slot)
+    forks.push(Fork {
+      rounding: rounding_between(trip.from.width(), trip.to.width(), [trip], slot),
+      group: Group { distance: trip.distance().floor_mod(64), mask },
+    })
+  }
+
+  forks
 }
 
 // Channels that go between the same two widths share a rounding.

@@ -17,6 +17,12 @@ pub inline fn Group.right(self, word: u64) -> u64 { (word >> @distance) & @mask 
 pub inline fn Group.rotate_left(self, word: u64) -> u64 { word.rotate_left(@distance) & @mask }
 pub inline fn Group.rotate_right(self, word: u64) -> u64 { word.rotate_right(@distance) & @mask }
 
+// A group that moves a rounded copy of the word, and leaves the word itself for the other groups.
+// It's rotated, so that it can go either way.
+pub data Fork { rounding: Rounding, group: Group }
+
+pub inline fn Fork.move(self, word: u64) -> u64 { @group.rotate_left(@rounding.apply(word)) }
+
 // The bytes in a slot.
 pub type Slot = PixelSize where it is 1 | 2 | 4 | 8
 
@@ -47,12 +53,14 @@ pub data Program {
   stay: u64,
   lefts: List<Group>,
   rights: List<Group>,
+  // These narrow one gray for colors of different widths, so it can't be rounded where it lies.
+  forks: List<Fork>,
   // These shift the output itself to the right, to fill a wide channel with copies of its top.
   repeats: List<Group>,
 } where source_size <= slot and target_size <= slot and slot < 2 * max(source_size, target_size)
 
 pub fn Program.group_count(self) -> Int {
-  Int(@stay != 0) + @lefts.size + @rights.size + @repeats.size
+  Int(@stay != 0) + @lefts.size + @rights.size + @forks.size + @repeats.size
 }
 
 pub fn Program.run(self, source: u64) -> u64 {
@@ -86,8 +94,14 @@ pub fn Program.move(self, word: u64) -> u64 {
     out |= group.right(word)
   }
 
+  for i, fork in @forks {
+    invariant out == after_forks(@forks, i, word, @after_moves(word))
+
+    out |= fork.move(word)
+  }
+
   for i, group in @repeats {
-    invariant out == after_repeats(@repeats, i, @after_moves(word))
+    invariant out == after_repeats(@repeats, i, @before_repeats(word))
 
     out |= group.right(out)
   }
@@ -103,7 +117,11 @@ pub spec fn Program.output(self, source: u64) -> u64 {
 }
 
 pub spec fn Program.after_groups(self, word: u64) -> u64 {
-  after_repeats(@repeats, @repeats.size, @after_moves(word))
+  after_repeats(@repeats, @repeats.size, @before_repeats(word))
+}
+
+pub spec fn Program.before_repeats(self, word: u64) -> u64 {
+  after_forks(@forks, @forks.size, word, @after_moves(word))
 }
 
 pub spec fn Program.after_moves(self, word: u64) -> u64 {
@@ -130,6 +148,13 @@ pub spec fn after_rights(groups: [Group], count: Int, word: u64, out: u64) -> u6
 
   if count == 0 { return out }
   after_rights(groups, count - 1, word, out) | groups[count - 1].right(word)
+}
+
+pub spec fn after_forks(forks: [Fork], count: Int, word: u64, out: u64) -> u64 {
+  require 0 <= count <= forks.size
+
+  if count == 0 { return out }
+  after_forks(forks, count - 1, word, out) | forks[count - 1].move(word)
 }
 
 pub spec fn after_repeats(groups: [Group], count: Int, out: u64) -> u64 {
@@ -161,7 +186,7 @@ pub spec fn Program.keeps_slots_apart(self) -> Bool {
 pub spec fn Program.is_regular(self) -> Bool {
   @keeps_slots_apart()
     and @stays_in_word()
-    and @has_single_origins()
+    and (not @forks.is_empty() or @has_single_origins())
     and every group in @repeats { group.skips(@fill) }
 }
 

@@ -113,10 +113,27 @@ test "gray to gray, worked by hand" {
   expect plan.convert_pixel(0x8080) == 0xff80
 }
 
-test "any gray pixel agrees with the plain version, in any other gray" (seed: Int, pixel: u64) {
+test "gray to color, worked by hand" {
+  expect Plan.new(samples.gray(8), samples.argb8888()).convert_pixel(0x80) == 0xff80_8080
+  expect Plan.new(samples.ga44(), samples.argb8888()).convert_pixel(0x5a) == 0x55aa_aaaa
+
+  plan = Plan.new(samples.gray(8), samples.rgb565())
+  expect plan.convert_pixel(0x80) == 0x8410
+  expect plan.convert_pixel(0x07) == 0x0841
+  expect plan.convert_pixel(0xff) == 0xffff
+}
+
+test "opacity comes through whole where it travels with rounded colors" (pixel: u64) {
+  (from, to) = samples.opacity_in_two_forks()
+  expect Plan.new(from, to).convert_pixel(pixel) == model.converted(pixel, from, to)
+}
+
+test "any gray pixel agrees with the plain version, in gray and in color" (seed: Int, pixel: u64) {
   var rng = random.new(seed)
   for _ in 0..20 {
-    (from, to) = (samples.any_gray(edit rng), samples.any_gray(edit rng))
-    expect Plan.new(from, to).convert_pixel(pixel) == model.converted(pixel, from, to)
+    from = samples.any_gray(edit rng)
+    for to in [samples.any_gray(edit rng), samples.any_layout(edit rng)] {
+      expect Plan.new(from, to).convert_pixel(pixel) == model.converted(pixel, from, to)
+    }
   }
 }

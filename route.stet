@@ -34,8 +34,11 @@ fn Field.part(self, skipped: Distance, count: Width) -> u64 {
   bits.span(max(@high - skipped - count, @low), @high - skipped)
 }
 
-// A channel that both layouts have.
+// A channel of the target, and the channel of the source that fills it.
 pub data Trip { from: Field, to: Field }
+
+// How far the channel's top bit moves to the left.
+pub fn Trip.distance(self) -> Int { @to.high - @from.high }
 
 // How far bit k is below the top of the target.
 pub spec fn Trip.depth(self, k: Int) -> Int { @to.high - 1 - k }

@@ -6,8 +6,13 @@ import ./layout { Channel, Layout, PixelSize }
 // Whether `out` is what `pixel` should become. Just one value is (proofs/channels.stet).
 pub spec fn is_converted(pixel: u64, out: u64, from: Layout, to: Layout) -> Bool {
   (every channel: Channel {
-    is_channel_converted(pixel, out, from.mask(channel), to.mask(channel), channel)
+    is_channel_converted(pixel, out, source_of(from, channel), to.mask(channel), channel)
   }) and out & ~used_bits(to) == 0
+}
+
+// A color comes from the gray, if there is one.
+pub spec fn source_of(from: Layout, channel: Channel) -> u64 {
+  from.mask(if channel is :red | :green | :blue and from.gray != 0 { :gray } else { channel })
 }
 
 pub spec fn is_channel_converted(

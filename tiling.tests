@@ -303,3 +303,28 @@ test "the parallel calls accept enormous sizes that take few bytes or none" {
   expect plan.convert_rows_in_parallel([u8(0); 8], edit bytes, rows) succeeds
   expect plan.convert_in_place_in_parallel(edit bytes, rows) succeeds
 }
+
+test "gray grows to color in place, on one core or several, unless it won't fit" {
+  plan = Plan.new(samples.gray(8), samples.rgb565())
+  rows = Rows { width: 2, height: 2, source_stride: 3, target_stride: 5 }
+  before: List<u8> = [0x00, 0x80, 0xee, 0xff, 0x07, 0xee, 0xee, 0xee, 0xee, 0xee]
+  var one = copy before, several = copy before
+  expect plan.convert_in_place(edit one[..8], rows) fails :buffer_too_short(:target)
+  expect plan.convert_in_place_in_parallel(edit several[..8], rows) fails :buffer_too_short(:target)
+  expect one == before and several == before
+
+  plan.convert_in_place(edit one, rows)
+  plan.convert_in_place_in_parallel(edit several, rows)
+  expect one == [0x00, 0x00, 0x10, 0x84, 0x07, 0xff, 0xff, 0x41, 0x08, 0xee]
+  expect several == one
+}
+
+test "any picture from gray agrees with the plain version, apart and in place" (seed: Int) {
+  var rng = random.new(seed)
+  from = samples.any_gray(edit rng)
+  to = if rng.below(4) == 0 { samples.any_gray(edit rng) } else { samples.any_layout(edit rng) }
+  plan = Plan.new(from, to)
+  rows = any_rows(edit rng, plan)
+  expect_converted(edit rng, plan, rows)
+  expect_converted_in_place(edit rng, plan, rows)
+}

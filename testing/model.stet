@@ -29,10 +29,15 @@ test replicated {
   0b10, 2, 7    => 0b10_10_10_1
 }
 
+// Each color that the target has gets the source's gray, if there is one.
+pub fn source_mask(from: Layout, channel: Channel) -> u64 {
+  if from.gray != 0 and channel is :red | :green | :blue { from.gray } else { from.mask(channel) }
+}
+
 pub fn converted(pixel: u64, from: Layout, to: Layout) -> u64 {
   var out = u64(0)
   for channel in Channel.all {
-    (source, target) = (from.mask(channel), to.mask(channel))
+    (source, target) = (source_mask(from, channel), to.mask(channel))
     if target == 0 { continue }
     if source == 0 {
       if channel == :alpha { out |= target }

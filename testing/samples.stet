@@ -81,6 +81,11 @@ pub fn any_gray(edit rng: Rng) -> Layout {
   gray_of_size(edit rng, size)
 }
 
+// Opacity goes from 5 bits to 10 here. Its first copy travels with red, and its second with green.
+pub fn opacity_in_two_forks() -> (Layout, Layout) {
+  (Layout.new_gray(0xff, 0x1f_0000), Layout.new(0xf800, 0x07e0, 0x001f, 0x1ff8_0000))
+}
+
 // The channel widths and pixel sizes that graphics programs usually have.
 pub const usual_formats: List<([Int; 4], Int)> = [
   ([5, 6, 5, 0], 2),
