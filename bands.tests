@@ -1,9 +1,9 @@
-import random
+import random { Rng }
 
 import ./testing/model
 import ./planner
 import ./testing/samples
-import ./repack { Rows }
+import ./repack { Layout, Rows }
 
 // Returns how many rows each band gets, for a picture of 32-bit pixels.
 fn band_heights(width: Size, height: Size, least_size: Int = least_band_size) -> List<Int> {
@@ -30,6 +30,17 @@ test "a large picture is cut into even bands, and a small one isn't cut" {
 test "bands of any height agree with the plain version, apart and in place" (seed: Int) {
   var rng = random.new(seed)
   (from, to) = (samples.any_layout(edit rng), samples.any_layout(edit rng))
+  expect_bands_agree(edit rng, from, to)
+}
+
+test "so do bands to and from gray" (seed: Int) {
+  var rng = random.new(seed)
+  (color, gray) = (samples.any_layout(edit rng), samples.any_gray(edit rng))
+  expect_bands_agree(edit rng, color, gray)
+  expect_bands_agree(edit rng, gray, color)
+}
+
+fn expect_bands_agree(edit rng: Rng, from: Layout, to: Layout) {
   (width, height) = (rng.below(40), rng.below(50))
   var source_stride = width * from.size + rng.below(3) * rng.below(4 * width + 1)
   var target_stride = width * to.size + rng.below(3) * rng.below(4 * width + 1)

@@ -130,7 +130,7 @@ simd fn convert_looped(program: Program, source: [u8], edit target: [u8], pictur
     source,
     edit target,
     picture,
-    words => run_looped(program, words),
+    words => run_program(program, words),
   )
 }
 
@@ -211,7 +211,7 @@ simd fn convert_within_looped(program: Program, edit bytes: [u8], run: Run) {
     proof_only(program),
     edit bytes,
     run,
-    words => run_looped(program, words),
+    words => run_program(program, words),
   )
 }
 
@@ -442,10 +442,22 @@ inline fn shuffle_bytes(shuffle: Shuffle, edit words: Vector) {
   }
 }
 
-// Does the same to every word of a block. Each step is read once for the whole block.
-inline fn run_looped(program: Program, block: Block) -> Block {
+// Does the same to every word of a block.
+inline fn run_program(program: Program, block: Block) -> Block {
   claim if program.is_regular() {
     every_word((v, k) => result[v][k] == program.output(block[v][k]))
+  }
+
+  weighing = program.weighing else return run_looped(program, block)
+  var out = run_looped(program, block)
+  each_word(edit out, (v, k, word) => word | weighing.apply(block[v][k]))
+  out
+}
+
+// Runs all but the weighing. Each step is read once for the whole block.
+inline fn run_looped(program: Program, block: Block) -> Block {
+  claim if program.is_regular() {
+    every_word((v, k) => result[v][k] == program.without_gray(block[v][k]))
   }
 
   var words = block

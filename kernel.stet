@@ -113,6 +113,7 @@ fn unroll(program: Program) -> Unrolled? {
   proved require program.is_regular()
   claim if result is some(steps) { steps.runs(program) }
 
+  if not program.forks.is_empty() or program.weighing is not none { return none }
   for form in Form.all {
     if form.fit(program) is some(unrolled) { return unrolled }
   }
@@ -126,7 +127,7 @@ fn Form.fit(self, program: Program) -> Unrolled? {
   claim if result is some(steps) { steps.runs(program) }
 
   if @from != program.source_size or @to != program.target_size { return none }
-  if @roundings < program.roundings.size or not program.forks.is_empty() { return none }
+  if @roundings < program.roundings.size { return none }
 
   var unrolled = Unrolled {
     form: self,

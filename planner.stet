@@ -4,7 +4,10 @@ part proofs/groups, proofs/roundings, proofs/pixels, proofs/regular, proofs/fewe
 
 import ./bits { Distance, Width, bits_at }
 import ./layout { Channel, Layout, PixelSize }
-import ./program { Fork, Group, Program, Slot, in_slot, starts_slot }
+import ./program {
+  Fork, Group, Program, Slot, fits_slot, in_every_slot, in_slot, is_in_every_slot, place_in_slot,
+  starts_slot,
+}
 import ./proofs/channels
 import ./proofs/lanes { Lanes }
 import ./proofs/shifts
@@ -13,6 +16,7 @@ import ./rounding { Rounding }
 import ./route { Field, Step, Trip, fills }
 import ./rules { is_channel_converted, is_converted, value_in, width_of }
 import ./search { Choice }
+import ./weighing { Weighing }
 
 // The mask that a channel of the target is filled from. Gray fills each color.
 fn source_for(channel: Channel, from: Layout) -> u64 {
@@ -55,7 +59,10 @@ pub fn program_for(from: Layout, to: Layout) -> Program {
   trips = trips_between(from, to)
   counts = search.cheapest(trips)
   var (moves, repeats) = merged(trips, counts)
-  slot = slot_for(max(from.size, to.size))
+
+  // A weighted sum takes 32 bits, however small its pixel is.
+  is_weighed = weighing.is_needed(from, to)
+  slot = slot_for(max(max(from.size, to.size), if is_weighed { 4 } else { 1 }))
   forks = take_forks(edit moves, trips, slot)
   proof fields_lie_apart(to)
   planned = Program {
@@ -69,6 +76,11 @@ pub fn program_for(from: Layout, to: Layout) -> Program {
     rights: groups_of(moves, :right, slot),
     forks,
     repeats: groups_of(repeats, :right, slot),
+    weighing: if is_weighed and Field.of(to.gray) is some(gray) {
+      Weighing.new(from, gray, slot)
+    } else {
+      none
+    },
   }
 
   spec choice = Choice { trips, counts }
@@ -85,20 +97,6 @@ table slot_for(size: PixelSize) -> Slot {
   2     => 2
   3..=4 => 4
   else  => 8
-}
-
-// Multiplying one pixel's mask by the lowest bit of every slot copies it to all of them.
-fn in_every_slot(mask: u64, slot: Slot) -> u64 {
-  proved require fits_slot(mask, slot)
-  claim is_in_every_slot(result, mask, slot)
-
-  proof multiplying_copies(mask, slot)
-  match slot {
-    1 => mask * 0x0101_0101_0101_0101
-    2 => mask * 0x0001_0001_0001_0001
-    4 => mask * 0x0000_0001_0000_0001
-    else => mask
-  }
 }
 
 // For each distance from -63 to 63, the bits that the steps of that distance fill.

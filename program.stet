@@ -5,9 +5,13 @@
 
 must not panic
 
+part proofs/slots
+
 import ./bits { Distance, bits_at }
 import ./layout { PixelSize }
+import ./proofs/words
 import ./rounding { Rounding }
+import ./weighing { Weighing }
 
 // All the bits that move the same distance. The mask says where they land.
 pub data Group { distance: Distance, mask: u64 }
@@ -41,6 +45,20 @@ pub spec fn starts_slot(k: Int, slot: Slot) -> Bool {
   0 <= k < 64 and k % (8 * slot) == 0
 }
 
+// Multiplying one pixel's mask by the lowest bit of every slot copies it to all of them.
+pub fn in_every_slot(mask: u64, slot: Slot) -> u64 {
+  proved require fits_slot(mask, slot)
+  claim is_in_every_slot(result, mask, slot)
+
+  proof multiplying_copies(mask, slot)
+  match slot {
+    1 => mask * 0x0101_0101_0101_0101
+    2 => mask * 0x0001_0001_0001_0001
+    4 => mask * 0x0000_0001_0000_0001
+    else => mask
+  }
+}
+
 pub data Program {
   source_size: PixelSize,
   target_size: PixelSize,
@@ -57,7 +75,12 @@ pub data Program {
   forks: List<Fork>,
   // These shift the output itself to the right, to fill a wide channel with copies of its top.
   repeats: List<Group>,
-} where source_size <= slot and target_size <= slot and slot < 2 * max(source_size, target_size)
+  // From color to gray, this makes the gray from the source, and the rest see only to opacity.
+  weighing: Weighing?,
+}
+  where source_size <= slot
+    and target_size <= slot
+    and (slot < 2 * max(source_size, target_size) or weighing is not none)
 
 pub fn Program.group_count(self) -> Int {
   Int(@stay != 0) + @lefts.size + @rights.size + @forks.size + @repeats.size
@@ -73,7 +96,11 @@ pub fn Program.run(self, source: u64) -> u64 {
     word = rounding.apply(word)
   }
 
-  @fill | @move(word)
+  @fill | @move(word) | @gray(source)
+}
+
+fn Program.gray(self, source: u64) -> u64 {
+  if @weighing is some(step) { step.apply(source) } else { 0 }
 }
 
 // Runs only the shift groups.
@@ -113,6 +140,10 @@ pub fn Program.move(self, word: u64) -> u64 {
 pub spec fn Program.output(self, source: u64) -> u64 {
   opaque
 
+  @without_gray(source) | @gray(source)
+}
+
+pub spec fn Program.without_gray(self, source: u64) -> u64 {
   @fill | @after_groups(after_roundings(@roundings, @roundings.size, source))
 }
 

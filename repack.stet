@@ -2,6 +2,7 @@
 //
 // A channel is widened by repeating its bits, and narrowed to the nearest value. If the source has
 // no opacity, the target is fully opaque. A color that the source lacks is 0, as are spare bits.
+// Gray goes to each color, and colors go to gray by the weights of JPEG.
 
 pub module
 
@@ -44,14 +45,14 @@ pub fn Plan.new(from: Layout, to: Layout) -> Plan {
 }
 
 // How many groups of bits the plan moves, each by one shift and one mask. Bits that stay where they
-// are count as a group too.
+// are count as a group too. From color to gray, only opacity moves in groups.
 pub fn Plan.shift_groups(self) -> Int {
   claim planner.is_fewest(result, @from, @to)
 
   @kernel.program.group_count()
 }
 
-// How many pixels the plan converts in each 64-bit word.
+// How many pixels the plan converts in each 64-bit word. From color to gray, that's at most two.
 pub fn Plan.pixels_per_word(self) -> Int { 8 / @kernel.program.slot }
 
 // Bits of `pixel` that are in none of the source's masks are ignored.

@@ -328,3 +328,21 @@ test "any picture from gray agrees with the plain version, apart and in place" (
   expect_converted(edit rng, plan, rows)
   expect_converted_in_place(edit rng, plan, rows)
 }
+
+test "color shrinks to gray in place, on one core or several" {
+  plan = Plan.new(samples.rgb565(), samples.gray(8))
+  rows = Rows { width: 2, height: 2, source_stride: 5, target_stride: 3 }
+  var one: List<u8> = [0x00, 0xf8, 0xe0, 0x07, 0xee, 0x1f, 0x00, 0xff, 0xff], several = copy one
+  plan.convert_in_place(edit one, rows)
+  plan.convert_in_place_in_parallel(edit several, rows)
+  expect one == [0x4c, 0x96, 0xe0, 0x1d, 0xff, 0x1f, 0x00, 0xff, 0xff]
+  expect several == one
+}
+
+test "any picture to gray agrees with the plain version, apart and in place" (seed: Int) {
+  var rng = random.new(seed)
+  plan = Plan.new(samples.any_layout(edit rng), samples.any_gray(edit rng))
+  rows = any_rows(edit rng, plan)
+  expect_converted(edit rng, plan, rows)
+  expect_converted_in_place(edit rng, plan, rows)
+}

@@ -34,6 +34,28 @@ pub fn source_mask(from: Layout, channel: Channel) -> u64 {
   if from.gray != 0 and channel is :red | :green | :blue { from.gray } else { from.mask(channel) }
 }
 
+pub fn value_of(pixel: u64, mask: u64) -> u64 {
+  if mask == 0 { 0 } else { (pixel & mask) >> mask.trailing_zeros() }
+}
+
+fn rescaled(value: u64, from: Int, to: Int) -> u64 {
+  if to < from { nearest(value, from, to) } else { replicated(value, from, to) }
+}
+
+// Returns the gray of `width` bits that a pixel's colors make.
+fn weighed(pixel: u64, from: Layout, width: Int) -> u64 {
+  colors = [(from.red, 19_595), (from.green, 38_470), (from.blue, 7471)]
+  var working_width = width, sum = i128(0)
+  for (mask, _) in colors { working_width = max(working_width, mask.count_ones()) }
+  for (mask, weight) in colors {
+    if mask == 0 { continue }
+    sum += i128(weight) * i128(replicated(value_of(pixel, mask), mask.count_ones(), working_width))
+  }
+
+  gray = sum / 65_536 + if 2 * (sum % 65_536) >= 65_536 { 1 } else { 0 }
+  rescaled(u64(gray), working_width, width)
+}
+
 pub fn converted(pixel: u64, from: Layout, to: Layout) -> u64 {
   var out = u64(0)
   for channel in Channel.all {
@@ -41,12 +63,14 @@ pub fn converted(pixel: u64, from: Layout, to: Layout) -> u64 {
     if target == 0 { continue }
     if source == 0 {
       if channel == :alpha { out |= target }
+      if channel == :gray {
+        out |= weighed(pixel, from, target.count_ones()) << target.trailing_zeros()
+      }
+
       continue
     }
 
-    value = (pixel & source) >> source.trailing_zeros()
-    (had, has) = (source.count_ones(), target.count_ones())
-    scaled = if has < had { nearest(value, had, has) } else { replicated(value, had, has) }
+    scaled = rescaled(value_of(pixel, source), source.count_ones(), target.count_ones())
     out |= scaled << target.trailing_zeros()
   }
 
