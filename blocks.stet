@@ -20,8 +20,9 @@ import ./proofs/runs { converted_byte, starts_converted }
 import ./proofs/shifts
 import ./proofs/words as word_facts
 import ./rules { pixel_at }
+import ./weighing { Weighing, half, weight_bits }
 
-// The larger blocks are four vectors of 64 bytes. With AVX2 some of that spills to the stack, but
+// The largest blocks are four vectors of 64 bytes. With AVX2 some of that spills to the stack, but
 // it's as fast as a smaller block.
 const vector_size = 64
 const lanes = vector_size / 8
@@ -37,18 +38,38 @@ const long_row_size = 8192
 
 type VectorCount = Int where 1 <= it <= most_vectors
 type Vector = [u64; lanes]
+type Halves = [u32; 2 * lanes]
 type Block = [Vector; most_vectors]
+
+// The loop over a program's steps comes in three kinds, since just looking for gray's steps would
+// slow the programs that have none. Forks take long enough to need no large block, most of which a
+// sprite would waste.
+table Loop | vectors: VectorCount {
+  plain    | 4
+  forked   | 2
+  weighed  | 4
+}
+
+fn Loop.of(program: Program) -> Loop {
+  if program.weighing is not none {
+    :weighed
+  } else if program.forks.is_empty() {
+    :plain
+  } else {
+    :forked
+  }
+}
 
 // The bytes in each side's pixels and in a slot, and the vectors in a block.
 data Sizes { from: PixelSize, to: PixelSize, slot: Slot, vectors: VectorCount }
   where from <= slot and to <= slot
 
-inline fn Sizes.looped(program: Program) -> Sizes {
+inline fn Sizes.looped(program: Program, kind: Loop) -> Sizes {
   Sizes {
     from: program.source_size,
     to: program.target_size,
     slot: program.slot,
-    vectors: most_vectors,
+    vectors: kind.vectors,
   }
 }
 
@@ -68,7 +89,8 @@ spec fn Sizes.are_of(self, program: Program) -> Bool {
 pub fn pixel_count(kernel: Kernel) -> Size {
   claim result >= 8 and result * kernel.program.slot <= largest_block
 
-  (if kernel.unrolled is none { largest_block } else { vector_size }) / kernel.program.slot
+  vectors = if kernel.unrolled is none { Loop.of(kernel.program).vectors } else { 1 }
+  vectors * vector_size / kernel.program.slot
 }
 
 spec fn can_walk(
@@ -120,18 +142,21 @@ simd fn convert_unrolled(
 }
 
 simd fn convert_looped(program: Program, source: [u8], edit target: [u8], picture: Picture) {
-  proved require can_walk(picture, program, Sizes.looped(program), source, target)
+  proved require can_walk(picture, program, Sizes.looped(program, Loop.of(program)), source, target)
   proved require program.is_regular()
   claim picture.is_converted(program, source, old target, target)
 
-  walk_rows(
-    Sizes.looped(program),
-    proof_only(program),
-    source,
-    edit target,
-    picture,
-    words => run_program(program, words),
-  )
+  meaning: ProofOnly<Program> = proof_only(program)
+  with_literal_loop(Loop.of(program), kind => {
+    walk_rows(
+      Sizes.looped(program, kind),
+      meaning,
+      source,
+      edit target,
+      picture,
+      words => run_program(program, kind, words),
+    )
+  })
 }
 
 // Where a row of whole blocks starts in a buffer, before and after it's converted.
@@ -202,17 +227,20 @@ simd fn convert_within_unrolled(
 }
 
 simd fn convert_within_looped(program: Program, edit bytes: [u8], run: Run) {
-  spec per_block = Sizes.looped(program).per_block()
+  spec per_block = Sizes.looped(program, Loop.of(program)).per_block()
   proved require run.fits(program, per_block, bytes), program.is_regular()
   claim run.is_converted(program, old bytes, bytes, 0, run.block_count * per_block)
 
-  walk_within(
-    Sizes.looped(program),
-    proof_only(program),
-    edit bytes,
-    run,
-    words => run_program(program, words),
-  )
+  meaning: ProofOnly<Program> = proof_only(program)
+  with_literal_loop(Loop.of(program), kind => {
+    walk_within(
+      Sizes.looped(program, kind),
+      meaning,
+      edit bytes,
+      run,
+      words => run_program(program, kind, words),
+    )
+  })
 }
 
 // Each arm gets its own copy of `work`, in which the form's columns are constants.
@@ -231,6 +259,14 @@ inline fn with_literal(form: Form, work: fn(Form)) {
     :mixed_4_0 => work(:mixed_4_0)
     :mixed_4_1 => work(:mixed_4_1)
     :mixed_4_2 => work(:mixed_4_2)
+  }
+}
+
+inline fn with_literal_loop(kind: Loop, work: fn(Loop)) {
+  match kind {
+    :plain => work(:plain)
+    :forked => work(:forked)
+    :weighed => work(:weighed)
   }
 }
 
@@ -443,20 +479,86 @@ inline fn shuffle_bytes(shuffle: Shuffle, edit words: Vector) {
 }
 
 // Does the same to every word of a block.
-inline fn run_program(program: Program, block: Block) -> Block {
-  claim if program.is_regular() {
+inline fn run_program(program: Program, kind: Loop, block: Block) -> Block {
+  claim if program.is_regular() and kind == Loop.of(program) {
     every_word((v, k) => result[v][k] == program.output(block[v][k]))
   }
 
-  weighing = program.weighing else return run_looped(program, block)
-  var out = run_looped(program, block)
-  each_word(edit out, (v, k, word) => word | weighing.apply(block[v][k]))
+  var out = run_looped(program, kind, block)
+  if kind == :weighed and program.weighing is some(step) {
+    grays = run_weighing(step, block)
+    each_word(edit out, (v, k, word) => word | grays[v][k])
+  }
+
   out
 }
 
+// Does what `Weighing.apply` does, to every word of a block.
+inline fn run_weighing(step: Weighing, block: Block) -> Block {
+  var grays = block
+  if step.working_width > 16 {
+    each_word(edit grays, (_, _, word) => step.weigh_slots(word))
+  } else if step.slot == 8 {
+    grays = weigh_words(step, block)
+  } else {
+    grays = weigh_halves(step, block)
+  }
+
+  if step.rounding is some(rounding) { each_word(edit grays, (_, _, word) => rounding.apply(word)) }
+  each_word(edit grays, (_, _, word) => step.group.rotate_left(word))
+  grays
+}
+
+// Up to a working width of 16 bits, a sum fits in 32, and vectors can multiply those.
+inline fn weigh_words(step: Weighing, block: Block) -> Block {
+  var sums: Block = [[half; lanes]; most_vectors]
+  for term in step.terms {
+    factor = u64(u32.wrap(term.factor))
+    each_word(edit sums, (v, k, sum) => sum +% u64(u32.wrap(term.value(block[v][k]))) * factor)
+  }
+
+  each_word(edit sums, (_, _, sum) => sum >> weight_bits)
+  sums
+}
+
+// The same, where each half of a word is a pixel.
+inline fn weigh_halves(step: Weighing, block: Block) -> Block {
+  var pixels = [[u32(0); 2 * lanes]; most_vectors], sums = [[u32(half); 2 * lanes]; most_vectors]
+  for v in 0..most_vectors { pixels[v] = halves_of(block[v]) }
+  for term in step.terms {
+    (low, mask, factor) = (term.low & 31, u32.wrap(term.mask), u32.wrap(term.factor))
+    for v in 0..most_vectors {
+      for i in 0..2 * lanes { sums[v][i] +%= ((pixels[v][i] >> low) & mask) *% factor }
+    }
+  }
+
+  var grays = block
+  for v in 0..most_vectors {
+    for i in 0..2 * lanes { sums[v][i] >>= weight_bits }
+    grays[v] = words_of(sums[v])
+  }
+
+  grays
+}
+
+// These two compile to nothing.
+inline fn halves_of(words: Vector) -> Halves {
+  var bytes = [u8(0); vector_size], halves: Halves = [0; 2 * lanes]
+  for k in 0..lanes { bytes.store_le64(8 * k, words[k]) }
+  for i in 0..2 * lanes { halves[i] = bytes.load_le32(4 * i) }
+  halves
+}
+
+inline fn words_of(halves: Halves) -> Vector {
+  var bytes = [u8(0); vector_size], words: Vector = [0; lanes]
+  for i in 0..2 * lanes { bytes.store_le32(4 * i, halves[i]) }
+  for k in 0..lanes { words[k] = bytes.load_le64(8 * k) }
+  words
+}
+
 // Runs all but the weighing. Each step is read once for the whole block.
-inline fn run_looped(program: Program, block: Block) -> Block {
-  claim if program.is_regular() {
+inline fn run_looped(program: Program, kind: Loop, block: Block) -> Block {
+  claim if program.is_regular() and kind == Loop.of(program) {
     every_word((v, k) => result[v][k] == program.without_gray(block[v][k]))
   }
 
@@ -490,12 +592,14 @@ inline fn run_looped(program: Program, block: Block) -> Block {
   }
 
   spec with_rights = out
-  for i, fork in program.forks {
-    invariant every_word(
-      (v, k) => out[v][k] == after_forks(program.forks, i, words[v][k], with_rights[v][k])
-    )
+  if kind != :plain {
+    for i, fork in program.forks {
+      invariant every_word(
+        (v, k) => out[v][k] == after_forks(program.forks, i, words[v][k], with_rights[v][k])
+      )
 
-    each_word(edit out, (v, k, word) => word | fork.move(words[v][k]))
+      each_word(edit out, (v, k, word) => word | fork.move(words[v][k]))
+    }
   }
 
   spec moved = out

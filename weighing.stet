@@ -2,6 +2,9 @@
 //
 // Red, green and blue are widened to a working width, and weighed there as JPEG does. That gray is
 // then rounded and moved like any other channel. Opacity is left to the program's own groups.
+//
+// A widened color is some whole copies of its bits, and below them perhaps the top of one more. The
+// whole copies are a multiple of the color, so one multiplication both makes them and weighs them.
 
 must not panic
 
@@ -15,42 +18,43 @@ import ./route { Field }
 const red_weight = 19_595
 const green_weight = 38_470
 const blue_weight = 7471
-const weight_bits = 16
-const half = 1 << (weight_bits - 1)
+pub const weight_bits = 16
+pub const half = 1 << (weight_bits - 1)
 
-// One of the source's colors, and how it's widened. Multiplying it by `copier` makes all the copies
-// that fit whole, and below them goes one more, less its lowest `cut` bits.
-data Color { low: Distance = 0, full: u64 = 0, copier: u64 = 0, cut: Width = 1 }
+// Some of a pixel's bits, and what they're multiplied by in the weighted sum.
+pub data Term { low: Distance, mask: u64, factor: i128 }
 
-fn Color.new(mask: u64, working_width: Width) -> Color {
-  field = Field.of(mask) else return Color {}
-  width = field.width()
+pub inline fn Term.value(self, pixel: u64) -> u64 { (pixel >> @low) & @mask }
+
+fn Term.new(field: Field, factor: i128) -> Term {
+  Term { low: field.low, mask: bits.span(0, field.width()), factor }
+}
+
+fn terms_of(color: u64, weight: Int, working_width: Width) -> List<Term> {
+  field = Field.of(color) else return []
   var copier = u64(0), left: Int = working_width
-  while left >= width {
+  while left >= field.width() {
     decreases left
 
-    left -= width
+    left -= field.width()
     copier |= u64(1) << left
   }
 
-  Color { low: field.low, full: bits.span(0, width), copier, cut: width - left }
-}
+  var terms: List<Term> = [Term.new(field, i128(copier) * weight)]
+  if left > 0 {
+    terms.push(Term.new(Field { ..field, low: field.high - left }, weight))
+  }
 
-// The last shift takes two steps, since it can be by all 64 bits.
-fn Color.widened(self, pixel: u64) -> u64 {
-  value = (pixel >> @low) & @full
-  (value *% @copier) +% (value >> 1 >> (@cut - 1))
+  terms
 }
 
 pub type Weighing {
-  red: Color,
-  green: Color,
-  blue: Color,
-  working_width: Width,
-  slot: Slot where it >= 4,
-  // These take the gray from the bottom of its slot to the target.
-  rounding: Rounding?,
-  group: Group,
+  pub readonly terms: List<Term>,
+  pub readonly working_width: Width,
+  pub readonly slot: Slot where it >= 4,
+  // These take the gray from the bottom of its slot to the target. The group is rotated.
+  pub readonly rounding: Rounding?,
+  pub readonly group: Group,
 }
 
 pub fn is_needed(from: Layout, to: Layout) -> Bool {
@@ -62,9 +66,9 @@ pub fn Weighing.new(from: Layout, gray: Field, slot: Slot) -> Weighing {
 
   width = max(max(width_of(from.red), width_of(from.green)), max(width_of(from.blue), gray.width()))
   Weighing {
-    red: Color.new(from.red, width),
-    green: Color.new(from.green, width),
-    blue: Color.new(from.blue, width),
+    terms: terms_of(from.red, red_weight, width)
+      + terms_of(from.green, green_weight, width)
+      + terms_of(from.blue, blue_weight, width),
     working_width: width,
     slot,
     rounding: if rounding.is_needed(width, gray.width()) {
@@ -83,20 +87,18 @@ pub fn Weighing.new(from: Layout, gray: Field, slot: Slot) -> Weighing {
 fn width_of(mask: u64) -> Width { Field.of(mask)?.width() else 1 }
 
 // Returns the target's gray for each slot of the word, and no other bits.
-pub fn Weighing.apply(self, word: u64) -> u64 { @place(@weigh_slots(word)) }
+pub fn Weighing.apply(self, word: u64) -> u64 {
+  grays = @weigh_slots(word)
+  @group.rotate_left(if @rounding is some(step) { step.apply(grays) } else { grays })
+}
 
-fn Weighing.weigh_slots(self, word: u64) -> u64 {
+// Leaves each slot's gray at its bottom, at the working width.
+pub fn Weighing.weigh_slots(self, word: u64) -> u64 {
   if @slot == 8 { @weigh(word) } else { @weigh(word) | (@weigh(word >> 32) <<% 32) }
 }
 
-// Returns the gray of one pixel, at the working width.
 fn Weighing.weigh(self, pixel: u64) -> u64 {
-  sum = red_weight * i128(@red.widened(pixel))
-    + green_weight * i128(@green.widened(pixel))
-    + blue_weight * i128(@blue.widened(pixel))
-  u64((sum + half) >> weight_bits)
-}
-
-inline fn Weighing.place(self, grays: u64) -> u64 {
-  @group.rotate_left(if @rounding is some(step) { step.apply(grays) } else { grays })
+  var sum = i128(half)
+  for term in @terms { sum += i128(term.value(pixel)) * term.factor }
+  u64(sum >> weight_bits)
 }

@@ -1,7 +1,8 @@
 // What the package has to outrun: unpacking, scaling and repacking each channel separately.
 //
 // There are two rivals. Both work out their constants once, and never divide. They handle only what
-// the benchmark needs, which is pixels of 1 to 4 bytes and channels of up to 10 bits.
+// the benchmark needs, which is pixels of 1 to 4 bytes, colors of up to 10 bits and grays of
+// up to 16.
 
 import repack { Channel, Layout }
 
@@ -28,7 +29,11 @@ fn scaler_for(source: u64, target: u64) -> Scaler {
   } else {
     down = 32 - has
     factor = ((((1 << has) - 1) << down) + full / 2) / full
-    Scaler { ..placed, factor: u32(factor), bias: u32(1) << (down - 1), down }
+
+    // The factor's error grows with the value, so the bias takes off half of the most that it can
+    // be.
+    bias = (1 << (down - 1)) - (factor * full - (((1 << has) - 1) << down)) / 2
+    Scaler { ..placed, factor: u32(factor), bias: u32(bias), down }
   }
 }
 
@@ -36,41 +41,87 @@ inline fn Scaler.apply(self, pixel: u32) -> u32 {
   ((((pixel >> @from) & @mask) *% @factor +% @bias) >> @down) <<% @to
 }
 
-pub type ByChannel { from_size: Size, to_size: Size, scalers: [Scaler; 4], fill: u32 }
+// Between colors, the benchmark has only targets of 2 or 4 bytes.
+type Job = color | from_gray | weighing
+
+// From color to gray, the colors are scaled to the working width, and `gray` scales their sum.
+pub type ByChannel {
+  job: Job,
+  from_size: Size,
+  to_size: Size,
+  scalers: [Scaler; 4],
+  gray: Scaler,
+  fill: u32,
+}
 
 pub fn ByChannel.new(from: Layout, to: Layout) -> ByChannel {
+  job: Job = if from.is_gray() { :from_gray } else if to.is_gray() { :weighing } else { :color }
+  width = [from.red, from.green, from.blue, to.gray].map(mask => mask.count_ones()).max() else 0
+  working = (u64(1) << width) - 1
   var scalers = [Scaler {}; 4]
-  for i, channel in [Channel.red, :green, :blue, :alpha] {
-    scalers[i] = scaler_for(from.mask(channel), to.mask(channel))
+  for i, channel in [Channel.red, :green, :blue] {
+    source = if from.is_gray() { from.gray } else { from.mask(channel) }
+    scalers[i] = scaler_for(source, if job == :weighing { working } else { to.mask(channel) })
   }
 
+  if from.is_gray() and to.is_gray() { scalers[0] = scaler_for(from.gray, to.gray) }
+  scalers[3] = scaler_for(from.alpha, to.alpha)
+  gray = scaler_for(working, to.gray)
+
   fill = if from.alpha == 0 { u32(to.alpha) } else { 0 }
-  ByChannel { from_size: from.size, to_size: to.size, scalers, fill }
+  ByChannel { job, from_size: from.size, to_size: to.size, scalers, gray, fill }
 }
 
 // The usual way, with one loop for every pair of layouts. It goes a pixel at a time.
 pub fn ByChannel.convert(self, source: [u8], edit target: [u8]) {
-  @each_pixel(source, @from_size, edit target, @to_size)
+  @each_pixel(source, @from_size, edit target, @to_size, :color)
+}
+
+// Gray has loops of its own, so that the one above is no slower for it.
+pub fn ByChannel.convert_gray(self, source: [u8], edit target: [u8]) {
+  if @job == :weighing {
+    @each_pixel(source, @from_size, edit target, @to_size, :weighing)
+  } else {
+    @each_pixel(source, @from_size, edit target, @to_size, :from_gray)
+  }
 }
 
 // A much stiffer rival. It has a loop for each pair of sizes, which the compiler vectorizes.
 pub simd fn ByChannel.convert_with_vectors(self, source: [u8], edit target: [u8]) {
-  match (@from_size, @to_size) {
-    (1, 2) => @each_pixel(source, 1, edit target, 2)
-    (2, 2) => @each_pixel(source, 2, edit target, 2)
-    (2, 4) => @each_pixel(source, 2, edit target, 4)
-    (3, 4) => @each_pixel(source, 3, edit target, 4)
-    (4, 2) => @each_pixel(source, 4, edit target, 2)
-    (4, 4) => @each_pixel(source, 4, edit target, 4)
+  match (@job == :weighing, @from_size, @to_size) {
+    (false, 1, 2) => @each_pixel(source, 1, edit target, 2, :color)
+    (false, 2, 2) => @each_pixel(source, 2, edit target, 2, :color)
+    (false, 2, 4) => @each_pixel(source, 2, edit target, 4, :color)
+    (false, 3, 4) => @each_pixel(source, 3, edit target, 4, :color)
+    (false, 4, 2) => @each_pixel(source, 4, edit target, 2, :color)
+    (false, 4, 4) => @each_pixel(source, 4, edit target, 4, :color)
+    (false, 1, 3) => @each_pixel(source, 1, edit target, 3, :from_gray)
+    (false, 1, 4) => @each_pixel(source, 1, edit target, 4, :from_gray)
+    (false, 2, 1) => @each_pixel(source, 2, edit target, 1, :from_gray)
+    (false, 2, 3) => @each_pixel(source, 2, edit target, 3, :from_gray)
+    (true, 2, 1) => @each_pixel(source, 2, edit target, 1, :weighing)
+    (true, 2, 2) => @each_pixel(source, 2, edit target, 2, :weighing)
+    (true, 3, 1) => @each_pixel(source, 3, edit target, 1, :weighing)
+    (true, 3, 2) => @each_pixel(source, 3, edit target, 2, :weighing)
+    (true, 4, 1) => @each_pixel(source, 4, edit target, 1, :weighing)
+    (true, 4, 2) => @each_pixel(source, 4, edit target, 2, :weighing)
     else => panic("the benchmark has no such pair of sizes")
   }
 }
 
-inline fn ByChannel.each_pixel(self, source: [u8], from: Size, edit target: [u8], to: Size) {
+inline fn ByChannel.each_pixel(
+  self,
+  source: [u8],
+  from: Size,
+  edit target: [u8],
+  to: Size,
+  job: Job,
+) {
   count = source.size / from
   if target.size < count * to { panic("the target is too short") }
 
-  (red, green, blue, alpha, fill) = (@scalers[0], @scalers[1], @scalers[2], @scalers[3], @fill)
+  (red, green, blue, alpha) = (@scalers[0], @scalers[1], @scalers[2], @scalers[3])
+  (gray, fill) = (@gray, @fill)
   for i in 0..count {
     pixel = match from {
       1 => u32(source[i])
@@ -79,7 +130,22 @@ inline fn ByChannel.each_pixel(self, source: [u8], from: Size, edit target: [u8]
       else => source.load_le32(4 * i)
     }
 
-    out = red.apply(pixel) | green.apply(pixel) | blue.apply(pixel) | alpha.apply(pixel) | fill
-    if to == 2 { target.store_le16(2 * i, u16.wrap(out)) } else { target.store_le32(4 * i, out) }
+    (r, g, b) = (red.apply(pixel), green.apply(pixel), blue.apply(pixel))
+    shade = if job == :weighing {
+      gray.apply((19_595 *% r +% 38_470 *% g +% 7471 *% b +% 32_768) >> 16)
+    } else {
+      r | g | b
+    }
+
+    out = shade | alpha.apply(pixel) | fill
+    if to == 2 {
+      target.store_le16(2 * i, u16.wrap(out))
+    } else if to == 4 or job == :color {
+      target.store_le32(4 * i, out)
+    } else if to == 1 {
+      target[i] = u8.wrap(out)
+    } else {
+      for k in 0..3 { target[3 * i + k] = u8.wrap(out >> (8 * k)) }
+    }
   }
 }

@@ -21,6 +21,12 @@ fn worst_speedup(pair: Pair, side: Size) -> F64 {
   worst
 }
 
+fn is_fast(pair: Pair, side: Size) -> Bool {
+  speedup = worst_speedup(pair, side)
+  Console.print("{pair.name}, {side} x {side}: {speedup.to_fixed(1)} times as fast")
+  speedup >= least_speedup(side)
+}
+
 fn main() -> u8 {
   var status = u8(0)
   for pair in race.pairs() {
@@ -28,9 +34,14 @@ fn main() -> u8 {
       // Smaller pixels have no unrolled form, and at this size they only draw level.
       if side == 4 and max(pair.from.size, pair.to.size) < 4 { continue }
 
-      speedup = worst_speedup(pair, side)
-      Console.print("{pair.name}, {side} x {side}: {speedup.to_fixed(1)} times as fast")
-      if speedup < least_speedup(side) { status = 1 }
+      if not is_fast(pair, side) { status = 1 }
+    }
+  }
+
+  // The promise of speed starts at 8 x 8.
+  for pair in race.gray_pairs() {
+    for side in [8, 20, 256] {
+      if not is_fast(pair, side) { status = 1 }
     }
   }
 

@@ -8,7 +8,7 @@ fn main() {
     Console.print(
       "{"{width} x {height}, ns a pixel".pad_end(26)}  repack    by channel  with vectors"
     )
-    for pair in race.pairs() {
+    for pair in race.pairs() + race.gray_pairs() {
       times = race.race(pair, width, height, rounds)
       plain = against(times.by_channel, times.planned)
       vector = against(times.by_channel_with_vectors, times.planned)

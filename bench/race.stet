@@ -29,6 +29,28 @@ pub fn pairs() -> List<Pair> {
   ]
 }
 
+// 8-bit and 16-bit gray, to and from three layouts of color and each other.
+pub fn gray_pairs() -> List<Pair> {
+  (g8, g16) = (Layout.new_gray(0xff), Layout.new_gray(0xffff))
+  colors: List<(Text, Layout)> = [
+    ("RGB565", Layout.new(0xf800, 0x07e0, 0x001f)),
+    ("RGB888", Layout.new(0xff_0000, 0xff00, 0xff)),
+    ("ARGB8888", Layout.new(0xff_0000, 0xff00, 0xff, 0xff00_0000)),
+  ]
+
+  var found = List<Pair>()
+  for (gray_name, gray) in [("G8", g8), ("G16", g16)] {
+    for (color_name, color) in colors {
+      found.push(Pair { name: "{gray_name} to {color_name}", from: gray, to: color })
+      found.push(Pair { name: "{color_name} to {gray_name}", from: color, to: gray })
+    }
+  }
+
+  found.push(Pair { name: "G8 to G16", from: g8, to: g16 })
+  found.push(Pair { name: "G16 to G8", from: g16, to: g8 })
+  found
+}
+
 // Nanoseconds a pixel, in each one's best round.
 pub data Times { planned: F64, in_place: F64, by_channel: F64, by_channel_with_vectors: F64 }
 
@@ -55,6 +77,7 @@ pub fn race(pair: Pair, width: Size, height: Size, rounds: Int, padding: Size = 
     (height, width * pair.from.size)
   }
 
+  has_gray = pair.from.is_gray() or pair.to.is_gray()
   repeats = least_pixels_a_round.ceil_div(width * height)
   var best = [F64.infinity(); 4]
   for _ in 0..rounds {
@@ -62,7 +85,9 @@ pub fn race(pair: Pair, width: Size, height: Size, rounds: Int, padding: Size = 
     keep_best(edit best[1], repeats, () => plan.convert_in_place(edit buffer, rows))
     keep_best(edit best[2], repeats, () => {
       for y in 0..run_count {
-        rival.convert(source[y * source_stride..][..run_size], edit plain[y * target_stride..])
+        run = source[y * source_stride..][..run_size]
+        edit out = plain[y * target_stride..]
+        if has_gray { rival.convert_gray(run, edit out) } else { rival.convert(run, edit out) }
       }
     })
 
