@@ -346,3 +346,22 @@ test "any picture to gray agrees with the plain version, apart and in place" (se
   expect_converted(edit rng, plan, rows)
   expect_converted_in_place(edit rng, plan, rows)
 }
+
+// Sums are 32 bits up to a working width of 16, and white makes the largest of them.
+test "every pair of pixel sizes agrees with the plain version, to and from gray" {
+  var rng = random.new(1)
+  (color_size, width) = (each(1..=8), each(7, 16, 17))
+  for gray_size in 1..=8 {
+    color = samples.uneven_colors(edit rng, width, color_size)
+    gray = samples.gray_on_top(min(width, 8 * gray_size), gray_size)
+    for plan in [Plan.new(color, gray), Plan.new(gray, color)] {
+      rows = Rows { width: 131, height: 2, target_stride: 8 * 131 + 1 }
+      expect_converted(edit rng, plan, rows)
+      expect_converted_in_place(edit rng, plan, rows)
+    }
+
+    var white = [u8(0xff); 8]
+    Plan.new(color, gray).convert_in_place(edit white, Rows { width: 1, height: 1 })
+    expect white == [u8(0xff); 8]
+  }
+}

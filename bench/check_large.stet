@@ -1,12 +1,13 @@
 // Runs the real vector instructions and threads, which the other tests only emulate, on every pair
-// of pixel sizes, on every unrolled form, on the usual layouts and on an 8K picture. Each picture
-// is compared with the plain version's.
+// of pixel sizes in color and in gray, on every unrolled form, on the usual layouts and on 8K
+// pictures. Each picture is compared with the plain version's.
 
 import random { Rng }
 import repack { Layout, Plan, Rows }
 
 import /testing/model
 import /testing/samples
+import ./race
 import ./usual
 
 // Fills a pixel of `size` bytes with three colors, and gives the bits left over to opacity.
@@ -49,15 +50,29 @@ fn check_rows(edit rng: Rng, plan: Plan, rows: Rows) {
   }
 }
 
+// A working width of 16 bits is the most that's weighed with vectors.
+fn check_gray(edit rng: Rng, color_size: Int, gray_size: Int) {
+  for width in [7, 16, 17] {
+    color = samples.uneven_colors(edit rng, width, color_size)
+    gray = samples.gray_on_top(min(width, 8 * gray_size), gray_size)
+    for plan in [Plan.new(color, gray), Plan.new(gray, color)] {
+      check(edit rng, plan, 31, 200)
+      check_rows(edit rng, plan, Rows { width: 5001, height: 7 })
+    }
+  }
+}
+
 fn main() {
   var rng = random.new(1)
   for from in 1..=8 {
     for to in 1..=8 {
       plan = Plan.new(layout_of(from), layout_of(to))
       for width in [1, 31, 257, 5000] { check(edit rng, plan, width, 3 + 20_000 / width) }
+      check_gray(edit rng, from, to)
     }
   }
 
+  for pair in race.gray_pairs() { check(edit rng, Plan.new(pair.from, pair.to), 640, 480) }
   for (from, to) in samples.pairs_for_all_forms() {
     plan = Plan.new(from, to)
     for width in [3, 37, 5000] { check(edit rng, plan, width, 3 + 20_000 / width) }
@@ -75,4 +90,6 @@ fn main() {
 
   check(edit rng, Plan.new(layout_of(2), layout_of(4)), 7680, 4320)
   check(edit rng, Plan.new(layout_of(4), layout_of(3)), 7680, 4320)
+  check(edit rng, Plan.new(samples.rgb565(), samples.gray(8)), 7680, 4320)
+  check(edit rng, Plan.new(samples.gray(8), samples.rgb565()), 7680, 4320)
 }

@@ -81,6 +81,22 @@ pub fn any_gray(edit rng: Rng) -> Layout {
   gray_of_size(edit rng, size)
 }
 
+// Returns a gray of exactly this width at the top of its pixel, with any bits below it for opacity.
+pub fn gray_on_top(width: Int, size: Int) -> Layout {
+  rest = 8 * size - width
+  Layout.new_gray(model.full(width) << rest, model.full(rest))
+}
+
+// Returns three colors of different widths, the widest of which has `width` bits if there's room.
+pub fn uneven_colors(edit rng: Rng, width: Int, size: Int) -> Layout {
+  widest = min(width, 8 * size - 3)
+  second = min(widest - 1, 8 * size - widest - 1)
+  third = min(second - 1, 8 * size - widest - second)
+  var widths = [widest, second, third, 8 * size - widest - second - third]
+  rng.shuffle(edit widths[..3])
+  layout_with(edit rng, widths, size)
+}
+
 // Opacity goes from 5 bits to 10 here. Its first copy travels with red, and its second with green.
 pub fn opacity_in_two_forks() -> (Layout, Layout) {
   (Layout.new_gray(0xff, 0x1f_0000), Layout.new(0xf800, 0x07e0, 0x001f, 0x1ff8_0000))
