@@ -6,21 +6,21 @@
 
 must not panic
 
-part proofs/blocks, proofs/packing, proofs/walks
+part proofs/blocks, proofs/packing, proofs/walks, proofs/sums
 
 import ./bits { bits_at, byte_of }
 import ./kernel { Form, Kernel, Shuffle, Unrolled, shuffle_size }
 import ./layout { PixelSize }
 import ./picture { Picture, pixels_end, pixels_fit, row_is_run }
 import ./program {
-  Group, Program, Slot, after_forks, after_lefts, after_repeats, after_rights, after_roundings,
-  starts_slot,
+  Fork, Group, Program, Slot, after_forks, after_lefts, after_repeats, after_rights,
+  after_roundings, starts_slot,
 }
 import ./proofs/runs { converted_byte, starts_converted }
 import ./proofs/shifts
 import ./proofs/words as word_facts
 import ./rules { pixel_at }
-import ./weighing { Weighing, half, weight_bits }
+import ./weighing { Term, Weighing, half, total, weight_bits }
 
 // The largest blocks are four vectors of 64 bytes. With AVX2 some of that spills to the stack, but
 // it's as fast as a smaller block.
@@ -38,8 +38,11 @@ const long_row_size = 8192
 
 type VectorCount = Int where 1 <= it <= most_vectors
 type Vector = [u64; lanes]
-type Halves = [u32; 2 * lanes]
 type Block = [Vector; most_vectors]
+
+// The same, as the 32-bit halves of their words.
+type Halves = [u32; 2 * lanes]
+type HalvedBlock = [Halves; most_vectors]
 
 // The loop over a program's steps comes in three kinds, since just looking for gray's steps would
 // slow the programs that have none. Forks take long enough to need no large block, most of which a
@@ -495,8 +498,10 @@ inline fn run_program(program: Program, kind: Loop, block: Block) -> Block {
 
 // Does what `Weighing.apply` does, to every word of a block.
 inline fn run_weighing(step: Weighing, block: Block) -> Block {
+  claim every_word((v, k) => result[v][k] == step.output(block[v][k]))
+
   var grays = block
-  if step.working_width > 16 {
+  if not step.has_small_sums() {
     each_word(edit grays, (_, _, word) => step.weigh_slots(word))
   } else if step.slot == 8 {
     grays = weigh_words(step, block)
@@ -504,17 +509,23 @@ inline fn run_weighing(step: Weighing, block: Block) -> Block {
     grays = weigh_halves(step, block)
   }
 
+  prove every_word((v, k) => grays[v][k] == step.grays(block[v][k]))
   if step.rounding is some(rounding) { each_word(edit grays, (_, _, word) => rounding.apply(word)) }
   each_word(edit grays, (_, _, word) => step.group.rotate_left(word))
   grays
 }
 
-// Up to a working width of 16 bits, a sum fits in 32, and vectors can multiply those.
+// Vectors multiply numbers of 32 bits, which is enough up to a working width of 16.
 inline fn weigh_words(step: Weighing, block: Block) -> Block {
+  proved require step.has_small_sums()
+  claim every_word((v, k) => result[v][k] == step.gray(block[v][k]))
+
   var sums: Block = [[half; lanes]; most_vectors]
-  for term in step.terms {
-    factor = u64(u32.wrap(term.factor))
-    each_word(edit sums, (v, k, sum) => sum +% u64(u32.wrap(term.value(block[v][k]))) * factor)
+  for i, term in step.terms {
+    invariant every_word((v, k) => sums[v][k] == small_sum(step, i, block[v][k]))
+
+    proof words_get_term(step, i, block)
+    each_word(edit sums, (v, k, sum) => sum +% term.weigh_64_bits(block[v][k]))
   }
 
   each_word(edit sums, (_, _, sum) => sum >> weight_bits)
@@ -523,26 +534,52 @@ inline fn weigh_words(step: Weighing, block: Block) -> Block {
 
 // The same, where each half of a word is a pixel.
 inline fn weigh_halves(step: Weighing, block: Block) -> Block {
-  var pixels = [[u32(0); 2 * lanes]; most_vectors], sums = [[u32(half); 2 * lanes]; most_vectors]
-  for v in 0..most_vectors { pixels[v] = halves_of(block[v]) }
-  for term in step.terms {
-    (low, mask, factor) = (term.low & 31, u32.wrap(term.mask), u32.wrap(term.factor))
-    for v in 0..most_vectors {
-      for i in 0..2 * lanes { sums[v][i] +%= ((pixels[v][i] >> low) & mask) *% factor }
-    }
+  proved require step.has_small_sums(), step.slot == 4
+  claim every_word((v, k) => result[v][k] == step.grays(block[v][k]))
+
+  var pixels: HalvedBlock = [[0; 2 * lanes]; most_vectors]
+  for v in 0..most_vectors {
+    invariant every done in 0..v { are_halves(pixels[done], block[done]) }
+
+    pixels[v] = halves_of(block[v])
   }
 
+  var sums: HalvedBlock = [[half; 2 * lanes]; most_vectors]
+  for i, term in step.terms {
+    invariant every_half((v, k) => sums[v][k] == small_sum(step, i, pixels[v][k]))
+
+    proof halves_get_term(step, i, pixels)
+    each_half(edit sums, (v, k, sum) => sum +% term.weigh_32_bits(pixels[v][k]))
+  }
+
+  each_half(edit sums, (_, _, sum) => sum >> weight_bits)
   var grays = block
   for v in 0..most_vectors {
-    for i in 0..2 * lanes { sums[v][i] >>= weight_bits }
+    invariant every done in 0..v { are_halves(sums[done], grays[done]) }
+
     grays[v] = words_of(sums[v])
   }
 
+  proof halves_make_grays(step, block, pixels, sums, grays)
   grays
+}
+
+inline fn each_half(edit block: HalvedBlock, next: fn(Int, Int, u32) -> u32) {
+  claim are_halves_replaced(old block, block, next, most_vectors, 0)
+
+  for vector in 0..most_vectors {
+    for lane in 0..2 * lanes {
+      invariant are_halves_replaced(old block, block, next, vector, lane)
+
+      block[vector][lane] = next(vector, lane, block[vector][lane])
+    }
+  }
 }
 
 // These two compile to nothing.
 inline fn halves_of(words: Vector) -> Halves {
+  claim are_halves(result, words)
+
   var bytes = [u8(0); vector_size], halves: Halves = [0; 2 * lanes]
   for k in 0..lanes { bytes.store_le64(8 * k, words[k]) }
   for i in 0..2 * lanes { halves[i] = bytes.load_le32(4 * i) }
@@ -550,6 +587,8 @@ inline fn halves_of(words: Vector) -> Halves {
 }
 
 inline fn words_of(halves: Halves) -> Vector {
+  claim are_halves(halves, result)
+
   var bytes = [u8(0); vector_size], words: Vector = [0; lanes]
   for i in 0..2 * lanes { bytes.store_le32(4 * i, halves[i]) }
   for k in 0..lanes { words[k] = bytes.load_le64(8 * k) }

@@ -93,6 +93,7 @@ pub spec fn Shuffle.is_wordwise(self) -> Bool {
 pub spec fn Unrolled.runs(self, program: Program) -> Bool {
   @form.from == program.source_size
     and @form.to == program.target_size
+    and program.is_plain()
     and (@form.way != :shuffle or @shuffle.is_wordwise())
     and every word: u64 { @output(word) == program.output(word) }
 }
@@ -113,7 +114,7 @@ fn unroll(program: Program) -> Unrolled? {
   proved require program.is_regular()
   claim if result is some(steps) { steps.runs(program) }
 
-  if not program.forks.is_empty() or program.weighing is not none { return none }
+  if not program.is_plain() { return none }
   for form in Form.all {
     if form.fit(program) is some(unrolled) { return unrolled }
   }
@@ -123,7 +124,7 @@ fn unroll(program: Program) -> Unrolled? {
 
 // Returns none if the form has no room for the program.
 fn Form.fit(self, program: Program) -> Unrolled? {
-  proved require program.is_regular()
+  proved require program.is_regular(), program.is_plain()
   claim if result is some(steps) { steps.runs(program) }
 
   if @from != program.source_size or @to != program.target_size { return none }
@@ -175,7 +176,7 @@ fn moves_whole_bytes(group: Group) -> Bool {
 
 // Sends a word of numbered bytes through the groups, to see where each one lands.
 fn Shuffle.of(program: Program) -> Shuffle? {
-  proved require program.has_single_origins()
+  proved require program.has_single_origins(), program.is_plain()
   claim if result is some(found) { found.does_groups_of(program) }
 
   if not program.lefts.all(moves_whole_bytes)

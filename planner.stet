@@ -1,6 +1,6 @@
 // Works out the program for a pair of layouts.
 
-part proofs/groups, proofs/roundings, proofs/pixels, proofs/regular, proofs/fewest
+part proofs/groups, proofs/forks, proofs/roundings, proofs/pixels, proofs/regular, proofs/fewest
 
 import ./bits { Distance, Width, bits_at }
 import ./layout { Channel, Layout, PixelSize }
@@ -14,7 +14,7 @@ import ./proofs/shifts
 import ./proofs/words
 import ./rounding { Rounding }
 import ./route { Field, Step, Trip, fills }
-import ./rules { is_channel_converted, is_converted, value_in, width_of }
+import ./rules { is_channel_converted, is_converted, source_of, value_in, width_of }
 import ./search { Choice }
 import ./weighing { Weighing }
 
@@ -45,9 +45,10 @@ fn trips_between(from: Layout, to: Layout) -> List<Trip> {
   claim are_trips(result, from, to)
   claim result == trips_of(from, to)
 
-  proof fields_lie_apart(from)
   proof fields_lie_apart(to)
-  Channel.all.filter_map(channel => trip_of(channel, from, to))
+  trips = Channel.all.filter_map(channel => trip_of(channel, from, to))
+  proof channels_make_trips(trips, from, to)
+  trips
 }
 
 pub fn program_for(from: Layout, to: Layout) -> Program {
@@ -63,6 +64,9 @@ pub fn program_for(from: Layout, to: Layout) -> Program {
   // A weighted sum takes 32 bits, however small its pixel is.
   is_weighed = weighing.is_needed(from, to)
   slot = slot_for(max(max(from.size, to.size), if is_weighed { 4 } else { 1 }))
+  spec choice = Choice { trips, counts }
+  spec all_moves = moves
+  proof forks_have_moves(choice, moves, repeats, slot)
   forks = take_forks(edit moves, trips, slot)
   proof fields_lie_apart(to)
   planned = Program {
@@ -76,16 +80,11 @@ pub fn program_for(from: Layout, to: Layout) -> Program {
     rights: groups_of(moves, :right, slot),
     forks,
     repeats: groups_of(repeats, :right, slot),
-    weighing: if is_weighed and Field.of(to.gray) is some(gray) {
-      Weighing.new(from, gray, slot)
-    } else {
-      none
-    },
+    weighing: if is_weighed { Weighing.new(from, to, slot) } else { none },
   }
 
-  spec choice = Choice { trips, counts }
-  proof groups_follow(planned, choice, moves, repeats)
-  proof groups_are_counted(planned, choice, moves, repeats)
+  proof groups_follow(planned, choice, all_moves, moves, repeats)
+  proof groups_are_counted(planned, choice, all_moves, moves, repeats)
   spec plan = Planned { program: planned, choice, from, to }
   proof converts_every_slot(plan)
   proof plan_is_regular(plan)
@@ -162,20 +161,33 @@ fn groups_of(masks: Masks, direction: Direction, slot: Slot) -> List<Group> {
 
 // Rounding a gray where it lies would spoil it for a color of another width.
 fn needs_fork(trip: Trip, trips: [Trip]) -> Bool {
+  claim result == has_fork(trip, trips)
+
   rounding.is_needed(trip.from.width(), trip.to.width())
     and trips.any(other => other.from == trip.from and other.to.width() != trip.to.width())
 }
 
 // Takes each such color's group out of the moves, with any opacity that goes the same distance.
 fn take_forks(edit moves: Masks, trips: [Trip], slot: Slot) -> List<Fork> {
+  proved require trips_fit(trips, 8 * slot, 8 * slot), forks_share_source(trips)
+  proved require every distance in -63..64 { fits_slot(moves.at(distance), slot) }
+  proved require every trip in trips { moves.at(trip.distance()) != 0 }
+  claim are_taken(result, old moves, moves, trips, slot, trips.size)
+
   var forks = List<Fork>()
-  for trip in trips {
+  for i, trip in trips {
+    invariant are_taken(forks, old moves, moves, trips, slot, i)
+
+    spec before = Forking { forks, moves }
+    proof next_trip(before, old moves, trips, slot, i)
     if not needs_fork(trip, trips) { continue }
     mask = in_every_slot(replace(edit moves.by_distance[63 + trip.distance()], 0), slot)
     forks.push(Fork {
       rounding: rounding_between(trip.from.width(), trip.to.width(), [trip], slot),
       group: Group { distance: trip.distance().floor_mod(64), mask },
     })
+
+    proof one_more_fork(before, Forking { forks, moves }, old moves, trips, slot, i)
   }
 
   forks
@@ -183,7 +195,7 @@ fn take_forks(edit moves: Masks, trips: [Trip], slot: Slot) -> List<Fork> {
 
 // Channels that go between the same two widths share a rounding.
 fn roundings_for(trips: [Trip], slot: Slot) -> List<Rounding> {
-  proved require trips.size <= 4 and trips_fit(trips, 8 * slot, 8 * slot)
+  proved require trips.size <= 4 and sources_fit(trips, 8 * slot)
   claim are_roundings(result, trips, slot, trips.size)
 
   var roundings = List<Rounding>()
@@ -199,7 +211,7 @@ fn roundings_for(trips: [Trip], slot: Slot) -> List<Rounding> {
 
 fn rounding_between(from: Width, to: Width, trips: [Trip], slot: Slot) -> Rounding {
   require to < from
-  proved require trips_fit(trips, 8 * slot, 8 * slot)
+  proved require sources_fit(trips, 8 * slot)
   claim result.goes_between(from, to) and is_rounding_for(result, trips, slot)
 
   var starts = u64(0)

@@ -86,6 +86,9 @@ pub fn Program.group_count(self) -> Int {
   Int(@stay != 0) + @lefts.size + @rights.size + @forks.size + @repeats.size
 }
 
+// Whether it has none of the steps that only plans with gray need.
+pub fn Program.is_plain(self) -> Bool { @forks.is_empty() and @weighing is none }
+
 pub fn Program.run(self, source: u64) -> u64 {
   claim result == @output(source)
 
@@ -96,11 +99,8 @@ pub fn Program.run(self, source: u64) -> u64 {
     word = rounding.apply(word)
   }
 
-  @fill | @move(word) | @gray(source)
-}
-
-fn Program.gray(self, source: u64) -> u64 {
-  if @weighing is some(step) { step.apply(source) } else { 0 }
+  gray = if @weighing is some(step) { step.apply(source) } else { 0 }
+  @fill | @move(word) | gray
 }
 
 // Runs only the shift groups.
@@ -141,6 +141,10 @@ pub spec fn Program.output(self, source: u64) -> u64 {
   opaque
 
   @without_gray(source) | @gray(source)
+}
+
+pub spec fn Program.gray(self, source: u64) -> u64 {
+  if @weighing is some(step) { step.output(source) } else { 0 }
 }
 
 pub spec fn Program.without_gray(self, source: u64) -> u64 {

@@ -6,8 +6,58 @@ import ./layout { Channel, Layout, PixelSize }
 // Whether `out` is what `pixel` should become. Just one value is (proofs/channels.stet).
 pub spec fn is_converted(pixel: u64, out: u64, from: Layout, to: Layout) -> Bool {
   (every channel: Channel {
-    is_channel_converted(pixel, out, source_of(from, channel), to.mask(channel), channel)
+    if channel == :gray and is_color_to_gray(from, to) {
+      is_weighed(pixel, value_in(out, to.gray), from, to)
+    } else {
+      is_channel_converted(pixel, out, source_of(from, channel), to.mask(channel), channel)
+    }
   }) and out & ~used_bits(to) == 0
+}
+
+pub spec fn is_color_to_gray(from: Layout, to: Layout) -> Bool {
+  (from.red != 0 or from.green != 0 or from.blue != 0) and to.gray != 0
+}
+
+// Whether `gray` is the pixel's colors, weighed at the working width and then narrowed.
+pub spec fn is_weighed(pixel: u64, gray: u64, from: Layout, to: Layout) -> Bool {
+  width = working_width(from, to)
+  is_rescaled(weighed(pixel, from, width), width, gray, width_of(to.gray))
+}
+
+pub spec fn working_width(from: Layout, to: Layout) -> Width {
+  max(max(width_of(from.red), width_of(from.green)), max(width_of(from.blue), width_of(to.gray)))
+}
+
+// The whole number nearest the colors' weighted mean. A half goes up.
+pub spec fn weighed(pixel: u64, from: Layout, width: Width) -> u64 {
+  claim result < 1 << width
+
+  u64((weighted_sum(pixel, from, width) + 32_768) / 65_536)
+}
+
+pub spec fn weighted_sum(pixel: u64, from: Layout, width: Width) -> Int {
+  19_595 * widened(pixel, from.red, width)
+    + 38_470 * widened(pixel, from.green, width)
+    + 7471 * widened(pixel, from.blue, width)
+}
+
+pub spec fn widened(pixel: u64, mask: u64, width: Width) -> Int {
+  opaque
+
+  claim 0 <= result < 1 << width
+
+  if mask == 0 { 0 } else { repeated(value_in(pixel, mask), width_of(mask), width) }
+}
+
+// The number that `is_replicated` describes (proofs/replicas.stet).
+pub spec fn repeated(value: u64, had: Width, has: Int) -> Int {
+  require 0 <= has <= 64
+  decreases has
+  claim if value < 1 << had { 0 <= result < 1 << has }
+
+  if has == 0 { return 0 }
+  if has < had { return bits_at(value, had - has, has) }
+  value * (1 << (has - had)) + repeated(value, had, has - had)
 }
 
 // A color comes from the gray, if there is one.
@@ -57,7 +107,7 @@ pub spec fn is_nearest(value: Int, old_full: Int, scaled: Int, new_full: Int) ->
 
 pub spec fn used_bits(of: Layout) -> u64 { of.red | of.green | of.blue | of.alpha | of.gray }
 
-// These two are only asked about masks that aren't empty.
+// An empty mask counts as one bit wide, which is never the widest, and its value isn't asked for.
 pub spec fn width_of(mask: u64) -> Width { max(mask.bit_width() - mask.trailing_zeros(), 1) }
 
 pub spec fn value_in(pixel: u64, mask: u64) -> u64 {

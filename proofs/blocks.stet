@@ -57,14 +57,19 @@ spec fn output_from_fill(program: Program, source: u64) -> u64 {
   (lefts, rights, repeats) = (program.lefts, program.rights, program.repeats)
   word = after_roundings(program.roundings, program.roundings.size, source)
   with_lefts = after_lefts(lefts, lefts.size, word, program.fill | (word & program.stay))
-  after_repeats(repeats, repeats.size, after_rights(rights, rights.size, word, with_lefts))
+  with_rights = after_rights(rights, rights.size, word, with_lefts)
+  after_repeats(
+    repeats,
+    repeats.size,
+    after_forks(program.forks, program.forks.size, word, with_rights),
+  )
 }
 
 proof fn fill_goes_first(program: Program, block: Block) {
   claim every v in 0..most_vectors {
     every k in 0..lanes {
       if program.is_regular() {
-        output_from_fill(program, block[v][k]) == program.output(block[v][k])
+        output_from_fill(program, block[v][k]) == program.without_gray(block[v][k])
       }
     }
   } by {
@@ -73,7 +78,8 @@ proof fn fill_goes_first(program: Program, block: Block) {
     stayed = word & program.stay
     lefts_keep_fill(lefts, lefts.size, word, fill, stayed)
     rights_keep_fill(rights, rights.size, word, fill, after_lefts(lefts, lefts.size, word, stayed))
-    shifts.fill_can_go_first(repeats, repeats.size, fill, program.after_moves(word))
+    forks_keep_fill(program.forks, program.forks.size, word, fill, program.after_moves(word))
+    shifts.fill_can_go_first(repeats, repeats.size, fill, program.before_repeats(word))
   }
 }
 
@@ -94,6 +100,15 @@ proof fn rights_keep_fill(groups: [Group], count: Int, word: u64, fill: u64, out
   if count == 0 { return }
   rights_keep_fill(groups, count - 1, word, fill, out)
   union_regroups(fill, after_rights(groups, count - 1, word, out), groups[count - 1].right(word))
+}
+
+proof fn forks_keep_fill(forks: [Fork], count: Int, word: u64, fill: u64, out: u64) {
+  require 0 <= count <= forks.size
+  claim after_forks(forks, count, word, fill | out) == fill | after_forks(forks, count, word, out)
+
+  if count == 0 { return }
+  forks_keep_fill(forks, count - 1, word, fill, out)
+  union_regroups(fill, after_forks(forks, count - 1, word, out), forks[count - 1].move(word))
 }
 
 proof fn union_regroups(a: u64, b: u64, c: u64) { claim (a | b) | c == a | (b | c) by bits }

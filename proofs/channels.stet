@@ -3,8 +3,8 @@
 import ../bits { Distance, Width, bits_at }
 import ../layout { Channel, Layout }
 import ../rules {
-  full, is_channel_converted, is_converted, is_nearest, is_replicated, is_rescaled, used_bits,
-  value_in, width_of,
+  full, is_channel_converted, is_color_to_gray, is_converted, is_nearest, is_replicated,
+  is_rescaled, source_of, used_bits, value_in, weighed, width_of, working_width,
 }
 import ./nearest
 import ./words
@@ -14,7 +14,8 @@ pub proof fn bit_of_used(pixel: Layout, k: Distance) {
     == (has_bit(pixel.mask(:red), k)
       or has_bit(pixel.mask(:green), k)
       or has_bit(pixel.mask(:blue), k)
-      or has_bit(pixel.mask(:alpha), k)) by bits
+      or has_bit(pixel.mask(:alpha), k)
+      or has_bit(pixel.mask(:gray), k)) by bits
 }
 
 pub proof fn bit_of_value(word: u64, pixel: Layout, channel: Channel, k: Distance) {
@@ -36,7 +37,26 @@ pub proof fn only_one_answer(pixel: u64, a: u64, b: u64, from: Layout, to: Layou
       if has_bit(to.mask(channel), k) { has_bit(a, k) == has_bit(b, k) }
     }
   } by {
-    only_one_bit(pixel, a, b, from.mask(channel), to, channel, k)
+    if not has_bit(to.mask(channel), k) {} else if channel == :gray and is_color_to_gray(from, to) {
+      width = working_width(from, to)
+      only_one_value_bit(weighed(pixel, from, width), width, a, b, to, channel, k)
+    } else {
+      only_one_bit(pixel, a, b, source_of(from, channel), to, channel, k)
+    }
+  }
+}
+
+pub proof fn same_colors(a: u64, b: u64, from: Layout, width: Width) {
+  require every channel: Channel {
+    channel is :alpha | :gray
+      or from.mask(channel) == 0
+      or value_in(a, from.mask(channel)) == value_in(b, from.mask(channel))
+  }
+
+  claim weighed(a, from, width) == weighed(b, from, width)
+
+  prove every color in [from.mask(:red), from.mask(:green), from.mask(:blue)] {
+    rules.widened(a, color, width) == rules.widened(b, color, width)
   }
 }
 
@@ -56,10 +76,31 @@ proof fn only_one_bit(
 
   claim has_bit(a, k) == has_bit(b, k)
 
+  if source != 0 {
+    only_one_value_bit(value_in(pixel, source), width_of(source), a, b, to, channel, k)
+  }
+}
+
+proof fn only_one_value_bit(
+  value: u64,
+  had: Width,
+  a: u64,
+  b: u64,
+  to: Layout,
+  channel: Channel,
+  k: Distance,
+) {
+  spec target = to.mask(channel)
+  spec has = width_of(target)
+
+  require is_rescaled(value, had, value_in(a, target), has)
+  require is_rescaled(value, had, value_in(b, target), has), has_bit(target, k)
+
+  claim has_bit(a, k) == has_bit(b, k)
+
   layout.mask_is_run(to, channel)
   bit_of_value(a, to, channel, k)
-  (value, had, has) = (value_in(pixel, source), width_of(source), width_of(target))
-  if source == 0 {} else if has < had {
+  if has < had {
     nearest.only_one_is_nearest(
       value,
       full(had),

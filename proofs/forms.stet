@@ -42,17 +42,10 @@ spec fn Way.sets(self, group: Group, rotates: Bool, word: u64, k: Int) -> Bool {
       or rotates and (has_bit(word, origin + 64) or has_bit(word, origin - 64)))
 }
 
-proof fn bit_of_rotation(word: u64, distance: Distance, k: Distance) {
-  claim has_bit(word.rotate_left(distance), k)
-    == (has_bit(word, k - distance) or has_bit(word, k - distance + 64)) by bits
-  claim has_bit(word.rotate_right(distance), k)
-    == (has_bit(word, k + distance) or has_bit(word, k + distance - 64)) by bits
-}
-
 proof fn bit_of_move(way: Way, group: Group, rotates: Bool, word: u64, k: Distance) {
   claim has_bit(way.move(word, group, rotates), k) == way.sets(group, rotates, word, k)
 
-  bit_of_rotation(word, group.distance, k)
+  words.bit_of_rotation(word, group.distance, k)
   words.bit_of_masked(word.rotate_left(group.distance), group.mask, k)
   words.bit_of_masked(word.rotate_right(group.distance), group.mask, k)
   words.bit_of_left_shift(word, group.distance, group.mask, k)
@@ -121,7 +114,8 @@ proof fn no_move_is_lost(program: Program, way: Way, moves: [Group], word: u64, 
 }
 
 spec fn Unrolled.starts_as(self, program: Program) -> Bool {
-  @fill == program.fill
+  program.is_plain()
+    and @fill == program.fill
     and program.roundings.size <= @form.roundings
     and pads_roundings(@roundings, program.roundings)
 }

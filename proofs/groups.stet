@@ -5,10 +5,13 @@ part of planner
 
 spec fn lie_apart(a: Field, b: Field) -> Bool { a.high <= b.low or b.high <= a.low }
 
+// A gray is the source of several trips.
+spec fn share_all_or_none(a: Field, b: Field) -> Bool { a == b or lie_apart(a, b) }
+
 spec fn trips_fit(trips: [Trip], source_bits: Int, target_bits: Int) -> Bool {
   every i, trip in trips {
     trip.from.high <= source_bits and trip.to.high <= target_bits and every j, other in trips {
-      i == j or lie_apart(trip.from, other.from) and lie_apart(trip.to, other.to)
+      i == j or share_all_or_none(trip.from, other.from) and lie_apart(trip.to, other.to)
     }
   }
 }
@@ -16,12 +19,37 @@ spec fn trips_fit(trips: [Trip], source_bits: Int, target_bits: Int) -> Bool {
 spec fn are_trips(trips: [Trip], from: Layout, to: Layout) -> Bool {
   trips.size <= 4
     and trips_fit(trips, 8 * from.size, 8 * to.size)
+    and forks_share_source(trips)
     and (every trip in trips {
       any channel: Channel { trip_of(channel, from, to) == trip }
     })
     and (every channel: Channel {
       if trip_of(channel, from, to) is some(trip) { trips.has(trip) }
     })
+}
+
+proof fn channels_make_trips(trips: [Trip], from: Layout, to: Layout) {
+  require every trip in trips {
+    any channel: Channel { trip_of(channel, from, to) == trip }
+  }
+
+  require every j, trip in trips {
+    every i in 0..j { lie_apart(trips[i].to, trip.to) }
+  }
+
+  claim trips_fit(trips, 8 * from.size, 8 * to.size) and forks_share_source(trips)
+
+  prove every i, a in trips {
+    every j, b in trips {
+      a.from.high <= 8 * from.size
+        and a.to.high <= 8 * to.size
+        and (i == j or share_only_gray(a, b, from))
+    }
+  } by {
+    first = Channel.all.first_where(channel => trip_of(channel, from, to) == a) else never
+    second = Channel.all.first_where(channel => trip_of(channel, from, to) == b) else never
+    only_gray_is_shared(from, to, first, second)
+  }
 }
 
 proof fn fields_lie_apart(pixel: Layout) {
@@ -126,10 +154,14 @@ spec fn Kind.groups(self, planned: Program) -> [Group] {
   }
 }
 
+spec fn moves_unforked(choice: Choice, distance: Int, k: Int) -> Bool {
+  choice.moves(distance, k) and not is_forked(choice.trips, choice.trips.size, distance)
+}
+
 spec fn Kind.fill(self, choice: Choice, distance: Int, k: Int) -> Bool {
   match self {
-    :lefts => choice.moves(distance, k)
-    :rights => choice.moves(-distance, k)
+    :lefts => moves_unforked(choice, distance, k)
+    :rights => moves_unforked(choice, -distance, k)
     :repeats => choice.repeats(distance, k)
   }
 }
@@ -155,10 +187,11 @@ spec fn follows(planned: Program, choice: Choice) -> Bool {
   choice.is_valid()
     and trips_fit(choice.trips, 8 * planned.source_size, 8 * planned.target_size)
     and (every k in 0..64 {
-      has_bit(planned.stay, k) == choice.moves(0, in_slot(k, planned.slot))
+      has_bit(planned.stay, k) == moves_unforked(choice, 0, in_slot(k, planned.slot))
     })
     and Kind.lefts.matches(planned.lefts, choice, planned.slot)
     and Kind.rights.matches(planned.rights, choice, planned.slot)
+    and forks_match(planned.forks, choice, planned.slot)
     and Kind.repeats.matches(planned.repeats, choice, planned.slot)
 }
 
@@ -177,8 +210,17 @@ proof fn kind_matches(kind: Kind, groups: [Group], masks: Masks, choice: Choice,
   unfold kind.matches(groups, choice, slot)
 }
 
-proof fn groups_follow(planned: Program, choice: Choice, moves: Masks, repeats: Masks) {
-  require choice.is_valid(), are_merged(moves, repeats, choice)
+proof fn groups_follow(
+  planned: Program,
+  choice: Choice,
+  all_moves: Masks,
+  moves: Masks,
+  repeats: Masks,
+) {
+  require choice.is_valid(),
+    are_merged(all_moves, repeats, choice),
+    forks_share_source(choice.trips)
+  require are_taken(planned.forks, all_moves, moves, choice.trips, planned.slot, choice.trips.size)
   require trips_fit(choice.trips, 8 * planned.source_size, 8 * planned.target_size)
   require is_in_every_slot(planned.stay, moves.at(0), planned.slot)
   require are_groups(planned.lefts, moves, :left, planned.slot, 64)
@@ -188,6 +230,7 @@ proof fn groups_follow(planned: Program, choice: Choice, moves: Masks, repeats: 
 
   kind_matches(:lefts, planned.lefts, moves, choice, planned.slot)
   kind_matches(:rights, planned.rights, moves, choice, planned.slot)
+  unfold forks_match(planned.forks, choice, planned.slot)
   kind_matches(:repeats, planned.repeats, repeats, choice, planned.slot)
 }
 
@@ -237,7 +280,7 @@ proof fn only_own_route(planned: Program, choice: Choice, bit: Bit) {
 
 proof fn bit_after_moves(planned: Program, choice: Choice, word: u64, bit: Bit) {
   spec trip = choice.trips[bit.trip]
-  spec is_moved = trip.depth(bit.k) < choice.counts[bit.trip] * trip.from.width()
+  spec is_moved = moves_unforked(choice, bit.k - trip.origin(bit.k), bit.k)
   spec is_set = has_bit(word, bit.base + trip.origin(bit.k))
 
   require follows(planned, choice), bit.is_in(choice, planned.slot)
@@ -273,15 +316,15 @@ proof fn bit_after_repeats(planned: Program, choice: Choice, word: u64, bit: Bit
   decreases count
 
   claim has_bit(
-    program.after_repeats(planned.repeats, count, planned.after_moves(word)),
+    program.after_repeats(planned.repeats, count, planned.before_repeats(word)),
     bit.base + bit.k,
   )
-    == (has_bit(word, bit.base + trip.origin(bit.k))
+    == (has_bit(seen_by(trip, planned, choice, word), bit.base + trip.origin(bit.k))
       and (depth < moved
         or any i in 0..count { has_bit(planned.repeats[i].mask, bit.base + bit.k) }))
 
   if count == 0 {
-    bit_after_moves(planned, choice, word, bit)
+    bit_before_repeats(planned, choice, word, bit)
     return
   }
 
@@ -316,9 +359,12 @@ proof fn repeats_with_bit(planned: Program, choice: Choice, bit: Bit) {
 }
 
 proof fn bit_is_copied(planned: Program, choice: Choice, word: u64, bit: Bit) {
+  spec trip = choice.trips[bit.trip]
+
   require follows(planned, choice), bit.is_in(choice, planned.slot)
+
   claim has_bit(planned.after_groups(word), bit.base + bit.k)
-    == has_bit(word, bit.base + choice.trips[bit.trip].origin(bit.k))
+    == has_bit(seen_by(trip, planned, choice, word), bit.base + trip.origin(bit.k))
 
   bit_after_repeats(planned, choice, word, bit, planned.repeats.size)
   repeats_with_bit(planned, choice, bit)
@@ -344,7 +390,15 @@ proof fn bit_stays_clear(planned: Program, choice: Choice, word: u64, base: Int,
   shifts.bit_after_lefts(planned.lefts, planned.lefts.size, word, stayed, base + k)
   with_lefts = program.after_lefts(planned.lefts, planned.lefts.size, word, stayed)
   shifts.bit_after_rights(planned.rights, planned.rights.size, word, with_lefts, base + k)
-  repeats_skip_bit(planned.repeats, planned.repeats.size, planned.after_moves(word), base + k)
+  forks_with_bit(planned, choice, base, k)
+  shifts.bit_after_forks(
+    planned.forks,
+    planned.forks.size,
+    word,
+    planned.after_moves(word),
+    base + k,
+  )
+  repeats_skip_bit(planned.repeats, planned.repeats.size, planned.before_repeats(word), base + k)
 }
 
 proof fn repeats_skip_bit(groups: [Group], count: Int, out: u64, k: Distance) {

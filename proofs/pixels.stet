@@ -10,7 +10,16 @@ spec fn Planned.is_built(self) -> Bool {
     and @program.target_size == @to.size
     and follows(@program, @choice)
     and are_trips(@choice.trips, @from, @to)
-    and are_roundings(@program.roundings, @choice.trips, @program.slot, @choice.trips.size)
+    and are_roundings(
+      @program.roundings,
+      unforked_of(@choice.trips),
+      @program.slot,
+      unforked_of(@choice.trips).size,
+    )
+    and (@program.weighing is not none) == rules.is_color_to_gray(@from, @to)
+    and (if @program.weighing is some(step) {
+      step.slot == @program.slot and step.is_for(@from, @to)
+    })
     and if @from.alpha == 0 {
       is_in_every_slot(@program.fill, @to.alpha, @program.slot)
     } else {
@@ -78,11 +87,23 @@ proof fn converts_slot(plan: Planned, input: Input) {
   claim is_converted(input.pixel, out, plan.from, plan.to)
 
   prove every channel: Channel {
-    is_channel_converted(input.pixel, out, plan.from.mask(channel), plan.to.mask(channel), channel)
+    if channel == :gray and rules.is_color_to_gray(plan.from, plan.to) {
+      rules.is_weighed(input.pixel, value_in(out, plan.to.gray), plan.from, plan.to)
+    } else {
+      is_channel_converted(
+        input.pixel,
+        out,
+        source_of(plan.from, channel),
+        plan.to.mask(channel),
+        channel,
+      )
+    }
   } by {
-    if trip_of(channel, plan.from, plan.to) is some(trip) {
+    if channel == :gray and rules.is_color_to_gray(plan.from, plan.to) {
+      weighs_gray(plan, input)
+    } else if trip_of(channel, plan.from, plan.to) is some(trip) {
       converts_channel(plan, input, channel, trip)
-    } else if plan.from.mask(channel) == 0 {
+    } else if source_of(plan.from, channel) == 0 {
       fills_channel(plan, input, channel)
     }
   }
@@ -101,21 +122,33 @@ proof fn bit_of_output(plan: Planned, input: Input, k: Distance) {
   require plan.takes(input), k < 8 * plan.to.size
 
   claim has_bit(plan.out(input), k)
-    == (plan.from.alpha == 0 and has_bit(plan.to.alpha, k) or has_bit(moved, input.base + k))
+    == (plan.from.alpha == 0 and has_bit(plan.to.alpha, k)
+      or has_bit(moved, input.base + k)
+      or has_bit(plan.program.gray(input.word), input.base + k))
+
+  claim if has_bit(plan.program.gray(input.word), input.base + k) {
+    rules.is_color_to_gray(plan.from, plan.to) and has_bit(plan.to.gray, k)
+  }
 
   place_in_slot(input.base, k, plan.program.slot)
+  if plan.program.weighing is some(step) {
+    weighing.sets_only_gray(step, plan.from, plan.to, input.word, input.base, k)
+  }
 }
 
 proof fn bit_without_source(plan: Planned, input: Input, k: Distance) {
   require plan.takes(input)
   require every channel: Channel {
-    plan.from.mask(channel) == 0 or not has_bit(plan.to.mask(channel), k)
+    source_of(plan.from, channel) == 0 or not has_bit(plan.to.mask(channel), k)
   }
 
-  claim has_bit(plan.out(input), k) == (plan.from.alpha == 0 and has_bit(plan.to.alpha, k))
+  claim has_bit(plan.out(input), k)
+    == (plan.from.alpha == 0 and has_bit(plan.to.alpha, k)
+      or has_bit(plan.to.gray, k) and has_bit(plan.program.gray(input.word), input.base + k))
 
   if k >= 8 * plan.to.size {
     layout.mask_is_run(plan.to, :alpha)
+    layout.mask_is_run(plan.to, :gray)
     return
   }
 
@@ -138,7 +171,8 @@ proof fn fills_channel(plan: Planned, input: Input, channel: Channel) {
   spec target = plan.to.mask(channel)
   spec wanted = if channel == :alpha { target } else { 0 }
 
-  require plan.takes(input), plan.from.mask(channel) == 0
+  require plan.takes(input), source_of(plan.from, channel) == 0
+  require channel != :gray or not rules.is_color_to_gray(plan.from, plan.to)
 
   claim plan.out(input) & target == wanted
 
@@ -152,9 +186,59 @@ proof fn fills_channel(plan: Planned, input: Input, channel: Channel) {
   words.same_bits(plan.out(input) & target, wanted)
 }
 
+proof fn weighs_gray(plan: Planned, input: Input) {
+  require plan.takes(input), rules.is_color_to_gray(plan.from, plan.to)
+  claim rules.is_weighed(input.pixel, value_in(plan.out(input), plan.to.gray), plan.from, plan.to)
+
+  step = plan.program.weighing else never
+  (low, width) = (plan.to.gray.trailing_zeros(), width_of(plan.to.gray))
+  layout.mask_is_run(plan.to, :gray)
+  weighing.weighs_slot(step, plan.from, plan.to, input.word, input.base)
+  prove every k in 0..width {
+    has_bit(plan.out(input), low + k) == has_bit(step.output(input.word), input.base + low + k)
+  } by {
+    bit_has_one_channel(plan.to, :gray, low + k)
+    bit_without_source(plan, input, low + k)
+  }
+
+  words.same_parts(plan.out(input), low, step.output(input.word), input.base + low, width)
+  prove every channel: Channel {
+    plan.from.mask(channel) == 0
+      or value_in(input.pixel, plan.from.mask(channel))
+        == value_in(input.word >> input.base, plan.from.mask(channel))
+  } by {
+    same_value(plan, input, channel)
+  }
+
+  channels.same_colors(
+    input.pixel,
+    input.word >> input.base,
+    plan.from,
+    rules.working_width(plan.from, plan.to),
+  )
+}
+
+proof fn same_value(plan: Planned, input: Input, channel: Channel) {
+  spec mask = plan.from.mask(channel)
+
+  require plan.takes(input)
+
+  claim mask == 0 or value_in(input.pixel, mask) == value_in(input.word >> input.base, mask)
+
+  if mask == 0 { return }
+  layout.mask_is_run(plan.from, channel)
+  low = mask.trailing_zeros()
+  words.same_parts(input.pixel, low, input.word >> input.base, low, width_of(mask))
+}
+
+spec fn Planned.seen_by(self, trip: Trip, input: Input) -> u64 {
+  seen_by(trip, @program, @choice, @rounded(input))
+}
+
 proof fn bit_of_channel(plan: Planned, input: Input, channel: Channel, trip: Trip, k: Int) {
   require plan.takes(input), trip_of(channel, plan.from, plan.to) == trip, trip.to.has(k)
-  claim has_bit(plan.out(input), k) == has_bit(plan.rounded(input), input.base + trip.origin(k))
+  claim has_bit(plan.out(input), k)
+    == has_bit(plan.seen_by(trip, input), input.base + trip.origin(k))
 
   layout.mask_is_run(plan.to, channel)
   bit_has_one_channel(plan.to, channel, k)
@@ -173,17 +257,17 @@ proof fn converts_channel(plan: Planned, input: Input, channel: Channel, trip: T
   claim is_channel_converted(
     input.pixel,
     plan.out(input),
-    plan.from.mask(channel),
+    source_of(plan.from, channel),
     plan.to.mask(channel),
     channel,
   )
 
   layout.mask_is_run(plan.from, channel)
-  (out, rounded, low) = (plan.out(input), plan.rounded(input), input.base + trip.from.low)
+  layout.mask_is_run(plan.from, :gray)
+  (out, rounded, low) = (plan.out(input), plan.seen_by(trip, input), input.base + trip.from.low)
 
   words.same_parts(input.pixel, trip.from.low, input.word, low, trip.from.width())
-  place = Place { trip, base: input.base }
-  channel_is_ready(plan.program.roundings, plan.choice.trips, plan.program.slot, place, input.word)
+  source_is_ready(plan.program, plan.choice, Place { trip, base: input.base }, input.word)
   prove every k in trip.to.low..trip.to.high {
     has_bit(out, k) == has_bit(rounded, input.base + trip.origin(k))
   } by {

@@ -13,7 +13,7 @@ proof fn plan_is_regular(plan: Planned) {
     repeat_skips_fill(plan, group, k)
   }
 
-  claim plan.program.has_single_origins() by {
+  claim if plan.program.forks.is_empty() { plan.program.has_single_origins() } by {
     prove every k in 0..64 {
       any origin in -1..64 { plan.program.copies(origin, k) }
     } by {
@@ -65,7 +65,7 @@ proof fn repeat_skips_fill(plan: Planned, group: Group, at: Distance) {
 }
 
 proof fn bit_has_one_origin(planned: Program, choice: Choice, at: Distance) {
-  require follows(planned, choice)
+  require follows(planned, choice), planned.forks.is_empty()
   claim any origin in -1..64 { planned.copies(origin, at) }
 
   k = in_slot(at, planned.slot)

@@ -1,7 +1,7 @@
 // What any list of shift groups does to each bit.
 
 import ../bits { Distance }
-import ../program { Group, Program, after_lefts, after_repeats, after_rights }
+import ../program { Fork, Group, Program, after_forks, after_lefts, after_repeats, after_rights }
 import ./words
 
 pub proof fn bit_after_lefts(groups: [Group], count: Int, word: u64, out: u64, k: Distance) {
@@ -29,6 +29,25 @@ pub proof fn bit_after_rights(groups: [Group], count: Int, word: u64, out: u64, 
     group = groups[count - 1]
     bit_after_rights(groups, count - 1, word, out, k)
     words.bits_of_union(after_rights(groups, count - 1, word, out), group.right(word))
+  }
+}
+
+pub proof fn bit_after_forks(forks: [Fork], count: Int, word: u64, out: u64, k: Distance) {
+  require 0 <= count <= forks.size
+  claim has_bit(after_forks(forks, count, word, out), k)
+    == (has_bit(out, k) or any i in 0..count {
+      has_bit(forks[i].group.mask, k) and has_bit(forks[i].move(word), k)
+    })
+
+  if count > 0 {
+    fork = forks[count - 1]
+    bit_after_forks(forks, count - 1, word, out, k)
+    words.bits_of_union(after_forks(forks, count - 1, word, out), fork.move(word))
+    words.bit_of_masked(
+      fork.rounding.apply(word).rotate_left(fork.group.distance),
+      fork.group.mask,
+      k,
+    )
   }
 }
 
@@ -67,4 +86,14 @@ pub proof fn fill_can_go_first(groups: [Group], count: Int, fill: u64, out: u64)
   fill_can_go_first(groups, count - 1, fill, out)
   (first, last) = (after_repeats(groups, count, fill | out), after_repeats(groups, count, out))
   prove every k in 0..64 { has_bit(first, k) == has_bit(fill | last, k) }
+}
+
+// A rotation does as well as a shift by `distance`, for a bit that comes from inside the word.
+pub proof fn bit_of_left_rotation(group: Group, word: u64, distance: Int, k: Distance) {
+  require group.distance == distance.floor_mod(64), 0 <= k - distance < 64
+  claim has_bit(group.rotate_left(word), k)
+    == (has_bit(group.mask, k) and has_bit(word, k - distance))
+
+  words.bit_of_rotation(word, group.distance, k)
+  words.bit_of_masked(word.rotate_left(group.distance), group.mask, k)
 }

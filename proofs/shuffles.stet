@@ -31,7 +31,8 @@ spec fn is_bytewise(group: Group) -> Bool {
 }
 
 spec fn has_only_bytes(program: Program) -> Bool {
-  (every group in program.lefts { is_bytewise(group) })
+  program.is_plain()
+    and (every group in program.lefts { is_bytewise(group) })
     and (every group in program.rights { is_bytewise(group) })
     and (every group in program.repeats { is_bytewise(group) })
     and is_bytewise(Group { distance: 0, mask: program.stay })

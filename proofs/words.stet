@@ -140,3 +140,10 @@ pub proof fn ones_are_counted(word: u64) {
 proof fn one_more_one(word: u64) {
   claim word.count_ones() == Int(has_bit(word, 0)) + (word >> 1).count_ones() by bits
 }
+
+pub proof fn bit_of_rotation(word: u64, distance: Distance, k: Distance) {
+  claim has_bit(word.rotate_left(distance), k)
+    == (has_bit(word, k - distance) or has_bit(word, k - distance + 64)) by bits
+  claim has_bit(word.rotate_right(distance), k)
+    == (has_bit(word, k + distance) or has_bit(word, k + distance - 64)) by bits
+}
