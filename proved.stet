@@ -1,8 +1,11 @@
-// What SPEC.md promises about a pixel, for every plan and every pixel.
+// What SPEC.md and NOTES.md promise about a pixel, for every plan and every pixel.
 
 import ./proofs/channels
+import ./proofs/grays
 import ./repack { Channel, Plan }
-import ./rules { used_bits, width_of }
+import ./rules {
+  full, is_color_to_gray, is_neutral, is_no_darker, source_of, used_bits, value_in, width_of,
+}
 
 // Widening a pixel and narrowing it again returns its channels.
 pub proof fn round_trip(widen: Plan, back: Plan, pixel: u64) {
@@ -21,9 +24,9 @@ pub proof fn round_trip(widen: Plan, back: Plan, pixel: u64) {
   channels.round_trip(pixel, widened, back.convert_pixel(widened), narrow, wide)
 }
 
-// Full brightness stays full, whatever the other channels hold.
+// Full brightness stays full, whatever the other channels hold. A full gray makes each color full.
 pub proof fn full_stays_full(plan: Plan, pixel: u64, channel: Channel) {
-  spec source = plan.from.mask(channel)
+  spec source = source_of(plan.from, channel)
   spec target = plan.to.mask(channel)
 
   require source != 0, pixel & source == source
@@ -44,5 +47,77 @@ pub proof fn missing_opacity_is_full(plan: Plan, pixel: u64) {
     plan.from.mask(:alpha),
     plan.to.mask(:alpha),
     :alpha,
+  )
+}
+
+// A gray that's taken to three colors, each at least as wide, comes back as it was.
+pub proof fn gray_round_trip(there: Plan, back: Plan, pixel: u64) {
+  spec gray = there.from
+  spec color = there.to
+
+  require gray.is_gray(), back.from == color, back.to == gray
+  require every mask in [color.red, color.green, color.blue] {
+    mask != 0 and width_of(mask) >= width_of(gray.gray)
+  }
+
+  claim value_in(back.convert_pixel(there.convert_pixel(pixel)), gray.gray)
+    == value_in(pixel, gray.gray)
+
+  colored = there.convert_pixel(pixel)
+  grays.round_trip(pixel, colored, back.convert_pixel(colored), gray, color)
+}
+
+// White becomes full gray, and black becomes 0.
+pub proof fn white_and_black_stay(plan: Plan, pixel: u64) {
+  spec colors = [plan.from.red, plan.from.green, plan.from.blue]
+  spec gray = value_in(plan.convert_pixel(pixel), plan.to.gray)
+
+  require is_color_to_gray(plan.from, plan.to)
+
+  claim if every mask in colors { mask != 0 and value_in(pixel, mask) == full(width_of(mask)) } {
+    gray == full(width_of(plan.to.gray))
+  }
+
+  claim if every mask in colors { mask == 0 or value_in(pixel, mask) == 0 } { gray == 0 }
+
+  grays.keeps_ends(pixel, plan.convert_pixel(pixel), plan.from, plan.to)
+}
+
+// Three colors of the same width and value give what a gray of that width and value does.
+pub proof fn equal_colors_are_gray(from_color: Plan, color: u64, from_gray: Plan, gray: u64) {
+  spec to = from_color.to
+  spec width = width_of(from_gray.from.gray)
+  spec value = value_in(gray, from_gray.from.gray)
+
+  require from_gray.from.is_gray(), to.is_gray(), from_gray.to == to
+  require is_neutral(color, from_color.from, width, value)
+
+  claim value_in(from_color.convert_pixel(color), to.gray)
+    == value_in(from_gray.convert_pixel(gray), to.gray)
+
+  out = from_color.convert_pixel(color)
+  grays.neutral_is_rescaled(color, out, from_color.from, to, width, value)
+  grays.same_as_gray(
+    gray,
+    from_gray.convert_pixel(gray),
+    from_gray.from,
+    to,
+    value_in(out, to.gray),
+  )
+}
+
+// Brighter colors never make the gray darker, whatever the two pixels' opacities are.
+pub proof fn brighter_is_never_darker(plan: Plan, dim: u64, bright: u64) {
+  require is_color_to_gray(plan.from, plan.to), is_no_darker(dim, bright, plan.from)
+  claim value_in(plan.convert_pixel(dim), plan.to.gray)
+    <= value_in(plan.convert_pixel(bright), plan.to.gray)
+
+  grays.keeps_order(
+    dim,
+    bright,
+    plan.convert_pixel(dim),
+    plan.convert_pixel(bright),
+    plan.from,
+    plan.to,
   )
 }

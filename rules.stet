@@ -60,6 +60,20 @@ pub spec fn repeated(value: u64, had: Width, has: Int) -> Int {
   value * (1 << (has - had)) + repeated(value, had, has - had)
 }
 
+// Whether each color is missing, or is no darker in `b` than in `a`.
+pub spec fn is_no_darker(a: u64, b: u64, from: Layout) -> Bool {
+  every mask in [from.red, from.green, from.blue] {
+    mask == 0 or value_in(a, mask) <= value_in(b, mask)
+  }
+}
+
+// Whether red, green and blue all have this width and value.
+pub spec fn is_neutral(pixel: u64, from: Layout, width: Width, value: u64) -> Bool {
+  every mask in [from.red, from.green, from.blue] {
+    mask != 0 and width_of(mask) == width and value_in(pixel, mask) == value
+  }
+}
+
 // A color comes from the gray, if there is one.
 pub spec fn source_of(from: Layout, channel: Channel) -> u64 {
   from.mask(if channel is :red | :green | :blue and from.gray != 0 { :gray } else { channel })

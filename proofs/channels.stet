@@ -221,14 +221,14 @@ proof fn full_is_rescaled_to_ones(value: u64, had: Width, scaled: u64, has: Widt
 }
 
 pub proof fn full_stays_full(pixel: u64, out: u64, from: Layout, to: Layout, channel: Channel) {
-  spec source = from.mask(channel)
+  spec source = source_of(from, channel)
   spec target = to.mask(channel)
 
   require is_converted(pixel, out, from, to), source != 0, pixel & source == source
 
   claim out & target == target
 
-  full_value(pixel, from, channel)
+  full_value(pixel, from, if source == from.gray { :gray } else { channel })
   layout.mask_is_run(to, channel)
   prove every k in 0..64 { has_bit(out & target, k) == has_bit(target, k) } by {
     bit_of_value(out, to, channel, k)
