@@ -509,7 +509,6 @@ inline fn run_weighing(step: Weighing, block: Block) -> Block {
     grays = weigh_halves(step, block)
   }
 
-  prove every_word((v, k) => grays[v][k] == step.grays(block[v][k]))
   if step.rounding is some(rounding) { each_word(edit grays, (_, _, word) => rounding.apply(word)) }
   each_word(edit grays, (_, _, word) => step.group.rotate_left(word))
   grays
@@ -554,11 +553,7 @@ inline fn weigh_halves(step: Weighing, block: Block) -> Block {
 
   each_half(edit sums, (_, _, sum) => sum >> weight_bits)
   var grays = block
-  for v in 0..most_vectors {
-    invariant every done in 0..v { are_halves(sums[done], grays[done]) }
-
-    grays[v] = words_of(sums[v])
-  }
+  for v in 0..most_vectors { grays[v] = words_of(sums[v]) }
 
   proof halves_make_grays(step, block, pixels, sums, grays)
   grays

@@ -176,6 +176,7 @@ fn take_forks(edit moves: Masks, trips: [Trip], slot: Slot) -> List<Fork> {
 
   var forks = List<Fork>()
   for i, trip in trips {
+    // The groups so far have only changed lists, so there are as many as there were.
     invariant are_taken(forks, old moves, moves, trips, slot, i)
 
     spec before = Forking { forks, moves }

@@ -145,7 +145,6 @@ pub fn Weighing.new(from: Layout, to: Layout, slot: Slot) -> Weighing {
   proved require to.is_gray(), slot >= 4, from.size <= slot, to.size <= slot
   claim result.slot == slot and result.is_for(from, to)
 
-  proof colors_are_runs(from)
   proof layout.mask_is_run(to, :gray)
   gray = Field.of(to.gray) else never
   width = max(max(width_of(from.red), width_of(from.green)), max(width_of(from.blue), gray.width()))

@@ -54,10 +54,6 @@ pub proof fn same_colors(a: u64, b: u64, from: Layout, width: Width) {
   }
 
   claim weighed(a, from, width) == weighed(b, from, width)
-
-  prove every color in [from.mask(:red), from.mask(:green), from.mask(:blue)] {
-    rules.widened(a, color, width) == rules.widened(b, color, width)
-  }
 }
 
 proof fn only_one_bit(

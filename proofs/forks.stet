@@ -32,7 +32,6 @@ proof fn only_gray_is_shared(from: Layout, to: Layout, first: Channel, second: C
   fields_lie_apart(from)
   layout.mask_is_run(to, first)
   if first != second { two_fields_lie_apart(from, first, second) }
-  two_fields_lie_apart(from, :gray, :alpha)
 }
 
 // Whether one of the first `count` trips has a fork that goes this far.
@@ -117,7 +116,6 @@ proof fn forks_have_moves(choice: Choice, moves: Masks, repeats: Masks, slot: Sl
 
   claim every i, trip in choice.trips { moves.at(trip.distance()) != 0 } by {
     prove trip.moves(choice.counts[i], trip.distance(), trip.to.high - 1)
-    prove moves.fill(trip.distance(), trip.to.high - 1)
   }
 }
 
@@ -191,7 +189,6 @@ proof fn forks_with_bit(planned: Program, choice: Choice, base: Int, k: Int) {
     }
   }
 
-  unfold forks_match(planned.forks, choice, planned.slot)
   place_in_slot(base, k, planned.slot)
 }
 
@@ -203,8 +200,6 @@ proof fn own_fork(planned: Program, choice: Choice, trip: Trip, index: Int, word
 
   claim serves(fork, trip, planned.slot)
   claim seen_by(trip, planned, choice, word) == fork.rounding.apply(word)
-
-  unfold forks_match(planned.forks, choice, planned.slot)
 }
 
 // A fork that moves another trip's bit leaves that trip's source as it was.
@@ -215,7 +210,6 @@ proof fn fork_spares_others(fork: Fork, owner: Trip, slot: Slot, place: Place, w
   claim has_bit(fork.rounding.apply(word), place.base + k) == has_bit(word, place.base + k)
 
   (low, width) = (place.base + place.trip.from.low, place.trip.from.width())
-  place_in_slot(place.base, place.trip.from.low, slot)
   other_rounding_misses(fork.rounding, [owner], slot, place, word)
   words.bit_of_part(fork.rounding.apply(word), low, width, k - place.trip.from.low)
   words.bit_of_part(word, low, width, k - place.trip.from.low)
@@ -225,15 +219,6 @@ proof fn fork_spares_others(fork: Fork, owner: Trip, slot: Slot, place: Place, w
 proof fn colors_move_apart(trip: Trip, owner: Trip, k: Int) {
   require trip.to.has(k), k - trip.origin(k) == owner.distance(), trip.from == owner.from
   claim not lie_apart(trip.to, owner.to)
-
-  unfold trip.origin(k)
-}
-
-proof fn narrowed_bit_moves(trip: Trip, k: Int) {
-  require trip.to.has(k), is_rounded(trip)
-  claim k - trip.origin(k) == trip.distance() and trip.depth(k) < trip.from.width()
-
-  unfold trip.origin(k)
 }
 
 proof fn bit_of_fork(planned: Program, choice: Choice, word: u64, bit: Bit, index: Int) {
@@ -255,9 +240,7 @@ proof fn bit_of_fork(planned: Program, choice: Choice, word: u64, bit: Bit, inde
 
   only_own_route(planned, choice, bit)
   forks_with_bit(planned, choice, bit.base, bit.k)
-  prove forks_share_source(choice.trips) by {
-    unfold forks_match(planned.forks, choice, planned.slot)
-  }
+  prove forks_share_source(choice.trips)
 
   owner = choice.trips.first_where(other => {
     has_fork(other, choice.trips)
@@ -266,13 +249,11 @@ proof fn bit_of_fork(planned: Program, choice: Choice, word: u64, bit: Bit, inde
   }) else never
 
   if not has_bit(fork.group.mask, bit.base + bit.k) { return }
-  prove distance == owner.distance()
   shifts.bit_of_left_rotation(fork.group, fork.rounding.apply(word), distance, bit.base + bit.k)
   if trip.from == owner.from {
     colors_move_apart(trip, owner, bit.k)
     own_fork(planned, choice, trip, index, word)
   } else {
-    unfold seen_by(trip, planned, choice, word)
     fork_spares_others(
       fork,
       owner,
@@ -287,8 +268,6 @@ proof fn bit_of_fork(planned: Program, choice: Choice, word: u64, bit: Bit, inde
 proof fn forked_distance_has_fork(planned: Program, choice: Choice, distance: Int) {
   require follows(planned, choice), is_forked(choice.trips, choice.trips.size, distance)
   claim any fork in planned.forks { fork.group.distance == distance.floor_mod(64) }
-
-  unfold forks_match(planned.forks, choice, planned.slot)
 }
 
 proof fn bit_before_repeats(planned: Program, choice: Choice, word: u64, bit: Bit) {
@@ -302,7 +281,6 @@ proof fn bit_before_repeats(planned: Program, choice: Choice, word: u64, bit: Bi
 
   (at, distance) = (bit.base + bit.k, bit.k - trip.origin(bit.k))
   goes_by_fork = is_forked(choice.trips, choice.trips.size, distance)
-  only_own_route(planned, choice, bit)
   prove choice.moves(distance, bit.k) == is_moved
   bit_after_moves(planned, choice, word, bit)
   shifts.bit_after_forks(planned.forks, planned.forks.size, word, planned.after_moves(word), at)
@@ -314,12 +292,7 @@ proof fn bit_before_repeats(planned: Program, choice: Choice, word: u64, bit: Bi
     bit_of_fork(planned, choice, word, bit, i)
   }
 
-  if goes_by_fork {
-    forked_distance_has_fork(planned, choice, distance)
-  } else {
-    if is_rounded(trip) { narrowed_bit_moves(trip, bit.k) }
-    unfold seen_by(trip, planned, choice, word)
-  }
+  if goes_by_fork { forked_distance_has_fork(planned, choice, distance) }
 }
 
 // Whether in place or by a fork, a trip's moves read the bits that its target should start with.
@@ -349,8 +322,6 @@ proof fn source_is_ready(planned: Program, choice: Choice, place: Place, word: u
     own_fork(planned, choice, trip, index, rounded)
     place_in_slot(place.base, trip.from.low, planned.slot)
     rounding.rounds_channel(planned.forks[index].rounding, rounded, low)
-  } else {
-    unfold seen_by(trip, planned, choice, rounded)
   }
 }
 

@@ -14,8 +14,6 @@ proof fn value_fits(pixel: u64, mask: u64) { claim value_in(pixel, mask) < 1 << 
 proof fn gray_is_weighed(pixel: u64, out: u64, from: Layout, to: Layout) {
   require is_converted(pixel, out, from, to), is_color_to_gray(from, to)
   claim is_weighed(pixel, value_in(out, to.gray), from, to)
-
-  prove to.mask(:gray) == to.gray
 }
 
 proof fn comes_from_gray(pixel: u64, out: u64, from: Layout, to: Layout, channel: Channel) {
@@ -47,9 +45,6 @@ proof fn narrowing_keeps_order(a: u64, b: u64, had: Width, x: u64, y: u64, has: 
   if has == had {
     same_width_keeps(a, x, has)
     same_width_keeps(b, y, has)
-  } else {
-    mul_monotonic(a, b, full(has))
-    if y < x { mul_monotonic(y + 1, x, full(had)) }
   }
 }
 
@@ -76,10 +71,7 @@ proof fn color_from_gray(
   }
 
   comes_from_gray(pixel, out, gray, color, channel)
-  value_fits(pixel, gray.gray)
-  value_fits(out, mask)
   replicas.is_repeated(value, had, value_in(out, mask), width_of(mask))
-  unfold widened(out, mask, width)
   if had == width {
     same_width_keeps(value, value, had)
   } else {
@@ -103,14 +95,11 @@ pub proof fn round_trip(pixel: u64, out: u64, back: u64, gray: Layout, color: La
   color_from_gray(pixel, out, gray, color, :green, width)
   color_from_gray(pixel, out, gray, color, :blue, width)
   gray_is_weighed(out, back, color, gray)
-  value_fits(pixel, gray.gray)
-  value_fits(back, gray.gray)
   mean = weighed(out, color, width)
   if had == width {
     same_width_keeps(mean, value_in(back, gray.gray), had)
   } else {
     replicas.start_is_nearest(mean, width, value, had)
-    nearest.only_one_is_nearest(mean, full(width), value, value_in(back, gray.gray), full(had))
   }
 }
 
@@ -130,9 +119,6 @@ pub proof fn keeps_order(a: u64, b: u64, a_out: u64, b_out: u64, from: Layout, t
   }
 
   gray_is_weighed(a, a_out, from, to)
-  gray_is_weighed(b, b_out, from, to)
-  value_fits(a_out, to.gray)
-  value_fits(b_out, to.gray)
   narrowing_keeps_order(
     weighed(a, from, width),
     weighed(b, from, width),
@@ -169,7 +155,6 @@ pub proof fn keeps_ends(pixel: u64, out: u64, from: Layout, to: Layout) {
   color_keeps_ends(pixel, from.green, width)
   color_keeps_ends(pixel, from.blue, width)
   gray_is_weighed(pixel, out, from, to)
-  value_fits(out, to.gray)
   narrowing_keeps_ends(
     weighed(pixel, from, width),
     width,
@@ -185,7 +170,6 @@ proof fn color_keeps_ends(pixel: u64, mask: u64, width: Width) {
   }
 
   replicas.keep_ends(width_of(mask), width)
-  unfold widened(pixel, mask, width)
 }
 
 // Three equal colors are rescaled just as one channel would be.
@@ -205,13 +189,11 @@ pub proof fn neutral_is_rescaled(
 
   (width, scaled) = (working_width(from, to), value_in(out, to.gray))
   value_fits(pixel, from.red)
-  value_fits(out, to.gray)
   gray_is_weighed(pixel, out, from, to)
   prove every mask in [from.red, from.green, from.blue] {
     widened(pixel, mask, width) == repeated(value, had, width)
   }
 
-  prove weighed(pixel, from, width) == repeated(value, had, width)
   if has < had {
     same_width_keeps(value, value, had)
   } else {
@@ -231,11 +213,7 @@ pub proof fn same_as_gray(pixel: u64, out: u64, gray: Layout, to: Layout, scaled
   claim scaled == value_in(out, to.gray)
 
   comes_from_gray(pixel, out, gray, to, :gray)
-  value_fits(pixel, gray.gray)
-  value_fits(out, to.gray)
-  if has < had {
-    nearest.only_one_is_nearest(value, full(had), scaled, value_in(out, to.gray), full(has))
-  } else {
+  if has >= had {
     replicas.is_repeated(value, had, scaled, has)
     replicas.is_repeated(value, had, value_in(out, to.gray), has)
   }

@@ -197,7 +197,6 @@ proof fn weighs_gray(plan: Planned, input: Input) {
   prove every k in 0..width {
     has_bit(plan.out(input), low + k) == has_bit(step.output(input.word), input.base + low + k)
   } by {
-    bit_has_one_channel(plan.to, :gray, low + k)
     bit_without_source(plan, input, low + k)
   }
 
@@ -262,8 +261,6 @@ proof fn converts_channel(plan: Planned, input: Input, channel: Channel, trip: T
     channel,
   )
 
-  layout.mask_is_run(plan.from, channel)
-  layout.mask_is_run(plan.from, :gray)
   (out, rounded, low) = (plan.out(input), plan.seen_by(trip, input), input.base + trip.from.low)
 
   words.same_parts(input.pixel, trip.from.low, input.word, low, trip.from.width())

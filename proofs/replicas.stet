@@ -18,7 +18,6 @@ proof fn bit_of_repeated(value: u64, had: Width, has: Width, k: Int) {
   if has < had { return }
   below = has - had
   rest = u64(repeated(value, had, below))
-  prove repeated(value, had, has) == (value <<% below) +% rest
   bit_of_join(value, had, rest, below, k)
   if k < below { bit_of_repeated(value, had, below, k) }
 }
@@ -35,10 +34,8 @@ pub proof fn is_repeated(value: u64, had: Width, scaled: u64, has: Width) {
     bit_of_repeated(value, had, has, k)
   }
 
-  unfold is_replicated(value, had, scaled, has)
   if is_replicated(value, had, scaled, has) {
     words.same_parts(scaled, 0, wanted, 0, has)
-    words.whole_part(scaled, has)
     words.whole_part(wanted, has)
   }
 }
@@ -50,7 +47,6 @@ pub proof fn keep_order(a: u64, b: u64, had: Width, has: Int) {
 
   if has >= had {
     keep_order(a, b, had, has - had)
-    mul_monotonic(a, b, 1 << (has - had))
   } else if has > 0 {
     prove bits_at(a, had - has, has) <= bits_at(b, had - has, has) by bits
   }
@@ -61,13 +57,7 @@ pub proof fn keep_ends(had: Width, has: Int) {
   decreases has
   claim repeated(0, had, has) == 0 and repeated(u64(full(had)), had, has) == (1 << has) - 1
 
-  if has >= had {
-    keep_ends(had, has - had)
-    shift_of_sum(had, has - had)
-  } else if has > 0 {
-    prove bits_at(0, had - has, has) == 0 by bits
-    prove bits_at(u64(full(had)), had - has, has) == full(has) by bits
-  }
+  if has >= had { keep_ends(had, has - had) }
 }
 
 // Whether `wide` starts with the bits of `value`, and then with its top bit again.
@@ -93,7 +83,6 @@ proof fn bits_start_it(wide: u64, has: Width, value: u64, had: Width) {
   words.part_fits(wide, 0, below)
   prove has_bit(value, had - 1) == (value >= 1 << (had - 1)) by bits
   prove has_bit(wide, below - 1) == (bits_at(wide, 0, below) >= 1 << (below - 1)) by bits
-  prove 2 * (1 << (below - 1)) == 1 << below
 }
 
 // Widening twice needn't give what widening once does, but it starts the same way.
@@ -107,7 +96,6 @@ pub proof fn widened_twice(value: u64, had: Width, middle: Width, has: Width) {
   twice = u64(repeated(once, middle, has))
   prove every k in 0..had { has_bit(twice, has - had + k) == has_bit(value, k) } by {
     bit_of_repeated(once, middle, has, has - had + k)
-    bit_of_repeated(value, had, middle, middle - had + k)
   }
 
   bit_of_repeated(once, middle, has, has - had - 1)
@@ -125,17 +113,6 @@ proof fn same_half_is_near(top: Int, rest: Int, half_kept: Int, half_step: Int) 
     top,
     2 * half_kept - 1,
   )
-
-  (a, b) = if top < half_kept {
-    (top, rest)
-  } else {
-    (2 * half_kept - 1 - top, 2 * half_step - 1 - rest)
-  }
-
-  mul_monotonic(a, half_kept - 1, 2 * half_step - 1)
-  mul_monotonic(b, half_step - 1, 2 * half_kept - 1)
-  mul_nonnegative(a, 2 * half_step - 1)
-  mul_nonnegative(b, 2 * half_kept - 1)
 }
 
 pub proof fn start_is_nearest(wide: Int, has: Width, value: u64, had: Width) {
@@ -143,7 +120,5 @@ pub proof fn start_is_nearest(wide: Int, has: Width, value: u64, had: Width) {
   claim is_nearest(wide, full(has), value, full(had))
 
   (half_kept, half_step) = (1 << (had - 1), 1 << (has - had - 1))
-  shift_of_sum(had - 1, has - had - 1)
-  prove 1 << had == 2 * half_kept, 1 << has == 4 * (1 << (has - 2))
   same_half_is_near(value, wide - value * (2 * half_step), half_kept, half_step)
 }

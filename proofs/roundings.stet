@@ -92,7 +92,6 @@ proof fn other_rounding_misses(step: Rounding, trips: [Trip], slot: Slot, place:
   claim bits_at(step.apply(word), low, width) == bits_at(word, low, width)
 
   place_in_slot(place.base, 0, slot)
-  place_in_slot(place.base, place.trip.from.low, slot)
   prove every s in 0..64 {
     if has_bit(step.channels.starts, s) { s + step.channels.width <= low or low + width <= s }
   }

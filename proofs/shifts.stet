@@ -39,16 +39,7 @@ pub proof fn bit_after_forks(forks: [Fork], count: Int, word: u64, out: u64, k: 
       has_bit(forks[i].group.mask, k) and has_bit(forks[i].move(word), k)
     })
 
-  if count > 0 {
-    fork = forks[count - 1]
-    bit_after_forks(forks, count - 1, word, out, k)
-    words.bits_of_union(after_forks(forks, count - 1, word, out), fork.move(word))
-    words.bit_of_masked(
-      fork.rounding.apply(word).rotate_left(fork.group.distance),
-      fork.group.mask,
-      k,
-    )
-  }
+  if count > 0 { bit_after_forks(forks, count - 1, word, out, k) }
 }
 
 pub proof fn bit_after_repeat(groups: [Group], count: Int, out: u64, k: Distance) {

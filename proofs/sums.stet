@@ -67,13 +67,6 @@ proof fn words_get_term(step: Weighing, i: Int, block: Block) {
   }
 }
 
-proof fn half_is_weighed_alike(term: Term, pixel: u32) {
-  require term.low < 32, term.weigh_64_bits(pixel) < 1 << 32
-  claim term.weigh_32_bits(pixel) == term.weigh_64_bits(pixel)
-
-  prove (pixel >> (term.low & 31)) & u32.wrap(term.mask) == u32.wrap(term.value(pixel)) by bits
-}
-
 proof fn halves_get_term(step: Weighing, i: Int, pixels: HalvedBlock) {
   require step.has_small_sums(), step.slot == 4, 0 <= i < step.terms.size
   claim every v in 0..most_vectors {
@@ -84,7 +77,6 @@ proof fn halves_get_term(step: Weighing, i: Int, pixels: HalvedBlock) {
     }
   } by {
     sum_gets_term(step, i, pixels[v][k])
-    half_is_weighed_alike(step.terms[i], pixels[v][k])
   }
 }
 
@@ -97,7 +89,6 @@ proof fn grays_of_halves(step: Weighing, low: u32, high: u32) {
   require step.slot == 4
   claim step.grays(joined(low, high)) == joined(u32(step.gray(low)), u32(step.gray(high)))
 
-  prove joined(low, high) >> 32 == high by bits
   prove every term in step.terms { term.value(joined(low, high)) == term.value(low) } by {
     term_reads_low_half(term, low, high)
   }

@@ -55,7 +55,6 @@ proof fn terms_widen(terms: [Term], color: u64, weight: Weight, width: Width, pi
   }
 
   rest = repeated(value, had, left)
-  prove widened(pixel, color, width) == value * copier + rest
   prove total(terms, pixel) == value * (copier * weight) + rest * weight
 }
 

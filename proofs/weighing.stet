@@ -39,11 +39,6 @@ pub proof fn sets_only_gray(
   claim if has_bit(step.output(word), base + k) { has_bit(to.gray, k) }
 
   place_in_slot(base, k, step.slot)
-  words.bit_of_masked(
-    step.rounded(step.grays(word)).rotate_left(step.group.distance),
-    step.group.mask,
-    base + k,
-  )
 }
 
 proof fn slot_has_gray(step: Weighing, word: u64, base: Distance) {
@@ -104,7 +99,6 @@ pub proof fn weighs_slot(step: Weighing, from: Layout, to: Layout, word: u64, ba
   (width, grays) = (step.working_width, step.grays(word))
   slot_has_gray(step, word, base)
   gray_is_moved(step, from, to, word, base)
-  prove step.gray(word >> base) == rules.weighed(word >> base, from, width)
   if step.rounding is some(narrowing) {
     place_in_slot(base, 0, step.slot)
     rounding.rounds_channel(narrowing, grays, base)
