@@ -93,7 +93,9 @@ pub fn pixel_count(kernel: Kernel) -> Size {
   claim result >= 8 and result * kernel.program.slot <= largest_block
 
   vectors = if kernel.unrolled is none { Loop.of(kernel.program).vectors } else { 1 }
-  vectors * vector_size / kernel.program.slot
+
+  // Dividing by the slot would add a few percent to a sprite's time.
+  (vectors * vector_size) >> kernel.program.slot.trailing_zeros()
 }
 
 spec fn can_walk(
