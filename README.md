@@ -42,6 +42,27 @@ There's a longer example in demo/. Build and run it with `stet build demo/main.s
   In place, so do the top rows if the strides differ, and if they differ only a little that can be
   the whole picture.
 
+### Gray
+`Layout.new_gray` takes a gray mask, and optionally an opacity mask and `bits`. It's sized and
+refused like any layout. Every call takes gray layouts, to and from every other layout.
+
+```stet
+gray8 = Layout.new_gray(0xff)
+Console.print("{gray8.is_gray()} {gray8.gray.hex(2)}")                      // true ff
+Console.print(Plan.new(gray8, argb8888).convert_pixel(0x80).hex(8))         // ff808080
+Console.print(Plan.new(argb8888, gray8).convert_pixel(0xff00_ff00).hex(2))  // 96
+
+// A photo for an e-paper display with 16 grays, a pixel to a byte.
+Plan.new(argb8888, Layout.new_gray(0x0f)).convert_in_place(edit photo, Rows { width, height })
+```
+
+- **From gray,** the target's gray, or each color that it has, is widened or narrowed straight to
+  its own width.
+- **From color,** red, green and blue are widened to a *working width*, which is the widest of them
+  and the target's gray. The gray is the whole number nearest
+  (19595 × red + 38470 × green + 7471 × blue) / 65536, and a half goes up. That's then narrowed to
+  the target's gray. A missing color is 0, and opacity never darkens a gray.
+
 ### A big-endian display
 Pixels are always lowest byte first. For a display that wants RGB565 the other way round, convert as
 usual, and then run a second plan, which takes the two bytes for channels and swaps them.
@@ -58,6 +79,14 @@ channel's *route* first takes some copies from the source, and then doubles them
 The planner tries every combination of routes for the four channels, and keeps the one with the
 fewest groups, which `plan.shift_groups()` reports. Channels are rounded where they lie, before they
 move, and share that step if they go between the same widths (rounding.stet).
+
+From gray, each color has a route of its own from the one gray. If the colors have different widths,
+the gray can't be rounded where it lies, so the group of each color that needs it rounds a copy.
+
+From color to gray, the gray is multiplied out (weighing.stet) and takes no route. So
+`shift_groups()` counts **only opacity's groups**, and is 0 unless both layouts have opacity. A sum
+needs 32 bits, so `pixels_per_word()` is 2 if both pixels have at most 4 bytes, however small they
+are, and otherwise 1.
 
 Most plans to or from 32 bits fit a form whose vector code is unrolled, and if all of their groups
 move whole bytes, those run as one shuffle (kernel.stet). Any other plan loops over its steps.
@@ -78,6 +107,22 @@ plan usually takes about a microsecond to make, and a millisecond or two at wors
 Each call also has a fixed cost of up to about 70 ns. So an 8 x 8 sprite is 3 to 6 times as fast as
 the usual loop, and a picture of under about 12 pixels is slower than it.
 
+The same benchmark times gray. These are ns a pixel at 256 x 256, and in brackets with only AVX2:
+
+| | From 8-bit gray | To 8-bit gray | From 16-bit gray | To 16-bit gray |
+|-|-|-|-|-|
+| RGB565 | 0.20 (0.46) | 0.53 (0.89) | 0.20 (0.47) | 0.53 (0.90) |
+| RGB888 | 0.15 (0.29) | 0.37 (0.63) | 0.27 (0.50) | 0.37 (0.61) |
+| ARGB8888 | 0.12 (0.23) | 0.34 (0.60) | 0.20 (0.38) | 0.31 (0.58) |
+
+That's 8 to 31 times as fast as the usual loop (5 to 17), and 1.8 to 6 times the vectorized one (1.1
+to 3). An 8 x 8 sprite is 4 to 6 times as fast as the usual loop. Color to gray at a working width
+over 16 bits goes a pixel at a time, and takes about 10 ns.
+
+Pixels over 32 bits go one to a word, and gain less, in color or in gray. The worst case is a plan
+that rounds to three different widths, which with only AVX2 is about 1.4 times as fast as a tight
+loop over the channels.
+
 bench/mix.stet times a graphics program's mix, between ARGB8888 and seven other layouts. The machine
 was shared, so these times and those above can move by half from one run to the next.
 
@@ -90,13 +135,18 @@ was shared, so these times and those above can move by half from one run to the 
 Proved:
 - `Layout.new` never panics, and keeps the masks that it's given. It succeeds exactly when some mask
   isn't empty, no two overlap, each is one run of bits, and all lie in a pixel of 1 to 8 whole bytes.
-  The pixel has the `bits` that were given, or else the fewest bytes that hold the masks.
+  The pixel has the `bits` that were given, or else the fewest bytes that hold the masks. The same
+  goes for `Layout.new_gray`, and no layout has both gray and color.
 - For any two layouts, `convert_pixel` narrows each channel to the nearest value, and widens it by
   repeating its bits. A missing opacity is full, and a missing color and spare bits are 0
-  (rules.stet).
+  (rules.stet). A gray goes to each color in the same way, and color goes to gray exactly as
+  above.
 - Widening a pixel and narrowing it again returns its channels, and full brightness stays full
   (proved.stet).
-- A plan has the fewest shift groups that any combination of routes needs.
+- A gray comes back unchanged from three colors that are each at least as wide. White becomes full
+  gray, and black 0. Three colors of one width and value give what that gray would. A brighter color
+  never makes the gray darker, and opacity doesn't change it (proved.stet).
+- A plan has the fewest shift groups that any combination of routes needs, from gray too.
 - A conversion of rows is refused exactly if a stride is less than a row, or the rows don't fit in
   their buffer. A refusal changes no byte. That goes for the parallel calls too.
 - Otherwise each pixel of the target becomes what `convert_pixel` makes of the source's, and no
@@ -108,11 +158,11 @@ The lemmas are in proofs/. The proofs are about the source code, and assume that
 gives a plain loop's result.
 
 Only tested:
-- A refusal names the right reason, and small pixels go as many to a word as fit.
+- A refusal names the right reason, and small pixels go as many to a word as is said above.
 - The optimized build gives the pixels of the plain version in testing/model.stet, on one core and
-  on several, for every pair of sizes, every unrolled form and an 8K picture.
-- On nine common pairs of up to 32 bits, apart and in place, it's at least three times as fast as
-  the usual loop at 256 x 256, and twice at 8 x 8 (test/optimized.sh).
+  on several, for every pair of sizes in color and in gray, every unrolled form and 8K pictures.
+- On nine common pairs of up to 32 bits and 14 with gray, apart and in place, it's at least three
+  times as fast as the usual loop at 256 x 256, and twice at 8 x 8 (test/optimized.sh).
 - The parallel calls cut a large picture into even bands and start threads for it, and start none
   for a small one (test/threads.sh, which needs Linux and two cores).
 - Another project can add the package and run the demo (slow/imported.sh, which is run by hand).
