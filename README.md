@@ -161,6 +161,7 @@ Only tested:
 - A refusal names the right reason, and small pixels go as many to a word as is said above.
 - The optimized build gives the pixels of the plain version in testing/model.stet, on one core and
   on several, for every pair of sizes in color and in gray, every unrolled form and 8K pictures.
+  The 8K pictures with gray are in slow/large_gray.sh, which is run by hand.
 - On nine common pairs of up to 32 bits and 14 with gray, apart and in place, it's at least three
   times as fast as the usual loop at 256 x 256, and twice at 8 x 8 (test/optimized.sh).
 - The parallel calls cut a large picture into even bands and start threads for it, and start none

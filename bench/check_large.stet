@@ -90,6 +90,10 @@ fn main() {
 
   check(edit rng, Plan.new(layout_of(2), layout_of(4)), 7680, 4320)
   check(edit rng, Plan.new(layout_of(4), layout_of(3)), 7680, 4320)
-  check(edit rng, Plan.new(samples.rgb565(), samples.gray(8)), 7680, 4320)
-  check(edit rng, Plan.new(samples.gray(8), samples.rgb565()), 7680, 4320)
+
+  // The plain version takes long over gray, so slow/large_gray.sh asks for these.
+  if Env.args().has("large_gray") {
+    check(edit rng, Plan.new(samples.rgb565(), samples.gray(8)), 7680, 4320)
+    check(edit rng, Plan.new(samples.gray(8), samples.rgb565()), 7680, 4320)
+  }
 }
