@@ -1,8 +1,7 @@
 # Notes
 
 ## Open questions about the spec
-- **Is a layout gray if its gray mask is 0?** It has only opacity, and converts just as the color
-  layout with only that opacity does. So they're one layout, and `is_gray` is false for it.
+None.
 
 ## Rules that must always hold
 1. Widening a pixel and narrowing it again gives me back my channels.
@@ -22,11 +21,15 @@
    value, I get what a gray of that width and value would give.
 10. Making one color brighter never makes the gray darker.
 11. No layout has both gray and color, and opacity never darkens a gray.
+12. A flipped picture has exactly the rows that I'd get without the flip, in the opposite order.
+13. Asking for a flip never changes whether my rows are accepted, or the reason for a refusal.
 
 ## Other rules
 - A layout with no channels at all is refused as broken.
+- A layout whose gray mask is 0 isn't gray. It's the color layout with only that opacity.
 - Three equal color masks are refused as overlapping. Gray has a mask of its own.
 - White needs all three colors. Full red and green with no blue is yellow, and isn't full gray.
 - A stride has to be at least a row of pixels, even if the picture has one row or none.
 - A picture with no pixels needs no bytes, and converting it does nothing.
-- Rows run from the top down, so a stride can't be negative.
+- A stride is never negative. For rows that run from the bottom up, I ask for a flip.
+- A flip moves only pixels. Padding stays where it was, in place too.
