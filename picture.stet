@@ -9,12 +9,14 @@ import ./program { Program }
 import ./proofs/runs
 
 // A picture's size in pixels. A stride is the bytes from the start of one row to the start of the
-// next. Leave it out if the rows have no padding.
+// next. Leave it out if the rows have no padding. With `flip`, the source's first row becomes the
+// target's last, its second the last but one, and so on.
 pub data Rows {
   width: Size,
   height: Size,
   source_stride: Size? = none,
   target_stride: Size? = none,
+  flip: Bool = false,
 }
 
 pub type Side = source | target

@@ -12,6 +12,7 @@ part proofs/pictures
 
 import ./bands { Bands }
 import ./bits
+import ./flipping
 import ./kernel { Kernel }
 import ./layout
 import ./picture { Picture, bytes_of_row, pixels_fit }
@@ -78,6 +79,7 @@ pub fn Plan.convert_rows(self, source: [u8], edit target: [u8], rows: Rows) fail
 
   picture = Picture.new(@kernel.program, rows, source.size, target.size)
   tiling.convert(@kernel, source, edit target, picture)
+  if rows.flip { flipping.swap_rows(@kernel.program, edit target, picture) }
   proof picture_is_converted(self, rows, picture, source, old target, target)
 }
 
@@ -96,6 +98,7 @@ pub fn Plan.convert_in_place(self, edit bytes: [u8], rows: Rows) fails RowsError
 
   picture = Picture.new(@kernel.program, rows, bytes.size, bytes.size)
   tiling.convert_in_place(@kernel, edit bytes, picture)
+  if rows.flip { flipping.swap_rows(@kernel.program, edit bytes, picture) }
   proof picture_is_converted(self, rows, picture, old bytes, old bytes, bytes)
 }
 
@@ -113,6 +116,7 @@ pub fn Plan.convert_rows_in_parallel(self, source: [u8], edit target: [u8], rows
 
   picture = Picture.new(@kernel.program, rows, source.size, target.size)
   Bands.new(@kernel, picture).convert(source, edit target)
+  if rows.flip { flipping.swap_rows(@kernel.program, edit target, picture) }
   proof picture_is_converted(self, rows, picture, source, old target, target)
 }
 
@@ -129,6 +133,7 @@ pub fn Plan.convert_in_place_in_parallel(self, edit bytes: [u8], rows: Rows) fai
 
   picture = Picture.new(@kernel.program, rows, bytes.size, bytes.size)
   Bands.new(@kernel, picture).convert_in_place(edit bytes)
+  if rows.flip { flipping.swap_rows(@kernel.program, edit bytes, picture) }
   proof picture_is_converted(self, rows, picture, old bytes, old bytes, bytes)
 }
 
@@ -140,16 +145,17 @@ spec fn fits(rows: Rows, given_stride: Size?, pixel_size: Int, buffer_size: Int)
 }
 
 // Whether each pixel of the target is what `convert_pixel` makes of the one in the source, and
-// every other byte is as it was.
+// every other byte is as it was. A flip counts the source's rows from its last.
 spec fn Plan.has_converted(self, rows: Rows, source: [u8], before: [u8], after: [u8]) -> Bool {
   (from, to) = (@from.size, @to.size)
   source_stride = rows.source_stride else (rows.width * from)
   target_stride = rows.target_stride else (rows.width * to)
   after.size == before.size
     and (every y in 0..rows.height {
+      source_y = if rows.flip { rows.height - 1 - y } else { y }
       every x in 0..rows.width {
         pixel_at(after, y * target_stride + x * to, to)
-          == @convert_pixel(pixel_at(source, y * source_stride + x * from, from))
+          == @convert_pixel(pixel_at(source, source_y * source_stride + x * from, from))
       }
     })
     and (every i, byte in after {

@@ -29,13 +29,16 @@ fn any_rows(edit rng: Rng, plan: Plan) -> Rows {
   Rows { width, height, source_stride, target_stride }
 }
 
+// This and `expect_converted_in_place` try each picture with and without a flip.
 fn expect_converted(edit rng: Rng, plan: Plan, rows: Rows) {
   source = rng.bytes(model.extent(rows, plan.from.size, rows.source_stride))
   spare = 9 * rng.below(2)
-  var target = rng.bytes(model.extent(rows, plan.to.size, rows.target_stride) + spare)
-  wanted = model.converted_rows(source, target, rows, plan.from, plan.to)
-  plan.convert_rows(source, edit target, rows)
-  expect target == wanted
+  before = rng.bytes(model.extent(rows, plan.to.size, rows.target_stride) + spare)
+  for asked in [rows, Rows { ..rows, flip: true }] {
+    var target = copy before
+    plan.convert_rows(source, edit target, asked)
+    expect target == model.converted_rows(source, before, asked, plan.from, plan.to)
+  }
 }
 
 test "padded rows, worked by hand" {
@@ -127,10 +130,12 @@ test "enormous sizes are refused unless the picture is empty" {
 
 fn expect_converted_in_place(edit rng: Rng, plan: Plan, rows: Rows) {
   source_bytes = model.extent(rows, plan.from.size, rows.source_stride)
-  var bytes = rng.bytes(max(source_bytes, model.extent(rows, plan.to.size, rows.target_stride)))
-  wanted = model.converted_rows(bytes, bytes, rows, plan.from, plan.to)
-  plan.convert_in_place(edit bytes, rows)
-  expect bytes == wanted
+  before = rng.bytes(max(source_bytes, model.extent(rows, plan.to.size, rows.target_stride)))
+  for asked in [rows, Rows { ..rows, flip: true }] {
+    var bytes = copy before
+    plan.convert_in_place(edit bytes, asked)
+    expect bytes == model.converted_rows(before, before, asked, plan.from, plan.to)
+  }
 }
 
 test "any picture comes out the same in place" (seed: Int) {
@@ -268,7 +273,8 @@ test "the parallel calls convert pictures of many bands, and leave the padding a
   var rng = random.new(1)
   (small, large) = (samples.rgb565(), samples.argb8888())
   plan = if each(true, false) { Plan.new(small, large) } else { Plan.new(large, small) }
-  rows = Rows { width: 200, height: 100, source_stride: 200 * plan.from.size + 6 }
+  flip = each(false, true)
+  rows = Rows { width: 200, height: 100, source_stride: 200 * plan.from.size + 6, flip }
   source = rng.bytes(100 * 806)
   var apart = copy source, in_place = copy source
   plan.convert_rows_in_parallel(source, edit apart, rows)

@@ -92,8 +92,10 @@ pub fn converted_rows(
   target_stride = rows.target_stride else (rows.width * to.size)
   var out = copy target
   for y in 0..rows.height {
+    target_y = if rows.flip { rows.height - 1 - y } else { y }
     for x in 0..rows.width {
-      (source_at, target_at) = (y * source_stride + x * from.size, y * target_stride + x * to.size)
+      source_at = y * source_stride + x * from.size
+      target_at = target_y * target_stride + x * to.size
       pixel = converted(source[source_at..source_at + from.size].load_le64_padded(), from, to)
       out[target_at..target_at + to.size].copy_from(pixel.le_bytes()[..to.size])
     }

@@ -1,0 +1,25 @@
+// Turns a converted picture upside down, where it lies.
+
+must not panic
+
+import ./picture { Picture }
+import ./program { Program }
+
+// Puts the target's rows in the opposite order. Their padding stays where it is.
+pub simd fn swap_rows(program: Program, edit bytes: [u8], picture: Picture) {
+  proved require picture.target_fits(program, bytes.size)
+
+  // A picture with no pixels can have any number of rows, and they needn't lie in the buffer.
+  if picture.is_empty() { return }
+  (stride, row_size) = (picture.target_stride, picture.width * program.target_size)
+  for y in 0..picture.height / 2 {
+    (top, bottom) = (y * stride, (picture.height - 1 - y) * stride)
+    swap_bytes(edit bytes[..bottom][top..top + row_size], edit bytes[bottom..][..row_size])
+  }
+}
+
+inline fn swap_bytes(edit a: [u8], edit b: [u8]) {
+  require a.size == b.size
+
+  for i in 0..a.size { swap(edit a[i], edit b[i]) }
+}
