@@ -109,6 +109,45 @@ pub fn race(pair: Pair, width: Size, height: Size, rounds: Int, padding: Size = 
   }
 }
 
+// Nanoseconds a pixel again. `by_row` flips a picture with a call for each row.
+pub data FlipTimes { plain: F64, flipped: F64, by_row: F64, in_place: F64, flipped_in_place: F64 }
+
+// The rows have no padding, which is where a flip costs most.
+pub fn race_flips(pair: Pair, width: Size, height: Size, rounds: Int) -> FlipTimes {
+  plan = Plan.new(pair.from, pair.to)
+  (rows, flipped) = (Rows { width, height }, Rows { width, height, flip: true })
+  (source_stride, target_stride) = (width * pair.from.size, width * pair.to.size)
+  var rng = random.new(1)
+  source = rng.bytes(height * source_stride)
+  var target = List.filled(height * target_stride, u8(0))
+  var buffer = rng.bytes(max(source.size, target.size))
+
+  repeats = least_pixels_a_round.ceil_div(width * height)
+  var best = [F64.infinity(); 5]
+  for _ in 0..rounds {
+    keep_best(edit best[0], repeats, () => plan.convert_rows(source, edit target, rows))
+    keep_best(edit best[1], repeats, () => plan.convert_rows(source, edit target, flipped))
+    keep_best(edit best[2], repeats, () => {
+      for y in 0..height {
+        edit out = target[(height - 1 - y) * target_stride..]
+        plan.convert_rows(source[y * source_stride..], edit out, Rows { width, height: 1 })
+      }
+    })
+
+    keep_best(edit best[3], repeats, () => plan.convert_in_place(edit buffer, rows))
+    keep_best(edit best[4], repeats, () => plan.convert_in_place(edit buffer, flipped))
+  }
+
+  scale = 1e9 / F64(width * height * repeats)
+  FlipTimes {
+    plain: best[0] * scale,
+    flipped: best[1] * scale,
+    by_row: best[2] * scale,
+    in_place: best[3] * scale,
+    flipped_in_place: best[4] * scale,
+  }
+}
+
 fn keep_best<E>(edit best_seconds: F64, repeats: Int, work: fn() fails E) fails E {
   start = Clock.monotonic()
   for _ in 0..repeats { work() }
