@@ -7,6 +7,7 @@ must not panic
 
 part proofs/waves
 
+import ./flipping
 import ./kernel { Kernel }
 import ./picture { Picture, Spot, bytes_of_row, part_of_picture, pixels_end, pixels_fit }
 import ./proofs/runs
@@ -64,7 +65,7 @@ pub fn Bands.convert(self, source: [u8], edit target: [u8]) {
   claim @picture.is_converted(@kernel.program, source, old target, target)
 
   if not @is_worth_sharing() {
-    return tiling.convert(@kernel, source, edit target, @picture)
+    return flipping.convert(@kernel, source, edit target, @picture)
   }
 
   proof rows_fit(self, 0, @band_height())
@@ -76,32 +77,40 @@ pub fn Bands.convert(self, source: [u8], edit target: [u8]) {
 
     proof band_fits(self, start)
     y = start / stride
-    proof band_agrees(self, source, y, @band(y).height, source[y * @picture.source_stride..])
-    tiling.convert(@kernel, source[y * @picture.source_stride..], edit band, @band(y))
+    source_at = @picture.source_row(y, @band(y).height) * @picture.source_stride
+    proof band_agrees(self, source, y, @band(y).height, source[source_at..])
+    flipping.convert(@kernel, source[source_at..], edit band, @band(y))
   })
 }
 
 // If the strides differ, a band would be written over another's source. So the rows go in waves,
 // each of as many rows as have their targets clear of all that's still to be read. The top rows
-// move too little to make a wave, and are left to one core.
+// move too little to make a wave, and are left to one core. So is swapping the rows for a flip,
+// since a parallel loop can't edit both a band and its opposite.
 pub fn Bands.convert_in_place(self, edit bytes: [u8]) {
   proved require @fit(bytes, bytes)
   claim @picture.is_converted(@kernel.program, old bytes, old bytes, bytes)
 
   (from, to) = (@picture.source_stride, @picture.target_stride)
   if not @is_worth_sharing() {
-    tiling.convert_in_place(@kernel, edit bytes, @picture)
-  } else if from == to {
-    @replace_bands(edit bytes)
-  } else if to < from {
-    @shrink_in_waves(edit bytes)
-  } else {
-    @grow_in_waves(edit bytes)
+    return flipping.convert_in_place(@kernel, edit bytes, @picture)
   }
+
+  unflipped = Bands { ..self, picture: @picture.unflipped() }
+  if from == to {
+    unflipped.replace_bands(edit bytes)
+  } else if to < from {
+    unflipped.shrink_in_waves(edit bytes)
+  } else {
+    unflipped.grow_in_waves(edit bytes)
+  }
+
+  if @picture.flip { flipping.swap_rows(@kernel.program, edit bytes, @picture) }
 }
 
 fn Bands.replace_bands(self, edit bytes: [u8]) {
   proved require @fit(bytes, bytes),
+    not @picture.flip,
     not @picture.is_empty(),
     @picture.source_stride == @picture.target_stride
   claim @picture.is_converted(@kernel.program, old bytes, old bytes, bytes)
@@ -123,6 +132,7 @@ fn Bands.replace_bands(self, edit bytes: [u8]) {
 // Goes from the top down. A wave's targets end before its sources start.
 fn Bands.shrink_in_waves(self, edit bytes: [u8]) {
   proved require @fit(bytes, bytes),
+    not @picture.flip,
     @is_worth_sharing(),
     @picture.target_stride < @picture.source_stride
   claim @picture.is_converted(@kernel.program, old bytes, old bytes, bytes)
@@ -150,6 +160,7 @@ fn Bands.shrink_in_waves(self, edit bytes: [u8]) {
 // Goes from the bottom up. A wave's targets start after its sources end.
 fn Bands.grow_in_waves(self, edit bytes: [u8]) {
   proved require @fit(bytes, bytes),
+    not @picture.flip,
     not @picture.is_empty(),
     @picture.target_stride > @picture.source_stride
   claim @picture.is_converted(@kernel.program, old bytes, old bytes, bytes)

@@ -54,17 +54,17 @@ fn expect_bands_agree(edit rng: Rng, from: Layout, to: Layout) {
     max(model.extent(rows, from.size, source_stride), model.extent(rows, to.size, target_stride))
   )
   kernel = Kernel.new(planner.program_for(from, to))
-  bands = Bands.new(
-    kernel,
-    Picture.new(kernel.program, rows, source.size, source.size),
-    1 + rng.below(400),
-  )
+  least_size = 1 + rng.below(400)
+  for asked in [rows, Rows { ..rows, flip: true }] {
+    picture = Picture.new(kernel.program, asked, source.size, source.size)
+    bands = Bands.new(kernel, picture, least_size)
 
-  // The target starts as the source, so that it should end up the same as the buffer used in place.
-  var apart = copy source, in_place = copy source
-  bands.convert(source, edit apart)
-  bands.convert_in_place(edit in_place)
-  wanted = model.converted_rows(source, source, rows, from, to)
-  expect apart == wanted
-  expect in_place == wanted
+    // The target starts as the source, so it should end up the same as the buffer used in place.
+    var apart = copy source, in_place = copy source
+    bands.convert(source, edit apart)
+    bands.convert_in_place(edit in_place)
+    wanted = model.converted_rows(source, source, asked, from, to)
+    expect apart == wanted
+    expect in_place == wanted
+  }
 }

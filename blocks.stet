@@ -290,18 +290,23 @@ inline fn walk_rows(
 
   (from, to, width) = (sizes.from, sizes.to, picture.width)
   lead = lead_for(picture, sizes)
+
+  // Stepping from row to row leaves no test for a flip in the loop.
+  var source_at = picture.source_row(0) * picture.source_stride
   proof pixels_end(picture, program)
   for y in 0..picture.height {
+    invariant source_at == picture.source_row(y) * picture.source_stride
     invariant picture.is_written(program, source, old target, target, 0, y * picture.target_stride)
 
     proof row_is_run(picture, program, source, y)
-    (source_at, target_at) = (y * picture.source_stride, y * picture.target_stride)
+    target_at = y * picture.target_stride
     source_row = source[source_at..source_at + width * from]
     edit target_row = target[target_at..target_at + width * to]
 
-    // Whatever lies below the last row is no part of the picture, so it isn't fetched.
+    // Whatever lies beyond the last row is no part of the picture, so it isn't fetched.
     ahead = if y < picture.height - lead.rows { lead } else { Lead {} }
     walk_row(sizes, program, source_row, edit target_row, width, ahead, convert_block)
+    source_at += picture.source_step()
   }
 }
 
@@ -401,8 +406,10 @@ inline fn walk_within(
   }
 }
 
-// How far ahead of a block to prefetch, in rows and in each side's bytes.
-data Lead { rows: Size = 0, source: Size = 0, target: Size = 0 }
+// How far ahead of a block to prefetch, in rows and in each side's bytes. A flip reads the
+// source's rows from the last, so its lead there can be negative.
+data Lead { rows: Size = 0, source: Offset = 0, target: Size = 0 }
+type Offset = Int where -(1 << 56) <= it <= 1 << 56
 
 // What follows a short row in memory may be outside the picture, so its lead is some whole rows.
 inline fn lead_for(picture: Picture, sizes: Sizes) -> Lead {
@@ -417,7 +424,7 @@ inline fn lead_for(picture: Picture, sizes: Sizes) -> Lead {
   }
 
   rows = min(prefetch_distance.ceil_div(picture.width * slot), picture.height - 1)
-  Lead { rows, source: rows * picture.source_stride, target: rows * picture.target_stride }
+  Lead { rows, source: rows * picture.source_step(), target: rows * picture.target_stride }
 }
 
 // A vector's pixels take a cache line at most, so asking for each vector's first byte is enough.

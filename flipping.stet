@@ -1,9 +1,36 @@
-// Turns a converted picture upside down, where it lies.
+// Converts pictures that may be flipped.
+//
+// Rows that go straight to another buffer are flipped on the way, by reading them from the last.
+// Any others are converted in order and then swapped. For rows narrower than a block that's quicker
+// than flipping tiles, since with no padding they're converted as one long row.
 
 must not panic
 
+import ./blocks
+import ./kernel { Kernel }
 import ./picture { Picture }
 import ./program { Program }
+import ./tiling
+
+pub inline fn convert(kernel: Kernel, source: [u8], edit target: [u8], picture: Picture) {
+  proved require picture.fits(kernel.program, source.size, target.size)
+  claim picture.is_converted(kernel.program, source, old target, target)
+
+  if picture.flip and picture.height > 0 and picture.width >= blocks.pixel_count(kernel) {
+    return blocks.convert(kernel, source, edit target, picture)
+  }
+
+  tiling.convert(kernel, source, edit target, picture.unflipped())
+  if picture.flip { swap_rows(kernel.program, edit target, picture) }
+}
+
+pub inline fn convert_in_place(kernel: Kernel, edit bytes: [u8], picture: Picture) {
+  proved require picture.fits(kernel.program, bytes.size, bytes.size)
+  claim picture.is_converted(kernel.program, old bytes, old bytes, bytes)
+
+  tiling.convert_in_place(kernel, edit bytes, picture.unflipped())
+  if picture.flip { swap_rows(kernel.program, edit bytes, picture) }
+}
 
 // Puts the target's rows in the opposite order. Their padding stays where it is.
 pub simd fn swap_rows(program: Program, edit bytes: [u8], picture: Picture) {

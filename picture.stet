@@ -35,9 +35,26 @@ pub RowsError is Shown {
 pub type Stride = Int where 0 <= it <= 1 << 59
 
 // A picture's size in pixels, and the bytes from one row to the next on each side.
-pub data Picture { width: Size, height: Size, source_stride: Stride, target_stride: Stride }
+pub data Picture {
+  width: Size,
+  height: Size,
+  source_stride: Stride,
+  target_stride: Stride,
+  flip: Bool = false,
+}
 
 pub fn Picture.is_empty(self) -> Bool { @width == 0 or @height == 0 }
+pub fn Picture.unflipped(self) -> Picture { Picture { ..self, flip: false } }
+
+// The first of the source's rows that go to `count` rows of the target, from y on.
+pub inline fn Picture.source_row(self, y: Int, count: Int = 1) -> Int {
+  if @flip { @height - count - y } else { y }
+}
+
+// How far the source moves from one row of the target to the next.
+pub inline fn Picture.source_step(self) -> Int {
+  if @flip { -@source_stride } else { @source_stride }
+}
 
 // Whether the rows lie apart and inside the buffers. The last row needs no padding.
 pub spec fn Picture.fits(self, program: Program, source_bytes: Int, target_bytes: Int) -> Bool {
@@ -76,7 +93,7 @@ pub spec fn Picture.converted_byte(self, program: Program, source: [u8], i: Int)
   opaque
 
   stride = max(@target_stride, 1)
-  runs.converted_byte(program, source, i / stride * @source_stride, i % stride)
+  runs.converted_byte(program, source, @source_row(i / stride) * @source_stride, i % stride)
 }
 
 // Whether the pixels in the target's bytes from `start` up to `end` have been converted from the
@@ -120,7 +137,7 @@ pub fn Picture.new(
 
   source_stride = checked_stride(rows, :source, program.source_size, source_bytes)
   target_stride = checked_stride(rows, :target, program.target_size, target_bytes)
-  Picture { width: rows.width, height: rows.height, source_stride, target_stride }
+  Picture { width: rows.width, height: rows.height, source_stride, target_stride, flip: rows.flip }
 }
 
 fn checked_stride(rows: Rows, side: Side, size: PixelSize, buffer_size: Size) -> Stride {
@@ -148,7 +165,7 @@ pub fn Picture.one_row(width: Size, program: Program) -> Picture {
 
 // Rows with no padding on either side are one long row.
 pub fn Picture.joined(self, program: Program) -> Picture {
-  proved require @is_in_memory(program)
+  proved require @is_in_memory(program), not @flip
 
   if @has_padding(program) { self } else { Picture.one_row(@width * @height, program) }
 }

@@ -20,7 +20,6 @@ import ./planner
 import ./proofs/runs
 import ./proofs/words
 import ./rules { is_converted, pixel_at }
-import ./tiling
 
 pub type Channel = layout.Channel
 pub type Layout = layout.Layout
@@ -78,8 +77,7 @@ pub fn Plan.convert_rows(self, source: [u8], edit target: [u8], rows: Rows) fail
   claim never allocates
 
   picture = Picture.new(@kernel.program, rows, source.size, target.size)
-  tiling.convert(@kernel, source, edit target, picture)
-  if rows.flip { flipping.swap_rows(@kernel.program, edit target, picture) }
+  flipping.convert(@kernel, source, edit target, picture)
   proof picture_is_converted(self, rows, picture, source, old target, target)
 }
 
@@ -97,8 +95,7 @@ pub fn Plan.convert_in_place(self, edit bytes: [u8], rows: Rows) fails RowsError
   claim never allocates
 
   picture = Picture.new(@kernel.program, rows, bytes.size, bytes.size)
-  tiling.convert_in_place(@kernel, edit bytes, picture)
-  if rows.flip { flipping.swap_rows(@kernel.program, edit bytes, picture) }
+  flipping.convert_in_place(@kernel, edit bytes, picture)
   proof picture_is_converted(self, rows, picture, old bytes, old bytes, bytes)
 }
 
@@ -116,12 +113,12 @@ pub fn Plan.convert_rows_in_parallel(self, source: [u8], edit target: [u8], rows
 
   picture = Picture.new(@kernel.program, rows, source.size, target.size)
   Bands.new(@kernel, picture).convert(source, edit target)
-  if rows.flip { flipping.swap_rows(@kernel.program, edit target, picture) }
   proof picture_is_converted(self, rows, picture, source, old target, target)
 }
 
 // Does what `convert_in_place` does, and uses the cores as `convert_rows_in_parallel` does. If the
 // strides differ, the top rows stay on the caller's thread, and the closer they are, the more do.
+// A flip's rows are swapped on the caller's thread, once they've all been converted.
 pub fn Plan.convert_in_place_in_parallel(self, edit bytes: [u8], rows: Rows) fails RowsError {
   claim succeeds
     == (fits(rows, rows.source_stride, @from.size, (old bytes).size)
@@ -133,7 +130,6 @@ pub fn Plan.convert_in_place_in_parallel(self, edit bytes: [u8], rows: Rows) fai
 
   picture = Picture.new(@kernel.program, rows, bytes.size, bytes.size)
   Bands.new(@kernel, picture).convert_in_place(edit bytes)
-  if rows.flip { flipping.swap_rows(@kernel.program, edit bytes, picture) }
   proof picture_is_converted(self, rows, picture, old bytes, old bytes, bytes)
 }
 

@@ -29,14 +29,14 @@ data Tile { x: Int, y: Int, width: Int, height: Int }
 
 // A picture, and how it's cut into tiles.
 type Job { kernel: read Kernel, picture: Picture, tile_width: TileSide, tile_height: TileSide }
-  claim @picture.is_in_memory(@kernel.program)
+  claim @picture.is_in_memory(@kernel.program) and not @picture.flip
   claim @tile_width * @tile_height * @kernel.program.slot <= scratch_size
   claim @tile_height == 1 or @tile_width >= @picture.width
 
 type TileSide = Int where 1 <= it <= scratch_size
 
 fn Job.new(kernel: Kernel, picture: Picture) -> Job {
-  proved require picture.is_in_memory(kernel.program)
+  proved require picture.is_in_memory(kernel.program), not picture.flip
   claim identical(result.kernel, kernel) and result.picture == picture
 
   capacity = scratch_size / kernel.program.slot
@@ -45,7 +45,7 @@ fn Job.new(kernel: Kernel, picture: Picture) -> Job {
 }
 
 pub fn convert(kernel: Kernel, source: [u8], edit target: [u8], picture: Picture) {
-  proved require picture.fits(kernel.program, source.size, target.size)
+  proved require picture.fits(kernel.program, source.size, target.size), not picture.flip
   claim picture.is_converted(kernel.program, source, old target, target)
 
   proof pixels_end(picture, kernel.program)
@@ -54,8 +54,10 @@ pub fn convert(kernel: Kernel, source: [u8], edit target: [u8], picture: Picture
   Job.new(kernel, picture.joined(kernel.program)).convert(source, edit target)
 }
 
-pub fn convert_in_place(kernel: Kernel, edit bytes: [u8], picture: Picture) {
-  proved require picture.fits(kernel.program, bytes.size, bytes.size)
+// This and the method that it calls are just too long to be inlined unasked, and without that a
+// sprite takes a fifth longer.
+pub inline fn convert_in_place(kernel: Kernel, edit bytes: [u8], picture: Picture) {
+  proved require picture.fits(kernel.program, bytes.size, bytes.size), not picture.flip
   claim picture.is_converted(kernel.program, old bytes, old bytes, bytes)
 
   proof pixels_end(picture, kernel.program)
@@ -217,7 +219,7 @@ fn Job.convert(self, source: [u8], edit target: [u8]) {
   }
 }
 
-fn Job.convert_in_place(self, edit bytes: [u8]) {
+inline fn Job.convert_in_place(self, edit bytes: [u8]) {
   proved require @fits(bytes, bytes)
   claim @picture.is_converted(@kernel.program, old bytes, old bytes, bytes)
 
