@@ -1,6 +1,6 @@
 // Runs the real vector instructions and threads, which the other tests only emulate, on every pair
 // of pixel sizes in color and in gray, on every unrolled form, on the usual layouts and on 8K
-// pictures. Each picture is compared with the plain version's.
+// pictures. Each picture is compared with the plain version's, with and without a flip.
 
 import random { Rng }
 import repack { Layout, Plan, Rows }
@@ -34,8 +34,23 @@ fn check_rows(edit rng: Rng, plan: Plan, rows: Rows) {
 
   // The target starts as the source, so that it should end up the same as the buffer used in place.
   expected = model.converted_rows(source, source, rows, plan.from, plan.to)
+  check_calls(plan, source, rows, expected)
+
+  // Reordering those rows is far quicker than running the plain version again.
+  var flipped = copy expected
+  for y in 0..rows.height {
+    row = expected[y * target_stride..][..rows.width * to]
+    flipped[(rows.height - 1 - y) * target_stride..][..row.size].copy_from(row)
+  }
+
+  check_calls(plan, source, Rows { ..rows, flip: true }, flipped)
+}
+
+fn check_calls(plan: Plan, source: [u8], rows: Rows, expected: [u8]) {
+  (from, to) = (plan.from.size, plan.to.size)
+  var bytes = copy source
   for call in Call.all {
-    var bytes = copy source
+    bytes.copy_from(source)
     match call {
       :apart => plan.convert_rows(source, edit bytes, rows)
       :in_place => plan.convert_in_place(edit bytes, rows)
@@ -45,6 +60,7 @@ fn check_rows(edit rng: Rng, plan: Plan, rows: Rows) {
 
     if bytes != expected {
       Log.line("wrong {call.name} from {from} bytes to {to}, at {rows.width} x {rows.height}")
+      if rows.flip { Log.line("it was flipped") }
       panic("a picture was converted wrongly")
     }
   }

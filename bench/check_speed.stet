@@ -1,5 +1,6 @@
 // Checks that the package clearly outruns unpacking each channel separately, and agrees with it.
-// That's for large pictures and small ones, apart and in place, with padding and without.
+// That's for large pictures and small ones, apart and in place, with padding and without, and
+// flipped. It also checks that a flip is worth asking for.
 
 import ./race { Pair }
 
@@ -13,8 +14,11 @@ table least_speedup(side: Size) -> F64 {
 // Returns the speedup of the slowest way to convert a square.
 fn worst_speedup(pair: Pair, side: Size) -> F64 {
   var worst = F64.infinity()
-  for padding in [0, 8] {
-    times = race.race(pair, side, side, 100, padding)
+  for (padding, flip) in [(0, false), (8, false), (8, true)] {
+    // A flip's two ways, for narrow rows and for wide ones, are each timed at one size.
+    if flip and side is not 8 | 256 { continue }
+
+    times = race.race(pair, side, side, if flip { 50 } else { 100 }, padding, flip)
     worst = min(worst, times.by_channel / max(times.planned, times.in_place))
   }
 
@@ -25,6 +29,14 @@ fn is_fast(pair: Pair, side: Size) -> Bool {
   speedup = worst_speedup(pair, side)
   Console.print("{pair.name}, {side} x {side}: {speedup.to_fixed(1)} times as fast")
   speedup >= least_speedup(side)
+}
+
+// Against a call for each row, an icon is usually four times as fast or more.
+fn is_flip_fast(pair: Pair) -> Bool {
+  times = race.race_flips(pair, 16, 16, 20)
+  speedup = times.by_row / times.flipped
+  Console.print("{pair.name}, flipped icon: {speedup.to_fixed(1)} times as fast as row by row")
+  speedup >= 2.0
 }
 
 fn main() -> u8 {
@@ -43,6 +55,10 @@ fn main() -> u8 {
     for side in [8, 20, 256] {
       if not is_fast(pair, side) { status = 1 }
     }
+  }
+
+  for pair in race.pairs() + race.gray_pairs() {
+    if not is_flip_fast(pair) { status = 1 }
   }
 
   status

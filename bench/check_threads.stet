@@ -7,19 +7,20 @@ import repack { Plan, Rows }
 import /testing/samples
 
 // In place, rows are shared as bands if their stride stays the same, and otherwise in waves.
-type Case = apart | same_stride | shrinking | growing
+type Case = apart | flipped | same_stride | shrinking | growing
 
 fn convert(case: Case, width: Size, height: Size) {
   plan = match case {
-    :apart | :growing => Plan.new(samples.rgb565(), samples.argb8888())
+    :apart | :flipped | :growing => Plan.new(samples.rgb565(), samples.argb8888())
     :same_stride => Plan.new(samples.abgr8888(), samples.argb8888())
     :shrinking => Plan.new(samples.argb8888(), samples.rgb565())
   }
 
   source = List.filled(4 * width * height, u8(1))
   var bytes = copy source
-  if case == :apart {
-    plan.convert_rows_in_parallel(source, edit bytes, Rows { width, height })
+  if case is :apart | :flipped {
+    rows = Rows { width, height, flip: case == :flipped }
+    plan.convert_rows_in_parallel(source, edit bytes, rows)
   } else {
     plan.convert_in_place_in_parallel(edit bytes, Rows { width, height })
   }

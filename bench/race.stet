@@ -59,19 +59,26 @@ const least_pixels_a_round = 1 << 16
 
 // They take turns, so that a busy moment on the machine slows them all. `padding` is the bytes
 // after each row.
-pub fn race(pair: Pair, width: Size, height: Size, rounds: Int, padding: Size = 0) -> Times {
+pub fn race(
+  pair: Pair,
+  width: Size,
+  height: Size,
+  rounds: Int,
+  padding: Size = 0,
+  flip: Bool = false,
+) -> Times {
   (plan, rival) = (Plan.new(pair.from, pair.to), ByChannel.new(pair.from, pair.to))
   source_stride = width * pair.from.size + padding
   target_stride = width * pair.to.size + padding
-  rows = Rows { width, height, source_stride, target_stride }
+  rows = Rows { width, height, source_stride, target_stride, flip }
   var rng = random.new(1)
   source = rng.bytes(height * source_stride)
   var ours = List.filled(height * target_stride, u8(0))
   var plain = copy ours, vector = copy ours
   var buffer = rng.bytes(max(source.size, ours.size))
 
-  // The rivals convert runs of pixels. With no padding, the whole picture is one.
-  (run_count, run_size) = if padding == 0 {
+  // The rivals convert runs of pixels. With no padding or flip, the whole picture is one.
+  (run_count, run_size) = if padding == 0 and not flip {
     (1, source.size)
   } else {
     (height, width * pair.from.size)
@@ -85,7 +92,7 @@ pub fn race(pair: Pair, width: Size, height: Size, rounds: Int, padding: Size = 
     keep_best(edit best[1], repeats, () => plan.convert_in_place(edit buffer, rows))
     keep_best(edit best[2], repeats, () => {
       for y in 0..run_count {
-        run = source[y * source_stride..][..run_size]
+        run = source[(if flip { height - 1 - y } else { y }) * source_stride..][..run_size]
         edit out = plain[y * target_stride..]
         if has_gray { rival.convert_gray(run, edit out) } else { rival.convert(run, edit out) }
       }
@@ -93,7 +100,7 @@ pub fn race(pair: Pair, width: Size, height: Size, rounds: Int, padding: Size = 
 
     keep_best(edit best[3], repeats, () => {
       for y in 0..run_count {
-        run = source[y * source_stride..][..run_size]
+        run = source[(if flip { height - 1 - y } else { y }) * source_stride..][..run_size]
         rival.convert_with_vectors(run, edit vector[y * target_stride..])
       }
     })

@@ -11,7 +11,7 @@ built=$(mktemp -d)
 trap 'rm -r "$built"' EXIT
 
 stet build bench/check_threads.stet -o "$built/threads"
-for case in apart same_stride shrinking growing; do
+for case in apart flipped same_stride shrinking growing; do
   echo "$case"
   STET_CORES=2 "$built/threads" "$case"
 done
