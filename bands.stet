@@ -9,7 +9,7 @@ part proofs/waves
 
 import ./flipping
 import ./kernel { Kernel }
-import ./picture { Picture, Spot, bytes_of_row, part_of_picture, pixels_end, pixels_fit }
+import ./picture { Picture, bytes_of_row, pixels_end, pixels_fit }
 import ./proofs/runs
 import ./tiling
 
@@ -105,7 +105,11 @@ pub fn Bands.convert_in_place(self, edit bytes: [u8]) {
     unflipped.grow_in_waves(edit bytes)
   }
 
-  if @picture.flip { flipping.swap_rows(@kernel.program, edit bytes, @picture) }
+  spec converted = bytes
+  if @picture.flip {
+    flipping.swap_rows(@kernel.program, edit bytes, @picture)
+    proof flipping.swapping_flips(@picture, @kernel.program, old bytes, old bytes, converted, bytes)
+  }
 }
 
 fn Bands.replace_bands(self, edit bytes: [u8]) {

@@ -6,9 +6,11 @@
 
 must not panic
 
+part proofs/flips
+
 import ./blocks
 import ./kernel { Kernel }
-import ./picture { Picture }
+import ./picture { Picture, bytes_of_row, pixels_end, pixels_fit }
 import ./program { Program }
 import ./tiling
 
@@ -21,7 +23,11 @@ pub inline fn convert(kernel: Kernel, source: [u8], edit target: [u8], picture: 
   }
 
   tiling.convert(kernel, source, edit target, picture.unflipped())
-  if picture.flip { swap_rows(kernel.program, edit target, picture) }
+  spec converted = target
+  if picture.flip {
+    swap_rows(kernel.program, edit target, picture)
+    proof swapping_flips(picture, kernel.program, source, old target, converted, target)
+  }
 }
 
 pub inline fn convert_in_place(kernel: Kernel, edit bytes: [u8], picture: Picture) {
@@ -29,24 +35,36 @@ pub inline fn convert_in_place(kernel: Kernel, edit bytes: [u8], picture: Pictur
   claim picture.is_converted(kernel.program, old bytes, old bytes, bytes)
 
   tiling.convert_in_place(kernel, edit bytes, picture.unflipped())
-  if picture.flip { swap_rows(kernel.program, edit bytes, picture) }
+  spec converted = bytes
+  if picture.flip {
+    swap_rows(kernel.program, edit bytes, picture)
+    proof swapping_flips(picture, kernel.program, old bytes, old bytes, converted, bytes)
+  }
 }
 
 // Puts the target's rows in the opposite order. Their padding stays where it is.
 pub simd fn swap_rows(program: Program, edit bytes: [u8], picture: Picture) {
   proved require picture.target_fits(program, bytes.size)
+  claim are_swapped(picture, program, old bytes, bytes, picture.height / 2)
 
   // A picture with no pixels can have any number of rows, and they needn't lie in the buffer.
+  proof pixels_end(picture, program)
   if picture.is_empty() { return }
   (stride, row_size) = (picture.target_stride, picture.width * program.target_size)
   for y in 0..picture.height / 2 {
+    invariant are_swapped(picture, program, old bytes, bytes, y)
+
+    proof pair_fits(picture, program, y)
     (top, bottom) = (y * stride, (picture.height - 1 - y) * stride)
+    spec before = bytes
     swap_bytes(edit bytes[..bottom][top..top + row_size], edit bytes[bottom..][..row_size])
+    proof swaps_grow(picture, program, old bytes, before, bytes, y)
   }
 }
 
 inline fn swap_bytes(edit a: [u8], edit b: [u8]) {
   require a.size == b.size
+  claim a == old b and b == old a
 
   for i in 0..a.size { swap(edit a[i], edit b[i]) }
 }

@@ -47,7 +47,7 @@ pub fn Picture.is_empty(self) -> Bool { @width == 0 or @height == 0 }
 pub fn Picture.unflipped(self) -> Picture { Picture { ..self, flip: false } }
 
 // The first of the source's rows that go to `count` rows of the target, from y on.
-pub inline fn Picture.source_row(self, y: Int, count: Int = 1) -> Int {
+pub inline fn Picture.source_row(self, y: Size, count: Size = 1) -> Int {
   if @flip { @height - count - y } else { y }
 }
 
@@ -93,7 +93,8 @@ pub spec fn Picture.converted_byte(self, program: Program, source: [u8], i: Int)
   opaque
 
   stride = max(@target_stride, 1)
-  runs.converted_byte(program, source, @source_row(i / stride) * @source_stride, i % stride)
+  row = if @flip { @height - 1 - i / stride } else { i / stride }
+  runs.converted_byte(program, source, row * @source_stride, i % stride)
 }
 
 // Whether the pixels in the target's bytes from `start` up to `end` have been converted from the

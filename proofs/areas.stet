@@ -11,13 +11,14 @@ pub spec fn Picture.has_rows(self, program: Program) -> Bool {
 
 pub proof fn bytes_of_row(picture: Picture, program: Program, source: [u8], y: Int) {
   spec start = y * picture.target_stride
+  spec at = picture.source_row(y) * picture.source_stride
 
   require picture.has_rows(program), 0 <= y < picture.height
 
   claim every i in start..start + picture.target_stride {
     picture.has_byte(program, i) == (i - start < picture.width * program.target_size)
       and picture.converted_byte(program, source, i)
-        == runs.converted_byte(program, source, y * picture.source_stride, i - start)
+        == runs.converted_byte(program, source, at, i - start)
   }
 }
 
@@ -32,7 +33,7 @@ pub proof fn pixels_end(picture: Picture, program: Program) {
 // A row can be converted by itself, as a run.
 pub proof fn row_is_run(picture: Picture, program: Program, source: [u8], y: Int) {
   spec start = y * picture.target_stride
-  spec at = y * picture.source_stride
+  spec at = picture.source_row(y) * picture.source_stride
   spec row_size = picture.width * program.source_size
 
   require picture.has_rows(program), 0 <= y < picture.height, 0 <= at, at + row_size <= source.size
@@ -48,7 +49,7 @@ pub proof fn row_is_run(picture: Picture, program: Program, source: [u8], y: Int
 }
 
 pub proof fn joining_changes_nothing(picture: Picture, program: Program, source: [u8]) {
-  require picture.is_in_memory(program)
+  require picture.is_in_memory(program), not picture.flip
 
   claim every i: Int {
     picture.agrees_at(program, source, i, picture.joined(program), source, i)
@@ -80,7 +81,8 @@ pub spec fn Picture.agrees_at(
       or @converted_byte(program, source, i) == other.converted_byte(program, other_source, j))
 }
 
-// The place just before pixel x of row y, which may be the end of that row.
+// The place just before pixel x of row y, which may be the end of that row. Spots are for pictures
+// that aren't flipped.
 pub spec data Spot { picture: Picture, program: Program, x: Int, y: Int }
 
 pub spec fn Spot.source_at(self) -> Int { @y * @picture.source_stride + @x * @program.source_size }
@@ -89,6 +91,7 @@ pub spec fn Spot.target_at(self) -> Int { @y * @picture.target_stride + @x * @pr
 // Whether the row has this many pixels from here on.
 pub spec fn Spot.has_pixels(self, count: Int) -> Bool {
   @picture.has_rows(@program)
+    and not @picture.flip
     and 0 <= @y < @picture.height
     and 0 <= @x <= @x + count <= @picture.width
 }
@@ -116,6 +119,7 @@ pub proof fn part_of_row(spot: Spot, source: [u8], count: Int, copied: [u8], at:
 pub spec fn Spot.starts(self, part: Picture) -> Bool {
   @has_pixels(part.width)
     and part.has_rows(@program)
+    and not part.flip
     and part.target_stride == @picture.target_stride
     and @y + part.height <= @picture.height
     and (part.height == 1 or part.width == @picture.width)

@@ -13,7 +13,7 @@ proof fn picture_is_converted(
   spec program = plan.kernel.program
   spec stride = picture.target_stride
 
-  require picture.width == rows.width, picture.height == rows.height
+  require picture.width == rows.width, picture.height == rows.height, picture.flip == rows.flip
   require picture.source_stride == (rows.source_stride else (rows.width * plan.from.size))
   require picture.target_stride == (rows.target_stride else (rows.width * plan.to.size))
   require picture.fits(program, source.size, after.size),
@@ -24,12 +24,14 @@ proof fn picture_is_converted(
   (from, to) = (plan.from.size, plan.to.size)
   prove every y in 0..rows.height {
     every x in 0..rows.width {
+      source_y = if rows.flip { rows.height - 1 - y } else { y }
       pixel_at(after, y * stride + x * to, to)
-        == plan.convert_pixel(pixel_at(source, y * picture.source_stride + x * from, from))
+        == plan.convert_pixel(pixel_at(source, source_y * picture.source_stride + x * from, from))
     }
   } by {
     bytes_of_row(picture, program, source, y)
-    runs.pixel_is_converted(program, source, y * picture.source_stride, after, y * stride, x)
+    source_at = picture.source_row(y) * picture.source_stride
+    runs.pixel_is_converted(program, source, source_at, after, y * stride, x)
   }
 
   prove every i, byte in after {

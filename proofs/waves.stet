@@ -18,12 +18,14 @@ proof fn band_fits(work: Bands, start: Int) {
   spec to = work.picture.target_stride
   spec y = start / to
   spec end = min(y + work.band_height(), work.picture.height)
+  spec first = work.picture.source_row(y, end - y)
 
   require work.picture.is_in_memory(work.kernel.program), to > 0
   require 0 <= start < work.picture.height * to, start % (work.band_height() * to) == 0
 
   claim 0 <= y < work.picture.height and start == y * to
-  claim 0 <= y * from and y * from + from <= end * from <= work.picture.height * from
+  claim 0 <= first * from and (first + end - y) * from <= work.picture.height * from
+  claim first * from + from <= (first + end - y) * from
   claim end * to == min(start + work.band_height() * to, work.picture.height * to)
 }
 
@@ -39,16 +41,18 @@ spec fn Bands.is_written(
   @picture.is_written(@kernel.program, source, before, after, start, end)
 }
 
-// The rows from y on can be converted as a picture of their own, from a buffer that starts there.
+// The rows from y on can be converted as a picture of their own, from a buffer that starts where
+// their sources do.
 proof fn band_agrees(work: Bands, source: [u8], y: Int, height: Size, band_source: [u8]) {
   spec program = work.kernel.program
   spec from = work.picture.source_stride
   spec to = work.picture.target_stride
   spec band = Picture { ..work.picture, height }
   spec row_size = work.picture.width * program.source_size
+  spec source_at = work.picture.source_row(y, height) * from
 
   require work.picture.has_rows(program), 0 <= y, 0 < height, y + height <= work.picture.height
-  require runs.is_copy(band_source, 0, source, y * from, (height - 1) * from + row_size)
+  require runs.is_copy(band_source, 0, source, source_at, (height - 1) * from + row_size)
 
   claim every i: Int {
     if band.has_byte(program, i) { 0 <= i < height * to }
@@ -57,8 +61,23 @@ proof fn band_agrees(work: Bands, source: [u8], y: Int, height: Size, band_sourc
   claim every i in y * to..y * to + height * to {
     work.picture.agrees_at(program, source, i, band, band_source, i - y * to)
   } by {
-    spot = Spot { picture: work.picture, program, x: 0, y }
-
-    part_of_picture(spot, source, band, band_source)
+    row = (i - y * to) / to
+    at = band.source_row(row) * from
+    bytes_of_row(work.picture, program, source, y + row)
+    bytes_of_row(band, program, band_source, row)
+    pixels_fit(band, program, 0, band.width, band.source_row(row))
+    prove work.picture.source_row(y + row) * from == source_at + at
+    prove runs.is_copy(band_source, at, source, source_at + at, row_size)
+    if band.has_byte(program, i - y * to) {
+      runs.same_run(
+        program,
+        band_source,
+        at,
+        source,
+        source_at + at,
+        band.width,
+        i - (y + row) * to,
+      )
+    }
   }
 }
