@@ -1,26 +1,15 @@
 import random
 
 import ./testing/model
+import ./proved { Call }
 import ./repack { Layout, Plan, Rows, RowsError }
 import ./testing/samples
-
-type Call = apart | apart_in_parallel | in_place | in_place_in_parallel
-
-// A call in place takes its source from the target.
-fn Call.run(self, plan: Plan, source: [u8], edit target: [u8], rows: Rows) {
-  match self {
-    :apart => plan.convert_rows(source, edit target, rows)
-    :apart_in_parallel => plan.convert_rows_in_parallel(source, edit target, rows)
-    :in_place => plan.convert_in_place(edit target, rows)
-    :in_place_in_parallel => plan.convert_in_place_in_parallel(edit target, rows)
-  }
-}
 
 // Flips the source into a buffer that's full of ee, on one core and on several.
 fn expect_flipped(from: Layout, to: Layout, rows: Rows, source: [u8], wanted: [u8]) {
   for call in [Call.apart, Call.apart_in_parallel] {
     var target = List.filled(wanted.size, u8(0xee))
-    call.run(Plan.new(from, to), source, edit target, Rows { ..rows, flip: true })
+    expect call.run(Plan.new(from, to), source, edit target, Rows { ..rows, flip: true }) is none
     expect target == wanted
   }
 }
@@ -79,7 +68,7 @@ test "a flip of enormous sizes with no pixels returns at once" {
 
   var bytes = List<u8>()
   plan = Plan.new(samples.rgb565(), samples.argb8888())
-  expect each(Call.all).run(plan, [], edit bytes, rows) succeeds
+  expect each(Call.all).run(plan, [], edit bytes, rows) is none
 }
 
 test "flipped rows that don't fit are refused, and nothing is written" {
@@ -88,8 +77,8 @@ test "flipped rows that don't fit are refused, and nothing is written" {
   overlapping = Rows { ..rows, source_stride: 3 }
   source = red_green_blue_white
   var target = [u8(0xee); 16]
-  expect call.run(plan, source, edit target[..15], rows) fails :buffer_too_short(:target)
-  expect call.run(plan, source, edit target, overlapping) fails :stride_too_short(:source)
+  expect call.run(plan, source, edit target[..15], rows) == :buffer_too_short(:target)
+  expect call.run(plan, source, edit target, overlapping) == :stride_too_short(:source)
   expect target == [u8(0xee); 16]
 }
 
@@ -97,7 +86,7 @@ test "a flip in place moves only pixels, and the bytes between them stay" {
   var bytes: List<u8> = [0x00, 0xa1, 0x80, 0xa2, 0xff, 0xa3, 0xa4, 0xa5, 0xa6]
   rows = Rows { width: 1, height: 3, source_stride: 2, target_stride: 3, flip: true }
   plan = Plan.new(samples.gray(8), samples.rgb565())
-  each(Call.in_place, Call.in_place_in_parallel).run(plan, [], edit bytes, rows)
+  expect each(Call.in_place, Call.in_place_in_parallel).run(plan, [], edit bytes, rows) is none
   expect bytes == [0xff, 0xff, 0x80, 0x10, 0x84, 0xa3, 0x00, 0x00, 0xa6]
 }
 
@@ -115,8 +104,8 @@ test "a flipped picture has the unflipped one's rows, in the opposite order" (se
   )
   for call in Call.all {
     var plain = copy source, flipped = copy source
-    call.run(plan, source, edit plain, rows)
-    call.run(plan, source, edit flipped, Rows { ..rows, flip: true })
+    expect call.run(plan, source, edit plain, rows) is none
+    expect call.run(plan, source, edit flipped, Rows { ..rows, flip: true }) is none
     for y in 0..height {
       expect flipped[y * target_stride..][..row_size]
         == plain[(height - 1 - y) * target_stride..][..row_size]
@@ -124,10 +113,9 @@ test "a flipped picture has the unflipped one's rows, in the opposite order" (se
   }
 }
 
-fn Call.refusal(self, plan: Plan, rows: Rows, source_size: Int, target_size: Int) -> RowsError? {
-  var target = List.filled(target_size, u8(0))
-  @run(plan, List.filled(source_size, u8(0)), edit target, rows) catch problem { return problem }
-  none
+fn refusal(call: Call, plan: Plan, rows: Rows, sizes: (Int, Int)) -> RowsError? {
+  var target = List.filled(sizes.1, u8(0))
+  call.run(plan, List.filled(sizes.0, u8(0)), edit target, rows)
 }
 
 // The sizes lie on both sides of each limit, so that several reasons often apply at once.
@@ -140,8 +128,8 @@ test "a flip never changes whether rows are refused, or why" {
     target_size = model.extent(rows, 3, target_stride)
     for (source_lacks, target_lacks) in [(0, 0), (0, 1), (1, 0), (1, 1)] {
       sizes = (max(source_size - source_lacks, 0), max(target_size - target_lacks, 0))
-      expect call.refusal(plan, Rows { ..rows, flip: true }, sizes.0, sizes.1)
-        == call.refusal(plan, rows, sizes.0, sizes.1)
+      expect refusal(call, plan, Rows { ..rows, flip: true }, sizes)
+        == refusal(call, plan, rows, sizes)
     }
   }
 }

@@ -1,10 +1,13 @@
-// What SPEC.md and NOTES.md promise about a pixel, for every plan and every pixel.
+// What SPEC.md and NOTES.md promise about a pixel and about a flip, for every plan.
+
+part proofs/opposites
 
 import ./proofs/channels
 import ./proofs/grays
-import ./repack { Channel, Plan }
+import ./repack { Channel, Plan, Rows, RowsError }
 import ./rules {
-  full, is_color_to_gray, is_neutral, is_no_darker, source_of, used_bits, value_in, width_of,
+  full, is_color_to_gray, is_neutral, is_no_darker, pixel_at, source_of, used_bits, value_in,
+  width_of,
 }
 
 // Widening a pixel and narrowing it again returns its channels.
@@ -120,4 +123,70 @@ pub proof fn brighter_is_never_darker(plan: Plan, dim: u64, bright: u64) {
     plan.from,
     plan.to,
   )
+}
+
+pub type Call = apart | apart_in_parallel | in_place | in_place_in_parallel
+
+// A call in place takes its source from the target.
+spec fn Call.input(self, source: [u8], target: [u8]) -> [u8] {
+  if self is :apart | :apart_in_parallel { source } else { target }
+}
+
+// Makes one of the four calls, and returns why it was refused, if it was.
+pub fn Call.run(self, plan: Plan, source: [u8], edit target: [u8], rows: Rows) -> RowsError? {
+  claim if result is none {
+    plan.has_converted(rows, @input(source, old target), old target, target)
+  }
+
+  match self {
+    :apart => plan.convert_rows(source, edit target, rows) catch reason { return reason }
+    :apart_in_parallel => plan.convert_rows_in_parallel(source, edit target, rows) catch reason {
+      return reason
+    }
+    :in_place => plan.convert_in_place(edit target, rows) catch reason { return reason }
+    :in_place_in_parallel => plan.convert_in_place_in_parallel(edit target, rows) catch reason {
+      return reason
+    }
+  }
+
+  none
+}
+
+// Asking for a flip never changes whether rows are accepted, or the reason for a refusal.
+pub fn flip_keeps_refusal(call: Call, plan: Plan, source: [u8], target: [u8], rows: Rows) -> Bool {
+  claim result
+
+  var plain = copy target, flipped = copy target
+  call.run(plan, source, edit plain, Rows { ..rows, flip: false })
+    == call.run(plan, source, edit flipped, Rows { ..rows, flip: true })
+}
+
+// A flipped picture has the rows that it would have without the flip, in the opposite order.
+pub fn flip_reverses_rows(
+  call: Call,
+  plan: Plan,
+  source: [u8],
+  target: [u8],
+  rows: Rows,
+) -> ProofOnly<Bool> {
+  claim result
+
+  var plain = copy target, flipped = copy target
+  refusal = call.run(plan, source, edit plain, Rows { ..rows, flip: false })
+  _ = call.run(plan, source, edit flipped, Rows { ..rows, flip: true })
+  if refusal is not none { return proof_only(true) }
+
+  proof rows_are_opposite(plan, rows, call.input(source, target), target, plain, flipped)
+  proof_only(are_opposite(plan, rows, plain, flipped))
+}
+
+spec fn are_opposite(plan: Plan, rows: Rows, a: [u8], b: [u8]) -> Bool {
+  size = plan.to.size
+  stride = rows.target_stride else (rows.width * size)
+  every y in 0..rows.height {
+    every x in 0..rows.width {
+      pixel_at(b, y * stride + x * size, size)
+        == pixel_at(a, (rows.height - 1 - y) * stride + x * size, size)
+    }
+  }
 }

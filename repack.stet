@@ -72,6 +72,7 @@ pub fn Plan.convert_rows(self, source: [u8], edit target: [u8], rows: Rows) fail
       and fits(rows, rows.target_stride, @to.size, target.size))
   claim if succeeds { @has_converted(rows, source, old target, target) }
   claim if fails { target == old target }
+  claim if fails RowsError(reason) { reason == @first_problem(rows, source.size) }
   claim never panics
   claim terminates
   claim never allocates
@@ -90,6 +91,7 @@ pub fn Plan.convert_in_place(self, edit bytes: [u8], rows: Rows) fails RowsError
       and fits(rows, rows.target_stride, @to.size, (old bytes).size))
   claim if succeeds { @has_converted(rows, old bytes, old bytes, bytes) }
   claim if fails { bytes == old bytes }
+  claim if fails RowsError(reason) { reason == @first_problem(rows, bytes.size) }
   claim never panics
   claim terminates
   claim never allocates
@@ -108,6 +110,7 @@ pub fn Plan.convert_rows_in_parallel(self, source: [u8], edit target: [u8], rows
       and fits(rows, rows.target_stride, @to.size, target.size))
   claim if succeeds { @has_converted(rows, source, old target, target) }
   claim if fails { target == old target }
+  claim if fails RowsError(reason) { reason == @first_problem(rows, source.size) }
   claim never panics
   claim terminates
 
@@ -125,6 +128,7 @@ pub fn Plan.convert_in_place_in_parallel(self, edit bytes: [u8], rows: Rows) fai
       and fits(rows, rows.target_stride, @to.size, (old bytes).size))
   claim if succeeds { @has_converted(rows, old bytes, old bytes, bytes) }
   claim if fails { bytes == old bytes }
+  claim if fails RowsError(reason) { reason == @first_problem(rows, bytes.size) }
   claim never panics
   claim terminates
 
@@ -140,21 +144,54 @@ spec fn fits(rows: Rows, given_stride: Size?, pixel_size: Int, buffer_size: Int)
   stride >= rows.width * pixel_size and (rows.width == 0 or rows.height == 0 or end <= buffer_size)
 }
 
-// Whether each pixel of the target is what `convert_pixel` makes of the one in the source, and
-// every other byte is as it was. A flip counts the source's rows from its last.
-spec fn Plan.has_converted(self, rows: Rows, source: [u8], before: [u8], after: [u8]) -> Bool {
+// Why rows that don't fit are refused. The source comes before the target, and a stride before its
+// buffer.
+spec fn Plan.first_problem(self, rows: Rows, source_size: Int) -> RowsError {
+  (side, given_stride, pixel_size) = if fits(rows, rows.source_stride, @from.size, source_size) {
+    (Side.target, rows.target_stride, @to.size)
+  } else {
+    (Side.source, rows.source_stride, @from.size)
+  }
+
+  is_short = given_stride is some(stride) and stride < rows.width * pixel_size
+  if is_short { :stride_too_short(side) } else { :buffer_too_short(side) }
+}
+
+// Whether each pixel of the target is converted, and every other byte is as it was.
+internal spec fn Plan.has_converted(
+  self,
+  rows: Rows,
+  source: [u8],
+  before: [u8],
+  after: [u8],
+) -> Bool {
+  row_size = rows.width * @to.size
+  stride = rows.target_stride else row_size
+  after.size == before.size
+    and (every y in 0..rows.height {
+      every x in 0..rows.width { @has_pixel(rows, source, after, x, y) }
+    })
+    and (every i, byte in after {
+      byte == before[i] or any y in 0..rows.height { 0 <= i - y * stride < row_size }
+    })
+}
+
+// Whether a pixel of the target is what `convert_pixel` makes of the one in the source. A flip
+// counts the source's rows from its last.
+internal spec fn Plan.has_pixel(
+  self,
+  rows: Rows,
+  source: [u8],
+  after: [u8],
+  x: Int,
+  y: Int,
+) -> Bool {
+  opaque
+
   (from, to) = (@from.size, @to.size)
   source_stride = rows.source_stride else (rows.width * from)
   target_stride = rows.target_stride else (rows.width * to)
-  after.size == before.size
-    and (every y in 0..rows.height {
-      source_y = if rows.flip { rows.height - 1 - y } else { y }
-      every x in 0..rows.width {
-        pixel_at(after, y * target_stride + x * to, to)
-          == @convert_pixel(pixel_at(source, source_y * source_stride + x * from, from))
-      }
-    })
-    and (every i, byte in after {
-      byte == before[i] or any y in 0..rows.height { 0 <= i - y * target_stride < rows.width * to }
-    })
+  source_y = if rows.flip { rows.height - 1 - y } else { y }
+  pixel_at(after, y * target_stride + x * to, to)
+    == @convert_pixel(pixel_at(source, source_y * source_stride + x * from, from))
 }

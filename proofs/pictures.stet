@@ -21,13 +21,9 @@ proof fn picture_is_converted(
 
   claim plan.has_converted(rows, source, before, after)
 
-  (from, to) = (plan.from.size, plan.to.size)
+  to = plan.to.size
   prove every y in 0..rows.height {
-    every x in 0..rows.width {
-      source_y = if rows.flip { rows.height - 1 - y } else { y }
-      pixel_at(after, y * stride + x * to, to)
-        == plan.convert_pixel(pixel_at(source, source_y * picture.source_stride + x * from, from))
-    }
+    every x in 0..rows.width { plan.has_pixel(rows, source, after, x, y) }
   } by {
     bytes_of_row(picture, program, source, y)
     source_at = picture.source_row(y) * picture.source_stride
