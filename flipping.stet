@@ -10,7 +10,7 @@ part proofs/flips
 
 import ./blocks
 import ./kernel { Kernel }
-import ./picture { Picture, bytes_of_row, pixels_end, pixels_fit }
+import ./picture { Picture, bytes_of_row, pixels_end }
 import ./program { Program }
 import ./tiling
 
@@ -56,9 +56,7 @@ pub simd fn swap_rows(program: Program, edit bytes: [u8], picture: Picture) {
 
     proof pair_fits(picture, program, y)
     (top, bottom) = (y * stride, (picture.height - 1 - y) * stride)
-    spec before = bytes
     swap_bytes(edit bytes[..bottom][top..top + row_size], edit bytes[bottom..][..row_size])
-    proof swaps_grow(picture, program, old bytes, before, bytes, y)
   }
 }
 

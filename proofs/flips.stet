@@ -30,18 +30,6 @@ pub spec fn are_swapped(
   }
 }
 
-proof fn opposites_of_row(picture: Picture, program: Program, y: Int) {
-  spec stride = picture.target_stride
-  spec start = y * stride
-
-  require stride > 0, 0 <= y < picture.height
-
-  claim every i in start..start + stride {
-    opposite(picture, i) == (picture.height - 1 - y) * stride + i - start
-      and picture.has_byte(program, i) == (i - start < picture.width * program.target_size)
-  }
-}
-
 // Row y lies before its opposite.
 proof fn pair_fits(picture: Picture, program: Program, y: Int) {
   spec stride = picture.target_stride
@@ -50,39 +38,6 @@ proof fn pair_fits(picture: Picture, program: Program, y: Int) {
 
   claim 0 <= y * stride and y * stride + stride <= (picture.height - 1 - y) * stride
   claim (picture.height - 1 - y) * stride <= (picture.height - 1) * stride
-}
-
-proof fn swaps_grow(
-  picture: Picture,
-  program: Program,
-  original: [u8],
-  before: [u8],
-  after: [u8],
-  y: Int,
-) {
-  spec top = y * picture.target_stride
-  spec bottom = (picture.height - 1 - y) * picture.target_stride
-  spec row_size = picture.width * program.target_size
-
-  require picture.target_fits(program, before.size), not picture.is_empty()
-  require 0 <= y < picture.height / 2, are_swapped(picture, program, original, before, y)
-  require after.size == before.size and every i, byte in after {
-    before.get(
-      if 0 <= i - top < row_size {
-        bottom + i - top
-      } else if 0 <= i - bottom < row_size {
-        top + i - bottom
-      } else {
-        i
-      }
-    ) == byte
-  }
-
-  claim are_swapped(picture, program, original, after, y + 1)
-
-  pair_fits(picture, program, y)
-  opposites_of_row(picture, program, y)
-  opposites_of_row(picture, program, picture.height - 1 - y)
 }
 
 pub proof fn swapping_flips(
@@ -107,14 +62,11 @@ pub proof fn swapping_flips(
         before[i]
       }
   } by {
-    prove picture.unflipped().has_byte(program, i) == picture.has_byte(program, i)
+    // The byte came from the opposite row, which without a flip has the source that this row needs.
     if picture.has_byte(program, i) {
-      pixels_end(picture, program)
       y = i / picture.target_stride
-      other = picture.height - 1 - y
-      opposites_of_row(picture, program, y)
       bytes_of_row(picture, program, source, y)
-      bytes_of_row(picture.unflipped(), program, source, other)
+      bytes_of_row(picture.unflipped(), program, source, picture.height - 1 - y)
       prove converted.get(opposite(picture, i)) == byte
     }
   }

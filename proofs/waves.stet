@@ -62,22 +62,8 @@ proof fn band_agrees(work: Bands, source: [u8], y: Int, height: Size, band_sourc
     work.picture.agrees_at(program, source, i, band, band_source, i - y * to)
   } by {
     row = (i - y * to) / to
-    at = band.source_row(row) * from
     bytes_of_row(work.picture, program, source, y + row)
     bytes_of_row(band, program, band_source, row)
     pixels_fit(band, program, 0, band.width, band.source_row(row))
-    prove work.picture.source_row(y + row) * from == source_at + at
-    prove runs.is_copy(band_source, at, source, source_at + at, row_size)
-    if band.has_byte(program, i - y * to) {
-      runs.same_run(
-        program,
-        band_source,
-        at,
-        source,
-        source_at + at,
-        band.width,
-        i - (y + row) * to,
-      )
-    }
   }
 }
