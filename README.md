@@ -32,15 +32,34 @@ There's a longer example in demo/. Build and run it with `stet build demo/main.s
 - **Channels.** A channel is widened by repeating its bits, and narrowed to the nearest value. A
   missing opacity is read as fully opaque, and a missing color as 0. A channel that the target
   lacks is dropped, with no blending. Spare bits are ignored in the source, and 0 in the target.
-- **Rows.** Strides are in bytes, and the last row needs no padding. Only the target's pixels are
-  written. Rows that don't fit fail with a `RowsError`.
+- **Rows.** Strides are in bytes, and the row that's last in memory needs no padding. Only the
+  target's pixels are written. Rows that don't fit fail with a `RowsError`.
+- **Flipping.** With `flip: true` in its `Rows`, any call makes the source's first row the target's
+  last, and so on. The strides stay as they are, and the two layouts may be the same.
 - **In place.** Both pictures start at the buffer's first byte. Pixels and strides can each grow or
   shrink, as long as the buffer is long enough for either picture.
 - **Several cores.** `convert_rows_in_parallel` and `convert_in_place_in_parallel` give the same
   pixels, and share the rows out among the cores. They may start threads and allocate, and add about
   1 MB to a program that calls them. A small picture, or one of a single row, stays on one core.
   In place, so do the top rows if the strides differ, and if they differ only a little that can be
-  the whole picture.
+  the whole picture. A flip in place also swaps its rows on one core.
+
+### A BMP's rows
+A BMP pads each row to a multiple of 4 bytes. Its bottom row comes first, unless the height in its
+header is negative. Here `pixels` is the file from its pixel offset on.
+
+```stet
+bmp = Layout.new(0xff_0000, 0xff00, 0xff)  // 24 bits, or else the header's masks and `bits`
+rows = Rows {
+  width,
+  height: height.abs(),
+  source_stride: (width * bmp.size).round_up(4),
+  flip: height > 0,
+}
+
+var picture = List.filled(rows.width * rows.height * argb8888.size, u8(0))
+Plan.new(bmp, argb8888).convert_rows(pixels, edit picture, rows)
+```
 
 ### Gray
 `Layout.new_gray` takes a gray mask, and optionally an opacity mask and `bits`. It's sized and
@@ -131,6 +150,24 @@ was shared, so these times and those above can move by half from one run to the 
 | One core | 0.65 | 0.61 | 1.19 |
 | Four cores, with the parallel calls | 0.19 | 0.31 | 0.67 |
 
+### What a flip costs
+Into another buffer, a flip costs almost nothing on a large picture, whose rows are just read from
+the last. In place, or if the rows are narrow, they're swapped in a second pass. bench/flip.stet
+times the 23 pairs of bench/main.stet, with no padding:
+
+| Picture | Time with a flip, against none | In place | A call for each row, against a flip |
+|-|-|-|-|
+| 8 x 8 | 1.2 to 1.6 times, or 15 to 20 ns more | 1.2 to 1.3 times | 6 to 10 times |
+| 16 x 16 | 1.1 to 2.3 times, or 10 to 40 ns more | 1.1 to 1.4 times | 3 to 15 times |
+| 256 x 256 | 0.9 to 1.3 times | 1 to 2.2 times | 1.1 to 2.1 times |
+| 1920 x 1080 | the same | 1.1 to 1.9 times | about the same |
+| 7680 x 4320 | 1 to 1.4 times | 1 to 2 times | about the same |
+
+Rows with no padding are otherwise converted as one long row, so short ones lose most. Some widths
+under 100 take two or three times as long with a flip, and a single column up to ten times. On four
+cores, a 1920 x 1080 flip is still free into another buffer. In place it takes 1.4 to 5 times as
+long as no flip, since one core does the swapping.
+
 ## What's proved and what's tested
 Proved:
 - `Layout.new` never panics, and keeps the masks that it's given. It succeeds exactly when some mask
@@ -148,9 +185,13 @@ Proved:
   never makes the gray darker, and opacity doesn't change it (proved.stet).
 - A plan has the fewest shift groups that any combination of routes needs, from gray too.
 - A conversion of rows is refused exactly if a stride is less than a row, or the rows don't fit in
-  their buffer. A refusal changes no byte. That goes for the parallel calls too.
+  their buffer. A refusal names the first of those problems, taking the source before the target,
+  and changes no byte. That goes for the parallel calls too.
 - Otherwise each pixel of the target becomes what `convert_pixel` makes of the source's, and no
-  other byte changes. That goes for all four calls, in place and in parallel too.
+  other byte changes. That goes for all four calls, in place and in parallel too. With a flip, the
+  source's pixel is the one in the opposite row.
+- In all four calls, a flipped picture has the rows that it would have without the flip, in the
+  opposite order. A flip never changes whether rows are accepted, or why not (proved.stet).
 - No call panics, and planning and converting rows always end. `convert_rows` and `convert_in_place`
   never allocate.
 
@@ -158,12 +199,13 @@ The lemmas are in proofs/. The proofs are about the source code, and assume that
 gives a plain loop's result.
 
 Only tested:
-- A refusal names the right reason, and small pixels go as many to a word as is said above.
+- A refused layout names the right reason, and small pixels go as many to a word as is said above.
 - The optimized build gives the pixels of the plain version in testing/model.stet, on one core and
-  on several, for every pair of sizes in color and in gray, every unrolled form and 8K pictures.
-  The 8K pictures with gray are in slow/large_gray.sh, which is run by hand.
+  on several, for every pair of sizes in color and in gray, every unrolled form and 8K pictures,
+  flipped or not. The 8K pictures with gray are in slow/large_gray.sh, which is run by hand.
 - On nine common pairs of up to 32 bits and 14 with gray, apart and in place, it's at least three
-  times as fast as the usual loop at 256 x 256, and twice at 8 x 8 (test/optimized.sh).
+  times as fast as the usual loop at 256 x 256, and twice at 8 x 8, flipped or not. A flipped
+  16 x 16 icon is at least twice as fast as a call for each row (test/optimized.sh).
 - The parallel calls cut a large picture into even bands and start threads for it, and start none
   for a small one (test/threads.sh, which needs Linux and two cores).
 - Another project can add the package and run the demo (slow/imported.sh, which is run by hand).
