@@ -204,8 +204,8 @@ Only tested:
   on several, for every pair of sizes in color and in gray, every unrolled form and 8K pictures,
   flipped or not. The 8K pictures with gray are in slow/large_gray.sh, which is run by hand.
 - On nine common pairs of up to 32 bits and 14 with gray, apart and in place, it's at least three
-  times as fast as the usual loop at 256 x 256, and twice at 8 x 8, flipped or not. A flipped
-  16 x 16 icon is at least twice as fast as a call for each row (test/optimized.sh).
+  times as fast as the usual loop at 256 x 256, and twice at 8 x 8, flipped or not. A flipped 16 x
+  16 icon is at least twice as fast as a call for each row (test/optimized.sh).
 - The parallel calls cut a large picture into even bands and start threads for it, and start none
   for a small one (test/threads.sh, which needs Linux and two cores).
 - Another project can add the package and run the demo (slow/imported.sh, which is run by hand).
