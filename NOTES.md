@@ -3,8 +3,8 @@
 ## Open questions about the spec
 - **Is it all right that `Rows` has a fifth field?** The flip has to go wherever the size and
   strides do, so it's `flip` in `Rows`, and is false unless it's given. Code that builds or reads a
-  `Rows` needs no edit. But a pattern that lists all four old fields, with no `..`, now needs `flip:
-  _`.
+  `Rows` needs no edit. But a pattern that lists all four old fields, with no `..`, now needs
+  `flip: _`.
 
 ## Rules that must always hold
 1. Widening a pixel and narrowing it again gives me back my channels.
