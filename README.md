@@ -176,24 +176,27 @@ Proved:
   goes for `Layout.new_gray`, and no layout has both gray and color.
 - For any two layouts, `convert_pixel` narrows each channel to the nearest value, and widens it by
   repeating its bits. A missing opacity is full, and a missing color and spare bits are 0
-  (rules.stet). A gray goes to each color in the same way, and color goes to gray exactly as
-  above.
-- Widening a pixel and narrowing it again returns its channels, and full brightness stays full
+  (rules.stet). Conversions to and from gray follow the rules under "Gray" exactly.
+- A pixel comes back with its channels unchanged from any layout that has each of them, at least as
+  wide. A channel at full brightness stays full, if the target has it (proved.stet).
+- A gray comes back unchanged from three colors that are each at least as wide. White (all three
+  colors full) becomes full gray, and black 0. Three colors of one width and value give what that
+  gray would. A brighter color never makes the gray darker, and opacity doesn't change it
   (proved.stet).
-- A gray comes back unchanged from three colors that are each at least as wide. White becomes full
-  gray, and black 0. Three colors of one width and value give what that gray would. A brighter color
-  never makes the gray darker, and opacity doesn't change it (proved.stet).
-- A plan has the fewest shift groups that any combination of routes needs, from gray too.
-- A conversion of rows is refused exactly if a stride is less than a row, or the rows don't fit in
-  their buffer. A refusal names the first of those problems, taking the source before the target,
-  and changes no byte. That goes for the parallel calls too.
-- Otherwise each pixel of the target becomes what `convert_pixel` makes of the source's, and no
-  other byte changes. That goes for all four calls, in place and in parallel too. With a flip, the
-  source's pixel is the one in the opposite row.
-- In all four calls, a flipped picture has the rows that it would have without the flip, in the
-  opposite order. A flip never changes whether rows are accepted, or why not (proved.stet).
+- A plan has the fewest shift groups that any combination of routes needs, from gray too. From color
+  to gray, that counts only opacity's groups.
+- Rows are refused exactly if a stride is less than a row, or they don't fit in their buffer. The
+  refusal names the first problem in this order: the source's stride, its buffer, the target's
+  stride, its buffer. It changes no byte.
+- If the rows are accepted, each pixel of the target becomes what `convert_pixel` makes of the
+  source's, and no other byte changes.
+- A flipped picture has the rows that it would have without the flip, in the opposite order. A flip
+  never changes whether rows are accepted, or why not (proved.stet).
 - No call panics, and planning and converting rows always end. `convert_rows` and `convert_in_place`
-  never allocate.
+  never allocate. But building a `Rows` with a negative size or stride panics in your own code, so
+  check any that come from a file.
+
+The rules about rows hold for all four calls, in place and in parallel too.
 
 The lemmas are in proofs/. The proofs are about the source code, and assume that a parallel loop
 gives a plain loop's result.
