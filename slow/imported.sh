@@ -1,16 +1,39 @@
 #!/bin/sh
-# Adds the package to a new project and runs the demo there, as a user would. An import that starts
-# at the project's root works in this folder, but not in theirs.
+# Adds the package to new projects, and proves and releases a program in each, as a user would.
+# An importer proves the package's claims again, and takes less for granted than this folder does.
 set -e
 
 package=$(pwd)
 user=$(mktemp -d)
 trap 'rm -rf "$user"' EXIT
 
-cd "$user"
-stet new app tool empty
-cd app
-stet add "$package" graphics/repack
-sed 's#^import repack#import graphics/repack#' "$package/demo/main.stet" > src/main.stet
-stet build src/main.stet -o demo
-./demo | grep "5 shift groups, 2 pixels to a word"
+# Releases the program on standard input. It has to print this line, and all that its build does.
+ship() {
+  echo "== $1"
+  sed 's#^import repack#import graphics/repack#' > "$user/$1.stet"
+  cd "$user"
+  stet new "$1" tool empty > /dev/null
+  cd "$1"
+  stet add "$package" graphics/repack
+  cp "../$1.stet" src/main.stet
+  stet prove
+  stet release
+  stet build src/main.stet -o tmp/built
+  tmp/built > tmp/built.txt
+  out/main > tmp/released.txt
+  cmp tmp/built.txt tmp/released.txt
+  grep -Fx "$2" tmp/released.txt
+  cd "$package"
+}
+
+# Prints the README's first example after this heading.
+example() {
+  awk -v heading="$1" '$0 == heading { found = 1 }
+    found && /^```/ { if (inside) exit; inside = 1; next }
+    inside' README.md
+}
+
+example "# repack" | ship readme ffff0000
+ship demo "5 shift groups, 2 pixels to a word" < demo/main.stet
+ship one_pixel ffff0000 < slow/users/one_pixel.stet
+ship all_rows "0000ffff ff00 ffff0000 00ff" < slow/users/all_rows.stet
