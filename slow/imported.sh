@@ -37,3 +37,9 @@ example "# repack" | ship readme ffff0000
 ship demo "5 shift groups, 2 pixels to a word" < demo/main.stet
 ship one_pixel ffff0000 < slow/users/one_pixel.stet
 ship all_rows "0000ffff ff00 ffff0000 00ff" < slow/users/all_rows.stet
+ship every_call "0 2 255" < slow/users/every_call.stet
+
+# A new call has to be added to that program.
+for call in $(sed -n 's/^pub fn [A-Za-z]*\.\([a-z_]*\)(.*/\1/p' repack.stet layout.stet); do
+  grep -q "\.$call(" slow/users/every_call.stet || { echo "nothing imports $call"; exit 1; }
+done
