@@ -26,6 +26,8 @@
 11. No layout has both gray and color, and opacity never darkens a gray.
 12. A flipped picture has exactly the rows that I'd get without the flip, in the opposite order.
 13. Asking for a flip never changes whether my rows are accepted, or the reason for a refusal.
+14. If I add the package as the README says, I can prove and release my program, whichever calls
+    it makes.
 
 ## Other rules
 - A layout with no channels at all is refused as broken.

@@ -211,4 +211,5 @@ Only tested:
   16 icon is at least twice as fast as a call for each row (test/optimized.sh).
 - The parallel calls cut a large picture into even bands and start threads for it, and start none
   for a small one (test/threads.sh, which needs Linux and two cores).
-- Another project can add the package and run the demo (slow/imported.sh, which is run by hand).
+- Another project can add the package, and prove and release the first example, the demo or a
+  program that makes every call (slow/imported.sh). That's run by hand, after any change to a proof.

@@ -2,9 +2,11 @@
 
 part of planner
 
-// How many of the distances below `limit` have any bits.
+// How many of the distances below `limit` have any bits. An importer has to prove that the closure
+// returns for any number, so it tests both ends of the range that `signed` takes.
 spec fn Masks.count(self, direction: Direction, limit: Int) -> Int {
-  range_list(1, limit).count(distance => distance < 64 and @at(direction.signed(distance)) != 0)
+  range_list(1, limit)
+    .count(distance => 0 <= distance < 64 and @at(direction.signed(distance)) != 0)
 }
 
 spec fn Masks.group_count(self) -> Int {
