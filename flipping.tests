@@ -31,23 +31,6 @@ test "a BMP's rows are flipped, with or without the last one's padding" {
   expect_flipped(samples.rgb888(), samples.rgb565(), rows, bmp[..each(12, 11)], wanted)
 }
 
-test "the README's BMP comes out top row first, whichever way it was stored" {
-  (red, blue) = ([u8(0), 0, 0xff, 0x77], [u8(0xff), 0, 0, 0x77])
-  (width, height) = (1, each(2, -2))
-  pixels = if height > 0 { concat([blue, red]) } else { concat([red, blue]) }
-  (bmp, argb8888) = (Layout.new(0xff_0000, 0xff00, 0xff), samples.argb8888())
-  rows = Rows {
-    width,
-    height: height.abs(),
-    source_stride: (width * bmp.size).round_up(4),
-    flip: height > 0,
-  }
-
-  var picture = List.filled(rows.width * rows.height * argb8888.size, u8(0))
-  Plan.new(bmp, argb8888).convert_rows(pixels, edit picture, rows)
-  expect picture == [0x00, 0x00, 0xff, 0xff, 0xff, 0x00, 0x00, 0xff]
-}
-
 test "a flip to gray leaves the target's padding alone" {
   source: List<u8> = [
     0x00, 0x00, 0xff, 0xff, 0x00, 0xff, 0x00, 0xff,

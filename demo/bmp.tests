@@ -1,0 +1,30 @@
+const readme: Str = embed "../README.md"
+const source: Str = embed "bmp.stet"
+
+test "the README shows the code that's tested here" {
+  section = readme.cut_text("### A BMP's rows").1 else panic("the README has no BMP")
+  block = section.cut_text("```stet\n").1 else panic("the README has no code for a BMP")
+  example = block.cut_text("```").0
+  expect example.contains("fn read_bmp(") and source.contains(example)
+}
+
+const blue_then_green: List<u8> = [0xff, 0x00, 0x00, 0x77, 0x00, 0xff, 0x00, 0x77]
+
+test "a BMP comes out top row first, whichever way it was stored" {
+  pixels = blue_then_green[..each(8, 7)]
+  expect read_bmp(pixels, 1, 2) == [0x00, 0xff, 0x00, 0xff, 0xff, 0x00, 0x00, 0xff]
+  expect read_bmp(pixels, 1, -2) == [0xff, 0x00, 0x00, 0xff, 0x00, 0xff, 0x00, 0xff]
+}
+
+test "a damaged BMP gives an error" {
+  sizes: List<(i32, i32)> = [
+    (-1, 1),
+    (3, 3),
+    (1, -2_147_483_648),
+    (1_000_000, 1_000_000),
+    (2_147_483_647, 2_147_483_647),
+  ]
+
+  (width, height) = each(sizes)
+  expect read_bmp(blue_then_green, width, height) fails _
+}
