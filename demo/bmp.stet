@@ -1,5 +1,6 @@
 // The README's example of reading a BMP, word for word.
 
+import cost
 import repack { Layout, Plan, Rows }
 
 // Returns the picture in ARGB8888, with its top row first.
@@ -16,4 +17,21 @@ fn read_bmp(pixels: [u8], width: i32, height: i32) -> List<u8> {
   var picture = List.filled(rows.width * rows.height * argb8888.size, u8(0))
   Plan.new(bmp, argb8888).convert_rows(pixels, edit picture, rows)
   picture
+}
+
+// Whether the last pixel, if there is one, ends inside the file.
+spec fn has_pixels(size: Int, width: Int, height: Int) -> Bool {
+  stride = (3 * width + 3) / 4 * 4
+  width >= 0 and (height == 0 or (height.abs() - 1) * stride + 3 * width <= size)
+}
+
+// What the example has to do with any header.
+pub fn read_any_bmp(pixels: [u8], width: i32, height: i32) -> List<u8> {
+  claim succeeds == has_pixels(pixels.size, width, height)
+  claim if succeeds { result.size == 4 * Int(width) * Int(height).abs() }
+  claim if fails { cost.memory() == 0 }
+  claim never panics
+  claim terminates
+
+  read_bmp(pixels, width, height)
 }
