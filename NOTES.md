@@ -28,6 +28,8 @@
 13. Asking for a flip never changes whether my rows are accepted, or the reason for a refusal.
 14. If I add the package as the README says, I can prove and release my program, whichever calls
     it makes.
+15. For any 32-bit width and height, the README's BMP example gives me the picture or an error. It
+    sets no memory aside for pixels that the file doesn't have.
 
 ## Other rules
 - A layout with no channels at all is refused as broken.

@@ -49,17 +49,20 @@ A BMP pads each row to a multiple of 4 bytes. Its bottom row comes first, unless
 header is negative. Here `pixels` is the file from its pixel offset on.
 
 ```stet
+type BmpError = negative_width | too_few_pixels
+
 // Returns the picture in ARGB8888, with its top row first.
 fn read_bmp(pixels: [u8], width: i32, height: i32) -> List<u8> {
   bmp = Layout.new(0xff_0000, 0xff00, 0xff)  // 24 bits, or else the header's masks and `bits`
   argb8888 = Layout.new(0xff_0000, 0xff00, 0xff, 0xff00_0000)
-  rows = Rows {
-    width,
-    height: Int(height).abs(),
-    source_stride: (Int(width) * bmp.size).round_up(4),
-    flip: height > 0,
-  }
 
+  // A damaged header can say anything, so check it before setting any memory aside.
+  if width < 0 { fail BmpError.negative_width }
+  (row_size, row_count) = (Int(width) * bmp.size, Int(height).abs())
+  stride = row_size.round_up(4)
+  if i128(row_count - 1) * stride + row_size > pixels.size { fail BmpError.too_few_pixels }
+
+  rows = Rows { width, height: row_count, source_stride: stride, flip: height > 0 }
   var picture = List.filled(rows.width * rows.height * argb8888.size, u8(0))
   Plan.new(bmp, argb8888).convert_rows(pixels, edit picture, rows)
   picture
@@ -200,6 +203,9 @@ Proved:
 - No call panics, and planning and converting rows always end. `convert_rows` and `convert_in_place`
   never allocate. But building a `Rows` with a negative size or stride panics in your own code, so
   check any that come from a file.
+- For any 32-bit width and height, the BMP example gives a picture of that size exactly when the
+  width isn't negative and the file has all of its pixels. Otherwise it fails, with no memory set
+  aside. It never panics (demo/bmp.stet).
 
 The rules about rows hold for all four calls, in place and in parallel too.
 

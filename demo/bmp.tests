@@ -26,5 +26,14 @@ test "a damaged BMP gives an error" {
   ]
 
   (width, height) = each(sizes)
-  expect read_bmp(blue_then_green, width, height) fails _
+  if width < 0 {
+    expect read_bmp(blue_then_green, width, height) fails BmpError.negative_width
+  } else {
+    expect read_bmp(blue_then_green, width, height) fails BmpError.too_few_pixels
+  }
+}
+
+test "a BMP with no pixels is empty, however long its other side" {
+  expect read_bmp([], 0, -2_147_483_648).is_empty()
+  expect read_bmp([], 2_147_483_647, 0).is_empty()
 }
