@@ -4,6 +4,7 @@ import random
 import repack { Layout, Plan, Rows }
 
 import ./by_channel { ByChannel }
+import ./by_wide_channel { ByWideChannel }
 
 pub data Pair { name: Text, from: Layout, to: Layout }
 
@@ -49,6 +50,27 @@ pub fn gray_pairs() -> List<Pair> {
   found.push(Pair { name: "G8 to G16", from: g8, to: g16 })
   found.push(Pair { name: "G16 to G8", from: g16, to: g8 })
   found
+}
+
+// Pairs with 64-bit pixels and no unrolled form. The first two round to three different widths.
+pub fn wide_pairs() -> List<Pair> {
+  [
+    Pair {
+      name: "GA1616 to uneven colors",
+      from: Layout.new_gray(0xffff, 0xffff_0000),
+      to: Layout.new(0xfff, 0x7ff << 16, 0x3ff << 32, 0xff << 48, bits: 64),
+    },
+    Pair {
+      name: "uneven colors to others",
+      from: Layout.new(0x3 << 49, 0x7fff << 21, 0xffff << 3, 0xfff8_0000_0000_0000),
+      to: Layout.new(0xffc0_0000_0000_0000, 0x3 << 52, 0x1ff << 32, 0x3f << 41),
+    },
+    Pair {
+      name: "ARGB2101010 to RGBA64",
+      from: Layout.new(0x3ff0_0000, 0xf_fc00, 0x3ff, 0xc000_0000),
+      to: Layout.new(0xffff, 0xffff << 16, 0xffff << 32, 0xffff_0000_0000_0000),
+    },
+  ]
 }
 
 // Nanoseconds a pixel, in each one's best round.
@@ -114,6 +136,49 @@ pub fn race(
     by_channel: best[2] * scale,
     by_channel_with_vectors: best[3] * scale,
   }
+}
+
+// How many times as fast as the usual loop with 64-bit numbers, in each one's best round.
+pub data Speedups { apart: F64, in_place: F64 }
+
+pub fn race_wide(
+  pair: Pair,
+  width: Size,
+  height: Size,
+  rounds: Int,
+  padding: Size,
+  flip: Bool,
+) -> Speedups {
+  (plan, rival) = (Plan.new(pair.from, pair.to), ByWideChannel.new(pair.from, pair.to))
+  row_size = width * pair.from.size
+  (source_stride, target_stride) = (row_size + padding, width * pair.to.size + padding)
+  rows = Rows { width, height, source_stride, target_stride, flip }
+  var rng = random.new(1)
+  source = rng.bytes(height * source_stride)
+  var ours = List.filled(height * target_stride, u8(0))
+  var plain = copy ours, buffer = rng.bytes(max(source.size, ours.size))
+  (run_count, run_size) = if padding == 0 and not flip {
+    (1, source.size)
+  } else {
+    (height, row_size)
+  }
+
+  // Many short rounds are likelier to find a quiet moment than a few long ones.
+  repeats = (least_pixels_a_round / 2).ceil_div(width * height)
+  var best = [F64.infinity(); 3]
+  for _ in 0..rounds {
+    keep_best(edit best[0], repeats, () => plan.convert_rows(source, edit ours, rows))
+    keep_best(edit best[1], repeats, () => plan.convert_in_place(edit buffer, rows))
+    keep_best(edit best[2], repeats, () => {
+      for y in 0..run_count {
+        run = source[(if flip { height - 1 - y } else { y }) * source_stride..][..run_size]
+        rival.convert(run, edit plain[y * target_stride..])
+      }
+    })
+  }
+
+  if ours != plain { panic("the package and its rival disagree") }
+  Speedups { apart: best[2] / best[0], in_place: best[2] / best[1] }
 }
 
 // Nanoseconds a pixel again. `by_row` flips a picture with a call for each row.
