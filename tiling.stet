@@ -1,28 +1,24 @@
 // Converts pictures whose rows may be padded.
 //
 // Where it can, each row goes straight from the source to the target. Rows that are too narrow for
-// that, or that in place would overwrite pixels from either direction, are cut into tiles and
-// copied to a small buffer first.
+// that, or that in place would overwrite pixels from either direction, go by way of a small buffer
+// (scratch.stet). A picture that's too large for it is cut into tiles.
 
 must not panic
 
-part proofs/tiles, proofs/scratch, proofs/in_place
+part proofs/tiles, proofs/spots, proofs/in_place
 
-import ./blocks { Run, largest_block }
+import ./blocks { Run }
 import ./kernel { Kernel }
 import ./picture {
   Picture, Spot, bytes_of_row, joining_changes_nothing, keeps_order, part_of_picture, part_of_row,
   pixels_are_few, pixels_end, pixels_fit, same_source,
 }
 import ./proofs/runs
+import ./scratch { Scratch }
 
-const scratch_size = 16 * largest_block
-
-// Clearing a whole scratch buffer takes longer than converting a sprite, so that gets a small one.
-const small_scratch_size = 2 * largest_block
-
-// A tile's pixels before and after they're converted, with no padding.
-data Scratch<size> { before: [u8; size] = [0; size], after: [u8; size] = [0; size] }
+const scratch_size = scratch.capacity
+type Buffers = Scratch<scratch_size>
 
 // Either part of one row, or several whole rows.
 data Tile { x: Int, y: Int, width: Int, height: Int }
@@ -51,11 +47,17 @@ pub fn convert(kernel: Kernel, source: [u8], edit target: [u8], picture: Picture
   proof pixels_end(picture, kernel.program)
   if picture.is_empty() { return }
   proof joining_changes_nothing(picture, kernel.program, source)
-  Job.new(kernel, picture.joined(kernel.program)).convert(source, edit target)
+  joined = picture.joined(kernel.program)
+  if joined.width >= blocks.pixel_count(kernel) {
+    blocks.convert(kernel, source, edit target, joined)
+  } else if scratch.holds(kernel.program, joined) {
+    scratch.convert(kernel, source, edit target, joined)
+  } else {
+    Job.new(kernel, joined).convert(source, edit target)
+  }
 }
 
-// This and the method that it calls are just too long to be inlined unasked, and without that a
-// sprite takes a fifth longer.
+// Unless this is inlined, a sprite takes longer.
 pub inline fn convert_in_place(kernel: Kernel, edit bytes: [u8], picture: Picture) {
   proved require picture.fits(kernel.program, bytes.size, bytes.size), not picture.flip
   claim picture.is_converted(kernel.program, old bytes, old bytes, bytes)
@@ -63,7 +65,15 @@ pub inline fn convert_in_place(kernel: Kernel, edit bytes: [u8], picture: Pictur
   proof pixels_end(picture, kernel.program)
   if picture.is_empty() { return }
   proof joining_changes_nothing(picture, kernel.program, bytes)
-  Job.new(kernel, picture.joined(kernel.program)).convert_in_place(edit bytes)
+  joined = picture.joined(kernel.program)
+
+  // A row that's a tile by itself is converted with no copy.
+  is_short = joined.width * kernel.program.slot <= scratch_size / 2
+  if is_short and scratch.holds(kernel.program, joined) {
+    scratch.convert_in_place(kernel, edit bytes, joined)
+  } else {
+    Job.new(kernel, joined).convert_in_place(edit bytes)
+  }
 }
 
 spec fn Job.fits(self, source: [u8], target: [u8]) -> Bool {
@@ -75,20 +85,6 @@ spec fn Job.has(self, tile: Tile) -> Bool {
     and 0 <= tile.y < tile.y + tile.height <= @picture.height
     and (tile.height == 1 or tile.width == @picture.width)
     and tile.width * tile.height * @kernel.program.slot <= scratch_size
-}
-
-// Whether the tile is in the picture, and a scratch buffer of this size has room for it.
-spec fn Job.holds(self, tile: Tile, size: Int) -> Bool {
-  @has(tile) and largest_block <= size and tile.width * tile.height * @kernel.program.slot <= size
-}
-
-// Whether the whole picture can be one tile, in a small scratch buffer.
-fn Job.is_small(self) -> Bool {
-  @picture.width * @picture.height * @kernel.program.slot <= small_scratch_size
-}
-
-fn Job.whole(self) -> Tile {
-  Tile { x: 0, y: 0, width: @picture.width, height: @picture.height }
 }
 
 inline fn Job.source_offset(self, x: Int, y: Int) -> Int {
@@ -124,123 +120,71 @@ fn Job.tile(self, number: Int) -> Tile {
   }
 }
 
-fn Job.load<size>(self, tile: Tile, source: [u8], edit scratch: Scratch<size>) {
-  proved require @holds(tile, size), @picture.source_fits(@kernel.program, source.size)
-  claim @is_loaded(tile, source, scratch.before, tile.height)
+// The tile as a picture of its own, in buffers that start where it does.
+fn Job.part(self, tile: Tile) -> Picture {
+  proved require @has(tile)
 
-  row_size = tile.width * @kernel.program.source_size
-  for row in 0..tile.height {
-    invariant @is_loaded(tile, source, scratch.before, row)
+  Picture { ..@picture, width: tile.width, height: tile.height }
+}
 
-    proof tile_row_fits(self, tile, row)
-    at = @source_offset(tile.x, tile.y + row)
-    scratch.before.chunk(row, row_size).copy_from(source[at..at + row_size])
-  }
+fn Job.load(self, tile: Tile, source: [u8], edit buffers: Buffers) {
+  proved require @has(tile), @picture.source_fits(@kernel.program, source.size)
+  claim @is_loaded(tile, source, buffers.before)
+
+  proof tile_row_fits(self, tile, 0)
+  proof tile_row_fits(self, tile, tile.height - 1)
+  at = @source_offset(tile.x, tile.y)
+  scratch.load(@kernel.program, source[at..], edit buffers.before, @part(tile))
 }
 
 // Converts the tile that was just loaded, and writes it to the target.
-fn Job.store<size>(
-  self,
-  tile: Tile,
-  source: ProofOnly<[u8]>,
-  edit scratch: Scratch<size>,
-  edit target: [u8],
-) {
-  proved require @holds(tile, size), @picture.target_fits(@kernel.program, target.size)
-  proved require @is_loaded(tile, source, scratch.before, tile.height)
+fn Job.store(self, tile: Tile, source: ProofOnly<[u8]>, edit buffers: Buffers, edit target: [u8]) {
+  proved require @has(tile), @picture.target_fits(@kernel.program, target.size)
+  proved require @is_loaded(tile, source, buffers.before)
   claim @writes(tile, source, old target, target)
 
-  per_block = blocks.pixel_count(@kernel)
-  if tile.width >= per_block {
-    loaded = Picture {
-      width: tile.width,
-      height: tile.height,
-      source_stride: tile.width * @kernel.program.source_size,
-      target_stride: @picture.target_stride,
-    }
-
-    proof part_of_picture(@spot(tile.x, tile.y), source, loaded, scratch.before)
-    proof pixels_end(loaded, @kernel.program)
-    blocks.convert(@kernel, scratch.before, edit target[@target_offset(tile.x, tile.y)..], loaded)
-    return
-  }
-
-  // Narrow rows share blocks. If they don't fill even one, the rest of it is converted and ignored.
-  count = max(tile.width * tile.height, per_block)
-  long_row = Picture.one_row(count, @kernel.program)
-  blocks.convert(@kernel, scratch.before, edit scratch.after, long_row)
-  proof bytes_of_row(long_row, @kernel.program, scratch.before, 0)
-  proof rows_are_ready(self, tile, source, scratch.before, scratch.after)
-  @copy_out(tile, source, scratch.after, edit target)
-}
-
-fn Job.copy_out(self, tile: Tile, source: ProofOnly<[u8]>, converted: [u8], edit target: [u8]) {
-  proved require @holds(tile, converted.size), @picture.target_fits(@kernel.program, target.size)
-  proved require every row in 0..tile.height { @is_ready(tile, row, source, converted) }
-  claim @writes(tile, source, old target, target)
-
-  row_size = tile.width * @kernel.program.target_size
-  for row in 0..tile.height {
-    invariant @is_written(source, old target, target, @target_start(tile), @row_start(tile, row))
-
-    proof tile_row_fits(self, tile, row)
-    proof tile_row_ends(self, tile, row)
-    at = @target_offset(tile.x, tile.y + row)
-    target[at..at + row_size].copy_from(converted.chunk(row, row_size))
-  }
+  proof tile_row_fits(self, tile, 0)
+  proof tile_row_fits(self, tile, tile.height - 1)
+  loaded = scratch.as_loaded(@kernel.program, @part(tile))
+  proof part_of_picture(@spot(tile.x, tile.y), source, loaded, buffers.before)
+  proof pixels_end(loaded, @kernel.program)
+  at = @target_offset(tile.x, tile.y)
+  scratch.store(@kernel, buffers.before, edit buffers.after, edit target[at..], loaded)
 }
 
 fn Job.convert(self, source: [u8], edit target: [u8]) {
   proved require @fits(source, target)
   claim @picture.is_converted(@kernel.program, source, old target, target)
 
-  if @picture.width >= blocks.pixel_count(@kernel) {
-    blocks.convert(@kernel, source, edit target, @picture)
-    return
-  }
-
   proof pixels_end(@picture, @kernel.program)
-  if @is_small() {
-    var small = Scratch<small_scratch_size> {}
-    @load(@whole(), source, edit small)
-    @store(@whole(), proof_only(source), edit small, edit target)
-    return
-  }
-
-  var scratch = Scratch<scratch_size> {}
+  var buffers = Buffers {}
   proof bytes_have_tiles(self)
   for number in 0..@tile_count() {
     invariant @has_done(source, old target, target, done => done < number)
 
     tile = @tile(number)
     proof bytes_of_tile(self, number)
-    @load(tile, source, edit scratch)
-    @store(tile, proof_only(source), edit scratch, edit target)
+    @load(tile, source, edit buffers)
+    @store(tile, proof_only(source), edit buffers, edit target)
   }
 }
 
-inline fn Job.convert_in_place(self, edit bytes: [u8]) {
+fn Job.convert_in_place(self, edit bytes: [u8]) {
   proved require @fits(bytes, bytes)
   claim @picture.is_converted(@kernel.program, old bytes, old bytes, bytes)
 
   proof pixels_end(@picture, @kernel.program)
-  if @is_small() {
-    var small = Scratch<small_scratch_size> {}
-    @replace(@whole(), edit bytes, edit small)
-    return
-  }
-
-  var scratch = Scratch<scratch_size> {}
+  var buffers = Buffers {}
   pixels_grow = @kernel.program.target_size > @kernel.program.source_size
 
   // Short rows are quicker as tiles, where their odd pixels share blocks.
   is_long = @tile_height == 1
   if is_long and not pixels_grow and @picture.target_stride <= @picture.source_stride {
-    @replace_from_front(edit bytes, edit scratch)
+    @replace_from_front(edit bytes, edit buffers)
   } else if is_long and pixels_grow and @picture.target_stride >= @picture.source_stride {
-    @replace_from_back(edit bytes, edit scratch)
+    @replace_from_back(edit bytes, edit buffers)
   } else {
-    @replace_tiles(edit bytes, edit scratch)
+    @replace_tiles(edit bytes, edit buffers)
   }
 }
 
@@ -254,7 +198,7 @@ spec fn Job.grows(self) -> Bool {
     and @picture.target_stride >= @picture.source_stride
 }
 
-fn Job.replace_from_front(self, edit bytes: [u8], edit scratch: Scratch<scratch_size>) {
+fn Job.replace_from_front(self, edit bytes: [u8], edit buffers: Buffers) {
   proved require @fits(bytes, bytes), @shrinks()
   claim @picture.is_converted(@kernel.program, old bytes, old bytes, bytes)
 
@@ -267,11 +211,11 @@ fn Job.replace_from_front(self, edit bytes: [u8], edit scratch: Scratch<scratch_
     proof same_source(@spot(0, y), @spot(@even_width(), y), old bytes, bytes)
     @replace_blocks(y, edit bytes)
     proof same_source(@spot(@even_width(), y), @spot(@picture.width, y), old bytes, bytes)
-    @replace_odd_pixels(y, edit bytes, edit scratch)
+    @replace_odd_pixels(y, edit bytes, edit buffers)
   }
 }
 
-fn Job.replace_from_back(self, edit bytes: [u8], edit scratch: Scratch<scratch_size>) {
+fn Job.replace_from_back(self, edit bytes: [u8], edit buffers: Buffers) {
   proved require @fits(bytes, bytes), @grows()
   claim @picture.is_converted(@kernel.program, old bytes, old bytes, bytes)
 
@@ -281,7 +225,7 @@ fn Job.replace_from_back(self, edit bytes: [u8], edit scratch: Scratch<scratch_s
     proof row_is_cut(self, y)
     proof bytes_of_row(@picture, @kernel.program, old bytes, y)
     proof same_source(@spot(@even_width(), y), @spot(@picture.width, y), old bytes, bytes)
-    @replace_odd_pixels(y, edit bytes, edit scratch)
+    @replace_odd_pixels(y, edit bytes, edit buffers)
     proof same_source(@spot(0, y), @spot(@even_width(), y), old bytes, bytes)
     @replace_blocks(y, edit bytes)
   }
@@ -311,13 +255,13 @@ fn Job.replace_blocks(self, y: Int, edit bytes: [u8]) {
 }
 
 // Converts the end of a row, which is less than a block.
-fn Job.replace_odd_pixels(self, y: Int, edit bytes: [u8], edit scratch: Scratch<scratch_size>) {
+fn Job.replace_odd_pixels(self, y: Int, edit bytes: [u8], edit buffers: Buffers) {
   proved require @fits(bytes, bytes), 0 <= y < @picture.height
   claim @replaces(y, @even_width(), @picture.width, old bytes, bytes)
 
   x = @even_width()
   if x == @picture.width { return }
-  @replace(Tile { x, y, width: @picture.width - x, height: 1 }, edit bytes, edit scratch)
+  @replace(Tile { x, y, width: @picture.width - x, height: 1 }, edit bytes, edit buffers)
 }
 
 // Whether the tile's target reaches past the end of its source.
@@ -334,7 +278,7 @@ fn Job.overruns(self, tile: Tile) -> Bool {
 // sides, so that takes two passes, whatever the sizes and strides are:
 // - A tile that doesn't overrun can't reach a later source. Those go first, from the front.
 // - A tile that overruns has all later targets past its source. Those go last, from the back.
-fn Job.replace_tiles(self, edit bytes: [u8], edit scratch: Scratch<scratch_size>) {
+fn Job.replace_tiles(self, edit bytes: [u8], edit buffers: Buffers) {
   proved require @fits(bytes, bytes)
   claim @picture.is_converted(@kernel.program, old bytes, old bytes, bytes)
 
@@ -346,7 +290,7 @@ fn Job.replace_tiles(self, edit bytes: [u8], edit scratch: Scratch<scratch_size>
     proof bytes_of_tile(self, number)
     if not @overruns(tile) {
       proof source_is_intact(self, number, old bytes, bytes)
-      @replace(tile, edit bytes, edit scratch)
+      @replace(tile, edit bytes, edit buffers)
     }
   }
 
@@ -357,15 +301,15 @@ fn Job.replace_tiles(self, edit bytes: [u8], edit scratch: Scratch<scratch_size>
     proof bytes_of_tile(self, number)
     if @overruns(tile) {
       proof source_is_intact(self, number, old bytes, bytes)
-      @replace(tile, edit bytes, edit scratch)
+      @replace(tile, edit bytes, edit buffers)
     }
   }
 }
 
-fn Job.replace<size>(self, tile: Tile, edit bytes: [u8], edit scratch: Scratch<size>) {
-  proved require @fits(bytes, bytes), @holds(tile, size)
+fn Job.replace(self, tile: Tile, edit bytes: [u8], edit buffers: Buffers) {
+  proved require @fits(bytes, bytes), @has(tile)
   claim @writes(tile, old bytes, old bytes, bytes)
 
-  @load(tile, bytes, edit scratch)
-  @store(tile, proof_only(old bytes), edit scratch, edit bytes)
+  @load(tile, bytes, edit buffers)
+  @store(tile, proof_only(old bytes), edit buffers, edit bytes)
 }

@@ -181,11 +181,11 @@ test "in place, long rows of every pair of sizes agree with the plain version" {
   }
 }
 
-test "pictures that just fit a small scratch buffer, or just don't, agree with the plain version" {
+test "pictures that just fit a scratch buffer, or just don't, agree with the plain version" {
   var rng = random.new(1)
   (from_size, to_size) = each([(1, 1), (2, 1), (3, 4), (8, 5)])
   plan = plan_between(edit rng, from_size, to_size)
-  capacity = small_scratch_size * plan.pixels_per_word() / 8
+  capacity = each(512, 1024, 2048, scratch_size) * plan.pixels_per_word() / 8
   for (width, height) in [(capacity, 1), (capacity / 2, 2), (1, capacity), (1, capacity + 1)] {
     rows = Rows { width, height, target_stride: 8 * width + 1 }
     expect_converted(edit rng, plan, rows)

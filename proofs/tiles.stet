@@ -60,7 +60,7 @@ proof fn row_is_cut(job: Job, y: Int) {
 spec fn Job.numbered(self, number: Int) -> Tile {
   opaque
 
-  if not (0 <= number < @tile_total()) { return @whole() }
+  if not (0 <= number < @tile_total()) { return Tile { x: 0, y: 0, width: 0, height: 0 } }
   proof tile_is_inside(self, number)
   x = number % @tiles_across() * @tile_width
   y = number / @tiles_across() * @tile_height
