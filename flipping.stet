@@ -1,8 +1,8 @@
 // Converts pictures that may be flipped.
 //
-// Rows that go straight to another buffer are flipped on the way, by reading them from the last.
-// Any others are converted in order and then swapped. For rows narrower than a block that's quicker
-// than flipping tiles, since with no padding they're converted as one long row.
+// Rows that go straight to another buffer are flipped on the way, by reading them from the last. So
+// is a sprite that goes by way of the scratch buffer. Any others are converted in order and then
+// swapped. That's quicker for narrow rows with no padding, which are converted as one long row.
 
 must not panic
 
@@ -12,14 +12,21 @@ import ./blocks
 import ./kernel { Kernel }
 import ./picture { Picture, bytes_of_row, pixels_end }
 import ./program { Program }
+import ./scratch
 import ./tiling
 
 pub inline fn convert(kernel: Kernel, source: [u8], edit target: [u8], picture: Picture) {
   proved require picture.fits(kernel.program, source.size, target.size)
   claim picture.is_converted(kernel.program, source, old target, target)
 
-  if picture.flip and picture.height > 0 and picture.width >= blocks.pixel_count(kernel) {
-    return blocks.convert(kernel, source, edit target, picture)
+  if picture.flip and not picture.is_empty() {
+    if picture.width >= blocks.pixel_count(kernel) {
+      return blocks.convert(kernel, source, edit target, picture)
+    }
+
+    if picture.has_padding(kernel.program) and scratch.holds(kernel.program, picture) {
+      return scratch.convert(kernel, source, edit target, picture)
+    }
   }
 
   tiling.convert(kernel, source, edit target, picture.unflipped())
@@ -33,6 +40,10 @@ pub inline fn convert(kernel: Kernel, source: [u8], edit target: [u8], picture: 
 pub inline fn convert_in_place(kernel: Kernel, edit bytes: [u8], picture: Picture) {
   proved require picture.fits(kernel.program, bytes.size, bytes.size)
   claim picture.is_converted(kernel.program, old bytes, old bytes, bytes)
+
+  if picture.flip and not picture.is_empty() and scratch.holds(kernel.program, picture) {
+    return scratch.convert_in_place(kernel, edit bytes, picture)
+  }
 
   tiling.convert_in_place(kernel, edit bytes, picture.unflipped())
   spec converted = bytes
