@@ -106,7 +106,7 @@ pub fn load(program: Program, source: [u8], edit loaded: [u8], picture: Picture)
 
     proof row_fits(program, picture, y)
     at = picture.source_row(y) * picture.source_stride
-    loaded.chunk(y, row_size).copy_from(source[at..at + row_size])
+    copy_row(source[at..at + row_size], edit loaded.chunk(y, row_size))
   }
 }
 
@@ -157,6 +157,30 @@ fn copy_out(
     proof row_fits(program, picture, y)
     proof row_is_ready(program, picture, loaded, converted, y)
     at = y * picture.target_stride
-    target[at..at + row_size].copy_from(converted.chunk(y, row_size))
+    copy_row(converted.chunk(y, row_size), edit target[at..at + row_size])
   }
+}
+
+// `copy_from` is inlined up to this many bytes. Past that it's a call, which takes longer than
+// copying a few pieces of this size.
+const piece_size = 32
+const most_pieces = 4
+
+inline fn copy_row(source: [u8], edit target: [u8]) {
+  require source.size == target.size
+  claim target == source
+
+  size = source.size
+  if size <= piece_size or size > most_pieces * piece_size { return target.copy_from(source) }
+  for i in 0..most_pieces - 1 {
+    at = i * piece_size
+    if at + piece_size < size { copy_piece(source, edit target, at) }
+  }
+
+  // The last piece overlaps the one before it.
+  copy_piece(source, edit target, size - piece_size)
+}
+
+inline fn copy_piece(source: [u8], edit target: [u8], at: Int) {
+  target[at..at + piece_size].copy_from(source[at..at + piece_size])
 }
