@@ -98,6 +98,24 @@ pub fn pixel_count(kernel: Kernel) -> Size {
   (vectors * vector_size) >> kernel.program.slot.trailing_zeros()
 }
 
+// Whether the picture's rows are best converted where they lie. A row's last block does some pixels
+// over again. If those are a word each and take a loop over the steps, more than a few of them cost
+// more than copying the rows, so that they can share blocks.
+pub inline fn suits(kernel: Kernel, picture: Picture) -> Bool {
+  claim if result { picture.width >= pixel_count(kernel) }
+
+  per_block = pixel_count(kernel)
+  if picture.width < per_block { return false }
+  if kernel.unrolled is not none or kernel.program.slot < 8 or picture.height == 1 { return true }
+
+  // With AVX2, copying a row costs about an eighth as much as converting it. With AVX-512 it's a
+  // larger share, so a long row is never copied.
+  picture.width >= 96 or done_twice(picture.width, per_block) <= picture.width / 8
+}
+
+// How many pixels a row's last block shares with the one before. `per_block` is a power of two.
+inline fn done_twice(width: Size, per_block: Size) -> Int { -width & (per_block - 1) }
+
 spec fn can_walk(
   picture: Picture,
   program: Program,

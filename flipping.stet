@@ -20,9 +20,7 @@ pub inline fn convert(kernel: Kernel, source: [u8], edit target: [u8], picture: 
   claim picture.is_converted(kernel.program, source, old target, target)
 
   if picture.flip and not picture.is_empty() {
-    if picture.width >= blocks.pixel_count(kernel) {
-      return blocks.convert(kernel, source, edit target, picture)
-    }
+    if blocks.suits(kernel, picture) { return blocks.convert(kernel, source, edit target, picture) }
 
     if picture.has_padding(kernel.program) and scratch.holds(kernel.program, picture) {
       return scratch.convert(kernel, source, edit target, picture)

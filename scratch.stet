@@ -125,9 +125,7 @@ pub fn store(kernel: Kernel, loaded: [u8], edit spare: [u8], edit target: [u8], 
   proof row_fits(kernel.program, picture, picture.height - 1)
   proof joining_changes_nothing(picture, kernel.program, loaded)
   joined = picture.joined(kernel.program)
-  if joined.width >= blocks.pixel_count(kernel) {
-    return blocks.convert(kernel, loaded, edit target, joined)
-  }
+  if blocks.suits(kernel, joined) { return blocks.convert(kernel, loaded, edit target, joined) }
 
   // If the rows don't fill even one block, the rest of it is converted and ignored.
   count = max(picture.width * picture.height, blocks.pixel_count(kernel))

@@ -48,7 +48,7 @@ pub fn convert(kernel: Kernel, source: [u8], edit target: [u8], picture: Picture
   if picture.is_empty() { return }
   proof joining_changes_nothing(picture, kernel.program, source)
   joined = picture.joined(kernel.program)
-  if joined.width >= blocks.pixel_count(kernel) {
+  if blocks.suits(kernel, joined) {
     blocks.convert(kernel, source, edit target, joined)
   } else if scratch.holds(kernel.program, joined) {
     scratch.convert(kernel, source, edit target, joined)

@@ -403,3 +403,16 @@ test "a padded sprite from ARGB2101010 to 16 bits a channel" {
   to = Layout.new(0xffff, 0xffff_0000, 0xffff_0000_0000, 0xffff_0000_0000_0000)
   expect_sprite(samples.argb2101010(), to, 0x7ff8_0000, 0x5555_0000_8020_ffff)
 }
+
+test "wide pixels agree with the plain version, however much of their last block they fill" {
+  var rng = random.new(1)
+  colors = samples.uneven_colors(edit rng, 13, 8)
+  gray = samples.gray_on_top(16, 5)
+  (from, to) = each([(samples.argb16161616(), colors), (gray, colors), (colors, gray)])
+  plan = Plan.new(from, to)
+  for width in 1..=100 {
+    rows = Rows { width, height: 3, target_stride: 8 * width + 1 }
+    expect_converted(edit rng, plan, rows)
+    expect_converted_in_place(edit rng, plan, rows)
+  }
+}
