@@ -659,7 +659,7 @@ inline fn run_looped(program: Program, kind: Loop, block: Block) -> Block {
         (v, k) => out[v][k] == after_forks(program.forks, i, words[v][k], with_rights[v][k])
       )
 
-      each_word(edit out, (v, k, word) => word | fork.move(words[v][k]))
+      run_fork(fork, words, edit out)
     }
   }
 
@@ -672,6 +672,23 @@ inline fn run_looped(program: Program, kind: Loop, block: Block) -> Block {
 
   proof fill_goes_first(program, block)
   out
+}
+
+// AVX2 takes four instructions to rotate. A shift does as well if the mask has only the bits that
+// go left, or only those that come around.
+inline fn run_fork(fork: Fork, words: Block, edit out: Block) {
+  claim every_word((v, k) => out[v][k] == (old out)[v][k] | fork.move(words[v][k]))
+
+  (rounding, group) = (fork.rounding, fork.group)
+  proof rotation_is_shift(group)
+  if group.mask.trailing_zeros() >= group.distance {
+    each_word(edit out, (v, k, word) => word | group.left(rounding.apply(words[v][k])))
+  } else if group.mask >> group.distance == 0 {
+    back = Group { ..group, distance: 64 - group.distance }
+    each_word(edit out, (v, k, word) => word | back.right(rounding.apply(words[v][k])))
+  } else {
+    each_word(edit out, (v, k, word) => word | fork.move(words[v][k]))
+  }
 }
 
 // Replaces each word of a block, given its vector, its lane and what it was.

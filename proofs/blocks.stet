@@ -111,4 +111,20 @@ proof fn forks_keep_fill(forks: [Fork], count: Int, word: u64, fill: u64, out: u
   union_regroups(fill, after_forks(forks, count - 1, word, out), forks[count - 1].move(word))
 }
 
+proof fn rotation_is_shift(group: Group) {
+  claim every word: u64 {
+    if group.mask.trailing_zeros() >= group.distance { group.rotate_left(word) == group.left(word) }
+  } by {
+    word_facts.same_bits(group.rotate_left(word), group.left(word))
+  }
+
+  claim every word: u64 {
+    if group.distance > 0 and group.mask >> group.distance == 0 {
+      group.rotate_left(word) == (word >> (64 - group.distance)) & group.mask
+    }
+  } by {
+    word_facts.same_bits(group.rotate_left(word), (word >> (64 - group.distance)) & group.mask)
+  }
+}
+
 proof fn union_regroups(a: u64, b: u64, c: u64) { claim (a | b) | c == a | (b | c) by bits }
