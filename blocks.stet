@@ -44,13 +44,21 @@ type Block = [Vector; most_vectors]
 type Halves = [u32; 2 * lanes]
 type HalvedBlock = [Halves; most_vectors]
 
-// The loop over a program's steps comes in three kinds, since just looking for gray's steps would
+// The loop over a program's steps comes in several kinds, since just looking for gray's steps would
 // slow the programs that have none. Forks take long enough to need no large block, most of which a
-// sprite would waste.
+// sprite would waste. `snug` is for short rows that its blocks fit better, at a pixel to a word.
 table Loop | vectors: VectorCount {
   plain    | 4
   forked   | 2
   weighed  | 4
+  snug     | 3
+}
+
+// Whether this kind has all of the program's steps.
+spec fn Loop.can_run(self, program: Program) -> Bool {
+  (self == :weighed) == (program.weighing is not none)
+    and (self != :plain or program.forks.is_empty())
+    and (self != :snug or program.slot == 8)
 }
 
 fn Loop.of(program: Program) -> Loop {
@@ -63,6 +71,20 @@ fn Loop.of(program: Program) -> Loop {
   }
 }
 
+// In a longer row than this, part of a block makes little difference.
+const most_snug_pixels = 256
+
+inline fn Loop.for_row(program: Program, width: Size) -> Loop {
+  claim result == Loop.of(program)
+    or result.can_run(program) and width >= Sizes.looped(program, result).per_block()
+
+  usual = Loop.of(program)
+  if program.slot < 8 or usual == :weighed { return usual }
+  (snug_count, usual_count) = (lanes * Loop.snug.vectors, lanes * usual.vectors)
+  if not (snug_count <= width <= most_snug_pixels) { return usual }
+  if width.round_up(snug_count) <= width + done_twice(width, usual_count) { :snug } else { usual }
+}
+
 // The bytes in each side's pixels and in a slot, and the vectors in a block.
 data Sizes { from: PixelSize, to: PixelSize, slot: Slot, vectors: VectorCount }
   where from <= slot and to <= slot
@@ -71,7 +93,7 @@ inline fn Sizes.looped(program: Program, kind: Loop) -> Sizes {
   Sizes {
     from: program.source_size,
     to: program.target_size,
-    slot: program.slot,
+    slot: if kind == :snug { 8 } else { program.slot },
     vectors: kind.vectors,
   }
 }
@@ -170,7 +192,7 @@ simd fn convert_looped(program: Program, source: [u8], edit target: [u8], pictur
   claim picture.is_converted(program, source, old target, target)
 
   meaning: ProofOnly<Program> = proof_only(program)
-  with_literal_loop(Loop.of(program), kind => {
+  with_literal_loop(Loop.for_row(program, picture.width), kind => {
     walk_rows(
       Sizes.looped(program, kind),
       meaning,
@@ -290,6 +312,7 @@ inline fn with_literal_loop(kind: Loop, work: fn(Loop)) {
     :plain => work(:plain)
     :forked => work(:forked)
     :weighed => work(:weighed)
+    :snug => work(:snug)
   }
 }
 
@@ -510,7 +533,7 @@ inline fn shuffle_bytes(shuffle: Shuffle, edit words: Vector) {
 
 // Does the same to every word of a block.
 inline fn run_program(program: Program, kind: Loop, block: Block) -> Block {
-  claim if program.is_regular() and kind == Loop.of(program) {
+  claim if program.is_regular() and kind.can_run(program) {
     every_word((v, k) => result[v][k] == program.output(block[v][k]))
   }
 
@@ -619,7 +642,7 @@ inline fn words_of(halves: Halves) -> Vector {
 
 // Runs all but the weighing. Each step is read once for the whole block.
 inline fn run_looped(program: Program, kind: Loop, block: Block) -> Block {
-  claim if program.is_regular() and kind == Loop.of(program) {
+  claim if program.is_regular() and kind.can_run(program) {
     every_word((v, k) => result[v][k] == program.without_gray(block[v][k]))
   }
 

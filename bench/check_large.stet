@@ -72,6 +72,7 @@ fn check_gray(edit rng: Rng, color_size: Int, gray_size: Int) {
     color = samples.uneven_colors(edit rng, width, color_size)
     gray = samples.gray_on_top(min(width, 8 * gray_size), gray_size)
     for plan in [Plan.new(color, gray), Plan.new(gray, color)] {
+      check(edit rng, plan, 9, 8)
       check(edit rng, plan, 31, 200)
       check_rows(edit rng, plan, Rows { width: 5001, height: 7 })
     }
@@ -84,6 +85,7 @@ fn main() {
     for to in 1..=8 {
       plan = Plan.new(layout_of(from), layout_of(to))
       for width in [1, 31, 257, 5000] { check(edit rng, plan, width, 3 + 20_000 / width) }
+      for width in [9, 24, 33] { check(edit rng, plan, width, 8) }
       check_gray(edit rng, from, to)
     }
   }

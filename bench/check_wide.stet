@@ -15,6 +15,8 @@ const awkward_sizes: List<(Size, Size)> = [
   (17, 17),
   (33, 8),
   (65, 8),
+  (97, 8),
+  (257, 8),
   (9, 57),
   (33, 33),
   (513, 8),
