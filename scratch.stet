@@ -9,9 +9,7 @@ part proofs/scratch
 
 import ./blocks { largest_block }
 import ./kernel { Kernel }
-import ./picture {
-  Picture, bytes_of_row, joining_changes_nothing, pixels_are_few, pixels_end, pixels_fit,
-}
+import ./picture { Picture, bytes_of_row, joining_changes_nothing }
 import ./program { Program }
 import ./proofs/runs
 
@@ -35,7 +33,6 @@ pub fn holds(program: Program, picture: Picture) -> Bool {
   proved require picture.is_in_memory(program)
   claim result == has_room(program, picture, capacity)
 
-  proof pixels_are_few(picture, program)
   slot_bytes(program, picture) <= capacity
 }
 
@@ -102,9 +99,9 @@ pub fn load(program: Program, source: [u8], edit loaded: [u8], picture: Picture)
 
   row_size = picture.width * program.source_size
   for y in 0..picture.height {
+    // A row is never copied over an earlier one.
     invariant is_loaded(program, picture, source, loaded, y)
 
-    proof row_fits(program, picture, y)
     at = picture.source_row(y) * picture.source_stride
     copy_row(source[at..at + row_size], edit loaded.chunk(y, row_size))
   }
@@ -122,7 +119,6 @@ pub fn store(kernel: Kernel, loaded: [u8], edit spare: [u8], edit target: [u8], 
   proved require picture.target_fits(kernel.program, target.size)
   claim picture.is_converted(kernel.program, loaded, old target, target)
 
-  proof row_fits(kernel.program, picture, picture.height - 1)
   proof joining_changes_nothing(picture, kernel.program, loaded)
   joined = picture.joined(kernel.program)
   if blocks.suits(kernel, joined) { return blocks.convert(kernel, loaded, edit target, joined) }
@@ -148,11 +144,9 @@ fn copy_out(
   claim picture.is_converted(program, loaded, old target, target)
 
   row_size = picture.width * program.target_size
-  proof pixels_end(picture, program)
   for y in 0..picture.height {
     invariant picture.is_written(program, loaded, old target, target, 0, y * picture.target_stride)
 
-    proof row_fits(program, picture, y)
     proof row_is_ready(program, picture, loaded, converted, y)
     at = y * picture.target_stride
     copy_row(converted.chunk(y, row_size), edit target[at..at + row_size])

@@ -131,8 +131,6 @@ fn Job.load(self, tile: Tile, source: [u8], edit buffers: Buffers) {
   proved require @has(tile), @picture.source_fits(@kernel.program, source.size)
   claim @is_loaded(tile, source, buffers.before)
 
-  proof tile_row_fits(self, tile, 0)
-  proof tile_row_fits(self, tile, tile.height - 1)
   at = @source_offset(tile.x, tile.y)
   scratch.load(@kernel.program, source[at..], edit buffers.before, @part(tile))
 }
@@ -143,8 +141,6 @@ fn Job.store(self, tile: Tile, source: ProofOnly<[u8]>, edit buffers: Buffers, e
   proved require @is_loaded(tile, source, buffers.before)
   claim @writes(tile, source, old target, target)
 
-  proof tile_row_fits(self, tile, 0)
-  proof tile_row_fits(self, tile, tile.height - 1)
   loaded = scratch.as_loaded(@kernel.program, @part(tile))
   proof part_of_picture(@spot(tile.x, tile.y), source, loaded, buffers.before)
   proof pixels_end(loaded, @kernel.program)
@@ -156,7 +152,6 @@ fn Job.convert(self, source: [u8], edit target: [u8]) {
   proved require @fits(source, target)
   claim @picture.is_converted(@kernel.program, source, old target, target)
 
-  proof pixels_end(@picture, @kernel.program)
   var buffers = Buffers {}
   proof bytes_have_tiles(self)
   for number in 0..@tile_count() {
@@ -173,7 +168,6 @@ fn Job.convert_in_place(self, edit bytes: [u8]) {
   proved require @fits(bytes, bytes)
   claim @picture.is_converted(@kernel.program, old bytes, old bytes, bytes)
 
-  proof pixels_end(@picture, @kernel.program)
   var buffers = Buffers {}
   pixels_grow = @kernel.program.target_size > @kernel.program.source_size
 

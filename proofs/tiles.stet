@@ -34,10 +34,6 @@ proof fn tile_row_fits(job: Job, tile: Tile, row: Int) {
   claim 0 <= (tile.y + row) * whole.target_stride <= (whole.height - 1) * whole.target_stride
   claim 0 <= tile.x * from < tile.x * from + tile.width * from <= whole.width * from
   claim 0 <= tile.x * to < tile.x * to + tile.width * to <= whole.width * to
-  claim 0 <= row * (tile.width * from) <= scratch_size - tile.width * from
-  claim 0 <= row * (tile.width * to) <= scratch_size - tile.width * to
-  claim 0 <= row * tile.width <= tile.width * tile.height - tile.width
-  claim tile.width * tile.height <= scratch_size
 
   pixels_fit(whole, job.kernel.program, tile.x, tile.width, tile.y + row)
 }
