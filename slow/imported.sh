@@ -35,10 +35,11 @@ example() {
 
 example "# repack" | ship readme ffff0000
 {
+  echo 'import codec'
   echo 'import repack { Layout, Plan, Rows }'
   example "### A BMP's rows"
-  echo 'fn main() { Console.print("{read_bmp([1, 2, 3], 1, 1)}") }'
-} | ship bmp "[1, 2, 3, 255]"
+  echo 'fn main() { Console.print(codec.hex(read_bmp([1, 2, 3], 1, 1))) }'
+} | ship bmp 010203ff
 ship demo "5 shift groups, 2 pixels to a word" < demo/main.stet
 ship one_pixel ffff0000 < slow/users/one_pixel.stet
 ship all_rows "0000ffff ff00 ffff0000 00ff" < slow/users/all_rows.stet
