@@ -36,16 +36,18 @@ pub fn holds(program: Program, picture: Picture) -> Bool {
   slot_bytes(program, picture) <= capacity
 }
 
+// Clearing the largest buffer takes as long as converting a sprite, so it gets one to suit it.
 pub fn convert(kernel: Kernel, source: [u8], edit target: [u8], picture: Picture) {
   proved require picture.fits(kernel.program, source.size, target.size)
   proved require has_room(kernel.program, picture, capacity)
   claim picture.is_converted(kernel.program, source, old target, target)
 
-  with_buffers(slot_bytes(kernel.program, picture), (edit before, edit after) => {
-    load(kernel.program, source, edit before, picture)
-    proof loading_changes_nothing(kernel.program, picture, source, before)
-    store(kernel, before, edit after, edit target, as_loaded(kernel.program, picture))
-  })
+  match slot_bytes(kernel.program, picture) {
+    0..=512 => convert_by<512>(kernel, source, edit target, picture)
+    513..=1024 => convert_by<1024>(kernel, source, edit target, picture)
+    1025..=2048 => convert_by<2048>(kernel, source, edit target, picture)
+    else => convert_by<capacity>(kernel, source, edit target, picture)
+  }
 }
 
 pub inline fn convert_in_place(kernel: Kernel, edit bytes: [u8], picture: Picture) {
@@ -53,29 +55,34 @@ pub inline fn convert_in_place(kernel: Kernel, edit bytes: [u8], picture: Pictur
   proved require has_room(kernel.program, picture, capacity)
   claim picture.is_converted(kernel.program, old bytes, old bytes, bytes)
 
-  with_buffers(slot_bytes(kernel.program, picture), (edit before, edit after) => {
-    load(kernel.program, bytes, edit before, picture)
-    proof loading_changes_nothing(kernel.program, picture, bytes, before)
-    store(kernel, before, edit after, edit bytes, as_loaded(kernel.program, picture))
-  })
-}
-
-// Clearing the largest buffers takes as long as converting a sprite, so it gets ones to suit it.
-inline fn with_buffers(size: Int, work: fn(edit [u8], edit [u8])) {
-  if size <= 512 {
-    with_size<512>(work)
-  } else if size <= 1024 {
-    with_size<1024>(work)
-  } else if size <= 2048 {
-    with_size<2048>(work)
-  } else {
-    with_size<capacity>(work)
+  match slot_bytes(kernel.program, picture) {
+    0..=512 => replace_by<512>(kernel, edit bytes, picture)
+    513..=1024 => replace_by<1024>(kernel, edit bytes, picture)
+    1025..=2048 => replace_by<2048>(kernel, edit bytes, picture)
+    else => replace_by<capacity>(kernel, edit bytes, picture)
   }
 }
 
-inline fn with_size<size>(work: fn(edit [u8], edit [u8])) {
+inline fn convert_by<size>(kernel: Kernel, source: [u8], edit target: [u8], picture: Picture) {
+  proved require picture.fits(kernel.program, source.size, target.size)
+  proved require has_room(kernel.program, picture, size)
+  claim picture.is_converted(kernel.program, source, old target, target)
+
   var scratch = Scratch<size> {}
-  work(edit scratch.before, edit scratch.after)
+  load(kernel.program, source, edit scratch.before, picture)
+  proof loading_changes_nothing(kernel.program, picture, source, scratch.before)
+  store(kernel, scratch.before, edit scratch.after, edit target, as_loaded(kernel.program, picture))
+}
+
+inline fn replace_by<size>(kernel: Kernel, edit bytes: [u8], picture: Picture) {
+  proved require picture.fits(kernel.program, bytes.size, bytes.size)
+  proved require has_room(kernel.program, picture, size)
+  claim picture.is_converted(kernel.program, old bytes, old bytes, bytes)
+
+  var scratch = Scratch<size> {}
+  load(kernel.program, bytes, edit scratch.before, picture)
+  proof loading_changes_nothing(kernel.program, picture, bytes, scratch.before)
+  store(kernel, scratch.before, edit scratch.after, edit bytes, as_loaded(kernel.program, picture))
 }
 
 // Whether the buffer starts with the source of this many rows of the target.
