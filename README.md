@@ -204,8 +204,9 @@ Proved:
   never allocate. But building a `Rows` with a negative size or stride panics in your own code, so
   check any that come from a file.
 - For any 32-bit width and height, the BMP example gives a picture of that size exactly when the
-  width isn't negative and the file has all of its pixels. Otherwise it fails, with no memory set
-  aside. It never panics (demo/bmp.stet).
+  width isn't negative and the file has all of its pixels. Otherwise its own check of the header
+  fails, and it never panics (demo/bmp.stet). That the check comes before any memory is set aside is
+  only tested, with huge sizes.
 
 The rules about rows hold for all four calls, in place and in parallel too.
 

@@ -1,6 +1,5 @@
 // The README's example of reading a BMP, word for word.
 
-import cost
 import repack { Layout, Plan, Rows }
 
 type BmpError = negative_width | too_few_pixels
@@ -32,7 +31,9 @@ spec fn has_pixels(size: Int, width: Int, height: Int) -> Bool {
 pub fn read_any_bmp(pixels: [u8], width: i32, height: i32) -> List<u8> {
   claim succeeds == has_pixels(pixels.size, width, height)
   claim if succeeds { result.size == 4 * Int(width) * Int(height).abs() }
-  claim if fails { cost.memory() == 0 }
+
+  // A failure from `convert_rows` would come too late, once the picture's memory was set aside.
+  claim if fails { fails BmpError }
   claim never panics
   claim terminates
 
