@@ -146,10 +146,6 @@ That's 8 to 31 times as fast as the usual loop (5 to 17), and 1.8 to 6 times the
 to 3). An 8 x 8 sprite is 4 to 6 times as fast as the usual loop. Color to gray at a working width
 over 16 bits goes a pixel at a time, and takes about 10 ns.
 
-Pixels over 32 bits go one to a word, and gain less, in color or in gray. The worst case is a plan
-that rounds to three different widths, which with only AVX2 is about 1.4 times as fast as a tight
-loop over the channels.
-
 bench/mix.stet times a graphics program's mix, between ARGB8888 and seven other layouts. The machine
 was shared, so these times and those above can move by half from one run to the next.
 
@@ -158,15 +154,32 @@ was shared, so these times and those above can move by half from one run to the 
 | One core | 0.65 | 0.61 | 1.19 |
 | Four cores, with the parallel calls | 0.19 | 0.31 | 0.67 |
 
+### Pixels over 32 bits
+These go one to a word, and gain less, in color or in gray. Their rival is the usual loop with
+64-bit numbers (bench/by_wide_channel.stet). The table has the worst that was measured against it,
+in a native build from 8 x 8 up, padded or not, flipped or not, apart and in place. That's at small
+sizes such as 9 x 9 and 57 x 9.
+
+| Pair | With only AVX2 | With AVX-512 |
+|-|-|-|
+| ARGB2101010 to RGBA with 16 bits a channel | 1.9 times as fast | 1.9 times |
+| 16-bit gray with opacity, to colors of 12, 11 and 10 bits | 1.3 times | 1.9 times |
+| Channels of 2, 15, 16 and 13 bits, to 10, 2, 9 and 6 | 1.3 times | 1.9 times |
+| 300 drawn pairs, with channels of up to 21 bits | 1.2 times | 1.7 times |
+
+**The worst case that was found is 1.05 times as fast** as that loop, with only AVX2. It was picked
+to have many steps, from 16-bit gray with 1 bit of opacity to channels of 5, 6, 7 and 33 bits.
+
 ### What a flip costs
 Into another buffer, a flip costs almost nothing on a large picture, whose rows are just read from
-the last. In place, or if the rows are narrow, they're swapped in a second pass. bench/flip.stet
-times the 23 pairs of bench/main.stet, with no padding:
+the last. In place, or if the rows are narrow, they're swapped in a second pass. A sprite is spared
+that if it's padded or in place. bench/flip.stet times the 23 pairs of bench/main.stet, with no
+padding:
 
 | Picture | Time with a flip, against none | In place | A call for each row, against a flip |
 |-|-|-|-|
-| 8 x 8 | 1.2 to 1.6 times, or 15 to 20 ns more | 1.2 to 1.3 times | 6 to 10 times |
-| 16 x 16 | 1.1 to 2.3 times, or 10 to 40 ns more | 1.1 to 1.4 times | 3 to 15 times |
+| 8 x 8 | 1.2 to 1.7 times, or 15 to 20 ns more | the same | 6 to 11 times |
+| 16 x 16 | 1.1 to 2.3 times, or 10 to 40 ns more | 1 to 1.1 times | 4 to 17 times |
 | 256 x 256 | 0.9 to 1.3 times | 1 to 2.2 times | 1.1 to 2.1 times |
 | 1920 x 1080 | the same | 1.1 to 1.9 times | about the same |
 | 7680 x 4320 | 1 to 1.4 times | 1 to 2 times | about the same |
@@ -221,6 +234,8 @@ Only tested:
 - On nine common pairs of up to 32 bits and 14 with gray, apart and in place, it's at least three
   times as fast as the usual loop at 256 x 256, and twice at 8 x 8, flipped or not. A flipped 16 x
   16 icon is at least twice as fast as a call for each row (test/optimized.sh).
+- The three named pairs of over 32 bits are at least 1.2 times as fast as their usual loop, at some
+  140 sizes from 8 x 8 up. 60 drawn pairs are no slower than it, at 12 sizes (test/wide.sh).
 - The parallel calls cut a large picture into even bands and start threads for it, and start none
   for a small one (test/threads.sh, which needs Linux and two cores).
 - Another project can add the package, and prove and release the first example, the demo or a
