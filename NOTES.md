@@ -5,6 +5,10 @@
   strides do, so it's `flip` in `Rows`, and is false unless it's given. Code that builds or reads a
   `Rows` needs no edit. But a pattern that lists all four old fields, with no `..`, now needs
   `flip: _`.
+- **May an unusual pair with pixels over 32 bits be slower than the usual loop in Wasm?** The
+  promise of speed covers Wasm, but its figures are for native builds. Wasm's vectors hold two such
+  pixels, and a plan that rounds to three widths is 0.75 to 1.2 times as fast there. Rule 7 allows
+  that for now. Mending it would take another method than shift groups for those plans.
 
 ## Rules that must always hold
 1. Widening a pixel and narrowing it again gives me back my channels.
@@ -16,11 +20,12 @@
    On several cores I get the same picture as on one.
 6. Channels that move the same distance travel together, and no plan has more shift groups than its
    method needs. That goes for a plan from gray too.
-7. It's clearly faster than unpacking each channel separately, on a picture of 8 x 8 or more.
-   Only color to gray at a working width over 16 bits is excused.
-   Pixels over 32 bits are at least 1.2 times as fast as the usual loop with 64-bit numbers, flipped
-   or not, apart and in place. An unusual pair with many steps may gain less (1.05 times is the
-   worst that's known), but is never slower than that loop.
+7. It's clearly faster than unpacking each channel separately, on a picture of 8 x 8 or more, in an
+   optimized native or Wasm build. JavaScript has no such promise, so for node or a browser I use
+   Wasm. Color to gray at a working width over 16 bits is excused too.
+   In a native build, pixels over 32 bits are at least 1.2 times as fast as the usual loop with
+   64-bit numbers, flipped or not, apart and in place. An unusual pair with many steps may gain less
+   (1.05 times is the worst that's known), but is never slower than that loop. In Wasm it can be.
 8. A gray pixel taken to a layout whose three colors are each at least as wide, and back, has the
    gray that it started with.
 9. White becomes full gray and black becomes 0. If red, green and blue have the same width and

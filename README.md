@@ -22,6 +22,10 @@ fn main() {
 }
 ```
 
+**For node or a browser, build as Wasm.** A JavaScript build (`--js` or `--lib js`) gives the right
+pixels, but is 30 to 60 times slower than unpacking each channel. Put your calls in an `export fn`,
+and run `stet build FILE --lib wasm -o DIR`, which makes a package for both.
+
 There's a longer example in demo/. Build and run it with `stet build demo/main.stet -o tmp/demo && tmp/demo`.
 
 ## What it does
@@ -119,6 +123,9 @@ Most plans to or from 32 bits fit a form whose vector code is unrolled, and if a
 move whole bytes, those run as one shuffle (kernel.stet). Any other plan loops over its steps.
 
 ## Speed
+The promise of speed is for optimized native and Wasm builds, and not for JavaScript or a
+development build. The figures are for native builds, apart from those under "Wasm and JavaScript".
+
 `stet build bench/main.stet -o tmp/bench && tmp/bench` times nine common pairs against two ways of
 unpacking each channel separately. On one core of a Xeon with AVX-512:
 
@@ -128,8 +135,8 @@ unpacking each channel separately. On one core of a Xeon with AVX-512:
 | 256 x 256, with only AVX2 | 0.14 to 0.67 | 8 to 47 times | 1.2 to 5.5 times |
 | 7680 x 4320, where memory is the limit | 0.3 to 0.9 | 11 to 24 times | 1.3 to 3.3 times |
 
-The rivals use AVX2 at most. The gain needs an optimized build, and a development build has none. A
-plan usually takes about a microsecond to make, and a millisecond or two at worst.
+The rivals use AVX2 at most. A plan usually takes about a microsecond to make, and a millisecond or
+two at worst.
 
 Each call also has a fixed cost of up to about 70 ns. So an 8 x 8 sprite is 3 to 6 times as fast as
 the usual loop, and a picture of under about 12 pixels is slower than it.
@@ -188,6 +195,19 @@ Rows with no padding are otherwise converted as one long row, so short ones lose
 under 100 take two or three times as long with a flip, and a single column up to ten times. On four
 cores, a 1920 x 1080 flip is still free into another buffer. In place it takes 1.4 to 5 times as
 long as no flip, since one core does the swapping.
+
+### Wasm and JavaScript
+In node, a 1920 x 1080 frame from RGB565 to ARGB8888 took:
+
+| Build | The package | The usual loop |
+|-|-|-|
+| Wasm | 3 ms | 25 ms |
+| JavaScript | 2,600 ms | 58 ms |
+
+As Wasm, the 23 pairs of bench/main.stet were 2 to 16 times as fast as the usual loop, from 8 x 8 to
+256 x 256. Wasm's vectors hold only two pixels of over 32 bits. So ARGB2101010 to RGBA with 16 bits
+a channel was 1.2 to 1.7 times as fast, and the two unusual pairs in that table gained nothing, at
+0.75 to 1.2 times. These were timed by hand, and no test checks them.
 
 ## What's proved and what's tested
 Proved:
