@@ -1,10 +1,6 @@
 # Notes
 
 ## Open questions about the spec
-- **Is it all right that `Rows` has a fifth field?** The flip has to go wherever the size and
-  strides do, so it's `flip` in `Rows`, and is false unless it's given. Code that builds or reads a
-  `Rows` needs no edit. But a pattern that lists all four old fields, with no `..`, now needs
-  `flip: _`.
 - **May an unusual pair with pixels over 32 bits be slower than the usual loop in Wasm?** The
   promise of speed covers Wasm, but its figures are for native builds. Wasm's vectors hold two such
   pixels, and a plan that rounds to three widths is 0.75 to 1.2 times as fast there. Rule 7 allows
