@@ -5,6 +5,9 @@
   promise of speed covers Wasm, but its figures are for native builds. Wasm's vectors hold two such
   pixels, and a plan that rounds to three widths is 0.75 to 1.2 times as fast there. Rule 7 allows
   that for now. Mending it would take another method than shift groups for those plans.
+- **Does a program that says `must not panic` have to be releasable?** Stet refuses that line over
+  code that makes or uses a plan. It seems to take an imported guard as proved only if it can also
+  show that all the code in the package's claims returns. Rule 14 leaves that line out for now.
 
 ## Rules that must always hold
 1. Widening a pixel and narrowing it again gives me back my channels.
@@ -31,7 +34,7 @@
 12. A flipped picture has exactly the rows that I'd get without the flip, in the opposite order.
 13. Asking for a flip never changes whether my rows are accepted, or the reason for a refusal.
 14. If I add the package as the README says, I can prove and release my program, whichever calls
-    it makes.
+    it makes. It just can't have the line `must not panic` over them.
 15. For any 32-bit width and height, the README's BMP example gives me the picture or an error. It
     sets no memory aside for pixels that the file doesn't have.
 

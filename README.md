@@ -3,7 +3,9 @@ A Stet package that converts between packed pixel layouts, given their channel m
 of layouts it plans a few shifts and masks, and runs them on several pixels to a word.
 
 Add it to a project with `stet add PATH_TO_THIS_FOLDER graphics/repack`. The first time, that project
-proves that the package never panics, which can take two minutes.
+proves that the package never panics, which can take two minutes, and its first `stet prove` or
+`stet release` can take another. Stet doesn't accept `must not panic` over code that makes or uses a
+plan, so write `must only panic explicitly` there, and `claim never panics` in your functions.
 
 ```stet
 import graphics/repack { Layout, Plan, Rows }
@@ -258,5 +260,6 @@ Only tested:
   140 sizes from 8 x 8 up. 60 drawn pairs are no slower than it, at 12 sizes (test/wide.sh).
 - The parallel calls cut a large picture into even bands and start threads for it, and start none
   for a small one (test/threads.sh, which needs Linux and two cores).
-- Another project can add the package, and prove and release the first example, the demo or a
-  program that makes every call (slow/imported.sh). That's run by hand, after any change to a proof.
+- Another project can add the package, and prove and release the first example, the BMP one, the
+  demo or a program that makes every call (slow/imported.sh). Run that by hand after any change to
+  the code or its proofs.

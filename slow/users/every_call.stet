@@ -1,6 +1,8 @@
 // Makes every call that the package has, with claims of its own that rest on the package's. So its
 // project has to prove, as an importer, all that any one of those calls needs.
 
+must only panic explicitly
+
 import repack { Layout, LayoutError, Plan, Rows, RowsError }
 
 fn plan_to_gray(red: u64, green: u64, blue: u64, gray: u64) -> Plan fails LayoutError {
