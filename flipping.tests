@@ -1,7 +1,7 @@
 import random
 
+import ./testing/calls { Call }
 import ./testing/model
-import ./proved { Call }
 import ./repack { Layout, Plan, Rows, RowsError }
 import ./testing/samples
 

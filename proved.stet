@@ -4,11 +4,12 @@ part proofs/opposites
 
 import ./proofs/channels
 import ./proofs/grays
-import ./repack { Channel, Plan, Rows, RowsError }
+import ./repack { Channel, Plan, Rows }
 import ./rules {
   full, is_color_to_gray, is_neutral, is_no_darker, pixel_at, source_of, used_bits, value_in,
   width_of,
 }
+import ./testing/calls { Call }
 
 // Widening a pixel and narrowing it again returns its channels.
 pub proof fn round_trip(widen: Plan, back: Plan, pixel: u64) {
@@ -123,33 +124,6 @@ pub proof fn brighter_is_never_darker(plan: Plan, dim: u64, bright: u64) {
     plan.from,
     plan.to,
   )
-}
-
-pub type Call = apart | apart_in_parallel | in_place | in_place_in_parallel
-
-// A call in place takes its source from the target.
-spec fn Call.input(self, source: [u8], target: [u8]) -> [u8] {
-  if self is :apart | :apart_in_parallel { source } else { target }
-}
-
-// Makes one of the four calls, and returns why it was refused, if it was.
-pub fn Call.run(self, plan: Plan, source: [u8], edit target: [u8], rows: Rows) -> RowsError? {
-  claim if result is none {
-    plan.has_converted(rows, @input(source, old target), old target, target)
-  }
-
-  match self {
-    :apart => plan.convert_rows(source, edit target, rows) catch reason { return reason }
-    :apart_in_parallel => plan.convert_rows_in_parallel(source, edit target, rows) catch reason {
-      return reason
-    }
-    :in_place => plan.convert_in_place(edit target, rows) catch reason { return reason }
-    :in_place_in_parallel => plan.convert_in_place_in_parallel(edit target, rows) catch reason {
-      return reason
-    }
-  }
-
-  none
 }
 
 // Asking for a flip never changes whether rows are accepted, or the reason for a refusal.

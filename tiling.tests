@@ -1,5 +1,6 @@
 import random { Rng }
 
+import ./testing/calls { Call }
 import ./testing/model
 import ./repack { Layout, Plan, Rows, RowsError }
 import ./testing/samples
@@ -256,17 +257,19 @@ test "a picture that won't fit in place is refused, and left as it was" {
   expect bytes == [u8(7); 23]
 }
 
-// The claims on these calls say which rows are accepted, but not that the call returns.
-test "no size or stride makes a conversion panic" (rows: Rows, size: u8) {
+test "no size or stride makes a call panic, and all four accept the same rows" (
+  rows: Rows,
+  size: u8,
+) {
   plan = Plan.new(samples.rgb565(), samples.rgb888())
   source = List.filled(8 * Int(size), u8(0xff))
-  var target = List.filled(source.size, u8(0)), bytes = copy source
-  plan.convert_rows(source, edit target, rows) catch _ {
-    expect plan.convert_in_place(edit bytes, rows) fails _
-    return
+  var refusals = List<RowsError?>()
+  for call in Call.all {
+    var target = copy source
+    refusals.push(call.run(plan, source, edit target, rows))
   }
 
-  expect plan.convert_in_place(edit bytes, rows) succeeds
+  expect refusals.all(refusal => refusal == refusals[0])
 }
 
 test "the parallel calls convert pictures of many bands, and leave the padding alone" {
@@ -282,18 +285,6 @@ test "the parallel calls convert pictures of many bands, and leave the padding a
   wanted = model.converted_rows(source, source, rows, plan.from, plan.to)
   expect apart == wanted
   expect in_place == wanted
-}
-
-test "no size or stride makes a parallel conversion panic" (rows: Rows, size: u8) {
-  plan = Plan.new(samples.rgb565(), samples.rgb888())
-  source = List.filled(8 * Int(size), u8(0xff))
-  var target = List.filled(source.size, u8(0)), bytes = copy source
-  plan.convert_rows_in_parallel(source, edit target, rows) catch _ {
-    expect plan.convert_in_place_in_parallel(edit bytes, rows) fails _
-    return
-  }
-
-  expect plan.convert_in_place_in_parallel(edit bytes, rows) succeeds
 }
 
 test "the parallel calls accept enormous sizes that take few bytes or none" {

@@ -5,6 +5,7 @@
 import random { Rng }
 import repack { Layout, Plan, Rows }
 
+import /testing/calls { Call }
 import /testing/model
 import /testing/samples
 import ./race
@@ -17,8 +18,6 @@ fn layout_of(size: Int) -> Layout {
   alpha = (u64.max_value() >> (64 - 8 * size)) & (u64.max_value() <<% (3 * width))
   Layout.new(blue << (2 * width), blue << width, blue, alpha)
 }
-
-type Call = apart | in_place | apart_in_parallel | in_place_in_parallel
 
 fn check(edit rng: Rng, plan: Plan, width: Size, height: Size) {
   (from, to) = (plan.from.size, plan.to.size)
@@ -51,13 +50,7 @@ fn check_calls(plan: Plan, source: [u8], rows: Rows, expected: [u8]) {
   var bytes = copy source
   for call in Call.all {
     bytes.copy_from(source)
-    match call {
-      :apart => plan.convert_rows(source, edit bytes, rows)
-      :in_place => plan.convert_in_place(edit bytes, rows)
-      :apart_in_parallel => plan.convert_rows_in_parallel(source, edit bytes, rows)
-      :in_place_in_parallel => plan.convert_in_place_in_parallel(edit bytes, rows)
-    }
-
+    if call.run(plan, source, edit bytes, rows) is some(reason) { fail reason }
     if bytes != expected {
       Log.line("wrong {call.name} from {from} bytes to {to}, at {rows.width} x {rows.height}")
       if rows.flip { Log.line("it was flipped") }
