@@ -3,7 +3,7 @@ import random { Rng }
 import ./testing/model
 import ./planner
 import ./testing/samples
-import ./repack { Layout, Rows }
+import ./repack { Layout, Plan, Rows }
 
 // Returns how many rows each band gets, for a picture of 32-bit pixels.
 fn band_heights(width: Size, height: Size, least_size: Int = least_band_size) -> List<Int> {
@@ -25,6 +25,21 @@ test "a large picture is cut into even bands, and a small one isn't cut" {
 
   // The test below relies on a smaller `least_size` to cut its small pictures.
   expect band_heights(5, 6, 40) == [2, 2, 2]
+}
+
+test "the parallel calls convert pictures of many bands, and leave the padding alone" {
+  var rng = random.new(1)
+  (small, large) = (samples.rgb565(), samples.argb8888())
+  plan = if each(true, false) { Plan.new(small, large) } else { Plan.new(large, small) }
+  flip = each(false, true)
+  rows = Rows { width: 200, height: 100, source_stride: 200 * plan.from.size + 6, flip }
+  source = rng.bytes(100 * 806)
+  var apart = copy source, in_place = copy source
+  plan.convert_rows_in_parallel(source, edit apart, rows)
+  plan.convert_in_place_in_parallel(edit in_place, rows)
+  wanted = model.converted_rows(source, source, rows, plan.from, plan.to)
+  expect apart == wanted
+  expect in_place == wanted
 }
 
 test "bands of any height agree with the plain version, apart and in place" (seed: Int) {
