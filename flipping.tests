@@ -90,6 +90,14 @@ test "a flip in place moves only pixels, and the bytes between them stay" {
   expect bytes == [0xff, 0xff, 0x80, 0x10, 0x84, 0xa3, 0x00, 0x00, 0xa6]
 }
 
+test "a flip in place from 48 bits to 24 leaves the end of the source as it was" {
+  var bytes: List<u8> = [0x80, 0x00, 0x81, 0x00, 0xff, 0xff, 0x7f, 0x80, 0x80, 0x80, 0x00, 0x00]
+  rows = Rows { width: 1, height: 2, flip: true }
+  plan = Plan.new(Layout.new(0xffff_0000_0000, 0xffff_0000, 0xffff), samples.rgb888())
+  expect each(Call.in_place, Call.in_place_in_parallel).run(plan, [], edit bytes, rows) is none
+  expect bytes == [0x80, 0x80, 0x00, 0x00, 0x01, 0xff, 0x7f, 0x80, 0x80, 0x80, 0x00, 0x00]
+}
+
 test "a flipped picture has the unflipped one's rows, in the opposite order" (seed: Int) {
   var rng = random.new(seed)
   from = if rng.below(3) == 0 { samples.any_gray(edit rng) } else { samples.any_layout(edit rng) }

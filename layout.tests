@@ -18,6 +18,13 @@ test "each kind of bad layout is refused, and the channel is named" {
   expect Layout.new(1, 2, 4, bits: bits) fails :bad_pixel_bits(_)
 }
 
+test "a layout with several faults is refused for the first" {
+  expect Layout.new(0, 0, 0, bits: 12) fails :no_channels
+  expect Layout.new(5, 4, 0, bits: 12) fails :bad_pixel_bits(12)
+  expect Layout.new(5, 4, 0) fails :broken_mask(:red)
+  expect Layout.new(0xff, 0x180, 0, bits: 8) fails :mask_outside_pixel(:green)
+}
+
 test "a gray layout is sized like any other, and has no color" {
   expect Layout.new_gray(0xff).size == 1
   expect Layout.new_gray(0xff, bits: 32).size == 4

@@ -41,6 +41,34 @@ test "a picture that won't fit in place is refused, and left as it was" {
   expect bytes == [u8(7); 23]
 }
 
+// Returns why the call refuses rows from RGB565 to ARGB8888, in buffers that both have this size.
+fn refusal(call: Call, rows: Rows, size: Size) -> RowsError? {
+  plan = Plan.new(samples.rgb565(), samples.argb8888())
+  var target = List.filled(size, u8(0xee))
+  reason = call.run(plan, List.filled(size, u8(1)), edit target, rows)
+  if reason is not none { expect target == List.filled(size, u8(0xee)) }
+  reason
+}
+
+fn three_wide(height: Size, source_stride: Size, target_stride: Size) -> Rows {
+  Rows { width: 3, height, source_stride, target_stride }
+}
+
+test "rows with several faults are refused for the first" {
+  call = each(Call.all)
+  expect refusal(call, three_wide(2, 5, 11), 4) == :stride_too_short(:source)
+  expect refusal(call, three_wide(2, 6, 11), 4) == :buffer_too_short(:source)
+  expect refusal(call, three_wide(2, 6, 11), 12) == :stride_too_short(:target)
+  expect refusal(call, three_wide(2, 6, 12), 12) == :buffer_too_short(:target)
+}
+
+test "a short stride is refused even for one row, or none" {
+  call = each(Call.all)
+  expect refusal(call, three_wide(0, 5, 12), 0) == :stride_too_short(:source)
+  expect refusal(call, three_wide(0, 6, 12), 0) is none
+  expect refusal(call, three_wide(1, 6, 11), 12) == :stride_too_short(:target)
+}
+
 test "enormous sizes are refused unless the picture is empty" {
   plan = Plan.new(samples.argb16161616(), samples.argb16161616())
   huge = 1 << 56

@@ -14,6 +14,13 @@ test "a spare byte isn't taken for opacity" {
   expect Plan.new(samples.xrgb8888(), samples.argb8888()).convert_pixel(0x1122_3344) == 0xff22_3344
 }
 
+test "a layout with only opacity, worked by hand" {
+  opacity = Layout.new(0, 0, 0, 0xff)
+  expect Plan.new(opacity, samples.argb8888()).convert_pixel(0x7f) == 0x7f00_0000
+  expect Plan.new(opacity, samples.rgb565()).convert_pixel(0x7f) == 0x0000
+  expect Plan.new(samples.rgb565(), opacity).convert_pixel(0x1234) == 0xff
+}
+
 test "a second plan swaps RGB565's bytes for a big-endian display" {
   swap = Plan.new(Layout.new(0xff00, 0x00ff, 0), Layout.new(0x00ff, 0xff00, 0))
   red_and_green: List<u8> = [0, 0, 0xff, 0xff, 0, 0xff, 0, 0xff]

@@ -6,6 +6,14 @@ import ./repack { Plan, Rows }
 import ./testing/pictures { any_rows, expect_converted, expect_converted_in_place }
 import ./testing/samples
 
+test "a corner of a larger gray picture, worked by hand" {
+  whole: List<u8> = [0x01, 0x02, 0x03, 0x04, 0x00, 0x80, 0x05, 0xff, 0x07]
+  rows = Rows { width: 2, height: 2, source_stride: 3, target_stride: 6 }
+  var target = [u8(0xee); 10]
+  Plan.new(samples.gray(8), samples.rgb565()).convert_rows(whole[4..], edit target, rows)
+  expect target == [0x00, 0x00, 0x10, 0x84, 0xee, 0xee, 0xff, 0xff, 0x41, 0x08]
+}
+
 test "gray grows to color in place, on one core or several, unless it won't fit" {
   plan = Plan.new(samples.gray(8), samples.rgb565())
   rows = Rows { width: 2, height: 2, source_stride: 3, target_stride: 5 }

@@ -16,6 +16,12 @@ test "a BMP comes out top row first, whichever way it was stored" {
   expect read_bmp(pixels, 1, -2) == [0xff, 0x00, 0x00, 0xff, 0x00, 0xff, 0x00, 0xff]
 }
 
+test "a BMP that's two pixels wide needs every byte of its last one" {
+  pixels: List<u8> = [1, 2, 3, 4, 5, 6, 0x77, 0x77, 7, 8, 9, 10, 11, 12]
+  expect read_bmp(pixels, 2, 2) == [7, 8, 9, 0xff, 10, 11, 12, 0xff, 1, 2, 3, 0xff, 4, 5, 6, 0xff]
+  expect read_bmp(pixels[..13], 2, 2) fails BmpError.too_few_pixels
+}
+
 test "a damaged BMP gives an error" {
   sizes: List<(i32, i32)> = [
     (-1, 1),
