@@ -155,7 +155,7 @@ fn is_field(mask: u64, bits: Int) -> Bool { is_one_run(mask) and mask.bit_width(
 // Whether at most one of the mask's ones has no one just below it.
 fn is_one_run(mask: u64) -> Bool { (mask & ~(mask <<% 1)).count_ones() <= 1 }
 
-// These give other modules' proofs what `is_layout` says.
+// This gives other modules' proofs what `is_layout` says.
 pub proof fn mask_is_run(layout: Layout, channel: Channel) {
   spec mask = layout.mask(channel)
   claim mask.bit_width() <= 8 * layout.size
@@ -188,9 +188,4 @@ proof fn ends_of_mask(mask: u64, k: Int) {
 proof fn run_starts_once(mask: u64, k: Int) {
   require is_one_run(mask), 0 <= k < 63, has_bit(mask, k + 1), not has_bit(mask, k)
   claim mask.trailing_zeros() > k by bits
-}
-
-pub proof fn masks_lie_apart(layout: Layout, first: Channel, second: Channel) {
-  require first != second
-  claim layout.mask(first) & layout.mask(second) == 0
 }

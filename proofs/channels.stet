@@ -9,15 +9,6 @@ import ../rules {
 import ./nearest
 import ./words
 
-pub proof fn bit_of_used(pixel: Layout, k: Distance) {
-  claim has_bit(used_bits(pixel), k)
-    == (has_bit(pixel.mask(:red), k)
-      or has_bit(pixel.mask(:green), k)
-      or has_bit(pixel.mask(:blue), k)
-      or has_bit(pixel.mask(:alpha), k)
-      or has_bit(pixel.mask(:gray), k)) by bits
-}
-
 pub proof fn bit_of_value(word: u64, pixel: Layout, channel: Channel, k: Distance) {
   spec mask = pixel.mask(channel)
 

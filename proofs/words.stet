@@ -35,10 +35,6 @@ pub proof fn part_splits(word: u64, low: Distance, below: Width, above: Width) {
     == bits_at(word, low + below, above) * (1 << below) + bits_at(word, low, below)
 }
 
-pub proof fn bit_of_complement(word: u64, k: Distance) {
-  claim has_bit(~word, k) == not has_bit(word, k)
-}
-
 pub proof fn top_of_part(word: u64, low: Distance, below: Width, above: Width) {
   spec top = bits_at(word, low + below, above)
 
@@ -46,11 +42,6 @@ pub proof fn top_of_part(word: u64, low: Distance, below: Width, above: Width) {
 
   claim top * (1 << below) <= bits_at(word, low, below + above) < top * (1 << below) + (1 << below)
   claim top < 1 << above
-}
-
-pub proof fn bit_of_full(value: u64, width: Width, k: Int) {
-  require value == (1 << width) - 1
-  claim has_bit(value, k) == (0 <= k < width)
 }
 
 pub proof fn bit_of_right_shift(word: u64, distance: Distance, mask: u64, k: Int) {
@@ -68,10 +59,6 @@ pub proof fn bit_of_left_shift(word: u64, distance: Distance, mask: u64, k: Int)
 
 pub proof fn bits_of_union(a: u64, b: u64) {
   claim every k in 0..64 { has_bit(a | b, k) == (has_bit(a, k) or has_bit(b, k)) }
-}
-
-pub proof fn bits_of_overlap(a: u64, b: u64) {
-  claim every k in 0..64 { has_bit(a & b, k) == (has_bit(a, k) and has_bit(b, k)) }
 }
 
 pub proof fn bit_of_masked(word: u64, mask: u64, k: Distance) {

@@ -115,7 +115,7 @@ pub const usual_formats: List<([Int; 4], Int)> = [
   ([16, 16, 16, 16], 8),
 ]
 
-// Returns the layouts of the tuning ticket's load, which go to and from ARGB8888.
+// Returns the layouts that a graphics program most often converts to and from ARGB8888.
 pub fn partners_of_argb8888() -> List<Layout> {
   rgba64 = Layout.new(0xffff, 0xffff << 16, 0xffff << 32, 0xffff_0000_0000_0000)
   [rgb565(), argb1555(), argb4444(), rgb888(), abgr8888(), argb2101010(), rgba64]
