@@ -6,7 +6,7 @@
 
 must not panic
 
-part proofs/flips
+part proofs/row_swaps
 
 import ./blocks
 import ./kernel { Kernel }

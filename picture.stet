@@ -2,7 +2,7 @@
 
 must not panic
 
-part proofs/areas
+part proofs/areas, proofs/spots
 
 import ./layout { PixelSize }
 import ./program { Program }

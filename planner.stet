@@ -1,6 +1,11 @@
 // Works out the program for a pair of layouts.
 
-part proofs/groups, proofs/forks, proofs/roundings, proofs/pixels, proofs/regular, proofs/fewest
+part proofs/groups
+part proofs/forks
+part proofs/planned_roundings
+part proofs/pixels
+part proofs/regular
+part proofs/fewest
 
 import ./bits { Distance, Width, bits_at }
 import ./layout { Channel, Layout, PixelSize }

@@ -1,6 +1,6 @@
 // What SPEC.md and NOTES.md promise about a pixel and about a flip, for every plan.
 
-part proofs/opposites
+part proofs/flip_reverses_rows
 
 import ./proofs/channels
 import ./proofs/grays

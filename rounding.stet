@@ -12,7 +12,7 @@
 
 must not panic
 
-part proofs/rounding
+part proofs/one_rounding
 
 import ./bits { Distance, Width, bits_at }
 import ./proofs/lanes { Lanes }

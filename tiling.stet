@@ -6,7 +6,7 @@
 
 must not panic
 
-part proofs/tiles, proofs/spots, proofs/in_place
+part proofs/tiles, proofs/tile_areas, proofs/in_place
 
 import ./blocks { Run }
 import ./kernel { Kernel }
