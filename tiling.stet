@@ -128,8 +128,9 @@ fn Job.part(self, tile: Tile) -> Picture {
 }
 
 fn Job.load(self, tile: Tile, source: [u8], edit buffers: Buffers) {
+  spec from_tile = source[@first(tile).source_at()..]
   proved require @has(tile), @picture.source_fits(@kernel.program, source.size)
-  claim @is_loaded(tile, source, buffers.before)
+  claim scratch.is_loaded(@kernel.program, @part(tile), from_tile, buffers.before, tile.height)
 
   at = @source_offset(tile.x, tile.y)
   scratch.load(@kernel.program, source[at..], edit buffers.before, @part(tile))
@@ -137,12 +138,20 @@ fn Job.load(self, tile: Tile, source: [u8], edit buffers: Buffers) {
 
 // Converts the tile that was just loaded, and writes it to the target.
 fn Job.store(self, tile: Tile, source: ProofOnly<[u8]>, edit buffers: Buffers, edit target: [u8]) {
-  proved require @has(tile), @picture.target_fits(@kernel.program, target.size)
-  proved require @is_loaded(tile, source, buffers.before)
+  spec from_tile = source[@first(tile).source_at()..]
+  proved require @has(tile), @fits(source, target)
+  proved require scratch.is_loaded(
+    @kernel.program,
+    @part(tile),
+    from_tile,
+    buffers.before,
+    tile.height,
+  )
   claim @writes(tile, source, old target, target)
 
   loaded = scratch.as_loaded(@kernel.program, @part(tile))
-  proof part_of_picture(@spot(tile.x, tile.y), source, loaded, buffers.before)
+  proof part_of_picture(@first(tile), source, @part(tile))
+  proof scratch.loading_changes_nothing(@kernel.program, @part(tile), from_tile, buffers.before)
   proof pixels_end(loaded, @kernel.program)
   at = @target_offset(tile.x, tile.y)
   scratch.store(@kernel, buffers.before, edit buffers.after, edit target[at..], loaded)

@@ -2,7 +2,12 @@
 
 part of scratch
 
-proof fn loading_changes_nothing(program: Program, picture: Picture, source: [u8], loaded: [u8]) {
+pub proof fn loading_changes_nothing(
+  program: Program,
+  picture: Picture,
+  source: [u8],
+  loaded: [u8],
+) {
   spec other = as_loaded(program, picture)
 
   require picture.is_in_memory(program), is_loaded(program, picture, source, loaded, picture.height)

@@ -41,50 +41,33 @@ pub spec fn Spot.starts(self, part: Picture) -> Bool {
   @has_pixels(part.width)
     and part.has_rows(@program)
     and not part.flip
+    and part.source_stride == @picture.source_stride
     and part.target_stride == @picture.target_stride
     and @y + part.height <= @picture.height
     and (part.height == 1 or part.width == @picture.width)
 }
 
-// Whether a buffer has the first rows of that part, at the given stride.
-pub spec fn Spot.has_copy(
-  self,
-  source: [u8],
-  copied: [u8],
-  width: Int,
-  height: Int,
-  stride: Int,
-) -> Bool {
-  every row in 0..height {
-    runs.is_copy(
-      copied,
-      row * stride,
-      source,
-      Spot { ..self, y: @y + row }.source_at(),
-      width * @program.source_size,
-    )
-  }
-}
-
-// So can several rows.
-pub proof fn part_of_picture(spot: Spot, source: [u8], part: Picture, copied: [u8]) {
+// Such a part can be converted as a picture of its own, in buffers that start where it does.
+pub proof fn part_of_picture(spot: Spot, source: [u8], part: Picture) {
   spec program = spot.program
   spec start = spot.target_at()
   spec end = Spot { ..spot, x: spot.x + part.width, y: spot.y + part.height - 1 }.target_at()
 
-  require spot.starts(part),
-    spot.has_copy(source, copied, part.width, part.height, part.source_stride)
+  require spot.starts(part), 0 <= spot.source_at() <= source.size
+  require part.source_fits(program, source.size - spot.source_at())
 
   claim every i in start..end {
-    spot.picture.agrees_at(program, source, i, part, copied, i - start)
+    spot.picture.agrees_at(program, source, i, part, source[spot.source_at()..], i - start)
   } by {
-    row = (i - start) / part.target_stride
+    (rest, row) = (source[spot.source_at()..], (i - start) / part.target_stride)
     bytes_of_row(spot.picture, program, source, spot.y + row)
+    bytes_of_row(part, program, rest, row)
+    pixels_fit(part, program, 0, part.width, row)
     part_of_row(
       Spot { ..spot, y: spot.y + row },
       source,
       part.width,
-      copied,
+      rest,
       row * part.source_stride,
     )
   }

@@ -1,4 +1,4 @@
-// Where a tile's pixels lie, and what it means to load or write them.
+// Where a tile's pixels lie, and what it means to write them.
 
 part of tiling
 
@@ -25,10 +25,4 @@ spec fn Job.is_written(
 // Whether just the tile's pixels have been converted.
 spec fn Job.writes(self, tile: Tile, source: [u8], before: [u8], after: [u8]) -> Bool {
   @is_written(source, before, after, @target_start(tile), @target_end(tile))
-}
-
-// Whether the buffer starts with the tile's rows, with no padding.
-spec fn Job.is_loaded(self, tile: Tile, source: [u8], loaded: [u8]) -> Bool {
-  row_size = tile.width * @kernel.program.source_size
-  @first(tile).has_copy(source, loaded, tile.width, tile.height, row_size)
 }
