@@ -45,20 +45,13 @@ type Halves = [u32; 2 * lanes]
 type HalvedBlock = [Halves; most_vectors]
 
 // The loop over a program's steps comes in several kinds, since just looking for gray's steps would
-// slow the programs that have none. Forks take long enough to need no large block, most of which a
-// sprite would waste. `snug` is for short rows that its blocks fit better, at a pixel to a word.
-table Loop | vectors: VectorCount {
-  plain    | 4
-  forked   | 2
-  weighed  | 4
-  snug     | 3
-}
+// slow the programs that have none.
+type Loop = plain | forked | weighed
 
 // Whether this kind has all of the program's steps.
 spec fn Loop.can_run(self, program: Program) -> Bool {
   (self == :weighed) == (program.weighing is not none)
     and (self != :plain or program.forks.is_empty())
-    and (self != :snug or program.slot == 8)
 }
 
 fn Loop.of(program: Program) -> Loop {
@@ -71,31 +64,47 @@ fn Loop.of(program: Program) -> Loop {
   }
 }
 
-// In a longer row than this, part of a block makes little difference.
-const most_snug_pixels = 256
-
-inline fn Loop.for_row(program: Program, width: Size) -> Loop {
-  claim result == Loop.of(program)
-    or result.can_run(program) and width >= Sizes.looped(program, result).per_block()
-
-  usual = Loop.of(program)
-  if program.slot < 8 or usual == :weighed { return usual }
-  (snug_count, usual_count) = (lanes * Loop.snug.vectors, lanes * usual.vectors)
-  if not (snug_count <= width <= most_snug_pixels) { return usual }
-  if width.round_up(snug_count) <= width + done_twice(width, usual_count) { :snug } else { usual }
-}
-
 // The bytes in each side's pixels and in a slot, and the vectors in a block.
 data Sizes { from: PixelSize, to: PixelSize, slot: Slot, vectors: VectorCount }
   where from <= slot and to <= slot
 
-inline fn Sizes.looped(program: Program, kind: Loop) -> Sizes {
+// Forks take long enough to need no large block, most of which a sprite would waste.
+table standard_vectors(kind: Loop) -> VectorCount {
+  :plain   => 4
+  :forked  => 2
+  :weighed => 4
+}
+
+inline fn Sizes.standard(program: Program, kind: Loop) -> Sizes {
   Sizes {
     from: program.source_size,
     to: program.target_size,
-    slot: if kind == :snug { 8 } else { program.slot },
-    vectors: kind.vectors,
+    slot: program.slot,
+    vectors: standard_vectors(kind),
   }
+}
+
+// A snug block takes the place of a standard one in short rows that it fits better. It's only for
+// pixels that are a word each.
+const snug_vectors = 3
+
+// In a longer row than this, part of a block makes little difference.
+const most_snug_pixels = 256
+
+inline fn Sizes.snug(program: Program) -> Sizes {
+  Sizes { from: program.source_size, to: program.target_size, slot: 8, vectors: snug_vectors }
+}
+
+inline fn is_snug(program: Program, width: Size) -> Bool {
+  claim if result {
+    program.slot == 8 and program.weighing is none and width >= Sizes.snug(program).per_block()
+  }
+
+  kind = Loop.of(program)
+  if program.slot < 8 or kind == :weighed { return false }
+  (snug_count, standard_count) = (lanes * snug_vectors, lanes * standard_vectors(kind))
+  snug_count <= width <= most_snug_pixels
+    and width.round_up(snug_count) <= width + done_twice(width, standard_count)
 }
 
 // One side of every form is 32 bits, so the larger side fills a slot.
@@ -110,29 +119,35 @@ spec fn Sizes.are_of(self, program: Program) -> Bool {
   @from == program.source_size and @to == program.target_size and @slot == program.slot
 }
 
-// How many pixels a block holds.
-pub fn pixel_count(kernel: Kernel) -> Size {
+// How many pixels the kernel's standard block holds. A row needs that many, whichever block it
+// gets.
+pub fn standard_width(kernel: Kernel) -> Size {
   claim result >= 8 and result * kernel.program.slot <= largest_block
 
-  vectors = if kernel.unrolled is none { Loop.of(kernel.program).vectors } else { 1 }
+  vectors = if kernel.unrolled is none { standard_vectors(Loop.of(kernel.program)) } else { 1 }
 
   // Dividing by the slot would add a few percent to a sprite's time.
   (vectors * vector_size) >> kernel.program.slot.trailing_zeros()
 }
 
+// With AVX2, a row can be copied about this many times in the time that it takes to convert it.
+const copies_per_conversion = 8
+
+// With AVX-512 a copy is a larger share of the time, so a row of this many pixels is never copied.
+const never_copied_width = 96
+
 // Whether the picture's rows are best converted where they lie. A row's last block does some pixels
 // over again. If those are a word each and take a loop over the steps, more than a few of them cost
 // more than copying the rows, so that they can share blocks.
 pub inline fn suits(kernel: Kernel, picture: Picture) -> Bool {
-  claim if result { picture.width >= pixel_count(kernel) }
+  claim if result { picture.width >= standard_width(kernel) }
 
-  per_block = pixel_count(kernel)
+  per_block = standard_width(kernel)
   if picture.width < per_block { return false }
   if kernel.unrolled is not none or kernel.program.slot < 8 or picture.height == 1 { return true }
 
-  // With AVX2, copying a row costs about an eighth as much as converting it. With AVX-512 it's a
-  // larger share, so a long row is never copied.
-  picture.width >= 96 or done_twice(picture.width, per_block) <= picture.width / 8
+  picture.width >= never_copied_width
+    or done_twice(picture.width, per_block) <= picture.width / copies_per_conversion
 }
 
 // How many pixels a row's last block shares with the one before. `per_block` is a power of two.
@@ -153,7 +168,7 @@ spec fn can_walk(
 
 // Converts rows that each fill at least one block.
 pub fn convert(kernel: Kernel, source: [u8], edit target: [u8], picture: Picture) {
-  proved require picture.width >= pixel_count(kernel), picture.height > 0
+  proved require picture.width >= standard_width(kernel), picture.height > 0
   proved require picture.fits(kernel.program, source.size, target.size)
   claim picture.is_converted(kernel.program, source, old target, target)
 
@@ -187,14 +202,20 @@ simd fn convert_unrolled(
 }
 
 simd fn convert_looped(program: Program, source: [u8], edit target: [u8], picture: Picture) {
-  proved require can_walk(picture, program, Sizes.looped(program, Loop.of(program)), source, target)
+  proved require can_walk(
+    picture,
+    program,
+    Sizes.standard(program, Loop.of(program)),
+    source,
+    target,
+  )
   proved require program.is_regular()
   claim picture.is_converted(program, source, old target, target)
 
   meaning: ProofOnly<Program> = proof_only(program)
-  with_literal_loop(Loop.for_row(program, picture.width), kind => {
+  with_literal_block(program, picture.width, (kind, sizes) => {
     walk_rows(
-      Sizes.looped(program, kind),
+      sizes,
       meaning,
       source,
       edit target,
@@ -240,8 +261,14 @@ pub spec fn Run.is_converted(
 // Converts a run within one buffer. If its pixels grow, its target can't start before its source,
 // and otherwise it can't start after it.
 pub fn convert_within(kernel: Kernel, edit bytes: [u8], run: Run) {
-  proved require run.fits(kernel.program, pixel_count(kernel), bytes)
-  claim run.is_converted(kernel.program, old bytes, bytes, 0, run.block_count * pixel_count(kernel))
+  proved require run.fits(kernel.program, standard_width(kernel), bytes)
+  claim run.is_converted(
+    kernel.program,
+    old bytes,
+    bytes,
+    0,
+    run.block_count * standard_width(kernel),
+  )
 
   match kernel.unrolled {
     some(steps) => convert_within_unrolled(steps, proof_only(kernel.program), edit bytes, run)
@@ -272,14 +299,14 @@ simd fn convert_within_unrolled(
 }
 
 simd fn convert_within_looped(program: Program, edit bytes: [u8], run: Run) {
-  spec per_block = Sizes.looped(program, Loop.of(program)).per_block()
+  spec per_block = Sizes.standard(program, Loop.of(program)).per_block()
   proved require run.fits(program, per_block, bytes), program.is_regular()
   claim run.is_converted(program, old bytes, bytes, 0, run.block_count * per_block)
 
   meaning: ProofOnly<Program> = proof_only(program)
   with_literal_loop(Loop.of(program), kind => {
     walk_within(
-      Sizes.looped(program, kind),
+      Sizes.standard(program, kind),
       meaning,
       edit bytes,
       run,
@@ -312,7 +339,17 @@ inline fn with_literal_loop(kind: Loop, work: fn(Loop)) {
     :plain => work(:plain)
     :forked => work(:forked)
     :weighed => work(:weighed)
-    :snug => work(:snug)
+  }
+}
+
+// The same, where the block is also chosen to fit rows of this width. The loop for forks can run a
+// program that has none, so snug blocks need only that one.
+inline fn with_literal_block(program: Program, width: Size, work: fn(Loop, Sizes)) {
+  match (Loop.of(program), is_snug(program, width)) {
+    (:weighed, _) => work(:weighed, Sizes.standard(program, :weighed))
+    (:plain, false) => work(:plain, Sizes.standard(program, :plain))
+    (:forked, false) => work(:forked, Sizes.standard(program, :forked))
+    (_, true) => work(:forked, Sizes.snug(program))
   }
 }
 

@@ -13,7 +13,7 @@ test "each slot of a block is converted as if it were alone" (seed: Int) {
   to = samples.layout_of_size(edit rng, to_size)
   kernel = Kernel.new(planner.program_for(from, to))
 
-  count = pixel_count(kernel) + each(0, 1, pixel_count(kernel))
+  count = standard_width(kernel) + each(0, 1, standard_width(kernel))
   source = rng.bytes(count * from_size)
   var target = rng.bytes(count * to_size)
   convert(kernel, source, edit target, Picture {

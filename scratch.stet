@@ -131,7 +131,7 @@ pub fn store(kernel: Kernel, loaded: [u8], edit spare: [u8], edit target: [u8], 
   if blocks.suits(kernel, joined) { return blocks.convert(kernel, loaded, edit target, joined) }
 
   // If the rows don't fill even one block, the rest of it is converted and ignored.
-  count = max(picture.width * picture.height, blocks.pixel_count(kernel))
+  count = max(picture.width * picture.height, blocks.standard_width(kernel))
   long_row = Picture.one_row(count, kernel.program)
   blocks.convert(kernel, loaded, edit spare, long_row)
   proof bytes_of_row(long_row, kernel.program, loaded, 0)

@@ -234,13 +234,13 @@ fn Job.replace_from_back(self, edit bytes: [u8], edit buffers: Buffers) {
   }
 }
 
-fn Job.blocks_across(self) -> Size { @picture.width / blocks.pixel_count(@kernel) }
+fn Job.blocks_across(self) -> Size { @picture.width / blocks.standard_width(@kernel) }
 
 // How many of a row's pixels are in whole blocks.
 fn Job.even_width(self) -> Size {
-  claim 0 <= @picture.width - result < blocks.pixel_count(@kernel)
+  claim 0 <= @picture.width - result < blocks.standard_width(@kernel)
 
-  @blocks_across() * blocks.pixel_count(@kernel)
+  @blocks_across() * blocks.standard_width(@kernel)
 }
 
 // Converts as much of a row as fills whole blocks, with no copy.
