@@ -2,7 +2,6 @@ import random
 
 import ./testing/model
 import ./planner
-import ./rounding { Rounding }
 import ./testing/samples
 
 test "each slot of a block is converted as if it were alone" (seed: Int) {
@@ -27,14 +26,4 @@ test "each slot of a block is converted as if it were alone" (seed: Int) {
     pixel = source.chunk(i, from_size).load_le64_padded()
     expect target.chunk(i, to_size).load_le64_padded() == model.converted(pixel, from, to)
   }
-}
-
-test "a fork gives the same bits, whichever way its mask lets them go" (word: u64, mask: u64) {
-  distance = each(0, 1, 20, 63)
-  going_left = u64.max_value() <<% distance
-  group = Group { distance, mask: mask & each(going_left, ~going_left, u64.max_value()) }
-  fork = Fork { rounding: Rounding.new(16, 5, 1), group }
-  var out: Block = [[0; lanes]; most_vectors]
-  run_fork(fork, [[word; lanes]; most_vectors], edit out)
-  expect out == [[fork.move(word); lanes]; most_vectors]
 }

@@ -9,6 +9,7 @@ must not panic
 part proofs/row_swaps
 
 import ./blocks
+import ./blocks/sizes
 import ./kernel { Kernel }
 import ./picture { Picture, bytes_of_row, pixels_end }
 import ./program { Program }
@@ -20,7 +21,7 @@ pub inline fn convert(kernel: Kernel, source: [u8], edit target: [u8], picture: 
   claim picture.is_converted(kernel.program, source, old target, target)
 
   if picture.flip and not picture.is_empty() {
-    if blocks.suits(kernel, picture) { return blocks.convert(kernel, source, edit target, picture) }
+    if sizes.suits(kernel, picture) { return blocks.convert(kernel, source, edit target, picture) }
 
     if picture.has_padding(kernel.program) and scratch.holds(kernel.program, picture) {
       return scratch.convert(kernel, source, edit target, picture)

@@ -7,7 +7,9 @@ must not panic
 
 part proofs/scratch
 
-import ./blocks { largest_block }
+import ./blocks
+import ./blocks/block { largest_block }
+import ./blocks/sizes { standard_width }
 import ./kernel { Kernel }
 import ./picture { Picture, bytes_of_row, joining_changes_nothing }
 import ./program { Program }
@@ -128,10 +130,10 @@ pub fn store(kernel: Kernel, loaded: [u8], edit spare: [u8], edit target: [u8], 
 
   proof joining_changes_nothing(picture, kernel.program, loaded)
   joined = picture.joined(kernel.program)
-  if blocks.suits(kernel, joined) { return blocks.convert(kernel, loaded, edit target, joined) }
+  if sizes.suits(kernel, joined) { return blocks.convert(kernel, loaded, edit target, joined) }
 
   // If the rows don't fill even one block, the rest of it is converted and ignored.
-  count = max(picture.width * picture.height, blocks.standard_width(kernel))
+  count = max(picture.width * picture.height, standard_width(kernel))
   long_row = Picture.one_row(count, kernel.program)
   blocks.convert(kernel, loaded, edit spare, long_row)
   proof bytes_of_row(long_row, kernel.program, loaded, 0)

@@ -8,7 +8,9 @@ must not panic
 
 part proofs/tiles, proofs/tile_areas, proofs/in_place
 
-import ./blocks { Run }
+import ./blocks
+import ./blocks/sizes { standard_width }
+import ./blocks/walks { Run }
 import ./kernel { Kernel }
 import ./picture {
   Picture, Spot, bytes_of_row, joining_changes_nothing, keeps_order, part_of_picture, part_of_row,
@@ -48,7 +50,7 @@ pub fn convert(kernel: Kernel, source: [u8], edit target: [u8], picture: Picture
   if picture.is_empty() { return }
   proof joining_changes_nothing(picture, kernel.program, source)
   joined = picture.joined(kernel.program)
-  if blocks.suits(kernel, joined) {
+  if sizes.suits(kernel, joined) {
     blocks.convert(kernel, source, edit target, joined)
   } else if scratch.holds(kernel.program, joined) {
     scratch.convert(kernel, source, edit target, joined)
@@ -234,13 +236,13 @@ fn Job.replace_from_back(self, edit bytes: [u8], edit buffers: Buffers) {
   }
 }
 
-fn Job.blocks_across(self) -> Size { @picture.width / blocks.standard_width(@kernel) }
+fn Job.blocks_across(self) -> Size { @picture.width / standard_width(@kernel) }
 
 // How many of a row's pixels are in whole blocks.
 fn Job.even_width(self) -> Size {
-  claim 0 <= @picture.width - result < blocks.standard_width(@kernel)
+  claim 0 <= @picture.width - result < standard_width(@kernel)
 
-  @blocks_across() * blocks.standard_width(@kernel)
+  @blocks_across() * standard_width(@kernel)
 }
 
 // Converts as much of a row as fills whole blocks, with no copy.

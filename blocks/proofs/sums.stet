@@ -1,6 +1,6 @@
 // Why weighing in 32 bits gives the exact grays, up to a working width of 16.
 
-part of blocks
+part of sums
 
 spec fn every_half(holds: fn(Int, Int) -> Bool) -> Bool {
   every v in 0..most_vectors {

@@ -1,33 +1,6 @@
-// Why loading, running and storing a block converts each of its pixels.
+// Why the vector code's steps give each word what the program does.
 
-part of blocks
-
-spec fn every_word(holds: fn(Int, Int) -> Bool) -> Bool {
-  every v in 0..most_vectors {
-    every k in 0..lanes { holds(v, k) }
-  }
-}
-
-// Whether `each_word` has got as far as this lane of this vector.
-spec fn are_replaced(
-  before: Block,
-  after: Block,
-  next: fn(Int, Int, u64) -> u64,
-  vector: Int,
-  lane: Int,
-) -> Bool {
-  every_word((v, k) => {
-    is_done = v < vector or v == vector and k < lane
-    after[v][k] == if is_done { next(v, k, before[v][k]) } else { before[v][k] }
-  })
-}
-
-// Whether the bytes start with this many of the words.
-spec fn has_words(bytes: [u8; vector_size], words: Vector, count: Int) -> Bool {
-  every i in 0..vector_size {
-    if i < 8 * count { bytes[i] == byte_of(words[i / 8], i % 8) }
-  }
-}
+part of steps
 
 proof fn bytes_of_load(bytes: [u8; vector_size], k: Int) {
   require 0 <= k < lanes

@@ -1,6 +1,6 @@
 // Why a block's slots hold the pixels that it was loaded from, or stored to.
 
-part of blocks
+part of packing
 
 // The bytes that a vector's pixels take in memory.
 spec fn packed_size(size: PixelSize, slot: Slot) -> Int { vector_size / slot * size }
@@ -90,11 +90,6 @@ proof fn spreading_undoes_packing(
   }
 }
 
-// Whether `after` is what the program makes of each word that a block of these sizes has.
-spec fn Sizes.runs(self, program: Program, before: Block, after: Block) -> Bool {
-  every_word((v, k) => v >= @vectors or after[v][k] == program.output(before[v][k]))
-}
-
 proof fn pixel_is_in_slot(
   words: Vector,
   bytes: [u8],
@@ -126,7 +121,7 @@ proof fn pixel_is_in_slot(
   }
 }
 
-proof fn block_is_converted(
+pub proof fn block_is_converted(
   sizes: Sizes,
   program: Program,
   source: [u8],

@@ -1,11 +1,6 @@
 // Why a run is converted a block at a time, even within one buffer.
 
-part of blocks
-
-// Whether the function runs the program on every block, and that converts each slot's pixel.
-spec fn Sizes.is_run_by(self, program: Program, convert_block: fn(Block) -> Block) -> Bool {
-  program.keeps_slots_apart() and every block: Block { @runs(program, block, convert_block(block)) }
-}
+part of walks
 
 // Whether `count` pixels from `source_at` have been converted to `target_at`, and no more.
 spec fn is_stored(
@@ -85,4 +80,11 @@ proof fn run_grows(
   claim run.is_part_done(program, original, after, progress.width, progress.done + count)
 
   runs.part_of_run(program, original, run.source_at, first, before[source_at..], count)
+}
+
+proof fn block_fits(sizes: Sizes, first: Int, width: Int) {
+  require 0 <= first <= width - sizes.per_block()
+  claim 0 <= first * sizes.from <= width * sizes.from - sizes.per_block() * sizes.from
+  claim 0 <= first * sizes.to <= width * sizes.to - sizes.per_block() * sizes.to
+  claim width <= width * sizes.from
 }
