@@ -17,6 +17,10 @@ import ./proofs/runs
 
 pub const capacity = 16 * largest_block
 
+// Clearing the largest buffer takes as long as converting a sprite, so it gets one to suit it.
+// Each size is a multiple of this one.
+const smallest_size = 512
+
 // Some pixels before and after they're converted.
 pub data Scratch<size> { before: [u8; size] = [0; size], after: [u8; size] = [0; size] }
 
@@ -38,18 +42,12 @@ pub fn holds(program: Program, picture: Picture) -> Bool {
   slot_bytes(program, picture) <= capacity
 }
 
-// Clearing the largest buffer takes as long as converting a sprite, so it gets one to suit it.
 pub fn convert(kernel: Kernel, source: [u8], edit target: [u8], picture: Picture) {
   proved require picture.fits(kernel.program, source.size, target.size)
   proved require has_room(kernel.program, picture, capacity)
   claim picture.is_converted(kernel.program, source, old target, target)
 
-  match slot_bytes(kernel.program, picture) {
-    0..=512 => convert_by<512>(kernel, source, edit target, picture)
-    513..=1024 => convert_by<1024>(kernel, source, edit target, picture)
-    1025..=2048 => convert_by<2048>(kernel, source, edit target, picture)
-    else => convert_by<capacity>(kernel, source, edit target, picture)
-  }
+  pass(kernel, source, edit target, picture)
 }
 
 pub inline fn convert_in_place(kernel: Kernel, edit bytes: [u8], picture: Picture) {
@@ -57,34 +55,37 @@ pub inline fn convert_in_place(kernel: Kernel, edit bytes: [u8], picture: Pictur
   proved require has_room(kernel.program, picture, capacity)
   claim picture.is_converted(kernel.program, old bytes, old bytes, bytes)
 
-  match slot_bytes(kernel.program, picture) {
-    0..=512 => replace_by<512>(kernel, edit bytes, picture)
-    513..=1024 => replace_by<1024>(kernel, edit bytes, picture)
-    1025..=2048 => replace_by<2048>(kernel, edit bytes, picture)
-    else => replace_by<capacity>(kernel, edit bytes, picture)
+  pass(kernel, none, edit bytes, picture)
+}
+
+// Takes the picture through the smallest buffer that holds it. With no source, it's converted in
+// place. Loading by a closure would take every importer far longer to prove.
+inline fn pass(kernel: Kernel, source: [u8]?, edit target: [u8], picture: Picture) {
+  proved require picture.fits(kernel.program, (source else target).size, target.size)
+  proved require has_room(kernel.program, picture, capacity)
+  claim picture.is_converted(kernel.program, source else old target, old target, target)
+
+  needed = slot_bytes(kernel.program, picture)
+  if needed <= smallest_size {
+    pass_by<smallest_size>(kernel, source, edit target, picture)
+  } else if needed <= 2 * smallest_size {
+    pass_by<2 * smallest_size>(kernel, source, edit target, picture)
+  } else if needed <= 4 * smallest_size {
+    pass_by<4 * smallest_size>(kernel, source, edit target, picture)
+  } else {
+    pass_by<capacity>(kernel, source, edit target, picture)
   }
 }
 
-inline fn convert_by<size>(kernel: Kernel, source: [u8], edit target: [u8], picture: Picture) {
-  proved require picture.fits(kernel.program, source.size, target.size)
+inline fn pass_by<size>(kernel: Kernel, source: [u8]?, edit target: [u8], picture: Picture) {
+  proved require picture.fits(kernel.program, (source else target).size, target.size)
   proved require has_room(kernel.program, picture, size)
-  claim picture.is_converted(kernel.program, source, old target, target)
+  claim picture.is_converted(kernel.program, source else old target, old target, target)
 
   var scratch = Scratch<size> {}
-  load(kernel.program, source, edit scratch.before, picture)
-  proof loading_changes_nothing(kernel.program, picture, source, scratch.before)
+  load(kernel.program, source else target, edit scratch.before, picture)
+  proof loading_changes_nothing(kernel.program, picture, source else target, scratch.before)
   store(kernel, scratch.before, edit scratch.after, edit target, as_loaded(kernel.program, picture))
-}
-
-inline fn replace_by<size>(kernel: Kernel, edit bytes: [u8], picture: Picture) {
-  proved require picture.fits(kernel.program, bytes.size, bytes.size)
-  proved require has_room(kernel.program, picture, size)
-  claim picture.is_converted(kernel.program, old bytes, old bytes, bytes)
-
-  var scratch = Scratch<size> {}
-  load(kernel.program, bytes, edit scratch.before, picture)
-  proof loading_changes_nothing(kernel.program, picture, bytes, scratch.before)
-  store(kernel, scratch.before, edit scratch.after, edit bytes, as_loaded(kernel.program, picture))
 }
 
 // Whether the buffer starts with the source of this many rows of the target.

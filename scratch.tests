@@ -15,7 +15,8 @@ test "pictures that just fit a scratch buffer, or just don't, agree with the pla
   var rng = random.new(1)
   (from_size, to_size) = each([(1, 1), (2, 1), (3, 4), (8, 5)])
   plan = plan_between(edit rng, from_size, to_size)
-  count = each(512, 1024, 2048, capacity) * plan.pixels_per_word() / 8
+  buffer_size = each(1..=capacity / smallest_size) * smallest_size
+  count = buffer_size * plan.pixels_per_word() / 8
   for (width, height) in [(count, 1), (count / 2, 2), (1, count), (1, count + 1)] {
     rows = Rows { width, height, target_stride: 8 * width + 1 }
     expect_converted(edit rng, plan, rows)

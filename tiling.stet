@@ -19,8 +19,7 @@ import ./picture {
 import ./proofs/runs
 import ./scratch { Scratch }
 
-const scratch_size = scratch.capacity
-type Buffers = Scratch<scratch_size>
+type Buffers = Scratch<scratch.capacity>
 
 // Either part of one row, or several whole rows.
 data Tile { x: Int, y: Int, width: Int, height: Int }
@@ -28,18 +27,18 @@ data Tile { x: Int, y: Int, width: Int, height: Int }
 // A picture, and how it's cut into tiles.
 type Job { kernel: read Kernel, picture: Picture, tile_width: TileSide, tile_height: TileSide }
   claim @picture.is_in_memory(@kernel.program) and not @picture.flip
-  claim @tile_width * @tile_height * @kernel.program.slot <= scratch_size
+  claim @tile_width * @tile_height * @kernel.program.slot <= scratch.capacity
   claim @tile_height == 1 or @tile_width >= @picture.width
 
-type TileSide = Int where 1 <= it <= scratch_size
+type TileSide = Int where 1 <= it <= scratch.capacity
 
 fn Job.new(kernel: Kernel, picture: Picture) -> Job {
   proved require picture.is_in_memory(kernel.program), not picture.flip
   claim identical(result.kernel, kernel) and result.picture == picture
 
-  capacity = scratch_size / kernel.program.slot
-  tile_width = picture.width.clamp(1, capacity)
-  Job { kernel, picture, tile_width, tile_height: capacity / tile_width }
+  most_pixels = scratch.capacity / kernel.program.slot
+  tile_width = picture.width.clamp(1, most_pixels)
+  Job { kernel, picture, tile_width, tile_height: most_pixels / tile_width }
 }
 
 pub fn convert(kernel: Kernel, source: [u8], edit target: [u8], picture: Picture) {
@@ -70,7 +69,7 @@ pub inline fn convert_in_place(kernel: Kernel, edit bytes: [u8], picture: Pictur
   joined = picture.joined(kernel.program)
 
   // A row that's a tile by itself is converted with no copy.
-  is_short = joined.width * kernel.program.slot <= scratch_size / 2
+  is_short = joined.width * kernel.program.slot <= scratch.capacity / 2
   if is_short and scratch.holds(kernel.program, joined) {
     scratch.convert_in_place(kernel, edit bytes, joined)
   } else {
@@ -86,7 +85,7 @@ spec fn Job.has(self, tile: Tile) -> Bool {
   0 <= tile.x < tile.x + tile.width <= @picture.width
     and 0 <= tile.y < tile.y + tile.height <= @picture.height
     and (tile.height == 1 or tile.width == @picture.width)
-    and tile.width * tile.height * @kernel.program.slot <= scratch_size
+    and tile.width * tile.height * @kernel.program.slot <= scratch.capacity
 }
 
 inline fn Job.source_offset(self, x: Int, y: Int) -> Int {

@@ -20,7 +20,7 @@ proof fn tile_is_inside(job: Job, number: Int) {
 
   claim 0 <= x < job.picture.width and 0 <= y < job.picture.height
   claim job.tile_height == 1 or job.tiles_across() == 1 and x == 0
-  claim width * height * job.kernel.program.slot <= scratch_size
+  claim width * height * job.kernel.program.slot <= scratch.capacity
 }
 
 proof fn tile_row_fits(job: Job, tile: Tile, row: Int) {
