@@ -11,7 +11,7 @@ import ./flipping
 import ./kernel { Kernel }
 import ./picture { Picture, bytes_of_row, pixels_end, pixels_fit }
 import ./proofs/runs
-import ./tiling
+import ./strategy
 
 // A band with fewer bytes of slots than this costs more to hand out than it saves.
 const least_band_size = 8192
@@ -65,7 +65,7 @@ pub fn Bands.convert(self, source: [u8], edit target: [u8]) {
   claim @picture.is_converted(@kernel.program, source, old target, target)
 
   if not @is_worth_sharing() {
-    return flipping.convert(@kernel, source, edit target, @picture)
+    return strategy.convert(@kernel, source, edit target, @picture)
   }
 
   proof rows_fit(self, 0, @band_height())
@@ -79,7 +79,7 @@ pub fn Bands.convert(self, source: [u8], edit target: [u8]) {
     y = start / stride
     source_at = @picture.source_row(y, @band(y).height) * @picture.source_stride
     proof band_agrees(self, source, y, @band(y).height, source[source_at..])
-    flipping.convert(@kernel, source[source_at..], edit band, @band(y))
+    strategy.convert(@kernel, source[source_at..], edit band, @band(y))
   })
 }
 
@@ -93,7 +93,7 @@ pub fn Bands.convert_in_place(self, edit bytes: [u8]) {
 
   (from, to) = (@picture.source_stride, @picture.target_stride)
   if not @is_worth_sharing() {
-    return flipping.convert_in_place(@kernel, edit bytes, @picture)
+    return strategy.convert_in_place(@kernel, edit bytes, @picture)
   }
 
   unflipped = Bands { ..self, picture: @picture.unflipped() }
@@ -129,7 +129,7 @@ fn Bands.replace_bands(self, edit bytes: [u8]) {
     proof band_fits(self, start)
     y = start / stride
     proof band_agrees(self, old bytes, y, @band(y).height, band)
-    tiling.convert_in_place(@kernel, edit band, @band(y))
+    strategy.convert_in_place(@kernel, edit band, @band(y))
   })
 }
 
@@ -146,7 +146,7 @@ fn Bands.shrink_in_waves(self, edit bytes: [u8]) {
   proof pixels_end(@picture, @kernel.program)
   proof rows_fit(self, 0, start)
   proof band_agrees(self, bytes, 0, start, bytes)
-  tiling.convert_in_place(@kernel, edit bytes, Picture { ..@picture, height: start })
+  strategy.convert_in_place(@kernel, edit bytes, Picture { ..@picture, height: start })
   while start < height {
     decreases height - start
     invariant 0 < start <= height and (start == height or start * to + to <= start * from)
@@ -188,5 +188,5 @@ fn Bands.grow_in_waves(self, edit bytes: [u8]) {
   }
 
   proof band_agrees(self, old bytes, 0, end, bytes)
-  tiling.convert_in_place(@kernel, edit bytes, Picture { ..@picture, height: end })
+  strategy.convert_in_place(@kernel, edit bytes, Picture { ..@picture, height: end })
 }

@@ -12,7 +12,6 @@ part proofs/pictures
 
 import ./bands { Bands }
 import ./bits
-import ./flipping
 import ./kernel { Kernel }
 import ./layout
 import ./picture { Picture, bytes_of_row, pixels_fit }
@@ -20,6 +19,7 @@ import ./planner
 import ./proofs/runs
 import ./proofs/words
 import ./rules { is_converted, pixel_at }
+import ./strategy
 
 pub type Channel = layout.Channel
 pub type Layout = layout.Layout
@@ -78,7 +78,7 @@ pub fn Plan.convert_rows(self, source: [u8], edit target: [u8], rows: Rows) fail
   claim never allocates
 
   picture = Picture.new(@kernel.program, rows, source.size, target.size)
-  flipping.convert(@kernel, source, edit target, picture)
+  strategy.convert(@kernel, source, edit target, picture)
   proof picture_is_converted(self, rows, picture, source, old target, target)
 }
 
@@ -97,7 +97,7 @@ pub fn Plan.convert_in_place(self, edit bytes: [u8], rows: Rows) fails RowsError
   claim never allocates
 
   picture = Picture.new(@kernel.program, rows, bytes.size, bytes.size)
-  flipping.convert_in_place(@kernel, edit bytes, picture)
+  strategy.convert_in_place(@kernel, edit bytes, picture)
   proof picture_is_converted(self, rows, picture, old bytes, old bytes, bytes)
 }
 

@@ -14,6 +14,7 @@ import ./kernel { Kernel }
 import ./picture { Picture, bytes_of_row, joining_changes_nothing }
 import ./program { Program }
 import ./proofs/runs
+import ./strategy { goes_straight }
 
 pub const capacity = 16 * largest_block
 
@@ -131,7 +132,7 @@ pub fn store(kernel: Kernel, loaded: [u8], edit spare: [u8], edit target: [u8], 
 
   proof joining_changes_nothing(picture, kernel.program, loaded)
   joined = picture.joined(kernel.program)
-  if sizes.suits(kernel, joined) { return blocks.convert(kernel, loaded, edit target, joined) }
+  if goes_straight(kernel, joined) { return blocks.convert(kernel, loaded, edit target, joined) }
 
   // If the rows don't fill even one block, the rest of it is converted and ignored.
   count = max(picture.width * picture.height, standard_width(kernel))

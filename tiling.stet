@@ -1,8 +1,6 @@
-// Converts pictures whose rows may be padded.
+// Converts a picture in tiles, each of which goes through the scratch buffer (scratch.stet).
 //
-// Where it can, each row goes straight from the source to the target. Rows that are too narrow for
-// that, or that in place would overwrite pixels from either direction, go by way of a small buffer
-// (scratch.stet). A picture that's too large for it is cut into tiles.
+// In place, long rows can skip that for all but their odd pixels, which make a small tile.
 
 must not panic
 
@@ -13,9 +11,10 @@ import ./blocks/sizes { standard_width }
 import ./blocks/walks { Run }
 import ./kernel { Kernel }
 import ./picture {
-  Picture, Spot, bytes_of_row, joining_changes_nothing, keeps_order, part_of_picture, part_of_row,
-  pixels_are_few, pixels_end, pixels_fit, same_source,
+  Picture, Spot, bytes_of_row, keeps_order, part_of_picture, part_of_row, pixels_are_few,
+  pixels_end, pixels_fit, same_source,
 }
+import ./program { Program }
 import ./proofs/runs
 import ./scratch { Scratch }
 
@@ -41,39 +40,43 @@ fn Job.new(kernel: Kernel, picture: Picture) -> Job {
   Job { kernel, picture, tile_width, tile_height: most_pixels / tile_width }
 }
 
-pub fn convert(kernel: Kernel, source: [u8], edit target: [u8], picture: Picture) {
-  proved require picture.fits(kernel.program, source.size, target.size), not picture.flip
+pub inline fn convert(kernel: Kernel, source: [u8], edit target: [u8], picture: Picture) {
+  proved require picture.fits(kernel.program, source.size, target.size)
+  proved require not picture.is_empty(), not picture.flip
   claim picture.is_converted(kernel.program, source, old target, target)
 
-  proof pixels_end(picture, kernel.program)
-  if picture.is_empty() { return }
-  proof joining_changes_nothing(picture, kernel.program, source)
-  joined = picture.joined(kernel.program)
-  if sizes.suits(kernel, joined) {
-    blocks.convert(kernel, source, edit target, joined)
-  } else if scratch.holds(kernel.program, joined) {
-    scratch.convert(kernel, source, edit target, joined)
+  Job.new(kernel, picture).convert(source, edit target)
+}
+
+pub inline fn convert_in_place(kernel: Kernel, edit bytes: [u8], picture: Picture) {
+  proved require picture.fits(kernel.program, bytes.size, bytes.size)
+  proved require not picture.is_empty(), not picture.flip
+  claim picture.is_converted(kernel.program, old bytes, old bytes, bytes)
+
+  Job.new(kernel, picture).replace_tiles(edit bytes)
+}
+
+// Whether in place every pixel moves the same way, toward the front or toward the back.
+pub fn moves_one_way(program: Program, picture: Picture) -> Bool {
+  if program.target_size > program.source_size {
+    picture.target_stride >= picture.source_stride
   } else {
-    Job.new(kernel, joined).convert(source, edit target)
+    picture.target_stride <= picture.source_stride
   }
 }
 
-// Unless this is inlined, a sprite takes longer.
-pub inline fn convert_in_place(kernel: Kernel, edit bytes: [u8], picture: Picture) {
-  proved require picture.fits(kernel.program, bytes.size, bytes.size), not picture.flip
+// Converts such a picture a row at a time, and copies only what's left after a row's whole blocks.
+pub fn replace_rows(kernel: Kernel, edit bytes: [u8], picture: Picture) {
+  proved require picture.fits(kernel.program, bytes.size, bytes.size)
+  proved require not picture.is_empty(), not picture.flip, moves_one_way(kernel.program, picture)
   claim picture.is_converted(kernel.program, old bytes, old bytes, bytes)
 
-  proof pixels_end(picture, kernel.program)
-  if picture.is_empty() { return }
-  proof joining_changes_nothing(picture, kernel.program, bytes)
-  joined = picture.joined(kernel.program)
-
-  // A row that's a tile by itself is converted with no copy.
-  is_short = joined.width * kernel.program.slot <= scratch.capacity / 2
-  if is_short and scratch.holds(kernel.program, joined) {
-    scratch.convert_in_place(kernel, edit bytes, joined)
+  job = Job.new(kernel, picture)
+  var buffers = Buffers {}
+  if kernel.program.target_size > kernel.program.source_size {
+    job.replace_from_back(edit bytes, edit buffers)
   } else {
-    Job.new(kernel, joined).convert_in_place(edit bytes)
+    job.replace_from_front(edit bytes, edit buffers)
   }
 }
 
@@ -174,24 +177,6 @@ fn Job.convert(self, source: [u8], edit target: [u8]) {
   }
 }
 
-fn Job.convert_in_place(self, edit bytes: [u8]) {
-  proved require @fits(bytes, bytes)
-  claim @picture.is_converted(@kernel.program, old bytes, old bytes, bytes)
-
-  var buffers = Buffers {}
-  pixels_grow = @kernel.program.target_size > @kernel.program.source_size
-
-  // Short rows are quicker as tiles, where their odd pixels share blocks.
-  is_long = @tile_height == 1
-  if is_long and not pixels_grow and @picture.target_stride <= @picture.source_stride {
-    @replace_from_front(edit bytes, edit buffers)
-  } else if is_long and pixels_grow and @picture.target_stride >= @picture.source_stride {
-    @replace_from_back(edit bytes, edit buffers)
-  } else {
-    @replace_tiles(edit bytes, edit buffers)
-  }
-}
-
 spec fn Job.shrinks(self) -> Bool {
   @kernel.program.target_size <= @kernel.program.source_size
     and @picture.target_stride <= @picture.source_stride
@@ -282,10 +267,11 @@ fn Job.overruns(self, tile: Tile) -> Bool {
 // sides, so that takes two passes, whatever the sizes and strides are:
 // - A tile that doesn't overrun can't reach a later source. Those go first, from the front.
 // - A tile that overruns has all later targets past its source. Those go last, from the back.
-fn Job.replace_tiles(self, edit bytes: [u8], edit buffers: Buffers) {
+fn Job.replace_tiles(self, edit bytes: [u8]) {
   proved require @fits(bytes, bytes)
   claim @picture.is_converted(@kernel.program, old bytes, old bytes, bytes)
 
+  var buffers = Buffers {}
   proof bytes_have_tiles(self)
   for number in 0..@tile_count() {
     invariant @has_done(old bytes, old bytes, bytes, done => done < number and not @goes_last(done))

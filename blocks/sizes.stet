@@ -7,7 +7,6 @@ must not panic
 
 import ../kernel { Form, Kernel }
 import ../layout { PixelSize }
-import ../picture { Picture }
 import ../program { Program, Slot }
 import ./block { Block, VectorCount, every_word, lanes, largest_block, vector_size }
 import ./steps { Loop }
@@ -88,25 +87,5 @@ pub fn standard_width(kernel: Kernel) -> Size {
   (vectors * vector_size) >> kernel.program.slot.trailing_zeros()
 }
 
-// With AVX2, a row can be copied about this many times in the time that it takes to convert it.
-const copies_per_conversion = 8
-
-// With AVX-512 a copy is a larger share of the time, so a row of this many pixels is never copied.
-const never_copied_width = 96
-
-// Whether the picture's rows are best converted where they lie. A row's last block does some pixels
-// over again. If those are a word each and take a loop over the steps, more than a few of them cost
-// more than copying the rows, so that they can share blocks.
-pub inline fn suits(kernel: Kernel, picture: Picture) -> Bool {
-  claim if result { picture.width >= standard_width(kernel) }
-
-  per_block = standard_width(kernel)
-  if picture.width < per_block { return false }
-  if kernel.unrolled is not none or kernel.program.slot < 8 or picture.height == 1 { return true }
-
-  picture.width >= never_copied_width
-    or done_twice(picture.width, per_block) <= picture.width / copies_per_conversion
-}
-
 // How many pixels a row's last block shares with the one before. `per_block` is a power of two.
-inline fn done_twice(width: Size, per_block: Size) -> Int { -width & (per_block - 1) }
+pub inline fn done_twice(width: Size, per_block: Size) -> Int { -width & (per_block - 1) }
