@@ -28,7 +28,7 @@ pub inline fn Way.move(self, word: u64, group: Group, rotates: Bool) -> u64 {
   }
 }
 
-// The forms cover most conversions between 32-bit pixels and others, in the usual orders of
+// The forms cover most conversions between 32-bit pixels and others, in the common orders of
 // channels. A program takes the first that has room for it, so the cheaper ones come first.
 pub table Form | from: PixelSize | to: PixelSize | roundings: Size | way: Way | moves: Size
     | repeats: Size {

@@ -42,7 +42,7 @@ test "any picture comes out the same in place" (seed: Int) {
   expect_converted_in_place(edit rng, plan, rows)
 }
 
-test "the usual layouts agree with the plain version, as rectangles and in place" {
+test "the common layouts agree with the plain version, as rectangles and in place" {
   var rng = random.new(1)
   other = each(samples.partners_of_argb8888())
   for plan in [Plan.new(samples.argb8888(), other), Plan.new(other, samples.argb8888())] {
@@ -56,11 +56,11 @@ test "the usual layouts agree with the plain version, as rectangles and in place
   }
 }
 
-test "the usual formats agree with the plain version, with their channels in any order" (
+test "the common formats agree with the plain version, with their channels in any order" (
   seed: Int,
 ) {
   var rng = random.new(seed)
-  (widths, size) = samples.usual_formats[rng.below(samples.usual_formats.size)]
+  (widths, size) = samples.common_formats[rng.below(samples.common_formats.size)]
   other = samples.layout_with(edit rng, widths, size)
   bytes = samples.layout_with(edit rng, [8, 8, 8, 8], 4)
   plan = if rng.below(2) == 0 { Plan.new(bytes, other) } else { Plan.new(other, bytes) }

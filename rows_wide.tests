@@ -23,19 +23,17 @@ fn expect_sprite(from: Layout, to: Layout, pixel: u64, wanted: u64) {
 }
 
 test "a padded sprite from gray to three widths of color" {
-  to = Layout.new(0xfff, 0x7ff_0000, 0x3ff_0000_0000, 0xff_0000_0000_0000, bits: 64)
-  expect_sprite(Layout.new_gray(0xffff, 0xffff_0000), to, 0xffff_8000, 0x00ff_0200_0400_0800)
+  (from, to) = samples.gray_to_uneven_colors()
+  expect_sprite(from, to, 0xffff_8000, 0x00ff_0200_0400_0800)
 }
 
 test "a padded sprite between two uneven layouts of 64 bits" {
-  from = Layout.new(0x6_0000_0000_0000, 0xf_ffe0_0000, 0x7_fff8, 0xfff8_0000_0000_0000)
-  to = Layout.new(0xffc0_0000_0000_0000, 0x30_0000_0000_0000, 0x1ff_0000_0000, 0x7e00_0000_0000)
+  (from, to) = samples.uneven_colors_to_others()
   expect_sprite(from, to, u64.max_value(), 0xfff0_7fff_0000_0000)
 }
 
 test "a padded sprite from ARGB2101010 to 16 bits a channel" {
-  to = Layout.new(0xffff, 0xffff_0000, 0xffff_0000_0000, 0xffff_0000_0000_0000)
-  expect_sprite(samples.argb2101010(), to, 0x7ff8_0000, 0x5555_0000_8020_ffff)
+  expect_sprite(samples.argb2101010(), samples.abgr16161616(), 0x7ff8_0000, 0x5555_0000_8020_ffff)
 }
 
 test "wide pixels agree with the plain version, however much of their last block they fill" {

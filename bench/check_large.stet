@@ -1,5 +1,5 @@
 // Runs the real vector instructions and threads, which the other tests only emulate, on every pair
-// of pixel sizes in color and in gray, on every unrolled form, on the usual layouts and on 8K
+// of pixel sizes in color and in gray, on every unrolled form, on the common layouts and on 8K
 // pictures. Each picture is compared with the plain version's, with and without a flip.
 
 import random { Rng }
@@ -8,8 +8,7 @@ import repack { Layout, Plan, Rows }
 import /testing/calls { Call }
 import /testing/model
 import /testing/samples
-import ./race
-import ./usual
+import ./pairs
 
 // Fills a pixel of `size` bytes with three colors, and gives the bits left over to opacity.
 fn layout_of(size: Int) -> Layout {
@@ -83,7 +82,7 @@ fn main() {
     }
   }
 
-  for pair in race.gray_pairs() { check(edit rng, Plan.new(pair.from, pair.to), 640, 480) }
+  for pair in pairs.with_gray() { check(edit rng, Plan.new(pair.from, pair.to), 640, 480) }
   for (from, to) in samples.pairs_for_all_forms() {
     plan = Plan.new(from, to)
     for width in [3, 37, 5000] { check(edit rng, plan, width, 3 + 20_000 / width) }
@@ -93,7 +92,7 @@ fn main() {
     check_rows(edit rng, plan, Rows { width: 5001, height: 7 })
   }
 
-  for plan in usual.plans() {
+  for plan in pairs.mix_plans() {
     for (width, height) in [(9, 200), (17, 99), (200, 200), (1920, 1080)] {
       check(edit rng, plan, width, height)
     }

@@ -2,7 +2,8 @@
 // That's for large pictures and small ones, apart and in place, with padding and without, and
 // flipped. It also checks that a flip is worth asking for.
 
-import ./race { Pair }
+import ./pairs { Pair }
+import ./race
 
 // Each call has a fixed cost, so a small picture gains less. These leave room for a busy machine.
 table least_speedup(side: Size) -> F64 {
@@ -41,7 +42,7 @@ fn is_flip_fast(pair: Pair) -> Bool {
 
 fn main() -> u8 {
   var status = u8(0)
-  for pair in race.pairs() {
+  for pair in pairs.in_color() {
     for side in [4, 8, 20, 256] {
       // Smaller pixels have no unrolled form, and at this size they only draw level.
       if side == 4 and max(pair.from.size, pair.to.size) < 4 { continue }
@@ -51,13 +52,13 @@ fn main() -> u8 {
   }
 
   // The promise of speed starts at 8 x 8.
-  for pair in race.gray_pairs() {
+  for pair in pairs.with_gray() {
     for side in [8, 20, 256] {
       if not is_fast(pair, side) { status = 1 }
     }
   }
 
-  for pair in race.pairs() + race.gray_pairs() {
+  for pair in pairs.in_color() + pairs.with_gray() {
     if not is_flip_fast(pair) { status = 1 }
   }
 

@@ -4,7 +4,8 @@ import random { Rng }
 import repack { Layout }
 
 import /testing/samples
-import ./race { Pair }
+import ./pairs { Pair }
+import ./race
 
 // Most of these are just over a whole number of blocks, or just too large for a scratch buffer.
 const awkward_sizes: List<(Size, Size)> = [
@@ -84,7 +85,7 @@ fn is_fast(pair: Pair, sizes: [(Size, Size)], least: F64) -> Bool {
 
 fn main() -> u8 {
   var status = u8(0)
-  for pair in race.wide_pairs() {
+  for pair in pairs.wide() {
     if not is_fast(pair, sprite_sizes(), 1.2) { status = 1 }
   }
 

@@ -1,6 +1,7 @@
 // Prints how the package compares with unpacking each channel separately, on a picture that fits
 // in the processor's cache and on two that don't.
 
+import ./pairs
 import ./race
 
 fn main() {
@@ -8,7 +9,7 @@ fn main() {
     Console.print(
       "{"{width} x {height}, ns a pixel".pad_end(26)}  repack    by channel  with vectors"
     )
-    for pair in race.pairs() + race.gray_pairs() {
+    for pair in pairs.in_color() + pairs.with_gray() {
       times = race.race(pair, width, height, rounds)
       plain = against(times.by_channel, times.planned)
       vector = against(times.by_channel_with_vectors, times.planned)

@@ -9,7 +9,7 @@ import io
 import random { Rng }
 import repack { Layout, Plan, Rows }
 
-import ./usual
+import ./pairs
 
 const frame_width = 1920
 const frame_height = 1080
@@ -101,7 +101,7 @@ fn checksum(start: u64, bytes: [u8]) -> u64 {
 fn main() {
   rounds = Env.args().first()?.to_int() else 200
   in_parallel = Env.args().has("parallel")
-  all_plans = usual.plans()
+  all_plans = pairs.mix_plans()
   var rng = random.new(1), sum = u64(0)
   source = rng.bytes(frame_width * frame_height * largest_pixel)
   var target = List.filled(source.size, u8(0))

@@ -1,77 +1,11 @@
 // Times the package and its rivals on the same pictures.
 
 import random
-import repack { Layout, Plan, Rows }
+import repack { Plan, Rows }
 
 import ./by_channel { ByChannel }
 import ./by_wide_channel { ByWideChannel }
-
-pub data Pair { name: Text, from: Layout, to: Layout }
-
-pub fn pairs() -> List<Pair> {
-  rgb332 = Layout.new(0xe0, 0x1c, 0x03)
-  rgb565 = Layout.new(0xf800, 0x07e0, 0x001f)
-  argb1555 = Layout.new(0x7c00, 0x03e0, 0x001f, 0x8000)
-  argb4444 = Layout.new(0x0f00, 0x00f0, 0x000f, 0xf000)
-  rgb888 = Layout.new(0xff_0000, 0xff00, 0xff)
-  argb8888 = Layout.new(0xff_0000, 0xff00, 0xff, 0xff00_0000)
-  abgr8888 = Layout.new(0xff, 0xff00, 0xff_0000, 0xff00_0000)
-  argb2101010 = Layout.new(0x3ff0_0000, 0xf_fc00, 0x3ff, 0xc000_0000)
-  [
-    Pair { name: "RGB332 to RGB565", from: rgb332, to: rgb565 },
-    Pair { name: "RGB565 to ARGB1555", from: rgb565, to: argb1555 },
-    Pair { name: "RGB565 to ARGB8888", from: rgb565, to: argb8888 },
-    Pair { name: "ARGB1555 to ARGB8888", from: argb1555, to: argb8888 },
-    Pair { name: "RGB888 to ARGB8888", from: rgb888, to: argb8888 },
-    Pair { name: "ARGB8888 to ABGR8888", from: argb8888, to: abgr8888 },
-    Pair { name: "ARGB8888 to RGB565", from: argb8888, to: rgb565 },
-    Pair { name: "ARGB8888 to ARGB4444", from: argb8888, to: argb4444 },
-    Pair { name: "ARGB2101010 to ARGB8888", from: argb2101010, to: argb8888 },
-  ]
-}
-
-// 8-bit and 16-bit gray, to and from three layouts of color and each other.
-pub fn gray_pairs() -> List<Pair> {
-  (g8, g16) = (Layout.new_gray(0xff), Layout.new_gray(0xffff))
-  colors: List<(Text, Layout)> = [
-    ("RGB565", Layout.new(0xf800, 0x07e0, 0x001f)),
-    ("RGB888", Layout.new(0xff_0000, 0xff00, 0xff)),
-    ("ARGB8888", Layout.new(0xff_0000, 0xff00, 0xff, 0xff00_0000)),
-  ]
-
-  var found = List<Pair>()
-  for (gray_name, gray) in [("G8", g8), ("G16", g16)] {
-    for (color_name, color) in colors {
-      found.push(Pair { name: "{gray_name} to {color_name}", from: gray, to: color })
-      found.push(Pair { name: "{color_name} to {gray_name}", from: color, to: gray })
-    }
-  }
-
-  found.push(Pair { name: "G8 to G16", from: g8, to: g16 })
-  found.push(Pair { name: "G16 to G8", from: g16, to: g8 })
-  found
-}
-
-// Pairs with 64-bit pixels and no unrolled form. The first two round to three different widths.
-pub fn wide_pairs() -> List<Pair> {
-  [
-    Pair {
-      name: "GA1616 to uneven colors",
-      from: Layout.new_gray(0xffff, 0xffff_0000),
-      to: Layout.new(0xfff, 0x7ff << 16, 0x3ff << 32, 0xff << 48, bits: 64),
-    },
-    Pair {
-      name: "uneven colors to others",
-      from: Layout.new(0x3 << 49, 0x7fff << 21, 0xffff << 3, 0xfff8_0000_0000_0000),
-      to: Layout.new(0xffc0_0000_0000_0000, 0x3 << 52, 0x1ff << 32, 0x3f << 41),
-    },
-    Pair {
-      name: "ARGB2101010 to RGBA64",
-      from: Layout.new(0x3ff0_0000, 0xf_fc00, 0x3ff, 0xc000_0000),
-      to: Layout.new(0xffff, 0xffff << 16, 0xffff << 32, 0xffff_0000_0000_0000),
-    },
-  ]
-}
+import ./pairs { Pair }
 
 // Nanoseconds a pixel, in each one's best round.
 pub data Times { planned: F64, in_place: F64, by_channel: F64, by_channel_with_vectors: F64 }

@@ -20,6 +20,10 @@ pub fn argb16161616() -> Layout {
   Layout.new(0xffff << 32, 0xffff << 16, 0xffff, 0xffff_0000_0000_0000)
 }
 
+pub fn abgr16161616() -> Layout {
+  Layout.new(0xffff, 0xffff << 16, 0xffff << 32, 0xffff_0000_0000_0000)
+}
+
 pub fn gray(width: Int) -> Layout { Layout.new_gray(model.full(width)) }
 pub fn ga44() -> Layout { Layout.new_gray(0x0f, 0xf0) }
 pub fn ga88() -> Layout { Layout.new_gray(0x00ff, 0xff00) }
@@ -44,10 +48,10 @@ pub fn layout_with(edit rng: Rng, widths: [Int; 4], size: Int) -> Layout {
 // Returns widths that fit in a pixel. They're often equal, missing, tiny or as large as can be.
 pub fn any_widths(edit rng: Rng, size: Int) -> [Int; 4] {
   loop {
-    usual = 1 + rng.below(2 * size)
+    typical = 1 + rng.below(2 * size)
     var widths = [0; 4], left = 8 * size
     for edit width in widths {
-      wanted = [0, 1, usual, usual, usual, usual, rng.below(left + 1), left][rng.below(8)]
+      wanted = [0, 1, typical, typical, typical, typical, rng.below(left + 1), left][rng.below(8)]
       width = min(wanted, left)
       left -= width
     }
@@ -102,8 +106,19 @@ pub fn opacity_in_two_forks() -> (Layout, Layout) {
   (Layout.new_gray(0xff, 0x1f_0000), Layout.new(0xf800, 0x07e0, 0x001f, 0x1ff8_0000))
 }
 
-// The channel widths and pixel sizes that graphics programs usually have.
-pub const usual_formats: List<([Int; 4], Int)> = [
+// These two have 64-bit pixels, and each rounds to three different widths.
+pub fn gray_to_uneven_colors() -> (Layout, Layout) {
+  to = Layout.new(0xfff, 0x7ff << 16, 0x3ff << 32, 0xff << 48, bits: 64)
+  (Layout.new_gray(0xffff, 0xffff_0000), to)
+}
+
+pub fn uneven_colors_to_others() -> (Layout, Layout) {
+  from = Layout.new(0x3 << 49, 0x7fff << 21, 0xffff << 3, 0xfff8_0000_0000_0000)
+  (from, Layout.new(0xffc0_0000_0000_0000, 0x3 << 52, 0x1ff << 32, 0x3f << 41))
+}
+
+// The channel widths and pixel sizes that are common in graphics programs.
+pub const common_formats: List<([Int; 4], Int)> = [
   ([5, 6, 5, 0], 2),
   ([5, 5, 5, 0], 2),
   ([5, 5, 5, 1], 2),
@@ -117,8 +132,7 @@ pub const usual_formats: List<([Int; 4], Int)> = [
 
 // Returns the layouts that a graphics program most often converts to and from ARGB8888.
 pub fn partners_of_argb8888() -> List<Layout> {
-  rgba64 = Layout.new(0xffff, 0xffff << 16, 0xffff << 32, 0xffff_0000_0000_0000)
-  [rgb565(), argb1555(), argb4444(), rgb888(), abgr8888(), argb2101010(), rgba64]
+  [rgb565(), argb1555(), argb4444(), rgb888(), abgr8888(), argb2101010(), abgr16161616()]
 }
 
 // Returns two layouts whose plan runs in the form. A new form has to be given a pair here, and is
