@@ -1,47 +1,60 @@
 // What the package has to outrun: unpacking, scaling and repacking each channel separately.
 //
-// There are two rivals. Both work out their constants once, and never divide. They handle only what
-// the benchmark needs, which is pixels of 1 to 4 bytes, colors of up to 10 bits and grays of
-// up to 16.
+// The rivals work out their constants once, and never divide. They take only `Layout` and `Channel`
+// from the package, and handle only what the benchmarks need. With 32-bit numbers, that's colors of
+// up to 10 bits and grays of up to 16. With 64-bit numbers, it's channels of up to 21 bits.
 
 import repack { Channel, Layout }
 
-type Shift = Int where 0 <= it < 32
+type Shift = Int where 0 <= it < 64
 
 // Scales a channel by `(value * factor + bias) >> down`.
 data Scaler {
   from: Shift = 0,
-  mask: u32 = 0,
-  factor: u32 = 0,
-  bias: u32 = 0,
+  mask: u64 = 0,
+  factor: u64 = 0,
+  bias: u64 = 0,
   down: Shift = 0,
   to: Shift = 0,
 }
 
-fn scaler_for(source: u64, target: u64) -> Scaler {
+fn full(width: Int) -> i128 { (i128(1) << width) - 1 }
+
+// `word_bits` is the width of the numbers that it will be worked out in.
+fn scaler_for(source: u64, target: u64, word_bits: Int) -> Scaler {
   if source == 0 or target == 0 { return Scaler {} }
   (had, has) = (source.count_ones(), target.count_ones())
-  full = (1 << had) - 1
-  placed = Scaler { from: source.trailing_zeros(), mask: u32(full), to: target.trailing_zeros() }
+  placed = Scaler {
+    from: source.trailing_zeros(),
+    mask: u64(full(had)),
+    to: target.trailing_zeros(),
+  }
+
   if has >= had {
     copies_width = has.round_up(had)
-    Scaler { ..placed, factor: u32(((1 << copies_width) - 1) / full), down: copies_width - has }
+    Scaler { ..placed, factor: u64(full(copies_width) / full(had)), down: copies_width - has }
   } else {
-    down = 32 - has
-    factor = ((((1 << has) - 1) << down) + full / 2) / full
+    down = word_bits - has
+    factor = ((full(has) << down) + full(had) / 2) / full(had)
 
     // The factor's error grows with the value, so the bias takes off half of the most that it can
     // be.
-    bias = (1 << (down - 1)) - (factor * full - (((1 << has) - 1) << down)) / 2
-    Scaler { ..placed, factor: u32(factor), bias: u32(bias), down }
+    bias = (i128(1) << (down - 1)) - (factor * full(had) - (full(has) << down)) / 2
+    Scaler { ..placed, factor: u64(factor), bias: u64(bias), down }
   }
 }
 
-inline fn Scaler.apply(self, pixel: u32) -> u32 {
+inline fn Scaler.apply_64(self, pixel: u64) -> u64 {
   ((((pixel >> @from) & @mask) *% @factor +% @bias) >> @down) <<% @to
 }
 
-// Between colors, the benchmark has only targets of 2 or 4 bytes.
+// The same, for a scaler that was made for 32-bit numbers. Its fields all fit, so none is cut.
+inline fn Scaler.apply_32(self, pixel: u32) -> u32 {
+  value = (pixel >> (@from & 31)) & u32.wrap(@mask)
+  ((value *% u32.wrap(@factor) +% u32.wrap(@bias)) >> (@down & 31)) <<% (@to & 31)
+}
+
+// Between colors of up to 32 bits, the benchmarks have only targets of 2 or 4 bytes.
 type Job = color | from_gray | weighing
 
 // From color to gray, the colors are scaled to the working width, and `gray` scales their sum.
@@ -51,24 +64,29 @@ pub type ByChannel {
   to_size: Size,
   scalers: [Scaler; 4],
   gray: Scaler,
-  fill: u32,
+  fill: u64,
 }
 
+// Whether the pair needs `convert_wide`, which is the only loop that can convert it.
+pub fn is_wide(from: Layout, to: Layout) -> Bool { max(from.size, to.size) > 4 }
+
 pub fn ByChannel.new(from: Layout, to: Layout) -> ByChannel {
+  word_bits = if is_wide(from, to) { 64 } else { 32 }
   job: Job = if from.is_gray() { :from_gray } else if to.is_gray() { :weighing } else { :color }
   width = [from.red, from.green, from.blue, to.gray].map(mask => mask.count_ones()).max() else 0
   working = (u64(1) << width) - 1
   var scalers = [Scaler {}; 4]
   for i, channel in [Channel.red, :green, :blue] {
     source = if from.is_gray() { from.gray } else { from.mask(channel) }
-    scalers[i] = scaler_for(source, if job == :weighing { working } else { to.mask(channel) })
+    target = if job == :weighing { working } else { to.mask(channel) }
+    scalers[i] = scaler_for(source, target, word_bits)
   }
 
-  if from.is_gray() and to.is_gray() { scalers[0] = scaler_for(from.gray, to.gray) }
-  scalers[3] = scaler_for(from.alpha, to.alpha)
-  gray = scaler_for(working, to.gray)
+  if from.is_gray() and to.is_gray() { scalers[0] = scaler_for(from.gray, to.gray, word_bits) }
+  scalers[3] = scaler_for(from.alpha, to.alpha, word_bits)
+  gray = scaler_for(working, to.gray, word_bits)
 
-  fill = if from.alpha == 0 { u32(to.alpha) } else { 0 }
+  fill = if from.alpha == 0 { to.alpha } else { 0 }
   ByChannel { job, from_size: from.size, to_size: to.size, scalers, gray, fill }
 }
 
@@ -83,6 +101,15 @@ pub fn ByChannel.convert_gray(self, source: [u8], edit target: [u8]) {
     @each_pixel(source, @from_size, edit target, @to_size, :weighing)
   } else {
     @each_pixel(source, @from_size, edit target, @to_size, :from_gray)
+  }
+}
+
+// The usual loop with 64-bit numbers.
+pub fn ByChannel.convert_wide(self, source: [u8], edit target: [u8]) {
+  if @job == :weighing {
+    @each_wide_pixel(source, edit target, true)
+  } else {
+    @each_wide_pixel(source, edit target, false)
   }
 }
 
@@ -121,7 +148,7 @@ inline fn ByChannel.each_pixel(
   if target.size < count * to { panic("the target is too short") }
 
   (red, green, blue, alpha) = (@scalers[0], @scalers[1], @scalers[2], @scalers[3])
-  (gray, fill) = (@gray, @fill)
+  (gray, fill) = (@gray, u32.wrap(@fill))
   for i in 0..count {
     pixel = match from {
       1 => u32(source[i])
@@ -130,14 +157,14 @@ inline fn ByChannel.each_pixel(
       else => source.load_le32(4 * i)
     }
 
-    (r, g, b) = (red.apply(pixel), green.apply(pixel), blue.apply(pixel))
+    (r, g, b) = (red.apply_32(pixel), green.apply_32(pixel), blue.apply_32(pixel))
     shade = if job == :weighing {
-      gray.apply((19_595 *% r +% 38_470 *% g +% 7471 *% b +% 32_768) >> 16)
+      gray.apply_32((19_595 *% r +% 38_470 *% g +% 7471 *% b +% 32_768) >> 16)
     } else {
       r | g | b
     }
 
-    out = shade | alpha.apply(pixel) | fill
+    out = shade | alpha.apply_32(pixel) | fill
     if to == 2 {
       target.store_le16(2 * i, u16.wrap(out))
     } else if to == 4 or job == :color {
@@ -146,6 +173,41 @@ inline fn ByChannel.each_pixel(
       target[i] = u8.wrap(out)
     } else {
       for k in 0..3 { target[3 * i + k] = u8.wrap(out >> (8 * k)) }
+    }
+  }
+}
+
+// Stet has no generic multiplication, so 64-bit numbers need a loop of their own.
+inline fn ByChannel.each_wide_pixel(self, source: [u8], edit target: [u8], weighs: Bool) {
+  (from, to) = (@from_size, @to_size)
+  count = source.size / from
+  if target.size < count * to { panic("the target is too short") }
+
+  (red, green, blue, alpha) = (@scalers[0], @scalers[1], @scalers[2], @scalers[3])
+  (gray, fill) = (@gray, @fill)
+  for i in 0..count {
+    pixel = match from {
+      8 => source.load_le64(8 * i)
+      4 => u64(source.load_le32(4 * i))
+      2 => u64(source.load_le16(2 * i))
+      else => source.chunk(i, from).load_le64_padded()
+    }
+
+    (r, g, b) = (red.apply_64(pixel), green.apply_64(pixel), blue.apply_64(pixel))
+    shade = if weighs {
+      gray.apply_64((19_595 *% r +% 38_470 *% g +% 7471 *% b +% 32_768) >> 16)
+    } else {
+      r | g | b
+    }
+
+    out = shade | alpha.apply_64(pixel) | fill
+    match to {
+      8 => target.store_le64(8 * i, out)
+      4 => target.store_le32(4 * i, u32.wrap(out))
+      2 => target.store_le16(2 * i, u16.wrap(out))
+      else => {
+        for k in 0..to { target[to * i + k] = u8.wrap(out >> (8 * k)) }
+      }
     }
   }
 }

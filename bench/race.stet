@@ -4,7 +4,6 @@ import random
 import repack { Plan, Rows }
 
 import ./by_channel { ByChannel }
-import ./by_wide_channel { ByWideChannel }
 import ./pairs { Pair }
 
 // Nanoseconds a pixel, in each one's best round.
@@ -83,7 +82,7 @@ pub fn race_wide(
   padding: Size,
   flip: Bool,
 ) -> Speedups {
-  (plan, rival) = (Plan.new(pair.from, pair.to), ByWideChannel.new(pair.from, pair.to))
+  (plan, rival) = (Plan.new(pair.from, pair.to), ByChannel.new(pair.from, pair.to))
   row_size = width * pair.from.size
   (source_stride, target_stride) = (row_size + padding, width * pair.to.size + padding)
   rows = Rows { width, height, source_stride, target_stride, flip }
@@ -106,7 +105,7 @@ pub fn race_wide(
     keep_best(edit best[2], repeats, () => {
       for y in 0..run_count {
         run = source[(if flip { height - 1 - y } else { y }) * source_stride..][..run_size]
-        rival.convert(run, edit plain[y * target_stride..])
+        rival.convert_wide(run, edit plain[y * target_stride..])
       }
     })
   }
