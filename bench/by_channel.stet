@@ -4,6 +4,7 @@
 // from the package, and handle only what the benchmarks need. With 32-bit numbers, that's colors of
 // up to 10 bits and grays of up to 16. With 64-bit numbers, it's channels of up to 21 bits.
 
+import arrays
 import repack { Channel, Layout }
 
 type Shift = Int where 0 <= it < 64
@@ -44,26 +45,48 @@ fn scaler_for(source: u64, target: u64, word_bits: Int) -> Scaler {
   }
 }
 
-inline fn Scaler.apply_64(self, pixel: u64) -> u64 {
+inline fn Scaler.apply(self, pixel: u64) -> u64 {
   ((((pixel >> @from) & @mask) *% @factor +% @bias) >> @down) <<% @to
 }
 
-// The same, for a scaler that was made for 32-bit numbers. Its fields all fit, so none is cut.
-inline fn Scaler.apply_32(self, pixel: u32) -> u32 {
-  value = (pixel >> (@from & 31)) & u32.wrap(@mask)
-  ((value *% u32.wrap(@factor) +% u32.wrap(@bias)) >> (@down & 31)) <<% (@to & 31)
+// The same in 32 bits. Cutting a Scaler's fields to size on each call would slow the rival.
+data SmallScaler {
+  from: SmallShift,
+  mask: u32,
+  factor: u32,
+  bias: u32,
+  down: SmallShift,
+  to: SmallShift,
+}
+
+type SmallShift = Int where 0 <= it < 32
+
+fn Scaler.small(self) -> SmallScaler {
+  SmallScaler {
+    from: @from,
+    mask: u32(@mask),
+    factor: u32(@factor),
+    bias: u32(@bias),
+    down: @down,
+    to: @to,
+  }
+}
+
+inline fn SmallScaler.apply(self, pixel: u32) -> u32 {
+  ((((pixel >> @from) & @mask) *% @factor +% @bias) >> @down) <<% @to
 }
 
 // Between colors of up to 32 bits, the benchmarks have only targets of 2 or 4 bytes.
 type Job = color | from_gray | weighing
 
-// From color to gray, the colors are scaled to the working width, and `gray` scales their sum.
+// The scalers are for red, green, blue, opacity and gray. From color to gray, the colors are scaled
+// to the working width, and the last one scales their sum. A wide pair has no small ones.
 pub type ByChannel {
   job: Job,
   from_size: Size,
   to_size: Size,
-  scalers: [Scaler; 4],
-  gray: Scaler,
+  scalers: [Scaler; 5],
+  small_scalers: [SmallScaler; 5],
   fill: u64,
 }
 
@@ -75,7 +98,7 @@ pub fn ByChannel.new(from: Layout, to: Layout) -> ByChannel {
   job: Job = if from.is_gray() { :from_gray } else if to.is_gray() { :weighing } else { :color }
   width = [from.red, from.green, from.blue, to.gray].map(mask => mask.count_ones()).max() else 0
   working = (u64(1) << width) - 1
-  var scalers = [Scaler {}; 4]
+  var scalers = [Scaler {}; 5]
   for i, channel in [Channel.red, :green, :blue] {
     source = if from.is_gray() { from.gray } else { from.mask(channel) }
     target = if job == :weighing { working } else { to.mask(channel) }
@@ -84,10 +107,12 @@ pub fn ByChannel.new(from: Layout, to: Layout) -> ByChannel {
 
   if from.is_gray() and to.is_gray() { scalers[0] = scaler_for(from.gray, to.gray, word_bits) }
   scalers[3] = scaler_for(from.alpha, to.alpha, word_bits)
-  gray = scaler_for(working, to.gray, word_bits)
+  scalers[4] = scaler_for(working, to.gray, word_bits)
+  small_scalers =
+    arrays.map(scalers, one => if word_bits == 32 { one.small() } else { Scaler {}.small() })
 
   fill = if from.alpha == 0 { to.alpha } else { 0 }
-  ByChannel { job, from_size: from.size, to_size: to.size, scalers, gray, fill }
+  ByChannel { job, from_size: from.size, to_size: to.size, scalers, small_scalers, fill }
 }
 
 // The usual way, with one loop for every pair of layouts. It goes a pixel at a time.
@@ -147,8 +172,8 @@ inline fn ByChannel.each_pixel(
   count = source.size / from
   if target.size < count * to { panic("the target is too short") }
 
-  (red, green, blue, alpha) = (@scalers[0], @scalers[1], @scalers[2], @scalers[3])
-  (gray, fill) = (@gray, u32.wrap(@fill))
+  [red, green, blue, alpha, gray] = @small_scalers
+  fill = u32.wrap(@fill)
   for i in 0..count {
     pixel = match from {
       1 => u32(source[i])
@@ -157,14 +182,14 @@ inline fn ByChannel.each_pixel(
       else => source.load_le32(4 * i)
     }
 
-    (r, g, b) = (red.apply_32(pixel), green.apply_32(pixel), blue.apply_32(pixel))
+    (r, g, b) = (red.apply(pixel), green.apply(pixel), blue.apply(pixel))
     shade = if job == :weighing {
-      gray.apply_32((19_595 *% r +% 38_470 *% g +% 7471 *% b +% 32_768) >> 16)
+      gray.apply((19_595 *% r +% 38_470 *% g +% 7471 *% b +% 32_768) >> 16)
     } else {
       r | g | b
     }
 
-    out = shade | alpha.apply_32(pixel) | fill
+    out = shade | alpha.apply(pixel) | fill
     if to == 2 {
       target.store_le16(2 * i, u16.wrap(out))
     } else if to == 4 or job == :color {
@@ -183,8 +208,8 @@ inline fn ByChannel.each_wide_pixel(self, source: [u8], edit target: [u8], weigh
   count = source.size / from
   if target.size < count * to { panic("the target is too short") }
 
-  (red, green, blue, alpha) = (@scalers[0], @scalers[1], @scalers[2], @scalers[3])
-  (gray, fill) = (@gray, @fill)
+  [red, green, blue, alpha, gray] = @scalers
+  fill = @fill
   for i in 0..count {
     pixel = match from {
       8 => source.load_le64(8 * i)
@@ -193,14 +218,14 @@ inline fn ByChannel.each_wide_pixel(self, source: [u8], edit target: [u8], weigh
       else => source.chunk(i, from).load_le64_padded()
     }
 
-    (r, g, b) = (red.apply_64(pixel), green.apply_64(pixel), blue.apply_64(pixel))
+    (r, g, b) = (red.apply(pixel), green.apply(pixel), blue.apply(pixel))
     shade = if weighs {
-      gray.apply_64((19_595 *% r +% 38_470 *% g +% 7471 *% b +% 32_768) >> 16)
+      gray.apply((19_595 *% r +% 38_470 *% g +% 7471 *% b +% 32_768) >> 16)
     } else {
       r | g | b
     }
 
-    out = shade | alpha.apply_64(pixel) | fill
+    out = shade | alpha.apply(pixel) | fill
     match to {
       8 => target.store_le64(8 * i, out)
       4 => target.store_le32(4 * i, u32.wrap(out))

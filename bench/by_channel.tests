@@ -10,7 +10,7 @@ test "with 64-bit numbers, narrowing is exact on both sides of where it rounds u
       scaler = scaler_for(model.full(had), model.full(has), 64)
       below = u64((2 * rng.below(Int(full(has))) + 1) * full(had) / (2 * full(has)))
       for value in [0, below, below + 1, model.full(had)] {
-        expect scaler.apply_64(value) == model.nearest(value, had, has)
+        expect scaler.apply(value) == model.nearest(value, had, has)
       }
     }
   }

@@ -20,7 +20,7 @@ fn worst_speedup(pair: Pair, side: Size) -> F64 {
     if flip and side is not 8 | 256 { continue }
 
     times = race.race(pair, side, side, if flip { 50 } else { 100 }, padding, flip)
-    worst = min(worst, times.by_channel / max(times.planned, times.in_place))
+    worst = min(worst, times.speedup())
   }
 
   worst

@@ -60,8 +60,7 @@ fn worst_speedup(pair: Pair, width: Size, height: Size, least: F64) -> F64 {
     // A few rounds are enough, unless the machine is busy.
     var speedup = 0.0
     for rounds in [4, 20, 200, 2000] {
-      speedups = race.race_wide(pair, width, height, rounds, padding, flip)
-      speedup = min(speedups.apart, speedups.in_place)
+      speedup = race.race(pair, width, height, rounds, padding, flip).speedup()
       if speedup >= least { break }
     }
 

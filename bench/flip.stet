@@ -1,7 +1,7 @@
 // Prints what a flip costs, beside the way to flip without one, which is a call for each row.
 
 import ./pairs
-import ./race
+import ./race { against }
 
 fn main() {
   sizes = [(8, 8, 100), (16, 16, 100), (256, 256, 400), (1920, 1080, 30), (7680, 4320, 3)]
@@ -15,8 +15,4 @@ fn main() {
       Console.print("  {pair.name.pad_end(28)}{times.plain.to_fixed(2)}{apart}      {in_place}")
     }
   }
-}
-
-fn against(time: F64, unflipped: F64) -> Text {
-  "{time.to_fixed(2)} {(time / unflipped).to_fixed(1).pad_start(4)}x".pad_start(14)
 }
