@@ -1,11 +1,12 @@
 # repack
-A Stet package that converts between packed pixel layouts, given their channel masks. For each pair
-of layouts it plans a few shifts and masks, and runs them on several pixels to a word.
+repack is a Stet package that converts pictures from one packed pixel layout to another, such as
+from a display's RGB565 to ARGB8888. You describe each layout by the masks of its channels. The
+package plans a few shifts and masks for that pair, and runs them on several pixels at a time.
 
-Add it to a project with `stet add PATH_TO_THIS_FOLDER graphics/repack`. The first time, that project
-proves that the package never panics, which can take two minutes, and its first `stet prove` or
-`stet release` can take another. Stet doesn't accept `must not panic` over code that makes or uses a
-plan, so write `must only panic explicitly` there, and `claim never panics` in your functions.
+## Converting a picture
+Make a project with `stet new app tool empty`. In its folder, add this package with
+`stet add PATH_TO_THIS_FOLDER graphics/repack`, which can take a few minutes the first time. Then
+put this program in src/main.stet, and run it with `stet run src/main.stet`.
 
 ```stet
 import graphics/repack { Layout, Plan, Rows }
@@ -14,17 +15,32 @@ fn main() {
   rgb565 = Layout.new(0xf800, 0x07e0, 0x001f)
   argb8888 = Layout.new(0xff_0000, 0xff00, 0xff, 0xff00_0000)
   plan = Plan.new(rgb565, argb8888)
-  Console.print(plan.convert_pixel(0xf800).hex(8))  // ffff0000
 
-  // 100 x 50 pixels, in rows that are padded to 256 bytes.
-  source = List.filled(50 * 256, u8(0xff))
-  var target = List.filled(100 * 50 * 4, u8(0))
-  plan.convert_rows(source, edit target, Rows { width: 100, height: 50, source_stride: 256 })
-  Plan.new(argb8888, rgb565).convert_in_place(edit target, Rows { width: 100, height: 50 })
+  // Red and green, above blue and white. A pixel's lowest byte comes first, and each row is padded
+  // to 6 bytes.
+  source: List<u8> = [
+    0x00, 0xf8, 0xe0, 0x07, 0, 0,
+    0x1f, 0x00, 0xff, 0xff, 0, 0,
+  ]
+  var target = List.filled(2 * 2 * argb8888.size, u8(0))
+  plan.convert_rows(source, edit target, Rows { width: 2, height: 2, source_stride: 6 })
+
+  for row in target.chunks(2 * argb8888.size) {
+    Console.print("{row.load_le32(0).hex(8)} {row.load_le32(4).hex(8)}")
+  }
 }
 ```
 
-There's a longer example in demo/. Build and run it with `stet build demo/main.stet -o tmp/demo && tmp/demo`.
+It prints the two rows in ARGB8888:
+
+```text
+ffff0000 ff00ff00
+ff0000ff ffffffff
+```
+
+Make a plan once, and use it for any number of pictures. `convert_in_place` converts a picture
+within one buffer, and `convert_pixel` converts a single pixel. There's a longer example in demo/,
+which you can run in this folder with `stet run demo/main.stet`.
 
 ## What it does
 - **Layouts.** `Layout.new` takes the red, green, blue and alpha masks, with 0 for a channel that's
@@ -76,13 +92,28 @@ fn read_bmp(pixels: [u8], width: i32, height: i32) -> List<u8> {
 refused like any layout. Every call takes gray layouts, to and from every other layout.
 
 ```stet
-gray8 = Layout.new_gray(0xff)
-Console.print("{gray8.is_gray()} {gray8.gray.hex(2)}")                      // true ff
-Console.print(Plan.new(gray8, argb8888).convert_pixel(0x80).hex(8))         // ff808080
-Console.print(Plan.new(argb8888, gray8).convert_pixel(0xff00_ff00).hex(2))  // 96
+import graphics/repack { Layout, Plan, Rows }
 
-// A photo for an e-paper display with 16 grays, a pixel to a byte.
-Plan.new(argb8888, Layout.new_gray(0x0f)).convert_in_place(edit photo, Rows { width, height })
+fn main() {
+  argb8888 = Layout.new(0xff_0000, 0xff00, 0xff, 0xff00_0000)
+  gray8 = Layout.new_gray(0xff)
+  Console.print("is gray: {gray8.is_gray()}, with the mask {gray8.gray.hex(2)}")
+  Console.print("gray 80 is {Plan.new(gray8, argb8888).convert_pixel(0x80).hex(8)}")
+  Console.print("green is {Plan.new(argb8888, gray8).convert_pixel(0xff00_ff00).hex(2)}")
+
+  // Green and white, for an e-paper display that has 16 grays and takes a byte for each pixel.
+  var photo: List<u8> = [0x00, 0xff, 0x00, 0xff, 0xff, 0xff, 0xff, 0xff]
+  to_paper = Plan.new(argb8888, Layout.new_gray(0x0f))
+  to_paper.convert_in_place(edit photo, Rows { width: 2, height: 1 })
+  Console.print("on paper: {photo[0]} {photo[1]}")
+}
+```
+
+```text
+is gray: true, with the mask ff
+gray 80 is ff808080
+green is 96
+on paper: 9 15
 ```
 
 - **From gray,** the target's gray, or each color that it has, is widened or narrowed straight to
@@ -97,9 +128,25 @@ Pixels are always lowest byte first. For a display that wants RGB565 the other w
 usual, and then run a second plan, which takes the two bytes for channels and swaps them.
 
 ```stet
-swap = Plan.new(Layout.new(0xff00, 0x00ff, 0), Layout.new(0x00ff, 0xff00, 0))
-Plan.new(argb8888, rgb565).convert_rows(picture, edit frame, Rows { width, height })
-swap.convert_in_place(edit frame, Rows { width, height })
+import codec
+import graphics/repack { Layout, Plan, Rows }
+
+fn main() {
+  argb8888 = Layout.new(0xff_0000, 0xff00, 0xff, 0xff00_0000)
+  rgb565 = Layout.new(0xf800, 0x07e0, 0x001f)
+  swap = Plan.new(Layout.new(0xff00, 0x00ff, 0), Layout.new(0x00ff, 0xff00, 0))
+
+  red_and_green: List<u8> = [0x00, 0x00, 0xff, 0xff, 0x00, 0xff, 0x00, 0xff]
+  rows = Rows { width: 2, height: 1 }
+  var frame = List.filled(2 * rgb565.size, u8(0))
+  Plan.new(argb8888, rgb565).convert_rows(red_and_green, edit frame, rows)
+  swap.convert_in_place(edit frame, rows)
+  Console.print(codec.hex(frame))
+}
+```
+
+```text
+f80007e0
 ```
 
 ## How it plans
@@ -122,9 +169,9 @@ move whole bytes, those run as one shuffle (kernel.stet). Any other plan loops o
 
 ## Speed
 In an optimized native or Wasm build, the package is clearly faster than *the usual loop*, which
-unpacks each channel separately, on any picture of 8 x 8 or more. Common pairs are 3 to 6 times as
-fast at that size in a native build, and 8 to 49 times at 256 x 256. [SPEED.md](SPEED.md) has the
-times, and says how to measure them. The promise has these limits:
+unpacks each channel separately, on any picture of 8 x 8 or more. In a native build, common pairs of
+color layouts are 3 to 6 times as fast at that size, and 8 to 49 times at 256 x 256.
+[SPEED.md](SPEED.md) has the times, and says how to measure them. The promise has these limits:
 - **Pixels over 32 bits gain less.** In a native build they're at least 1.2 times as fast as the
   usual loop with 64-bit numbers, flipped or not, apart and in place. An unusual pair with many
   steps may gain less than that (1.05 times is the worst that's known), but is never slower. In Wasm
@@ -136,8 +183,14 @@ times, and says how to measure them. The promise has these limits:
   a browser, put your calls in an `export fn`, and run `stet build FILE --lib wasm -o DIR`, which
   makes a Wasm package for both.
 
+## Proving and releasing your program
+When you add the package, your project proves that it never panics, and your first `stet prove` or
+`stet release` can take another minute or two. Stet doesn't accept `must not panic` over code that
+makes or uses a plan, so a program with that line can't be released. Write
+`must only panic explicitly` there instead, and `claim never panics` in your functions.
+
 ## What's proved and what's tested
-Proved:
+These things are proved:
 - `Layout.new` never panics, and keeps the masks that it's given. It succeeds exactly when some mask
   isn't empty, no two overlap, each is one run of bits, and all lie in a pixel of 1 to 8 whole bytes.
   The pixel has the `bits` that were given, or else the fewest bytes that hold the masks. The same
@@ -170,10 +223,9 @@ Proved:
 
 The rules about rows hold for all four calls, in place and in parallel too.
 
-The lemmas are in proofs/. The proofs are about the source code, and assume that a parallel loop
-gives a plain loop's result.
+The proofs are about the source code, and assume that a parallel loop gives a plain loop's result.
 
-Only tested:
+These things are only tested:
 - A refused layout names the right reason, and small pixels go as many to a word as is said above.
 - The optimized build gives the pixels of the plain version in testing/model.stet, on one core and
   on several, for every pair of sizes in color and in gray, every unrolled form and 8K pictures,
@@ -185,6 +237,26 @@ Only tested:
   140 sizes from 8 x 8 up. 60 drawn pairs are no slower than it, at 12 sizes (test/wide.sh).
 - The parallel calls cut a large picture into even bands and start threads for it, and start none
   for a small one (test/threads.sh, which needs Linux and two cores).
+- This page's programs print what it shows (test/readme.sh).
 - Another project can add the package, and prove and release the first example, the BMP one, the
   demo or a program that makes every call (slow/imported.sh). Run that by hand after any change to
   the code or its proofs.
+
+To check a change, run `stet prove --thorough`, and then `stet test --thorough --scripts`.
+
+## Which file does what
+| Files | What they do |
+|-|-|
+| repack.stet | It has `Plan` and its calls, and is the only module that you import. |
+| layout.stet, picture.stet | They check a layout's masks, and that rows fit their buffers. |
+| planner.stet, route.stet, search.stet | They find the routes with the fewest shift groups. |
+| program.stet, rounding.stet, weighing.stet, bits.stet | They define the steps that convert a word of pixels. |
+| kernel.stet | It fits those steps to an unrolled form, if one has room for them. |
+| strategy.stet | It decides whether a picture goes straight, through the scratch buffer or in tiles, and when its rows are swapped. |
+| blocks.stet, blocks/ | They run the steps on blocks of pixels, with vector instructions. |
+| scratch.stet, tiling.stet, flipping.stet | They convert through a small buffer, cut a picture into tiles, and swap rows. |
+| bands.stet | It shares rows out among the cores. |
+| rules.stet, proved.stet | They state what each pixel must become, and what follows from that. |
+| proofs/, blocks/proofs/ | They hold the lemmas. |
+| *.tests, testing/ | A module's tests lie beside it, and rows*.tests convert whole pictures. testing/ has the plain version, sample layouts and helpers. |
+| bench/, test/, slow/ | They hold the benchmarks, the scripts that every change has to pass, and the scripts that are run by hand. |

@@ -26,18 +26,14 @@ ship() {
   cd "$package"
 }
 
-# Prints the README's first example after this heading.
-example() {
-  awk -v heading="$1" '$0 == heading { found = 1 }
-    found && /^```/ { if (inside) exit; inside = 1; next }
-    inside' README.md
-}
+block() { sh testing/readme_block.sh "$@"; }
 
-example "# repack" | ship readme ffff0000
+first="## Converting a picture"
+block "$first" stet | ship readme "$(block "$first" text | head -n 1)"
 {
   echo 'import codec'
   echo 'import repack { Layout, Plan, Rows }'
-  example "### A BMP's rows"
+  block "### A BMP's rows" stet
   echo 'fn main() { Console.print(codec.hex(read_bmp([1, 2, 3], 1, 1))) }'
 } | ship bmp 010203ff
 ship demo "5 shift groups, 2 pixels to a word" < demo/main.stet
