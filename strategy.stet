@@ -97,7 +97,6 @@ pub inline fn convert(kernel: Kernel, source: [u8], edit target: [u8], picture: 
   proved require picture.fits(kernel.program, source.size, target.size)
   claim picture.is_converted(kernel.program, source, old target, target)
 
-  proof pixels_end(picture, kernel.program)
   if picture.is_empty() { return }
   proof joining_changes_nothing(picture.unflipped(), kernel.program, source)
   strategy = Strategy.apart(kernel, picture)
@@ -119,7 +118,6 @@ pub inline fn convert_in_place(kernel: Kernel, edit bytes: [u8], picture: Pictur
   proved require picture.fits(kernel.program, bytes.size, bytes.size)
   claim picture.is_converted(kernel.program, old bytes, old bytes, bytes)
 
-  proof pixels_end(picture, kernel.program)
   if picture.is_empty() { return }
   proof joining_changes_nothing(picture.unflipped(), kernel.program, bytes)
   strategy = Strategy.in_place(kernel.program, picture)

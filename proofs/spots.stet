@@ -61,8 +61,6 @@ pub proof fn part_of_picture(spot: Spot, source: [u8], part: Picture) {
   } by {
     (rest, row) = (source[spot.source_at()..], (i - start) / part.target_stride)
     bytes_of_row(spot.picture, program, source, spot.y + row)
-    bytes_of_row(part, program, rest, row)
-    pixels_fit(part, program, 0, part.width, row)
     part_of_row(
       Spot { ..spot, y: spot.y + row },
       source,
