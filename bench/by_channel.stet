@@ -4,7 +4,6 @@
 // from the package, and handle only what the benchmarks need. With 32-bit numbers, that's colors of
 // up to 10 bits and grays of up to 16. With 64-bit numbers, it's channels of up to 21 bits.
 
-import arrays
 import repack { Channel, Layout }
 
 type Shift = Int where 0 <= it < 64
@@ -108,8 +107,10 @@ pub fn ByChannel.new(from: Layout, to: Layout) -> ByChannel {
   if from.is_gray() and to.is_gray() { scalers[0] = scaler_for(from.gray, to.gray, word_bits) }
   scalers[3] = scaler_for(from.alpha, to.alpha, word_bits)
   scalers[4] = scaler_for(working, to.gray, word_bits)
-  small_scalers =
-    arrays.map(scalers, one => if word_bits == 32 { one.small() } else { Scaler {}.small() })
+  var small_scalers = [Scaler {}.small(); 5]
+  if word_bits == 32 {
+    for i, scaler in scalers { small_scalers[i] = scaler.small() }
+  }
 
   fill = if from.alpha == 0 { to.alpha } else { 0 }
   ByChannel { job, from_size: from.size, to_size: to.size, scalers, small_scalers, fill }
